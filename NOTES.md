@@ -1,0 +1,43 @@
+# Notes
+
+## Open questions
+The brief is silent on these. Each says what the app does for now.
+
+1. **May an organizer offer a pupil who is in someone else's care?** Yes, or one flat phone would strand a whole group. The receiver still has to accept, and the log names who offered. The receiver may be the organizer.
+2. **Does a tick last through a handover?** Yes. It was made by whoever was responsible at that moment. Accepting a pupil counts as seeing them, but not as a tick.
+3. **What about a pupil who is off sick, or is collected early?** An organizer takes them off the list, with a reason, but never during a roll. A roll that finds someone absent has to be ended as incomplete.
+4. **Who says that a roll is over?** An organizer. Everyone sees at once when the last pupil is ticked, but the roll stays open until it's closed, so that a mistaken last tick can be taken back.
+5. **Does an offer run out?** No. It stays open until it's accepted, declined or withdrawn, and is marked as overdue after five minutes.
+
+## Rules that always hold
+1. Every pupil has exactly one responsible adult, who is on the trip.
+2. A pupil's adult changes only when the receiver accepts a handover that is still open. Not even an organizer can move a pupil in any other way.
+3. A pupil is in at most one handover. Only their adult or an organizer can offer it, and only to another adult on the trip. Only those people and the receiver can end it.
+4. A pupil is ticked only during the roll that the tick is for, and only by whoever is responsible for them at that moment.
+5. A roll is complete only when every pupil on the list has been ticked in it.
+6. Nobody is taken off the list during a roll, or in the middle of a handover.
+7. A roll that has ended never changes, and nor does the log. They go only when the whole trip is deleted.
+8. Only an organizer changes the trip, lets adults in, lists pupils, and calls or ends a roll.
+9. Each kind of person sees and does only this:
+
+| Who | Sees | Does |
+|-|-|-|
+| A visitor | The sign-in page | Creates an account |
+| Anyone with an account | Their own trips. With a trip's link, also its name, date and organizers | Starts a trip, as its organizer. With a link, asks to join |
+| A chaperone | The trip's pupils, adults, phone numbers, rolls and log. The care notes of pupils who are in their care, or are being offered to them | Ticks and offers their own pupils, answers offers made to them, reports seeing any pupil, sets their own phone number, leaves |
+| An organizer | All that, every care note, the link, and who is asking to join | All that a chaperone does but leave, and rule 8. Offers any pupil, gives roles, removes adults, deletes the trip |
+| The site's staff and admins | Accounts, and nothing of a trip that they aren't on | Invite and disable accounts. Admins give the site's roles |
+
+## Other rules
+- A trip can have several organizers. None can change their own role or leave, so one is always left.
+- An adult can't leave or be removed while they have pupils, or while one is being offered to them.
+- Replacing a trip's link stops the old one from working. Those who have already asked stay in the queue.
+- Calling a roll while one is open ends the old one, and everyone is counted afresh.
+- While a roll is open, a tick can be taken back by whoever made it, or by the pupil's present adult.
+- A pupil was last seen by whoever last ticked them, accepted them or reported seeing them. A tick that was taken back doesn't count.
+- Two pupils on a trip can't have the same name, whatever its case, since a roll couldn't tell them apart.
+- "Share out evenly" gives each new pupil to the adult who has the fewest, organizers included.
+- A trip has at most 500 pupils.
+- Taking a pupil off the list erases their description and care note. Their name stays in the log.
+- A trip's date only sorts the list of trips. Everything still works after it, since coaches run late.
+- Deleting a trip erases everything about it, and is refused during a roll.
