@@ -5,6 +5,7 @@ import server/members
 import server/saved_state
 import server/store
 import ./roles { Role }
+import ./rules
 
 // A form shows the message that follows each `where`.
 pub type UserName = Text
@@ -13,12 +14,32 @@ pub type UserName = Text
 pub type TripName = Text
   where not it.is_blank() and it.char_count() <= 80, "Name the trip, in up to 80 characters."
 
+pub type Phone = Text
+  where it.size <= 30 and it.bytes.all(c => c is '0'..='9' | ' ' | '+' | '-' | '.' | '(' | ')'),
+    "Enter a phone number, such as 07700 900123."
+
+// These only say what the parts of a key are.
+type UserId = Text
+type TripId = Text
+
 pub data Trip { name: TripName, date: time.Date }
 
+pub type TripRole = organizer | chaperone
+
+// Someone's place on one trip. Their phone number may be blank.
+pub data Adult { role: TripRole, phone: Phone = "" }
+
+pub data ByUser { user: store.Index<UserId> }
+
+pub ByUser is store.Indexes<(TripId, UserId), Adult> {
+  fn add_keys(edit self, key: (TripId, UserId), _adult: Adult) { @user.add(key.1) }
+}
+
 pub type State {
-  // By user id. Show these to others, and not email addresses.
-  pub names: store.Table<Text, UserName> = store.Table(),
-  pub trips: store.Table<Text, Trip> = store.Table(),  // by id
+  // Show these to others, and not email addresses.
+  pub names: store.Table<UserId, UserName> = store.Table(),
+  pub trips: store.Table<TripId, Trip> = store.Table(),
+  pub adults: store.Table<(TripId, UserId), Adult, store.InMemory, ByUser> = store.Table(),
 }
 
 pub State is store.Tables
@@ -42,15 +63,34 @@ pub State is saved_state.Stored {
   staff_role = Role.staff.rank()  // The lowest rank for an export that takes `Staff`.
 
   // This runs after every change, whichever mutation, job or sign-up made it. If a rule is broken,
-  // nothing is saved. To add a rule, copy one of these, and test it in state.tests.
+  // nothing is saved. rules.stet spells each one out, and state.tests breaks each on purpose.
   fn rules(before: State, after: State, edit tx: saved_state.Tx) {
-    // A new table won't compile until it's listed here. Give it a rule, or write `name: _`.
-    State { names, trips: _ } = after
+    // A new table won't compile until it's listed here, as a reminder to give it a rule.
+    State { names, trips: _, adults: _ } = after
 
     only_own_name = names.all_changes(before.names, (member_id, _, _) => member_id == tx.user_id)
     tx.guard_rule(
       "only staff can set someone else's name",
       only_own_name or tx.role >= Role.staff.rank(),
     )
+
+    kept_trips = tx.keeps_rule(
+      "only an organizer changes a trip",
+      rules.organizers_change_trips(before, after, tx.user_id),
+    )
+    proved require kept_trips
+
+    kept_adults = tx.keeps_rule(
+      "only an organizer lets an adult in or gives a role",
+      rules.organizers_choose_adults(before, after, tx.user_id),
+    )
+    proved require kept_adults
   }
+}
+
+pub fn State.is_organizer(self, trip_id: Str, user_id: Str) -> Bool {
+  // The rules and the mutations both rest on this, so only its claim would notice a slip.
+  claim result == (@adults.get((trip_id, user_id)) is some(adult) and adult.role is :organizer)
+
+  @adults.get((trip_id, user_id))?.role == :organizer
 }
