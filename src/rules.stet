@@ -2,6 +2,8 @@
 // State after it, and `user_id` is whoever made the change.
 import ./state { State }
 
+// ## Trips and their adults
+
 // Anyone may start a trip.
 pub fn organizers_change_trips(before: State, after: State, user_id: Str) -> Bool {
   after.trips.all_changes(before.trips, (trip_id, old_trip, _) => {
@@ -18,5 +20,56 @@ pub fn organizers_choose_adults(before: State, after: State, user_id: Str) -> Bo
       (some(was), some(now)) => was.role == now.role
       (some(was), none) => was.role is :chaperone or not after.trips.has(trip_id)
     }
+  })
+}
+
+// ## Who has each pupil
+
+pub fn organizers_list_pupils(before: State, after: State, user_id: Str) -> Bool {
+  after.profiles.all_changes(
+    before.profiles,
+    ((trip_id, _), _, _) => before.is_organizer(trip_id, user_id),
+  )
+    and after.pupils.all_changes(before.pupils, ((trip_id, _), old_pupil, new_pupil) => {
+      (old_pupil is not none and new_pupil is not none) or before.is_organizer(trip_id, user_id)
+    })
+}
+
+pub fn only_accepting_moves_a_pupil(before: State, after: State, user_id: Str) -> Bool {
+  after.pupils.all_changes(before.pupils, (_, old_pupil, new_pupil) => {
+    (some(was), some(now)) = (old_pupil, new_pupil) else return true
+    now.adult_id == was.adult_id
+      or (was.handover?.receiver_id == user_id and now.adult_id == user_id and now.handover is none)
+  })
+}
+
+pub fn handovers_are_by_those_concerned(before: State, after: State, user_id: Str) -> Bool {
+  after.pupils.all_changes(before.pupils, ((trip_id, _), old_pupil, new_pupil) => {
+    was = old_pupil else return true
+    is_answer = was.handover?.receiver_id == user_id and new_pupil?.handover is none
+    was.handover == new_pupil?.handover
+      or is_answer
+      or was.adult_id == user_id
+      or before.is_organizer(trip_id, user_id)
+  })
+}
+
+pub fn pupils_go_to_adults_on_the_trip(before: State, after: State) -> Bool {
+  after.pupils.all_changes(before.pupils, ((trip_id, _), was, new_pupil) => {
+    now = new_pupil else return true
+    if was?.adult_id != now.adult_id and not after.adults.has((trip_id, now.adult_id)) {
+      return false
+    }
+
+    handover = now.handover else return true
+    was?.handover == handover or after.adults.has((trip_id, handover.receiver_id))
+  })
+}
+
+pub fn adults_with_pupils_stay(before: State, after: State) -> Bool {
+  after.adults.all_changes(before.adults, (key, _, new_adult) => {
+    new_adult is not none
+      or (after.pupils.count_by(it => it.adult, key) == 0
+        and after.pupils.count_by(it => it.receiver, key) == 0)
   })
 }

@@ -1,45 +1,24 @@
 // What the server saves, and the rules that it follows. Rows are held in memory, and each change is
 // synced to a log on disk before the reply is sent.
+part rows
+
 import time
 import server/members
+import server/private_rows { Private }
 import server/saved_state
 import server/store
 import ./roles { Role }
 import ./rules
 
-// A form shows the message that follows each `where`.
-pub type UserName = Text
-  where not it.is_blank() and it.char_count() <= 100, "Enter a name of up to 100 characters."
-
-pub type TripName = Text
-  where not it.is_blank() and it.char_count() <= 80, "Name the trip, in up to 80 characters."
-
-pub type Phone = Text
-  where it.size <= 30 and it.bytes.all(c => c is '0'..='9' | ' ' | '+' | '-' | '.' | '(' | ')'),
-    "Enter a phone number, such as 07700 900123."
-
-// These only say what the parts of a key are.
-type UserId = Text
-type TripId = Text
-
-pub data Trip { name: TripName, date: time.Date }
-
-pub type TripRole = organizer | chaperone
-
-// Someone's place on one trip. Their phone number may be blank.
-pub data Adult { role: TripRole, phone: Phone = "" }
-
-pub data ByUser { user: store.Index<UserId> }
-
-pub ByUser is store.Indexes<(TripId, UserId), Adult> {
-  fn add_keys(edit self, key: (TripId, UserId), _adult: Adult) { @user.add(key.1) }
-}
-
 pub type State {
   // Show these to others, and not email addresses.
   pub names: store.Table<UserId, UserName> = store.Table(),
   pub trips: store.Table<TripId, Trip> = store.Table(),
-  pub adults: store.Table<(TripId, UserId), Adult, store.InMemory, ByUser> = store.Table(),
+  pub adults: store.Table<(TripId, UserId), Adult, store.InMemory, AdultIndexes> = store.Table(),
+  pub pupils: store.Table<(TripId, PupilId), Pupil, store.InMemory, PupilIndexes> = store.Table(),
+
+  // Each belongs to its trip. It outlasts the pupil's place on the list, so the log can name them.
+  pub profiles: store.Table<(TripId, PupilId), Private<Profile>> = store.Table(),
 }
 
 pub State is store.Tables
@@ -66,7 +45,7 @@ pub State is saved_state.Stored {
   // nothing is saved. rules.stet spells each one out, and state.tests breaks each on purpose.
   fn rules(before: State, after: State, edit tx: saved_state.Tx) {
     // A new table won't compile until it's listed here, as a reminder to give it a rule.
-    State { names, trips: _, adults: _ } = after
+    State { names, trips: _, adults: _, pupils: _, profiles: _ } = after
 
     only_own_name = names.all_changes(before.names, (member_id, _, _) => member_id == tx.user_id)
     tx.guard_rule(
@@ -85,6 +64,39 @@ pub State is saved_state.Stored {
       rules.organizers_choose_adults(before, after, tx.user_id),
     )
     proved require kept_adults
+
+    kept_list = tx.keeps_rule(
+      "only an organizer changes the list of pupils",
+      rules.organizers_list_pupils(before, after, tx.user_id),
+    )
+    proved require kept_list
+
+    kept_moves = tx.keeps_rule(
+      "a pupil's adult changes only when the receiver accepts an open handover",
+      rules.only_accepting_moves_a_pupil(before, after, tx.user_id),
+    )
+    proved require kept_moves
+
+    kept_handovers = tx.keeps_rule(
+      "only the adults concerned open or end a handover",
+      rules.handovers_are_by_those_concerned(before, after, tx.user_id),
+    )
+    proved require kept_handovers
+  }
+
+  // These are also tested on all the rows that a new release starts with.
+  fn invariants(before: State, after: State, edit checks: saved_state.Checks) {
+    kept_carers = checks.keeps_rule(
+      "a pupil is only given or offered to an adult on the trip",
+      rules.pupils_go_to_adults_on_the_trip(before, after),
+    )
+    proved require kept_carers
+
+    kept_stayers = checks.keeps_rule(
+      "an adult with pupils stays on the trip",
+      rules.adults_with_pupils_stay(before, after),
+    )
+    proved require kept_stayers
   }
 }
 

@@ -1,0 +1,63 @@
+// The rows that the server saves. state.stet puts them in tables.
+part of state
+
+// A form shows the message that follows each `where`.
+pub type UserName = Text
+  where not it.is_blank() and it.char_count() <= 100, "Enter a name of up to 100 characters."
+
+pub type TripName = Text
+  where not it.is_blank() and it.char_count() <= 80, "Name the trip, in up to 80 characters."
+
+pub type PupilName = Text
+  where not it.is_blank() and it.char_count() <= 60, "Enter a name of up to 60 characters."
+
+pub type Note = Text where it.char_count() <= 300, "Keep this to 300 characters."
+
+pub type Phone = Text
+  where it.size <= 30 and it.bytes.all(c => c is '0'..='9' | ' ' | '+' | '-' | '.' | '(' | ')'),
+    "Enter a phone number, such as 07700 900123."
+
+// These only say what the parts of a key are.
+type UserId = Text
+type TripId = Text
+type PupilId = Text
+
+// ## Trips and their adults
+
+pub data Trip { name: TripName, date: time.Date }
+
+pub type TripRole = organizer | chaperone
+
+// Someone's place on one trip. Their phone number may be blank.
+pub data Adult { role: TripRole, phone: Phone = "" }
+
+pub data AdultIndexes { user: store.Index<UserId> }
+
+pub AdultIndexes is store.Indexes<(TripId, UserId), Adult> {
+  fn add_keys(edit self, key: (TripId, UserId), _adult: Adult) { @user.add(key.1) }
+}
+
+// ## Pupils
+
+// Who has a pupil. There's room for just one adult, and for just one open handover.
+pub data Pupil { adult_id: UserId, handover: Handover? = none }
+  where handover?.receiver_id != adult_id
+
+// An offer that's still open. Each has its own id, so a late answer can't be taken for an answer to
+// a newer one.
+pub data Handover { id: Text, receiver_id: UserId, offered_at: Moment }
+
+pub data PupilIndexes {
+  adult: store.Index<(TripId, UserId)>,
+  receiver: store.Index<(TripId, UserId)>,
+}
+
+pub PupilIndexes is store.Indexes<(TripId, PupilId), Pupil> {
+  fn add_keys(edit self, key: (TripId, PupilId), pupil: Pupil) {
+    @adult.add((key.0, pupil.adult_id))
+    if pupil.handover is some(handover) { @receiver.add((key.0, handover.receiver_id)) }
+  }
+}
+
+// Who a pupil is. The description helps an adult who doesn't know them to pick them out.
+pub data Profile { name: PupilName, description: Note = "", care_note: Note = "" }
