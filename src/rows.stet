@@ -11,6 +11,7 @@ pub type TripName = Text
 pub type PupilName = Text
   where not it.is_blank() and it.char_count() <= 60, "Enter a name of up to 60 characters."
 
+pub type Place = Text where it.char_count() <= 60, "Keep the place to 60 characters."
 pub type Note = Text where it.char_count() <= 300, "Keep this to 300 characters."
 
 pub type Phone = Text
@@ -21,6 +22,7 @@ pub type Phone = Text
 type UserId = Text
 type TripId = Text
 type PupilId = Text
+type RollNumber = Int
 
 // ## Trips and their adults
 
@@ -61,3 +63,45 @@ pub PupilIndexes is store.Indexes<(TripId, PupilId), Pupil> {
 
 // Who a pupil is. The description helps an adult who doesn't know them to pick them out.
 pub data Profile { name: PupilName, description: Note = "", care_note: Note = "" }
+
+// ## Rolls
+
+pub data Roll { place: Place, called_by: UserId, began: Moment, status: RollStatus = :open }
+
+pub type RollStatus =
+  | open
+  | complete(ended: Moment)
+  | incomplete(ended: Moment, missed: List<PupilId>)
+
+pub data RollIndexes { open: store.Index<TripId> }
+
+pub RollIndexes is store.Indexes<(TripId, RollNumber), Roll> {
+  // The key is unique, so a trip can't have two rolls open.
+  fn add_keys(edit self, key: (TripId, RollNumber), roll: Roll) {
+    if roll.status is :open { @open.add_unique(key.0) }
+  }
+}
+
+pub data Tick { adult_id: UserId, at: Moment }
+
+// ## The log
+
+// Something that an adult did about a pupil.
+pub data Entry { pupil_id: PupilId, adult_id: UserId, at: Moment, event: Event }
+
+pub type Event =
+  | listed(adult_id: UserId)
+  | offered(receiver_id: UserId)
+  | accepted(giver_id: UserId)
+  | declined
+  | withdrawn
+  | ticked(roll: RollNumber)
+  | unticked(roll: RollNumber)
+  | spotted
+  | taken_off(reason: Text)
+
+pub data EntryIndexes { pupil: store.Index<(TripId, PupilId)> }
+
+pub EntryIndexes is store.Indexes<(TripId, Text), Entry> {
+  fn add_keys(edit self, key: (TripId, Text), entry: Entry) { @pupil.add((key.0, entry.pupil_id)) }
+}

@@ -1,6 +1,6 @@
 // The rules that state.stet holds every change to. Each compares the State before a change with the
 // State after it, and `user_id` is whoever made the change.
-import ./state { State }
+import ./state { State, Tick }
 
 // ## Trips and their adults
 
@@ -72,4 +72,60 @@ pub fn adults_with_pupils_stay(before: State, after: State) -> Bool {
       or (after.pupils.count_by(it => it.adult, key) == 0
         and after.pupils.count_by(it => it.receiver, key) == 0)
   })
+}
+
+// ## Rolls
+
+pub fn organizers_run_rolls(before: State, after: State, user_id: Str) -> Bool {
+  after.rolls.all_changes(
+    before.rolls,
+    ((trip_id, _), _, _) => before.is_organizer(trip_id, user_id),
+  )
+}
+
+pub fn ticks_are_by_the_pupils_adult(
+  before: State,
+  after: State,
+  user_id: Str,
+  now: Moment,
+) -> Bool {
+  after.ticks.all_changes(before.ticks, ((trip_id, number, pupil_id), _, new_tick) => {
+    tick = new_tick else return true
+    before.rolls.get((trip_id, number))?.status is some(:open)
+      and before.pupils.get((trip_id, pupil_id))?.adult_id == user_id
+      and tick == Tick { adult_id: user_id, at: now }
+  })
+}
+
+pub fn complete_rolls_miss_nobody(before: State, after: State) -> Bool {
+  after.rolls.all_changes(before.rolls, ((trip_id, number), _, roll) => {
+    roll?.status is not some(:complete(_))
+      or after.pupils.keys_in(:under(trip_id)).all(key => after.ticks.has((trip_id, number, key.1)))
+  })
+}
+
+// Otherwise a roll could be completed by striking off the child that nobody can find.
+pub fn pupils_stay_until_accounted_for(before: State, after: State) -> Bool {
+  after.pupils.all_changes(before.pupils, ((trip_id, _), old_pupil, new_pupil) => {
+    if new_pupil is not none { return true }
+    not before.has_open_roll(trip_id)
+      and (old_pupil?.handover is none or not after.trips.has(trip_id))
+  })
+}
+
+// These rows may only go with their trip.
+pub fn the_past_is_fixed(before: State, after: State) -> Bool {
+  rolls_are_kept = after.rolls.all_changes(before.rolls, ((trip_id, _), old_roll, _) => {
+    old_roll?.status is none | some(:open) or not after.trips.has(trip_id)
+  })
+
+  ticks_are_kept = after.ticks.all_changes(before.ticks, ((trip_id, number, _), _, _) => {
+    after.rolls.get((trip_id, number))?.status is some(:open) or not after.trips.has(trip_id)
+  })
+
+  log_is_kept = after.log.all_changes(before.log, ((trip_id, _), old_entry, _) => {
+    old_entry is none or not after.trips.has(trip_id)
+  })
+
+  rolls_are_kept and ticks_are_kept and log_is_kept
 }

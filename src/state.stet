@@ -19,6 +19,13 @@ pub type State {
 
   // Each belongs to its trip. It outlasts the pupil's place on the list, so the log can name them.
   pub profiles: store.Table<(TripId, PupilId), Private<Profile>> = store.Table(),
+
+  // A trip's rolls are numbered from 1.
+  pub rolls: store.Table<(TripId, RollNumber), Roll, store.InMemory, RollIndexes> = store.Table(),
+  pub ticks: store.Table<(TripId, RollNumber, PupilId), Tick> = store.Table(),
+
+  // An entry's id sorts after those of earlier ones.
+  pub log: store.Table<(TripId, Text), Entry, store.InMemory, EntryIndexes> = store.Table(),
 }
 
 pub State is store.Tables
@@ -45,7 +52,7 @@ pub State is saved_state.Stored {
   // nothing is saved. rules.stet spells each one out, and state.tests breaks each on purpose.
   fn rules(before: State, after: State, edit tx: saved_state.Tx) {
     // A new table won't compile until it's listed here, as a reminder to give it a rule.
-    State { names, trips: _, adults: _, pupils: _, profiles: _ } = after
+    State { names, trips: _, adults: _, pupils: _, profiles: _, rolls: _, ticks: _, log: _ } = after
 
     only_own_name = names.all_changes(before.names, (member_id, _, _) => member_id == tx.user_id)
     tx.guard_rule(
@@ -82,6 +89,34 @@ pub State is saved_state.Stored {
       rules.handovers_are_by_those_concerned(before, after, tx.user_id),
     )
     proved require kept_handovers
+
+    kept_rolls = tx.keeps_rule(
+      "only an organizer calls or ends a roll",
+      rules.organizers_run_rolls(before, after, tx.user_id),
+    )
+    proved require kept_rolls
+
+    kept_ticks = tx.keeps_rule(
+      "a pupil is ticked only during the roll, by whoever has them",
+      rules.ticks_are_by_the_pupils_adult(before, after, tx.user_id, tx.now),
+    )
+    proved require kept_ticks
+
+    kept_complete = tx.keeps_rule(
+      "a roll is complete only when every pupil has been ticked",
+      rules.complete_rolls_miss_nobody(before, after),
+    )
+    proved require kept_complete
+
+    kept_pupils = tx.keeps_rule(
+      "nobody is taken off the list during a roll or a handover",
+      rules.pupils_stay_until_accounted_for(before, after),
+    )
+    proved require kept_pupils
+
+    kept_past =
+      tx.keeps_rule("ended rolls and the log never change", rules.the_past_is_fixed(before, after))
+    proved require kept_past
   }
 
   // These are also tested on all the rows that a new release starts with.
@@ -105,4 +140,8 @@ pub fn State.is_organizer(self, trip_id: Str, user_id: Str) -> Bool {
   claim result == (@adults.get((trip_id, user_id)) is some(adult) and adult.role is :organizer)
 
   @adults.get((trip_id, user_id))?.role == :organizer
+}
+
+pub fn State.has_open_roll(self, trip_id: Str) -> Bool {
+  @rolls.count_by(it => it.open, trip_id) > 0
 }

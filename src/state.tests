@@ -25,7 +25,10 @@ fn give(edit db: State, pupil_id: Str, adult_id: Str) {
 
 // Returns whether the rules let `user_id` make this edit.
 fn is_allowed(user_id: Str, role: Int = 0, make_edit: fn(edit State)) -> Bool {
-  before = sample_state()
+  is_allowed_from(sample_state(), user_id, role, make_edit)
+}
+
+fn is_allowed_from(before: State, user_id: Str, role: Int = 0, make_edit: fn(edit State)) -> Bool {
   var after = copy before, tx = saved_state.fake_tx(user_id, Moment.epoch(), role)
   make_edit(edit after)
   saved_state.run_rules(before, after, edit tx)
@@ -96,4 +99,66 @@ test "a pupil is only given or offered to an adult on the trip" {
 test "an adult with pupils stays on the trip" {
   expect is_allowed("ann", db => db.adults.remove(("zoo", "ed")))
   expect not is_allowed("ann", db => db.adults.remove(("zoo", each("bo", "cy"))))
+}
+
+// ## Rolls
+
+// Both pupils were ticked in roll 1. Roll 2 is open, and so far only Ben has been ticked.
+fn during_a_roll() -> State {
+  var db = sample_state()
+  set_roll(edit db, 1, :complete(Moment.epoch()))
+  for pupil_id in ["ava", "ben"] { tick(edit db, 1, pupil_id, "bo") }
+  set_roll(edit db, 2, :open)
+  tick(edit db, 2, "ben", "bo")
+  db.log.insert(("zoo", "1"), Entry {
+    pupil_id: "ben",
+    adult_id: "bo",
+    at: Moment.epoch(),
+    event: :ticked(2),
+  })
+
+  db
+}
+
+fn set_roll(edit db: State, number: Int, status: RollStatus) {
+  db.rolls.put(("zoo", number), Roll { place: "", called_by: "ann", began: Moment.epoch(), status })
+}
+
+fn tick(edit db: State, number: Int, pupil_id: Str, adult_id: Str) {
+  db.ticks.put(("zoo", number, pupil_id), Tick { adult_id, at: Moment.epoch() })
+}
+
+test "only an organizer calls or ends a roll" {
+  user_id = each("ann", "bo", "mal")
+  given_up = RollStatus.incomplete(Moment.epoch(), ["ava"])
+  expect is_allowed(user_id, db => set_roll(edit db, 1, :open)) == (user_id == "ann")
+  expect is_allowed_from(during_a_roll(), user_id, db => set_roll(edit db, 2, given_up))
+    == (user_id == "ann")
+}
+
+test "a pupil is ticked only during the roll, by whoever has them" {
+  (user_id, named) = (each("ann", "bo", "cy"), each("ann", "bo", "cy"))
+  expect is_allowed_from(during_a_roll(), user_id, db => tick(edit db, 2, "ava", named))
+    == (user_id == "bo" and named == "bo")
+  expect not is_allowed_from(during_a_roll(), "bo", db => tick(edit db, 3, "ava", "bo"))
+}
+
+test "a roll is complete only when every pupil has been ticked" {
+  var before = during_a_roll()
+  expect not is_allowed_from(before, "ann", db => set_roll(edit db, 2, :complete(Moment.epoch())))
+  tick(edit before, 2, "ava", "bo")
+  expect is_allowed_from(before, "ann", db => set_roll(edit db, 2, :complete(Moment.epoch())))
+}
+
+test "nobody is taken off the list during a roll or a handover" {
+  expect not is_allowed_from(during_a_roll(), "ann", db => db.pupils.remove(("zoo", "ava")))
+  expect not is_allowed("ann", db => db.pupils.remove(("zoo", "ben")))
+}
+
+test "ended rolls and the log never change" {
+  before = during_a_roll()
+  expect is_allowed_from(before, "bo", db => db.ticks.remove(("zoo", 2, "ben")))
+  expect not is_allowed_from(before, "bo", db => db.ticks.remove(("zoo", 1, "ben")))
+  expect not is_allowed_from(before, "ann", db => db.rolls.remove(("zoo", 1)))
+  expect not is_allowed_from(before, "ann", db => db.log.remove(("zoo", "1")))
 }
