@@ -2,7 +2,7 @@
 // themselves.
 import calls
 import server/backend { User }
-import ./state { State, Trip, TripRole }
+import ./state { JoinRequest, State, Trip, TripRole }
 
 // An adult who is on a trip. Only this module can make one, so an export can't skip the check.
 pub check Viewer { pub readonly trip_id: Text, pub readonly id: Text, role: TripRole }
@@ -15,7 +15,21 @@ pub fn adult(db: State, user: User, trip_id: Str) -> Viewer {
   Viewer { trip_id, id: user.id, role: place.role }
 }
 
+pub fn organizer(db: State, user: User, trip_id: Str) -> Viewer {
+  claim succeeds == db.is_organizer(trip_id, user.id)
+
+  viewer = adult(db, user, trip_id)
+  if not viewer.is_organizer() {
+    fail calls.forbidden("Only an organizer of the trip can do that.")
+  }
+
+  viewer
+}
+
 pub fn Viewer.is_organizer(self) -> Bool { @role is :organizer }
+
+// The key of one of the trip's rows.
+pub fn Viewer.key(self, id: Str) -> (Text, Text) { (@trip_id, id) }
 
 // ## Trips
 
@@ -26,6 +40,30 @@ pub fn places(db: State, user: User) -> List<Viewer> {
 
 pub fn trip(db: State, viewer: Viewer) -> Trip {
   db.trips.get(viewer.trip_id) else fail no_such_trip()
+}
+
+pub type Standing = outside | waiting | on_the_trip
+
+// Returns the trip that a link is for, with its id, and how far the user has got with joining it.
+pub fn linked_trip(db: State, user: User, code: Str) -> (Text, Trip, Standing) {
+  (trip_id, found) = db.trips.find(it => it.join_code, code)
+    else fail calls.not_found("This link doesn't work. Ask the trip's organizer for a new one.")
+  key = (trip_id, user.id)
+  standing: Standing = if db.adults.has(key) {
+    :on_the_trip
+  } else if db.requests.has(key) {
+    :waiting
+  } else {
+    :outside
+  }
+
+  (trip_id, found, standing)
+}
+
+// A chaperone sees none of these.
+pub fn requests(db: State, viewer: Viewer) -> List<(Text, JoinRequest)> {
+  if not viewer.is_organizer() { return [] }
+  db.requests.all().under(viewer.trip_id).map(row => (row.key().1, row.value()))
 }
 
 fn no_such_trip() -> calls.CallError {

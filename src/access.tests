@@ -13,6 +13,8 @@ test "each route keeps users apart" with scenarios {
   access_test.run(play, set_up_users, [
     :shared("/_calls/account/join"),
     :shared("/_calls/reset/*"),
+    :shared_input("/_calls/invitations/open", "code"),
+    :shared_input("/_calls/invitations/ask_to_join", "code"),
   ])
 }
 

@@ -26,7 +26,17 @@ type RollNumber = Int
 
 // ## Trips and their adults
 
-pub data Trip { name: TripName, date: time.Date }
+// Whoever has the code may ask to join.
+pub data Trip { name: TripName, date: time.Date, join_code: Text }
+
+pub data TripIndexes { join_code: store.Index<Text> }
+
+pub TripIndexes is store.Indexes<TripId, Trip> {
+  fn add_keys(edit self, _id: TripId, trip: Trip) { @join_code.add_unique(trip.join_code) }
+}
+
+// Anyone can choose any name, so an organizer also sees the address, which has been confirmed.
+pub data JoinRequest { email: Text, phone: Phone }
 
 pub type TripRole = organizer | chaperone
 

@@ -11,6 +11,12 @@ pub fn organizers_change_trips(before: State, after: State, user_id: Str) -> Boo
   })
 }
 
+pub fn people_ask_for_themselves(before: State, after: State, user_id: Str) -> Bool {
+  after.requests.all_changes(before.requests, ((trip_id, asker_id), _, request) => {
+    asker_id == user_id or (request is none and before.is_organizer(trip_id, user_id))
+  })
+}
+
 // An organizer can change every place but their own, so a trip always keeps one.
 pub fn organizers_choose_adults(before: State, after: State, user_id: Str) -> Bool {
   after.adults.all_changes(before.adults, ((trip_id, adult_id), old_adult, new_adult) => {

@@ -13,7 +13,8 @@ import ./rules
 pub type State {
   // Show these to others, and not email addresses.
   pub names: store.Table<UserId, UserName> = store.Table(),
-  pub trips: store.Table<TripId, Trip> = store.Table(),
+  pub trips: store.Table<TripId, Trip, store.InMemory, TripIndexes> = store.Table(),
+  pub requests: store.Table<(TripId, UserId), JoinRequest> = store.Table(),
   pub adults: store.Table<(TripId, UserId), Adult, store.InMemory, AdultIndexes> = store.Table(),
   pub pupils: store.Table<(TripId, PupilId), Pupil, store.InMemory, PupilIndexes> = store.Table(),
 
@@ -52,7 +53,17 @@ pub State is saved_state.Stored {
   // nothing is saved. rules.stet spells each one out, and state.tests breaks each on purpose.
   fn rules(before: State, after: State, edit tx: saved_state.Tx) {
     // A new table won't compile until it's listed here, as a reminder to give it a rule.
-    State { names, trips: _, adults: _, pupils: _, profiles: _, rolls: _, ticks: _, log: _ } = after
+    State {
+      names,
+      trips: _,
+      requests: _,
+      adults: _,
+      pupils: _,
+      profiles: _,
+      rolls: _,
+      ticks: _,
+      log: _,
+    } = after
 
     only_own_name = names.all_changes(before.names, (member_id, _, _) => member_id == tx.user_id)
     tx.guard_rule(
@@ -65,6 +76,12 @@ pub State is saved_state.Stored {
       rules.organizers_change_trips(before, after, tx.user_id),
     )
     proved require kept_trips
+
+    kept_requests = tx.keeps_rule(
+      "nobody asks to join in someone else's name",
+      rules.people_ask_for_themselves(before, after, tx.user_id),
+    )
+    proved require kept_requests
 
     kept_adults = tx.keeps_rule(
       "only an organizer lets an adult in or gives a role",

@@ -7,7 +7,7 @@ const friday = time.Date.parse("2027-03-05") else panic("that's a date")
 // offered Ben to Cy.
 fn sample_state() -> State {
   var db = State {}
-  db.trips.insert("zoo", Trip { name: "Zoo", date: friday })
+  db.trips.insert("zoo", Trip { name: "Zoo", date: friday, join_code: "code" })
   db.adults.insert(("zoo", "ann"), Adult { role: :organizer })
   for id in ["bo", "cy", "ed"] { db.adults.insert(("zoo", id), Adult { role: :chaperone }) }
   db.pupils.insert(("zoo", "ava"), Pupil { adult_id: "bo" })
@@ -42,9 +42,15 @@ test "only staff can set someone else's name" {
 }
 
 test "only an organizer changes a trip" {
-  renamed = Trip { name: "Farm", date: friday }
+  renamed = Trip { name: "Farm", date: friday, join_code: "code" }
   expect is_allowed("ann", db => db.trips.put("zoo", renamed))
   expect not is_allowed(each("bo", "mal", ""), db => db.trips.put("zoo", renamed))
+}
+
+test "nobody asks to join in someone else's name" {
+  (user_id, request) =
+    (each("ann", "di", "mal"), JoinRequest { email: "di@example.com", phone: "" })
+  expect is_allowed(user_id, db => db.requests.put(("zoo", "di"), request)) == (user_id == "di")
 }
 
 test "only an organizer lets an adult in or gives a role" {

@@ -25,9 +25,13 @@ export query mine(user: User, db: State) -> List<TripSummary> {
     .sorted_by(trip => trip.details.date)
 }
 
+export query one(user: User, db: State, trip_id: Text) -> TripSummary {
+  summary_for(db, access.adult(db, user, trip_id))
+}
+
 export mutation create(user: User, edit db: State, edit tx: Tx, details: TripDetails) -> Text {
   trip_id = tx.new_id()
-  db.trips.insert(trip_id, Trip { name: details.name, date: details.date })
+  db.trips.insert(trip_id, Trip { name: details.name, date: details.date, join_code: tx.new_id() })
   db.adults.insert((trip_id, user.id), Adult { role: :organizer })
   trip_id
 }

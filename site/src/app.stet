@@ -4,8 +4,10 @@ import calls { CallError }
 import site
 import ./layout { Layout }
 import ./account_screen
+import ./join_screen
 import ./people_screen
 import ./reset_screens
+import ./team_screen
 import ./trips_screen
 import ./welcome { Welcome }
 

@@ -1,6 +1,7 @@
 // The first screen, which lists someone's trips and starts a new one.
 import icons { Icon }
 import locale
+import router
 import widgets/dialog
 import ../../src/trips { TripSummary }
 import ./layout { Field, HomeLayout }
@@ -61,8 +62,8 @@ view NewTripDialog(on.close) {
   <dialog.Dialog aria-label="Start a trip" on.close={on.close()}>
     <form
       on.submit={
-        _ = await Server.trips.create(form)
-        await on.close()
+        trip_id = await Server.trips.create(form)
+        router.push("/trips/{trip_id}/team")
       }
     >
       <h2>"Start a trip"</h2>
