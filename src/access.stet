@@ -2,7 +2,7 @@
 // themselves.
 import calls
 import server/backend { User }
-import ./state { JoinRequest, State, Trip, TripRole }
+import ./state { Adult, JoinRequest, State, Trip, TripRole }
 
 // An adult who is on a trip. Only this module can make one, so an export can't skip the check.
 pub check Viewer { pub readonly trip_id: Text, pub readonly id: Text, role: TripRole }
@@ -19,11 +19,14 @@ pub fn organizer(db: State, user: User, trip_id: Str) -> Viewer {
   claim succeeds == db.is_organizer(trip_id, user.id)
 
   viewer = adult(db, user, trip_id)
-  if not viewer.is_organizer() {
+  viewer.check_is_organizer()
+  viewer
+}
+
+fn Viewer.check_is_organizer(self) {
+  if not @is_organizer() {
     fail calls.forbidden("Only an organizer of the trip can do that.")
   }
-
-  viewer
 }
 
 pub fn Viewer.is_organizer(self) -> Bool { @role is :organizer }
@@ -68,4 +71,24 @@ pub fn requests(db: State, viewer: Viewer) -> List<(Text, JoinRequest)> {
 
 fn no_such_trip() -> calls.CallError {
   calls.not_found("You aren't on this trip, or it has been deleted.")
+}
+
+// ## Adults
+
+pub fn teammate(db: State, viewer: Viewer, adult_id: Str) -> Adult {
+  db.adults.get(viewer.key(adult_id))
+    else fail calls.not_found("That adult is no longer on the trip.")
+}
+
+// An organizer manages everyone's place but their own, and a chaperone only their own.
+pub fn teammate_to_manage(db: State, viewer: Viewer, adult_id: Str) -> Adult {
+  if adult_id != viewer.id {
+    viewer.check_is_organizer()
+  } else if viewer.is_organizer() {
+    fail calls.forbidden(
+      "A trip needs an organizer, so only another organizer can do that for you."
+    )
+  }
+
+  teammate(db, viewer, adult_id)
 }

@@ -1,0 +1,78 @@
+import tasks
+import test_tabs { css }
+import server/scenarios { becomes_true }
+import ./invitations
+import ./main { play }
+import ./zoo { only_organizers, zoo_without_pupils }
+
+with scenarios
+
+test "an adult's number becomes a link that the others can call" with test_tabs {
+  play(() => {
+    trip = zoo_without_pupils()
+    bo = trip.open(trip.bo, "/team")
+    bo.type("Your phone number on the day", "+44 7700 900456")
+    bo.click("Save number")
+    expect trip.open(trip.cy, "/team").attribute("Call Bo", "href") == "tel:+447700900456"
+  })
+}
+
+test "an organizer promotes one chaperone and removes another, who loses the trip at once"
+    with test_tabs {
+  play(() => {
+    trip = zoo_without_pupils()
+    (ann, cy) = (trip.open(trip.ann, "/team"), trip.open(trip.cy, "/team"))
+    ann.click("Manage Bo")
+    ann.click("Make organizer")
+    ann.click("Manage Cy")
+    ann.click("Remove from the trip")
+    ann.click("Remove")
+    expect ann.texts(css(".adults div > *"))
+      == ["Ann (you)", "Organizer · 0 pupils", "Bo", "Organizer · 0 pupils"]
+    expect becomes_true(2s, () => cy.is_visible("You aren't on this trip, or it has been deleted."))
+  })
+}
+
+test "a chaperone can leave, but can't manage anyone" with test_tabs {
+  play(() => {
+    trip = zoo_without_pupils()
+    for call in [
+      Server.team.remove(trip.id, trip.cy.id),
+      Server.team.set_role(trip.id, trip.bo.id, :organizer),
+      Server.invitations.let_in(trip.id, trip.cy.id),
+      Server.invitations.turn_away(trip.id, trip.cy.id),
+      Server.invitations.replace_link(trip.id),
+    ] {
+      expect trip.bo.refusal(call) == only_organizers
+    }
+
+    expect trip.bo.client.send(Server.invitations.queue(trip.id)) fails e and e.kind is :forbidden
+    bo = trip.open(trip.bo, "/team")
+    expect not bo.is_visible("Manage Cy") and not bo.is_visible("Invite chaperones")
+    bo.click("Leave")
+    bo.click("Leave the trip")
+    expect bo.is_visible("No trips coming up")
+  })
+}
+
+test "a trip keeps an organizer, even if two of them demote each other at once" {
+  play(() => {
+    trip = zoo_without_pupils()
+    expect trip.ann.refusal(Server.team.remove(trip.id, trip.ann.id)).starts_with("A trip needs")
+    expect trip.ann.refusal(Server.team.set_role(trip.id, trip.ann.id, :chaperone))
+      .starts_with("A trip needs")
+
+    trip.ann.send(Server.team.set_role(trip.id, trip.bo.id, :organizer))
+    rivals = [trip.ann, trip.bo]
+    simulate(only: [], () => {
+      _ = tasks.map_index(
+        2,
+        i => rivals[i].client.post_call(
+          Server.team.set_role(trip.id, rivals[1 - i].id, :chaperone)
+        ),
+      )
+    })
+
+    expect trip.cy.client.send(Server.team.list(trip.id)).count(it => it.role is :organizer) == 1
+  })
+}
