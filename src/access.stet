@@ -2,17 +2,29 @@
 // themselves.
 import calls
 import server/backend { User }
-import ./state { Adult, JoinRequest, State, Trip, TripRole }
+import server/private_rows { Reader }
+import ./account { name_of }
+import ./state { Adult, JoinRequest, Profile, Pupil, PupilName, State, Trip, TripRole }
 
 // An adult who is on a trip. Only this module can make one, so an export can't skip the check.
-pub check Viewer { pub readonly trip_id: Text, pub readonly id: Text, role: TripRole }
+pub check Viewer {
+  pub readonly trip_id: Text,
+  pub readonly id: Text,
+  role: TripRole,
+  reader: Reader,
+}
 
 // A stranger gets the same answer whether or not the trip exists.
 pub fn adult(db: State, user: User, trip_id: Str) -> Viewer {
   claim succeeds == db.adults.has((trip_id, user.id))
+  claim if succeeds {
+    result.reader.owner == trip_id
+      and result.id == user.id
+      and result.is_organizer() == db.is_organizer(trip_id, user.id)
+  }
 
   place = db.adults.get((trip_id, user.id)) else fail no_such_trip()
-  Viewer { trip_id, id: user.id, role: place.role }
+  Viewer { trip_id, id: user.id, role: place.role, reader: private_rows.read_as(trip_id) }
 }
 
 pub fn organizer(db: State, user: User, trip_id: Str) -> Viewer {
@@ -91,4 +103,69 @@ pub fn teammate_to_manage(db: State, viewer: Viewer, adult_id: Str) -> Adult {
   }
 
   teammate(db, viewer, adult_id)
+}
+
+// ## Pupils
+
+pub type PupilAction = see | read_care_note
+
+table pupil_rules(action: PupilAction, has_them: Bool, is_receiver: Bool, role: TripRole) -> Bool {
+  :see            | _    | _    | _          => true
+  :read_care_note | true | _    | _          => true
+  :read_care_note | _    | true | _          => true
+  :read_care_note | _    | _    | :organizer => true
+  _               | _    | _    | _          => false
+}
+
+pub fn Viewer.may(self, action: PupilAction, child: Pupil) -> Bool {
+  pupil_rules(
+    action,
+    has_them: child.adult_id == @id,
+    is_receiver: child.handover?.receiver_id == @id,
+    role: @role,
+  )
+}
+
+// Returns each pupil who is on the list, with their id.
+pub fn pupils(db: State, viewer: Viewer) -> List<(Text, Pupil)> {
+  db.pupils.all().under(viewer.trip_id).map(row => (row.key().1, row.value()))
+}
+
+// Returns the pupil if the viewer may do `action` about them.
+pub fn pupil(db: State, viewer: Viewer, pupil_id: Str, action: PupilAction) -> Pupil {
+  found = db.pupils.get(viewer.key(pupil_id)) else fail no_such_pupil()
+  if not viewer.may(action, found) {
+    fail calls.forbidden(
+      "{pupil_name(db, viewer, pupil_id)} is with {name_of(db, found.adult_id)}."
+    )
+  }
+
+  found
+}
+
+// The log also names pupils who have been taken off the list.
+pub fn pupil_name(db: State, viewer: Viewer, pupil_id: Str) -> PupilName {
+  whole_profile(db, viewer, pupil_id).name
+}
+
+// The care note is blank unless the viewer may read it.
+pub fn profile(db: State, viewer: Viewer, pupil_id: Str) -> Profile {
+  claim if succeeds and result.care_note != "" {
+    viewer.role is :organizer
+      or (db.pupils.get((viewer.trip_id, pupil_id)) is some(child)
+        and (child.adult_id == viewer.id or child.handover?.receiver_id == viewer.id))
+  }
+
+  may_read_note = viewer.may(:read_care_note, pupil(db, viewer, pupil_id, :see))
+  whole = whole_profile(db, viewer, pupil_id)
+  if may_read_note { whole } else { Profile { ..whole, care_note: "" } }
+}
+
+fn whole_profile(db: State, viewer: Viewer, pupil_id: Str) -> Profile {
+  stored = db.profiles.get(viewer.key(pupil_id)) else fail no_such_pupil()
+  stored.read(viewer.reader) else fail no_such_pupil()
+}
+
+fn no_such_pupil() -> calls.CallError {
+  calls.not_found("That pupil is no longer on this trip's list.")
 }

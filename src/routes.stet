@@ -3,8 +3,10 @@ import server/backend
 import server/http
 import ./account
 import ./account_mail
+import ./board
 import ./invitations
 import ./people
+import ./pupils
 import ./reset
 import ./state { database }
 import ./team
@@ -20,8 +22,10 @@ pub fn config() -> http.Config {
 // A file's add_routes serves its queries and mutations.
 pub fn add(edit router: backend.Router) {
   account.add_routes(edit router)
+  board.add_routes(edit router)
   invitations.add_routes(edit router)
   people.add_routes(edit router)
+  pupils.add_routes(edit router)
   reset.add_routes(edit router)
   team.add_routes(edit router)
   trips.add_routes(edit router)

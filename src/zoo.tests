@@ -1,14 +1,24 @@
 // The trip that most scenes start from. Ann organizes it, and Bo and Cy are its chaperones.
-import calls { ExportCall }
+import calls { Edit, ExportCall, Seen }
 import test_tabs { BrowserTab }
 import server/scenarios { TestClient }
 import ./account { joined }
+import ./board { Board, PupilCard }
 import ./invitations
+import ./pupils { PupilDetails }
 import ./team
 import ./trips { new_trip }
 
 pub data Person { client: TestClient, id: Text }
 pub data Zoo { id: Text, ann: Person, bo: Person, cy: Person }
+
+// Bo has Ava, Ben and Cal, and Cy has Dee.
+pub fn zoo_trip() -> Zoo {
+  trip = zoo_without_pupils()
+  trip.ann.send(Server.pupils.add(trip.id, "Cal\nAva\nBen", trip.bo.id))
+  trip.ann.send(Server.pupils.add(trip.id, "Dee", trip.cy.id))
+  trip
+}
 
 pub fn zoo_without_pupils() -> Zoo {
   client = joined("Ann")
@@ -43,4 +53,27 @@ pub const only_organizers = "Only an organizer of the trip can do that."
 // Opens one of the trip's screens, such as "/team".
 pub fn Zoo.open(self, person: Person, screen: Str = "") -> BrowserTab {
   person.client.open_tab("/trips/{@id}{screen}")
+}
+
+pub fn Zoo.board(self, person: Person) -> Board { person.client.send(Server.board.current(@id)) }
+
+pub fn Zoo.pupil(self, name: Str) -> PupilCard {
+  @board(@ann).pupils.first_where(it => it.details.name == name) else panic("they aren't listed")
+}
+
+pub fn Zoo.who_has_whom(self) -> Text {
+  @board(@ann).pupils.map(it => "{it.details.name}: {it.adult.name}").join(", ")
+}
+
+pub fn Zoo.describe(self, name: Str, details: PupilDetails) {
+  card = @pupil(name)
+  _ = @ann.client.send(Server.pupils.update(@id, card.id, Edit.of(card.details, details)))
+}
+
+// ## Calls
+// Each is what a screen would send just now, so one that's kept for later is from a stale screen.
+
+pub fn Zoo.take_off(self, name: Str) -> ExportCall<()> {
+  card = @pupil(name)
+  Server.pupils.take_off(@id, card.id, Seen.of(card.adult.id), "Collected early")
 }

@@ -1,0 +1,35 @@
+// Where every pupil stands just now. The screens for the day all draw from this one query, so they
+// can't disagree.
+import extra/text_order
+import server/backend { User }
+import ./access { Viewer }
+import ./account { name_of }
+import ./pupils { PupilDetails }
+import ./state { Pupil, State }
+import ./team { Teammate }
+
+pub data Board { is_organizer: Bool, adults: List<Teammate>, pupils: List<PupilCard> }
+
+pub data Who { id: Text, name: Text, is_me: Bool }
+
+// The care note is blank unless the viewer may read it.
+pub data PupilCard { key id: Text, details: PupilDetails, adult: Who }
+
+export query current(user: User, db: State, trip_id: Text) -> Board {
+  viewer = access.adult(db, user, trip_id)
+  var cards = access.pupils(db, viewer).map(((id, pupil)) => card_for(db, viewer, id, pupil))
+  text_order.sort_by(edit cards, card => card.details.name)
+  Board { is_organizer: viewer.is_organizer(), adults: team.teammates(db, viewer), pupils: cards }
+}
+
+fn card_for(db: State, viewer: Viewer, id: Str, pupil: Pupil) -> PupilCard {
+  PupilCard {
+    id,
+    details: pupils.details_of(db, viewer, id),
+    adult: who(db, viewer, pupil.adult_id),
+  }
+}
+
+fn who(db: State, viewer: Viewer, id: Str) -> Who {
+  Who { id, name: name_of(db, id), is_me: id == viewer.id }
+}

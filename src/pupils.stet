@@ -1,0 +1,143 @@
+// An organizer's list of pupils.
+import calls { Edit, Seen }
+import unicode
+import server/backend { Tx, User }
+import server/private_rows { Private }
+import ./access { Viewer }
+import ./log
+import ./state { Note, Profile, Pupil, PupilName, State }
+import ./team
+
+// Every adult's phone is sent the whole list, so it can't be endless.
+const max_pupils = 500
+
+pub data PupilDetails { name: PupilName, description: Note, care_note: Note }
+
+pub type Reason = Text
+  where not it.is_blank() and it.char_count() <= 200, "Give a reason, in up to 200 characters."
+
+pub fn details_of(db: State, viewer: Viewer, pupil_id: Str) -> PupilDetails {
+  Profile { name, description, care_note } = access.profile(db, viewer, pupil_id)
+  PupilDetails { name, description, care_note }
+}
+
+// `names` has one on each line. With no `adult_id`, they're shared out among all the adults.
+export mutation add(
+  user: User,
+  edit db: State,
+  edit tx: Tx,
+  trip_id: Text,
+  names: Text,
+  adult_id: Text?,
+) {
+  viewer = access.organizer(db, user, trip_id)
+  new_names = read_names(names, room: max_pupils - db.pupils.count_under(trip_id))
+  check_distinct(names_in_use(db, viewer), new_names, field: "names")
+  for name in new_names {
+    given_to = adult_id else least_busy_adult(db, viewer)
+    _ = access.teammate(db, viewer, given_to)
+    pupil_id = tx.new_id()
+    db.pupils.insert(viewer.key(pupil_id), Pupil { adult_id: given_to })
+    db.profiles.insert(viewer.key(pupil_id), Private(trip_id, Profile { name }))
+    log.record(edit db, edit tx, viewer, pupil_id, :listed(given_to))
+  }
+}
+
+fn least_busy_adult(db: State, viewer: Viewer) -> Text {
+  team.teammates(db, viewer).min_by(adult => adult.pupil_count)?.id
+    else panic("the viewer is on the trip")
+}
+
+export mutation update(
+  user: User,
+  edit db: State,
+  trip_id: Text,
+  pupil_id: Text,
+  change: Edit<PupilDetails>,
+) -> PupilDetails {
+  viewer = access.organizer(db, user, trip_id)
+  saved = details_of(db, viewer, pupil_id)
+  var details = change.over(saved)
+  details.name = tidy_name(details.name) else fail calls.invalid("Enter a name.", field: "name")
+  check_distinct(
+    names_in_use(db, viewer).filter(it => it != saved.name),
+    [details.name],
+    field: none,
+  )
+
+  PupilDetails { name, description, care_note } = details
+  db.profiles.put(viewer.key(pupil_id), Private(trip_id, Profile { name, description, care_note }))
+  details
+}
+
+// `seen_adult_id` is the adult that the organizer believes has the pupil.
+export mutation take_off(
+  user: User,
+  edit db: State,
+  edit tx: Tx,
+  trip_id: Text,
+  pupil_id: Text,
+  seen_adult_id: Seen<Text>,
+  reason: Reason,
+) {
+  viewer = access.organizer(db, user, trip_id)
+  pupil = access.pupil(db, viewer, pupil_id, :see)
+  name = access.pupil_name(db, viewer, pupil_id)
+  seen_adult_id.check_unchanged(
+    pupil.adult_id,
+    message: "{name} has just moved to another adult. Check, and try again.",
+  )
+  if db.has_open_roll(trip_id) {
+    fail calls.invalid("Nobody can be taken off the list during a roll. End the roll first.")
+  }
+
+  if pupil.handover is not none {
+    fail calls.invalid("{name} is in the middle of a handover. Settle that first.")
+  }
+
+  db.pupils.remove(viewer.key(pupil_id))
+  db.profiles.put(viewer.key(pupil_id), Private(trip_id, Profile { name }))
+  log.record(edit db, edit tx, viewer, pupil_id, :taken_off(reason))
+}
+
+// ## Names
+
+// A tab becomes a space, so first names and surnames can be pasted from two columns.
+fn tidy_name(typed: Str) -> PupilName? {
+  PupilName.of(unicode.trim(typed).words().list().join(" "))
+}
+
+fn read_names(text: Str, room: Int) -> List<PupilName> {
+  lines = text.lines().filter(line => not unicode.trim(line).is_empty())
+  if lines.is_empty() {
+    fail calls.invalid("Enter at least one name.", field: "names")
+  }
+
+  if lines.size > room {
+    fail calls.invalid("A trip can have up to {max_pupils} pupils.", field: "names")
+  }
+
+  lines.map(line => {
+    tidy_name(line) else fail calls.invalid(
+      "“{line.first_bytes(20)}…” is too long. Put each name on a line of its own.",
+      field: "names",
+    )
+  })
+}
+
+fn names_in_use(db: State, viewer: Viewer) -> List<PupilName> {
+  access.pupils(db, viewer).map(((id, _)) => access.pupil_name(db, viewer, id))
+}
+
+// If two pupils had the same name, an adult could tick one on seeing the other.
+fn check_distinct(in_use: [PupilName], new_names: [PupilName], field: Str?) {
+  var taken = Set.of(in_use.map(name => unicode.name_key(name)))
+  for name in new_names {
+    if not taken.add(unicode.name_key(name)) {
+      fail calls.invalid(
+        "Two pupils would be called {name}. Add an initial to tell them apart.",
+        field: field,
+      )
+    }
+  }
+}

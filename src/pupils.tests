@@ -1,0 +1,91 @@
+import server/scenarios
+import ./main { play }
+import ./zoo { only_organizers, zoo_trip, zoo_without_pupils }
+
+with scenarios
+
+pub const inhaler = PupilDetails {
+  name: "Ava",
+  description: "Red coat",
+  care_note: "Inhaler in her bag",
+}
+
+test "a pasted list is tidied" {
+  expect read_names("  Ava\tKhan \r\n\n\u{a0}\nBen   Ode", room: 2) == ["Ava Khan", "Ben Ode"]
+}
+
+test "a list with a mistake in it adds nobody, and the refusal says what's wrong" {
+  play(() => {
+    trip = zoo_trip()
+    mistakes: List<(Text, Text)> = [
+      (" \n", "Enter at least one name."),
+      ("Eve\nAVA", "Two pupils would be called AVA. Add an initial to tell them apart."),
+      ("Zoë\nZOË", "Two pupils would be called ZOË. Add an initial to tell them apart."),
+      (
+        "Eve, ".repeat(20),
+        "“Eve, Eve, Eve, Eve, …” is too long. Put each name on a line of its own.",
+      ),
+      (List.filled_by(497, n => "Pupil {n}").join("\n"), "A trip can have up to 500 pupils."),
+    ]
+
+    for (names, message) in mistakes {
+      expect trip.ann.refusal(Server.pupils.add(trip.id, names, none)) == message
+    }
+
+    expect trip.ann.refusal(Server.pupils.add(trip.id, "Eve", "nobody"))
+      == "That adult is no longer on the trip."
+    expect trip.who_has_whom() == "Ava: Bo, Ben: Bo, Cal: Bo, Dee: Cy"
+  })
+}
+
+test "sharing out fills the smallest groups first" {
+  play(() => {
+    trip = zoo_trip()
+    trip.ann.send(Server.pupils.add(trip.id, "Eve\nFin\nGus\nHal\nIda", none))
+    expect trip.board(trip.ann).adults.map(it => it.pupil_count) == [3, 3, 3]
+  })
+}
+
+test "a chaperone can't change the list" {
+  play(() => {
+    trip = zoo_trip()
+    ava = trip.pupil("Ava")
+    expect trip.bo.refusal(Server.pupils.add(trip.id, "Eve", trip.bo.id)) == only_organizers
+    expect trip.bo.refusal(trip.take_off("Ava")) == only_organizers
+    expect trip.bo.client.send(
+      Server.pupils.update(trip.id, ava.id, Edit.of(ava.details, inhaler))
+    ) fails e and e.message == only_organizers
+  })
+}
+
+test "a pupil can't be renamed to another's name" {
+  play(() => {
+    trip = zoo_trip()
+    expect trip.describe("Ben", inhaler) fails e
+      and e.message.starts_with("Two pupils would be called Ava.")
+  })
+}
+
+test "a care note is only for organizers and the pupil's own adult" {
+  play(() => {
+    trip = zoo_trip()
+    trip.describe("Ava", inhaler)
+    for reader in [trip.ann, trip.bo] { expect trip.board(reader).pupils[0].details == inhaler }
+    expect trip.board(trip.cy).pupils[0].details == PupilDetails { ..inhaler, care_note: "" }
+  })
+}
+
+test "an adult can't leave or be removed until they have no pupils" {
+  play(() => {
+    trip = zoo_trip()
+    removal = Server.team.remove(trip.id, trip.cy.id)
+    for person in [trip.ann, trip.cy] {
+      expect person.refusal(removal)
+        == "Cy still has pupils. Another adult has to accept them first."
+    }
+
+    trip.ann.send(trip.take_off("Dee"))
+    trip.cy.send(removal)
+    expect trip.who_has_whom() == "Ava: Bo, Ben: Bo, Cal: Bo"
+  })
+}
