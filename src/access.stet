@@ -107,14 +107,21 @@ pub fn teammate_to_manage(db: State, viewer: Viewer, adult_id: Str) -> Adult {
 
 // ## Pupils
 
-pub type PupilAction = see | read_care_note
+// Whoever may offer a pupil may also withdraw the offer.
+pub type PupilAction = see | read_care_note | offer | answer
 
 table pupil_rules(action: PupilAction, has_them: Bool, is_receiver: Bool, role: TripRole) -> Bool {
-  :see            | _    | _    | _          => true
-  :read_care_note | true | _    | _          => true
-  :read_care_note | _    | true | _          => true
-  :read_care_note | _    | _    | :organizer => true
-  _               | _    | _    | _          => false
+  :see                       | _    | _    | _          => true
+  :read_care_note or :offer  | true | _    | _          => true
+  :read_care_note or :answer | _    | true | _          => true
+  :read_care_note or :offer  | _    | _    | :organizer => true
+  _                          | _    | _    | _          => false
+}
+
+table why_not(action: PupilAction) -> Str {
+  :offer                  => "Only a pupil's own adult or an organizer can do that."
+  :answer                 => "Only the adult who was offered a pupil can answer."
+  :see or :read_care_note => "You can't see that."
 }
 
 pub fn Viewer.may(self, action: PupilAction, child: Pupil) -> Bool {
@@ -135,12 +142,16 @@ pub fn pupils(db: State, viewer: Viewer) -> List<(Text, Pupil)> {
 pub fn pupil(db: State, viewer: Viewer, pupil_id: Str, action: PupilAction) -> Pupil {
   found = db.pupils.get(viewer.key(pupil_id)) else fail no_such_pupil()
   if not viewer.may(action, found) {
-    fail calls.forbidden(
-      "{pupil_name(db, viewer, pupil_id)} is with {name_of(db, found.adult_id)}."
-    )
+    fail calls.forbidden("{why_not(action)} {who_has(db, viewer, pupil_id, found)}")
   }
 
   found
+}
+
+// A sentence for the end of a refusal, since the screen that asked was probably out of date.
+pub fn who_has(db: State, viewer: Viewer, pupil_id: Str, child: Pupil) -> Text {
+  adult_name: Text = if child.adult_id == viewer.id { "you" } else { name_of(db, child.adult_id) }
+  "{pupil_name(db, viewer, pupil_id)} is with {adult_name}."
 }
 
 // The log also names pupils who have been taken off the list.

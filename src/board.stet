@@ -13,7 +13,15 @@ pub data Board { is_organizer: Bool, adults: List<Teammate>, pupils: List<PupilC
 pub data Who { id: Text, name: Text, is_me: Bool }
 
 // The care note is blank unless the viewer may read it.
-pub data PupilCard { key id: Text, details: PupilDetails, adult: Who }
+pub data PupilCard {
+  key id: Text,
+  details: PupilDetails,
+  adult: Who,
+  handover: OpenHandover?,
+  may_offer: Bool,
+}
+
+pub data OpenHandover { id: Text, receiver: Who, offered_at: Moment }
 
 export query current(user: User, db: State, trip_id: Text) -> Board {
   viewer = access.adult(db, user, trip_id)
@@ -27,6 +35,12 @@ fn card_for(db: State, viewer: Viewer, id: Str, pupil: Pupil) -> PupilCard {
     id,
     details: pupils.details_of(db, viewer, id),
     adult: who(db, viewer, pupil.adult_id),
+    handover: pupil.handover.map(open => OpenHandover {
+      id: open.id,
+      receiver: who(db, viewer, open.receiver_id),
+      offered_at: open.offered_at,
+    }),
+    may_offer: viewer.may(:offer, pupil),
   }
 }
 

@@ -4,6 +4,7 @@ import server/http
 import ./account
 import ./account_mail
 import ./board
+import ./handovers
 import ./invitations
 import ./people
 import ./pupils
@@ -23,6 +24,7 @@ pub fn config() -> http.Config {
 pub fn add(edit router: backend.Router) {
   account.add_routes(edit router)
   board.add_routes(edit router)
+  handovers.add_routes(edit router)
   invitations.add_routes(edit router)
   people.add_routes(edit router)
   pupils.add_routes(edit router)

@@ -4,6 +4,7 @@ import test_tabs { BrowserTab }
 import server/scenarios { TestClient }
 import ./account { joined }
 import ./board { Board, PupilCard }
+import ./handovers
 import ./invitations
 import ./pupils { PupilDetails }
 import ./team
@@ -77,3 +78,22 @@ pub fn Zoo.take_off(self, name: Str) -> ExportCall<()> {
   card = @pupil(name)
   Server.pupils.take_off(@id, card.id, Seen.of(card.adult.id), "Collected early")
 }
+
+pub fn Zoo.offer(self, name: Str, receiver: Person) -> ExportCall<()> {
+  card = @pupil(name)
+  Server.handovers.offer(@id, card.adult.id, receiver.id, [card.id])
+}
+
+pub fn Zoo.accept(self, name: Str) -> ExportCall<()> {
+  Server.handovers.accept(@id, @pupil(name).id, @handover_id(name))
+}
+
+pub fn Zoo.decline(self, name: Str) -> ExportCall<()> {
+  Server.handovers.decline(@id, @pupil(name).id, @handover_id(name))
+}
+
+pub fn Zoo.withdraw(self, name: Str) -> ExportCall<()> {
+  Server.handovers.withdraw(@id, @pupil(name).id, @handover_id(name))
+}
+
+fn Zoo.handover_id(self, name: Str) -> Text { @pupil(name).handover?.id else panic("none is open") }

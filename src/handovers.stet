@@ -1,0 +1,110 @@
+// Passing a pupil from one adult to another. An offer changes nothing about who has the pupil, so
+// there's never a moment when each adult thinks that the other does.
+import calls
+import server/backend { Tx, User }
+import ./access { PupilAction, Viewer }
+import ./account { name_of }
+import ./log
+import ./state { Handover, Pupil, State }
+
+// Offers all of these pupils, or none. `giver_id` is the adult that the screen showed them with.
+export mutation offer(
+  user: User,
+  edit db: State,
+  edit tx: Tx,
+  trip_id: Text,
+  giver_id: Text,
+  receiver_id: Text,
+  pupil_ids: List<Text>,
+) {
+  viewer = access.adult(db, user, trip_id)
+  if pupil_ids.is_empty() { fail calls.invalid("Choose at least one pupil.") }
+  for pupil_id in pupil_ids {
+    check_offer(db, viewer, pupil_id, giver_id, receiver_id)
+    handover = Handover { id: tx.new_id(), receiver_id, offered_at: tx.now }
+    db.pupils.put(viewer.key(pupil_id), Pupil { adult_id: giver_id, handover })
+    log.record(edit db, edit tx, viewer, pupil_id, :offered(receiver_id))
+  }
+}
+
+fn check_offer(db: State, viewer: Viewer, pupil_id: Str, giver_id: Str, receiver_id: Str) {
+  pupil = access.pupil(db, viewer, pupil_id, :offer)
+  name = access.pupil_name(db, viewer, pupil_id)
+  _ = access.teammate(db, viewer, receiver_id)
+  if pupil.adult_id != giver_id {
+    fail calls.invalid("{name} has just moved to {name_of(db, pupil.adult_id)}.")
+  }
+
+  if receiver_id == giver_id {
+    fail calls.invalid("{name} is already with {name_of(db, giver_id)}.")
+  }
+
+  if pupil.handover is some(open) {
+    fail calls.invalid("{name} is already being handed to {name_of(db, open.receiver_id)}.")
+  }
+}
+
+export mutation accept(
+  user: User,
+  edit db: State,
+  edit tx: Tx,
+  trip_id: Text,
+  pupil_id: Text,
+  handover_id: Text,
+) {
+  claim if succeeds {
+    (old db).pupils.get((trip_id, pupil_id))?.handover?.id == handover_id
+      and db.pupils.get((trip_id, pupil_id))?.adult_id == user.id
+  }
+
+  viewer = access.adult(db, user, trip_id)
+  pupil = pupil_in_handover(db, viewer, pupil_id, handover_id, :answer)
+  db.pupils.put(viewer.key(pupil_id), Pupil { adult_id: viewer.id })
+  log.record(edit db, edit tx, viewer, pupil_id, :accepted(pupil.adult_id))
+}
+
+export mutation decline(
+  user: User,
+  edit db: State,
+  edit tx: Tx,
+  trip_id: Text,
+  pupil_id: Text,
+  handover_id: Text,
+) {
+  viewer = access.adult(db, user, trip_id)
+  pupil = pupil_in_handover(db, viewer, pupil_id, handover_id, :answer)
+  db.pupils.put(viewer.key(pupil_id), Pupil { ..pupil, handover: none })
+  log.record(edit db, edit tx, viewer, pupil_id, :declined)
+}
+
+export mutation withdraw(
+  user: User,
+  edit db: State,
+  edit tx: Tx,
+  trip_id: Text,
+  pupil_id: Text,
+  handover_id: Text,
+) {
+  viewer = access.adult(db, user, trip_id)
+  pupil = pupil_in_handover(db, viewer, pupil_id, handover_id, :offer)
+  db.pupils.put(viewer.key(pupil_id), Pupil { ..pupil, handover: none })
+  log.record(edit db, edit tx, viewer, pupil_id, :withdrawn)
+}
+
+// Whoever was too late most needs to know who has the pupil now, so that refusal comes first.
+fn pupil_in_handover(
+  db: State,
+  viewer: Viewer,
+  pupil_id: Str,
+  handover_id: Str,
+  action: PupilAction,
+) -> Pupil {
+  pupil = access.pupil(db, viewer, pupil_id, :see)
+  if pupil.handover?.id != handover_id {
+    fail calls.invalid(
+      "That handover is no longer open. {access.who_has(db, viewer, pupil_id, pupil)}"
+    )
+  }
+
+  access.pupil(db, viewer, pupil_id, action)
+}
