@@ -4,7 +4,7 @@ import calls
 import server/backend { User }
 import server/private_rows { Reader }
 import ./account { name_of }
-import ./state { Adult, JoinRequest, Profile, Pupil, PupilName, State, Trip, TripRole }
+import ./state { Adult, JoinRequest, Profile, Pupil, PupilName, Roll, State, Tick, Trip, TripRole }
 
 // An adult who is on a trip. Only this module can make one, so an export can't skip the check.
 pub check Viewer {
@@ -108,19 +108,20 @@ pub fn teammate_to_manage(db: State, viewer: Viewer, adult_id: Str) -> Adult {
 // ## Pupils
 
 // Whoever may offer a pupil may also withdraw the offer.
-pub type PupilAction = see | read_care_note | offer | answer
+pub type PupilAction = see | read_care_note | offer | answer | tick
 
 table pupil_rules(action: PupilAction, has_them: Bool, is_receiver: Bool, role: TripRole) -> Bool {
-  :see                       | _    | _    | _          => true
-  :read_care_note or :offer  | true | _    | _          => true
-  :read_care_note or :answer | _    | true | _          => true
-  :read_care_note or :offer  | _    | _    | :organizer => true
-  _                          | _    | _    | _          => false
+  :see                               | _    | _    | _          => true
+  :read_care_note or :offer or :tick | true | _    | _          => true
+  :read_care_note or :answer         | _    | true | _          => true
+  :read_care_note or :offer          | _    | _    | :organizer => true
+  _                                  | _    | _    | _          => false
 }
 
 table why_not(action: PupilAction) -> Str {
   :offer                  => "Only a pupil's own adult or an organizer can do that."
   :answer                 => "Only the adult who was offered a pupil can answer."
+  :tick                   => "Only a pupil's own adult can tick them."
   :see or :read_care_note => "You can't see that."
 }
 
@@ -179,4 +180,19 @@ fn whole_profile(db: State, viewer: Viewer, pupil_id: Str) -> Profile {
 
 fn no_such_pupil() -> calls.CallError {
   calls.not_found("That pupil is no longer on this trip's list.")
+}
+
+// ## Rolls
+
+pub fn roll(db: State, viewer: Viewer, number: Int) -> Roll? {
+  db.rolls.get((viewer.trip_id, number))
+}
+
+pub fn tick(db: State, viewer: Viewer, number: Int, pupil_id: Str) -> Tick? {
+  db.ticks.get((viewer.trip_id, number, pupil_id))
+}
+
+// An adult who realizes that they ticked the wrong child can say so even after handing them over.
+pub fn check_may_untick(db: State, viewer: Viewer, pupil_id: Str, made: Tick) {
+  if made.adult_id != viewer.id { _ = pupil(db, viewer, pupil_id, :tick) }
 }

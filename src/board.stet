@@ -5,32 +5,49 @@ import server/backend { User }
 import ./access { Viewer }
 import ./account { name_of }
 import ./pupils { PupilDetails }
+import ./rolls { RollSummary }
 import ./state { Pupil, State }
 import ./team { Teammate }
 
-pub data Board { is_organizer: Bool, adults: List<Teammate>, pupils: List<PupilCard> }
+// `roll` is the latest one, which may have ended.
+pub data Board {
+  is_organizer: Bool,
+  adults: List<Teammate>,
+  pupils: List<PupilCard>,
+  roll: RollSummary?,
+}
 
 pub data Who { id: Text, name: Text, is_me: Bool }
 
-// The care note is blank unless the viewer may read it.
 pub data PupilCard {
   key id: Text,
-  details: PupilDetails,
+  details: PupilDetails,  // The care note is blank unless the viewer may read it.
   adult: Who,
   handover: OpenHandover?,
   may_offer: Bool,
+
+  // These are about the latest roll. A pupil who was listed after it ended has neither.
+  ticked_by: Who?,
+  is_uncounted: Bool,
 }
 
 pub data OpenHandover { id: Text, receiver: Who, offered_at: Moment }
 
 export query current(user: User, db: State, trip_id: Text) -> Board {
   viewer = access.adult(db, user, trip_id)
-  var cards = access.pupils(db, viewer).map(((id, pupil)) => card_for(db, viewer, id, pupil))
+  roll = rolls.summary(db, viewer, db.rolls.count_under(trip_id))
+  var cards = access.pupils(db, viewer).map(((id, pupil)) => card_for(db, viewer, id, pupil, roll))
   text_order.sort_by(edit cards, card => card.details.name)
-  Board { is_organizer: viewer.is_organizer(), adults: team.teammates(db, viewer), pupils: cards }
+  Board {
+    is_organizer: viewer.is_organizer(),
+    adults: team.teammates(db, viewer),
+    pupils: cards,
+    roll,
+  }
 }
 
-fn card_for(db: State, viewer: Viewer, id: Str, pupil: Pupil) -> PupilCard {
+fn card_for(db: State, viewer: Viewer, id: Str, pupil: Pupil, roll: RollSummary?) -> PupilCard {
+  tick = if roll is some(latest) { access.tick(db, viewer, latest.number, id) } else { none }
   PupilCard {
     id,
     details: pupils.details_of(db, viewer, id),
@@ -41,6 +58,8 @@ fn card_for(db: State, viewer: Viewer, id: Str, pupil: Pupil) -> PupilCard {
       offered_at: open.offered_at,
     }),
     may_offer: viewer.may(:offer, pupil),
+    ticked_by: tick.map(made => who(db, viewer, made.adult_id)),
+    is_uncounted: roll is some(latest) and latest.uncounted.has(id),
   }
 }
 

@@ -9,6 +9,7 @@ import ./invitations
 import ./people
 import ./pupils
 import ./reset
+import ./rolls
 import ./state { database }
 import ./team
 import ./trips
@@ -29,6 +30,7 @@ pub fn add(edit router: backend.Router) {
   people.add_routes(edit router)
   pupils.add_routes(edit router)
   reset.add_routes(edit router)
+  rolls.add_routes(edit router)
   team.add_routes(edit router)
   trips.add_routes(edit router)
   backend.add_sign_out(edit router, database)

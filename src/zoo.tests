@@ -7,6 +7,7 @@ import ./board { Board, PupilCard }
 import ./handovers
 import ./invitations
 import ./pupils { PupilDetails }
+import ./rolls { RollSummary }
 import ./team
 import ./trips { new_trip }
 
@@ -18,6 +19,13 @@ pub fn zoo_trip() -> Zoo {
   trip = zoo_without_pupils()
   trip.ann.send(Server.pupils.add(trip.id, "Cal\nAva\nBen", trip.bo.id))
   trip.ann.send(Server.pupils.add(trip.id, "Dee", trip.cy.id))
+  trip
+}
+
+// The same, just after Ann has called the first roll.
+pub fn zoo_in_a_roll() -> Zoo {
+  trip = zoo_trip()
+  trip.ann.send(Server.rolls.call(trip.id, 1, "Gate"))
   trip
 }
 
@@ -62,6 +70,8 @@ pub fn Zoo.pupil(self, name: Str) -> PupilCard {
   @board(@ann).pupils.first_where(it => it.details.name == name) else panic("they aren't listed")
 }
 
+pub fn Zoo.roll(self) -> RollSummary { @board(@ann).roll else panic("none has been called") }
+
 pub fn Zoo.who_has_whom(self) -> Text {
   @board(@ann).pupils.map(it => "{it.details.name}: {it.adult.name}").join(", ")
 }
@@ -97,3 +107,7 @@ pub fn Zoo.withdraw(self, name: Str) -> ExportCall<()> {
 }
 
 fn Zoo.handover_id(self, name: Str) -> Text { @pupil(name).handover?.id else panic("none is open") }
+
+pub fn Zoo.tick(self, name: Str, is_ticked: Bool = true) -> ExportCall<()> {
+  Server.rolls.set_ticked(@pupil(name).id, @id, @roll().number, is_ticked)
+}

@@ -1,0 +1,142 @@
+// Calling a roll, ticking pupils, and ending it. Each call names its roll by number, so one that
+// arrives late can't count toward the next.
+import calls
+import server/backend { Tx, User }
+import ./access { Viewer }
+import ./account { name_of }
+import ./log
+import ./state { Place, Roll, RollStatus, State, Tick }
+
+// ## An organizer's part
+
+// `number` is the one that the caller's screen expects the new roll to have.
+export mutation call(
+  user: User,
+  edit db: State,
+  edit tx: Tx,
+  trip_id: Text,
+  number: Int,
+  place: Place,
+) {
+  viewer = access.organizer(db, user, trip_id)
+  latest = db.rolls.count_under(trip_id)
+  if number != latest + 1 { fail calls.invalid("Another roll has just been called.") }
+  if db.pupils.count_under(trip_id) == 0 {
+    fail calls.invalid("List some pupils before you call a roll.")
+  }
+
+  end_if_open(edit db, trip_id, latest, tx.now)
+  db.rolls.insert((trip_id, number), Roll { place, called_by: viewer.id, began: tx.now })
+}
+
+export mutation complete(user: User, edit db: State, edit tx: Tx, trip_id: Text, number: Int) {
+  // The all clear is never given while a child on the list has no tick in this roll.
+  claim if succeeds {
+    every pupil_id: Text {
+      if db.pupils.has((trip_id, pupil_id)) { db.ticks.has((trip_id, number, pupil_id)) }
+    }
+  }
+
+  check_is_open(db, access.organizer(db, user, trip_id), number)
+  missing = uncounted(db, trip_id, number).size
+  if missing > 0 {
+    fail calls.invalid("{missing.with_noun("pupil hasn't", "pupils haven't")} been counted yet.")
+  }
+
+  end_if_open(edit db, trip_id, number, tx.now)
+}
+
+export mutation end_early(user: User, edit db: State, edit tx: Tx, trip_id: Text, number: Int) {
+  check_is_open(db, access.organizer(db, user, trip_id), number)
+  end_if_open(edit db, trip_id, number, tx.now)
+}
+
+// However a roll comes to an end, only its ticks decide whether it was complete.
+fn end_if_open(edit db: State, trip_id: Str, number: Int, now: Moment) {
+  roll = db.rolls.get((trip_id, number)) else return
+  if roll.status is not :open { return }
+  missed = uncounted(db, trip_id, number)
+  status: RollStatus = if missed.is_empty() { :complete(now) } else { :incomplete(now, missed) }
+  db.rolls.put((trip_id, number), Roll { ..roll, status })
+}
+
+fn uncounted(db: State, trip_id: Str, number: Int) -> List<Text> {
+  db.pupils.keys_in(:under(trip_id))
+    .filter(key => not db.ticks.has((trip_id, number, key.1)))
+    .map(key => key.1)
+}
+
+fn check_is_open(db: State, viewer: Viewer, number: Int) {
+  if access.roll(db, viewer, number)?.status is not some(:open) {
+    fail calls.invalid("Roll {number} has already ended.")
+  }
+}
+
+// ## Each adult's part
+
+// The pupil comes first, since the page finds a tick that's still on its way by its first argument.
+export mutation set_ticked(
+  user: User,
+  edit db: State,
+  edit tx: Tx,
+  pupil_id: Text,
+  trip_id: Text,
+  number: Int,
+  is_ticked: Bool,
+) {
+  viewer = access.adult(db, user, trip_id)
+  check_is_open(db, viewer, number)
+  if is_ticked {
+    tick(edit db, edit tx, viewer, number, pupil_id)
+  } else {
+    untick(edit db, edit tx, viewer, number, pupil_id)
+  }
+}
+
+fn tick(edit db: State, edit tx: Tx, viewer: Viewer, number: Int, pupil_id: Str) {
+  _ = access.pupil(db, viewer, pupil_id, :tick)
+  if access.tick(db, viewer, number, pupil_id) is not none { return }
+  db.ticks.insert((viewer.trip_id, number, pupil_id), Tick { adult_id: viewer.id, at: tx.now })
+  log.record(edit db, edit tx, viewer, pupil_id, :ticked(number))
+}
+
+fn untick(edit db: State, edit tx: Tx, viewer: Viewer, number: Int, pupil_id: Str) {
+  made = access.tick(db, viewer, number, pupil_id) else return
+  access.check_may_untick(db, viewer, pupil_id, made)
+  db.ticks.remove((viewer.trip_id, number, pupil_id))
+  log.record(edit db, edit tx, viewer, pupil_id, :unticked(number))
+}
+
+// ## How a roll is shown
+
+pub type Outcome = open | complete | incomplete
+
+// `uncounted` has pupils' ids. Once a roll has ended, it's those who were missed at the time.
+pub data RollSummary {
+  key number: Int,
+  place: Text,
+  called_by: Text,
+  began: Moment,
+  outcome: Outcome,
+  counted: Int,
+  uncounted: List<Text>,
+}
+
+pub fn summary(db: State, viewer: Viewer, number: Int) -> RollSummary? {
+  roll = try access.roll(db, viewer, number)
+  (outcome, left): (Outcome, List<Text>) = match roll.status {
+    :open => (:open, uncounted(db, viewer.trip_id, number))
+    :complete(_) => (:complete, [])
+    :incomplete(_, missed) => (:incomplete, missed)
+  }
+
+  RollSummary {
+    number,
+    place: roll.place.trim(),
+    called_by: name_of(db, roll.called_by),
+    began: roll.began,
+    outcome,
+    counted: db.ticks.count_under((viewer.trip_id, number)),
+    uncounted: left,
+  }
+}
