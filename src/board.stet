@@ -6,6 +6,7 @@ import ./access { Viewer }
 import ./account { name_of }
 import ./pupils { PupilDetails }
 import ./rolls { RollSummary }
+import ./sightings
 import ./state { Pupil, State }
 import ./team { Teammate }
 
@@ -25,12 +26,14 @@ pub data PupilCard {
   adult: Who,
   handover: OpenHandover?,
   may_offer: Bool,
+  last_seen: Sighting?,
 
   // These are about the latest roll. A pupil who was listed after it ended has neither.
   ticked_by: Who?,
   is_uncounted: Bool,
 }
 
+pub data Sighting { adult: Who, at: Moment }
 pub data OpenHandover { id: Text, receiver: Who, offered_at: Moment }
 
 export query current(user: User, db: State, trip_id: Text) -> Board {
@@ -58,6 +61,8 @@ fn card_for(db: State, viewer: Viewer, id: Str, pupil: Pupil, roll: RollSummary?
       offered_at: open.offered_at,
     }),
     may_offer: viewer.may(:offer, pupil),
+    last_seen: sightings.latest(db, viewer, id)
+      .map(entry => Sighting { adult: who(db, viewer, entry.adult_id), at: entry.at }),
     ticked_by: tick.map(made => who(db, viewer, made.adult_id)),
     is_uncounted: roll is some(latest) and latest.uncounted.has(id),
   }

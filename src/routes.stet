@@ -10,6 +10,7 @@ import ./people
 import ./pupils
 import ./reset
 import ./rolls
+import ./sightings
 import ./state { database }
 import ./team
 import ./trips
@@ -31,6 +32,7 @@ pub fn add(edit router: backend.Router) {
   pupils.add_routes(edit router)
   reset.add_routes(edit router)
   rolls.add_routes(edit router)
+  sightings.add_routes(edit router)
   team.add_routes(edit router)
   trips.add_routes(edit router)
   backend.add_sign_out(edit router, database)

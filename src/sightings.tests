@@ -1,0 +1,43 @@
+import server/scenarios { wait }
+import ./main { play }
+import ./rolls
+import ./zoo { zoo_in_a_roll }
+
+with scenarios
+
+test "a pupil was last seen by whoever last ticked, accepted or reported them" {
+  play(() => {
+    trip = zoo_in_a_roll()
+    expect trip.pupil("Ava").last_seen is none
+    trip.bo.send(trip.tick("Ava"))
+    trip.ann.send(trip.offer("Ava", trip.cy))
+    expect trip.pupil("Ava").last_seen?.adult.name == "Bo"
+    trip.cy.send(trip.accept("Ava"))
+    expect trip.pupil("Ava").last_seen?.adult.name == "Cy"
+    trip.ann.send(Server.sightings.report(trip.id, trip.pupil("Ava").id))
+    expect trip.pupil("Ava").last_seen?.adult.name == "Ann"
+    expect trip.pupil("Ben").last_seen is none
+  })
+}
+
+test "reporting a pupil neither counts them nor moves them" {
+  play(() => {
+    trip = zoo_in_a_roll()
+    trip.cy.send(Server.sightings.report(trip.id, trip.pupil("Ava").id))
+    expect trip.pupil("Ava").is_uncounted and trip.pupil("Ava").adult.name == "Bo"
+  })
+}
+
+test "taking a tick back restores the sighting before it" {
+  play(() => {
+    trip = zoo_in_a_roll()
+    trip.bo.send(trip.tick("Ava"))
+    at_the_gate = trip.pupil("Ava").last_seen
+    wait(1h)
+    trip.ann.send(Server.rolls.call(trip.id, 2, "Lunch"))
+    for is_ticked in [true, true, false, false, true] { trip.bo.send(trip.tick("Ava", is_ticked)) }
+    expect trip.pupil("Ava").last_seen != at_the_gate
+    trip.bo.send(trip.tick("Ava", false))
+    expect trip.pupil("Ava").last_seen == at_the_gate
+  })
+}
