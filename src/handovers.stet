@@ -20,6 +20,11 @@ export mutation offer(
   viewer = access.adult(db, user, trip_id)
   if pupil_ids.is_empty() { fail calls.invalid("Choose at least one pupil.") }
   for pupil_id in pupil_ids {
+    // Offering moves nobody.
+    invariant every key: (Text, Text) {
+      db.pupils.row(key)?.adult_id == (old db).pupils.row(key)?.adult_id
+    }
+
     check_offer(db, viewer, pupil_id, giver_id, receiver_id)
     handover = Handover { id: tx.new_id(), receiver_id, offered_at: tx.now }
     db.pupils.put(viewer.key(pupil_id), Pupil { adult_id: giver_id, handover })

@@ -34,6 +34,11 @@ export mutation add(
   new_names = read_names(names, room: max_pupils - db.pupils.count_under(trip_id))
   check_distinct(names_in_use(db, viewer), new_names, field: "names")
   for name in new_names {
+    // Those who were already listed are left as they were.
+    invariant every key: (Text, Text) {
+      (old db).pupils.row(key) is none or identical(db.pupils.row(key), (old db).pupils.row(key))
+    }
+
     given_to = adult_id else least_busy_adult(db, viewer)
     _ = access.teammate(db, viewer, given_to)
     pupil_id = tx.new_id()
