@@ -6,7 +6,13 @@ import ./state { Adult, State, Trip, TripName }
 
 pub data TripDetails { name: TripName, date: time.Date }
 
-pub data TripSummary { key id: Text, details: TripDetails, is_organizer: Bool, adult_count: Int }
+pub data TripSummary {
+  key id: Text,
+  details: TripDetails,
+  is_organizer: Bool,
+  adult_count: Int,
+  pupil_count: Int,
+}
 
 fn summary_for(db: State, viewer: Viewer) -> TripSummary {
   trip = access.trip(db, viewer)
@@ -15,6 +21,7 @@ fn summary_for(db: State, viewer: Viewer) -> TripSummary {
     details: TripDetails { name: trip.name, date: trip.date },
     is_organizer: viewer.is_organizer(),
     adult_count: db.adults.count_under(viewer.trip_id),
+    pupil_count: db.pupils.count_under(viewer.trip_id),
   }
 }
 

@@ -6,6 +6,7 @@ import ./layout { Layout }
 import ./account_screen
 import ./join_screen
 import ./people_screen
+import ./pupils_screen
 import ./reset_screens
 import ./team_screen
 import ./trips_screen

@@ -1,5 +1,7 @@
 // Small views that several of a trip's screens draw.
 import icons { Icon }
+import widgets/relative_time { RelativeTime }
+import ../../src/board { PupilCard, Who }
 import ../../src/team { Teammate }
 
 // This draws nothing for oneself, or for an adult who has given no number.
@@ -9,4 +11,19 @@ pub view CallLink(adult: Teammate) {
       <Icon name={icons.phone}/>
     </a>
   }
+}
+
+pub fn name_or_you(adult: Who) -> Text {
+  if adult.is_me { "you" } else { adult.name }
+}
+
+pub view LastSeen(pupil: PupilCard) {
+  <span>
+    if pupil.last_seen is some(seen) {
+      "Seen by {name_or_you(seen.adult)}, "
+      <RelativeTime at={seen.at} is_past={true}/>
+    } else {
+      "Not seen yet"
+    }
+  </span>
 }

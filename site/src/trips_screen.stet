@@ -50,7 +50,10 @@ view TripCard(trip: TripSummary) {
     <span class="about">
       <strong>{trip.details.name}</strong>
       <small>{locale.date(@date, :full)}</small>
-      <small>{trip.adult_count.with_noun("adult", "adults")}</small>
+      <small>
+        "{trip.pupil_count.with_noun("pupil", "pupils")}, "
+        {trip.adult_count.with_noun("adult", "adults")}
+      </small>
     </span>
     <span class="badge" class.primary={trip.is_organizer}>
       if trip.is_organizer { "Organizer" } else { "Chaperone" }

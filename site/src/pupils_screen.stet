@@ -1,0 +1,109 @@
+// The whole list, where anyone can look up who has a pupil, and an organizer adds more.
+import fields
+import icons { Icon }
+import extra/data_table
+import widgets/dialog
+import ../../src/board { PupilCard }
+import ../../src/pupils
+import ../../src/team { Teammate }
+import ./parts { LastSeen }
+import ./trip_layout { TripLayout }
+
+view PupilsScreen(trip_id: Text) at "/trips/{trip_id}/pupils" in TripLayout {
+  live now = await Server.board.current(trip_id)
+  var is_adding = false
+
+  <header>
+    <hgroup><h1>"Pupils"</h1><p>"{@now.pupils.size} on the list"</p></hgroup>
+    if @now.is_organizer {
+      <button class="primary" on.click={@is_adding = true}>
+        <Icon name={icons.user_plus}/>"Add pupils"
+      </button>
+    }
+  </header>
+  <PupilTable trip_id={trip_id} cards={@now.pupils}/>
+  if @is_adding {
+    <AddPupilsDialog trip_id={trip_id} adults={@now.adults} on.close={@is_adding = false}/>
+  }
+}
+
+// What the table searches and sorts by.
+data Row { id: Text, name: Text, adult: Text, description: Text, seen: Moment? }
+
+Row is fields.Fields
+
+view PupilTable(trip_id: Str, cards: List<PupilCard>) {
+  live columns = [
+    data_table.column("name", "Pupil"),
+    data_table.column("adult", "With", filter: true),
+    data_table.column("seen", "Last seen", searchable: false),
+    data_table.column("description", "Look for", cell_class: "wrap wide-only"),
+  ]
+
+  live rows = cards.map(card => Row {
+    id: card.id,
+    name: card.details.name,
+    adult: card.adult.name,
+    description: card.details.description,
+    seen: card.last_seen?.at,
+  })
+
+  live by_id = Map.of(cards, card => (card.id, card))
+  live table =
+    data_table.table(@rows, row => row.id, @columns, default_sort: "name", is_paged: false)
+
+  <div class="row">
+    <data_table.Search table={@table} label="Find a pupil"/>
+    <data_table.Filter table={@table} field="adult"/>
+  </div>
+  <data_table.Table table={@table} label="Pupils" empty="No pupils have been listed yet.">
+    view cell(row, field) {
+      card = @by_id.get(row.id) else return
+      match field {
+        "name" => <a class="row-link" href="/trips/{trip_id}/pupils/{row.id}">{row.name}</a>
+        "adult" => <span>
+          {row.adult}
+          if card.handover is some(handover) {
+            " " <span class="badge warning">"offered to {handover.receiver.name}"</span>
+          }
+        </span>
+        "seen" => <LastSeen pupil={card}/>
+        else => "{row.description}"
+      }
+    }
+  </data_table.Table>
+}
+
+view AddPupilsDialog(trip_id: Str, adults: [Teammate], on.close) {
+  <dialog.Dialog aria-label="New pupils" on.close={on.close()}>
+    <form
+      on.submit={
+        await Server.pupils.add(trip_id, form)
+        await on.close()
+      }
+    >
+      <h2>"New pupils"</h2>
+      <div>
+        <label>
+          "Names, one on each line" <textarea name="names" rows="6" required autofocus></textarea>
+        </label>
+      </div>
+      <label>
+        "Give them to"
+        <select name="adult_id">
+          <option value="">"Everyone: share out evenly"</option>
+          for adult in adults {
+            <option value={adult.id}>"{adult.name} (has {adult.pupil_count})"</option>
+          }
+        </select>
+      </label>
+      <p class="muted">
+        "From then on a pupil moves only by a handover, so let your chaperones in first."
+      </p>
+      <footer>
+        <button type="button" on.click={on.close()}>"Cancel"</button>
+        <button class="primary">"Add to the list"</button>
+      </footer>
+    </form>
+  </dialog.Dialog>
+}
