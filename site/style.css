@@ -6,6 +6,8 @@
 /* The app is used outdoors, on a phone, with one hand, so its text and controls are large. */
 :root { --font-size: 16px; --radius: 12px; --coach-yellow: #fcc419 }
 
+.pupil-link { color: inherit; font-weight: 600; text-decoration-color: var(--border) }
+
 .refusal { margin: 4rem auto; max-width: 30rem }
 .refusal h1 { font-size: 1.25rem }
 

@@ -5,6 +5,7 @@ import site
 import ./layout { Layout }
 import ./account_screen
 import ./join_screen
+import ./overview_screen
 import ./people_screen
 import ./pupils_screen
 import ./reset_screens

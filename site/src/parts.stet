@@ -1,7 +1,7 @@
 // Small views that several of a trip's screens draw.
 import icons { Icon }
 import widgets/relative_time { RelativeTime }
-import ../../src/board { PupilCard, Who }
+import ../../src/board { OpenHandover, PupilCard, Who }
 import ../../src/team { Teammate }
 
 // This draws nothing for oneself, or for an adult who has given no number.
@@ -25,5 +25,26 @@ pub view LastSeen(pupil: PupilCard) {
     } else {
       "Not seen yet"
     }
+  </span>
+}
+
+pub view PupilLink(trip_id: Str, pupil: PupilCard) {
+  <a class="pupil-link" href="/trips/{trip_id}/pupils/{pupil.id}">{pupil.details.name}</a>
+}
+
+// A child who takes longer than this to walk between two groups needs looking for.
+const overdue_after = 5m
+
+pub view HandoverAge(handover: OpenHandover) {
+  var is_overdue = false
+
+  task watch_the_clock {
+    while Clock.now() < handover.offered_at + overdue_after { await sleep(5s) }
+    @is_overdue = true
+  }
+
+  <span>
+    "Offered " <RelativeTime at={handover.offered_at} is_past={true}/>
+    if @is_overdue { " " <strong class="badge danger">"Overdue"</strong> }
   </span>
 }

@@ -14,6 +14,9 @@ pub view TripLayout(trip_id: Text, children: view()) at "/trips/{trip_id}" in La
     <header>
       <a class="brand" href="/" title="All your trips"><Logo/><span>{@trip.details.name}</span></a>
       <nav>
+        <NavLink href="/trips/{trip_id}/everyone" section="everyone">
+          <Icon name={icons.layout_grid}/>"Everyone"
+        </NavLink>
         <NavLink href="/trips/{trip_id}/pupils" section="pupils">
           <Icon name={icons.search}/>"Pupils"
         </NavLink>

@@ -1,0 +1,123 @@
+// The whole trip at a glance: who is in mid-handover, who hasn't been counted, and every group.
+import avatar { Avatar }
+import icons { Icon }
+import ../../src/board { Board, PupilCard }
+import ../../src/team { Teammate }
+import ./parts { CallLink, HandoverAge, LastSeen, PupilLink, name_or_you }
+import ./roll_panel { RollPanel }
+import ./trip_layout { TripLayout }
+
+view OverviewScreen(trip_id: Text) at "/trips/{trip_id}/everyone" in TripLayout {
+  live now = await Server.board.current(trip_id)
+
+  <h1 class="sr-only">"Everyone"</h1>
+  <RollPanel trip_id={trip_id} now={@now}/>
+  <div class="columns">
+    <Uncounted trip_id={trip_id} now={@now}/>
+    <InHandover trip_id={trip_id} now={@now}/>
+  </div>
+  <section class="stack">
+    <h2>"Groups"</h2>
+    <div class="groups">
+      for adult in @now.adults {
+        <GroupCard
+          trip_id={trip_id}
+          adult={adult}
+          pupils={@now.pupils.filter(pupil => pupil.adult.id == adult.id)}
+          is_counting={@now.roll?.outcome == :open}
+        />
+      }
+    </div>
+  </section>
+}
+
+view Uncounted(trip_id: Str, now: Board) {
+  live pupils = now.pupils.filter(pupil => now.roll is not none and pupil.ticked_by is none)
+
+  <section class="uncounted">
+    <h2>
+      "Not yet counted "
+      if not @pupils.is_empty() { <span class="badge danger">"{@pupils.size}"</span> }
+    </h2>
+    if now.roll is none {
+      <p class="muted">"Once a roll is called, pupils stay here until they're ticked."</p>
+    } else if @pupils.is_empty() {
+      <p class="muted">"Everyone was ticked in the latest roll."</p>
+    }
+    <ul class="list">
+      for pupil in @pupils {
+        <li>
+          <div>
+            <p><PupilLink trip_id={trip_id} pupil={pupil}/>" with {name_or_you(pupil.adult)}"</p>
+            <small><LastSeen pupil={pupil}/></small>
+          </div>
+          for adult in now.adults if adult.id == pupil.adult.id { <CallLink adult={adult}/> }
+        </li>
+      }
+    </ul>
+  </section>
+}
+
+view InHandover(trip_id: Str, now: Board) {
+  live pupils = now.pupils.filter(pupil => pupil.handover is not none)
+
+  <section class="in-handover">
+    <h2>
+      "In mid-handover "
+      if not @pupils.is_empty() { <span class="badge warning">"{@pupils.size}"</span> }
+    </h2>
+    if @pupils.is_empty() { <p class="muted">"Nobody is between groups."</p> }
+    <ul class="list">
+      for pupil in @pupils {
+        handover = pupil.handover else continue
+        <li>
+          <div>
+            <p>
+              <PupilLink trip_id={trip_id} pupil={pupil}/>
+              " from {name_or_you(pupil.adult)} to {name_or_you(handover.receiver)}"
+            </p>
+            <small><HandoverAge key={handover.id} handover={handover}/></small>
+            <small><LastSeen pupil={pupil}/></small>
+          </div>
+          for adult in now.adults if adult.id == handover.receiver.id { <CallLink adult={adult}/> }
+        </li>
+      }
+    </ul>
+  </section>
+}
+
+view GroupCard(trip_id: Str, adult: Teammate, pupils: [PupilCard], is_counting: Bool) {
+  live counted = pupils.count(pupil => pupil.ticked_by is not none)
+
+  <div class="card stack group">
+    <div class="row">
+      <Avatar name={adult.name}/>
+      <h3>{adult.name}</h3>
+      if is_counting and not pupils.is_empty() {
+        <span
+          class="badge end"
+          class.success={@counted == pupils.size}
+          class.danger={@counted < pupils.size}
+        >
+          "{@counted} of {pupils.size}"
+        </span>
+      } else {
+        <span class="badge end">{pupils.size.with_noun("pupil", "pupils")}</span>
+      }
+    </div>
+    <div class="names">
+      for pupil in pupils {
+        is_ticked = is_counting and pupil.ticked_by is not none
+        <a
+          href="/trips/{trip_id}/pupils/{pupil.id}"
+          class.ticked={is_ticked}
+          class.missing={pupil.is_uncounted}
+        >
+          if is_ticked { <Icon name={icons.check}/> }
+          {pupil.details.name}
+          if pupil.handover is not none { <Icon name={icons.arrow_right_left}/> }
+        </a>
+      }
+    </div>
+  </div>
+}

@@ -1,0 +1,91 @@
+import test_tabs { css }
+import server/scenarios { wait }
+import ./main { play }
+import ./pupils
+import ./rolls
+import ./sightings
+import ./zoo { zoo_in_a_roll, zoo_trip }
+
+with scenarios, test_tabs
+
+test "an organizer calls a roll, watches it come in, and completes it" {
+  play(() => {
+    trip = zoo_trip()
+    ann = trip.open(trip.ann, "/everyone")
+    expect ann.is_visible("No roll has been called yet.") and ann.count(css(".uncounted li")) == 0
+    ann.click("Call a roll")
+    ann.type("Where are you? (optional)", "Gate")
+    ann.click("Start counting")
+    trip.bo.send(trip.tick("Ben"))
+    trip.cy.send(Server.sightings.report(trip.id, trip.pupil("Cal").id))
+    wait(150s)
+
+    expect ann.texts(css(".roll .about > *, .total"))
+      == ["Counting now", "Roll 1: Gate, 2 minutes ago", "1 of 4 counted"]
+    expect ann.count(css(".tally i")) == 4 and ann.count(css(".tally .counted")) == 1
+    expect ann.is_visible("Not yet counted 3")
+    expect ann.texts(css(".uncounted li p")) == ["Ava with Bo", "Cal with Bo", "Dee with Cy"]
+    expect ann.texts(css(".uncounted small"))
+      == ["Not seen yet", "Seen by Cy, 2 minutes ago", "Not seen yet"]
+    expect ann.texts(css(".group h3, .group .badge, .group a"))
+      == ["Ann", "0 pupils", "Bo", "1 of 3", "Ava", "Ben", "Cal", "Cy", "0 of 1", "Dee"]
+    expect ann.texts(css(".group .ticked")) == ["Ben"] and not ann.is_visible("Complete the roll")
+
+    for name in ["Ava", "Cal"] { trip.bo.send(trip.tick(name)) }
+    trip.cy.send(trip.tick("Dee"))
+    wait(2s)
+    ann.click("Complete the roll")
+    expect ann.texts(css(".roll .badge, .total")) == ["Complete", "4 of 4 counted"]
+
+    // A complete roll mustn't vouch for a child who wasn't in it.
+    trip.ann.send(Server.pupils.add(trip.id, "Eve", trip.cy.id))
+    wait(2s)
+    expect ann.is_visible("1 listed since, and not yet counted")
+    expect ann.texts(css(".uncounted li p")) == ["Eve with Cy"]
+  })
+}
+
+test "a roll that's ended early goes on showing who was missed" {
+  play(() => {
+    trip = zoo_in_a_roll()
+    for name in ["Ava", "Ben", "Cal"] { trip.bo.send(trip.tick(name)) }
+    (ann, cy) = (trip.open(trip.ann, "/everyone"), trip.open(trip.cy, "/everyone"))
+    expect cy.count(css(".roll button")) == 0
+    ann.click("End early")
+    expect ann.is_visible("It will be recorded as incomplete, with 1 not counted.")
+    ann.click("End as incomplete")
+    wait(2s)
+    expect cy.texts(css(".roll .badge, .total")) == ["Incomplete", "3 of 4 counted"]
+    expect cy.texts(css(".uncounted li p")) == ["Dee with you"]
+  })
+}
+
+test "a dialog that was left open can't wipe out a roll that's been called since" {
+  play(() => {
+    trip = zoo_trip()
+    ann = trip.open(trip.ann, "/everyone")
+    ann.click("Call a roll")
+    trip.ann.send(Server.rolls.call(trip.id, 1, "Gate"))
+    wait(2s)
+    ann.click("Start counting")
+    expect ann.is_visible("Another roll has just been called.") and trip.roll().number == 1
+  })
+}
+
+test "a handover shows until it's answered, and is overdue after five minutes" {
+  play(() => {
+    trip = zoo_trip()
+    ann = trip.open(trip.ann, "/everyone")
+    trip.bo.send(trip.offer("Ben", trip.cy))
+    wait(290s)
+    expect ann.texts(css(".in-handover li div > *"))
+      == ["Ben from Bo to Cy", "Offered 4 minutes ago", "Not seen yet"]
+    expect ann.texts(css(".group .badge")) == ["0 pupils", "3 pupils", "1 pupil"]
+    wait(20s)
+    expect ann.is_visible("Overdue")
+    trip.cy.send(trip.accept("Ben"))
+    wait(2s)
+    expect ann.is_visible("Nobody is between groups.")
+    expect ann.texts(css(".group .badge")) == ["0 pupils", "2 pupils", "2 pupils"]
+  })
+}
