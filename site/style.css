@@ -6,7 +6,8 @@
 /* The app is used outdoors, on a phone, with one hand, so its text and controls are large. */
 :root { --font-size: 16px; --radius: 12px; --coach-yellow: #fcc419 }
 
-.pupil-link { color: inherit; font-weight: 600; text-decoration-color: var(--border) }
+/* For a screen that reads best at a phone's width. */
+.column { width: 100%; max-width: 44rem; margin-inline: auto; gap: 1.5rem }
 
 .refusal { margin: 4rem auto; max-width: 30rem }
 .refusal h1 { font-size: 1.25rem }

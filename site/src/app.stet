@@ -4,6 +4,7 @@ import calls { CallError }
 import site
 import ./layout { Layout }
 import ./account_screen
+import ./group_screen
 import ./join_screen
 import ./overview_screen
 import ./people_screen

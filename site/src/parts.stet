@@ -32,6 +32,12 @@ pub view PupilLink(trip_id: Str, pupil: PupilCard) {
   <a class="pupil-link" href="/trips/{trip_id}/pupils/{pupil.id}">{pupil.details.name}</a>
 }
 
+pub view CareNote(pupil: PupilCard) {
+  if not pupil.details.care_note.is_blank() {
+    <p class="care-note"><Icon name={icons.heart_pulse}/>{pupil.details.care_note}</p>
+  }
+}
+
 // A child who takes longer than this to walk between two groups needs looking for.
 const overdue_after = 5m
 

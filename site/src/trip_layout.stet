@@ -1,19 +1,28 @@
 // The frame around a trip's screens.
 import icons { Icon }
 import router
+import ../../src/board { Board }
 import ../../src/trips
 import ./layout { Layout, Logo }
 
 pub view TripLayout(trip_id: Text, children: view()) at "/trips/{trip_id}" in Layout {
   live trip = await Server.trips.one(trip_id)
+  live now = await Server.board.current(trip_id)
+  live to_do = waiting_for_me(@now)
 
   task live { await Server.follow_changes() }
 
-  <title>{@trip.details.name}</title>
+  <title>
+    if @to_do > 0 { "({@to_do}) {@trip.details.name}" } else { "{@trip.details.name}" }
+  </title>
   <div class="shell">
     <header>
       <a class="brand" href="/" title="All your trips"><Logo/><span>{@trip.details.name}</span></a>
       <nav>
+        <NavLink href="/trips/{trip_id}" section="">
+          <Icon name={icons.users_round}/>"My group"
+          if @to_do > 0 { <b class="to-do">"{@to_do}"</b> }
+        </NavLink>
         <NavLink href="/trips/{trip_id}/everyone" section="everyone">
           <Icon name={icons.layout_grid}/>"Everyone"
         </NavLink>
@@ -27,6 +36,15 @@ pub view TripLayout(trip_id: Text, children: view()) at "/trips/{trip_id}" in La
     </header>
     <main class="flow">children()</main>
   </div>
+}
+
+// The pupils that this adult has to tick or to accept, which shows on every screen.
+fn waiting_for_me(now: Board) -> Int {
+  is_counting = now.roll?.outcome == :open
+  now.pupils.count(pupil => {
+    (is_counting and pupil.adult.is_me and pupil.is_uncounted)
+      or pupil.handover?.receiver.is_me == true
+  })
 }
 
 // `section` is the part of the address that follows the trip's id.

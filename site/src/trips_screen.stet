@@ -66,7 +66,7 @@ view NewTripDialog(on.close) {
     <form
       on.submit={
         trip_id = await Server.trips.create(form)
-        router.push("/trips/{trip_id}/team")
+        router.push("/trips/{trip_id}")
       }
     >
       <h2>"Start a trip"</h2>

@@ -1,0 +1,109 @@
+// The screen that an adult keeps open all day, with the pupils in their care.
+import avatar { Avatar }
+import ../../src/board { Board, PupilCard }
+import ../../src/rolls
+import ./parts { CareNote, LastSeen, PupilLink, name_or_you }
+import ./roll_panel { RollPanel }
+import ./trip_layout { TripLayout }
+
+view GroupScreen(trip_id: Text) at "/trips/{trip_id}" in TripLayout {
+  live now = await Server.board.current(trip_id)
+
+  <div class="stack column">
+    if @now.pupils.is_empty() and @now.is_organizer {
+      <FirstSteps trip_id={trip_id}/>
+    } else {
+      <RollPanel trip_id={trip_id} now={@now}/>
+      <MyPupils trip_id={trip_id} now={@now}/>
+    }
+  </div>
+}
+
+view FirstSteps(trip_id: Str) {
+  <h1>"Get the trip ready"</h1>
+  <ol class="list">
+    <li>
+      <div>
+        <strong>"1. Invite your chaperones"</strong>
+        <small>"Send them a link, and let them in."</small>
+      </div>
+      <a class="button" href="/trips/{trip_id}/team">"Invite"</a>
+    </li>
+    <li>
+      <div>
+        <strong>"2. List the pupils"</strong>
+        <small>"Paste the register, and give each an adult."</small>
+      </div>
+      <a class="button" href="/trips/{trip_id}/pupils">"List pupils"</a>
+    </li>
+  </ol>
+}
+
+view MyPupils(trip_id: Str, now: Board) {
+  live mine = now.pupils.filter(pupil => pupil.adult.is_me)
+  live open_roll = if now.roll?.outcome == :open { now.roll?.number } else { none }
+  live left = @mine.count(pupil => pupil.is_uncounted)
+
+  <section class="stack mine">
+    <hgroup>
+      <h1>"You have {@mine.size.with_noun("pupil", "pupils")}"</h1>
+      if @mine.is_empty() {
+        <p>"If someone hands you a pupil, they'll appear here for you to accept."</p>
+      } else if @open_roll is not none and @left > 0 {
+        <p class="danger">"{@left} left to count. Tick each one as you see them."</p>
+      } else if @open_roll is not none {
+        <p class="success">"All of yours are counted."</p>
+      }
+    </hgroup>
+    <ul>
+      for pupil in @mine {
+        <li class.ticked={@open_roll is not none and not pupil.is_uncounted}>
+          <div class="line">
+            if @open_roll is some(number) {
+              <TickBox trip_id={trip_id} number={number} pupil={pupil}/>
+            } else {
+              <PupilLine trip_id={trip_id} pupil={pupil}/>
+            }
+          </div>
+          <CareNote pupil={pupil}/>
+        </li>
+      }
+    </ul>
+  </section>
+}
+
+view PupilLine(trip_id: Str, pupil: PupilCard) {
+  <div class="pupil">
+    <Avatar name={pupil.details.name}/>
+    <span class="words">
+      <PupilLink trip_id={trip_id} pupil={pupil}/><small><LastSeen pupil={pupil}/></small>
+    </span>
+  </div>
+}
+
+// The box answers at once, so that an adult can go down the line on a weak signal. But nothing
+// turns green or is counted until the server has the tick.
+view TickBox(trip_id: Str, number: Int, pupil: PupilCard) {
+  live sending = Server.rolls.set_ticked.pending_for(pupil.id)
+
+  <label class="pupil">
+    <input
+      type="checkbox"
+      aria-label="Tick {pupil.details.name}"
+      checked={@sending?.is_ticked else (pupil.ticked_by is not none)}
+      on.change={Server.rolls.set_ticked(pupil.id, trip_id, number, checked)}
+    />
+    <span class="words">
+      <strong>{pupil.details.name}</strong>
+      <small>
+        if @sending is not none {
+          "Sending…"
+        } else if pupil.ticked_by is some(adult) {
+          "Ticked by {name_or_you(adult)}"
+        } else {
+          <LastSeen pupil={pupil}/>
+        }
+      </small>
+    </span>
+  </label>
+}

@@ -1,0 +1,78 @@
+import test_tabs { css }
+import server/scenarios { wait }
+import ./main { play }
+import ./pupils { inhaler }
+import ./rolls
+import ./zoo { zoo_in_a_roll, zoo_trip, zoo_without_pupils }
+
+with scenarios, test_tabs
+
+test "a new trip tells its organizer what to do first, and a chaperone what to expect" {
+  play(() => {
+    trip = zoo_without_pupils()
+    expect trip.open(trip.ann).is_visible("Get the trip ready")
+    expect trip.open(trip.bo).is_visible("You have 0 pupils")
+  })
+}
+
+test "a roll appears on a chaperone's phone, and they tick just their own pupils" {
+  play(() => {
+    trip = zoo_trip()
+    trip.describe("Ava", inhaler)
+    bo = trip.open(trip.bo)
+    expect bo.texts(css(".mine h1, .mine .pupil-link"))
+      == ["You have 3 pupils", "Ava", "Ben", "Cal"]
+    expect bo.is_visible("Inhaler in her bag") and not bo.is_visible("Tick Ava")
+
+    trip.ann.send(Server.rolls.call(trip.id, 1, "Gate"))
+    wait(2s)
+    bo.click("Tick Ava")
+    expect bo.is_visible("2 left to count. Tick each one as you see them.")
+    expect bo.title() == "(2) Zoo" and bo.texts(css(".to-do")) == ["2"]
+    for name in ["Ben", "Cal"] { bo.click("Tick {name}") }
+    expect bo.is_visible("All of yours are counted.") and bo.is_visible("3 of 4 counted")
+    expect bo.title() == "Zoo"
+
+    bo.click("Tick Ben")
+    expect bo.texts(css(".mine .ticked strong")) == ["Ava", "Cal"]
+    trip.ann.send(Server.rolls.end_early(trip.id, 1))
+    wait(2s)
+    expect bo.title() == "Zoo" and not bo.is_visible("Tick Ben")
+  })
+}
+
+test "with no signal, a tick isn't shown as counted, and goes back with a warning" {
+  play(() => {
+    trip = zoo_in_a_roll()
+    cy = trip.open(trip.cy)
+    cy.set_network(:offline)
+    cy.click("Tick Dee")
+    expect cy.is_checked("Tick Dee") and cy.is_visible("Sending…")
+    expect cy.is_visible("0 of 4 counted") and not cy.is_visible("All of yours are counted.")
+    wait(1m)
+    expect not cy.is_checked("Tick Dee") and cy.has_text(css("body"), "The server can't be reached")
+  })
+}
+
+test "a tick gets through a lost request, a lost reply or a repeat" {
+  play(() => {
+    trip = zoo_in_a_roll()
+    cy = trip.open(trip.cy)
+    cy.set_network(each(:lost_request(1), :lost_reply(1), :repeat(5s)))
+    cy.click("Tick Dee")
+    wait(20s)
+    expect cy.is_visible("Ticked by you") and trip.roll().counted == 1
+  })
+}
+
+test "a tick that's overtaken by a new roll isn't counted in it" {
+  play(() => {
+    trip = zoo_in_a_roll()
+    cy = trip.open(trip.cy)
+    cy.set_network(:late_request(1s))
+    cy.click("Tick Dee")
+    trip.ann.send(Server.rolls.call(trip.id, 2, "Lunch"))
+    wait(3s)
+    expect cy.is_visible("Roll 1 has already ended.") and not cy.is_checked("Tick Dee")
+  })
+}
