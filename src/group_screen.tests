@@ -76,3 +76,74 @@ test "a tick that's overtaken by a new roll isn't counted in it" {
     expect cy.is_visible("Roll 1 has already ended.") and not cy.is_checked("Tick Dee")
   })
 }
+
+// ## Handovers
+
+test "a group splits: two pupils are offered, and each is answered by itself" {
+  play(() => {
+    trip = zoo_trip()
+    trip.describe("Ava", inhaler)
+    (bo, cy) = (trip.open(trip.bo), trip.open(trip.cy))
+    bo.click("Hand over Ava")
+    bo.click("Offer")
+    expect bo.is_visible("Choose the adult who is taking them.")
+    for choice in ["To Cy", "Others are going too", "Also Cal", "Offer"] { bo.click(choice) }
+    wait(2s)
+    expect bo.is_visible("You have 3 pupils")
+      and bo.count(css(".outgoing p", text: "Still with you until Cy accepts")) == 2
+    expect cy.is_visible("You have 1 pupil") and cy.title() == "(2) Zoo"
+    expect cy.texts(css(".incoming p")) == [
+      "Ava is coming from Bo",
+      "Look for: Red coat",
+      "Inhaler in her bag",
+      "Cal is coming from Bo",
+    ]
+
+    for press in ["Accept Ava", "Not yet"] { cy.click(press) }
+    expect trip.pupil("Ava").adult.name == "Bo"
+    for press in ["Accept Ava", "Yes, I have them", "Decline Cal"] { cy.click(press) }
+    wait(2s)
+    expect cy.texts(css(".pupil-link")) == ["Ava", "Dee"]
+    expect bo.texts(css(".pupil-link")) == ["Ben", "Cal"] and bo.count(css(".outgoing")) == 0
+  })
+}
+
+test "an acceptance that's overtaken by a withdrawal is refused, and says who has the pupil" {
+  play(() => {
+    trip = zoo_trip()
+    trip.bo.send(trip.offer("Ava", trip.cy))
+    (bo, cy) = (trip.open(trip.bo), trip.open(trip.cy))
+    cy.click("Accept Ava")
+    cy.set_network(:late_request(1s))
+    cy.click("Yes, I have them")
+    bo.click("Withdraw the offer of Ava")
+    wait(3s)
+    expect cy.is_visible("That handover is no longer open. Ava is with Bo.")
+    expect cy.is_visible("You have 1 pupil")
+  })
+}
+
+test "an acceptance whose reply is lost isn't reported as refused" {
+  play(() => {
+    trip = zoo_trip()
+    trip.bo.send(trip.offer("Ava", trip.cy))
+    cy = trip.open(trip.cy)
+    cy.set_network(:lost_reply(1))
+    for press in ["Accept Ava", "Yes, I have them"] { cy.click(press) }
+    wait(20s)
+    expect cy.is_visible("You have 2 pupils") and not cy.has_text(css("body"), "no longer open")
+  })
+}
+
+test "if an offer is withdrawn while the receiver is being asked, the question goes and they're told" {
+  play(() => {
+    trip = zoo_trip()
+    trip.bo.send(trip.offer("Ava", trip.cy))
+    cy = trip.open(trip.cy)
+    cy.click("Accept Ava")
+    trip.bo.send(trip.withdraw("Ava"))
+    wait(2s)
+    expect not cy.is_visible("Yes, I have them")
+    expect cy.is_visible("This page changed before you could answer “Can you see Ava?”")
+  })
+}

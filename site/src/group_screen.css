@@ -8,3 +8,4 @@
 .pupil input { flex: none; width: 2rem; height: 2rem; margin: 0; border-radius: 8px }
 .words { display: grid; justify-items: start; overflow-wrap: anywhere }
 .words small { color: var(--muted-foreground) }
+.hand-over { flex: none; flex-direction: column; gap: 0; height: 3rem; padding: 0 .375rem; color: var(--primary-text); font-size: .75rem }

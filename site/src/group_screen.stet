@@ -1,7 +1,9 @@
 // The screen that an adult keeps open all day, with the pupils in their care.
 import avatar { Avatar }
+import icons { Icon }
 import ../../src/board { Board, PupilCard }
 import ../../src/rolls
+import ./handover_views { IncomingCard, OfferDialog, OutgoingNote }
 import ./parts { CareNote, LastSeen, PupilLink, name_or_you }
 import ./roll_panel { RollPanel }
 import ./trip_layout { TripLayout }
@@ -14,6 +16,10 @@ view GroupScreen(trip_id: Text) at "/trips/{trip_id}" in TripLayout {
       <FirstSteps trip_id={trip_id}/>
     } else {
       <RollPanel trip_id={trip_id} now={@now}/>
+      for pupil in @now.pupils if pupil.handover?.receiver.is_me == true {
+        handover = pupil.handover else continue
+        <IncomingCard key={handover.id} trip_id={trip_id} pupil={pupil} handover={handover}/>
+      }
       <MyPupils trip_id={trip_id} now={@now}/>
     }
   </div>
@@ -43,6 +49,7 @@ view MyPupils(trip_id: Str, now: Board) {
   live mine = now.pupils.filter(pupil => pupil.adult.is_me)
   live open_roll = if now.roll?.outcome == :open { now.roll?.number } else { none }
   live left = @mine.count(pupil => pupil.is_uncounted)
+  var offering: PupilCard? = none
 
   <section class="stack mine">
     <hgroup>
@@ -57,19 +64,49 @@ view MyPupils(trip_id: Str, now: Board) {
     </hgroup>
     <ul>
       for pupil in @mine {
-        <li class.ticked={@open_roll is not none and not pupil.is_uncounted}>
-          <div class="line">
-            if @open_roll is some(number) {
-              <TickBox trip_id={trip_id} number={number} pupil={pupil}/>
-            } else {
-              <PupilLine trip_id={trip_id} pupil={pupil}/>
-            }
-          </div>
-          <CareNote pupil={pupil}/>
-        </li>
+        <PupilRow
+          trip_id={trip_id}
+          pupil={pupil}
+          open_roll={@open_roll}
+          on.hand_over={@offering = pupil}
+        />
       }
     </ul>
   </section>
+  if @offering is some(pupil) {
+    <OfferDialog
+      key={pupil.id}
+      trip_id={trip_id}
+      now={now}
+      pupil={pupil}
+      on.close={@offering = none}
+    />
+  }
+}
+
+view PupilRow(trip_id: Str, pupil: PupilCard, open_roll: Int?, on.hand_over) {
+  <li class.ticked={open_roll is not none and not pupil.is_uncounted}>
+    <div class="line">
+      if open_roll is some(number) {
+        <TickBox trip_id={trip_id} number={number} pupil={pupil}/>
+      } else {
+        <PupilLine trip_id={trip_id} pupil={pupil}/>
+      }
+      if pupil.handover is none {
+        <button
+          class="ghost hand-over"
+          aria-label="Hand over {pupil.details.name}"
+          on.click={on.hand_over()}
+        >
+          <Icon name={icons.arrow_right_left}/>"Hand over"
+        </button>
+      }
+    </div>
+    <CareNote pupil={pupil}/>
+    if pupil.handover is some(handover) {
+      <OutgoingNote key={handover.id} trip_id={trip_id} pupil={pupil} handover={handover}/>
+    }
+  </li>
 }
 
 view PupilLine(trip_id: Str, pupil: PupilCard) {
