@@ -5,6 +5,7 @@ import ./account
 import ./account_mail
 import ./board
 import ./handovers
+import ./history
 import ./invitations
 import ./people
 import ./pupils
@@ -27,6 +28,7 @@ pub fn add(edit router: backend.Router) {
   account.add_routes(edit router)
   board.add_routes(edit router)
   handovers.add_routes(edit router)
+  history.add_routes(edit router)
   invitations.add_routes(edit router)
   people.add_routes(edit router)
   pupils.add_routes(edit router)

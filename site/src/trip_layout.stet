@@ -29,6 +29,9 @@ pub view TripLayout(trip_id: Text, children: view()) at "/trips/{trip_id}" in La
         <NavLink href="/trips/{trip_id}/pupils" section="pupils">
           <Icon name={icons.search}/>"Pupils"
         </NavLink>
+        <NavLink href="/trips/{trip_id}/history" section="history">
+          <Icon name={icons.clock}/>"History"
+        </NavLink>
         <NavLink href="/trips/{trip_id}/team" section="team">
           <Icon name={icons.contact}/>"Team"
         </NavLink>

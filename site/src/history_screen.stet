@@ -1,0 +1,61 @@
+// The trip's rolls, and its handovers.
+import locale
+import ../../src/history { Line, ListedRoll }
+import ./roll_panel { RollBadge, roll_title, roll_total }
+import ./trip_layout { TripLayout }
+
+view HistoryScreen(
+  trip_id: Text,
+  before: Text? = none,
+) at "/trips/{trip_id}/history" in TripLayout {
+  live rolls = await Server.history.all_rolls(trip_id)
+  live moves = await Server.history.moves(trip_id, before)
+
+  <h1>"History"</h1>
+  <div class="columns">
+    <section class="stack rolls">
+      <h2>"Rolls"</h2>
+      if @rolls.is_empty() { <p class="muted">"No roll has been called yet."</p> }
+      <ul class="list">
+        for listed in @rolls key listed.roll.number { <RollRow listed={listed}/> }
+      </ul>
+    </section>
+    <section class="stack">
+      <h2>"Handovers and departures"</h2>
+      if @moves.lines.is_empty() {
+        <p class="muted">"Everyone is still with their first adult."</p>
+      }
+      <Timeline lines={@moves.lines}/>
+      if @moves.older is some(older) {
+        <a href="/trips/{trip_id}/history?before={older}">"Older"</a>
+      }
+    </section>
+  </div>
+}
+
+view RollRow(listed: ListedRoll) {
+  live roll = listed.roll
+
+  <li>
+    <div>
+      <strong>{roll_title(@roll)}</strong>
+      <small>"Called by {@roll.called_by}, {locale.date_time(@roll.began)}"</small>
+      <small>{roll_total(@roll)}</small>
+      if @roll.outcome is :incomplete {
+        <p class="danger">"Not counted: {locale.list(listed.uncounted_names)}"</p>
+      }
+    </div>
+    <RollBadge roll={@roll}/>
+  </li>
+}
+
+// Each day's lines are under its date.
+pub view Timeline(lines: [Line]) {
+  <ol class="timeline">
+    for i, line in lines key line.id {
+      day = locale.moment_date(line.at, :full)
+      if i == 0 or day != locale.moment_date(lines[i - 1].at, :full) { <li class="day">{day}</li> }
+      <li><small>{locale.moment_time(line.at)}</small><p>{line.text}</p></li>
+    }
+  </ol>
+}

@@ -1,0 +1,68 @@
+// What has happened on a trip, in sentences.
+import server/backend { User }
+import ./access { Viewer }
+import ./account { name_of }
+import ./rolls { RollSummary }
+import ./state { Entry, State }
+
+pub data Line { key id: Text, at: Moment, text: Text }
+
+// The newest line comes first. `older` is what to pass as `before` for the next page.
+pub data Lines { lines: List<Line>, older: Text? }
+
+const page_size = 50
+
+export query of_pupil(
+  user: User,
+  db: State,
+  trip_id: Text,
+  pupil_id: Text,
+  before: Text?,
+) -> Lines {
+  viewer = access.adult(db, user, trip_id)
+  newest_first = db.log.all_with_key(it => it.pupil, viewer.key(pupil_id)).reversed()
+  page =
+    newest_first.page(before else "", page_size, (key, entry) => line_for(db, viewer, key.1, entry))
+  Lines { lines: page.items, older: page.next }
+}
+
+// The log without its listings, ticks and sightings, which would bury the rest.
+export query moves(user: User, db: State, trip_id: Text, before: Text?) -> Lines {
+  viewer = access.adult(db, user, trip_id)
+  newest_first = db.log.all().under(viewer.trip_id).reversed()
+  page = newest_first.page(before else "", page_size, (key, entry) => {
+    if entry.event is :listed(_) | :ticked(_) | :unticked(_) | :spotted { return none }
+    some(line_for(db, viewer, key.1, entry))
+  })
+
+  Lines { lines: page.items, older: page.next }
+}
+
+fn line_for(db: State, viewer: Viewer, id: Str, entry: Entry) -> Line {
+  (adult, pupil) = (name_of(db, entry.adult_id), access.pupil_name(db, viewer, entry.pupil_id))
+  text: Text = match entry.event {
+    :listed(adult_id) => "{adult} listed {pupil} with {name_of(db, adult_id)}"
+    :offered(receiver_id) => "{adult} offered {pupil} to {name_of(db, receiver_id)}"
+    :accepted(giver_id) => "{adult} accepted {pupil} from {name_of(db, giver_id)}"
+    :declined => "{adult} declined to take {pupil}"
+    :withdrawn => "{adult} withdrew the offer of {pupil}"
+    :ticked(roll) => "{adult} ticked {pupil} in roll {roll}"
+    :unticked(roll) => "{adult} took back {pupil}'s tick in roll {roll}"
+    :spotted => "{adult} saw {pupil}"
+    :taken_off(reason) => "{adult} took {pupil} off the list: {reason}"
+  }
+
+  Line { id, at: entry.at, text }
+}
+
+pub data ListedRoll { roll: RollSummary, uncounted_names: List<Text> }
+
+// The newest roll comes first.
+export query all_rolls(user: User, db: State, trip_id: Text) -> List<ListedRoll> {
+  viewer = access.adult(db, user, trip_id)
+  db.rolls.keys_in(:under(viewer.trip_id)).reversed().filter_map(key => {
+    roll = try rolls.summary(db, viewer, key.1)
+    names: List<Text> = roll.uncounted.map(id => Text(access.pupil_name(db, viewer, id)))
+    some(ListedRoll { roll, uncounted_names: names.sorted() })
+  })
+}
