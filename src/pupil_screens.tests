@@ -1,7 +1,7 @@
 import test_tabs { css }
 import server/scenarios { wait }
 import ./main { play }
-import ./zoo { zoo_in_a_roll, zoo_without_pupils }
+import ./zoo { zoo_in_a_roll, zoo_trip, zoo_without_pupils }
 
 with scenarios, test_tabs
 
@@ -35,5 +35,58 @@ test "a chaperone looks up who has a pupil" {
     wait(1s)
     expect cy.texts(css("tbody td"))
       == ["Ben", "Bo offered to Ann", "Seen by Bo, 3 minutes ago", ""]
+  })
+}
+
+test "a chaperone who finds a stray child says so, and the child's own adult sees that" {
+  play(() => {
+    trip = zoo_in_a_roll()
+    for is_ticked in [true, false] { trip.bo.send(trip.tick("Ava", is_ticked)) }
+    trip.bo.send(trip.tick("Ben"))
+    (bo, cy) = (trip.open(trip.bo), trip.open(trip.cy, "/pupils/{trip.pupil("Ava").id}"))
+    expect not cy.is_visible("Hand over") and not cy.is_visible("Edit") and cy.is_visible("Call Bo")
+    cy.click("I see them now")
+    wait(2s)
+    expect bo.is_visible("Seen by Cy, now")
+    expect cy.texts(css(".whereabouts h2, .whereabouts p"))
+      == ["With Bo", "Seen by you, now", "Not counted in roll 1"]
+    expect cy.texts(css(".timeline p")) == [
+      "Cy saw Ava",
+      "Bo took back Ava's tick in roll 1",
+      "Bo ticked Ava in roll 1",
+      "Ann listed Ava with Bo",
+    ]
+  })
+}
+
+test "an organizer takes over a pupil whose adult's phone is flat" {
+  play(() => {
+    trip = zoo_in_a_roll()
+    trip.cy.send(trip.tick("Dee"))
+    ann = trip.open(trip.ann, "/pupils/{trip.pupil("Dee").id}")
+    for press in ["Hand over", "To Ann", "Offer"] { ann.click(press) }
+    expect ann.is_visible("With Cy")
+    for press in ["Accept Dee", "Yes, I have them"] { ann.click(press) }
+    expect ann.is_visible("With you") and ann.is_visible("Ticked in roll 1 by Cy")
+  })
+}
+
+test "an organizer writes a pupil's notes, and later takes them off the list" {
+  play(() => {
+    trip = zoo_trip()
+    ann = trip.open(trip.ann, "/pupils/{trip.pupil("Ben").id}")
+    for press in ["Edit", "Name and notes"] { ann.click(press) }
+    ann.type("What to look for", "Green cap")
+    ann.type("Care note", "No nuts")
+    ann.click("Save")
+    expect ann.texts(css("main hgroup > *, .care-note")) == ["Ben", "Green cap", "No nuts"]
+
+    for press in ["Edit", "Take off the list"] { ann.click(press) }
+    ann.type("Reason, which every adult can read", "Went home")
+    ann.click("Take off")
+    expect ann.is_visible("This pupil isn't on the list")
+      and ann.is_visible("Ann took Ben off the list: Went home")
+    ann.visit("/")
+    expect ann.is_visible("3 pupils, 3 adults")
   })
 }

@@ -9,6 +9,7 @@ import ./history_screen
 import ./join_screen
 import ./overview_screen
 import ./people_screen
+import ./pupil_screen
 import ./pupils_screen
 import ./reset_screens
 import ./team_screen
