@@ -16,7 +16,7 @@ export query open(user: User, db: State, code: Text) -> LinkedTrip {
   organizers = db.adults.keys_in(:under(trip_id)).filter(key => db.is_organizer(trip_id, key.1))
   LinkedTrip {
     id: trip_id,
-    details: TripDetails { name: trip.name, date: trip.date },
+    details: trips.details_of(trip),
     organizers: organizers.map(key => name_of(db, key.1)),
     standing,
   }

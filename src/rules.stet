@@ -29,6 +29,13 @@ pub fn organizers_choose_adults(before: State, after: State, user_id: Str) -> Bo
   })
 }
 
+pub fn deleted_trips_leave_nothing(before: State, after: State) -> Bool {
+  State { names: _, trips, requests, adults, pupils, profiles, rolls, ticks, log } = after
+  trips.all_changes(before.trips, (trip_id, _, trip) => {
+    trip is not none or (requests.count_under(trip_id) == 0 and adults.count_under(trip_id) == 0 and pupils.count_under(trip_id) == 0 and profiles.count_under(trip_id) == 0 and rolls.count_under(trip_id) == 0 and ticks.count_under(trip_id) == 0 and log.count_under(trip_id) == 0)
+  })
+}
+
 // ## Who has each pupil
 
 pub fn organizers_list_pupils(before: State, after: State, user_id: Str) -> Bool {
@@ -75,6 +82,7 @@ pub fn pupils_go_to_adults_on_the_trip(before: State, after: State) -> Bool {
 pub fn adults_with_pupils_stay(before: State, after: State) -> Bool {
   after.adults.all_changes(before.adults, (key, _, new_adult) => {
     new_adult is not none
+      or after.pupils.count_under(key.0) == 0  // The whole trip has none.
       or (after.pupils.count_by(it => it.adult, key) == 0
         and after.pupils.count_by(it => it.receiver, key) == 0)
   })

@@ -134,6 +134,12 @@ pub State is saved_state.Stored {
     kept_past =
       tx.keeps_rule("ended rolls and the log never change", rules.the_past_is_fixed(before, after))
     proved require kept_past
+
+    kept_nothing = tx.keeps_rule(
+      "a deleted trip leaves no rows behind",
+      rules.deleted_trips_leave_nothing(before, after),
+    )
+    proved require kept_nothing
   }
 
   // These are also tested on all the rows that a new release starts with.

@@ -47,6 +47,10 @@ test "only an organizer changes a trip" {
   expect not is_allowed(each("bo", "mal", ""), db => db.trips.put("zoo", renamed))
 }
 
+test "a deleted trip leaves no rows behind" {
+  expect not is_allowed("ann", db => db.trips.remove("zoo"))
+}
+
 test "nobody asks to join in someone else's name" {
   (user_id, request) =
     (each("ann", "di", "mal"), JoinRequest { email: "di@example.com", phone: "" })

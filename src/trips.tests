@@ -2,6 +2,8 @@ import test_tabs { css }
 import server/scenarios { TestClient }
 import ./account { joined }
 import ./main { play }
+import ./rolls
+import ./zoo { only_organizers, zoo_in_a_roll, zoo_trip }
 
 with scenarios
 
@@ -38,5 +40,36 @@ test "the list has only one's own trips, with those nearest to today first" with
     tab = ann.open_tab("/")
     expect tab.texts(css(".coming strong")) == ["Zoo", "Farm"]
     expect tab.texts(css(".earlier strong")) == ["Museum", "Castle"]
+  })
+}
+
+test "an organizer renames a trip, and can delete it once its roll has ended" with test_tabs {
+  play(() => {
+    trip = zoo_in_a_roll()
+    _ = new_trip(trip.ann.client, "Farm")
+    trip.bo.send(trip.tick("Ava"))
+    trip.bo.send(trip.offer("Ava", trip.cy))
+    ann = trip.open(trip.ann, "/team")
+    ann.type("Trip name", "Safari park")
+    ann.click("Save trip")
+    expect trip.bo.client.send(Server.trips.mine())[0].details.name == "Safari park"
+
+    for press in ["Delete trip", "Delete it"] { ann.click(press) }
+    expect ann.is_visible("A roll is under way. End it before you delete the trip.")
+    trip.ann.send(Server.rolls.end_early(trip.id, 1))
+    for press in ["Delete trip", "Delete it"] { ann.click(press) }
+    expect ann.texts(css(".coming strong")) == ["Farm"]
+    expect trip.bo.client.send(Server.trips.mine()).is_empty()
+  })
+}
+
+test "a chaperone can't edit or delete a trip" {
+  play(() => {
+    trip = zoo_trip()
+    seen = trip.bo.client.send(Server.trips.one(trip.id))
+    renaming = Edit.of(seen.details, TripDetails { ..seen.details, name: "Pub" })
+    expect trip.bo.client.send(Server.trips.update(trip.id, renaming)) fails e
+      and e.message == only_organizers
+    expect trip.bo.refusal(Server.trips.delete(Seen.of(seen))) == only_organizers
   })
 }

@@ -21,6 +21,7 @@ pub view OfferDialog(trip_id: Str, now: Board, pupil: PupilCard, on.close) {
   }
 
   <dialog.Dialog aria-label="Offer a handover" on.close={on.close()}>
+    // allow(unchecked-edit): The fields only choose people, and start out blank.
     <form on.submit={await offer(form)}>
       <hgroup>
         <h2>"Who is taking {pupil.details.name}?"</h2>

@@ -12,6 +12,7 @@ import ./inviting { Inviting }
 import ./layout { Field }
 import ./parts { CallLink }
 import ./trip_layout { TripLayout }
+import ./trip_settings { TripSettings }
 
 view TeamScreen(trip_id: Text) at "/trips/{trip_id}/team" in TripLayout {
   live trip = await Server.trips.one(trip_id)
@@ -28,7 +29,12 @@ view TeamScreen(trip_id: Text) at "/trips/{trip_id}/team" in TripLayout {
       </ul>
       for me in @adults if me.is_me { <PhoneForm trip_id={trip_id} me={me}/> }
     </section>
-    if @trip.is_organizer { <Inviting trip_id={trip_id}/> }
+    if @trip.is_organizer {
+      <div class="stack column">
+        <Inviting trip_id={trip_id}/>
+        <TripSettings key={@trip.id} trip={@trip}/>
+      </div>
+    }
   </div>
 }
 
