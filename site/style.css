@@ -4,7 +4,16 @@
 @palette { color: #1e4b9c }
 
 /* The app is used outdoors, on a phone, with one hand, so its text and controls are large. */
-:root { --font-size: 16px; --radius: 12px; --coach-yellow: #fcc419 }
+:root { --font-size: 16px; --radius: 12px; --coach-yellow: #fcc419; --on-yellow: #16233d }
+
+button, .button, select, input:not([type=checkbox], [type=radio]) { min-height: 2.75rem }
+button.icon, .button.icon { min-width: 2.75rem }
+
+/* The screens set their own gaps. A list's small print wraps, since it holds names and times. */
+main section { border-top: 0; padding-top: 0 }
+main :where(p, h2) { margin: 0 }
+.list small { white-space: normal; overflow-wrap: anywhere }
+.list > li { align-items: center; gap: .75rem }
 
 /* For a screen that reads best at a phone's width. */
 .column { width: 100%; max-width: 44rem; margin-inline: auto; gap: 1.5rem }

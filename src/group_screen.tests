@@ -147,3 +147,16 @@ test "if an offer is withdrawn while the receiver is being asked, the question g
     expect cy.is_visible("This page changed before you could answer “Can you see Ava?”")
   })
 }
+
+test "during a roll an offer goes below the boxes, and the newcomer still has to be ticked" {
+  play(() => {
+    trip = zoo_in_a_roll()
+    trip.cy.send(trip.tick("Dee"))
+    trip.bo.send(trip.offer("Ava", trip.cy))
+    cy = trip.open(trip.cy)
+    expect cy.texts(css("h1, .mine strong, .incoming a"))
+      == ["You have 1 pupil 1 coming", "Dee", "Ava"]
+    for press in ["Accept Ava", "Yes, I have them"] { cy.click(press) }
+    expect cy.is_visible("1 left to count. Tick each one as you see them.")
+  })
+}

@@ -33,8 +33,7 @@ test "a chaperone looks up who has a pupil" {
     expect not cy.is_visible("Add pupils")
     cy.type("Find a pupil", "ben")
     wait(1s)
-    expect cy.texts(css("tbody td"))
-      == ["Ben", "Bo offered to Ann", "Seen by Bo, 3 minutes ago", ""]
+    expect cy.texts(css("tbody td")) == ["Ben", "Bo offered to Ann", "Seen by Bo, 3 minutes ago"]
   })
 }
 

@@ -32,7 +32,14 @@ pub fn organizers_choose_adults(before: State, after: State, user_id: Str) -> Bo
 pub fn deleted_trips_leave_nothing(before: State, after: State) -> Bool {
   State { names: _, trips, requests, adults, pupils, profiles, rolls, ticks, log } = after
   trips.all_changes(before.trips, (trip_id, _, trip) => {
-    trip is not none or (requests.count_under(trip_id) == 0 and adults.count_under(trip_id) == 0 and pupils.count_under(trip_id) == 0 and profiles.count_under(trip_id) == 0 and rolls.count_under(trip_id) == 0 and ticks.count_under(trip_id) == 0 and log.count_under(trip_id) == 0)
+    trip is not none
+      or (requests.count_under(trip_id) == 0
+        and adults.count_under(trip_id) == 0
+        and pupils.count_under(trip_id) == 0
+        and profiles.count_under(trip_id) == 0
+        and rolls.count_under(trip_id) == 0
+        and ticks.count_under(trip_id) == 0
+        and log.count_under(trip_id) == 0)
   })
 }
 

@@ -24,7 +24,8 @@ test "whoever starts a trip organizes it, and has to name it" with test_tabs {
     tab.type("Trip name", "Zoo")
     tab.click("Create trip")
     tab.visit("/")
-    expect tab.texts(css(".about > *")) == ["Zoo", "Friday, March 5, 2027", "0 pupils, 1 adult"]
+    expect tab.texts(css(".about strong, .about small"))
+      == ["Zoo", "Friday, March 5, 2027", "0 pupils, 1 adult"]
     expect tab.texts(css(".trip .badge")) == ["Organizer"]
   })
 }

@@ -9,3 +9,4 @@
 .words { display: grid; justify-items: start; overflow-wrap: anywhere }
 .words small { color: var(--muted-foreground) }
 .hand-over { flex: none; flex-direction: column; gap: 0; height: 3rem; padding: 0 .375rem; color: var(--primary-text); font-size: .75rem }
+.mine h1 { display: flex; align-items: center; justify-content: space-between; font-size: 1.5rem }

@@ -4,7 +4,7 @@ import icons { Icon }
 import ../../src/board { Board, PupilCard }
 import ../../src/rolls
 import ./handover_views { IncomingCard, OfferDialog, OutgoingNote }
-import ./parts { CareNote, LastSeen, PupilLink, name_or_you }
+import ./parts { CareNote, LastSeen, PupilLink, is_coming_to_me, name_or_you }
 import ./roll_panel { RollPanel }
 import ./trip_layout { TripLayout }
 
@@ -16,13 +16,25 @@ view GroupScreen(trip_id: Text) at "/trips/{trip_id}" in TripLayout {
       <FirstSteps trip_id={trip_id}/>
     } else {
       <RollPanel trip_id={trip_id} now={@now}/>
-      for pupil in @now.pupils if pupil.handover?.receiver.is_me == true {
+
+      // During a roll, an offer mustn't push a different pupil's box under someone's thumb.
+      is_counting = @now.roll?.outcome == :open
+      if not is_counting { <Arrivals trip_id={trip_id} now={@now}/> }
+      <MyPupils trip_id={trip_id} now={@now}/>
+      if is_counting { <Arrivals trip_id={trip_id} now={@now}/> }
+    }
+  </div>
+}
+
+view Arrivals(trip_id: Str, now: Board) {
+  if now.pupils.any(is_coming_to_me) {
+    <div class="stack" id="arrivals">
+      for pupil in now.pupils if is_coming_to_me(pupil) {
         handover = pupil.handover else continue
         <IncomingCard key={handover.id} trip_id={trip_id} pupil={pupil} handover={handover}/>
       }
-      <MyPupils trip_id={trip_id} now={@now}/>
-    }
-  </div>
+    </div>
+  }
 }
 
 view FirstSteps(trip_id: Str) {
@@ -49,11 +61,17 @@ view MyPupils(trip_id: Str, now: Board) {
   live mine = now.pupils.filter(pupil => pupil.adult.is_me)
   live open_roll = if now.roll?.outcome == :open { now.roll?.number } else { none }
   live left = @mine.count(pupil => pupil.is_uncounted)
+  live arriving = now.pupils.count(is_coming_to_me)
   var offering: PupilCard? = none
 
   <section class="stack mine">
     <hgroup>
-      <h1>"You have {@mine.size.with_noun("pupil", "pupils")}"</h1>
+      <h1>
+        "You have {@mine.size.with_noun("pupil", "pupils")}"
+        if @open_roll is not none and @arriving > 0 {
+          " " <a class="badge warning" href="#arrivals">"{@arriving} coming"</a>
+        }
+      </h1>
       if @mine.is_empty() {
         <p>"If someone hands you a pupil, they'll appear here for you to accept."</p>
       } else if @open_roll is not none and @left > 0 {

@@ -13,8 +13,8 @@ view OverviewScreen(trip_id: Text) at "/trips/{trip_id}/everyone" in TripLayout 
   <h1 class="sr-only">"Everyone"</h1>
   <RollPanel trip_id={trip_id} now={@now}/>
   <div class="columns">
-    <Uncounted trip_id={trip_id} now={@now}/>
     <InHandover trip_id={trip_id} now={@now}/>
+    <Uncounted trip_id={trip_id} now={@now}/>
   </div>
   <section class="stack">
     <h2>"Groups"</h2>

@@ -17,6 +17,10 @@ pub fn name_or_you(adult: Who) -> Text {
   if adult.is_me { "you" } else { adult.name }
 }
 
+pub fn is_coming_to_me(pupil: PupilCard) -> Bool {
+  pupil.handover is some(handover) and handover.receiver.is_me
+}
+
 pub view LastSeen(pupil: PupilCard) {
   <span>
     if pupil.last_seen is some(seen) {

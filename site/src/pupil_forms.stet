@@ -19,7 +19,12 @@ pub view PupilMenu(trip_id: Str, pupil: PupilCard) {
     <menus.MenuItem on.click={@shown = :taking_off}>"Take off the list"</menus.MenuItem>
   </menus.Menu>
   match @shown {
-    some(:details) => <DetailsDialog key={pupil.id} trip_id={trip_id} pupil={pupil} on.close={@shown = none}/>
+    some(:details) => <DetailsDialog
+      key={pupil.id}
+      trip_id={trip_id}
+      pupil={pupil}
+      on.close={@shown = none}
+    />
     some(:taking_off) => <TakeOffDialog trip_id={trip_id} pupil={pupil} on.close={@shown = none}/>
     none => {}
   }
@@ -29,12 +34,31 @@ view DetailsDialog(trip_id: Str, pupil: PupilCard, on.close) {
   var draft = Draft.of(pupil.details)
 
   <dialog.Dialog aria-label="Edit a pupil" on.close={on.close()}>
-    <form edits={edit @draft} key={pupil.id} data-never-store="" on.submit={await Server.pupils.update(trip_id, pupil.id, form); await on.close()}>
+    <form
+      edits={edit @draft}
+      key={pupil.id}
+      data-never-store=""
+      on.submit={
+        await Server.pupils.update(trip_id, pupil.id, form)
+        await on.close()
+      }
+    >
       <h2>"Edit a pupil"</h2>
       <Field label="Name" value={edit @draft.name} required/>
-      <Field label="What to look for" placeholder="Red coat, glasses" value={edit @draft.description}/>
-      <div><label>"Care note" <textarea placeholder="Inhaler in her bag" value={edit @draft.care_note}></textarea></label></div>
-      <p class="muted">"A care note is shown only to organizers, the pupil's adult, and an adult they're offered to."</p>
+      <Field
+        label="What to look for"
+        placeholder="Red coat, glasses"
+        value={edit @draft.description}
+      />
+      <div>
+        <label>
+          "Care note"
+          <textarea placeholder="Inhaler in her bag" value={edit @draft.care_note}></textarea>
+        </label>
+      </div>
+      <p class="muted">
+        "A care note is shown only to organizers, the pupil's adult, and an adult they're offered to."
+      </p>
       <footer>
         <button type="button" on.click={on.close()}>"Cancel"</button>
         <button class="primary">"Save"</button>
@@ -52,7 +76,13 @@ view TakeOffDialog(trip_id: Str, pupil: PupilCard, on.close) {
         <h2>"Take {pupil.details.name} off the list?"</h2>
         <p>"Nobody on this trip will be responsible for them, or count them."</p>
       </hgroup>
-      <Field label="Reason, which every adult can read" name="reason" placeholder="Collected by her father" required autofocus/>
+      <Field
+        label="Reason, which every adult can read"
+        name="reason"
+        placeholder="Collected by her father"
+        required
+        autofocus
+      />
       <footer>
         <button type="button" on.click={on.close()}>"Cancel"</button>
         <button class="danger">"Take off"</button>

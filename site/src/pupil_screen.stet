@@ -10,7 +10,11 @@ import ./parts { CallLink, CareNote, LastSeen, name_or_you }
 import ./pupil_forms { PupilMenu }
 import ./trip_layout { TripLayout }
 
-view PupilScreen(trip_id: Text, pupil_id: Text, before: Text? = none) at "/trips/{trip_id}/pupils/{pupil_id}" in TripLayout {
+view PupilScreen(
+  trip_id: Text,
+  pupil_id: Text,
+  before: Text? = none,
+) at "/trips/{trip_id}/pupils/{pupil_id}" in TripLayout {
   live now = await Server.board.current(trip_id)
   live past = await Server.history.of_pupil(trip_id, pupil_id, before)
 
@@ -35,7 +39,9 @@ view PupilScreen(trip_id: Text, pupil_id: Text, before: Text? = none) at "/trips
     <section class="stack">
       <h2>"History"</h2>
       <Timeline lines={@past.lines}/>
-      if @past.older is some(older) { <a href="/trips/{trip_id}/pupils/{pupil_id}?before={older}">"Older"</a> }
+      if @past.older is some(older) {
+        <a href="/trips/{trip_id}/pupils/{pupil_id}?before={older}">"Older"</a>
+      }
     </section>
   </div>
 }
@@ -52,7 +58,9 @@ view Whereabouts(trip_id: Str, now: Board, pupil: PupilCard) {
     <p><Icon name={icons.eye}/><LastSeen pupil={pupil}/></p>
     if now.roll is some(roll) {
       if pupil.ticked_by is some(adult) {
-        <p class="success"><Icon name={icons.circle_check}/>"Ticked in roll {roll.number} by {name_or_you(adult)}"</p>
+        <p class="success">
+          <Icon name={icons.circle_check}/>"Ticked in roll {roll.number} by {name_or_you(adult)}"
+        </p>
       } else {
         <p class="danger"><Icon name={icons.circle_dashed}/>"Not counted in roll {roll.number}"</p>
       }
@@ -61,11 +69,17 @@ view Whereabouts(trip_id: Str, now: Board, pupil: PupilCard) {
       <OutgoingNote key={handover.id} trip_id={trip_id} pupil={pupil} handover={handover}/>
     }
     <div class="row">
-      <button on.click={await Server.sightings.report(trip_id, pupil.id)}><Icon name={icons.eye}/>"I see them now"</button>
+      <button on.click={await Server.sightings.report(trip_id, pupil.id)}>
+        <Icon name={icons.eye}/>"I see them now"
+      </button>
       if pupil.may_offer and pupil.handover is none {
-        <button on.click={@offering = pupil}><Icon name={icons.arrow_right_left}/>"Hand over"</button>
+        <button on.click={@offering = pupil}>
+          <Icon name={icons.arrow_right_left}/>"Hand over"
+        </button>
       }
     </div>
   </div>
-  if @offering is some(offered) { <OfferDialog trip_id={trip_id} now={now} pupil={offered} on.close={@offering = none}/> }
+  if @offering is some(offered) {
+    <OfferDialog trip_id={trip_id} now={now} pupil={offered} on.close={@offering = none}/>
+  }
 }

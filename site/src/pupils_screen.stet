@@ -34,10 +34,9 @@ Row is fields.Fields
 
 view PupilTable(trip_id: Str, cards: List<PupilCard>) {
   live columns = [
-    data_table.column("name", "Pupil"),
-    data_table.column("adult", "With", filter: true),
-    data_table.column("seen", "Last seen", searchable: false),
-    data_table.column("description", "Look for", cell_class: "wrap wide-only"),
+    data_table.column("name", "Pupil", cell_class: "wrap", also_shows: ["description"]),
+    data_table.column("adult", "With", filter: true, cell_class: "wrap"),
+    data_table.column("seen", "Last seen", cell_class: "wrap", searchable: false),
   ]
 
   live rows = cards.map(card => Row {
@@ -49,29 +48,37 @@ view PupilTable(trip_id: Str, cards: List<PupilCard>) {
   })
 
   live by_id = Map.of(cards, card => (card.id, card))
-  live table =
-    data_table.table(@rows, row => row.id, @columns, default_sort: "name", is_paged: false)
+  live table = data_table.table(@rows, row => row.id, @columns, default_sort: "name")
 
   <div class="row">
     <data_table.Search table={@table} label="Find a pupil"/>
     <data_table.Filter table={@table} field="adult"/>
   </div>
-  <data_table.Table table={@table} label="Pupils" empty="No pupils have been listed yet.">
+  <data_table.Table
+    table={@table}
+    label="Pupils"
+    cards={false}
+    class="pupil-table"
+    empty="No pupils have been listed yet."
+  >
     view cell(row, field) {
       card = @by_id.get(row.id) else return
       match field {
-        "name" => <a class="row-link" href="/trips/{trip_id}/pupils/{row.id}">{row.name}</a>
-        "adult" => <span>
-          {row.adult}
+        "name" => {
+          <a class="row-link" href="/trips/{trip_id}/pupils/{row.id}">{row.name}</a>
+          <small>{row.description}</small>
+        }
+        "adult" => {
+          "{row.adult} "
           if card.handover is some(handover) {
-            " " <span class="badge warning">"offered to {handover.receiver.name}"</span>
+            <small class="warning">"offered to {handover.receiver.name}"</small>
           }
-        </span>
-        "seen" => <LastSeen pupil={card}/>
-        else => "{row.description}"
+        }
+        else => <small><LastSeen pupil={card}/></small>
       }
     }
   </data_table.Table>
+  <data_table.Footer table={@table}/>
 }
 
 view AddPupilsDialog(trip_id: Str, adults: [Teammate], on.close) {

@@ -9,3 +9,4 @@
 .tally { display: flex; flex-wrap: wrap; gap: 4px }
 .tally i { width: 14px; height: 14px; border: 2px solid var(--destructive); border-radius: 50%; background: var(--background) }
 .tally .counted { border: 0; background: var(--success-mark) }
+.roll > .row > button:not(.primary) { border: 1px solid var(--border); background: var(--card) }

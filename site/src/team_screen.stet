@@ -27,14 +27,15 @@ view TeamScreen(trip_id: Text) at "/trips/{trip_id}/team" in TripLayout {
           <AdultRow trip_id={trip_id} adult={adult} is_organizer={@trip.is_organizer}/>
         }
       </ul>
+    </section>
+    if @trip.is_organizer { <Inviting trip_id={trip_id}/> }
+  </div>
+  <div class="columns">
+    <section class="stack">
+      <h2>"How to reach you"</h2>
       for me in @adults if me.is_me { <PhoneForm trip_id={trip_id} me={me}/> }
     </section>
-    if @trip.is_organizer {
-      <div class="stack column">
-        <Inviting trip_id={trip_id}/>
-        <TripSettings key={@trip.id} trip={@trip}/>
-      </div>
-    }
+    if @trip.is_organizer { <TripSettings key={@trip.id} trip={@trip}/> }
   </div>
 }
 
@@ -94,7 +95,6 @@ view PhoneForm(trip_id: Str, me: Teammate) {
   var draft = Draft.of(me.phone)
 
   <form
-    class="card"
     edits={edit @draft}
     key={me.id}
     on.submit={
@@ -103,6 +103,6 @@ view PhoneForm(trip_id: Str, me: Teammate) {
     }
   >
     <Field label="Your phone number on the day" type="tel" autocomplete="tel" value={edit @draft}/>
-    <footer><button>"Save number"</button></footer>
+    <button>"Save number"</button>
   </form>
 }

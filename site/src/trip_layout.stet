@@ -3,7 +3,8 @@ import icons { Icon }
 import router
 import ../../src/board { Board }
 import ../../src/trips
-import ./layout { Layout, Logo }
+import ./layout { Layout }
+import ./parts { is_coming_to_me }
 
 pub view TripLayout(trip_id: Text, children: view()) at "/trips/{trip_id}" in Layout {
   live trip = await Server.trips.one(trip_id)
@@ -17,7 +18,9 @@ pub view TripLayout(trip_id: Text, children: view()) at "/trips/{trip_id}" in La
   </title>
   <div class="shell">
     <header>
-      <a class="brand" href="/" title="All your trips"><Logo/><span>{@trip.details.name}</span></a>
+      <a class="brand" href="/" title="All your trips">
+        <Icon name={icons.chevron_left}/><span>{@trip.details.name}</span>
+      </a>
       <nav>
         <NavLink href="/trips/{trip_id}" section="">
           <Icon name={icons.users_round}/>"My group"
@@ -45,8 +48,7 @@ pub view TripLayout(trip_id: Text, children: view()) at "/trips/{trip_id}" in La
 fn waiting_for_me(now: Board) -> Int {
   is_counting = now.roll?.outcome == :open
   now.pupils.count(pupil => {
-    (is_counting and pupil.adult.is_me and pupil.is_uncounted)
-      or pupil.handover?.receiver.is_me == true
+    (is_counting and pupil.adult.is_me and pupil.is_uncounted) or is_coming_to_me(pupil)
   })
 }
 

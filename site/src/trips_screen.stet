@@ -54,9 +54,9 @@ view TripCard(trip: TripSummary) {
         "{trip.pupil_count.with_noun("pupil", "pupils")}, "
         {trip.adult_count.with_noun("adult", "adults")}
       </small>
-    </span>
-    <span class="badge" class.primary={trip.is_organizer}>
-      if trip.is_organizer { "Organizer" } else { "Chaperone" }
+      <span class="badge" class.primary={trip.is_organizer}>
+        if trip.is_organizer { "Organizer" } else { "Chaperone" }
+      </span>
     </span>
   </a>
 }

@@ -8,7 +8,7 @@ pub view Welcome() {
     <div class="pitch">
       <h1><Logo/>"Who Has This Pupil"</h1>
       <p>"A roll call for school trips. Every pupil has one adult, all day long."</p>
-      <ul class="wide-only">
+      <ul>
         <li>
           <Icon name={icons.arrow_right_left}/>
           "A child stays yours until the next adult sees them and accepts."
