@@ -1,13 +1,20 @@
+import calls { Edit }
 import server/access_test { Customer }
 import server/scenarios { anonymous }
 import server/two_worlds
 import ./account { joined, signed_in }
+import ./invitations
 import ./main { play }
 import ./people { invited }
+import ./pupils { PupilDetails, inhaler }
+import ./rolls
+import ./team
+import ./trips { new_trip }
+import ./zoo { Person, Zoo, apply, let_in, zoo_trip }
+import ./board
 
-// This fails if a user can see or change what's another's, or use what's only for staff. It finds
-// each export by itself, so keep it when you replace the example. If the app is meant to share
-// something, list that here.
+// This fails if anyone can see or change a trip that they aren't on, or use what their role doesn't
+// allow. It finds each export by itself. A trip's link is meant to work for whoever has it.
 test "each route keeps users apart" with scenarios {
   set_time_limit(5m)
   access_test.run(play, set_up_users, [
@@ -34,24 +41,92 @@ test "only staff can tell what a member's email address is" with scenarios {
   })
 }
 
+test "a care note makes no difference to what another chaperone, a stranger or an admin is sent"
+    with scenarios {
+  set_time_limit(5m)
+  two_worlds.run(play, worlds => {
+    trip = zoo_trip()
+    ava = trip.pupil("Ava")
+    other_note = PupilDetails { ..inhaler, care_note: "No nuts" }
+    _ = worlds.secretly_either(
+      owner: trip.ann.client,
+      outsiders: [trip.cy.client, joined("mal"), signed_in("admin")],
+      () => trip.ann.client.post_call(
+        Server.pupils.update(trip.id, ava.id, Edit.of(ava.details, inhaler))
+      ),
+      () => trip.ann.client.post_call(
+        Server.pupils.update(trip.id, ava.id, Edit.of(ava.details, other_note))
+      ),
+    )
+  })
+}
+
+test "the site's admin sees nothing of a trip that they aren't on" with scenarios {
+  play(() => {
+    (trip, admin) = (zoo_trip(), signed_in("admin"))
+    expect admin.send(Server.board.current(trip.id)) fails e and e.kind is :not_found
+    expect admin.send(Server.trips.mine()).is_empty()
+  })
+}
+
 // List what a lower role may use after `except`, so that a route that's added later is refused too.
 const only_for_admins = """
   /_calls/people/* except /_calls/people/list /_calls/people/invite /_calls/people/withdraw
   /_calls/people/set_disabled
   """
 
-// This is called for each of two users, on one server. If the test can't make an export work, it
+const only_for_organizers = """
+  /_calls/pupils/* /_calls/rolls/* /_calls/trips/* /_calls/invitations/* /_calls/team/set_role
+  except /_calls/rolls/set_ticked /_calls/trips/mine /_calls/trips/one /_calls/trips/create
+  /_calls/invitations/open /_calls/invitations/ask_to_join
+  """
+
+// This is called for each of two schools, on one server. If the test can't make an export work, it
 // prints a line to add here, and a release waits for that.
 fn set_up_users(name: Str) -> Customer {
-  (user, signed_out, admin) = (joined(name), joined("old-{name}"), signed_in("admin"))
+  (trip, signed_out, admin) =
+    (zoo_trip(surname: "-{name}"), joined("old-{name}"), signed_in("admin"))
   expect signed_out.post("/_calls/sign_out", "").status() == 204
-  ((clerk, _), (leaver, leaver_id)) =
-    (invited("clerk-{name}", :staff), invited("left-{name}", :staff))
+  (clerk, _) = invited("clerk-{name}", :staff)
+  disabled = let_in(trip.ann.client, trip.id, invited("left-{name}", :staff).0)
+  removed = let_in(trip.ann.client, trip.id, joined("removed-{name}"))
+  play_a_morning(trip, name)
   Customer {
-    people: [user],
-    staff: [copy admin, copy clerk],  // They may see every user's data.
+    people: [trip.ann.client, trip.bo.client, trip.cy.client],
+    staff: [copy admin, copy clerk],  // They may see every account.
     staff_only: ["/_calls/people/*"],
-    refused: [(signed_out, "/_calls/account/my_name"), (clerk, only_for_admins)],
-    leavers: [(leaver, admin.new_call(Server.people.set_disabled(leaver_id, true)))],
+    refused: [
+      (signed_out, "/_calls/account/my_name"),
+      (clerk, only_for_admins),
+      (trip.bo.client, only_for_organizers),
+    ],
+    leavers: [
+      (disabled.client, admin.new_call(Server.people.set_disabled(disabled.id, true))),
+      (removed.client, trip.cy.client.new_call(Server.team.remove(trip.id, removed.id))),
+    ],
   }
+}
+
+// This makes the calls that the test couldn't find arguments for by itself.
+fn play_a_morning(trip: Zoo, name: Str) {
+  stranger_id = apply(trip.ann.client, trip.id, joined("stranger-{name}"))
+  trip.ann.send(Server.invitations.turn_away(trip.id, stranger_id))
+  trip.ann.send(Server.team.set_role(trip.id, trip.cy.id, :organizer))
+  trip.describe("Ava", PupilDetails { ..inhaler, description: "Badge of {name}" })
+  trip.ann.send(trip.take_off("Dee"))
+
+  trip.ann.send(Server.rolls.call(trip.id, 1, "Gate of {name}"))
+  for child in ["Ava", "Ben", "Cal"] {
+    trip.bo.send(trip.tick(child))
+    trip.bo.send(trip.offer(child, trip.cy))
+  }
+
+  trip.ann.send(Server.rolls.complete(trip.id, 1))
+  trip.cy.send(trip.accept("Ava"))
+  trip.cy.send(trip.decline("Ben"))
+  trip.bo.send(trip.withdraw("Cal"))
+  trip.bo.send(trip.offer("Cal", trip.ann))
+  trip.ann.send(Server.rolls.call(trip.id, 2, "Lunch"))
+  trip.ann.send(Server.rolls.end_early(trip.id, 2))
+  trip.ann.send(Server.rolls.call(trip.id, 3, "Coach"))
 }

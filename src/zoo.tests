@@ -8,6 +8,7 @@ import ./handovers
 import ./invitations
 import ./pupils { PupilDetails }
 import ./rolls { RollSummary }
+import ./state { TripName }
 import ./team
 import ./trips { new_trip }
 
@@ -15,8 +16,8 @@ pub data Person { client: TestClient, id: Text }
 pub data Zoo { id: Text, ann: Person, bo: Person, cy: Person }
 
 // Bo has Ava, Ben and Cal, and Cy has Dee.
-pub fn zoo_trip() -> Zoo {
-  trip = zoo_without_pupils()
+pub fn zoo_trip(surname: Str = "") -> Zoo {
+  trip = zoo_without_pupils(surname: surname)
   trip.ann.send(Server.pupils.add(trip.id, "Cal\nAva\nBen", trip.bo.id))
   trip.ann.send(Server.pupils.add(trip.id, "Dee", trip.cy.id))
   trip
@@ -29,11 +30,17 @@ pub fn zoo_in_a_roll() -> Zoo {
   trip
 }
 
-pub fn zoo_without_pupils() -> Zoo {
-  client = joined("Ann")
-  id = new_trip(client, "Zoo")
+// A surname tells the adults apart when one server has two such trips.
+pub fn zoo_without_pupils(surname: Str = "") -> Zoo {
+  client = joined("Ann{surname}")
+  id = new_trip(client, TripName.of("Zoo{surname}") else panic("that's too long"))
   ann = Person { client, id: client.send(Server.team.list(id))[0].id }
-  Zoo { id, ann, bo: let_in(client, id, joined("Bo")), cy: let_in(client, id, joined("Cy")) }
+  Zoo {
+    id,
+    ann,
+    bo: let_in(client, id, joined("Bo{surname}")),
+    cy: let_in(client, id, joined("Cy{surname}")),
+  }
 }
 
 // Has someone ask to join, and returns their id.
