@@ -3,8 +3,9 @@
 import calls
 import server/backend { User }
 import server/private_rows { Reader }
+import server/store
 import ./account { name_of }
-import ./state { Adult, JoinRequest, Profile, Pupil, PupilName, Roll, State, Tick, Trip, TripRole }
+import ./state { Adult, Entry, JoinRequest, Profile, Pupil, PupilName, Roll, State, Tick, Trip, TripRole }
 
 // An adult who is on a trip. Only this module can make one, so an export can't skip the check.
 pub check Viewer {
@@ -86,6 +87,11 @@ fn no_such_trip() -> calls.CallError {
 }
 
 // ## Adults
+
+// Returns each adult who is on the trip, with their id.
+pub fn teammates(db: State, viewer: Viewer) -> List<(Text, Adult)> {
+  db.adults.all().under(viewer.trip_id).map(row => (row.key().1, row.value()))
+}
 
 pub fn teammate(db: State, viewer: Viewer, adult_id: Str) -> Adult {
   db.adults.get(viewer.key(adult_id))
@@ -195,4 +201,19 @@ pub fn tick(db: State, viewer: Viewer, number: Int, pupil_id: Str) -> Tick? {
 // An adult who realizes that they ticked the wrong child can say so even after handing them over.
 pub fn check_may_untick(db: State, viewer: Viewer, pupil_id: Str, made: Tick) {
   if made.adult_id != viewer.id { _ = pupil(db, viewer, pupil_id, :tick) }
+}
+
+// ## The log
+// Both walks begin at the newest entry.
+
+pub fn trip_log(db: State, viewer: Viewer) -> store.Iter<(Text, Text), Entry> {
+  from db
+
+  db.log.all().under(viewer.trip_id).reversed()
+}
+
+pub fn pupil_log(db: State, viewer: Viewer, pupil_id: Str) -> store.Iter<(Text, Text), Entry, store.InMemory, store.ByIndex<(Text, Text)>> {
+  from db
+
+  db.log.all_with_key(it => it.pupil, viewer.key(pupil_id)).reversed()
 }

@@ -20,7 +20,7 @@ export query of_pupil(
   before: Text?,
 ) -> Lines {
   viewer = access.adult(db, user, trip_id)
-  newest_first = db.log.all_with_key(it => it.pupil, viewer.key(pupil_id)).reversed()
+  newest_first = access.pupil_log(db, viewer, pupil_id)
   page =
     newest_first.page(before else "", page_size, (key, entry) => line_for(db, viewer, key.1, entry))
   Lines { lines: page.items, older: page.next }
@@ -29,7 +29,7 @@ export query of_pupil(
 // The log without its listings, ticks and sightings, which would bury the rest.
 export query moves(user: User, db: State, trip_id: Text, before: Text?) -> Lines {
   viewer = access.adult(db, user, trip_id)
-  newest_first = db.log.all().under(viewer.trip_id).reversed()
+  newest_first = access.trip_log(db, viewer)
   page = newest_first.page(before else "", page_size, (key, entry) => {
     if entry.event is :listed(_) | :ticked(_) | :unticked(_) | :spotted { return none }
     some(line_for(db, viewer, key.1, entry))

@@ -15,7 +15,7 @@ export mutation report(user: User, edit db: State, edit tx: Tx, trip_id: Text, p
 pub fn latest(db: State, viewer: Viewer, pupil_id: Str) -> Entry? {
   // The walk goes back in time, so an untick is met just before the tick that it undid.
   var is_tick_undone = false
-  for row in db.log.all_with_key(it => it.pupil, viewer.key(pupil_id)).reversed() {
+  for row in access.pupil_log(db, viewer, pupil_id) {
     entry = row.value()
     match entry.event {
       :unticked(_) => is_tick_undone = true

@@ -19,13 +19,13 @@ pub data Teammate {
 
 // They're in the order of their names.
 pub fn teammates(db: State, viewer: Viewer) -> List<Teammate> {
-  var found = db.adults.all().under(viewer.trip_id).to_list().map(((key, adult)) => Teammate {
-    id: key.1,
-    name: name_of(db, key.1),
+  var found = access.teammates(db, viewer).map(((id, adult)) => Teammate {
+    id,
+    name: name_of(db, id),
     phone: adult.phone,
     role: adult.role,
-    pupil_count: db.pupils.count_by(it => it.adult, key),
-    is_me: key.1 == viewer.id,
+    pupil_count: db.pupils.count_by(it => it.adult, viewer.key(id)),
+    is_me: id == viewer.id,
   })
 
   text_order.sort_by(edit found, teammate => teammate.name)
