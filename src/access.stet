@@ -5,7 +5,9 @@ import server/backend { User }
 import server/private_rows { Reader }
 import server/store
 import ./account { name_of }
-import ./state { Adult, Entry, JoinRequest, Profile, Pupil, PupilName, Roll, State, Tick, Trip, TripRole }
+import ./state {
+  Adult, Entry, JoinRequest, Profile, Pupil, PupilName, Roll, State, Tick, Trip, TripRole,
+}
 
 // An adult who is on a trip. Only this module can make one, so an export can't skip the check.
 pub check Viewer {
@@ -212,7 +214,11 @@ pub fn trip_log(db: State, viewer: Viewer) -> store.Iter<(Text, Text), Entry> {
   db.log.all().under(viewer.trip_id).reversed()
 }
 
-pub fn pupil_log(db: State, viewer: Viewer, pupil_id: Str) -> store.Iter<(Text, Text), Entry, store.InMemory, store.ByIndex<(Text, Text)>> {
+pub fn pupil_log(
+  db: State,
+  viewer: Viewer,
+  pupil_id: Str,
+) -> store.Iter<(Text, Text), Entry, store.InMemory, store.ByIndex<(Text, Text)>> {
   from db
 
   db.log.all_with_key(it => it.pupil, viewer.key(pupil_id)).reversed()

@@ -57,10 +57,12 @@ export mutation accept(
   pupil_id: Text,
   handover_id: Text,
 ) {
-  claim if succeeds {
-    (old db).pupils.get((trip_id, pupil_id))?.handover?.id == handover_id
-      and db.pupils.get((trip_id, pupil_id))?.adult_id == user.id
-  }
+  claim succeeds
+    == ((old db).adults.has((trip_id, user.id))
+      and (old db).pupils.get((trip_id, pupil_id))?.handover is some(open)
+      and open.id == handover_id
+      and open.receiver_id == user.id)
+  claim if succeeds { db.pupils.get((trip_id, pupil_id))?.adult_id == user.id }
 
   viewer = access.adult(db, user, trip_id)
   pupil = pupil_in_handover(db, viewer, pupil_id, handover_id, :answer)

@@ -85,6 +85,11 @@ export mutation take_off(
   seen_adult_id: Seen<Text>,
   reason: Reason,
 ) {
+  // No child vanishes from a count that's under way.
+  claim if succeeds {
+    every number: Int { db.rolls.row((trip_id, number))?.status is not some(:open) }
+  }
+
   viewer = access.organizer(db, user, trip_id)
   pupil = access.pupil(db, viewer, pupil_id, :see)
   name = access.pupil_name(db, viewer, pupil_id)

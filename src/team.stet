@@ -63,6 +63,11 @@ export mutation set_role(
 
 // A chaperone leaves by removing themselves.
 export mutation remove(user: User, edit db: State, trip_id: Text, adult_id: Text) {
+  // No child is left in the care of someone who has gone.
+  claim if succeeds {
+    every pupil_id: Text { db.pupils.row((trip_id, pupil_id))?.adult_id != adult_id }
+  }
+
   viewer = access.adult(db, user, trip_id)
   _ = access.teammate_to_manage(db, viewer, adult_id)
   (key, name) = (viewer.key(adult_id), name_of(db, adult_id))
