@@ -27,7 +27,7 @@ test "a roll appears on a chaperone's phone, and they tick just their own pupils
     trip.ann.send(Server.rolls.call(trip.id, 1, "Gate"))
     wait(2s)
     bo.click("Tick Ava")
-    expect bo.is_visible("2 left to count. Tick each one as you see them.")
+    expect bo.is_visible("2 left. Tick each as you see them.")
     expect bo.title() == "(2) Zoo" and bo.texts(css(".to-do")) == ["2"]
     for name in ["Ben", "Cal"] { bo.click("Tick {name}") }
     expect bo.is_visible("All of yours are counted.") and bo.is_visible("3 of 4 counted")
@@ -157,6 +157,6 @@ test "during a roll an offer goes below the boxes, and the newcomer still has to
     expect cy.texts(css("h1, .mine strong, .incoming a"))
       == ["You have 1 pupil 1 coming", "Dee", "Ava"]
     for press in ["Accept Ava", "Yes, I have them"] { cy.click(press) }
-    expect cy.is_visible("1 left to count. Tick each one as you see them.")
+    expect cy.is_visible("1 left. Tick each as you see them.")
   })
 }

@@ -75,7 +75,7 @@ view MyPupils(trip_id: Str, now: Board) {
       if @mine.is_empty() {
         <p>"If someone hands you a pupil, they'll appear here for you to accept."</p>
       } else if @open_roll is not none and @left > 0 {
-        <p class="danger">"{@left} left to count. Tick each one as you see them."</p>
+        <p class="danger">"{@left} left. Tick each as you see them."</p>
       } else if @open_roll is not none {
         <p class="success">"All of yours are counted."</p>
       }
