@@ -8,6 +8,8 @@ The brief is silent on these. Each says what the app does for now.
 3. **What about a pupil who is off sick, or is collected early?** An organizer takes them off the list, with a reason, but never during a roll. A roll that finds someone absent has to be ended as incomplete.
 4. **Who says that a roll is over?** An organizer. Everyone sees at once when the last pupil is ticked, but the roll stays open until it's closed, so that a mistaken last tick can be taken back.
 5. **Does an offer run out?** No. It stays open until it's accepted, declined or withdrawn, and is marked as overdue after five minutes.
+6. **Can an organizer regroup pupils before the day?** Only by handovers, since the brief makes no exception. A pupil who was listed with the wrong adult can also be taken off and listed afresh, as a new pupil, and the log shows that.
+7. **Who may organize a trip?** Anyone with an account. A school that wants to choose can make the site invitation-only, in share/joining.stet.
 
 ## Rules that always hold
 1. Every pupil has exactly one responsible adult, who is on the trip.
@@ -15,7 +17,7 @@ The brief is silent on these. Each says what the app does for now.
 3. A pupil is in at most one handover. Only their adult or an organizer can offer it, and only to another adult on the trip. Only those people and the receiver can end it.
 4. A pupil is ticked only during the roll that the tick is for, and only by whoever is responsible for them at that moment.
 5. A roll is complete only when every pupil on the list has been ticked in it.
-6. Nobody is taken off the list during a roll, or in the middle of a handover.
+6. Nobody is taken off the list during a roll, or, short of deleting the trip, in the middle of a handover.
 7. A roll that has ended never changes, and nor does the log. They go only when the whole trip is deleted.
 8. Only an organizer changes the trip, lets adults in, lists pupils, and calls or ends a roll.
 9. Each kind of person sees and does only this:
@@ -33,11 +35,14 @@ The brief is silent on these. Each says what the app does for now.
 - An adult can't leave or be removed while they have pupils, or while one is being offered to them.
 - Replacing a trip's link stops the old one from working. Those who have already asked stay in the queue.
 - Calling a roll while one is open ends the old one, and everyone is counted afresh.
+- A roll needs at least one pupil. One who is listed during a roll has to be ticked in it, and one who is listed after it shows as not yet counted.
+- However a roll ends, it's complete if everyone was ticked, and otherwise it keeps the names of those who weren't.
+- Several pupils can be offered at once, and each is accepted or declined separately.
 - While a roll is open, a tick can be taken back by whoever made it, or by the pupil's present adult.
 - A pupil was last seen by whoever last ticked them, accepted them or reported seeing them. A tick that was taken back doesn't count.
 - Two pupils on a trip can't have the same name, whatever its case, since a roll couldn't tell them apart.
 - "Share out evenly" gives each new pupil to the adult who has the fewest, organizers included.
 - A trip has at most 500 pupils.
-- Taking a pupil off the list erases their description and care note. Their name stays in the log.
+- Taking a pupil off the list removes their description and care note. Their name stays in the log.
 - A trip's date only sorts the list of trips. Everything still works after it, since coaches run late.
-- Deleting a trip erases everything about it, and is refused during a roll.
+- Deleting a trip removes it and all its records for everyone, and is refused during a roll.

@@ -1,5 +1,5 @@
-// Who may see and do what. Queries and mutations get their rows from here, and don't test the user
-// themselves.
+// Who may see and do what. An export about a trip begins by getting a Viewer from here, and doesn't
+// test the user itself.
 import calls
 import server/backend { User }
 import server/private_rows { Reader }
