@@ -108,6 +108,16 @@ test "a group splits: two pupils are offered, and each is answered by itself" {
   })
 }
 
+test "an offer can go to any other adult, with any of one's own pupils who is free" {
+  play(() => {
+    trip = zoo_trip()
+    trip.bo.send(trip.offer("Ben", trip.ann))
+    bo = trip.open(trip.bo)
+    for press in ["Hand over Ava", "Others are going too"] { bo.click(press) }
+    expect bo.texts(css(".choices span, .choices small")) == ["Ann", "has 0", "Cy", "has 1", "Cal"]
+  })
+}
+
 test "an acceptance that's overtaken by a withdrawal is refused, and says who has the pupil" {
   play(() => {
     trip = zoo_trip()

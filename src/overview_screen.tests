@@ -89,3 +89,16 @@ test "a handover shows until it's answered, and is overdue after five minutes" {
     expect ann.texts(css(".group .badge")) == ["0 pupils", "2 pupils", "2 pupils"]
   })
 }
+
+test "the phone beside an uncounted pupil calls their adult, and beside a handover, its receiver" {
+  play(() => {
+    trip = zoo_in_a_roll()
+    for name in ["Ben", "Cal"] { trip.bo.send(trip.tick(name)) }
+    trip.cy.send(trip.tick("Dee"))
+    trip.bo.send(trip.offer("Ava", trip.cy))
+    ann = trip.open(trip.ann, "/everyone")
+    expect ann.name_of(css(".uncounted .button")) == "Call Bo"
+    expect ann.name_of(css(".in-handover .button")) == "Call Cy"
+    expect ann.is_visible("In mid-handover 1")
+  })
+}

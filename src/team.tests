@@ -3,9 +3,19 @@ import test_tabs { css }
 import server/scenarios { becomes_true }
 import ./invitations
 import ./main { play }
-import ./zoo { only_organizers, zoo_without_pupils }
+import ./zoo { only_organizers, zoo_trip, zoo_without_pupils }
 
 with scenarios
+
+test "each adult is listed with the pupils that they have, and not those they've been offered"
+    with test_tabs {
+  play(() => {
+    trip = zoo_trip()
+    trip.bo.send(trip.offer("Ava", trip.cy))
+    expect trip.open(trip.cy, "/team").texts(css(".adults small"))
+      == ["Organizer · 0 pupils", "Chaperone · 3 pupils", "Chaperone · 1 pupil"]
+  })
+}
 
 test "an adult's number becomes a link that the others can call" with test_tabs {
   play(() => {
