@@ -1,10 +1,10 @@
-import test_tabs { css }
+import test_tabs { BrowserTab, css }
 import server/scenarios { wait }
 import ./main { play }
 import ./pupils
 import ./rolls
 import ./sightings
-import ./zoo { zoo_in_a_roll, zoo_trip }
+import ./zoo { Zoo, zoo_in_a_roll, zoo_trip }
 
 with scenarios, test_tabs
 
@@ -100,5 +100,34 @@ test "the phone beside an uncounted pupil calls their adult, and beside a handov
     expect ann.name_of(css(".uncounted .button")) == "Call Bo"
     expect ann.name_of(css(".in-handover .button")) == "Call Cy"
     expect ann.is_visible("In mid-handover 1")
+  })
+}
+
+// ## Pupils who are taken off the list after a roll
+
+const dee_is_off_sick = "Dee wasn't counted. Ann took them off the list: Off sick"
+
+// The heading, with its number, and each sentence below it.
+fn not_yet_counted(tab: BrowserTab) -> List<Text> { tab.texts(css(".uncounted h2, .uncounted p")) }
+
+fn end_roll_early(trip: Zoo, ticked: [Str]) {
+  for name in ticked { trip.bo.send(trip.tick(name)) }
+  trip.ann.send(Server.rolls.end_early(trip.id, 1))
+}
+
+test "a pupil whom the roll missed is still named after being taken off the list" {
+  play(() => {
+    trip = zoo_in_a_roll()
+    (ann, bo) = (trip.open(trip.ann, "/everyone"), trip.open(trip.bo, "/everyone"))
+    end_roll_early(trip, ticked: ["Ava", "Ben", "Cal"])
+    trip.ann.send(trip.take_off("Dee", reason: "Off sick"))
+    wait(2s)
+    for tab in [ann, bo] {
+      expect tab.texts(css(".roll .badge, .total")) == ["Incomplete", "3 of 4 counted"]
+      expect not_yet_counted(tab) == ["Not yet counted", dee_is_off_sick]
+      expect tab.count(css(".uncounted .button")) == 0
+    }
+
+    expect trip.open(trip.bo, "/history").is_visible("Not counted: Dee")
   })
 }

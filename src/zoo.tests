@@ -6,7 +6,7 @@ import ./account { joined }
 import ./board { Board, PupilCard }
 import ./handovers
 import ./invitations
-import ./pupils { PupilDetails }
+import ./pupils { PupilDetails, Reason }
 import ./rolls { RollSummary }
 import ./state { TripName }
 import ./team
@@ -91,9 +91,9 @@ pub fn Zoo.describe(self, name: Str, details: PupilDetails) {
 // ## Calls
 // Each is what a screen would send just now, so one that's kept for later is from a stale screen.
 
-pub fn Zoo.take_off(self, name: Str) -> ExportCall<()> {
+pub fn Zoo.take_off(self, name: Str, reason: Reason = "Collected early") -> ExportCall<()> {
   card = @pupil(name)
-  Server.pupils.take_off(@id, card.id, Seen.of(card.adult.id), "Collected early")
+  Server.pupils.take_off(@id, card.id, Seen.of(card.adult.id), reason)
 }
 
 pub fn Zoo.offer(self, name: Str, receiver: Person) -> ExportCall<()> {
