@@ -105,10 +105,11 @@ test "the phone beside an uncounted pupil calls their adult, and beside a handov
 
 // ## Pupils who are taken off the list after a roll
 
+pub const everyone_was_ticked = "Everyone was ticked in the latest roll."
 const dee_is_off_sick = "Dee wasn't counted. Ann took them off the list: Off sick"
 
 // The heading, with its number, and each sentence below it.
-fn not_yet_counted(tab: BrowserTab) -> List<Text> { tab.texts(css(".uncounted h2, .uncounted p")) }
+pub fn not_yet_counted(tab: BrowserTab) -> List<Text> { tab.texts(css(".uncounted h2, .uncounted p")) }
 
 fn end_roll_early(trip: Zoo, ticked: [Str]) {
   for name in ticked { trip.bo.send(trip.tick(name)) }
