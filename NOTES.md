@@ -20,7 +20,9 @@ The brief is silent on these. Each says what the app does for now.
 6. Nobody is taken off the list during a roll, or, short of deleting the trip, in the middle of a handover.
 7. A roll that has ended never changes, and nor does the log. They go only when the whole trip is deleted.
 8. Only an organizer changes the trip, lets adults in, lists pupils, and calls or ends a roll.
-9. Each kind of person sees and does only this:
+9. No screen says that everyone was ticked in a roll that missed someone.
+10. Every pupil whom the latest roll missed is named on the Everyone screen.
+11. Each kind of person sees and does only this:
 
 | Who | Sees | Does |
 |-|-|-|
@@ -37,6 +39,8 @@ The brief is silent on these. Each says what the app does for now.
 - Calling a roll while one is open ends the old one, and everyone is counted afresh.
 - A roll needs at least one pupil. One who is listed during a roll has to be ticked in it, and one who is listed after it shows as not yet counted.
 - However a roll ends, it's complete if everyone was ticked, and otherwise it keeps the names of those who weren't.
+- "Not yet counted" shows the pupils on the list who have no tick in the latest roll. After them, in name order, is a line for each pupil whom that roll missed and who has since been taken off, with who did that and why. Such a line has no phone button, doesn't add to the heading's number, and goes when the next roll is called.
+- "Everyone was ticked in the latest roll." shows only when that roll missed nobody, and every pupil now on the list has a tick in it.
 - Several pupils can be offered at once, and each is accepted or declined separately.
 - While a roll is open, a tick can be taken back by whoever made it, or by the pupil's present adult.
 - A pupil was last seen by whoever last ticked them, accepted them or reported seeing them. A tick that was taken back doesn't count.

@@ -36,6 +36,7 @@ The proofs take Stet's store and sign-in on trust.
 
 - That the other calls work when they should, and write the right entry in the log. Random presses by three adults are compared with a plain model of the brief (src/whole_day.tests).
 - Who saw a pupil last, and everything that the page shows.
+- That the Everyone screen names each pupil whom the latest roll missed, even one who has since been taken off the list, and doesn't then say that everyone was ticked. It's compared with a plain record, over random rolls and changes to the list (src/missed_pupils.tests).
 - That no reply gives a stranger anything of a trip, or gives a chaperone another group's care note (src/access.tests).
 - Stale screens, two people acting at once, lost replies, restarts and crashes, and a roll of 500 pupils on the built server.
 

@@ -16,6 +16,7 @@ pub data Board {
   adults: List<Teammate>,
   pupils: List<PupilCard>,
   roll: RollSummary?,
+  absentees: List<Absentee>,
 }
 
 pub data Who { id: Text, name: Text, is_me: Bool }
@@ -36,6 +37,9 @@ pub data PupilCard {
 pub data Sighting { adult: Who, at: Moment }
 pub data OpenHandover { id: Text, receiver: Who, offered_at: Moment }
 
+// A pupil whom the latest roll missed, and who has since been taken off the list.
+pub data Absentee { key id: Text, name: Text, taken_off_by: Text, reason: Text }
+
 export query current(user: User, db: State, trip_id: Text) -> Board {
   viewer = access.adult(db, user, trip_id)
   roll = rolls.summary(db, viewer, db.rolls.count_under(trip_id))
@@ -46,6 +50,7 @@ export query current(user: User, db: State, trip_id: Text) -> Board {
     adults: team.teammates(db, viewer),
     pupils: cards,
     roll,
+    absentees: if roll is some(latest) { absentees(db, viewer, latest) } else { [] },
   }
 }
 
@@ -66,6 +71,25 @@ fn card_for(db: State, viewer: Viewer, id: Str, pupil: Pupil, roll: RollSummary?
     ticked_by: tick.map(made => who(db, viewer, made.adult_id)),
     is_uncounted: roll is some(latest) and latest.uncounted.has(id),
   }
+}
+
+fn absentees(db: State, viewer: Viewer, roll: RollSummary) -> List<Absentee> {
+  var found = roll.uncounted
+    .filter(id => not db.pupils.has(viewer.key(id)))
+    .map(id => absentee_for(db, viewer, id))
+  text_order.sort_by(edit found, absentee => absentee.name)
+  found
+}
+
+fn absentee_for(db: State, viewer: Viewer, id: Str) -> Absentee {
+  for row in access.pupil_log(db, viewer, id) {
+    entry = row.value()
+    :taken_off(reason) = entry.event else continue
+    name = access.pupil_name(db, viewer, id)
+    return Absentee { id, name, taken_off_by: name_of(db, entry.adult_id), reason }
+  }
+
+  panic("taking a pupil off the list is always logged")
 }
 
 fn who(db: State, viewer: Viewer, id: Str) -> Who {

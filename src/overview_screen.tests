@@ -4,6 +4,7 @@ import ./main { play }
 import ./pupils
 import ./rolls
 import ./sightings
+import ./team
 import ./zoo { Zoo, zoo_in_a_roll, zoo_trip }
 
 with scenarios, test_tabs
@@ -107,13 +108,23 @@ test "the phone beside an uncounted pupil calls their adult, and beside a handov
 
 pub const everyone_was_ticked = "Everyone was ticked in the latest roll."
 const dee_is_off_sick = "Dee wasn't counted. Ann took them off the list: Off sick"
+const cal_is_at_the_dentist = "Cal wasn't counted. Ann took them off the list: Dentist"
 
 // The heading, with its number, and each sentence below it.
-pub fn not_yet_counted(tab: BrowserTab) -> List<Text> { tab.texts(css(".uncounted h2, .uncounted p")) }
+pub fn not_yet_counted(tab: BrowserTab) -> List<Text> {
+  tab.texts(css(".uncounted h2, .uncounted p"))
+}
 
 fn end_roll_early(trip: Zoo, ticked: [Str]) {
   for name in ticked { trip.bo.send(trip.tick(name)) }
   trip.ann.send(Server.rolls.end_early(trip.id, 1))
+}
+
+fn zoo_with_dee_off_sick() -> Zoo {
+  trip = zoo_in_a_roll()
+  end_roll_early(trip, ticked: ["Ava", "Ben", "Cal"])
+  trip.ann.send(trip.take_off("Dee", reason: "Off sick"))
+  trip
 }
 
 test "a pupil whom the roll missed is still named after being taken off the list" {
@@ -130,5 +141,84 @@ test "a pupil whom the roll missed is still named after being taken off the list
     }
 
     expect trip.open(trip.bo, "/history").is_visible("Not counted: Dee")
+  })
+}
+
+test "a pupil who is still being looked for comes first, and alone has a number and a phone" {
+  play(() => {
+    trip = zoo_in_a_roll()
+    end_roll_early(trip, ticked: ["Ava", "Ben"])
+    trip.ann.send(trip.take_off("Cal", reason: "Dentist"))
+    bo = trip.open(trip.bo, "/everyone")
+    expect bo.is_visible("2 of 4 counted")
+    expect not_yet_counted(bo) == ["Not yet counted 1", "Dee with Cy", cal_is_at_the_dentist]
+    expect bo.count(css(".uncounted .button")) == 1
+    expect bo.name_of(css(".uncounted .button")) == "Call Cy"
+  })
+}
+
+test "those who were taken off are in name order" {
+  play(() => {
+    trip = zoo_in_a_roll()
+    end_roll_early(trip, ticked: ["Ava", "Ben"])
+    trip.ann.send(trip.take_off("Dee", reason: "Off sick"))
+    trip.ann.send(trip.take_off("Cal", reason: "Dentist"))
+    expect not_yet_counted(trip.open(trip.bo, "/everyone"))
+      == ["Not yet counted", cal_is_at_the_dentist, dee_is_off_sick]
+  })
+}
+
+test "the line goes when the next roll is called" {
+  play(() => {
+    trip = zoo_with_dee_off_sick()
+    ann = trip.open(trip.ann, "/everyone")
+    trip.ann.send(Server.rolls.call(trip.id, 2, ""))
+    wait(2s)
+    expect not_yet_counted(ann)
+      == ["Not yet counted 3", "Ava with Bo", "Ben with Bo", "Cal with Bo"]
+
+    for name in ["Ava", "Ben", "Cal"] { trip.bo.send(trip.tick(name)) }
+    trip.ann.send(Server.rolls.complete(trip.id, 2))
+    wait(2s)
+    expect ann.is_visible("3 of 3 counted")
+    expect not_yet_counted(ann) == ["Not yet counted", everyone_was_ticked]
+  })
+}
+
+test "a pupil who was ticked, or listed after the roll, gets no line on being taken off" {
+  play(() => {
+    trip = zoo_in_a_roll()
+    for name in ["Ava", "Ben", "Cal"] { trip.bo.send(trip.tick(name)) }
+    trip.cy.send(trip.tick("Dee"))
+    trip.ann.send(Server.rolls.complete(trip.id, 1))
+    trip.ann.send(trip.take_off("Dee"))
+    trip.ann.send(Server.pupils.add(trip.id, "Eve", trip.cy.id))
+    trip.ann.send(trip.take_off("Eve"))
+    bo = trip.open(trip.bo, "/everyone")
+    expect bo.texts(css(".roll .badge, .total")) == ["Complete", "4 of 4 counted"]
+    expect not_yet_counted(bo) == ["Not yet counted", everyone_was_ticked]
+  })
+}
+
+test "a pupil who is listed afresh is looked for, and their line stays" {
+  play(() => {
+    trip = zoo_with_dee_off_sick()
+    trip.ann.send(Server.pupils.add(trip.id, "Dee", trip.bo.id))
+    ann = trip.open(trip.ann, "/everyone")
+    expect not_yet_counted(ann) == ["Not yet counted 1", "Dee with Bo", dee_is_off_sick]
+    expect ann.is_visible("3 of 4 counted")
+      and ann.is_visible("1 listed since, and not yet counted")
+  })
+}
+
+test "the line still names an organizer who has left the trip" {
+  play(() => {
+    trip = zoo_in_a_roll()
+    end_roll_early(trip, ticked: ["Ava", "Ben", "Cal"])
+    trip.ann.send(Server.team.set_role(trip.id, trip.cy.id, :organizer))
+    trip.cy.send(trip.take_off("Dee", reason: "Going home with me"))
+    trip.ann.send(Server.team.remove(trip.id, trip.cy.id))
+    expect not_yet_counted(trip.open(trip.bo, "/everyone"))
+      == ["Not yet counted", "Dee wasn't counted. Cy took them off the list: Going home with me"]
   })
 }

@@ -1,5 +1,6 @@
 h2 { margin-bottom: .5rem }
 h2 .badge { vertical-align: middle }
+.absentee { overflow-wrap: anywhere }
 .groups { display: grid; grid-template-columns: repeat(auto-fill, minmax(min(100%, 16rem), 1fr)); gap: 1rem }
 .group { align-content: start; padding: 1rem; --gap: .75rem }
 .names { display: flex; flex-wrap: wrap; gap: .375rem }

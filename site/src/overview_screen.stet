@@ -41,7 +41,7 @@ view Uncounted(trip_id: Str, now: Board) {
     </h2>
     if now.roll is none {
       <p class="muted">"Once a roll is called, pupils stay here until they're ticked."</p>
-    } else if @pupils.is_empty() {
+    } else if @pupils.is_empty() and now.roll?.outcome != :incomplete {
       <p class="muted">"Everyone was ticked in the latest roll."</p>
     }
     <ul class="list">
@@ -52,6 +52,14 @@ view Uncounted(trip_id: Str, now: Board) {
             <small><LastSeen pupil={pupil}/></small>
           </div>
           for adult in now.adults if adult.id == pupil.adult.id { <CallLink adult={adult}/> }
+        </li>
+      }
+      for absentee in now.absentees {
+        <li>
+          <p class="absentee">
+            "{absentee.name} wasn't counted. "
+            "{absentee.taken_off_by} took them off the list: {absentee.reason}"
+          </p>
         </li>
       }
     </ul>
