@@ -28,6 +28,7 @@ These are proved of every change that the server can make, and are checked again
 
 These are proved of single functions:
 - Accepting works exactly when the caller is on the trip and is the receiver of the very handover that they name, and they then have the pupil.
+- After a roll ends as incomplete, and until the next is called, what the server sends the Everyone screen has each pupil whom it recorded as missed, even one who has been taken off the list. What the screen says of them is only tested.
 - Only an adult on a trip gets the key to its pupils' names and notes. The function that reads a care note gives it only to an organizer, the pupil's adult or their receiver.
 
 The proofs take Stet's store and sign-in on trust.

@@ -144,7 +144,11 @@ pub fn Viewer.may(self, action: PupilAction, child: Pupil) -> Bool {
 
 // Returns each pupil who is on the list, with their id.
 pub fn pupils(db: State, viewer: Viewer) -> List<(Text, Pupil)> {
-  db.pupils.all().under(viewer.trip_id).map(row => (row.key().1, row.value()))
+  claim every id: Text {
+    if db.pupils.has((viewer.trip_id, id)) { result.any(it => it.0 == id) }
+  }
+
+  db.pupils.all().under(viewer.trip_id).to_list().map(((key, child)) => (key.1, child))
 }
 
 // Returns the pupil if the viewer may do `action` about them.

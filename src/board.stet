@@ -41,6 +41,15 @@ pub data OpenHandover { id: Text, receiver: Who, offered_at: Moment }
 pub data Absentee { key id: Text, name: Text, taken_off_by: Text, reason: Text }
 
 export query current(user: User, db: State, trip_id: Text) -> Board {
+  // Nobody whom the latest roll missed is left off the board.
+  claim if succeeds
+      and db.rolls.get((trip_id, db.rolls.count_under(trip_id)))?.status
+        is some(:incomplete(_, missed)) {
+    every id in missed {
+      result.pupils.any(it => it.id == id) or result.absentees.any(it => it.id == id)
+    }
+  }
+
   viewer = access.adult(db, user, trip_id)
   roll = rolls.summary(db, viewer, db.rolls.count_under(trip_id))
   var cards = access.pupils(db, viewer).map(((id, pupil)) => card_for(db, viewer, id, pupil, roll))
@@ -55,6 +64,8 @@ export query current(user: User, db: State, trip_id: Text) -> Board {
 }
 
 fn card_for(db: State, viewer: Viewer, id: Str, pupil: Pupil, roll: RollSummary?) -> PupilCard {
+  claim if succeeds { result.id == id }
+
   tick = if roll is some(latest) { access.tick(db, viewer, latest.number, id) } else { none }
   PupilCard {
     id,
@@ -74,6 +85,10 @@ fn card_for(db: State, viewer: Viewer, id: Str, pupil: Pupil, roll: RollSummary?
 }
 
 fn absentees(db: State, viewer: Viewer, roll: RollSummary) -> List<Absentee> {
+  claim if succeeds {
+    every id in roll.uncounted { db.pupils.has((viewer.trip_id, id)) or result.any(it => it.id == id) }
+  }
+
   var found = roll.uncounted
     .filter(id => not db.pupils.has(viewer.key(id)))
     .map(id => absentee_for(db, viewer, id))
@@ -82,6 +97,8 @@ fn absentees(db: State, viewer: Viewer, roll: RollSummary) -> List<Absentee> {
 }
 
 fn absentee_for(db: State, viewer: Viewer, id: Str) -> Absentee {
+  claim if succeeds { result.id == id }
+
   for row in access.pupil_log(db, viewer, id) {
     entry = row.value()
     :taken_off(reason) = entry.event else continue
