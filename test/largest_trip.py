@@ -1,5 +1,5 @@
 #!/usr/bin/env python3
-"""Takes the largest trip that's allowed through a whole roll, on the built server."""
+"""Takes the largest trip that's allowed through a whole roll and an empty one, on the built server."""
 import http.cookiejar
 import json
 import os
@@ -32,25 +32,48 @@ def wait_for_server():
     raise SystemExit("The server didn't start.")
 
 
-def count_everyone():
+def start_trip():
     call("account/sign_in", **LOGIN)
     trip_id = call("trips/create", details={"name": "Whole school", "date": "2027-03-01"})
     call("pupils/add", trip_id=trip_id, names="\n".join(f"Pupil {n}" for n in range(PUPILS)))
+    return trip_id
+
+
+def timed_board(trip_id):
+    began = time.monotonic()
+    board = call("board/current", trip_id=trip_id)
+    print(f"The board took {(time.monotonic() - began) * 1000:.0f} ms.")
+    return board
+
+
+def count_everyone(trip_id):
     call("rolls/call", trip_id=trip_id, number=1, place="Playground")
     for pupil in call("board/current", trip_id=trip_id)["pupils"]:
         call("rolls/set_ticked", pupil_id=pupil["id"], trip_id=trip_id, number=1, is_ticked=True)
     call("rolls/complete", trip_id=trip_id, number=1)
 
-    began = time.monotonic()
-    roll = call("board/current", trip_id=trip_id)["roll"]
-    print(f"The board took {(time.monotonic() - began) * 1000:.0f} ms.")
+    roll = timed_board(trip_id)["roll"]
     assert (roll["outcome"], roll["counted"]) == ("complete", PUPILS), roll
+
+
+def miss_everyone_and_take_them_off(trip_id):
+    call("rolls/call", trip_id=trip_id, number=2, place="Coach")
+    call("rolls/end_early", trip_id=trip_id, number=2)
+    reason = "x" * 200
+    for pupil in timed_board(trip_id)["pupils"]:
+        adult_id = pupil["adult"]["id"]
+        call("pupils/take_off", trip_id=trip_id, pupil_id=pupil["id"], seen_adult_id=adult_id, reason=reason)
+
+    lines = [(absentee["name"], absentee["reason"]) for absentee in timed_board(trip_id)["absentees"]]
+    assert lines == [(f"Pupil {n}", reason) for n in range(PUPILS)], lines
 
 
 settings = {**os.environ, "ADMIN_EMAIL": LOGIN["email"], "ADMIN_PASSWORD": LOGIN["password"]}
 with subprocess.Popen([os.environ["PROGRAM"]], env=settings) as server:
     try:
         wait_for_server()
-        count_everyone()
+        trip = start_trip()
+        count_everyone(trip)
+        miss_everyone_and_take_them_off(trip)
     finally:
         server.terminate()
