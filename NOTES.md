@@ -1,15 +1,7 @@
 # Notes
 
 ## Open questions
-The brief is silent on these. Each says what the app does for now.
-
-1. **May an organizer offer a pupil who is in someone else's care?** Yes, or one flat phone would strand a whole group. The receiver still has to accept, and the log names who offered. The receiver may be the organizer.
-2. **Does a tick last through a handover?** Yes. It was made by whoever was responsible at that moment. Accepting a pupil counts as seeing them, but not as a tick.
-3. **What about a pupil who is off sick, or is collected early?** An organizer takes them off the list, with a reason, but never during a roll. A roll that finds someone absent has to be ended as incomplete.
-4. **Who says that a roll is over?** An organizer. Everyone sees at once when the last pupil is ticked, but the roll stays open until it's closed, so that a mistaken last tick can be taken back.
-5. **Does an offer run out?** No. It stays open until it's accepted, declined or withdrawn, and is marked as overdue after five minutes.
-6. **Can an organizer regroup pupils before the day?** Only by handovers, since the brief makes no exception. A pupil who was listed with the wrong adult can also be taken off and listed afresh, as a new pupil, and the log shows that.
-7. **Who may organize a trip?** Anyone with an account. A school that wants to choose can make the site invitation-only, in share/joining.stet.
+None.
 
 ## Rules that always hold
 1. Every pupil has exactly one responsible adult, who is on the trip.
@@ -33,15 +25,22 @@ The brief is silent on these. Each says what the app does for now.
 | The site's staff and admins | Accounts, and nothing of a trip that they aren't on | Invite and disable accounts. Admins give the site's roles |
 
 ## Other rules
+- Anyone with an account may organize a trip. A school that wants to choose can make the site invitation-only, in share/joining.stet.
 - A trip can have several organizers. None can change their own role or leave, so one is always left.
 - An adult can't leave or be removed while they have pupils, or while one is being offered to them.
 - Replacing a trip's link stops the old one from working. Those who have already asked stay in the queue.
 - Calling a roll while one is open ends the old one, and everyone is counted afresh.
 - A roll needs at least one pupil. One who is listed during a roll has to be ticked in it, and one who is listed after it shows as not yet counted.
+- Everyone sees at once when the last pupil is ticked, but the roll stays open until an organizer ends it, so that a mistaken last tick can be taken back.
 - However a roll ends, it's complete if everyone was ticked, and otherwise it keeps the names of those who weren't.
+- An organizer takes a pupil who is off sick, or is collected early, off the list, with a reason. A roll that finds someone absent has to be ended as incomplete first.
 - "Not yet counted" shows the pupils on the list who have no tick in the latest roll. After them, in name order, is a line for each pupil whom that roll missed and who has since been taken off, with who did that and why. Such a line has no phone button, doesn't add to the heading's number, and goes when the next roll is called.
 - "Everyone was ticked in the latest roll." shows only when that roll missed nobody, and every pupil now on the list has a tick in it.
+- An organizer may offer a pupil who is in someone else's care, even to themselves, so that one flat phone can't strand a group. The receiver still has to accept, and the log names who offered.
+- Pupils are regrouped only by handovers, even before the day. One who was listed with the wrong adult can also be taken off and listed afresh, as a new pupil, and the log shows that.
+- An offer doesn't run out. It stays open until it's accepted, declined or withdrawn, and is marked as overdue after five minutes.
 - Several pupils can be offered at once, and each is accepted or declined separately.
+- A tick lasts through a handover. Accepting a pupil counts as seeing them, but not as a tick.
 - While a roll is open, a tick can be taken back by whoever made it, or by the pupil's present adult.
 - A pupil was last seen by whoever last ticked them, accepted them or reported seeing them. A tick that was taken back doesn't count.
 - Two pupils on a trip can't have the same name, whatever its case, since a roll couldn't tell them apart.

@@ -2,7 +2,7 @@
 
 A roll call for school trips, in which every pupil belongs to one adult at a time. An organizer pastes in the register, lets chaperones in by a link, and calls rolls. Each adult ticks their own group on their phone, and a child changes groups only when the next adult sees them and accepts. Everyone sees, as it happens, who is in mid-handover, who hasn't been counted, who saw each child last, and whom to phone. A care note, such as an allergy, follows its child.
 
-It needs a connection, and sends no notifications, so adults have to look at the page to see that a roll has been called. [NOTES.md](NOTES.md) has the rules and the open questions.
+It needs a connection, and sends no notifications, so adults have to look at the page to see that a roll has been called. [NOTES.md](NOTES.md) has the rules.
 
 ## Starting it
 
