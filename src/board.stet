@@ -86,7 +86,9 @@ fn card_for(db: State, viewer: Viewer, id: Str, pupil: Pupil, roll: RollSummary?
 
 fn absentees(db: State, viewer: Viewer, roll: RollSummary) -> List<Absentee> {
   claim if succeeds {
-    every id in roll.uncounted { db.pupils.has((viewer.trip_id, id)) or result.any(it => it.id == id) }
+    every id in roll.uncounted {
+      db.pupils.has((viewer.trip_id, id)) or result.any(it => it.id == id)
+    }
   }
 
   var found = roll.uncounted
