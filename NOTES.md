@@ -8,7 +8,7 @@ None.
 2. A pupil's adult changes only when the receiver accepts a handover that is still open. Not even an organizer can move a pupil in any other way.
 3. A pupil is in at most one handover. Only their adult or an organizer can offer it, and only to another adult on the trip. Only those people and the receiver can end it.
 4. A pupil is ticked only during the roll that the tick is for, and only by whoever is responsible for them at that moment.
-5. A roll is complete only when every pupil on the list has been ticked in it.
+5. A roll is complete only when every pupil on the list has been ticked since it began. It begins with nobody ticked, its start is never rewritten, and its number is never used again.
 6. Nobody is taken off the list during a roll, or, short of deleting the trip, in the middle of a handover.
 7. A roll that has ended never changes, and nor does the log. They go only when the whole trip is deleted.
 8. Only an organizer changes the trip, lets adults in, lists pupils, and calls or ends a roll.

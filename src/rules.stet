@@ -1,6 +1,6 @@
 // The rules that state.stet holds every change to. Each compares the State before a change with the
 // State after it, and `user_id` is whoever made the change.
-import ./state { State, Tick }
+import ./state { Roll, State, Tick }
 
 // ## Trips and their adults
 
@@ -102,6 +102,34 @@ pub fn organizers_run_rolls(before: State, after: State, user_id: Str) -> Bool {
     before.rolls,
     ((trip_id, _), _, _) => before.is_organizer(trip_id, user_id),
   )
+}
+
+// A tick needs a roll that's already open, so with this, each was made since its roll began. That
+// goes by the order of the changes and not by their times, since a clock can be put back.
+pub fn rolls_begin_once(before: State, after: State, user_id: Str, now: Moment) -> Bool {
+  after.rolls.all_changes(before.rolls, ((trip_id, _), old_roll, new_roll) => {
+    roll = new_roll else return not after.trips.has(trip_id)
+    match old_roll {
+      none => roll == Roll { place: roll.place, called_by: user_id, began: now, status: :open }
+      some(was) => roll == Roll { ..was, status: roll.status }
+    }
+  })
+}
+
+pub fn new_rolls_have_no_ticks(before: State, after: State) -> Bool {
+  after.rolls.all_changes(before.rolls, (key, old_roll, _) => {
+    old_roll is not none or after.ticks.count_under(key) == 0
+  })
+}
+
+// A tick with no roll would count toward the next one to be given that number.
+pub fn ticks_have_their_roll(before: State, after: State) -> Bool {
+  after.ticks.all_changes(before.ticks, ((trip_id, number, _), _, tick) => {
+    tick is none or after.rolls.has((trip_id, number))
+  })
+    and after.rolls.all_changes(before.rolls, (key, _, roll) => {
+      roll is not none or after.ticks.count_under(key) == 0
+    })
 }
 
 pub fn ticks_are_by_the_pupils_adult(

@@ -113,6 +113,18 @@ pub State is saved_state.Stored {
     )
     proved require kept_rolls
 
+    kept_starts = tx.keeps_rule(
+      "a roll begins when it's called, and its start is never rewritten or removed",
+      rules.rolls_begin_once(before, after, tx.user_id, tx.now),
+    )
+    proved require kept_starts
+
+    begins_afresh = rules.new_rolls_have_no_ticks(before, after)
+    tx.guard_rule("a roll begins with nobody ticked", begins_afresh)
+    if not tx.skips_proof {
+      proved require if before.is_valid() { begins_afresh }
+    }
+
     kept_ticks = tx.keeps_rule(
       "a pupil is ticked only during the roll, by whoever has them",
       rules.ticks_are_by_the_pupils_adult(before, after, tx.user_id, tx.now),
@@ -155,8 +167,23 @@ pub State is saved_state.Stored {
       rules.adults_with_pupils_stay(before, after),
     )
     proved require kept_stayers
+
+    kept_tick_rolls =
+      checks.keeps_rule("a tick belongs to a roll", rules.ticks_have_their_roll(before, after))
+    proved require kept_tick_rolls
+
+    proved require if before.is_valid() and checks.have_passed() { after.is_valid() }
   }
 }
+
+// What's true of all the rows, whichever of them a change reads.
+spec fn State.is_valid(self) -> Bool {
+  every key: (TripId, RollNumber, PupilId) {
+    if @ticks.row(key) is not none { @rolls.row((key.0, key.1)) is not none }
+  }
+}
+
+pub proof fn new_state_is_valid() { claim State {}.is_valid() }
 
 pub fn State.is_organizer(self, trip_id: Str, user_id: Str) -> Bool {
   // The rules and the mutations both rest on this, so only its claim would notice a slip.

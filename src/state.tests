@@ -146,6 +146,46 @@ test "only an organizer calls or ends a roll" {
     == (user_id == "ann")
 }
 
+test "a roll begins open, at the moment that it's called, in its caller's name" {
+  (called_by, began) = (each("ann", "bo"), Moment.epoch() + each(-1h, 0s, 1h))
+  roll = Roll { place: "Gate", called_by, began }
+  expect is_allowed("ann", db => db.rolls.put(("zoo", 1), roll))
+    == (called_by == "ann" and began == Moment.epoch())
+  given_up = RollStatus.incomplete(Moment.epoch(), ["ava", "ben"])
+  expect not is_allowed("ann", db => set_roll(edit db, 1, given_up))
+}
+
+test "an open roll's start is never rewritten or removed" {
+  var before = during_a_roll()
+  if each(true, false) { before.ticks.remove(("zoo", 2, "ben")) }
+  roll = before.rolls.get(("zoo", 2)) else panic("it's open")
+  for rewritten in [
+    Roll { ..roll, began: roll.began + 1h },
+    Roll { ..roll, began: roll.began - 1h },
+    Roll { ..roll, called_by: "bo" },
+    Roll { ..roll, place: "Lunch" },
+  ] {
+    expect not is_allowed_from(before, "ann", db => db.rolls.put(("zoo", 2), rewritten))
+  }
+
+  expect not is_allowed_from(before, "ann", db => db.rolls.remove(("zoo", 2)))
+}
+
+test "a roll begins with nobody ticked" {
+  var before = sample_state()
+  tick(edit before, 1, "ava", "bo")
+  expect not is_allowed_from(before, "ann", db => set_roll(edit db, 1, :open))
+}
+
+// Other rules refuse these changes too, but only this one is run on the rows that a release finds.
+test "a tick belongs to a roll" {
+  before = during_a_roll()
+  var stray = copy before, orphaned = copy before
+  tick(edit stray, 3, "ava", "bo")
+  orphaned.rolls.remove(("zoo", 2))
+  for after in [stray, orphaned] { expect not rules.ticks_have_their_roll(before, after) }
+}
+
 test "a pupil is ticked only during the roll, by whoever has them" {
   (user_id, named) = (each("ann", "bo", "cy"), each("ann", "bo", "cy"))
   expect is_allowed_from(during_a_roll(), user_id, db => tick(edit db, 2, "ava", named))
