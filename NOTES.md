@@ -7,8 +7,8 @@ None.
 1. Every pupil has exactly one responsible adult, who is on the trip.
 2. A pupil's adult changes only when the receiver accepts a handover that is still open. Not even an organizer can move a pupil in any other way.
 3. A pupil is in at most one handover. Only their adult or an organizer can offer it, and only to another adult on the trip. Only those people and the receiver can end it.
-4. A pupil is ticked only during the roll that the tick is for, and only by whoever is responsible for them at that moment.
-5. A roll is complete only when every pupil on the list has been ticked since it began. It begins with nobody ticked, its start is never rewritten, and its number is never used again.
+4. A pupil is ticked only during the roll that the tick is for, and only by whoever is responsible for them at that moment. While the roll is open, the tick can be taken back, but only by whoever made it or by the pupil's present adult.
+5. A roll is complete only when every pupil on the list has been ticked since it began. It begins with nobody ticked, its start is never rewritten, and its number is never used again. However it ends, it's complete if everyone was ticked, and otherwise it keeps the names of exactly those who weren't.
 6. Nobody is taken off the list during a roll, or, short of deleting the trip, in the middle of a handover.
 7. A roll that has ended never changes, and nor does the log. They go only when the whole trip is deleted.
 8. Only an organizer changes the trip, lets adults in, lists pupils, and calls or ends a roll.
@@ -32,7 +32,6 @@ None.
 - Calling a roll while one is open ends the old one, and everyone is counted afresh.
 - A roll needs at least one pupil. One who is listed during a roll has to be ticked in it, and one who is listed after it shows as not yet counted.
 - Everyone sees at once when the last pupil is ticked, but the roll stays open until an organizer ends it, so that a mistaken last tick can be taken back.
-- However a roll ends, it's complete if everyone was ticked, and otherwise it keeps the names of those who weren't.
 - An organizer takes a pupil who is off sick, or is collected early, off the list, with a reason. A roll that finds someone absent has to be ended as incomplete first.
 - "Not yet counted" shows the pupils on the list who have no tick in the latest roll. After them, in name order, is a line for each pupil whom that roll missed and who has since been taken off, with who did that and why. Such a line has no phone button, doesn't add to the heading's number, and goes when the next roll is called.
 - "Everyone was ticked in the latest roll." shows only when that roll missed nobody, and every pupil now on the list has a tick in it.
@@ -41,7 +40,6 @@ None.
 - An offer doesn't run out. It stays open until it's accepted, declined or withdrawn, and is marked as overdue after five minutes.
 - Several pupils can be offered at once, and each is accepted or declined separately.
 - A tick lasts through a handover. Accepting a pupil counts as seeing them, but not as a tick.
-- While a roll is open, a tick can be taken back by whoever made it, or by the pupil's present adult.
 - A pupil was last seen by whoever last ticked them, accepted them or reported seeing them. A tick that was taken back doesn't count.
 - Two pupils on a trip can't have the same name, whatever its case, since a roll couldn't tell them apart.
 - "Share out evenly" gives each new pupil to the adult who has the fewest, organizers included.

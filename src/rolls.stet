@@ -7,6 +7,16 @@ import ./account { name_of }
 import ./log
 import ./state { Place, Roll, RollStatus, State, Tick }
 
+spec fn is_open(db: State, trip_id: Text, number: Int) -> Bool {
+  db.rolls.row((trip_id, number))?.status is some(:open)
+}
+
+spec fn is_everyone_ticked(db: State, trip_id: Text, number: Int) -> Bool {
+  every id: Text {
+    if db.pupils.row((trip_id, id)) is not none { db.ticks.row((trip_id, number, id)) is not none }
+  }
+}
+
 // ## An organizer's part
 
 // `number` is the one that the caller's screen expects the new roll to have.
@@ -18,6 +28,12 @@ export mutation call(
   number: Int,
   place: Place,
 ) {
+  claim succeeds
+    == ((old db).is_organizer(trip_id, user.id)
+      and number == (old db).rolls.count_under(trip_id) + 1
+      and (old db).pupils.count_under(trip_id) > 0)
+  claim if succeeds { is_open(db, trip_id, number) }
+
   viewer = access.organizer(db, user, trip_id)
   latest = db.rolls.count_under(trip_id)
   if number != latest + 1 { fail calls.invalid("Another roll has just been called.") }
@@ -37,6 +53,14 @@ export mutation complete(user: User, edit db: State, edit tx: Tx, trip_id: Text,
     }
   }
 
+  claim succeeds
+    == ((old db).is_organizer(trip_id, user.id)
+      and is_open(old db, trip_id, number)
+      and is_everyone_ticked(old db, trip_id, number))
+  claim if succeeds {
+    db.rolls.row((trip_id, number))?.status is some(:complete(_))
+  }
+
   check_is_open(db, access.organizer(db, user, trip_id), number)
   missing = uncounted(db, trip_id, number).size
   if missing > 0 {
@@ -47,6 +71,20 @@ export mutation complete(user: User, edit db: State, edit tx: Tx, trip_id: Text,
 }
 
 export mutation end_early(user: User, edit db: State, edit tx: Tx, trip_id: Text, number: Int) {
+  claim succeeds == ((old db).is_organizer(trip_id, user.id) and is_open(old db, trip_id, number))
+
+  // No child who wasn't counted is forgotten, and nobody is sent to look for one who was.
+  claim if succeeds {
+    every pupil_id: Text {
+      (db.rolls.row((trip_id, number))?.status is some(:incomplete(_, missed))
+          and missed.has(pupil_id))
+        == ((old db).pupils.has((trip_id, pupil_id))
+          and not (old db).ticks.has((trip_id, number, pupil_id)))
+    }
+  }
+
+  claim if succeeds { not is_open(db, trip_id, number) }
+
   check_is_open(db, access.organizer(db, user, trip_id), number)
   end_if_open(edit db, trip_id, number, tx.now)
 }
@@ -61,9 +99,21 @@ fn end_if_open(edit db: State, trip_id: Str, number: Int, now: Moment) {
 }
 
 fn uncounted(db: State, trip_id: Str, number: Int) -> List<Text> {
-  db.pupils.keys_in(:under(trip_id))
-    .filter(key => not db.ticks.has((trip_id, number, key.1)))
-    .map(key => key.1)
+  claim every id in result {
+    db.pupils.has((trip_id, id)) and not db.ticks.has((trip_id, number, id))
+  }
+
+  claim every id: Text {
+    if db.pupils.has((trip_id, id)) { db.ticks.has((trip_id, number, id)) or result.has(id) }
+  }
+
+  claim result.all_distinct(id => id)
+
+  listed = db.pupils.keys_in(:under(trip_id))
+  unticked = listed.filter(key => not db.ticks.has((trip_id, number, key.1)))
+  prove every key in unticked { key.0 == trip_id }
+  prove unticked.all_distinct(key => key)
+  unticked.map(key => key.1)
 }
 
 fn check_is_open(db: State, viewer: Viewer, number: Int) {
@@ -84,6 +134,15 @@ export mutation set_ticked(
   number: Int,
   is_ticked: Bool,
 ) {
+  spec earlier = (old db).ticks.get((trip_id, number, pupil_id))
+  spec has_them = (old db).pupils.get((trip_id, pupil_id))?.adult_id == user.id
+  claim succeeds
+    == ((old db).adults.has((trip_id, user.id))
+      and is_open(old db, trip_id, number)
+      and (has_them or (not is_ticked and (earlier is none or earlier?.adult_id == user.id))))
+  claim if succeeds { db.ticks.has((trip_id, number, pupil_id)) == is_ticked }
+  claim db.ticks.differs_only_at((old db).ticks, (trip_id, number, pupil_id))
+
   viewer = access.adult(db, user, trip_id)
   check_is_open(db, viewer, number)
   if is_ticked {

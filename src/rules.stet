@@ -146,10 +146,35 @@ pub fn ticks_are_by_the_pupils_adult(
   })
 }
 
+pub fn ticks_are_taken_back_by_those_concerned(before: State, after: State, user_id: Str) -> Bool {
+  after.ticks.all_changes(before.ticks, ((trip_id, _, pupil_id), old_tick, new_tick) => {
+    made = old_tick else return true
+    if new_tick is not none { return false }  // A tick isn't rewritten, even by the next adult.
+    made.adult_id == user_id
+      or before.pupils.get((trip_id, pupil_id))?.adult_id == user_id
+      or not after.trips.has(trip_id)
+  })
+}
+
 pub fn complete_rolls_miss_nobody(before: State, after: State) -> Bool {
   after.rolls.all_changes(before.rolls, ((trip_id, number), _, roll) => {
     roll?.status is not some(:complete(_))
       or after.pupils.keys_in(:under(trip_id)).all(key => after.ticks.has((trip_id, number, key.1)))
+  })
+}
+
+pub fn incomplete_rolls_name_the_unticked(before: State, after: State) -> Bool {
+  after.rolls.all_changes(before.rolls, ((trip_id, number), _, roll) => {
+    some(:incomplete(_, missed)) = roll?.status else return true
+    not missed.is_empty()
+      and (every i in 0..missed.size {
+        every earlier in 0..i { missed[earlier] != missed[i] }
+      })
+      and missed.all(
+        id => after.pupils.has((trip_id, id)) and not after.ticks.has((trip_id, number, id))
+      )
+      and after.pupils.keys_in(:under(trip_id))
+        .all(key => after.ticks.has((trip_id, number, key.1)) or missed.has(key.1))
   })
 }
 

@@ -131,11 +131,23 @@ pub State is saved_state.Stored {
     )
     proved require kept_ticks
 
+    kept_unticks = tx.keeps_rule(
+      "a tick is taken back only by its maker or the pupil's adult",
+      rules.ticks_are_taken_back_by_those_concerned(before, after, tx.user_id),
+    )
+    proved require kept_unticks
+
     kept_complete = tx.keeps_rule(
       "a roll is complete only when every pupil has been ticked",
       rules.complete_rolls_miss_nobody(before, after),
     )
     proved require kept_complete
+
+    kept_incomplete = tx.keeps_rule(
+      "an incomplete roll records exactly the pupils who had no tick",
+      rules.incomplete_rolls_name_the_unticked(before, after),
+    )
+    proved require kept_incomplete
 
     kept_pupils = tx.keeps_rule(
       "nobody is taken off the list during a roll or a handover",

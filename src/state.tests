@@ -193,11 +193,33 @@ test "a pupil is ticked only during the roll, by whoever has them" {
   expect not is_allowed_from(during_a_roll(), "bo", db => tick(edit db, 3, "ava", "bo"))
 }
 
+test "a tick is taken back only by its maker or the pupil's adult" {
+  var before = during_a_roll()
+  give(edit before, "ben", "cy")
+  user_id = each("ann", "bo", "cy", "ed", "")
+  expect is_allowed_from(before, user_id, db => db.ticks.remove(("zoo", 2, "ben")))
+    == (user_id is "bo" | "cy")
+  expect not is_allowed_from(before, "cy", db => tick(edit db, 2, "ben", "cy"))
+
+  // Here Ben has only been offered to Cy.
+  expect not is_allowed_from(during_a_roll(), "cy", db => db.ticks.remove(("zoo", 2, "ben")))
+}
+
 test "a roll is complete only when every pupil has been ticked" {
   var before = during_a_roll()
   expect not is_allowed_from(before, "ann", db => set_roll(edit db, 2, :complete(Moment.epoch())))
   tick(edit before, 2, "ava", "bo")
   expect is_allowed_from(before, "ann", db => set_roll(edit db, 2, :complete(Moment.epoch())))
+}
+
+test "an incomplete roll records exactly the pupils who had no tick" {
+  var before = during_a_roll()
+  is_ava_ticked = each(false, true)
+  if is_ava_ticked { tick(edit before, 2, "ava", "bo") }
+  names = each("ava", "", "ben", "ava ben", "ava ava", "ava nobody")
+  status = RollStatus.incomplete(Moment.epoch(), names.words().map(it => Text(it)))
+  expect is_allowed_from(before, "ann", db => set_roll(edit db, 2, status))
+    == (names == "ava" and not is_ava_ticked)
 }
 
 test "nobody is taken off the list during a roll or a handover" {
