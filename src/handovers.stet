@@ -5,7 +5,14 @@ import server/backend { Tx, User }
 import ./access { PupilAction, Viewer }
 import ./account { name_of }
 import ./log
+import ./rules
 import ./state { Handover, Pupil, State }
+
+spec fn moves_nobody(before: State, after: State) -> Bool {
+  every key: (Text, Text) {
+    after.pupils.row(key)?.adult_id == before.pupils.row(key)?.adult_id
+  }
+}
 
 // Offers all of these pupils, or none. `giver_id` is the adult that the screen showed them with.
 export mutation offer(
@@ -17,12 +24,29 @@ export mutation offer(
   receiver_id: Text,
   pupil_ids: List<Text>,
 ) {
+  claim moves_nobody(old db, db)
+  claim if succeeds {
+    every id in pupil_ids {
+      db.pupils.row((trip_id, id))?.handover?.receiver_id == receiver_id
+    }
+  }
+
   viewer = access.adult(db, user, trip_id)
   if pupil_ids.is_empty() { fail calls.invalid("Choose at least one pupil.") }
   for pupil_id in pupil_ids {
-    // Offering moves nobody.
+    invariant moves_nobody(old db, db)
+
+    // An offer that's open stays as it is, so each entry that's been added stays true.
     invariant every key: (Text, Text) {
-      db.pupils.row(key)?.adult_id == (old db).pupils.row(key)?.adult_id
+      (old db).pupils.row(key)?.handover is none
+        or identical(db.pupils.row(key), (old db).pupils.row(key))
+    }
+
+    invariant every key: (Text, Text) {
+      identical(db.log.row(key), (old db).log.row(key))
+        or (db.log.row(key) is some(entry)
+          and entry.event is :offered(_)
+          and rules.has_happened(old db, db, key.0, entry))
     }
 
     check_offer(db, viewer, pupil_id, giver_id, receiver_id)
@@ -63,6 +87,7 @@ export mutation accept(
       and open.id == handover_id
       and open.receiver_id == user.id)
   claim if succeeds { db.pupils.get((trip_id, pupil_id))?.adult_id == user.id }
+  claim db.pupils.differs_only_at((old db).pupils, (trip_id, pupil_id))
 
   viewer = access.adult(db, user, trip_id)
   pupil = pupil_in_handover(db, viewer, pupil_id, handover_id, :answer)
@@ -78,6 +103,15 @@ export mutation decline(
   pupil_id: Text,
   handover_id: Text,
 ) {
+  claim succeeds
+    == ((old db).adults.has((trip_id, user.id))
+      and (old db).pupils.get((trip_id, pupil_id))?.handover is some(open)
+      and open.id == handover_id
+      and open.receiver_id == user.id)
+  claim moves_nobody(old db, db)
+  claim if succeeds { db.pupils.get((trip_id, pupil_id))?.handover is none }
+  claim db.pupils.differs_only_at((old db).pupils, (trip_id, pupil_id))
+
   viewer = access.adult(db, user, trip_id)
   pupil = pupil_in_handover(db, viewer, pupil_id, handover_id, :answer)
   db.pupils.put(viewer.key(pupil_id), Pupil { ..pupil, handover: none })
@@ -92,6 +126,15 @@ export mutation withdraw(
   pupil_id: Text,
   handover_id: Text,
 ) {
+  claim succeeds
+    == ((old db).adults.has((trip_id, user.id))
+      and (old db).pupils.get((trip_id, pupil_id)) is some(was)
+      and was.handover?.id == handover_id
+      and (was.adult_id == user.id or (old db).is_organizer(trip_id, user.id)))
+  claim moves_nobody(old db, db)
+  claim if succeeds { db.pupils.get((trip_id, pupil_id))?.handover is none }
+  claim db.pupils.differs_only_at((old db).pupils, (trip_id, pupil_id))
+
   viewer = access.adult(db, user, trip_id)
   pupil = pupil_in_handover(db, viewer, pupil_id, handover_id, :offer)
   db.pupils.put(viewer.key(pupil_id), Pupil { ..pupil, handover: none })

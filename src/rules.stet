@@ -1,6 +1,6 @@
 // The rules that state.stet holds every change to. Each compares the State before a change with the
 // State after it, and `user_id` is whoever made the change.
-import ./state { Roll, State, Tick }
+import ./state { Entry, Event, Roll, State, Tick }
 
 // ## Trips and their adults
 
@@ -202,4 +202,86 @@ pub fn the_past_is_fixed(before: State, after: State) -> Bool {
   })
 
   rolls_are_kept and ticks_are_kept and log_is_kept
+}
+
+// ## The log
+
+pub fn entries_are_in_their_makers_name(
+  before: State,
+  after: State,
+  user_id: Str,
+  now: Moment,
+) -> Bool {
+  after.log.all_changes(before.log, ((trip_id, _), _, new_entry) => {
+    entry = new_entry else return true
+    entry.adult_id == user_id and entry.at == now and before.adults.has((trip_id, user_id))
+  })
+}
+
+// A pupil's row doesn't say which answer the receiver gave, so it's this that tells accepting from
+// declining.
+pub fn entries_say_what_happened(before: State, after: State) -> Bool {
+  after.log.all_changes(before.log, ((trip_id, _), _, new_entry) => {
+    entry = new_entry else return true
+    has_happened(before, after, trip_id, entry)
+  })
+}
+
+pub fn has_happened(before: State, after: State, trip_id: Str, entry: Entry) -> Bool {
+  id = entry.pupil_id
+  (was, now) = (before.pupils.get((trip_id, id)), after.pupils.get((trip_id, id)))
+  stays = was is not none and now?.adult_id == was?.adult_id
+  is_answer = was?.handover?.receiver_id == entry.adult_id and now?.handover is none
+  match entry.event {
+    :listed(adult_id) => was is none and now?.adult_id == adult_id
+    :offered(receiver_id) =>
+      stays and was?.handover is none and now?.handover?.receiver_id == receiver_id
+    :accepted(giver_id) =>
+      is_answer and was?.adult_id == giver_id and now?.adult_id == entry.adult_id
+    :declined => is_answer and stays
+    :withdrawn => stays and was?.handover is not none and now?.handover is none
+    :ticked(roll) =>
+      not before.ticks.has((trip_id, roll, id)) and after.ticks.has((trip_id, roll, id))
+    :unticked(roll) =>
+      before.ticks.has((trip_id, roll, id)) and not after.ticks.has((trip_id, roll, id))
+    :spotted => was is not none
+    :taken_off(_) => was is not none and now is none
+  }
+}
+
+// The board reads these entries to say who saw a pupil last, and who took one off the list.
+pub fn moves_and_ticks_are_logged(before: State, after: State) -> Bool {
+  moves_are_logged = after.pupils.all_changes(
+    before.pupils,
+    ((trip_id, id), old_pupil, new_pupil) => {
+      was = old_pupil else return true
+      match new_pupil {
+        some(now) => now.adult_id == was.adult_id
+          or is_logged(before, after, trip_id, id, it => it is :accepted(_))
+        none => not after.trips.has(trip_id)
+          or is_logged(before, after, trip_id, id, it => it is :taken_off(_))
+      }
+    },
+  )
+
+  ticks_are_logged = after.ticks.all_changes(before.ticks, ((trip_id, number, id), _, tick) => {
+    event: Event = if tick is none { :unticked(number) } else { :ticked(number) }
+    not after.trips.has(trip_id) or is_logged(before, after, trip_id, id, it => it == event)
+  })
+
+  moves_are_logged and ticks_are_logged
+}
+
+// Whether the change added such an entry about the pupil.
+fn is_logged(
+  before: State,
+  after: State,
+  trip_id: Str,
+  pupil_id: Str,
+  is_wanted: fn(Event) -> Bool,
+) -> Bool {
+  not after.log.all_changes(before.log, (key, _, new_entry) => {
+    entry = new_entry else return true
+    not (key.0 == trip_id and entry.pupil_id == pupil_id and is_wanted(entry.event))
+  })
 }

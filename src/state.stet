@@ -159,6 +159,24 @@ pub State is saved_state.Stored {
       tx.keeps_rule("ended rolls and the log never change", rules.the_past_is_fixed(before, after))
     proved require kept_past
 
+    kept_makers = tx.keeps_rule(
+      "a log entry is in its maker's name",
+      rules.entries_are_in_their_makers_name(before, after, tx.user_id, tx.now),
+    )
+    proved require kept_makers
+
+    kept_events = tx.keeps_rule(
+      "a log entry says what happened",
+      rules.entries_say_what_happened(before, after),
+    )
+    proved require kept_events
+
+    kept_logging = tx.keeps_rule(
+      "each move, tick and removal is logged",
+      rules.moves_and_ticks_are_logged(before, after),
+    )
+    proved require kept_logging
+
     kept_nothing = tx.keeps_rule(
       "a deleted trip leaves no rows behind",
       rules.deleted_trips_leave_nothing(before, after),

@@ -23,16 +23,35 @@ fn give(edit db: State, pupil_id: Str, adult_id: Str) {
   db.pupils.put(("zoo", pupil_id), Pupil { adult_id })
 }
 
+fn record(edit db: State, adult_id: Str, pupil_id: Str, take event: Event) {
+  db.log.insert(("zoo", "new {db.log.size()}"), Entry {
+    pupil_id,
+    adult_id,
+    at: Moment.epoch(),
+    event,
+  })
+}
+
+fn take_off(edit db: State, user_id: Str, pupil_id: Str) {
+  db.pupils.remove(("zoo", pupil_id))
+  record(edit db, user_id, pupil_id, :taken_off("Off sick"))
+}
+
 // Returns whether the rules let `user_id` make this edit.
 fn is_allowed(user_id: Str, role: Int = 0, make_edit: fn(edit State)) -> Bool {
   is_allowed_from(sample_state(), user_id, role, make_edit)
 }
 
 fn is_allowed_from(before: State, user_id: Str, role: Int = 0, make_edit: fn(edit State)) -> Bool {
+  broken_rule(before, user_id, role, make_edit) is none
+}
+
+// Returns the name of the first rule that refuses an edit. Use it where a later one would too.
+fn broken_rule(before: State, user_id: Str, role: Int = 0, make_edit: fn(edit State)) -> Text? {
   var after = copy before, tx = saved_state.fake_tx(user_id, Moment.epoch(), role)
   make_edit(edit after)
   saved_state.run_rules(before, after, edit tx)
-  tx.broken_rule is none  // It's an Error, whose text() is the rule's message, or else its name.
+  tx.broken_rule.map(error => Text("{error}"))
 }
 
 test "only staff can set someone else's name" {
@@ -82,7 +101,7 @@ test "only an organizer changes the list of pupils" {
   user_id = each("ann", "bo", "mal")
   profile = Private("zoo", Profile { name: "Ava" })
   expect is_allowed(user_id, db => give(edit db, "cal", "bo")) == (user_id == "ann")
-  expect is_allowed(user_id, db => db.pupils.remove(("zoo", "ava"))) == (user_id == "ann")
+  expect is_allowed(user_id, db => take_off(edit db, user_id, "ava")) == (user_id == "ann")
   expect is_allowed(user_id, db => db.profiles.put(("zoo", "ava"), profile)) == (user_id == "ann")
 }
 
@@ -90,7 +109,16 @@ test "a pupil's adult changes only when the receiver accepts an open handover" {
   (user_id, pupil_id, new_adult) =
     (each("ann", "bo", "cy", "ed", ""), each("ava", "ben"), each("ann", "cy", "ed"))
   is_acceptance = user_id == "cy" and pupil_id == "ben" and new_adult == "cy"
-  expect is_allowed(user_id, db => give(edit db, pupil_id, new_adult)) == is_acceptance
+  broken = broken_rule(sample_state(), user_id, db => {
+    give(edit db, pupil_id, new_adult)
+    record(edit db, user_id, pupil_id, :accepted("bo"))
+  })
+
+  if is_acceptance {
+    expect broken is none
+  } else {
+    expect broken == "a pupil's adult changes only when the receiver accepts an open handover"
+  }
 }
 
 test "only the adults concerned open or end a handover" {
@@ -136,6 +164,11 @@ fn set_roll(edit db: State, number: Int, status: RollStatus) {
 
 fn tick(edit db: State, number: Int, pupil_id: Str, adult_id: Str) {
   db.ticks.put(("zoo", number, pupil_id), Tick { adult_id, at: Moment.epoch() })
+}
+
+fn untick(edit db: State, user_id: Str, number: Int, pupil_id: Str) {
+  db.ticks.remove(("zoo", number, pupil_id))
+  record(edit db, user_id, pupil_id, :unticked(number))
 }
 
 test "only an organizer calls or ends a roll" {
@@ -188,21 +221,26 @@ test "a tick belongs to a roll" {
 
 test "a pupil is ticked only during the roll, by whoever has them" {
   (user_id, named) = (each("ann", "bo", "cy"), each("ann", "bo", "cy"))
-  expect is_allowed_from(during_a_roll(), user_id, db => tick(edit db, 2, "ava", named))
-    == (user_id == "bo" and named == "bo")
-  expect not is_allowed_from(during_a_roll(), "bo", db => tick(edit db, 3, "ava", "bo"))
+  is_saved = is_allowed_from(during_a_roll(), user_id, db => {
+    tick(edit db, 2, "ava", named)
+    record(edit db, user_id, "ava", :ticked(2))
+  })
+
+  expect is_saved == (user_id == "bo" and named == "bo")
+  expect broken_rule(during_a_roll(), "bo", db => tick(edit db, 3, "ava", "bo"))
+    == "a pupil is ticked only during the roll, by whoever has them"
 }
 
 test "a tick is taken back only by its maker or the pupil's adult" {
   var before = during_a_roll()
   give(edit before, "ben", "cy")
   user_id = each("ann", "bo", "cy", "ed", "")
-  expect is_allowed_from(before, user_id, db => db.ticks.remove(("zoo", 2, "ben")))
+  expect is_allowed_from(before, user_id, db => untick(edit db, user_id, 2, "ben"))
     == (user_id is "bo" | "cy")
   expect not is_allowed_from(before, "cy", db => tick(edit db, 2, "ben", "cy"))
 
   // Here Ben has only been offered to Cy.
-  expect not is_allowed_from(during_a_roll(), "cy", db => db.ticks.remove(("zoo", 2, "ben")))
+  expect not is_allowed_from(during_a_roll(), "cy", db => untick(edit db, "cy", 2, "ben"))
 }
 
 test "a roll is complete only when every pupil has been ticked" {
@@ -223,14 +261,81 @@ test "an incomplete roll records exactly the pupils who had no tick" {
 }
 
 test "nobody is taken off the list during a roll or a handover" {
-  expect not is_allowed_from(during_a_roll(), "ann", db => db.pupils.remove(("zoo", "ava")))
-  expect not is_allowed("ann", db => db.pupils.remove(("zoo", "ben")))
+  expect not is_allowed_from(during_a_roll(), "ann", db => take_off(edit db, "ann", "ava"))
+  expect not is_allowed("ann", db => take_off(edit db, "ann", "ben"))
 }
 
 test "ended rolls and the log never change" {
   before = during_a_roll()
-  expect is_allowed_from(before, "bo", db => db.ticks.remove(("zoo", 2, "ben")))
-  expect not is_allowed_from(before, "bo", db => db.ticks.remove(("zoo", 1, "ben")))
+  expect is_allowed_from(before, "bo", db => untick(edit db, "bo", 2, "ben"))
+  expect not is_allowed_from(before, "bo", db => untick(edit db, "bo", 1, "ben"))
   expect not is_allowed_from(before, "ann", db => db.rolls.remove(("zoo", 1)))
   expect not is_allowed_from(before, "ann", db => db.log.remove(("zoo", "1")))
+}
+
+// ## The log
+
+test "a log entry is in its maker's name" {
+  (user_id, adult_id, at) =
+    (each("ann", "bo", "mal"), each("bo", "mal"), Moment.epoch() + each(0s, -1h))
+  entry = Entry { pupil_id: "ava", adult_id, at, event: :spotted }
+  expect is_allowed(user_id, db => db.log.insert(("zoo", "1"), entry))
+    == (user_id == "bo" and adult_id == "bo" and at == Moment.epoch())
+}
+
+test "a pupil who is accepted moves, and one who is declined stays" {
+  (new_adult, event) =
+    (each("bo", "cy"), each(Event.accepted("bo"), Event.accepted("ed"), Event.declined))
+  is_saved = is_allowed("cy", db => {
+    give(edit db, "ben", new_adult)
+    record(edit db, "cy", "ben", event)
+  })
+
+  expect is_saved
+    == (event == if new_adult == "cy" { Event.accepted("bo") } else { Event.declined })
+}
+
+test "nothing is logged that didn't happen" {
+  (user_id, pupil_id) = (each("ann", "bo", "cy"), each("ava", "ben", "nobody"))
+  events: List<Event> = [
+    :listed("bo"), :offered("cy"), :accepted("bo"), :declined, :withdrawn, :ticked(2), :unticked(2),
+    :taken_off("Off sick"),
+  ]
+  for event in events {
+    expect not is_allowed_from(
+      during_a_roll(),
+      user_id,
+      db => record(edit db, user_id, pupil_id, event),
+    )
+  }
+
+  expect is_allowed(user_id, db => record(edit db, user_id, pupil_id, :spotted))
+    == (pupil_id != "nobody")
+}
+
+test "each move, tick and removal is logged" {
+  before = during_a_roll()
+  for broken in [
+    broken_rule(before, "cy", db => give(edit db, "ben", "cy")),
+    broken_rule(before, "bo", db => tick(edit db, 2, "ava", "bo")),
+    broken_rule(before, "bo", db => db.ticks.remove(("zoo", 2, "ben"))),
+    broken_rule(sample_state(), "ann", db => db.pupils.remove(("zoo", "ava"))),
+
+    // An entry of another kind won't do.
+    broken_rule(before, "cy", db => {
+      give(edit db, "ben", "cy")
+      record(edit db, "cy", "ben", :spotted)
+    }),
+  ] {
+    expect broken == "each move, tick and removal is logged"
+  }
+}
+
+test "one pupil's entry doesn't stand for another's" {
+  var before = during_a_roll()
+  tick(edit before, 2, "ava", "bo")
+  expect not is_allowed_from(before, "bo", db => {
+    untick(edit db, "bo", 2, "ava")
+    db.ticks.remove(("zoo", 2, "ben"))
+  })
 }
