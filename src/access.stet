@@ -148,6 +148,9 @@ pub fn pupils(db: State, viewer: Viewer) -> List<(Text, Pupil)> {
     if db.pupils.has((viewer.trip_id, id)) { result.any(it => it.0 == id) }
   }
 
+  claim every (id, child) in result { db.pupils.get((viewer.trip_id, id)) == child }
+  claim result.size == db.pupils.count_under(viewer.trip_id)
+
   db.pupils.all().under(viewer.trip_id).to_list().map(((key, child)) => (key.1, child))
 }
 

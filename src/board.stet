@@ -40,6 +40,26 @@ pub data OpenHandover { id: Text, receiver: Who, offered_at: Moment }
 // A pupil whom the latest roll missed, and who has since been taken off the list.
 pub data Absentee { key id: Text, name: Text, taken_off_by: Text, reason: Text }
 
+spec fn shows_who_has(db: State, trip_id: Text, user_id: Text, card: PupilCard) -> Bool {
+  db.pupils.row((trip_id, card.id)) is some(pupil)
+    and card.adult.id == pupil.adult_id
+    and is_named(db, user_id, card.adult)
+    and card.handover?.id == pupil.handover?.id
+    and card.handover?.receiver.id == pupil.handover?.receiver_id
+    and (if card.handover is some(open) { is_named(db, user_id, open.receiver) })
+}
+
+spec fn shows_count(db: State, trip_id: Text, roll: RollSummary?, card: PupilCard) -> Bool {
+  latest = roll else return card.ticked_by is none and not card.is_uncounted
+  card.ticked_by?.id == db.ticks.row((trip_id, latest.number, card.id))?.adult_id
+    and card.is_uncounted == latest.uncounted.has(card.id)
+}
+
+spec fn is_named(db: State, user_id: Text, adult: Who) -> Bool {
+  adult.is_me == (adult.id == user_id)
+    and (if db.names.row(adult.id) is some(name) { adult.name == name })
+}
+
 export query current(user: User, db: State, trip_id: Text) -> Board {
   // Nobody whom the latest roll missed is left off the board.
   claim if succeeds
@@ -47,6 +67,35 @@ export query current(user: User, db: State, trip_id: Text) -> Board {
         is some(:incomplete(_, missed)) {
     every id in missed {
       result.pupils.any(it => it.id == id) or result.absentees.any(it => it.id == id)
+    }
+  }
+
+  // The cards are those of the pupils on the list, and each says what's saved.
+  claim if succeeds {
+    every id: Text {
+      if db.pupils.has((trip_id, id)) { result.pupils.any(it => it.id == id) }
+    }
+  }
+
+  claim if succeeds { result.pupils.size == db.pupils.count_under(trip_id) }
+  claim if succeeds {
+    every card in result.pupils { shows_who_has(db, trip_id, user.id, card) }
+  }
+
+  claim if succeeds {
+    every card in result.pupils { shows_count(db, trip_id, result.roll, card) }
+  }
+
+  // The roll is the latest, and the absentees are pupils whom it missed.
+  claim if succeeds {
+    rolls.sums_up(db, trip_id, db.rolls.count_under(trip_id), result.roll)
+  }
+
+  claim if succeeds {
+    every absentee in result.absentees {
+      result.roll is some(latest)
+        and latest.uncounted.has(absentee.id)
+        and not db.pupils.has((trip_id, absentee.id))
     }
   }
 
@@ -65,6 +114,11 @@ export query current(user: User, db: State, trip_id: Text) -> Board {
 
 fn card_for(db: State, viewer: Viewer, id: Str, pupil: Pupil, roll: RollSummary?) -> PupilCard {
   claim if succeeds { result.id == id }
+  claim if succeeds and db.pupils.get((viewer.trip_id, id)) == pupil {
+    shows_who_has(db, viewer.trip_id, viewer.id, result)
+  }
+
+  claim if succeeds { shows_count(db, viewer.trip_id, roll, result) }
 
   tick = if roll is some(latest) { access.tick(db, viewer, latest.number, id) } else { none }
   PupilCard {
@@ -88,6 +142,12 @@ fn absentees(db: State, viewer: Viewer, roll: RollSummary) -> List<Absentee> {
   claim if succeeds {
     every id in roll.uncounted {
       db.pupils.has((viewer.trip_id, id)) or result.any(it => it.id == id)
+    }
+  }
+
+  claim if succeeds {
+    every absentee in result {
+      roll.uncounted.has(absentee.id) and not db.pupils.has((viewer.trip_id, absentee.id))
     }
   }
 

@@ -17,6 +17,16 @@ spec fn is_everyone_ticked(db: State, trip_id: Text, number: Int) -> Bool {
   }
 }
 
+spec fn are_the_unticked(db: State, trip_id: Text, number: Int, ids: [Text]) -> Bool {
+  ids.all_distinct(id => id)
+    and (every id in ids {
+      db.pupils.has((trip_id, id)) and not db.ticks.has((trip_id, number, id))
+    })
+    and every id: Text {
+      if db.pupils.has((trip_id, id)) { db.ticks.has((trip_id, number, id)) or ids.has(id) }
+    }
+}
+
 // ## An organizer's part
 
 // `number` is the one that the caller's screen expects the new roll to have.
@@ -99,21 +109,20 @@ fn end_if_open(edit db: State, trip_id: Str, number: Int, now: Moment) {
 }
 
 fn uncounted(db: State, trip_id: Str, number: Int) -> List<Text> {
-  claim every id in result {
-    db.pupils.has((trip_id, id)) and not db.ticks.has((trip_id, number, id))
-  }
-
-  claim every id: Text {
-    if db.pupils.has((trip_id, id)) { db.ticks.has((trip_id, number, id)) or result.has(id) }
-  }
-
-  claim result.all_distinct(id => id)
+  claim are_the_unticked(db, trip_id, number, result)
 
   listed = db.pupils.keys_in(:under(trip_id))
   unticked = listed.filter(key => not db.ticks.has((trip_id, number, key.1)))
   prove every key in unticked { key.0 == trip_id }
   prove unticked.all_distinct(key => key)
-  unticked.map(key => key.1)
+  ids = unticked.map(key => key.1)
+  prove every key in unticked { ids.has(key.1) }
+  prove every id in ids {
+    db.pupils.has((trip_id, id)) and not db.ticks.has((trip_id, number, id))
+  }
+
+  prove ids.all_distinct(id => id)
+  ids
 }
 
 fn check_is_open(db: State, viewer: Viewer, number: Int) {
@@ -181,7 +190,22 @@ pub data RollSummary {
   uncounted: List<Text>,
 }
 
+// Whether `shown` says what's saved about that roll.
+pub spec fn sums_up(db: State, trip_id: Text, number: Int, shown: RollSummary?) -> Bool {
+  saved = db.rolls.row((trip_id, number)) else return shown is none
+  roll = shown else return false
+  roll.number == number
+    and roll.counted == db.ticks.count_in(:under((trip_id, number)))
+    and match saved.status {
+      :open => roll.outcome is :open and are_the_unticked(db, trip_id, number, roll.uncounted)
+      :complete(_) => roll.outcome is :complete and roll.uncounted.is_empty()
+      :incomplete(_, missed) => roll.outcome is :incomplete and roll.uncounted == missed
+    }
+}
+
 pub fn summary(db: State, viewer: Viewer, number: Int) -> RollSummary? {
+  claim sums_up(db, viewer.trip_id, number, result)
+
   roll = try access.roll(db, viewer, number)
   (outcome, left): (Outcome, List<Text>) = match roll.status {
     :open => (:open, uncounted(db, viewer.trip_id, number))
