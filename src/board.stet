@@ -40,19 +40,30 @@ pub data OpenHandover { id: Text, receiver: Who, offered_at: Moment }
 // A pupil whom the latest roll missed, and who has since been taken off the list.
 pub data Absentee { key id: Text, name: Text, taken_off_by: Text, reason: Text }
 
-spec fn shows_who_has(db: State, trip_id: Text, user_id: Text, card: PupilCard) -> Bool {
+spec fn shows_who_has(db: State, trip_id: Text, card: PupilCard) -> Bool {
   db.pupils.row((trip_id, card.id)) is some(pupil)
     and card.adult.id == pupil.adult_id
-    and is_named(db, user_id, card.adult)
     and card.handover?.id == pupil.handover?.id
     and card.handover?.receiver.id == pupil.handover?.receiver_id
-    and (if card.handover is some(open) { is_named(db, user_id, open.receiver) })
+    and card.handover?.offered_at == pupil.handover?.offered_at
 }
 
 spec fn shows_count(db: State, trip_id: Text, roll: RollSummary?, card: PupilCard) -> Bool {
   latest = roll else return card.ticked_by is none and not card.is_uncounted
   card.ticked_by?.id == db.ticks.row((trip_id, latest.number, card.id))?.adult_id
     and card.is_uncounted == latest.uncounted.has(card.id)
+}
+
+spec fn shows_sighting(db: State, trip_id: Text, card: PupilCard) -> Bool {
+  seen = card.last_seen else return sightings.is_unseen(db, trip_id, card.id)
+  sightings.was_last_seen(db, trip_id, card.id, seen.adult.id, seen.at)
+}
+
+spec fn names_its_adults(db: State, user_id: Text, card: PupilCard) -> Bool {
+  is_named(db, user_id, card.adult)
+    and (if card.handover is some(open) { is_named(db, user_id, open.receiver) })
+    and (if card.ticked_by is some(adult) { is_named(db, user_id, adult) })
+    and (if card.last_seen is some(seen) { is_named(db, user_id, seen.adult) })
 }
 
 spec fn is_named(db: State, user_id: Text, adult: Who) -> Bool {
@@ -79,11 +90,19 @@ export query current(user: User, db: State, trip_id: Text) -> Board {
 
   claim if succeeds { result.pupils.size == db.pupils.count_under(trip_id) }
   claim if succeeds {
-    every card in result.pupils { shows_who_has(db, trip_id, user.id, card) }
+    every card in result.pupils { shows_who_has(db, trip_id, card) }
   }
 
   claim if succeeds {
     every card in result.pupils { shows_count(db, trip_id, result.roll, card) }
+  }
+
+  claim if succeeds {
+    every card in result.pupils { shows_sighting(db, trip_id, card) }
+  }
+
+  claim if succeeds {
+    every card in result.pupils { names_its_adults(db, user.id, card) }
   }
 
   // The roll is the latest, and the absentees are pupils whom it missed.
@@ -115,10 +134,12 @@ export query current(user: User, db: State, trip_id: Text) -> Board {
 fn card_for(db: State, viewer: Viewer, id: Str, pupil: Pupil, roll: RollSummary?) -> PupilCard {
   claim if succeeds { result.id == id }
   claim if succeeds and db.pupils.get((viewer.trip_id, id)) == pupil {
-    shows_who_has(db, viewer.trip_id, viewer.id, result)
+    shows_who_has(db, viewer.trip_id, result)
   }
 
   claim if succeeds { shows_count(db, viewer.trip_id, roll, result) }
+  claim if succeeds { shows_sighting(db, viewer.trip_id, result) }
+  claim if succeeds { names_its_adults(db, viewer.id, result) }
 
   tick = if roll is some(latest) { access.tick(db, viewer, latest.number, id) } else { none }
   PupilCard {

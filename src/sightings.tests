@@ -41,3 +41,13 @@ test "taking a tick back restores the sighting before it" {
     expect trip.pupil("Ava").last_seen == at_the_gate
   })
 }
+
+test "taking a tick back leaves the sightings that came after it" {
+  play(() => {
+    trip = zoo_in_a_roll()
+    trip.bo.send(trip.tick("Ava"))
+    trip.cy.send(Server.sightings.report(trip.id, trip.pupil("Ava").id))
+    trip.bo.send(trip.tick("Ava", false))
+    expect trip.pupil("Ava").last_seen?.adult.name == "Cy"
+  })
+}
