@@ -90,6 +90,13 @@ fn set_up_users(name: Str) -> Customer {
   (clerk, _) = invited("clerk-{name}", :staff)
   disabled = let_in(trip.ann.client, trip.id, invited("left-{name}", :staff).0)
   removed = let_in(trip.ann.client, trip.id, joined("removed-{name}"))
+  for person in [trip.cy, disabled, removed] {
+    trip.ann.send(Server.team.set_role(trip.id, person.id, :organizer))
+  }
+
+  // The test has the admin try each route. With no example of this one to copy, it disables Ann,
+  // whose later calls then all get 401.
+  admin.send(Server.people.set_disabled(invited("spare-{name}").1, true))
   play_a_morning(trip, name)
   Customer {
     people: [trip.ann.client, trip.bo.client, trip.cy.client],
@@ -102,30 +109,35 @@ fn set_up_users(name: Str) -> Customer {
     ],
     leavers: [
       (disabled.client, admin.new_call(Server.people.set_disabled(disabled.id, true))),
-      (removed.client, trip.cy.client.new_call(Server.team.remove(trip.id, removed.id))),
+      (removed.client, trip.ann.client.new_call(Server.team.remove(trip.id, removed.id))),
     ],
   }
 }
 
 // This makes the calls that the test couldn't find arguments for by itself.
 fn play_a_morning(trip: Zoo, name: Str) {
-  stranger_id = apply(trip.ann.client, trip.id, joined("stranger-{name}"))
-  trip.ann.send(Server.invitations.turn_away(trip.id, stranger_id))
-  trip.ann.send(Server.team.set_role(trip.id, trip.cy.id, :organizer))
-  trip.describe("Ava", PupilDetails { ..inhaler, description: "Badge of {name}" })
-  trip.ann.send(trip.take_off("Dee"))
-
   trip.ann.send(Server.rolls.call(trip.id, 1, "Gate of {name}"))
+  trip.cy.send(trip.tick("Dee"))
   for child in ["Ava", "Ben", "Cal"] {
     trip.bo.send(trip.tick(child))
     trip.bo.send(trip.offer(child, trip.cy))
   }
 
-  trip.ann.send(Server.rolls.complete(trip.id, 1))
   trip.cy.send(trip.accept("Ava"))
   trip.cy.send(trip.decline("Ben"))
   trip.bo.send(trip.withdraw("Cal"))
   trip.bo.send(trip.offer("Cal", trip.ann))
+
+  // The rest only work once. Bo and the leavers only try those that come after the last mention of
+  // them, and the board mentions everyone, so it's read first.
+  (ava, taking_off) = (trip.pupil("Ava"), trip.take_off("Dee"))
+  described = Edit.of(ava.details, PupilDetails { ..inhaler, description: "Badge of {name}" })
+  _ = let_in(trip.ann.client, trip.id, joined("late-{name}"))
+  stranger_id = apply(trip.ann.client, trip.id, joined("stranger-{name}"))
+  trip.ann.send(Server.invitations.turn_away(trip.id, stranger_id))
+  _ = trip.ann.client.send(Server.pupils.update(trip.id, ava.id, described))
+  trip.ann.send(Server.rolls.complete(trip.id, 1))
+  trip.ann.send(taking_off)
   trip.ann.send(Server.rolls.call(trip.id, 2, "Lunch"))
   trip.ann.send(Server.rolls.end_early(trip.id, 2))
   trip.ann.send(Server.rolls.call(trip.id, 3, "Coach"))
