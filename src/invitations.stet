@@ -44,6 +44,14 @@ export query queue(user: User, db: State, trip_id: Text) -> Queue {
 }
 
 export mutation let_in(user: User, edit db: State, trip_id: Text, applicant_id: Text) {
+  claim succeeds
+    == ((old db).is_organizer(trip_id, user.id)
+      and (old db).requests.has((trip_id, applicant_id))
+      and not (old db).adults.has((trip_id, applicant_id)))
+  claim if succeeds {
+    db.adults.get((trip_id, applicant_id))?.role is some(:chaperone)
+  }
+
   key = access.organizer(db, user, trip_id).key(applicant_id)
   request = db.requests.get(key) else fail already_answered()
   if db.adults.has(key) { fail already_answered() }
@@ -52,6 +60,10 @@ export mutation let_in(user: User, edit db: State, trip_id: Text, applicant_id: 
 }
 
 export mutation turn_away(user: User, edit db: State, trip_id: Text, applicant_id: Text) {
+  claim succeeds
+    == ((old db).is_organizer(trip_id, user.id) and (old db).requests.has((trip_id, applicant_id)))
+  claim identical(db.adults, (old db).adults)
+
   key = access.organizer(db, user, trip_id).key(applicant_id)
   if not db.requests.has(key) { fail already_answered() }
   db.requests.remove(key)
