@@ -1,20 +1,23 @@
-import calls { Edit }
+import calls { Edit, Seen }
 import server/access_test { Customer }
-import server/scenarios { anonymous }
+import server/scenarios { TestClient, anonymous }
 import server/two_worlds
 import ./account { joined, signed_in }
+import ./board { PupilCard }
+import ./handovers
 import ./invitations
 import ./main { play }
 import ./people { invited }
 import ./pupils { PupilDetails, inhaler }
+import ./reset
 import ./rolls
 import ./team
 import ./trips { new_trip }
-import ./zoo { Person, Zoo, apply, let_in, zoo_trip }
-import ./board
+import ./zoo { Person, Zoo, apply, let_in, zoo_trip, zoo_without_pupils }
 
 // This fails if anyone can see or change a trip that they aren't on, or use what their role doesn't
-// allow. It finds each export by itself. A trip's link is meant to work for whoever has it.
+// allow. It finds each export by itself. A trip's link is meant to work for whoever has it. It
+// reports that it can't try let_in or rolls.call as everyone, and outsiders.tests does that.
 test "each route keeps users apart" with scenarios {
   set_time_limit(5m)
   access_test.run(play, set_up_users, [
@@ -38,6 +41,12 @@ test "only staff can tell what a member's email address is" with scenarios {
       () => admin.post_call(Server.people.invite("Ann", "ann@example.com", :member)),
       () => admin.post_call(Server.people.invite("Ann", "amy@example.com", :member)),
     )
+
+    // Bo has a trip of his own, so that the roll routes do more than refuse him.
+    trip_id = new_trip(bo, "Farm")
+    bo.send(Server.pupils.add(trip_id, "Ava", none))
+    ava = bo.send(Server.board.current(trip_id)).pupils[0]
+    for outsider in [bo, anonymous()] { pry(outsider, trip_id, ava) }
   })
 }
 
@@ -46,11 +55,14 @@ test "a care note makes no difference to what another chaperone, a stranger or a
   set_time_limit(5m)
   two_worlds.run(play, worlds => {
     trip = zoo_trip()
-    ava = trip.pupil("Ava")
+    trip.ann.send(Server.rolls.call(trip.id, 1, "Gate"))
+    trip.bo.send(trip.tick("Ava"))
+    trip.bo.send(trip.offer("Ava", trip.ann))
+    (ava, outsiders) = (trip.pupil("Ava"), [trip.cy.client, joined("mal"), signed_in("admin")])
     other_note = PupilDetails { ..inhaler, care_note: "No nuts" }
     _ = worlds.secretly_either(
       owner: trip.ann.client,
-      outsiders: [trip.cy.client, joined("mal"), signed_in("admin")],
+      outsiders: outsiders,
       () => trip.ann.client.post_call(
         Server.pupils.update(trip.id, ava.id, Edit.of(ava.details, inhaler))
       ),
@@ -58,7 +70,56 @@ test "a care note makes no difference to what another chaperone, a stranger or a
         Server.pupils.update(trip.id, ava.id, Edit.of(ava.details, other_note))
       ),
     )
+
+    for outsider in outsiders { pry(outsider, trip.id, ava) }
   })
+}
+
+test "an organizer who has been removed can't tell that a roll has been called" with scenarios {
+  set_time_limit(5m)
+  two_worlds.run(play, worlds => {
+    trip = zoo_without_pupils()
+    trip.ann.send(Server.pupils.add(trip.id, "Ava", trip.bo.id))
+    trip.ann.send(Server.team.set_role(trip.id, trip.cy.id, :organizer))
+    trip.ann.send(Server.team.remove(trip.id, trip.cy.id))
+    _ = worlds.secretly(
+      owner: trip.ann.client,
+      outsiders: [trip.cy.client],
+      () => trip.ann.client.post_call(Server.rolls.call(trip.id, 1, "Gate")),
+    )
+
+    pry(trip.cy.client, trip.id, trip.pupil("Ava"))
+  })
+}
+
+// two_worlds can't make up arguments for these, but it compares the replies to a scene's own calls.
+fn pry(outsider: TestClient, trip_id: Str, pupil: PupilCard) {
+  for number in [1, 2] {
+    for call in [
+      Server.rolls.call(trip_id, number, "Gate"),
+      Server.rolls.set_ticked(pupil.id, trip_id, number, true),
+      Server.rolls.set_ticked(pupil.id, trip_id, number, false),
+      Server.rolls.complete(trip_id, number),
+      Server.rolls.end_early(trip_id, number),
+    ] {
+      _ = outsider.post_call(call)
+    }
+  }
+
+  handover_id = pupil.handover?.id else ""
+  for call in [
+    Server.handovers.accept(trip_id, pupil.id, handover_id),
+    Server.handovers.decline(trip_id, pupil.id, handover_id),
+    Server.handovers.withdraw(trip_id, pupil.id, handover_id),
+    Server.pupils.take_off(trip_id, pupil.id, Seen.of(pupil.adult.id), "Off sick"),
+    Server.team.set_role(trip_id, pupil.adult.id, :organizer),
+    Server.reset.set_password("a-guess", "a-password"),
+  ] {
+    _ = outsider.post_call(call)
+  }
+
+  // An edit is compared with what's saved, so this one guesses at the care note.
+  _ = outsider.post_call(Server.pupils.update(trip_id, pupil.id, Edit.of(inhaler, pupil.details)))
 }
 
 test "the site's admin sees nothing of a trip that they aren't on" with scenarios {
