@@ -22,6 +22,7 @@ pub fn adult(db: State, user: User, trip_id: Str) -> Viewer {
   claim succeeds == db.adults.has((trip_id, user.id))
   claim if succeeds {
     result.reader.owner == trip_id
+      and result.trip_id == trip_id
       and result.id == user.id
       and result.is_organizer() == db.is_organizer(trip_id, user.id)
   }

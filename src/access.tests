@@ -9,7 +9,6 @@ import ./invitations
 import ./main { play }
 import ./people { invited }
 import ./pupils { PupilDetails, inhaler }
-import ./reset
 import ./rolls
 import ./team
 import ./trips { new_trip }
@@ -58,7 +57,7 @@ test "a care note makes no difference to what another chaperone, a stranger or a
     trip.ann.send(Server.rolls.call(trip.id, 1, "Gate"))
     trip.bo.send(trip.tick("Ava"))
     trip.bo.send(trip.offer("Ava", trip.ann))
-    (ava, outsiders) = (trip.pupil("Ava"), [trip.cy.client, joined("mal"), signed_in("admin")])
+    (ava, outsiders) = (trip.pupil("Ava"), [trip.cy.client, invited("mal").0, signed_in("admin")])
     other_note = PupilDetails { ..inhaler, care_note: "No nuts" }
     _ = worlds.secretly_either(
       owner: trip.ann.client,
@@ -82,6 +81,7 @@ test "an organizer who has been removed can't tell that a roll has been called" 
     trip.ann.send(Server.pupils.add(trip.id, "Ava", trip.bo.id))
     trip.ann.send(Server.team.set_role(trip.id, trip.cy.id, :organizer))
     trip.ann.send(Server.team.remove(trip.id, trip.cy.id))
+    _ = invited("clerk")  // This gives two_worlds a reset.set_password to copy.
     _ = worlds.secretly(
       owner: trip.ann.client,
       outsiders: [trip.cy.client],
@@ -113,7 +113,6 @@ fn pry(outsider: TestClient, trip_id: Str, pupil: PupilCard) {
     Server.handovers.withdraw(trip_id, pupil.id, handover_id),
     Server.pupils.take_off(trip_id, pupil.id, Seen.of(pupil.adult.id), "Off sick"),
     Server.team.set_role(trip_id, pupil.adult.id, :organizer),
-    Server.reset.set_password("a-guess", "a-password"),
   ] {
     _ = outsider.post_call(call)
   }

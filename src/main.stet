@@ -14,11 +14,15 @@ import server/private_rows
 import server/saved_state
 import ./access
 import ./people
+import ./privacy
 import ./routes
 import ./state { database }
 
 // Only an adult who is on a trip can look inside its pupils' profiles.
 claim never uses private_rows.read_as except [access.adult]
+
+// privacy.stet proves that neither of these gives a care note away.
+claim never uses private_rows.Private.read except [access.profile, access.pupil_name]
 
 fn main() {
   system.private_file_modes()  // so that this machine's other users can't read what it saves
