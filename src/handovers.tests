@@ -1,3 +1,4 @@
+import sim
 import tasks
 import server/scenarios { kill, start }
 import ./main { play }
@@ -100,7 +101,10 @@ test "a care note follows its pupil" {
   })
 }
 
-test "if one adult withdraws as the other accepts, just one succeeds, and has the pupil" {
+test "if one adult withdraws as the other accepts, just one succeeds, and has the pupil" (
+  _order: sim.Seed,
+) {
+  set_time_limit(5m)
   play(() => {
     trip = zoo_trip()
     trip.bo.send(trip.offer("Ava", trip.cy))

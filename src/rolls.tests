@@ -1,3 +1,4 @@
+import sim
 import tasks
 import server/scenarios { kill, start, wait }
 import ./main { play }
@@ -78,18 +79,22 @@ test "a missing pupil can't be struck off to complete a roll, and a latecomer ha
   })
 }
 
-test "if a tick is taken back just as the roll is completed, only one of the two happens" {
+test "if a tick is taken back just as the roll is completed, only one of the two happens" (
+  _order: sim.Seed,
+) {
+  set_time_limit(5m)
   play(() => {
     trip = zoo_in_a_roll()
     for name in ["Ava", "Ben", "Cal"] { trip.bo.send(trip.tick(name)) }
     trip.cy.send(trip.tick("Dee"))
     (rivals, presses) =
       ([trip.ann, trip.cy], [Server.rolls.complete(trip.id, 1), trip.tick("Dee", false)])
-    simulate(only: [], () => {
-      _ = tasks.map_index(2, i => rivals[i].client.post_call(presses[i]))
+    statuses = simulate(only: [], () => {
+      tasks.map_index(2, i => rivals[i].client.post_call(presses[i]).status())
     })
 
     expect (trip.roll().outcome, trip.roll().counted) is (:complete, 4) | (:open, 3)
+    expect statuses == if trip.roll().outcome is :complete { [200, 400] } else { [400, 200] }
   })
 }
 

@@ -1,3 +1,4 @@
+import sim
 import tasks
 import test_tabs { css }
 import server/scenarios { becomes_true }
@@ -65,7 +66,8 @@ test "a chaperone can leave, but can't manage anyone" with test_tabs {
   })
 }
 
-test "a trip keeps an organizer, even if two of them demote each other at once" {
+test "a trip keeps an organizer, even if two of them demote each other at once" (_order: sim.Seed) {
+  set_time_limit(5m)
   play(() => {
     trip = zoo_without_pupils()
     expect trip.ann.refusal(Server.team.remove(trip.id, trip.ann.id)).starts_with("A trip needs")
@@ -74,8 +76,8 @@ test "a trip keeps an organizer, even if two of them demote each other at once" 
 
     trip.ann.send(Server.team.set_role(trip.id, trip.bo.id, :organizer))
     rivals = [trip.ann, trip.bo]
-    simulate(only: [], () => {
-      _ = tasks.map_index(
+    replies = simulate(only: [], () => {
+      tasks.map_index(
         2,
         i => rivals[i].client.post_call(
           Server.team.set_role(trip.id, rivals[1 - i].id, :chaperone)
@@ -84,5 +86,8 @@ test "a trip keeps an organizer, even if two of them demote each other at once" 
     })
 
     expect trip.cy.client.send(Server.team.list(trip.id)).count(it => it.role is :organizer) == 1
+    for i, reply in replies {
+      expect reply.status() == if trip.board(rivals[i]).is_organizer { 200 } else { 403 }
+    }
   })
 }
