@@ -3,6 +3,7 @@ import server/scenarios { wait }
 import ./main { play }
 import ./pupils { inhaler }
 import ./rolls
+import ./sightings
 import ./zoo { zoo_in_a_roll, zoo_trip, zoo_without_pupils }
 
 with scenarios, test_tabs
@@ -168,5 +169,27 @@ test "during a roll an offer goes below the boxes, and the newcomer still has to
       == ["You have 1 pupil 1 coming", "Dee", "Ava"]
     for press in ["Accept Ava", "Yes, I have them"] { cy.click(press) }
     expect cy.is_visible("1 left. Tick each as you see them.")
+  })
+}
+
+test "a pupil who has been seen, and offered to someone else, is still their adult's to tick" {
+  play(() => {
+    trip = zoo_in_a_roll()
+    trip.cy.send(trip.offer("Dee", trip.bo))
+    trip.cy.send(Server.sightings.report(trip.id, trip.pupil("Dee").id))
+    cy = trip.open(trip.cy)
+    expect cy.is_visible("1 left. Tick each as you see them.") and cy.title() == "(1) Zoo"
+    expect not cy.is_checked("Tick Dee")
+  })
+}
+
+test "a pupil who arrives already ticked shows who ticked them" {
+  play(() => {
+    trip = zoo_in_a_roll()
+    trip.cy.send(trip.tick("Dee"))
+    trip.cy.send(trip.offer("Dee", trip.bo))
+    trip.bo.send(trip.accept("Dee"))
+    bo = trip.open(trip.bo)
+    expect bo.is_checked("Tick Dee") and bo.is_visible("Ticked by Cy")
   })
 }

@@ -62,3 +62,17 @@ test "a link that has been replaced stops working" {
     expect bo.send(Server.invitations.open(new_code)).standing is :waiting
   })
 }
+
+test "an organizer turns a stranger away, and replaces the link that reached them" with test_tabs {
+  play(() => {
+    (ann, mal) = (joined("ann"), joined("mal"))
+    trip_id = new_trip(ann, "Zoo")
+    code = ann.send(Server.invitations.queue(trip_id)).join_code
+    mal.send(Server.invitations.ask_to_join(code, ""))
+    desk = ann.open_tab("/trips/{trip_id}/team")
+    desk.click("Turn mal away")
+    expect mal.send(Server.invitations.open(code)).standing is :outside
+    for press in ["Replace link", "Replace it"] { desk.click(press) }
+    expect mal.send(Server.invitations.open(code)) fails e and e.kind is :not_found
+  })
+}

@@ -46,6 +46,23 @@ test "an organizer calls a roll, watches it come in, and completes it" {
   })
 }
 
+test "nothing is all clear or green until the last pupil is ticked" {
+  play(() => {
+    trip = zoo_in_a_roll()
+    for name in ["Ava", "Ben"] { trip.bo.send(trip.tick(name)) }
+    trip.cy.send(trip.tick("Dee"))
+    ann = trip.open(trip.ann, "/everyone")
+    expect ann.texts(css(".roll .badge")) == ["Counting now"]
+    expect ann.texts(css(".badge.success")) == ["1 of 1"]
+    expect ann.texts(css(".group .danger, .group .missing")) == ["2 of 3", "Cal"]
+
+    trip.bo.send(trip.tick("Cal"))
+    wait(2s)
+    expect ann.texts(css(".badge.success")) == ["All ticked", "3 of 3", "1 of 1"]
+    expect ann.count(css(".group .danger, .group .missing")) == 0
+  })
+}
+
 test "a roll that's ended early goes on showing who was missed" {
   play(() => {
     trip = zoo_in_a_roll()

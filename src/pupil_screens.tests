@@ -1,7 +1,8 @@
 import test_tabs { css }
 import server/scenarios { wait }
+import ./account { joined }
 import ./main { play }
-import ./zoo { zoo_in_a_roll, zoo_trip, zoo_without_pupils }
+import ./zoo { let_in, zoo_in_a_roll, zoo_trip, zoo_without_pupils }
 
 with scenarios, test_tabs
 
@@ -67,6 +68,19 @@ test "an organizer takes over a pupil whose adult's phone is flat" {
     expect ann.is_visible("With Cy")
     for press in ["Accept Dee", "Yes, I have them"] { ann.click(press) }
     expect ann.is_visible("With you") and ann.is_visible("Ticked in roll 1 by Cy")
+  })
+}
+
+test "a pupil's page lets an organizer withdraw their offer, but not another chaperone" {
+  play(() => {
+    trip = zoo_trip()
+    trip.ann.send(trip.offer("Ava", let_in(trip.ann.client, trip.id, joined("Di"))))
+    page: Text = "/pupils/{trip.pupil("Ava").id}"
+    (ann, cy) = (trip.open(trip.ann, page), trip.open(trip.cy, page))
+    expect cy.is_visible("Still with Bo until Di accepts")
+    expect not cy.is_visible("Withdraw the offer of Ava")
+    ann.click("Withdraw the offer of Ava")
+    expect ann.is_visible("With Bo") and trip.pupil("Ava").handover is none
   })
 }
 
