@@ -116,6 +116,13 @@ pub fn rolls_begin_once(before: State, after: State, user_id: Str, now: Moment) 
   })
 }
 
+// The board finds the latest roll by counting them.
+pub fn rolls_are_numbered_in_turn(before: State, after: State) -> Bool {
+  after.rolls.all_changes(before.rolls, ((trip_id, number), old_roll, _) => {
+    old_roll is not none or number == before.rolls.count_under(trip_id) + 1
+  })
+}
+
 pub fn new_rolls_have_no_ticks(before: State, after: State) -> Bool {
   after.rolls.all_changes(before.rolls, (key, old_roll, _) => {
     old_roll is not none or after.ticks.count_under(key) == 0

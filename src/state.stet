@@ -119,6 +119,10 @@ pub State is saved_state.Stored {
     )
     proved require kept_starts
 
+    kept_numbers =
+      tx.keeps_rule("rolls are numbered in turn", rules.rolls_are_numbered_in_turn(before, after))
+    proved require kept_numbers
+
     begins_afresh = rules.new_rolls_have_no_ticks(before, after)
     tx.guard_rule("a roll begins with nobody ticked", begins_afresh)
     if not tx.skips_proof {

@@ -68,6 +68,24 @@ test "only an organizer changes a trip" {
 
 test "a deleted trip leaves no rows behind" {
   expect not is_allowed("ann", db => db.trips.remove("zoo"))
+
+  var before = during_a_roll()
+  set_roll(edit before, 2, :incomplete(Moment.epoch(), ["ava"]))
+  before.requests.put(("zoo", "di"), JoinRequest { email: "di@example.com", phone: "" })
+  before.profiles.put(("zoo", "ava"), Private("zoo", Profile { name: "Ava" }))
+  kept = each("nothing", "requests", "adults", "pupils", "profiles", "rolls", "ticks", "log")
+  is_saved = is_allowed_from(before, "ann", db => {
+    db.trips.remove("zoo")
+    if kept != "requests" { _ = db.requests.remove_range(:under("zoo")) }
+    if kept != "adults" { _ = db.adults.remove_range(:under("zoo")) }
+    if kept != "pupils" { _ = db.pupils.remove_range(:under("zoo")) }
+    if kept != "profiles" { _ = db.profiles.remove_range(:under("zoo")) }
+    if kept != "rolls" { _ = db.rolls.remove_range(:under("zoo")) }
+    if kept != "ticks" { _ = db.ticks.remove_range(:under("zoo")) }
+    if kept != "log" { _ = db.log.remove_range(:under("zoo")) }
+  })
+
+  expect is_saved == (kept == "nothing")
 }
 
 test "nobody asks to join in someone else's name" {
@@ -202,6 +220,11 @@ test "an open roll's start is never rewritten or removed" {
   }
 
   expect not is_allowed_from(before, "ann", db => db.rolls.remove(("zoo", 2)))
+}
+
+test "rolls are numbered in turn" {
+  number = each(-1, 0, 1, 2)
+  expect is_allowed("ann", db => set_roll(edit db, number, :open)) == (number == 1)
 }
 
 test "a roll begins with nobody ticked" {
