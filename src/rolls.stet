@@ -114,7 +114,6 @@ fn uncounted(db: State, trip_id: Str, number: Int) -> List<Text> {
   listed = db.pupils.keys_in(:under(trip_id))
   unticked = listed.filter(key => not db.ticks.has((trip_id, number, key.1)))
   prove every key in unticked { key.0 == trip_id }
-  prove unticked.all_distinct(key => key)
   ids = unticked.map(key => key.1)
   prove every key in unticked { ids.has(key.1) }
   prove every id in ids {

@@ -74,6 +74,7 @@ pub fn latest(db: State, viewer: Viewer, pupil_id: Str) -> Entry? {
   // The walk goes back in time, so an untick is met before the tick that it undid.
   var undone = Set<Int>()
   for row in access.pupil_log(db, viewer, pupil_id) {
+    // No entry that's been passed is a sighting, and `undone` has just the rolls that they untick.
     invariant every key: EntryKey {
       if key.0 == viewer.trip_id and _rest.rows_left().get(key) is none {
         not is_sighting(db, pupil_id, key)
@@ -102,16 +103,8 @@ pub fn latest(db: State, viewer: Viewer, pupil_id: Str) -> Entry? {
     prove identical(db.log.row(here), some(entry))
     prove entry.pupil_id == pupil_id
     match entry.event {
-      :unticked(roll) => {
-        prove every key: EntryKey {
-          if key.0 == here.0 and key < here { is_unticked_after(db, pupil_id, key, roll) }
-        }
-
-        _ = undone.add(roll)
-      }
-      :ticked(roll) if undone.has(roll) => {
-        prove is_unticked_after(db, pupil_id, here, roll)
-      }
+      :unticked(roll) => _ = undone.add(roll)
+      :ticked(roll) if undone.has(roll) => {}
       :ticked(_) | :accepted(_) | :spotted => {
         prove is_sighting(db, pupil_id, here)
         return entry
