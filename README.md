@@ -18,28 +18,49 @@ A trip needs no admin. The site's admins and staff only manage accounts, and any
 
 These are proved of every change that the server can make, and are checked again as each is saved (src/state.stet and src/rules.stet):
 - A pupil has one adult, who is on the trip, and who can't leave it while they have pupils.
-- A listed pupil's adult changes only when the receiver of their open handover takes them, which closes it.
+- A listed pupil's adult changes only when the receiver of their open handover takes them, which closes it and is logged as accepting. A change that's logged as offering, declining or withdrawing leaves them with their adult.
 - Only a pupil's adult or an organizer opens a handover, and only they or the receiver ends it.
-- A tick is saved only in a roll that's open, by whoever has the pupil at that moment, and in their name.
-- A roll is saved as complete only if every pupil on the list has a tick in that roll.
+- A roll begins when it's called, with the next number and with nobody ticked. Its start is never rewritten, and it goes only with its trip.
+- A tick is saved only in a roll that's already open, by whoever has the pupil at that moment, and in their name. Only its maker or the pupil's present adult takes it back.
+- A roll is saved as complete only if every pupil on the list has a tick in it, and so has been ticked since it began. An incomplete one records exactly the pupils who had none.
 - Nobody is taken off the list during a roll, or, short of deleting the trip, during a handover.
+- A log entry is in the name of the adult who made the change, has its time, and says what it did. Every move, tick, tick taken back and removal from the list has one.
 - Ended rolls, their ticks and the log's entries never change until their trip is deleted, which leaves none of its rows.
 - Only an organizer edits a trip, lets adults in, gives roles, changes the list of pupils, or calls or ends a roll. None can leave or step down by themselves.
 
-These are proved of single functions:
-- Accepting works exactly when the caller is on the trip and is the receiver of the very handover that they name, and they then have the pupil.
-- After a roll ends as incomplete, and until the next is called, what the server sends the Everyone screen has each pupil whom it recorded as missed, even one who has been taken off the list. What the screen says of them is only tested.
-- Only an adult on a trip gets the key to its pupils' names and notes. The function that reads a care note gives it only to an organizer, the pupil's adult or their receiver.
+These calls are proved to work exactly when they should, for an adult who is on the trip:
+- Accepting and declining, for the receiver of the very handover that they name. Accepting gives them the pupil, and declining closes the offer and moves nobody.
+- Withdrawing that handover, for the pupil's adult or an organizer. It moves nobody, and nor does offering.
+- Calling, completing and ending a roll, ticking, taking a tick back, reporting a sighting, letting an adult in and turning one away.
 
-The proofs take Stet's store and sign-in on trust.
+Whenever the server sends the board, which the day's screens draw from, it's proved to have (src/board.stet):
+- Just the pupils on the list, each with their true adult and handover, and with whoever ticked them in the latest roll, if anyone did.
+- Who saw each last, and when: the log's newest acceptance, report, or tick that wasn't taken back.
+- The latest roll's outcome and count, and just the pupils whom it has yet to count or recorded as missed, even one who has since been taken off the list.
+
+It's also proved that only an adult on a trip gets the key to its pupils' names and notes, and that only two functions open them. A care note makes no difference to what those answer or refuse, except for an organizer, the pupil's adult or their receiver (src/privacy.stet).
+
+### Where the proofs stop
+- They end at what the server's functions return, and say nothing of the page, or of a call that panics.
+- They take Stet's store and sign-in on trust, and that a later log entry gets a later id.
+- The rules are about changes. Of the rows that an earlier release saved, a start checks only that each pupil's adult and receiver are on the trip, and that each tick has its roll.
+- That a missed pupil is never sent as ticked isn't one claim, but follows from three above: the roll recorded only pupils with no tick, its ticks never change, and the board sends the saved tick.
+- Nothing can show that an adult really saw a child.
+
+## What's checked as it runs
+
+Only staff can set the name on someone else's account. A change that breaks that isn't saved.
 
 ## What's only tested
 
-- That the other calls work when they should, and write the right entry in the log. Random presses by three adults are compared with a plain model of the brief (src/whole_day.tests).
-- Who saw a pupil last, and everything that the page shows.
+- That offering, the board and the other calls work when they should. Random presses by three adults are compared with a plain model of the brief, both one at a time and three at once (src/whole_day.tests).
+- That listing, offering, declining, withdrawing and reporting each add their entry to the log, and how History words it.
+- Pupils' names on the board, who took a missed pupil off the list and why, and most of the other rules in NOTES.md.
+- Everything that the page shows, and which call each button makes.
 - That the Everyone screen names each pupil whom the latest roll missed, even one who has since been taken off the list, and doesn't then say that everyone was ticked. It's compared with a plain record, over random rolls and changes to the list (src/missed_pupils.tests).
-- That no reply gives a stranger anything of a trip, or gives a chaperone another group's care note (src/access.tests).
-- Stale screens, two people acting at once, lost replies, restarts and crashes, and a roll of 500 pupils on the built server.
+- That no whole reply gives a stranger anything of a trip, or gives a chaperone another group's care note (src/access.tests).
+- That each of a trip's calls refuses an adult who has been removed, has left or is still waiting, and an organizer's calls refuse one who has been demoted (src/outsiders.tests). That covers the three tries which the access test reports that it couldn't make.
+- Stale screens, lost replies, restarts and crashes, and a roll of 500 pupils on the built server. Three races between two people are each run from 128 seeds, with `--thorough`.
 
 ## Finding your way
 
