@@ -36,15 +36,14 @@ These calls are proved to work exactly when they should, for an adult who is on 
 Whenever the server sends the board, which the day's screens draw from, it's proved to have (src/board.stet):
 - Just the pupils on the list, each with their true adult and handover, and with whoever ticked them in the latest roll, if anyone did.
 - Who saw each last, and when: the log's newest acceptance, report, or tick that wasn't taken back.
-- The latest roll's outcome and count, and just the pupils whom it has yet to count or recorded as missed, even one who has since been taken off the list.
+- The latest roll's outcome and count, and just the pupils whom it has yet to count or recorded as missed, even one who has since been taken off the list. None of those is sent as ticked.
 
 It's also proved that only an adult on a trip gets the key to its pupils' names and notes, and that only two functions open them. A care note makes no difference to what those answer or refuse, except for an organizer, the pupil's adult or their receiver (src/privacy.stet).
 
 ### Where the proofs stop
 - They end at what the server's functions return, and say nothing of the page, or of a call that panics.
 - They take Stet's store and sign-in on trust, and that a later log entry gets a later id.
-- The rules are about changes. Of the rows that an earlier release saved, a start checks only that each pupil's adult and receiver are on the trip, and that each tick has its roll.
-- That a missed pupil is never sent as ticked isn't one claim, but follows from three above: the roll recorded only pupils with no tick, its ticks never change, and the board sends the saved tick.
+- The rules are about changes. Of the rows that an earlier release saved, a start checks only that each pupil's adult and receiver are on the trip, and that each tick has its roll, which doesn't record that pupil as missed.
 - Nothing can show that an adult really saw a child.
 
 ## What's checked as it runs

@@ -118,6 +118,13 @@ export query current(user: User, db: State, trip_id: Text) -> Board {
     }
   }
 
+  // A child who wasn't counted is never shown as ticked.
+  claim if succeeds and db.has_no_ticks_for_the_missed() {
+    every card in result.pupils {
+      if card.is_uncounted { card.ticked_by is none }
+    }
+  }
+
   viewer = access.adult(db, user, trip_id)
   roll = rolls.summary(db, viewer, db.rolls.count_under(trip_id))
   var cards = access.pupils(db, viewer).map(((id, pupil)) => card_for(db, viewer, id, pupil, roll))

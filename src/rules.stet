@@ -185,6 +185,17 @@ pub fn incomplete_rolls_name_the_unticked(before: State, after: State) -> Bool {
   })
 }
 
+pub fn missed_pupils_have_no_tick(before: State, after: State) -> Bool {
+  after.rolls.all_changes(before.rolls, ((trip_id, number), _, roll) => {
+    some(:incomplete(_, missed)) = roll?.status else return true
+    missed.all(id => not after.ticks.has((trip_id, number, id)))
+  })
+    and after.ticks.all_changes(before.ticks, ((trip_id, number, id), _, tick) => {
+      some(:incomplete(_, missed)) = after.rolls.get((trip_id, number))?.status else return true
+      tick is none or not missed.has(id)
+    })
+}
+
 // Otherwise a roll could be completed by striking off the child that nobody can find.
 pub fn pupils_stay_until_accounted_for(before: State, after: State) -> Bool {
   after.pupils.all_changes(before.pupils, ((trip_id, _), old_pupil, new_pupil) => {

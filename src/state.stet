@@ -126,7 +126,7 @@ pub State is saved_state.Stored {
     begins_afresh = rules.new_rolls_have_no_ticks(before, after)
     tx.guard_rule("a roll begins with nobody ticked", begins_afresh)
     if not tx.skips_proof {
-      proved require if before.is_valid() { begins_afresh }
+      proved require if before.has_no_stray_ticks() { begins_afresh }
     }
 
     kept_ticks = tx.keeps_rule(
@@ -206,18 +206,40 @@ pub State is saved_state.Stored {
       checks.keeps_rule("a tick belongs to a roll", rules.ticks_have_their_roll(before, after))
     proved require kept_tick_rolls
 
-    proved require if before.is_valid() and checks.have_passed() { after.is_valid() }
+    kept_missed = checks.keeps_rule(
+      "nobody is both missed and ticked",
+      rules.missed_pupils_have_no_tick(before, after),
+    )
+    proved require kept_missed
+
+    proved require if before.has_no_stray_ticks() and checks.have_passed() {
+      after.has_no_stray_ticks()
+    }
+
+    proved require if before.has_no_ticks_for_the_missed() and checks.have_passed() {
+      after.has_no_ticks_for_the_missed()
+    }
   }
 }
 
-// What's true of all the rows, whichever of them a change reads.
-spec fn State.is_valid(self) -> Bool {
+// These two are true of all the rows, whichever of them a change reads.
+spec fn State.has_no_stray_ticks(self) -> Bool {
   every key: (TripId, RollNumber, PupilId) {
     if @ticks.row(key) is not none { @rolls.row((key.0, key.1)) is not none }
   }
 }
 
-pub proof fn new_state_is_valid() { claim State {}.is_valid() }
+pub spec fn State.has_no_ticks_for_the_missed(self) -> Bool {
+  every key: (TripId, RollNumber) {
+    if @rolls.row(key)?.status is some(:incomplete(_, missed)) {
+      every id in missed { @ticks.row((key.0, key.1, id)) is none }
+    }
+  }
+}
+
+pub proof fn new_state_is_valid() {
+  claim State {}.has_no_stray_ticks() and State {}.has_no_ticks_for_the_missed()
+}
 
 pub fn State.is_organizer(self, trip_id: Str, user_id: Str) -> Bool {
   // The rules and the mutations both rest on this, so only its claim would notice a slip.

@@ -233,13 +233,26 @@ test "a roll begins with nobody ticked" {
   expect not is_allowed_from(before, "ann", db => set_roll(edit db, 1, :open))
 }
 
-// Other rules refuse these changes too, but only this one is run on the rows that a release finds.
+// Other rules refuse these changes too, but only this one and the next are run on a release's
+// stored rows.
 test "a tick belongs to a roll" {
   before = during_a_roll()
   var stray = copy before, orphaned = copy before
   tick(edit stray, 3, "ava", "bo")
   orphaned.rolls.remove(("zoo", 2))
   for after in [stray, orphaned] { expect not rules.ticks_have_their_roll(before, after) }
+}
+
+test "nobody is both missed and ticked" {
+  before = during_a_roll()
+  var misrecorded = copy before, ended = copy before
+  set_roll(edit misrecorded, 2, :incomplete(Moment.epoch(), ["ben"]))
+  expect not rules.missed_pupils_have_no_tick(before, misrecorded)
+
+  set_roll(edit ended, 2, :incomplete(Moment.epoch(), ["ava"]))
+  var ticked_late = copy ended
+  tick(edit ticked_late, 2, "ava", "bo")
+  expect not rules.missed_pupils_have_no_tick(ended, ticked_late)
 }
 
 test "a pupil is ticked only during the roll, by whoever has them" {
