@@ -38,6 +38,19 @@ test "a list with a mistake in it adds nobody, and the refusal says what's wrong
   })
 }
 
+test "a pupil who was pasted from a web page can't be listed again by typing their name" {
+  play(() => {
+    trip = zoo_without_pupils()
+    trip.ann.send(Server.pupils.add(trip.id, "Ava\u{a0}Khan", trip.bo.id))
+    expect trip.ann.refusal(Server.pupils.add(trip.id, "Ava Khan", trip.cy.id))
+      == "Two pupils would be called Ava Khan. Add an initial to tell them apart."
+  })
+}
+
+test "a pasted line that shows nothing is skipped" {
+  expect read_names("Ava\n{each("\u{200e}", "\u{200b}", " \u{ad}")}", room: 2) == ["Ava"]
+}
+
 test "sharing out fills the smallest groups first" {
   play(() => {
     trip = zoo_trip()
