@@ -102,3 +102,55 @@ test "an adult can't leave or be removed until they have no pupils" {
     expect trip.who_has_whom() == "Ava: Bo, Ben: Bo, Cal: Bo"
   })
 }
+
+// ## One name, written in different ways
+
+table Gap     | text: Str {
+  space       | " "
+  columns     | " \t"
+  no_break    | "\u{a0}"
+  narrow      | "\u{202f}"
+  ideographic | "\u{3000}"
+}
+
+table Mark    | text: Str {
+  unmarked    | ""
+  zero_width  | "\u{200b}"
+  direction   | "\u{200e}"
+  soft_hyphen | "\u{ad}"
+  byte_order  | "\u{feff}"
+}
+
+data Spelling {
+  is_capitals: Bool,
+  is_composed: Bool,
+  is_curly: Bool,
+  gap: Gap,
+  mark: Mark,
+  mark_at: u8,
+}
+
+fn Spelling.of_name(self, initial: Str) -> Text {
+  var name: Text = if @is_capitals {
+    "İPEK IŞIK O'NEIL {initial}"
+  } else {
+    "İpek Işık O'Neil {initial}"
+  }
+
+  if not @is_composed { name = unicode.nfd(name) }
+  if @is_curly { name = name.replace("'", "’") }
+  name = name.replace(" ", @gap.text)
+  start = name.first_bytes(Int(@mark_at) % (name.size + 1))
+  "{start}{@mark.text}{name[start.size..]}"
+}
+
+test "two names clash just when they read the same, however each is written" (
+  first: Spelling,
+  second: Spelling,
+) {
+  listed = read_names(first.of_name("E"), room: 1)
+  expect check_distinct(listed, read_names(second.of_name("E"), room: 1), field: none) fails _
+  for other in ["É", "F"] {
+    check_distinct(listed, read_names(second.of_name(other), room: 1), field: none)
+  }
+}
