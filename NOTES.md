@@ -41,7 +41,7 @@ None.
 - Several pupils can be offered at once, and each is accepted or declined separately.
 - A tick lasts through a handover. Accepting a pupil counts as seeing them, but not as a tick.
 - A pupil was last seen by whoever last ticked them, accepted them or reported seeing them. A tick that was taken back doesn't count.
-- Two pupils on a trip can't have the same name, whatever its case, since a roll couldn't tell them apart.
+- Two pupils on a trip can't have the same name, whatever its case, its kind of space or apostrophe, or its invisible marks, since a roll couldn't tell them apart.
 - "Share out evenly" gives each new pupil to the adult who has the fewest, organizers included.
 - A trip has at most 500 pupils.
 - Taking a pupil off the list removes their description and care note. Their name stays in the log.

@@ -63,12 +63,13 @@ export mutation update(
   viewer = access.organizer(db, user, trip_id)
   saved = details_of(db, viewer, pupil_id)
   var details = change.over(saved)
-  details.name = tidy_name(details.name) else fail calls.invalid("Enter a name.", field: "name")
-  check_distinct(
-    names_in_use(db, viewer).filter(it => it != saved.name),
-    [details.name],
-    field: none,
-  )
+
+  // A name that an earlier release accepted mustn't keep a care note from being saved.
+  if details.name != saved.name {
+    details.name = tidy_name(details.name) else fail calls.invalid("Enter a name.", field: "name")
+    others = names_in_use(db, viewer).filter(it => it != saved.name)
+    check_distinct(others, [details.name], field: none)
+  }
 
   PupilDetails { name, description, care_note } = details
   db.profiles.put(viewer.key(pupil_id), Private(trip_id, Profile { name, description, care_note }))
@@ -112,13 +113,31 @@ export mutation take_off(
 
 // ## Names
 
+// It's invisible, but unicode.words would take it for a space.
+const byte_order_mark = "\u{feff}"
+
 // A tab becomes a space, so first names and surnames can be pasted from two columns.
 fn tidy_name(typed: Str) -> PupilName? {
-  PupilName.of(unicode.trim(typed).words().list().join(" "))
+  if shows_nothing(typed) { return none }
+  PupilName.of(unicode.words(typed.replace(byte_order_mark, "")).join(" "))
+}
+
+fn shows_nothing(text: Str) -> Bool {
+  unicode.trim_where(text, c => c.is_space() or unicode.is_default_ignorable(c)).is_empty()
+}
+
+// Names that read the same have the same key. The saved name keeps its invisible marks, since some
+// scripts are spelled with them.
+fn reading_key(name: Str) -> Text {
+  visible = unicode.split_where(name, unicode.is_default_ignorable).join("")
+  key = unicode.name_key(unicode.words(visible).join(" "))
+
+  // A phone curls its apostrophes, and name_key doesn't pair Turkish ı with I, or İ with i.
+  key.replace("’", "'").replace("ı", "i").replace("i\u{307}", "i")
 }
 
 fn read_names(text: Str, room: Int) -> List<PupilName> {
-  lines = text.lines().filter(line => not unicode.trim(line).is_empty())
+  lines = text.lines().filter(line => not shows_nothing(line))
   if lines.is_empty() {
     fail calls.invalid("Enter at least one name.", field: "names")
   }
@@ -141,9 +160,9 @@ fn names_in_use(db: State, viewer: Viewer) -> List<PupilName> {
 
 // If two pupils had the same name, an adult could tick one on seeing the other.
 fn check_distinct(in_use: [PupilName], new_names: [PupilName], field: Str?) {
-  var taken = Set.of(in_use.map(name => unicode.name_key(name)))
+  var taken = Set.of(in_use.map(name => reading_key(name)))
   for name in new_names {
-    if not taken.add(unicode.name_key(name)) {
+    if not taken.add(reading_key(name)) {
       fail calls.invalid(
         "Two pupils would be called {name}. Add an initial to tell them apart.",
         field: field,
