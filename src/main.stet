@@ -18,11 +18,16 @@ import ./privacy
 import ./routes
 import ./state { database }
 
-// Only an adult who is on a trip can look inside its pupils' profiles.
-claim never uses private_rows.read_as except [access.adult]
+// Only an adult who is on a trip can look inside its pupils' profiles. So can the rules, which
+// return nothing.
+claim never uses private_rows.read_as except [access.adult, state.State.rules]
 
-// privacy.stet proves that neither of these gives a care note away.
-claim never uses private_rows.Private.read except [access.profile, access.pupil_name]
+// privacy.stet proves that neither of the first two gives a care note away.
+claim never uses private_rows.Private.read except [
+  access.profile,
+  access.pupil_name,
+  state.State.rules,
+]
 
 fn main() {
   system.private_file_modes()  // so that this machine's other users can't read what it saves

@@ -39,6 +39,11 @@ export mutation add(
       (old db).pupils.row(key) is none or identical(db.pupils.row(key), (old db).pupils.row(key))
     }
 
+    invariant every key: (Text, Text) {
+      (old db).profiles.row(key) is none
+        or identical(db.profiles.row(key), (old db).profiles.row(key))
+    }
+
     given_to = adult_id else least_busy_adult(db, viewer)
     _ = access.teammate(db, viewer, given_to)
     pupil_id = tx.new_id()

@@ -1,6 +1,7 @@
 // The rules that state.stet holds every change to. Each compares the State before a change with the
 // State after it, and `user_id` is whoever made the change.
-import ./state { Entry, Event, Roll, State, Tick }
+import server/private_rows { Private }
+import ./state { Entry, Event, Profile, Roll, State, Tick }
 
 // ## Trips and their adults
 
@@ -203,6 +204,22 @@ pub fn pupils_stay_until_accounted_for(before: State, after: State) -> Bool {
     not before.has_open_roll(trip_id)
       and (old_pupil?.handover is none or not after.trips.has(trip_id))
   })
+}
+
+// The other rules know a pupil by an id, but adults go by the name. So a new name would give one
+// child's ticks, and their place among the missed, to another.
+pub fn rolls_fix_names(before: State, after: State) -> Bool {
+  after.profiles.all_changes(before.profiles, ((trip_id, _), was, now) => {
+    was is none
+      or before.rolls.count_under(trip_id) == 0
+      or not after.trips.has(trip_id)
+      or opened(now, trip_id)?.name == opened(was, trip_id)?.name
+  })
+}
+
+// main.stet claims that only `State.rules` reaches this.
+fn opened(profile: Private<Profile>?, trip_id: Str) -> Profile? {
+  (try profile).read(private_rows.read_as(trip_id))
 }
 
 // These rows may only go with their trip.

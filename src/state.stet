@@ -159,6 +159,12 @@ pub State is saved_state.Stored {
     )
     proved require kept_pupils
 
+    kept_names = tx.keeps_rule(
+      "no pupil's name changes once a roll has been called",
+      rules.rolls_fix_names(before, after),
+    )
+    proved require kept_names
+
     kept_past =
       tx.keeps_rule("ended rolls and the log never change", rules.the_past_is_fixed(before, after))
     proved require kept_past

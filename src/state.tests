@@ -301,6 +301,19 @@ test "nobody is taken off the list during a roll or a handover" {
   expect not is_allowed("ann", db => take_off(edit db, "ann", "ben"))
 }
 
+fn set_profile(edit db: State, pupil_id: Str, profile: Profile) {
+  db.profiles.put(("zoo", pupil_id), Private("zoo", profile))
+}
+
+test "no pupil's name changes once a roll has been called" {
+  has_rolls = each(false, true)
+  var before = if has_rolls { during_a_roll() } else { sample_state() }
+  set_profile(edit before, "ava", Profile { name: "Ava" })
+  (noted, renamed) = (Profile { name: "Ava", care_note: "No nuts" }, Profile { name: "Eve" })
+  expect is_allowed_from(before, "ann", db => set_profile(edit db, "ava", noted))
+  expect is_allowed_from(before, "ann", db => set_profile(edit db, "ava", renamed)) != has_rolls
+}
+
 test "ended rolls and the log never change" {
   before = during_a_roll()
   expect is_allowed_from(before, "bo", db => untick(edit db, "bo", 2, "ben"))
