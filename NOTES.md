@@ -10,7 +10,7 @@ None.
 4. A pupil is ticked only during the roll that the tick is for, and only by whoever is responsible for them at that moment. While the roll is open, the tick can be taken back, but only by whoever made it or by the pupil's present adult.
 5. A roll is complete only when every pupil on the list has been ticked since it began. It begins with nobody ticked, its start is never rewritten, and its number is never used again. However it ends, it's complete if everyone was ticked, and otherwise it keeps the names of exactly those who weren't.
 6. Nobody is taken off the list during a roll, or, short of deleting the trip, in the middle of a handover.
-7. A roll that has ended never changes, and nor does the log. They go only when the whole trip is deleted. Each entry is in its maker's name and says what happened, and every move, tick, tick taken back and removal from the list has one.
+7. A roll that has ended never changes, and nor does the log. They go only when the whole trip is deleted. Each entry is in its maker's name and says what happened, and every move, tick, tick taken back and removal from the list has one. Once a trip has had a roll called, no pupil's name changes.
 8. Only an organizer changes the trip, lets adults in, lists pupils, and calls or ends a roll.
 9. No screen says that everyone was ticked in a roll that missed someone.
 10. Every pupil whom the latest roll missed is named on the Everyone screen.

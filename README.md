@@ -23,6 +23,7 @@ These are proved of every change that the server can make, and are checked again
 - A roll begins when it's called, with the next number and with nobody ticked. Its start is never rewritten, and it goes only with its trip.
 - A tick is saved only in a roll that's already open, by whoever has the pupil at that moment, and in their name. Only its maker or the pupil's present adult takes it back.
 - A roll is saved as complete only if every pupil on the list has a tick in it, and so has been ticked since it began. An incomplete one records exactly the pupils who had none.
+- Once a trip has had a roll called, no pupil's name changes, so a tick or a place among the missed can't pass to another child.
 - Nobody is taken off the list during a roll, or, short of deleting the trip, during a handover.
 - A log entry is in the name of the adult who made the change, has its time, and says what it did. Every move, tick, tick taken back and removal from the list has one.
 - Ended rolls, their ticks and the log's entries never change until their trip is deleted, which leaves none of its rows.
@@ -38,7 +39,7 @@ Whenever the server sends the board, which the day's screens draw from, it's pro
 - Who saw each last, and when: the log's newest acceptance, report, or tick that wasn't taken back.
 - The latest roll's outcome and count, and just the pupils whom it has yet to count or recorded as missed, even one who has since been taken off the list. None of those is sent as ticked.
 
-It's also proved that only an adult on a trip gets the key to its pupils' names and notes, and that only two functions open them. A care note makes no difference to what those answer or refuse, except for an organizer, the pupil's adult or their receiver (src/privacy.stet).
+It's also proved that, apart from the rules above, only an adult on a trip gets the key to its pupils' names and notes, and that only two functions open them. A care note makes no difference to what those answer or refuse, except for an organizer, the pupil's adult or their receiver (src/privacy.stet).
 
 ### Where the proofs stop
 - They end at what the server's functions return, and say nothing of the page, or of a call that panics.

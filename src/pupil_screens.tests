@@ -2,6 +2,7 @@ import test_tabs { css }
 import server/scenarios { wait }
 import ./account { joined }
 import ./main { play }
+import ./rolls
 import ./zoo { let_in, zoo_in_a_roll, zoo_trip, zoo_without_pupils }
 
 with scenarios, test_tabs
@@ -101,5 +102,28 @@ test "an organizer writes a pupil's notes, and later takes them off the list" {
       and ann.is_visible("Ann took Ben off the list: Went home")
     ann.visit("/")
     expect ann.is_visible("3 pupils, 3 adults")
+  })
+}
+
+test "a name can be corrected until a roll is called, and the notes can be after that too" {
+  play(() => {
+    trip = zoo_trip()
+    ann = trip.open(trip.ann, "/pupils/{trip.pupil("Ben").id}")
+    for press in ["Edit", "Name and notes"] { ann.click(press) }
+    ann.type("Name", "Benji")
+    ann.click("Save")
+
+    trip.ann.send(Server.rolls.call(trip.id, 1, "Gate"))
+    wait(2s)
+    for press in ["Edit", "Name and notes"] { ann.click(press) }
+    ann.type("Name", "Eve")
+    ann.type("Care note", "No nuts")
+    ann.click("Save")
+    expect ann.is_visible(
+      "A roll has been called, so the name has to stay Benji. Add another child as a new pupil."
+    )
+    ann.type("Name", "Benji ")
+    ann.click("Save")
+    expect ann.texts(css("main h1, .care-note")) == ["Benji", "No nuts"]
   })
 }

@@ -71,14 +71,24 @@ export mutation update(
 
   // A name that an earlier release accepted mustn't keep a care note from being saved.
   if details.name != saved.name {
-    details.name = tidy_name(details.name) else fail calls.invalid("Enter a name.", field: "name")
-    others = names_in_use(db, viewer).filter(it => it != saved.name)
-    check_distinct(others, [details.name], field: none)
+    details.name = new_name(db, viewer, saved.name, details.name)
   }
 
   PupilDetails { name, description, care_note } = details
   db.profiles.put(viewer.key(pupil_id), Private(trip_id, Profile { name, description, care_note }))
   details
+}
+
+fn new_name(db: State, viewer: Viewer, old_name: Str, typed: Str) -> PupilName {
+  name = tidy_name(typed) else fail calls.invalid("Enter a name.", field: "name")
+  if name != old_name and db.rolls.count_under(viewer.trip_id) != 0 {
+    fail calls.invalid(
+      "A roll has been called, so the name has to stay {old_name}. Add another child as a new pupil."
+    )
+  }
+
+  check_distinct(names_in_use(db, viewer).filter(it => it != old_name), [name], field: none)
+  name
 }
 
 // `seen_adult_id` is the adult that the organizer believes has the pupil.
