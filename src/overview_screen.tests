@@ -78,6 +78,18 @@ test "a roll that's ended early goes on showing who was missed" {
   })
 }
 
+test "an organizer who is ending a roll is told that a second pupil has just become uncounted" {
+  play(() => {
+    trip = zoo_in_a_roll()
+    for name in ["Ava", "Ben", "Cal"] { trip.bo.send(trip.tick(name)) }
+    ann = trip.open(trip.ann, "/everyone")
+    ann.click("End early")
+    trip.bo.send(trip.tick("Ava", false))
+    wait(2s)
+    expect ann.texts(css("dialog p")) == ["It will be recorded as incomplete, with 2 not counted."]
+  })
+}
+
 test "a dialog that was left open can't wipe out a roll that's been called since" {
   play(() => {
     trip = zoo_trip()
