@@ -90,6 +90,35 @@ test "an organizer who is ending a roll is told that a second pupil has just bec
   })
 }
 
+type BosPupil = Int where 0 <= it < 3
+
+test "while ticks come and go, the question on ending a roll says what would be recorded" (
+  presses: [BosPupil; 6],
+) {
+  set_time_limit(5m)
+  play(() => {
+    trip = zoo_in_a_roll()
+    trip.cy.send(trip.tick("Dee"))
+    ann = trip.open(trip.ann, "/everyone")
+    ann.click("End early")
+    var is_ticked = [false; 3], is_asking = true
+    for at in presses {
+      is_ticked[at] = not is_ticked[at]
+      trip.bo.send(trip.tick(["Ava", "Ben", "Cal"][at], is_ticked[at]))
+      wait(2s)
+      missing = is_ticked.count(it => not it)
+      if missing == 0 { is_asking = false }
+      warning: Text = "It will be recorded as incomplete, with {missing} not counted."
+      expect ann.texts(css("dialog p")).join("") == if is_asking { warning } else { "" }
+    }
+
+    // The question was about roll 1, so it mustn't be left to end another.
+    trip.ann.send(Server.rolls.call(trip.id, 2, ""))
+    wait(2s)
+    expect not ann.is_visible("End as incomplete")
+  })
+}
+
 test "a dialog that was left open can't wipe out a roll that's been called since" {
   play(() => {
     trip = zoo_trip()
