@@ -63,18 +63,6 @@ view RollButtons(trip_id: Str, latest: RollSummary?) {
 
   fn start_calling() { @calling = (latest?.number else 0) + 1 }
 
-  fn end_early(number: Int, missing: Int) {
-    detail = "It will be recorded as incomplete, with {missing} not counted."
-    if await dialog.confirm(
-      "End this roll?",
-      detail: detail,
-      accept: "End as incomplete",
-      is_destructive: true,
-    ) {
-      await Server.rolls.end_early(trip_id, number)
-    }
-  }
-
   <div class="row">
     if latest is some(roll) and roll.outcome is :open {
       if roll.uncounted.is_empty() {
@@ -82,7 +70,7 @@ view RollButtons(trip_id: Str, latest: RollSummary?) {
           <Icon name={icons.check_check}/>"Complete the roll"
         </button>
       } else {
-        <button on.click={await end_early(roll.number, roll.uncounted.size)}>"End early"</button>
+        <EndEarly key={roll.number} trip_id={trip_id} roll={roll}/>
       }
       <button on.click={start_calling()}>"New roll"</button>
     } else {
@@ -98,6 +86,25 @@ view RollButtons(trip_id: Str, latest: RollSummary?) {
       ends_another={latest?.outcome == :open}
       on.close={@calling = none}
     />
+  }
+}
+
+// This doesn't use dialog.confirm, whose words wouldn't follow the ticks that come and go meanwhile.
+view EndEarly(trip_id: Str, roll: RollSummary) {
+  var is_asking = false
+
+  <button on.click={@is_asking = true}>"End early"</button>
+  if @is_asking {
+    <dialog.AlertDialog aria-label="End this roll?" on.close={@is_asking = false}>
+      <form on.submit={await Server.rolls.end_early(trip_id, roll.number)}>
+        <h2>"End this roll?"</h2>
+        <p role="status">"It will be recorded as incomplete, with {roll.uncounted.size} not counted."</p>
+        <footer>
+          <button type="button" autofocus on.click={@is_asking = false}>"Cancel"</button>
+          <button class="danger">"End as incomplete"</button>
+        </footer>
+      </form>
+    </dialog.AlertDialog>
   }
 }
 
