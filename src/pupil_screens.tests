@@ -1,4 +1,4 @@
-import test_tabs { css }
+import test_tabs { BrowserTab, css }
 import server/scenarios { wait }
 import ./account { joined }
 import ./main { play }
@@ -125,5 +125,37 @@ test "a name can be corrected until a roll is called, and the notes can be after
     ann.type("Name", "Benji ")
     ann.click("Save")
     expect ann.texts(css("main h1, .care-note")) == ["Benji", "No nuts"]
+  })
+}
+
+fn tap_beside_the_dialog(tab: BrowserTab) {
+  tab.point_at(css("dialog"), -10.0, -10.0)
+  tab.pointer_down()
+  tab.pointer_up()
+}
+
+test "a tap beside a form, as to put a phone's keyboard away, loses nothing that was typed" {
+  play(() => {
+    trip = zoo_trip()
+    (list, ben): (Text, Text) =
+      ("/trips/{trip.id}/pupils", "/trips/{trip.id}/pupils/{trip.pupil("Ben").id}")
+    forms: List<(Text, List<Text>, Text)> = [
+      (list, ["Add pupils"], "Names, one on each line"),
+      (ben, ["Edit", "Name and notes"], "Care note"),
+      (ben, ["Edit", "Take off the list"], "Reason, which every adult can read"),
+      ("/trips/{trip.id}", ["Call a roll"], "Where are you? (optional)"),
+      ("/", ["New trip"], "Trip name"),
+    ]
+
+    for (address, presses, field) in forms {
+      ann = trip.ann.client.open_tab(address)
+      for press in presses { ann.click(press) }
+      ann.type(field, "Typed")
+      tap_beside_the_dialog(ann)
+      expect ann.is_visible(field) and ann.value(field) == "Typed"
+      ann.click("Cancel")
+      expect not ann.is_visible(field)
+      ann.close()
+    }
   })
 }
