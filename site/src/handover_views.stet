@@ -20,7 +20,7 @@ pub view OfferDialog(trip_id: Str, now: Board, pupil: PupilCard, on.close) {
     await on.close()
   }
 
-  <dialog.Dialog aria-label="Offer a handover" on.close={on.close()}>
+  <dialog.AlertDialog aria-label="Offer a handover" on.close={on.close()}>
     // allow(unchecked-edit): The fields only choose people, and start out blank.
     <form on.submit={await offer(form)}>
       <hgroup>
@@ -45,7 +45,7 @@ pub view OfferDialog(trip_id: Str, now: Board, pupil: PupilCard, on.close) {
         <button class="primary">"Offer"</button>
       </footer>
     </form>
-  </dialog.Dialog>
+  </dialog.AlertDialog>
 }
 
 view Companions(pupils: [PupilCard]) {

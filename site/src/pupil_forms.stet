@@ -33,7 +33,7 @@ pub view PupilMenu(trip_id: Str, pupil: PupilCard) {
 view DetailsDialog(trip_id: Str, pupil: PupilCard, on.close) {
   var draft = Draft.of(pupil.details)
 
-  <dialog.Dialog aria-label="Edit a pupil" on.close={on.close()}>
+  <dialog.AlertDialog aria-label="Edit a pupil" on.close={on.close()}>
     <form
       edits={edit @draft}
       key={pupil.id}
@@ -64,13 +64,13 @@ view DetailsDialog(trip_id: Str, pupil: PupilCard, on.close) {
         <button class="primary">"Save"</button>
       </footer>
     </form>
-  </dialog.Dialog>
+  </dialog.AlertDialog>
 }
 
 view TakeOffDialog(trip_id: Str, pupil: PupilCard, on.close) {
   live decision = calls.deciding_on(pupil.adult.id)
 
-  <dialog.Dialog aria-label="Take a pupil off the list" on.close={on.close()}>
+  <dialog.AlertDialog aria-label="Take a pupil off the list" on.close={on.close()}>
     <form on.submit={await Server.pupils.take_off(trip_id, pupil.id, @decision.seen, form)}>
       <hgroup>
         <h2>"Take {pupil.details.name} off the list?"</h2>
@@ -88,5 +88,5 @@ view TakeOffDialog(trip_id: Str, pupil: PupilCard, on.close) {
         <button class="danger">"Take off"</button>
       </footer>
     </form>
-  </dialog.Dialog>
+  </dialog.AlertDialog>
 }

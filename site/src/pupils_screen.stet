@@ -82,7 +82,7 @@ view PupilTable(trip_id: Str, cards: List<PupilCard>) {
 }
 
 view AddPupilsDialog(trip_id: Str, adults: [Teammate], on.close) {
-  <dialog.Dialog aria-label="New pupils" on.close={on.close()}>
+  <dialog.AlertDialog aria-label="New pupils" on.close={on.close()}>
     <form
       on.submit={
         await Server.pupils.add(trip_id, form)
@@ -112,5 +112,5 @@ view AddPupilsDialog(trip_id: Str, adults: [Teammate], on.close) {
         <button class="primary">"Add to the list"</button>
       </footer>
     </form>
-  </dialog.Dialog>
+  </dialog.AlertDialog>
 }

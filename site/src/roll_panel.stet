@@ -109,7 +109,7 @@ view EndEarly(trip_id: Str, roll: RollSummary) {
 }
 
 view CallRollDialog(trip_id: Str, number: Int, ends_another: Bool, on.close) {
-  <dialog.Dialog aria-label="Call roll {number}" on.close={on.close()}>
+  <dialog.AlertDialog aria-label="Call roll {number}" on.close={on.close()}>
     <form
       on.submit={
         await Server.rolls.call(trip_id, number, form)
@@ -126,5 +126,5 @@ view CallRollDialog(trip_id: Str, number: Int, ends_another: Bool, on.close) {
         <button class="primary">"Start counting"</button>
       </footer>
     </form>
-  </dialog.Dialog>
+  </dialog.AlertDialog>
 }

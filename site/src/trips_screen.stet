@@ -62,7 +62,7 @@ view TripCard(trip: TripSummary) {
 }
 
 view NewTripDialog(on.close) {
-  <dialog.Dialog aria-label="Start a trip" on.close={on.close()}>
+  <dialog.AlertDialog aria-label="Start a trip" on.close={on.close()}>
     <form
       on.submit={
         trip_id = await Server.trips.create(form)
@@ -77,5 +77,5 @@ view NewTripDialog(on.close) {
         <button class="primary">"Create trip"</button>
       </footer>
     </form>
-  </dialog.Dialog>
+  </dialog.AlertDialog>
 }
