@@ -28,6 +28,13 @@ test "an adult's number becomes a link that the others can call" with test_tabs 
   })
 }
 
+test "an adult's number can be read without a mouse" with test_tabs {
+  play(() => {
+    trip = zoo_without_pupils()
+    expect trip.open(trip.ann, "/team").has_text(css(".adults"), "07700 900123")
+  })
+}
+
 test "an organizer promotes one chaperone and removes another, who loses the trip at once"
     with test_tabs {
   play(() => {
