@@ -35,6 +35,28 @@ test "an adult's number can be read without a mouse" with test_tabs {
   })
 }
 
+test "everyone can read each adult's own number beside their name" (has_phone: [Bool; 3])
+    with test_tabs {
+  play(() => {
+    trip = zoo_without_pupils()
+    people = [trip.ann, trip.bo, trip.cy]
+    numbers: List<Phone> = ["020 7946 0001", "+44 7700 900002", "(555) 010-0003"]
+    for i, person in people {
+      saved = person.client.send(Server.team.list(trip.id))[i].phone
+      number: Phone = if has_phone[i] { numbers[i] } else { "" }
+      _ = person.client.send(Server.team.set_my_phone(trip.id, Edit.of(saved, number)))
+    }
+
+    for reader in people {
+      rows = trip.open(reader, "/team").texts(css(".adults li"))
+      for i, number in numbers {
+        expect rows.map(row => row.contains(number))
+          == List.filled_by(3, at => at == i and has_phone[i])
+      }
+    }
+  })
+}
+
 test "an organizer promotes one chaperone and removes another, who loses the trip at once"
     with test_tabs {
   play(() => {
