@@ -13,8 +13,13 @@ test "each adult is listed with the pupils that they have, and not those they've
   play(() => {
     trip = zoo_trip()
     trip.bo.send(trip.offer("Ava", trip.cy))
-    expect trip.open(trip.cy, "/team").texts(css(".adults small"))
-      == ["Organizer · 0 pupils", "Chaperone · 3 pupils", "Chaperone · 1 pupil"]
+    expect trip.open(trip.cy, "/team").texts(css(".adults small")) == [
+      "Organizer · 0 pupils",
+      "Chaperone · 3 pupils",
+      "07700 900123",
+      "Chaperone · 1 pupil",
+      "07700 900123",
+    ]
   })
 }
 
@@ -68,7 +73,7 @@ test "an organizer promotes one chaperone and removes another, who loses the tri
     ann.click("Remove from the trip")
     ann.click("Remove")
     expect ann.texts(css(".adults div > *"))
-      == ["Ann (you)", "Organizer · 0 pupils", "Bo", "Organizer · 0 pupils"]
+      == ["Ann (you)", "Organizer · 0 pupils", "Bo", "Organizer · 0 pupils", "07700 900123"]
     expect becomes_true(2s, () => cy.is_visible("You aren't on this trip, or it has been deleted."))
   })
 }

@@ -58,6 +58,7 @@ view AdultRow(trip_id: Str, adult: Teammate, is_organizer: Bool) {
         if adult.role is :organizer { "Organizer" } else { "Chaperone" }
         " · {adult.pupil_count.with_noun("pupil", "pupils")}"
       </small>
+      if not adult.phone.is_blank() { <small>{adult.phone}</small> }
     </div>
     <CallLink adult={adult}/>
     if is_organizer and not adult.is_me { <AdultMenu trip_id={trip_id} adult={adult}/> }
