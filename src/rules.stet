@@ -274,7 +274,10 @@ pub fn has_happened(before: State, after: State, trip_id: Str, entry: Entry) -> 
     :accepted(giver_id) =>
       is_answer and was?.adult_id == giver_id and now?.adult_id == entry.adult_id
     :declined => is_answer and stays
-    :withdrawn => stays and was?.handover is not none and now?.handover is none
+    :withdrawn => stays
+      and was?.handover is not none
+      and now?.handover is none
+      and (was?.adult_id == entry.adult_id or before.is_organizer(trip_id, entry.adult_id))
     :ticked(roll) =>
       not before.ticks.has((trip_id, roll, id)) and after.ticks.has((trip_id, roll, id))
     :unticked(roll) =>

@@ -344,6 +344,16 @@ test "a pupil who is accepted moves, and one who is declined stays" {
     == (event == if new_adult == "cy" { Event.accepted("bo") } else { Event.declined })
 }
 
+test "a chaperone who declines a pupil isn't logged as withdrawing the offer" {
+  user_id = each("ann", "bo", "cy")
+  is_saved = is_allowed(user_id, db => {
+    give(edit db, "ben", "bo")
+    record(edit db, user_id, "ben", :withdrawn)
+  })
+
+  expect is_saved == (user_id != "cy")
+}
+
 test "nothing is logged that didn't happen" {
   (user_id, pupil_id) = (each("ann", "bo", "cy"), each("ava", "ben", "nobody"))
   events: List<Event> = [
