@@ -24,7 +24,7 @@ These are proved of every change that the server can make, and are checked again
 - A tick is saved only in a roll that's already open, by whoever has the pupil at that moment, and in their name. Only its maker or the pupil's present adult takes it back.
 - A roll is saved as complete only if every pupil on the list has a tick in it, and so has been ticked since it began. An incomplete one records exactly the pupils who had none.
 - Once a trip has had a roll called, no pupil's name changes, so a tick or a place among the missed can't pass to another child.
-- Nobody is taken off the list during a roll, or, short of deleting the trip, during a handover.
+- Nobody is taken off the list during a roll, or, short of deleting the trip, during a handover. Taking a pupil off blanks their description and care note.
 - A log entry is in the name of the adult who made the change, has its time, and says what it did. Every move, tick, tick taken back and removal from the list has one.
 - Ended rolls, their ticks and the log's entries never change until their trip is deleted, which leaves none of its rows.
 - Only an organizer edits a trip, lets adults in, gives roles, changes the list of pupils, or calls or ends a roll. None can leave or step down by themselves.

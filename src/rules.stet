@@ -56,6 +56,14 @@ pub fn organizers_list_pupils(before: State, after: State, user_id: Str) -> Bool
     })
 }
 
+pub fn notes_go_with_the_pupil(before: State, after: State) -> Bool {
+  after.pupils.all_changes(before.pupils, (key, _, pupil) => {
+    if pupil is not none { return true }
+    left = opened(after.profiles.get(key), key.0) else return true
+    left.description == "" and left.care_note == ""
+  })
+}
+
 pub fn only_accepting_moves_a_pupil(before: State, after: State, user_id: Str) -> Bool {
   after.pupils.all_changes(before.pupils, (_, old_pupil, new_pupil) => {
     (some(was), some(now)) = (old_pupil, new_pupil) else return true

@@ -95,6 +95,12 @@ pub State is saved_state.Stored {
     )
     proved require kept_list
 
+    kept_notes = tx.keeps_rule(
+      "a pupil's notes go when they're taken off the list",
+      rules.notes_go_with_the_pupil(before, after),
+    )
+    proved require kept_notes
+
     kept_moves = tx.keeps_rule(
       "a pupil's adult changes only when the receiver accepts an open handover",
       rules.only_accepting_moves_a_pupil(before, after, tx.user_id),

@@ -123,6 +123,16 @@ test "only an organizer changes the list of pupils" {
   expect is_allowed(user_id, db => db.profiles.put(("zoo", "ava"), profile)) == (user_id == "ann")
 }
 
+test "a pupil's notes go when they're taken off the list" {
+  left = Profile { name: "Ava", description: each("", "Red coat"), care_note: each("", "No nuts") }
+  is_saved = is_allowed("ann", db => {
+    take_off(edit db, "ann", "ava")
+    set_profile(edit db, "ava", left)
+  })
+
+  expect is_saved == (left == Profile { name: "Ava" })
+}
+
 test "a pupil's adult changes only when the receiver accepts an open handover" {
   (user_id, pupil_id, new_adult) =
     (each("ann", "bo", "cy", "ed", ""), each("ava", "ben"), each("ann", "cy", "ed"))
