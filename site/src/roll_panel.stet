@@ -89,7 +89,8 @@ view RollButtons(trip_id: Str, latest: RollSummary?) {
   }
 }
 
-// This doesn't use dialog.confirm, whose words wouldn't follow the ticks that come and go meanwhile.
+// This doesn't use dialog.confirm, whose words wouldn't follow the ticks that come and go
+// meanwhile.
 view EndEarly(trip_id: Str, roll: RollSummary) {
   var is_asking = false
 
@@ -98,7 +99,9 @@ view EndEarly(trip_id: Str, roll: RollSummary) {
     <dialog.AlertDialog aria-label="End this roll?" on.close={@is_asking = false}>
       <form on.submit={await Server.rolls.end_early(trip_id, roll.number)}>
         <h2>"End this roll?"</h2>
-        <p role="status">"It will be recorded as incomplete, with {roll.uncounted.size} not counted."</p>
+        <p role="status">
+          "It will be recorded as incomplete, with {roll.uncounted.size} not counted."
+        </p>
         <footer>
           <button type="button" autofocus on.click={@is_asking = false}>"Cancel"</button>
           <button class="danger">"End as incomplete"</button>
