@@ -39,7 +39,7 @@ Whenever the server sends the board, which the day's screens draw from, it's pro
 - Who saw each last, and when: the log's newest acceptance, report, or tick that wasn't taken back.
 - The latest roll's outcome and count, and just the pupils whom it has yet to count or recorded as missed, even one who has since been taken off the list. None of those is sent as ticked.
 
-It's also proved that, apart from the rules above, only an adult on a trip gets the key to its pupils' names and notes, and that only two functions open them. A care note makes no difference to what those answer or refuse, except for an organizer, the pupil's adult or their receiver (src/privacy.stet).
+It's also proved that, apart from the rules above, only an adult on a trip gets the key to its pupils' names and notes, and that only two functions open them. A care note makes no difference to what those answer or refuse, except for an organizer, the pupil's adult or their receiver, and the one that reads a whole profile always gives them the note (src/privacy.stet).
 
 ### Where the proofs stop
 - They end at what the server's functions return, and say nothing of the page, or of a call that panics.
@@ -55,7 +55,7 @@ Only staff can set the name on someone else's account. A change that breaks that
 
 - That offering, the board and the other calls work when they should. Random presses by three adults are compared with a plain model of the brief, both one at a time and three at once (src/whole_day.tests).
 - That listing, offering, declining, withdrawing and reporting each add their entry to the log, and how History words it.
-- Pupils' names on the board, who took a missed pupil off the list and why, and most of the other rules in NOTES.md.
+- Pupils' names and notes on the board, who took a missed pupil off the list and why, and most of the other rules in NOTES.md.
 - Everything that the page shows, and which call each button makes.
 - That the Everyone screen names each pupil whom the latest roll missed, even one who has since been taken off the list, and doesn't then say that everyone was ticked. It's compared with a plain record, over random rolls and changes to the list (src/missed_pupils.tests).
 - That no whole reply gives a stranger anything of a trip, or gives a chaperone another group's care note (src/access.tests).

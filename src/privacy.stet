@@ -1,5 +1,6 @@
-// Proves that a care note makes no difference to what's read for anyone who may not see it.
-// main.stet claims that there's no other way to read a profile. Nothing calls this code.
+// Proves that a care note reaches those who may see it, and makes no difference to what's read for
+// anyone else. main.stet claims that a reply has no other way to a profile. Nothing calls this
+// code.
 import calls { CallError }
 import server/backend { User }
 import server/private_rows { Private }
@@ -49,4 +50,18 @@ pub fn care_notes_stay_hidden(
   db.profiles.put(hidden, Private(hidden.0, Profile { ..profile, care_note: other_note }))
   second = reads(db, user, asked.0, asked.1)
   proof_only(identical(first, second))
+}
+
+// The claim above would be content if nobody were ever told of an allergy.
+pub fn care_notes_are_given(
+  edit db: State,
+  user: User,
+  key: (Text, Text),
+  profile: Profile,
+) -> ProofOnly<Bool> fails nothing {
+  claim result
+
+  if not may_read_note(db, user.id, key.0, key.1) { return proof_only(true) }
+  db.profiles.put(key, Private(key.0, profile))
+  proof_only(reads(db, user, key.0, key.1).0 is :replied(given) and given == profile)
 }
