@@ -1,7 +1,14 @@
 # Notes
 
 ## Open questions
-None.
+The brief is silent on these. Each says what the app does for now. Settle the first two before putting it online.
+
+1. **How much may one account save?** There's no limit on trips, rolls or log entries, and anyone can join. Two accounts can fill a server of 256 MB in under 20 seconds, after which every trip's ticks are refused, and no admin can delete their trips. History also lists all of a trip's rolls at once, and fails for a trip with hundreds that each missed 500 pupils. The site could be invitation-only (share/joining.stet), or have quotas and let an admin delete an account's trips.
+2. **Who takes over if a trip's only organizer can't sign in?** Nobody. If their phone is flat or their account is disabled, their pupils can't be ticked or handed over, and no roll can be called or ended. Pupils can still be offered to a disabled adult. The app could ask for a second organizer, or let an admin name one.
+3. **May a pupil's name be corrected once a roll has been called?** No, since the app can't tell a correction from another child, who would get the ticks. The pupil has to be taken off and listed afresh, and their notes typed again. Before the first roll, a name can be changed to any other, and that isn't logged, so swapping two names regroups those children with no handover. Renaming could be allowed at any time, and logged.
+4. **How are two adults with the same name told apart?** Only by the numbers on the Team screen, if they've given any. An offer can go to the wrong one, the log can't say which had a child, and nobody can change their name. An organizer could give each adult a name for the trip.
+5. **Should My group mark a pupil whom an ended roll missed?** It says that the roll is incomplete, but not that the child is one's own. Everyone and History name them.
+6. **Should a phone be told of a roll or an offer while the page isn't showing?** It isn't, and even the count in the tab's title waits until the page is shown again. That would take push notifications.
 
 ## Rules that always hold
 1. Every pupil has exactly one responsible adult, who is on the trip.

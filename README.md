@@ -2,13 +2,13 @@
 
 A roll call for school trips, in which every pupil belongs to one adult at a time. An organizer pastes in the register, lets chaperones in by a link, and calls rolls. Each adult ticks their own group on their phone, and a child changes groups only when the next adult sees them and accepts. Everyone sees, as it happens, who is in mid-handover, who hasn't been counted, who saw each child last, and whom to phone. A care note, such as an allergy, follows its child.
 
-It needs a connection, and sends no notifications, so adults have to look at the page to see that a roll has been called. [NOTES.md](NOTES.md) has the rules.
+It needs a connection, and sends no notifications, so adults have to look at the page to see that a roll has been called. [NOTES.md](NOTES.md) has the rules and the open questions.
 
 ## Starting it
 
-    stet run --watch    # serves it at http://127.0.0.1:8081, and needs Node 22.15 or later
+    stet run --watch     # serves it at http://127.0.0.1:8081, and needs Node 22.15 or later
     stet prove
-    stet test --scripts
+    stet test --scripts  # needs Chromium
 
 Create an account with the code that `stet run` prints in place of a mail, and start a trip. To be a chaperone too, open the link on its Team screen in a private window. A built server starts with no settings, but nobody can join until it has `SMTP`, and `SMTP=log` prints the mail.
 
@@ -45,6 +45,8 @@ It's also proved that, apart from the rules above, only an adult on a trip gets 
 - They end at what the server's functions return, and say nothing of the page, or of a call that panics.
 - They take Stet's store and sign-in on trust, and that a later log entry gets a later id.
 - The rules are about changes. Of the rows that an earlier release saved, a start checks only that each pupil's adult and receiver are on the trip, and that each tick has its roll, which doesn't record that pupil as missed.
+- They know a pupil by an id. Until the first roll, an organizer can change whose name that id has, and the log's entries then show the new name.
+- They set no limit on what's saved, and a server that's full refuses even a tick.
 - Nothing can show that an adult really saw a child.
 
 ## What's checked as it runs

@@ -16,7 +16,7 @@ import ./state { database }
 import ./team
 import ./trips
 
-// To keep one user from filling the server, add `calls_per_tenant` (`stet doc OVERLOAD`).
+// Nothing here limits how much one user saves, which is an open question in NOTES.md.
 pub fn config() -> http.Config {
   http.Config {
     logged_params: ["id"],  // The log shows each mutation's id, so it mustn't be a secret.
