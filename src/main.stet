@@ -1,5 +1,5 @@
 // Starts the server, which embeds the built page. Its settings are HOST, PORT, HOSTS, DATA,
-// STET_BEHIND_PROXY, ADMIN_EMAIL, ADMIN_PASSWORD and those in mail_settings.stet.
+// STET_BEHIND_PROXY, ADMIN_EMAIL, ADMIN_PASSWORD, ORGANIZERS and those in mail_settings.stet.
 
 import cores
 import settings
@@ -13,6 +13,7 @@ import server/http
 import server/private_rows
 import server/saved_state
 import ./access
+import ./organizers
 import ./people
 import ./privacy
 import ./routes
@@ -34,11 +35,13 @@ fn main() {
   host = settings.host("HOST") else "127.0.0.1"
   port = settings.port("PORT") else 8080
   routes.config().validate(host)  // so that a bad setting stops it before it upgrades the data
+  allow_list = organizers.from_settings()
   var page = built_page.load()
   with saved_state.Store = database.open(state.store_options) {
     // After a deploy, a returning visitor then downloads only what has changed in the scripts.
     earlier_pages.remember(edit page, database.upload_folder().path)
     people.add_first_admin()
+    organizers.save(allow_list)
 
     // Up to four cores serve requests. They share what's provided above, and each has its own
     // copy of anything that's created inside this call (stet doc SERVICE.cores).

@@ -4,6 +4,7 @@ import ./main { play }
 import ./pupils
 import ./rolls
 import ./team
+import ./state { State }
 import ./trips { new_trip }
 import ./zoo { let_in }
 
@@ -39,4 +40,74 @@ test "only those whom the school allows can start a trip, but others can help to
     deputy.send(Server.rolls.call(trip_id, 1, "Gate"))
     expect not starts_a_trip(other)
   })
+}
+
+// ## The setting
+
+// Each of the others begins or ends like the first.
+const domains: List<Text> = [
+  "school.example", "notschool.example", "sub.school.example", "school.example.org",
+]
+
+const mailboxes: List<Text> = ["ann", "joann", "ann+trips", "school.example"]
+
+type Pick = Int where 0 <= it <= 3
+
+// With no mailbox, it's a whole domain.
+data Entry { mailbox: Pick?, domain: Pick, is_capitals: Bool, is_padded: Bool }
+
+fn Entry.written(self) -> Text {
+  var text: Text = "{if @mailbox is some(at) { mailboxes[at] } else { "" }}@{domains[@domain]}"
+  if @is_capitals { text = text.upper_ascii() }
+  if @is_padded { " \t{text} " } else { text }
+}
+
+test "a list allows just its own addresses and domains, however they're written" (
+  first: Entry,
+  others: List<Entry>,
+  is_mail_printed: Bool,
+) {
+  entries = others + [first]
+  db = State { allow_list: parse(entries.map(it => it.written()).join(","), is_mail_printed) }
+  for mailbox in 0..4 {
+    for domain in 0..4 {
+      address: Text = "{mailboxes[mailbox]}@{domains[domain]}"
+      is_listed =
+        entries.any(it => it.domain == domain and (it.mailbox is none or it.mailbox == mailbox))
+      expect db.may_start_trips(0, address) == is_listed
+      expect db.may_start_trips(0, address.upper_ascii()) == is_listed
+    }
+  }
+}
+
+test "an address that only looks like the school's isn't allowed" {
+  db = State { allow_list: parse("@kings.example", is_mail_printed: false) }
+  for address in ["mal@\u{212a}ings.example", "mal%evil.example@kings.example", ""] {
+    expect not db.may_start_trips(0, address)
+  }
+}
+
+test "a blank setting means anyone only while mail is printed" {
+  (blank, nobody) = (each("", " \t"), AllowList.only([], []))
+  expect parse(blank, is_mail_printed: true) == :anyone
+  expect parse(blank, is_mail_printed: false) == nobody
+  expect parse(",", is_mail_printed: true) == nobody
+  expect parse(each("anyone", " Anyone "), is_mail_printed: false) == :anyone
+}
+
+test "a malformed entry is named, even among good ones" {
+  entry = each(
+    "school.example",
+    "anyone",
+    "@",
+    "ann@",
+    "@school",
+    "@*.school.example",
+    "@@school.example",
+    "ann@school.example bo@school.example",
+    "@school.example;@club.example",
+  )
+
+  expect parse("@club.example, {entry}, ann@club.example", is_mail_printed: true) fails e
+    and "{e}".contains(entry)
 }

@@ -26,6 +26,9 @@ type RollNumber = Int
 
 // ## Trips and their adults
 
+// Who may start trips, besides the site's staff. These are in lower case, and a domain has no @.
+pub type AllowList = anyone | only(addresses: List<Text>, domains: List<Text>)
+
 // Whoever has the code may ask to join.
 pub data Trip { name: TripName, date: time.Date, join_code: Text }
 

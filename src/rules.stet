@@ -5,7 +5,13 @@ import ./state { Entry, Event, Profile, Roll, State, Tick }
 
 // ## Trips and their adults
 
-// Anyone may start a trip.
+// `role` and `address` are those of whoever made the change.
+pub fn allowed_people_start_trips(before: State, after: State, role: Int, address: Str?) -> Bool {
+  after.trips.all_changes(before.trips, (_, old_trip, _) => {
+    old_trip is not none or before.may_start_trips(role, address)
+  })
+}
+
 pub fn organizers_change_trips(before: State, after: State, user_id: Str) -> Bool {
   after.trips.all_changes(before.trips, (trip_id, old_trip, _) => {
     old_trip is none or before.is_organizer(trip_id, user_id)
@@ -31,7 +37,7 @@ pub fn organizers_choose_adults(before: State, after: State, user_id: Str) -> Bo
 }
 
 pub fn deleted_trips_leave_nothing(before: State, after: State) -> Bool {
-  State { names: _, trips, requests, adults, pupils, profiles, rolls, ticks, log } = after
+  State { allow_list: _, names: _, trips, requests, adults, pupils, profiles, rolls, ticks, log } = after
   trips.all_changes(before.trips, (trip_id, _, trip) => {
     trip is not none
       or (requests.count_under(trip_id) == 0

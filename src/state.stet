@@ -2,6 +2,7 @@
 // synced to a log on disk before the reply is sent.
 part rows
 
+import email { Email }
 import time
 import server/members
 import server/private_rows { Private }
@@ -11,6 +12,9 @@ import ./roles { Role }
 import ./rules
 
 pub type State {
+  // What ORGANIZERS was when the server last started.
+  pub allow_list: AllowList = :only([], []),
+
   // Show these to others, and not email addresses.
   pub names: store.Table<UserId, UserName> = store.Table(),
   pub trips: store.Table<TripId, Trip, store.InMemory, TripIndexes> = store.Table(),
@@ -54,6 +58,7 @@ pub State is saved_state.Stored {
   fn rules(before: State, after: State, edit tx: saved_state.Tx) {
     // A new table won't compile until it's listed here, as a reminder to give it a rule.
     State {
+      allow_list,
       names,
       trips: _,
       requests: _,
@@ -70,6 +75,18 @@ pub State is saved_state.Stored {
       "only staff can set someone else's name",
       only_own_name or tx.role >= Role.staff.rank(),
     )
+
+    kept_allow_list = tx.keeps_rule(
+      "no user changes who may start trips",
+      allow_list == before.allow_list or tx.user_id == "",
+    )
+    proved require kept_allow_list
+
+    kept_starters = tx.keeps_rule(
+      "only someone whom the school allows starts a trip",
+      rules.allowed_people_start_trips(before, after, tx.role, tx.members.get(tx.user_id)?.name),
+    )
+    proved require kept_starters
 
     kept_trips = tx.keeps_rule(
       "only an organizer changes a trip",
@@ -251,6 +268,14 @@ pub spec fn State.has_no_ticks_for_the_missed(self) -> Bool {
 
 pub proof fn new_state_is_valid() {
   claim State {}.has_no_stray_ticks() and State {}.has_no_ticks_for_the_missed()
+}
+
+// `role` is an account's rank on the site, and `address` is the one that it signs in with.
+pub fn State.may_start_trips(self, role: Int, address: Str?) -> Bool {
+  if role >= Role.staff.rank() { return true }
+  :only(addresses, domains) = @allow_list else return true
+  own = Email.read(address else return false) else return false
+  addresses.has("{own}") or domains.has(own.domain)
 }
 
 pub fn State.is_organizer(self, trip_id: Str, user_id: Str) -> Bool {

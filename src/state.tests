@@ -60,6 +60,23 @@ test "only staff can set someone else's name" {
   expect is_allowed("bo", Role.staff.rank(), db => db.names.put("ann", "Ann"))
 }
 
+test "no user changes who may start trips" {
+  (user_id, role) = (each("ann", "mal", ""), each(Role.member, Role.admin))
+  expect is_allowed(user_id, role.rank(), db => { db.allow_list = :anyone }) == (user_id == "")
+}
+
+test "only someone whom the school allows starts a trip" {
+  var before = sample_state()
+  (is_open, role) = (each(false, true), each(Role.member, Role.staff, Role.admin))
+  if is_open { before.allow_list = :anyone }
+  is_saved = is_allowed_from(before, "ann", role.rank(), db => {
+    db.trips.insert("farm", Trip { name: "Farm", date: friday, join_code: "other" })
+    db.adults.insert(("farm", "ann"), Adult { role: :organizer })
+  })
+
+  expect is_saved == (is_open or role is not :member)
+}
+
 test "only an organizer changes a trip" {
   renamed = Trip { name: "Farm", date: friday, join_code: "code" }
   expect is_allowed("ann", db => db.trips.put("zoo", renamed))
