@@ -1,14 +1,13 @@
 # Notes
 
 ## Open questions
-The brief is silent on these. Each says what the app does for now. Settle the first two before putting it online.
+The brief is silent on these. Each says what the app does for now.
 
-1. **How much may one account save?** There's no limit on trips, rolls or log entries, and anyone can join. Two accounts can fill a server of 256 MB in under 20 seconds, after which every trip's ticks are refused, and no admin can delete their trips. History also lists all of a trip's rolls at once, and fails for a trip with hundreds that each missed 500 pupils. The site could be invitation-only (share/joining.stet), or have quotas and let an admin delete an account's trips.
-2. **Who takes over if a trip's only organizer can't sign in?** Nobody. If their phone is flat or their account is disabled, their pupils can't be ticked or handed over, and no roll can be called or ended. Pupils can still be offered to a disabled adult. The app could ask for a second organizer, or let an admin name one.
-3. **May a pupil's name be corrected once a roll has been called?** No, since the app can't tell a correction from another child, who would get the ticks. The pupil has to be taken off and listed afresh, and their notes typed again. Before the first roll, a name can be changed to any other, and that isn't logged, so swapping two names regroups those children with no handover. Renaming could be allowed at any time, and logged.
-4. **How are two adults with the same name told apart?** Only by the numbers on the Team screen, if they've given any. An offer can go to the wrong one, the log can't say which had a child, and nobody can change their name. An organizer could give each adult a name for the trip.
-5. **Should My group mark a pupil whom an ended roll missed?** It says that the roll is incomplete, but not that the child is one's own. Everyone and History name them.
-6. **Should a phone be told of a roll or an offer while the page isn't showing?** It isn't, and even the count in the tab's title waits until the page is shown again. That would take push notifications.
+1. **Who takes over if a trip's only organizer can't sign in?** Nobody. If their phone is flat or their account is disabled, their pupils can't be ticked or handed over, and no roll can be called or ended. Pupils can still be offered to a disabled adult. The app could ask for a second organizer, or let an admin name one.
+2. **May a pupil's name be corrected once a roll has been called?** No, since the app can't tell a correction from another child, who would get the ticks. The pupil has to be taken off and listed afresh, and their notes typed again. Before the first roll, a name can be changed to any other, and that isn't logged, so swapping two names regroups those children with no handover. Renaming could be allowed at any time, and logged.
+3. **How are two adults with the same name told apart?** Only by the numbers on the Team screen, if they've given any. An offer can go to the wrong one, the log can't say which had a child, and nobody can change their name. An organizer could give each adult a name for the trip.
+4. **Should My group mark a pupil whom an ended roll missed?** It says that the roll is incomplete, but not that the child is one's own. Everyone and History name them.
+5. **Should a phone be told of a roll or an offer while the page isn't showing?** It isn't, and even the count in the tab's title waits until the page is shown again. That would take push notifications.
 
 ## Rules that always hold
 1. Every pupil has exactly one responsible adult, who is on the trip.
@@ -21,18 +20,20 @@ The brief is silent on these. Each says what the app does for now. Settle the fi
 8. Only an organizer changes the trip, lets adults in, lists pupils, and calls or ends a roll.
 9. No screen says that everyone was ticked in a roll that missed someone.
 10. Every pupil whom the latest roll missed is named on the Everyone screen.
-11. Each kind of person sees and does only this:
+11. Only someone whom the school allows can start a trip. That's whoever ORGANIZERS names, and the site's staff and admins.
+12. Each kind of person sees and does only this:
 
 | Who | Sees | Does |
 |-|-|-|
 | A visitor | The sign-in page | Creates an account |
-| Anyone with an account | Their own trips. With a trip's link, also its name, date and organizers | Starts a trip, as its organizer. With a link, asks to join |
+| Anyone with an account | Their own trips. With a trip's link, also its name, date and organizers | If rule 11 allows, starts a trip, as its organizer. With a link, asks to join |
 | A chaperone | The trip's pupils, adults, phone numbers, rolls and log. The care notes of pupils who are in their care, or are being offered to them | Ticks and offers their own pupils, answers offers made to them, reports seeing any pupil, sets their own phone number, leaves |
 | An organizer | All that, every care note, the link, and who is asking to join | All that a chaperone does but leave, and rule 8. Offers any pupil, gives roles, removes adults, deletes the trip |
-| The site's staff and admins | Accounts, and nothing of a trip that they aren't on | Invite and disable accounts. Admins give the site's roles |
+| The site's staff and admins | Accounts, and nothing of a trip that they aren't on | Start trips, and invite and disable accounts. Admins give the site's roles |
 
 ## Other rules
-- Anyone with an account may organize a trip. A school that wants to choose can make the site invitation-only, in share/joining.stet.
+- Someone who may not start a trip still has the "New trip" button, and is refused with "This account can't start a trip. To join one, ask its organizer for the link."
+- An empty entry in ORGANIZERS, as after a last comma, is skipped, and `anyone` is malformed as part of a list. A built server with no mail settings prints no mail, so there a blank ORGANIZERS means nobody.
 - A trip can have several organizers. None can change their own role or leave, so one is always left.
 - An adult can't leave or be removed while they have pupils, or while one is being offered to them.
 - Replacing a trip's link stops the old one from working. Those who have already asked stay in the queue.

@@ -17,6 +17,7 @@ A trip needs no admin. The site's admins and staff only manage accounts, and any
 ## What's proved
 
 These are proved of every change that the server can make, and are checked again as each is saved (src/state.stet and src/rules.stet):
+- A trip is started only by an account that passes the check of who may, and no signed-in user can change the list that it's checked against. That the check lets through just staff, admins and whoever ORGANIZERS names is only tested.
 - A pupil has one adult, who is on the trip, and who can't leave it while they have pupils.
 - A listed pupil's adult changes only when the receiver of their open handover takes them, which closes it and is logged as accepting. A change that's logged as offering, declining or withdrawing leaves them with their adult.
 - Only a pupil's adult or an organizer opens a handover, and only they or the receiver ends it.
@@ -55,6 +56,7 @@ Only staff can set the name on someone else's account. A change that breaks that
 
 ## What's only tested
 
+- Reading ORGANIZERS, and matching an address against it, over random lists of addresses and domains that look alike (src/organizers.tests).
 - That offering, the board and the other calls work when they should. Random presses by three adults are compared with a plain model of the brief, both one at a time and three at once (src/whole_day.tests).
 - That listing, offering, declining, withdrawing and reporting each add their entry to the log, and how History words it.
 - Pupils' names and notes on the board, who took a missed pupil off the list and why, and most of the other rules in NOTES.md.
@@ -82,4 +84,7 @@ For a hosting service, run `stet release --verify --target x86_64-linux-gnu` and
 - STET_BEHIND_PROXY=https says that a proxy in front of it handles TLS. With no proxy, as on a local network, set it to `none`. Passwords and cookies then travel unencrypted.
 - DATA is the folder that it saves in, which has to be on a disk that lasts. After the first start, set DATA_THERE=1, so that it won't start empty if that disk is missing. Back it up with `out/backup --from FOLDER --to NEW_FOLDER`, and never with cp.
 - ADMIN_EMAIL and ADMIN_PASSWORD add an admin. Use an address that's yours, since its mail can reset the password. If no admin can sign in, a new address adds another.
+- ORGANIZERS says who may start trips. It's the word `anyone`, or a comma-separated list of whole addresses and of domains, such as `@school.example, lead@club.example`. A domain matches only itself, and not its subdomains. Case, and spaces around an entry, don't matter, and a malformed entry stops the server from starting. Unset or blank, it means anyone while mail is only printed, and otherwise nobody. The site's staff and admins always may. Everyone else can still create an account, join by a link and be made a trip's organizer, and a change to the setting leaves existing trips as they are.
 - SMTP is the mail relay's HOST:PORT, and SMTP_LOGIN is user:password@HOST if it needs a login. MAIL_FROM is the sender's address, and SITE_URL is where a mail's links lead.
+
+People on a trip are trusted not to fill the server. There are no quotas, since one could refuse a tick, so don't set ORGANIZERS to `anyone` on a server that strangers can reach.

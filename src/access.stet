@@ -1,7 +1,7 @@
 // Who may see and do what. An export about a trip begins by getting a Viewer from here, and doesn't
 // test the user itself.
 import calls
-import server/backend { User }
+import server/backend { Tx, User }
 import server/private_rows { Reader }
 import server/store
 import ./account { name_of }
@@ -51,6 +51,14 @@ pub fn Viewer.is_organizer(self) -> Bool { @role is :organizer }
 pub fn Viewer.key(self, id: Str) -> (Text, Text) { (@trip_id, id) }
 
 // ## Trips
+
+pub fn check_may_start_trips(db: State, tx: Tx) {
+  if not db.may_start_trips(tx.role, tx.members.get(tx.user_id)?.name) {
+    fail calls.forbidden(
+      "This account can't start a trip. To join one, ask its organizer for the link."
+    )
+  }
+}
 
 // The user's place on each of their trips.
 pub fn places(db: State, user: User) -> List<Viewer> {

@@ -1,6 +1,10 @@
-import server/scenarios { TestClient, start }
-import ./account { joined, signed_in }
+import test_tabs
+import server/scenarios {
+  TestClient, as_user, checkpoint, mail_relay_address, run_command, send_sigterm, start, wait,
+}
+import ./account { joined, post_join, signed_in }
 import ./main { play }
+import ./people { invited }
 import ./pupils
 import ./rolls
 import ./team
@@ -39,6 +43,52 @@ test "only those whom the school allows can start a trip, but others can help to
     deputy.send(Server.pupils.add(trip_id, "Ava", deputy.id))
     deputy.send(Server.rolls.call(trip_id, 1, "Gate"))
     expect not starts_a_trip(other)
+  })
+}
+
+test "a refusal shows in the form, until the account is made staff" with scenarios, test_tabs {
+  play(() => {
+    start(["ORGANIZERS=@school.example"])
+    (clerk, id) = invited("clerk")
+    tab = clerk.open_tab("/")
+    tab.click("New trip")
+    tab.type("Trip name", "Zoo")
+    tab.type("Date", "2027-03-05")
+    tab.click("Create trip")
+    expect tab.is_visible(refusal)
+    signed_in("admin").send(Server.people.set_role(id, :staff))
+    expect starts_a_trip(signed_in("clerk"))
+  })
+}
+
+fn joined_by_printed_code(name: Str) -> TestClient {
+  since = checkpoint()
+  _ = post_join(name, none)
+  wait(20s)
+  mail = since.log_lines().filter_map(line => line.strip_prefix("mail:   ").map(it => Text(it)))
+  as_user(name).with_login(post_join(name, mail[0]))
+}
+
+test "with no setting, anyone starts trips only until mail is really sent" with scenarios {
+  scenarios.run(main.main, settings: ["SMTP=log"], () => {
+    ann = joined_by_printed_code("ann")
+    trip_id = new_trip(ann, "Zoo")
+    ann.send(Server.pupils.add(trip_id, "Ava", none))
+
+    start([
+      "SMTP={mail_relay_address("smtp")}",
+      "MAIL_FROM=app@example.com",
+      "SITE_URL=https://app.example",
+    ])
+    expect not starts_a_trip(ann)
+    ann.send(Server.rolls.call(trip_id, 1, "Gate"))
+
+    start(["ORGANIZERS=anyone"])
+    expect starts_a_trip(ann)
+
+    send_sigterm()
+    ended = run_command("ORGANIZERS=school.example")
+    expect ended.exit_code == 2 and ended.stderr.contains("school.example")
   })
 }
 

@@ -16,7 +16,7 @@ import ./state { database }
 import ./team
 import ./trips
 
-// Nothing here limits how much one user saves, which is an open question in NOTES.md.
+// Nothing here limits how much one user saves, since a quota could refuse a tick.
 pub fn config() -> http.Config {
   http.Config {
     logged_params: ["id"],  // The log shows each mutation's id, so it mustn't be a secret.

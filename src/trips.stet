@@ -39,6 +39,7 @@ export query one(user: User, db: State, trip_id: Text) -> TripSummary {
 }
 
 export mutation create(user: User, edit db: State, edit tx: Tx, details: TripDetails) -> Text {
+  access.check_may_start_trips(db, tx)
   trip_id = tx.new_id()
   db.trips.insert(trip_id, Trip { name: details.name, date: details.date, join_code: tx.new_id() })
   db.adults.insert((trip_id, user.id), Adult { role: :organizer })
