@@ -1,0 +1,98 @@
+import test_tabs { css }
+import server/scenarios
+import ./history
+import ./main { play }
+import ./pupils { PupilDetails, inhaler }
+import ./rolls
+import ./sightings
+import ./state { PupilName }
+import ./zoo { Zoo, zoo_trip }
+
+with scenarios
+
+// Returns the words that it's refused with, if it is.
+fn rename(trip: Zoo, name: Str, typed: Str) -> Text? {
+  details = PupilDetails {
+    ..trip.pupil(name).details,
+    name: PupilName.of(typed) else panic("that isn't a name"),
+  }
+
+  trip.describe(name, details) catch refusal { return refusal.message }
+  none
+}
+
+fn has_to_stay(name: Str) -> Text {
+  "{name} has been offered or seen, so the name has to stay. Add another child as a new pupil."
+}
+
+fn handovers_of(trip: Zoo) -> List<Text> {
+  trip.bo.client.send(Server.history.moves(trip.id, none)).lines.map(it => it.text)
+}
+
+fn history_of(trip: Zoo, pupil_id: Str) -> List<Text> {
+  trip.bo.client.send(Server.history.of_pupil(trip.id, pupil_id, none)).lines.map(it => it.text)
+}
+
+test "a child who is typed over another's name doesn't get their handover or their sighting" {
+  play(() => {
+    trip = zoo_trip()
+    trip.bo.send(trip.offer("Ava", trip.cy))
+    trip.cy.send(trip.accept("Ava"))
+    refusal = rename(trip, "Ava", "Eve")
+    expect handovers_of(trip) == ["Cy accepted Ava from Bo", "Bo offered Ava to Cy"]
+    expect refusal == has_to_stay("Ava")
+  })
+}
+
+test "swapping two names shows in History" with test_tabs {
+  play(() => {
+    trip = zoo_trip()
+    for (name, typed) in [("Ava", "Eve"), ("Dee", "Ava"), ("Eve", "Dee")] {
+      expect rename(trip, name, typed) is none
+    }
+
+    bo = trip.open(trip.bo, "/history")
+    expect not bo.is_visible("Everyone is still with their first adult.")
+    expect bo.texts(css(".timeline p"))
+      == ["Ann renamed Eve to Dee", "Ann renamed Dee to Ava", "Ann renamed Ava to Eve"]
+  })
+}
+
+test "each rename is logged, and earlier lines keep the name that they had" with test_tabs {
+  play(() => {
+    trip = zoo_trip()
+    ann = trip.open(trip.ann, "/pupils/{trip.pupil("Ava").id}")
+    for name in ["Eva", "Eve"] {
+      for press in ["Edit", "Name and notes"] { ann.click(press) }
+      ann.type("Name", name)
+      ann.click("Save")
+    }
+
+    renames: List<Text> = ["Ann renamed Eva to Eve", "Ann renamed Ava to Eva"]
+    expect ann.texts(css(".timeline p")) == renames + ["Ann listed Ava with Bo"]
+    expect ann.texts(css("main h1, .whereabouts h2, .whereabouts p"))
+      == ["Eve", "With Bo", "Not seen yet"]
+    ann.click("History")
+    expect ann.texts(css(".timeline p")) == renames
+  })
+}
+
+test "a pupil who has been offered or seen keeps their name, but their notes can change" {
+  play(() => {
+    trip = zoo_trip()
+    trip.bo.send(trip.offer("Ava", trip.cy))
+    trip.bo.send(trip.withdraw("Ava"))
+    trip.cy.send(Server.sightings.report(trip.id, trip.pupil("Ben").id))
+    for name in ["Ava", "Ben"] { expect rename(trip, name, "Eve") == has_to_stay(name) }
+
+    ava = trip.pupil("Ava").id
+    lines = history_of(trip, ava)
+    trip.describe("Ava", inhaler)
+    expect trip.pupil("Ava").details == inhaler and history_of(trip, ava) == lines
+    expect rename(trip, "Cal", "Callum") is none
+
+    trip.ann.send(Server.rolls.call(trip.id, 1, "Gate"))
+    expect rename(trip, "Ava", "Eve")
+      == "A roll has been called, so the name has to stay Ava. Add another child as a new pupil."
+  })
+}
