@@ -2,11 +2,11 @@
 // test the user itself.
 import calls
 import server/backend { Tx, User }
-import server/private_rows { Reader }
+import server/private_rows { Private, Reader }
 import server/store
 import ./account { name_of }
 import ./state {
-  Adult, Entry, JoinRequest, Profile, Pupil, PupilName, Roll, State, Tick, Trip, TripRole,
+  Adult, Entry, JoinRequest, Profile, Pupil, PupilName, Renaming, Roll, State, Tick, Trip, TripRole,
 }
 
 // An adult who is on a trip. Only this module can make one, so an export can't skip the check.
@@ -182,6 +182,10 @@ pub fn who_has(db: State, viewer: Viewer, pupil_id: Str, child: Pupil) -> Text {
 // The log also names pupils who have been taken off the list.
 pub fn pupil_name(db: State, viewer: Viewer, pupil_id: Str) -> PupilName {
   whole_profile(db, viewer, pupil_id).name
+}
+
+pub fn renaming(viewer: Viewer, stored: Private<Renaming>) -> Renaming {
+  stored.read(viewer.reader) else fail no_such_pupil()
 }
 
 // The care note is blank unless the viewer may read it.

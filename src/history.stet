@@ -50,6 +50,10 @@ fn line_for(db: State, viewer: Viewer, id: Str, entry: Entry) -> Line {
     :unticked(roll) => "{adult} took back {pupil}'s tick in roll {roll}"
     :spotted => "{adult} saw {pupil}"
     :taken_off(reason) => "{adult} took {pupil} off the list: {reason}"
+    :renamed(stored) => {
+      names = access.renaming(viewer, stored)
+      "{adult} renamed {names.old_name} to {names.new_name}"
+    }
   }
 
   Line { id, at: entry.at, text }

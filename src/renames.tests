@@ -6,7 +6,7 @@ import ./pupils { PupilDetails, inhaler }
 import ./rolls
 import ./sightings
 import ./state { PupilName }
-import ./zoo { Zoo, zoo_trip }
+import ./zoo { Zoo, zoo_trip, zoo_without_pupils }
 
 with scenarios
 
@@ -94,5 +94,91 @@ test "a pupil who has been offered or seen keeps their name, but their notes can
     trip.ann.send(Server.rolls.call(trip.id, 1, "Gate"))
     expect rename(trip, "Ava", "Eve")
       == "A roll has been called, so the name has to stay Ava. Add another child as a new pupil."
+  })
+}
+
+// ## Any morning
+
+// There are more names than pupils, so that one can pass from pupil to pupil.
+type Name = ava | ben | cal | dee
+type Press = edit_notes | offer | hand_over | report | list_afresh
+
+// `lines` is the pupil's history as it was first worded, with the oldest first.
+data Record { id: Text, name: Text, lines: List<Text>, is_offered_or_seen: Bool = false }
+
+fn listed(trip: Zoo, name: Str) -> Record {
+  trip.ann.send(Server.pupils.add(trip.id, name, trip.bo.id))
+  Record { id: trip.pupil(name).id, name, lines: ["Ann listed {name} with Bo"] }
+}
+
+fn Record.try_name(edit self, trip: Zoo, typed: Str) {
+  is_taken = trip.board(trip.ann).pupils.any(it => it.details.name == typed)
+  refusal = rename(trip, @name, typed)
+  if typed == @name {
+    expect refusal is none
+  } else if @is_offered_or_seen {
+    expect refusal == has_to_stay(@name)
+  } else if is_taken {
+    expect refusal == "Two pupils would be called {typed}. Add an initial to tell them apart."
+  } else {
+    expect refusal is none
+    @lines.push("Ann renamed {@name} to {typed}")
+    @name = typed
+  }
+}
+
+fn Record.apply(edit self, trip: Zoo, press: Press) {
+  name = copy @name
+  match press {
+    :edit_notes =>
+      trip.describe(name, PupilDetails { ..trip.pupil(name).details, care_note: "No nuts" })
+    :offer => {
+      trip.ann.send(trip.offer(name, trip.ann))
+      trip.ann.send(trip.decline(name))
+      @lines += ["Ann offered {name} to Ann", "Ann declined to take {name}"]
+    }
+    :hand_over => {
+      for (from, to) in [(trip.bo, trip.cy), (trip.cy, trip.bo)] {
+        from.send(trip.offer(name, to))
+        to.send(trip.accept(name))
+      }
+
+      @lines += ["Bo offered {name} to Cy", "Cy accepted {name} from Bo"]
+      @lines += ["Cy offered {name} to Bo", "Bo accepted {name} from Cy"]
+    }
+    :report => {
+      trip.cy.send(Server.sightings.report(trip.id, @id))
+      @lines.push("Cy saw {name}")
+    }
+    :list_afresh => {
+      trip.ann.send(trip.take_off(name, reason: "Wrong child"))
+      @lines.push("Ann took {name} off the list: Wrong child")
+    }
+  }
+
+  if press is :offer | :hand_over | :report { @is_offered_or_seen = true }
+}
+
+// Each step tries two names on one of the two pupils, and then presses something else.
+test "no line of a pupil's history is ever reworded, and every rename adds one" (
+  steps: [(Bool, [Name; 2], Press); 6],
+) {
+  set_time_limit(5m)
+  play(() => {
+    trip = zoo_without_pupils()
+    var records: List<Record> = [listed(trip, "ava"), listed(trip, "ben")]
+    for (is_second, names, press) in steps {
+      at = if is_second { 1 } else { 0 }
+      for name in names { records[at].try_name(trip, name.name) }
+      records[at].apply(trip, press)
+      if press is :list_afresh {
+        records.push(listed(trip, records[at].name))
+        records.swap(at, records.size - 1)
+      }
+
+      for record in records {
+        expect history_of(trip, record.id).reversed() == record.lines
+      }
+    }
   })
 }

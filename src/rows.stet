@@ -112,6 +112,10 @@ pub type Event =
   | unticked(roll: RollNumber)
   | spotted
   | taken_off(reason: Text)
+  | renamed(Private<Renaming>)
+
+// Like a profile, this belongs to its trip.
+pub data Renaming { old_name: PupilName, new_name: PupilName }
 
 pub data EntryIndexes { pupil: store.Index<(TripId, PupilId)> }
 

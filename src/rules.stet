@@ -1,7 +1,7 @@
 // The rules that state.stet holds every change to. Each compares the State before a change with the
 // State after it, and `user_id` is whoever made the change.
 import server/private_rows { Private }
-import ./state { Entry, Event, Profile, Roll, State, Tick }
+import ./state { Entry, Event, Roll, State, Tick }
 
 // ## Trips and their adults
 
@@ -220,20 +220,39 @@ pub fn pupils_stay_until_accounted_for(before: State, after: State) -> Bool {
   })
 }
 
+// ## Names and the past
+
 // The other rules know a pupil by an id, but adults go by the name. So a new name would give one
 // child's ticks, and their place among the missed, to another.
 pub fn rolls_fix_names(before: State, after: State) -> Bool {
-  after.profiles.all_changes(before.profiles, ((trip_id, _), was, now) => {
+  all_renames(before, after, (trip_id, _) => before.rolls.count_under(trip_id) == 0)
+}
+
+// It would give away their handovers and sightings too.
+pub fn offers_and_sightings_fix_names(before: State, after: State) -> Bool {
+  all_renames(before, after, (trip_id, id) => not before.was_offered_or_seen(trip_id, id))
+}
+
+// History reads these entries to give an earlier line the name that it had.
+pub fn renames_are_logged(before: State, after: State) -> Bool {
+  all_renames(before, after, (trip_id, id) => {
+    is_logged(before, after, trip_id, id, it => it is :renamed(_))
+  })
+}
+
+// `rule` is given the trip's id and the pupil's, for each name that the change replaced or removed.
+fn all_renames(before: State, after: State, rule: fn(Str, Str) -> Bool) -> Bool {
+  after.profiles.all_changes(before.profiles, ((trip_id, id), was, now) => {
     was is none
-      or before.rolls.count_under(trip_id) == 0
       or not after.trips.has(trip_id)
       or opened(now, trip_id)?.name == opened(was, trip_id)?.name
+      or rule(trip_id, id)
   })
 }
 
 // main.stet claims that only `State.rules` reaches this.
-fn opened(profile: Private<Profile>?, trip_id: Str) -> Profile? {
-  (try profile).read(private_rows.read_as(trip_id))
+fn opened<T: Copy + Owned>(row: Private<T>?, trip_id: Str) -> T? {
+  (try row).read(private_rows.read_as(trip_id))
 }
 
 // These rows may only go with their trip.
@@ -298,6 +317,11 @@ pub fn has_happened(before: State, after: State, trip_id: Str, entry: Entry) -> 
       before.ticks.has((trip_id, roll, id)) and not after.ticks.has((trip_id, roll, id))
     :spotted => was is not none
     :taken_off(_) => was is not none and now is none
+    :renamed(names) => stays
+      and opened(some(names), trip_id) is some(change)
+      and change.old_name != change.new_name
+      and opened(before.profiles.get((trip_id, id)), trip_id)?.name == change.old_name
+      and opened(after.profiles.get((trip_id, id)), trip_id)?.name == change.new_name
   }
 }
 

@@ -109,7 +109,7 @@ pub fn latest(db: State, viewer: Viewer, pupil_id: Str) -> Entry? {
         prove is_sighting(db, pupil_id, here)
         return entry
       }
-      :listed(_) | :offered(_) | :declined | :withdrawn | :taken_off(_) => {}
+      :listed(_) | :offered(_) | :declined | :withdrawn | :taken_off(_) | :renamed(_) => {}
     }
   }
 

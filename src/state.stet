@@ -188,6 +188,15 @@ pub State is saved_state.Stored {
     )
     proved require kept_names
 
+    kept_known_names = tx.keeps_rule(
+      "no pupil's name changes once they've been offered or seen",
+      rules.offers_and_sightings_fix_names(before, after),
+    )
+    proved require kept_known_names
+
+    kept_renames = tx.keeps_rule("each rename is logged", rules.renames_are_logged(before, after))
+    proved require kept_renames
+
     kept_past =
       tx.keeps_rule("ended rolls and the log never change", rules.the_past_is_fixed(before, after))
     proved require kept_past
@@ -287,4 +296,16 @@ pub fn State.is_organizer(self, trip_id: Str, user_id: Str) -> Bool {
 
 pub fn State.has_open_roll(self, trip_id: Str) -> Bool {
   @rolls.count_by(it => it.open, trip_id) > 0
+}
+
+pub fn State.was_offered_or_seen(self, trip_id: Str, pupil_id: Str) -> Bool {
+  claim result == any key: (TripId, Text) {
+    key.0 == trip_id
+      and @log.row(key) is some(entry)
+      and entry.pupil_id == pupil_id
+      and entry.event is :offered(_) | :accepted(_) | :ticked(_) | :spotted
+  }
+
+  entries = @log.all_with_key(it => it.pupil, (trip_id, pupil_id)).values()
+  entries.any(entry => entry.event is :offered(_) | :accepted(_) | :ticked(_) | :spotted)
 }

@@ -332,13 +332,55 @@ fn set_profile(edit db: State, pupil_id: Str, profile: Profile) {
   db.profiles.put(("zoo", pupil_id), Private("zoo", profile))
 }
 
+fn record_renaming(edit db: State, pupil_id: Str, old_name: PupilName, new_name: PupilName) {
+  record(edit db, "ann", pupil_id, :renamed(Private("zoo", Renaming { old_name, new_name })))
+}
+
+fn rename_ava(edit db: State) {
+  set_profile(edit db, "ava", Profile { name: "Eve" })
+  record_renaming(edit db, "ava", "Ava", "Eve")
+}
+
 test "no pupil's name changes once a roll has been called" {
   has_rolls = each(false, true)
   var before = if has_rolls { during_a_roll() } else { sample_state() }
   set_profile(edit before, "ava", Profile { name: "Ava" })
-  (noted, renamed) = (Profile { name: "Ava", care_note: "No nuts" }, Profile { name: "Eve" })
+  noted = Profile { name: "Ava", care_note: "No nuts" }
   expect is_allowed_from(before, "ann", db => set_profile(edit db, "ava", noted))
-  expect is_allowed_from(before, "ann", db => set_profile(edit db, "ava", renamed)) != has_rolls
+  expect is_allowed_from(before, "ann", db => rename_ava(edit db)) != has_rolls
+}
+
+test "no pupil's name changes once they've been offered or seen" {
+  var before = sample_state()
+  set_profile(edit before, "ava", Profile { name: "Ava" })
+  (pupil_id, event) =
+    (each("ava", "ben"), each(Event.listed("bo"), Event.offered("cy"), Event.spotted))
+  record(edit before, "bo", pupil_id, event)
+  expect is_allowed_from(before, "ann", db => rename_ava(edit db))
+    == (pupil_id == "ben" or event is :listed(_))
+}
+
+test "each rename is logged, with the right pupil and both names" {
+  var before = sample_state()
+  set_profile(edit before, "ava", Profile { name: "Ava" })
+  expect broken_rule(before, "ann", db => set_profile(edit db, "ava", Profile { name: "Eve" }))
+    == "each rename is logged"
+
+  names: List<PupilName> = ["Ava", "Eve"]
+  (pupil_id, saved, from, to) = (each("ava", "ben"), each(0, 1), each(0, 1), each(0, 1))
+  is_saved = is_allowed_from(before, "ann", db => {
+    set_profile(edit db, "ava", Profile { name: names[saved] })
+    record_renaming(edit db, pupil_id, names[from], names[to])
+  })
+
+  expect is_saved == (pupil_id == "ava" and (saved, from, to) == (1, 0, 1))
+}
+
+test "a pupil who has been taken off the list keeps their name" {
+  var before = sample_state()
+  set_profile(edit before, "ava", Profile { name: "Ava" })
+  take_off(edit before, "ann", "ava")
+  expect not is_allowed_from(before, "ann", db => rename_ava(edit db))
 }
 
 test "ended rolls and the log never change" {
