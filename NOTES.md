@@ -4,10 +4,9 @@
 The brief is silent on these. Each says what the app does for now.
 
 1. **Who takes over if a trip's only organizer can't sign in?** Nobody. If their phone is flat or their account is disabled, their pupils can't be ticked or handed over, and no roll can be called or ended. Pupils can still be offered to a disabled adult. The app could ask for a second organizer, or let an admin name one.
-2. **May a pupil's name be corrected once a roll has been called?** No, since the app can't tell a correction from another child, who would get the ticks. The pupil has to be taken off and listed afresh, and their notes typed again. Before the first roll, a name can be changed to any other, and that isn't logged, so swapping two names regroups those children with no handover. Renaming could be allowed at any time, and logged.
-3. **How are two adults with the same name told apart?** Only by the numbers on the Team screen, if they've given any. An offer can go to the wrong one, the log can't say which had a child, and nobody can change their name. An organizer could give each adult a name for the trip.
-4. **Should My group mark a pupil whom an ended roll missed?** It says that the roll is incomplete, but not that the child is one's own. Everyone and History name them.
-5. **Should a phone be told of a roll or an offer while the page isn't showing?** It isn't, and even the count in the tab's title waits until the page is shown again. That would take push notifications.
+2. **How are two adults with the same name told apart?** Only by the numbers on the Team screen, if they've given any. An offer can go to the wrong one, the log can't say which had a child, and nobody can change their name. An organizer could give each adult a name for the trip.
+3. **Should My group mark a pupil whom an ended roll missed?** It says that the roll is incomplete, but not that the child is one's own. Everyone and History name them.
+4. **Should a phone be told of a roll or an offer while the page isn't showing?** It isn't, and even the count in the tab's title waits until the page is shown again. That would take push notifications.
 
 ## Rules that always hold
 1. Every pupil has exactly one responsible adult, who is on the trip.
@@ -16,12 +15,13 @@ The brief is silent on these. Each says what the app does for now.
 4. A pupil is ticked only during the roll that the tick is for, and only by whoever is responsible for them at that moment. While the roll is open, the tick can be taken back, but only by whoever made it or by the pupil's present adult.
 5. A roll is complete only when every pupil on the list has been ticked since it began. It begins with nobody ticked, its start is never rewritten, and its number is never used again. However it ends, it's complete if everyone was ticked, and otherwise it keeps the names of exactly those who weren't.
 6. Nobody is taken off the list during a roll, or, short of deleting the trip, in the middle of a handover.
-7. A roll that has ended never changes, and nor does the log. They go only when the whole trip is deleted. Each entry is in its maker's name and says what happened, and every move, tick, tick taken back and removal from the list has one. Once a trip has had a roll called, no pupil's name changes.
+7. A roll that has ended never changes, and nor does the log. They go only when the whole trip is deleted. Each entry is in its maker's name and says what happened, and every move, tick, tick taken back, rename and removal from the list has one.
 8. Only an organizer changes the trip, lets adults in, lists pupils, and calls or ends a roll.
 9. No screen says that everyone was ticked in a roll that missed someone.
 10. Every pupil whom the latest roll missed is named on the Everyone screen.
 11. Only someone whom the school allows can start a trip. That's whoever ORGANIZERS names, and the site's staff and admins.
-12. Each kind of person sees and does only this:
+12. Whatever the record says about one child never comes to be about another. No pupil's name changes once their trip has had a roll called, or once they've ever been offered or seen. Every other rename is logged, and earlier lines keep the name that they had.
+13. Each kind of person sees and does only this:
 
 | Who | Sees | Does |
 |-|-|-|
@@ -50,6 +50,8 @@ The brief is silent on these. Each says what the app does for now.
 - A tick lasts through a handover. Accepting a pupil counts as seeing them, but not as a tick.
 - A pupil was last seen by whoever last ticked them, accepted them or reported seeing them. A tick that was taken back doesn't count.
 - Two pupils on a trip can't have the same name, whatever its case, its kind of space or apostrophe, or its invisible marks, since a roll couldn't tell them apart.
+- A rename is refused for a roll first, then for an offer or a sighting, and then for a name that's in use. One that works shows as "Ann renamed Ava to Eve", in the pupil's history and among History's handovers. It isn't a sighting, and the pupil keeps their adult and their notes.
+- A pupil's description and care note can be edited at any time, and that isn't logged. Nor is a change that only adds spaces around the name.
 - "Share out evenly" gives each new pupil to the adult who has the fewest, organizers included.
 - A trip has at most 500 pupils.
 - Taking a pupil off the list removes their description and care note. Their name stays in the log.

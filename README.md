@@ -24,7 +24,7 @@ These are proved of every change that the server can make, and are checked again
 - A roll begins when it's called, with the next number and with nobody ticked. Its start is never rewritten, and it goes only with its trip.
 - A tick is saved only in a roll that's already open, by whoever has the pupil at that moment, and in their name. Only its maker or the pupil's present adult takes it back.
 - A roll is saved as complete only if every pupil on the list has a tick in it, and so has been ticked since it began. An incomplete one records exactly the pupils who had none.
-- Once a trip has had a roll called, no pupil's name changes, so a tick or a place among the missed can't pass to another child.
+- No pupil's name changes once their trip has had a roll called, or once the log has an offer or a sighting of them. So a tick, a place among the missed, or a logged handover or sighting can't pass to another child. Every other rename is logged, with the old name and the new.
 - Nobody is taken off the list during a roll, or, short of deleting the trip, during a handover. Taking a pupil off blanks their description and care note.
 - A log entry is in the name of the adult who made the change, has its time, and says what it did. Every move, tick, tick taken back and removal from the list has one.
 - Ended rolls, their ticks and the log's entries never change until their trip is deleted, which leaves none of its rows.
@@ -40,13 +40,13 @@ Whenever the server sends the board, which the day's screens draw from, it's pro
 - Who saw each last, and when: the log's newest acceptance, report, or tick that wasn't taken back.
 - The latest roll's outcome and count, and just the pupils whom it has yet to count or recorded as missed, even one who has since been taken off the list. None of those is sent as ticked.
 
-It's also proved that, apart from the rules above, only an adult on a trip gets the key to its pupils' names and notes, and that only two functions open them. A care note makes no difference to what those answer or refuse, except for an organizer, the pupil's adult or their receiver, and the one that reads a whole profile always gives them the note (src/privacy.stet).
+It's also proved that, apart from the rules above, only an adult on a trip gets the key to its pupils' names and notes, and that only three functions open them, one of which only reads the names in a rename. A care note makes no difference to what the other two answer or refuse, except for an organizer, the pupil's adult or their receiver, and the one that reads a whole profile always gives them the note (src/privacy.stet).
 
 ### Where the proofs stop
 - They end at what the server's functions return, and say nothing of the page, or of a call that panics.
 - They take Stet's store and sign-in on trust, and that a later log entry gets a later id.
 - The rules are about changes. Of the rows that an earlier release saved, a start checks only that each pupil's adult and receiver are on the trip, and that each tick has its roll, which doesn't record that pupil as missed.
-- They know a pupil by an id. Until the first roll, an organizer can change whose name that id has, and the log's entries then show the new name.
+- They know a pupil by an id. Until a pupil is offered or seen, or a roll is called, an organizer can type another child's name over theirs, and that child gets their adult and their notes. A rename that an earlier release saved wasn't logged, so the lines before it show the newer name.
 - They set no limit on what's saved, and a server that's full refuses even a tick.
 - Nothing can show that an adult really saw a child.
 
@@ -59,12 +59,13 @@ Only staff can set the name on someone else's account. A change that breaks that
 - Reading ORGANIZERS, and matching an address against it, over random lists of addresses and domains that look alike (src/organizers.tests).
 - That offering, the board and the other calls work when they should. Random presses by three adults are compared with a plain model of the brief, both one at a time and three at once (src/whole_day.tests).
 - That listing, offering, declining, withdrawing and reporting each add their entry to the log, and how History words it.
+- That a rename works when it should, and that earlier lines keep the name that they had, over random renames and handovers (src/renames.tests).
 - Pupils' names and notes on the board, who took a missed pupil off the list and why, and most of the other rules in NOTES.md.
 - Everything that the page shows, and which call each button makes.
 - That the Everyone screen names each pupil whom the latest roll missed, even one who has since been taken off the list, and doesn't then say that everyone was ticked. It's compared with a plain record, over random rolls and changes to the list (src/missed_pupils.tests).
 - That no whole reply gives a stranger anything of a trip, or gives a chaperone another group's care note (src/access.tests).
 - That each of a trip's calls refuses an adult who has been removed, has left or is still waiting, and an organizer's calls refuse one who has been demoted (src/outsiders.tests). That covers the three tries which the access test reports that it couldn't make.
-- Stale screens, lost replies, restarts and crashes, and a roll of 500 pupils on the built server. Three races between two people are each run from 128 seeds, with `--thorough`.
+- Stale screens, lost replies, restarts and crashes, and a roll of 500 pupils on the built server. Four races between two people are each run from 128 seeds, with `--thorough`.
 
 ## Finding your way
 

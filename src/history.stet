@@ -41,7 +41,8 @@ export query moves(user: User, db: State, trip_id: Text, before: Text?) -> Lines
 fn line_for(db: State, viewer: Viewer, id: Str, entry: Entry) -> Line {
   (adult, pupil) = (name_of(db, entry.adult_id), access.pupil_name(db, viewer, entry.pupil_id))
   text: Text = match entry.event {
-    :listed(adult_id) => "{adult} listed {pupil} with {name_of(db, adult_id)}"
+    :listed(adult_id) =>
+      "{adult} listed {listed_name(db, viewer, entry.pupil_id)} with {name_of(db, adult_id)}"
     :offered(receiver_id) => "{adult} offered {pupil} to {name_of(db, receiver_id)}"
     :accepted(giver_id) => "{adult} accepted {pupil} from {name_of(db, giver_id)}"
     :declined => "{adult} declined to take {pupil}"
@@ -57,6 +58,17 @@ fn line_for(db: State, viewer: Viewer, id: Str, entry: Entry) -> Line {
   }
 
   Line { id, at: entry.at, text }
+}
+
+// Only a pupil's listing and their renames can come before a rename, so no other line needs an
+// earlier name.
+fn listed_name(db: State, viewer: Viewer, pupil_id: Str) -> Text {
+  var name: Text = access.pupil_name(db, viewer, pupil_id)
+  for row in access.pupil_log(db, viewer, pupil_id) {
+    if row.value().event is :renamed(stored) { name = access.renaming(viewer, stored).old_name }
+  }
+
+  name
 }
 
 pub data ListedRoll { roll: RollSummary, uncounted_names: List<Text> }

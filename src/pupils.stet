@@ -5,7 +5,7 @@ import server/backend { Tx, User }
 import server/private_rows { Private }
 import ./access { Viewer }
 import ./log
-import ./state { Note, Profile, Pupil, PupilName, State }
+import ./state { Note, Profile, Pupil, PupilName, Renaming, State }
 import ./team
 
 // Every adult's phone is sent the whole list, so it can't be endless.
@@ -61,6 +61,7 @@ fn least_busy_adult(db: State, viewer: Viewer) -> Text {
 export mutation update(
   user: User,
   edit db: State,
+  edit tx: Tx,
   trip_id: Text,
   pupil_id: Text,
   change: Edit<PupilDetails>,
@@ -71,7 +72,13 @@ export mutation update(
 
   // A name that an earlier release accepted mustn't keep a care note from being saved.
   if details.name != saved.name {
-    details.name = new_name(db, viewer, saved.name, details.name)
+    details.name = tidy_name(details.name) else fail calls.invalid("Enter a name.", field: "name")
+  }
+
+  if details.name != saved.name {
+    names = Renaming { old_name: saved.name, new_name: details.name }
+    check_renaming(db, viewer, pupil_id, names)
+    log.record(edit db, edit tx, viewer, pupil_id, :renamed(Private(trip_id, names)))
   }
 
   PupilDetails { name, description, care_note } = details
@@ -79,16 +86,21 @@ export mutation update(
   details
 }
 
-fn new_name(db: State, viewer: Viewer, old_name: Str, typed: Str) -> PupilName {
-  name = tidy_name(typed) else fail calls.invalid("Enter a name.", field: "name")
-  if name != old_name and db.rolls.count_under(viewer.trip_id) != 0 {
+fn check_renaming(db: State, viewer: Viewer, pupil_id: Str, names: Renaming) {
+  Renaming { old_name, new_name } = names
+  if db.rolls.count_under(viewer.trip_id) != 0 {
     fail calls.invalid(
       "A roll has been called, so the name has to stay {old_name}. Add another child as a new pupil."
     )
   }
 
-  check_distinct(names_in_use(db, viewer).filter(it => it != old_name), [name], field: none)
-  name
+  if db.was_offered_or_seen(viewer.trip_id, pupil_id) {
+    fail calls.invalid(
+      "{old_name} has been offered or seen, so the name has to stay. Add another child as a new pupil."
+    )
+  }
+
+  check_distinct(names_in_use(db, viewer).filter(it => it != old_name), [new_name], field: none)
 }
 
 // `seen_adult_id` is the adult that the organizer believes has the pupil.

@@ -1,3 +1,6 @@
+import calls { Edit }
+import sim
+import tasks
 import test_tabs { css }
 import server/scenarios
 import ./history
@@ -94,6 +97,30 @@ test "a pupil who has been offered or seen keeps their name, but their notes can
     trip.ann.send(Server.rolls.call(trip.id, 1, "Gate"))
     expect rename(trip, "Ava", "Eve")
       == "A roll has been called, so the name has to stay Ava. Add another child as a new pupil."
+  })
+}
+
+test "if a pupil is renamed just as they're seen, the rename comes first or is refused" (
+  _order: sim.Seed,
+) {
+  set_time_limit(5m)
+  play(() => {
+    trip = zoo_trip()
+    ava = trip.pupil("Ava")
+    change = Edit.of(ava.details, PupilDetails { ..ava.details, name: "Eva" })
+    requests = [
+      trip.ann.client.new_call(Server.pupils.update(trip.id, ava.id, change)),
+      trip.cy.client.new_call(Server.sightings.report(trip.id, ava.id)),
+    ]
+
+    statuses = simulate(only: [], () => tasks.map_index(2, i => requests[i].send().status()))
+    if statuses == [200, 200] {
+      expect history_of(trip, ava.id)
+        == ["Cy saw Eva", "Ann renamed Ava to Eva", "Ann listed Ava with Bo"]
+    } else {
+      expect statuses == [400, 200]
+      expect history_of(trip, ava.id) == ["Cy saw Ava", "Ann listed Ava with Bo"]
+    }
   })
 }
 
