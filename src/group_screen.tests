@@ -1,4 +1,4 @@
-import test_tabs { css }
+import test_tabs { BrowserTab, css }
 import server/scenarios { wait }
 import ./main { play }
 import ./pupils { inhaler }
@@ -75,6 +75,37 @@ test "a tick that's overtaken by a new roll isn't counted in it" {
     trip.ann.send(Server.rolls.call(trip.id, 2, "Lunch"))
     wait(3s)
     expect cy.is_visible("Roll 1 has already ended.") and not cy.is_checked("Tick Dee")
+  })
+}
+
+// The heading and what's under it, and then each pupil's name and any mark that they have in red.
+pub fn my_group(tab: BrowserTab) -> List<Text> {
+  tab.texts(css(".mine hgroup > *, .mine .pupil-link, .mine li .danger"))
+}
+
+test "an adult is told which of their own pupils an ended roll missed" {
+  play(() => {
+    trip = zoo_in_a_roll()
+    trip.bo.send(trip.tick("Ava"))
+    trip.cy.send(trip.tick("Dee"))
+    trip.ann.send(Server.rolls.end_early(trip.id, 1))
+    (bo, cy, mark) = (trip.open(trip.bo), trip.open(trip.cy), "Not counted in roll 1")
+    expect my_group(bo)
+      == ["You have 3 pupils", "2 of yours weren't counted.", "Ava", "Ben", mark, "Cal", mark]
+    expect my_group(cy) == ["You have 1 pupil", "Dee"]
+
+    trip.bo.send(trip.offer("Cal", trip.cy))
+    trip.cy.send(trip.accept("Cal"))
+    trip.ann.send(Server.pupils.add(trip.id, "Fay", trip.bo.id))
+    wait(2s)
+    expect my_group(bo)
+      == ["You have 3 pupils", "1 of yours wasn't counted.", "Ava", "Ben", mark, "Fay"]
+    expect my_group(cy) == ["You have 2 pupils", "1 of yours wasn't counted.", "Cal", mark, "Dee"]
+
+    trip.ann.send(Server.rolls.call(trip.id, 2, "Lunch"))
+    wait(2s)
+    expect my_group(bo) == ["You have 3 pupils", "3 left. Tick each as you see them."]
+    expect my_group(cy) == ["You have 2 pupils", "2 left. Tick each as you see them."]
   })
 }
 
