@@ -1,11 +1,14 @@
 // Rolls miss any pupils, and the list then changes in any way. At each stage, a chaperone's open
-// Everyone screen has to agree with a plain record of who was counted.
+// Everyone screen has to agree with a plain record of who was counted, and so does each adult's My
+// group screen.
 import test_tabs { BrowserTab, css }
 import server/scenarios { wait }
+import ./group_screen { my_group }
 import ./main { play }
 import ./overview_screen { everyone_was_ticked, not_yet_counted }
 import ./pupils { Reason }
 import ./rolls
+import ./sightings
 import ./team
 import ./zoo { Zoo, zoo_without_pupils }
 
@@ -88,6 +91,99 @@ test "the Everyone screen says just whom the latest roll missed, however the lis
       for (organizer, child) in round.changes {
         change_list(trip, edit records, organizer, child)
         expect_screen_matches(bo, records)
+      }
+    }
+  })
+}
+
+// ## My group
+
+type Grownup = ann | bo | cy
+
+// A child who is offered stays in mid-handover until their next press.
+type Press = offer | accept | report | list_afresh
+
+data Outing { is_ticked: [Bool; 3], presses: [(Child, Press, Grownup); 5] }
+
+// There's one for each Child, in order.
+data Placing { adult: Int, is_offered: Bool = false, is_missed: Bool = false }
+
+fn expect_groups_match(tabs: [BrowserTab], placings: [Placing], roll: Int) {
+  wait(2s)
+  for adult, tab in tabs {
+    var rows = List<Text>(), missed = 0
+    for child in Child.all {
+      placing = placings[Int(child)]
+      if placing.adult != adult { continue }
+      rows.push(child.full_name)
+      if placing.is_missed {
+        rows.push("Not counted in roll {roll}")
+        missed += 1
+      }
+    }
+
+    if missed == 1 { rows.insert(0, "1 of yours wasn't counted.") }
+    if missed > 1 { rows.insert(0, "{missed} of yours weren't counted.") }
+    if rows.is_empty() {
+      rows.push("If someone hands you a pupil, they'll appear here for you to accept.")
+    }
+
+    expect my_group(tab)[1..] == rows
+  }
+}
+
+fn Placing.apply(edit self, trip: Zoo, name: Str, press: Press, adult: Int) {
+  people = [trip.ann, trip.bo, trip.cy]
+  if @is_offered { trip.ann.send(trip.withdraw(name)) }
+  @is_offered = false
+  match press {
+    :offer | :accept if adult == @adult => {}
+    :offer => {
+      trip.ann.send(trip.offer(name, people[adult]))
+      @is_offered = true
+    }
+    :accept => {
+      trip.ann.send(trip.offer(name, people[adult]))
+      people[adult].send(trip.accept(name))
+      @adult = adult
+    }
+    :report => people[adult].send(Server.sightings.report(trip.id, trip.pupil(name).id))
+    :list_afresh => {
+      trip.ann.send(trip.take_off(name))
+      trip.ann.send(Server.pupils.add(trip.id, name, people[adult].id))
+      (@adult, @is_missed) = (adult, false)
+    }
+  }
+}
+
+test "each adult's screen marks just their own pupils whom the latest roll missed" (
+  outings: [Outing; 2],
+) with scenarios, test_tabs {
+  set_time_limit(5m)
+  play(() => {
+    trip = zoo_without_pupils()
+    people = [trip.ann, trip.bo, trip.cy]
+    trip.ann.send(Server.pupils.add(trip.id, "ava\nÉmile\nZoe", trip.bo.id))
+    var placings = List.filled(3, Placing { adult: Int(Grownup.bo) })
+    tabs = people.map(person => trip.open(person))
+    for earlier, outing in outings {
+      trip.ann.send(Server.rolls.call(trip.id, earlier + 1, ""))
+      for at, child in Child.all {
+        placings[at].is_missed = not outing.is_ticked[at]
+        if outing.is_ticked[at] { people[placings[at].adult].send(trip.tick(child.full_name)) }
+      }
+
+      wait(2s)
+      for tab in tabs {
+        expect not tab.screen().contains("Not counted in")
+          and not tab.screen().contains("n't counted")
+      }
+
+      trip.ann.send(Server.rolls.end_early(trip.id, earlier + 1))
+      expect_groups_match(tabs, placings, earlier + 1)
+      for (child, press, adult) in outing.presses {
+        placings[Int(child)].apply(trip, child.full_name, press, Int(adult))
+        expect_groups_match(tabs, placings, earlier + 1)
       }
     }
   })
