@@ -5,8 +5,7 @@ The brief is silent on these. Each says what the app does for now.
 
 1. **Who takes over if a trip's only organizer can't sign in?** Nobody. If their phone is flat or their account is disabled, their pupils can't be ticked or handed over, and no roll can be called or ended. Pupils can still be offered to a disabled adult. The app could ask for a second organizer, or let an admin name one.
 2. **How are two adults with the same name told apart?** Only by the numbers on the Team screen, if they've given any. An offer can go to the wrong one, the log can't say which had a child, and nobody can change their name. An organizer could give each adult a name for the trip.
-3. **Should My group mark a pupil whom an ended roll missed?** It says that the roll is incomplete, but not that the child is one's own. Everyone and History name them.
-4. **Should a phone be told of a roll or an offer while the page isn't showing?** It isn't, and even the count in the tab's title waits until the page is shown again. That would take push notifications.
+3. **Should a phone be told of a roll or an offer while the page isn't showing?** It isn't, and even the count in the tab's title waits until the page is shown again. That would take push notifications.
 
 ## Rules that always hold
 1. Every pupil has exactly one responsible adult, who is on the trip.
@@ -18,7 +17,7 @@ The brief is silent on these. Each says what the app does for now.
 7. A roll that has ended never changes, and nor does the log. They go only when the whole trip is deleted. Each entry is in its maker's name and says what happened, and every move, tick, tick taken back, rename and removal from the list has one.
 8. Only an organizer changes the trip, lets adults in, lists pupils, and calls or ends a roll.
 9. No screen says that everyone was ticked in a roll that missed someone.
-10. Every pupil whom the latest roll missed is named on the Everyone screen.
+10. Every pupil whom the latest roll missed is named on the Everyone screen. Each who is still listed is also marked on their own adult's My group screen.
 11. Only someone whom the school allows can start a trip. That's whoever ORGANIZERS names, and the site's staff and admins.
 12. Whatever the record says about one child never comes to be about another. No pupil's name changes once their trip has had a roll called, or once they've ever been offered or seen. Every other rename is logged, and earlier lines keep the name that they had.
 13. Each kind of person sees and does only this:
@@ -42,6 +41,7 @@ The brief is silent on these. Each says what the app does for now.
 - Everyone sees at once when the last pupil is ticked, but the roll stays open until an organizer ends it, so that a mistaken last tick can be taken back.
 - An organizer takes a pupil who is off sick, or is collected early, off the list, with a reason. A roll that finds someone absent has to be ended as incomplete first.
 - "Not yet counted" shows the pupils on the list who have no tick in the latest roll. After them, in name order, is a line for each pupil whom that roll missed and who has since been taken off, with who did that and why. Such a line has no phone button, doesn't add to the heading's number, and goes when the next roll is called.
+- Once the latest roll has ended, My group marks each pupil whom it missed with "Not counted in roll 1", in red, and says "1 of yours wasn't counted." or "2 of yours weren't counted." under its heading. The mark moves when a handover is accepted, stays after a sighting, and goes when the next roll is called. A pupil who was listed after the roll ended has none.
 - "Everyone was ticked in the latest roll." shows only when that roll missed nobody, and every pupil now on the list has a tick in it.
 - An organizer may offer a pupil who is in someone else's care, even to themselves, so that one flat phone can't strand a group. The receiver still has to accept, and the log names who offered.
 - Pupils are regrouped only by handovers, even before the day. One who was listed with the wrong adult can also be taken off and listed afresh, as a new pupil, and the log shows that.

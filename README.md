@@ -63,6 +63,7 @@ Only staff can set the name on someone else's account. A change that breaks that
 - Pupils' names and notes on the board, who took a missed pupil off the list and why, and most of the other rules in NOTES.md.
 - Everything that the page shows, and which call each button makes.
 - That the Everyone screen names each pupil whom the latest roll missed, even one who has since been taken off the list, and doesn't then say that everyone was ticked. It's compared with a plain record, over random rolls and changes to the list (src/missed_pupils.tests).
+- That each adult's My group screen marks and counts just their own pupils whom the latest roll missed, over random rolls, handovers and sightings (the same file).
 - That no whole reply gives a stranger anything of a trip, or gives a chaperone another group's care note (src/access.tests).
 - That each of a trip's calls refuses an adult who has been removed, has left or is still waiting, and an organizer's calls refuse one who has been demoted (src/outsiders.tests). That covers the three tries which the access test reports that it couldn't make.
 - Stale screens, lost replies, restarts and crashes, and a roll of 500 pupils on the built server. Four races between two people are each run from 128 seeds, with `--thorough`.

@@ -60,6 +60,7 @@ view FirstSteps(trip_id: Str) {
 view MyPupils(trip_id: Str, now: Board) {
   live mine = now.pupils.filter(pupil => pupil.adult.is_me)
   live open_roll = if now.roll?.outcome == :open { now.roll?.number } else { none }
+  live ended_roll = if @open_roll is none { now.roll?.number } else { none }
   live left = @mine.count(pupil => pupil.is_uncounted)
   live arriving = now.pupils.count(is_coming_to_me)
   var offering: PupilCard? = none
@@ -78,6 +79,10 @@ view MyPupils(trip_id: Str, now: Board) {
         <p class="danger">"{@left} left. Tick each as you see them."</p>
       } else if @open_roll is not none {
         <p class="success">"All of yours are counted."</p>
+      } else if @left == 1 {
+        <p class="danger">"1 of yours wasn't counted."</p>
+      } else if @left > 1 {
+        <p class="danger">"{@left} of yours weren't counted."</p>
       }
     </hgroup>
     <ul>
@@ -86,6 +91,7 @@ view MyPupils(trip_id: Str, now: Board) {
           trip_id={trip_id}
           pupil={pupil}
           open_roll={@open_roll}
+          ended_roll={@ended_roll}
           on.hand_over={@offering = pupil}
         />
       }
@@ -102,13 +108,13 @@ view MyPupils(trip_id: Str, now: Board) {
   }
 }
 
-view PupilRow(trip_id: Str, pupil: PupilCard, open_roll: Int?, on.hand_over) {
+view PupilRow(trip_id: Str, pupil: PupilCard, open_roll: Int?, ended_roll: Int?, on.hand_over) {
   <li class.ticked={open_roll is not none and not pupil.is_uncounted}>
     <div class="line">
       if open_roll is some(number) {
         <TickBox trip_id={trip_id} number={number} pupil={pupil}/>
       } else {
-        <PupilLine trip_id={trip_id} pupil={pupil}/>
+        <PupilLine trip_id={trip_id} pupil={pupil} ended_roll={ended_roll}/>
       }
       if pupil.handover is none {
         <button
@@ -127,11 +133,15 @@ view PupilRow(trip_id: Str, pupil: PupilCard, open_roll: Int?, on.hand_over) {
   </li>
 }
 
-view PupilLine(trip_id: Str, pupil: PupilCard) {
+view PupilLine(trip_id: Str, pupil: PupilCard, ended_roll: Int?) {
   <div class="pupil">
     <Avatar name={pupil.details.name}/>
     <span class="words">
-      <PupilLink trip_id={trip_id} pupil={pupil}/><small><LastSeen pupil={pupil}/></small>
+      <PupilLink trip_id={trip_id} pupil={pupil}/>
+      if pupil.is_uncounted and ended_roll is some(number) {
+        <span class="danger">"Not counted in roll {number}"</span>
+      }
+      <small><LastSeen pupil={pupil}/></small>
     </span>
   </div>
 }
