@@ -1,7 +1,7 @@
-import test_tabs { css }
+import test_tabs { BrowserTab, css }
 import server/scenarios { wait }
 import ./main { play }
-import ./zoo { zoo_in_a_roll, zoo_trip }
+import ./zoo { Zoo, zoo_in_a_roll, zoo_trip }
 
 with scenarios, test_tabs
 
@@ -67,5 +67,31 @@ test "a long history goes on to an older page" {
     expect bo.count(css(".timeline p")) == 50
     bo.click("Older")
     expect bo.texts(css(".timeline p")) == ["Cy declined to take Ava", "Bo offered Ava to Cy"]
+  })
+}
+
+fn call_rolls(trip: Zoo, first: Int, last: Int) {
+  for number in first..=last { trip.ann.send(Server.rolls.call(trip.id, number, "")) }
+}
+
+fn expect_rolls(tab: BrowserTab, newest: Int, oldest: Int) {
+  expect tab.texts(css(".rolls strong"))
+    == List.filled_by(newest - oldest + 1, i => Text("Roll {newest - i}"))
+  expect tab.is_visible("Older rolls") == (oldest > 1)
+}
+
+test "the rolls are shown 20 at a time, beginning with the newest" {
+  play(() => {
+    trip = zoo_trip()
+    call_rolls(trip, 1, 20)
+    bo = trip.open(trip.bo, "/history")
+    expect_rolls(bo, 20, 1)
+    call_rolls(trip, 21, 41)
+    wait(2s)
+    expect_rolls(bo, 41, 22)
+    bo.click("Older rolls")
+    expect_rolls(bo, 21, 2)
+    bo.click("Older rolls")
+    expect_rolls(bo, 1, 1)
   })
 }
