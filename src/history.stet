@@ -75,6 +75,9 @@ pub data ListedRoll { roll: RollSummary, uncounted_names: List<Text> }
 
 // The newest roll comes first.
 export query all_rolls(user: User, db: State, trip_id: Text) -> List<ListedRoll> {
+  // However long the trip has gone on, a phone isn't sent more than this.
+  claim if succeeds { result.size <= 20 }
+
   viewer = access.adult(db, user, trip_id)
   db.rolls.keys_in(:under(viewer.trip_id)).reversed().filter_map(key => {
     roll = try rolls.summary(db, viewer, key.1)
