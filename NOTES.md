@@ -55,6 +55,7 @@ The brief is silent on these. Each says what the app does for now.
 - "Share out evenly" gives each new pupil to the adult who has the fewest, organizers included.
 - A trip has at most 500 pupils.
 - Taking a pupil off the list removes their description and care note. Their name stays in the log.
+- History shows the newest 20 rolls, with an "Older rolls" link while there are more. Its rolls and its handovers go back separately.
 - A form that opens over a screen closes on Cancel or Escape, which drop what was typed. A tap beside it does nothing.
 - A trip's date only sorts the list of trips. Everything still works after it, since coaches run late.
 - Deleting a trip removes it and all its records for everyone, and is refused during a roll.

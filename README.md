@@ -40,6 +40,8 @@ Whenever the server sends the board, which the day's screens draw from, it's pro
 - Who saw each last, and when: the log's newest acceptance, report, or tick that wasn't taken back.
 - The latest roll's outcome and count, and just the pupils whom it has yet to count or recorded as missed, even one who has since been taken off the list. None of those is sent as ticked.
 
+History is proved to be sent at most 20 rolls at a time, newest first, each with its saved outcome and count. Its pages skip no roll, and repeat none. The names of those whom each missed are only tested.
+
 It's also proved that, apart from the rules above, only an adult on a trip gets the key to its pupils' names and notes, and that only three functions open them, one of which only reads the names in a rename. A care note makes no difference to what the other two answer or refuse, except for an organizer, the pupil's adult or their receiver, and the one that reads a whole profile always gives them the note (src/privacy.stet).
 
 ### Where the proofs stop
@@ -66,7 +68,7 @@ Only staff can set the name on someone else's account. A change that breaks that
 - That each adult's My group screen marks and counts just their own pupils whom the latest roll missed, over random rolls, handovers and sightings (the same file).
 - That no whole reply gives a stranger anything of a trip, or gives a chaperone another group's care note (src/access.tests).
 - That each of a trip's calls refuses an adult who has been removed, has left or is still waiting, and an organizer's calls refuse one who has been demoted (src/outsiders.tests). That covers the three tries which the access test reports that it couldn't make.
-- Stale screens, lost replies, restarts and crashes, and a roll of 500 pupils on the built server. Four races between two people are each run from 128 seeds, with `--thorough`.
+- Stale screens, lost replies, restarts and crashes, and, on the built server, a roll of 500 pupils and a history of 600 rolls. Four races between two people are each run from 128 seeds, with `--thorough`.
 
 ## Finding your way
 

@@ -73,15 +73,40 @@ fn listed_name(db: State, viewer: Viewer, pupil_id: Str) -> Text {
 
 pub data ListedRoll { roll: RollSummary, uncounted_names: List<Text> }
 
-// The newest roll comes first.
-export query all_rolls(user: User, db: State, trip_id: Text) -> List<ListedRoll> {
+// The newest roll comes first. `older` is what to pass as `newest` for the next page.
+pub data RollPage { rolls: List<ListedRoll>, older: RollNumber? }
+
+pub type RollNumber = Int where it >= 1
+
+const rolls_per_page = 20
+
+// With no `newest`, the page begins at the latest roll.
+export query roll_page(user: User, db: State, trip_id: Text, newest: RollNumber?) -> RollPage {
   // However long the trip has gone on, a phone isn't sent more than this.
-  claim if succeeds { result.size <= 20 }
+  claim if succeeds { result.rolls.size <= 20 }
+
+  // A page goes back one roll at a time, and the next one begins where it stops.
+  spec top = min(newest else db.rolls.count_under(trip_id), db.rolls.count_under(trip_id))
+  claim if succeeds { result.rolls.size == min(top, 20) }
+  claim if succeeds {
+    every i, listed in result.rolls { rolls.sums_up(db, trip_id, top - i, listed.roll) }
+  }
+
+  claim if succeeds {
+    if top > 20 { result.older == top - 20 } else { result.older is none }
+  }
 
   viewer = access.adult(db, user, trip_id)
-  db.rolls.keys_in(:under(viewer.trip_id)).reversed().filter_map(key => {
-    roll = try rolls.summary(db, viewer, key.1)
-    names: List<Text> = roll.uncounted.map(id => Text(access.pupil_name(db, viewer, id)))
-    some(ListedRoll { roll, uncounted_names: names.sorted() })
-  })
+  latest = db.rolls.count_under(trip_id)
+  first = min(newest else latest, latest)
+  RollPage {
+    rolls: List.filled_by(min(first, rolls_per_page), i => listed_roll(db, viewer, first - i)),
+    older: RollNumber.of(first - rolls_per_page),
+  }
+}
+
+fn listed_roll(db: State, viewer: Viewer, number: Int) -> ListedRoll {
+  roll = rolls.summary(db, viewer, number) else panic("rolls are numbered in turn")
+  names: List<Text> = roll.uncounted.map(id => Text(access.pupil_name(db, viewer, id)))
+  ListedRoll { roll, uncounted_names: names.sorted() }
 }

@@ -95,3 +95,32 @@ test "the rolls are shown 20 at a time, beginning with the newest" {
     expect_rolls(bo, 1, 1)
   })
 }
+
+test "going back through the rolls or the handovers leaves the other list where it was" {
+  play(() => {
+    trip = zoo_trip()
+    call_rolls(trip, 1, 21)
+    for _ in 0..26 {
+      trip.bo.send(trip.offer("Ava", trip.cy))
+      trip.cy.send(trip.decline("Ava"))
+    }
+
+    for presses in [["Older rolls", "Older"], ["Older", "Older rolls"]] {
+      bo = trip.open(trip.bo, "/history")
+      for press in presses { bo.click(press) }
+      expect_rolls(bo, 1, 1)
+      expect bo.count(css(".timeline p")) == 2
+    }
+  })
+}
+
+test "a trip with no rolls says so, and a roll that's yet to come leads to the latest" {
+  play(() => {
+    trip = zoo_trip()
+    bo = trip.open(trip.bo, each("/history", "/history?roll=9223372036854775807"))
+    expect bo.is_visible("No roll has been called yet.") and not bo.is_visible("Older rolls")
+    call_rolls(trip, 1, 2)
+    wait(2s)
+    expect_rolls(bo, 2, 1)
+  })
+}

@@ -130,7 +130,7 @@ test "only an adult who is still on the trip sees it, or takes part in the day" 
     _ = trial.for_adults(trip.bo, Server.trips.one(trip.id))
     _ = trial.for_adults(trip.bo, Server.team.list(trip.id))
     _ = trial.for_adults(trip.bo, Server.board.current(trip.id))
-    _ = trial.for_adults(trip.bo, Server.history.all_rolls(trip.id))
+    _ = trial.for_adults(trip.bo, Server.history.roll_page(trip.id, none))
     _ = trial.for_adults(trip.bo, Server.history.moves(trip.id, none))
     _ = trial.for_adults(trip.bo, Server.history.of_pupil(trip.id, ava, none))
   })

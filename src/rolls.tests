@@ -98,7 +98,8 @@ test "an ended roll goes on naming the child whom it missed, even if another is 
     for name in ["Ava", "Ben", "Cal"] { trip.bo.send(trip.tick(name)) }
     trip.ann.send(Server.rolls.end_early(trip.id, 1))
     trip.describe("Dee", eve) catch refusal { expect refusal.kind is :invalid }
-    expect trip.bo.client.send(Server.history.all_rolls(trip.id))[0].uncounted_names == ["Dee"]
+    expect trip.bo.client.send(Server.history.roll_page(trip.id, none)).rolls[0].uncounted_names
+      == ["Dee"]
   })
 }
 

@@ -1,5 +1,5 @@
 #!/usr/bin/env python3
-"""Takes the largest trip that's allowed through a whole roll and an empty one, on the built server."""
+"""Takes the largest trip that's allowed through a whole roll and many empty ones, on the built server."""
 import http.cookiejar
 import json
 import os
@@ -9,6 +9,7 @@ import urllib.request
 import uuid
 
 PUPILS = 500
+ROLLS = 600
 URL = os.environ["URL"].rstrip("/")
 LOGIN = {"email": "admin@example.com", "password": "a-long-test-password"}
 browser = urllib.request.build_opener(
@@ -68,6 +69,22 @@ def miss_everyone_and_take_them_off(trip_id):
     assert lines == [(f"Pupil {n}", reason) for n in range(PUPILS)], lines
 
 
+def read_a_long_history():
+    trip_id = start_trip()
+    for number in range(1, ROLLS + 1):
+        call("rolls/call", trip_id=trip_id, number=number, place="")
+    call("rolls/end_early", trip_id=trip_id, number=ROLLS)
+
+    pages = [call("history/roll_page", trip_id=trip_id)]
+    while pages[-1].get("older"):
+        pages.append(call("history/roll_page", trip_id=trip_id, newest=pages[-1]["older"]))
+    print(f"History's first page has {len(json.dumps(pages[0])) / 1e6:.1f} MB.")
+
+    assert all(len(page["rolls"]) == 20 for page in pages)
+    rolls = [(it["roll"]["number"], len(it["uncounted_names"])) for page in pages for it in page["rolls"]]
+    assert rolls == [(number, PUPILS) for number in range(ROLLS, 0, -1)], rolls
+
+
 settings = {**os.environ, "ADMIN_EMAIL": LOGIN["email"], "ADMIN_PASSWORD": LOGIN["password"]}
 with subprocess.Popen([os.environ["PROGRAM"]], env=settings) as server:
     try:
@@ -75,5 +92,6 @@ with subprocess.Popen([os.environ["PROGRAM"]], env=settings) as server:
         trip = start_trip()
         count_everyone(trip)
         miss_everyone_and_take_them_off(trip)
+        read_a_long_history()
     finally:
         server.terminate()

@@ -1,24 +1,30 @@
 // The trip's rolls, and its handovers.
 import locale
-import ../../src/history { Line, ListedRoll }
+import router
+import ../../src/history { Line, ListedRoll, RollNumber }
 import ./roll_panel { RollBadge, roll_title, roll_total }
 import ./trip_layout { TripLayout }
 
+// Each list has its own place in the address, so going back through one leaves the other as it is.
 view HistoryScreen(
   trip_id: Text,
+  roll: RollNumber? = none,
   before: Text? = none,
 ) at "/trips/{trip_id}/history" in TripLayout {
-  live rolls = await Server.history.all_rolls(trip_id)
+  live page = await Server.history.roll_page(trip_id, roll)
   live moves = await Server.history.moves(trip_id, before)
 
   <h1>"History"</h1>
   <div class="columns">
     <section class="stack rolls">
       <h2>"Rolls"</h2>
-      if @rolls.is_empty() { <p class="muted">"No roll has been called yet."</p> }
+      if @page.rolls.is_empty() { <p class="muted">"No roll has been called yet."</p> }
       <ul class="list">
-        for listed in @rolls key listed.roll.number { <RollRow listed={listed}/> }
+        for listed in @page.rolls key listed.roll.number { <RollRow listed={listed}/> }
       </ul>
+      if @page.older is some(older) {
+        <a href={router.with_current_query("/trips/{trip_id}/history?roll={older}")}>"Older rolls"</a>
+      }
     </section>
     <section class="stack">
       <h2>"Handovers and departures"</h2>
@@ -27,7 +33,7 @@ view HistoryScreen(
       }
       <Timeline lines={@moves.lines}/>
       if @moves.older is some(older) {
-        <a href="/trips/{trip_id}/history?before={older}">"Older"</a>
+        <a href={router.with_current_query("/trips/{trip_id}/history?before={older}")}>"Older"</a>
       }
     </section>
   </div>
