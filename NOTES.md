@@ -3,9 +3,8 @@
 ## Open questions
 The brief is silent on these. Each says what the app does for now.
 
-1. **Who takes over if a trip's only organizer can't sign in?** Nobody. If their phone is flat or their account is disabled, their pupils can't be ticked or handed over, and no roll can be called or ended. Pupils can still be offered to a disabled adult. The app could ask for a second organizer, or let an admin name one.
-2. **How are two adults with the same name told apart?** Only by the numbers on the Team screen, if they've given any. An offer can go to the wrong one, the log can't say which had a child, and nobody can change their name. An organizer could give each adult a name for the trip.
-3. **Should a phone be told of a roll or an offer while the page isn't showing?** It isn't, and even the count in the tab's title waits until the page is shown again. That would take push notifications.
+1. **How are two adults with the same name told apart?** Only by the numbers on the Team screen, if they've given any. An offer can go to the wrong one, the log can't say which had a child, and nobody can change their name. An organizer could give each adult a name for the trip.
+2. **Should a phone be told of a roll or an offer while the page isn't showing?** It isn't, and even the count in the tab's title waits until the page is shown again. That would take push notifications.
 
 ## Rules that always hold
 1. Every pupil has exactly one responsible adult, who is on the trip.
@@ -34,6 +33,7 @@ The brief is silent on these. Each says what the app does for now.
 - Someone who may not start a trip still has the "New trip" button, and is refused with "This account can't start a trip. To join one, ask its organizer for the link."
 - An empty entry in ORGANIZERS, as after a last comma, is skipped, and `anyone` is malformed as part of a list. A built server with no mail settings prints no mail, so there a blank ORGANIZERS means nobody.
 - A trip can have several organizers. None can change their own role or leave, so one is always left.
+- Nobody takes over from a trip's only organizer, not even an admin. While a trip has one organizer and at least one other adult, that organizer is told "You're the only organizer. If you can't sign in, nobody can call a roll or hand over your pupils. Make another adult an organizer." It shows on Team, and, except during a roll, on My group with a link to Team. It blocks nothing.
 - An adult can't leave or be removed while they have pupils, or while one is being offered to them.
 - Replacing a trip's link stops the old one from working. Those who have already asked stay in the queue.
 - Calling a roll while one is open ends the old one, and everyone is counted afresh.

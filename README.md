@@ -12,7 +12,7 @@ It needs a connection, and sends no notifications, so adults have to look at the
 
 Create an account with the code that `stet run` prints in place of a mail, and start a trip. To be a chaperone too, open the link on its Team screen in a private window. A built server starts with no settings, but nobody can join until it has `SMTP`, and `SMTP=log` prints the mail.
 
-A trip needs no admin. The site's admins and staff only manage accounts, and any admin can demote or disable another.
+A trip needs no admin. The site's admins and staff manage accounts and may start trips of their own, and any admin can demote or disable another. None can take over a trip, so the app asks a trip's only organizer to make another adult one too.
 
 ## What's proved
 

@@ -1,10 +1,13 @@
 import sim
 import tasks
 import test_tabs { css }
-import server/scenarios { becomes_true }
+import server/scenarios { becomes_true, wait }
+import ./account { joined }
 import ./invitations
 import ./main { play }
-import ./zoo { only_organizers, zoo_trip, zoo_without_pupils }
+import ./rolls
+import ./trips { new_trip }
+import ./zoo { Person, Zoo, let_in, only_organizers, zoo_trip, zoo_without_pupils }
 
 with scenarios
 
@@ -123,5 +126,51 @@ test "a trip keeps an organizer, even if two of them demote each other at once" 
     for i, reply in replies {
       expect reply.status() == if trip.board(rivals[i]).is_organizer { 200 } else { 403 }
     }
+  })
+}
+
+// ## The only organizer
+
+const notice = "You're the only organizer. If you can't sign in, nobody can call a roll or hand over your pupils. Make another adult an organizer."
+
+// Returns the screens that show it.
+fn notices(trip: Zoo, person: Person) -> Text {
+  tab = trip.open(person)
+  ["My group", "Team"]
+    .filter(screen => {
+      tab.click(css("nav a", showing: screen))
+      tab.is_visible(notice)
+    })
+    .join(", ")
+}
+
+test "a trip's only organizer is asked for a deputy, but not on My group during a roll"
+    with test_tabs {
+  play(() => {
+    trip = zoo_trip()
+    expect notices(trip, trip.ann) == "My group, Team" and notices(trip, trip.bo) == ""
+    trip.ann.send(Server.rolls.call(trip.id, 1, "Gate"))
+    expect notices(trip, trip.ann) == "Team"
+    trip.ann.send(Server.team.set_role(trip.id, trip.bo.id, :organizer))
+    expect notices(trip, trip.ann) == "" and notices(trip, trip.bo) == ""
+    trip.bo.send(Server.team.set_role(trip.id, trip.ann.id, :chaperone))
+    expect notices(trip, trip.ann) == "" and notices(trip, trip.bo) == "Team"
+    trip.bo.send(Server.rolls.end_early(trip.id, 1))
+    expect notices(trip, trip.bo) == "My group, Team"
+  })
+}
+
+test "an organizer is asked for a deputy once there's another adult, even with no pupils"
+    with test_tabs {
+  play(() => {
+    ann = joined("Ann")
+    trip_id = new_trip(ann, "Zoo")
+    (group, team) = (ann.open_tab("/trips/{trip_id}"), ann.open_tab("/trips/{trip_id}/team"))
+    expect not group.is_visible(notice) and not team.is_visible(notice)
+    _ = let_in(ann, trip_id, joined("Bo"))
+    wait(2s)
+    expect group.is_visible(notice) and team.is_visible(notice)
+    for press in ["Go to Team", "Manage Bo", "Make organizer"] { group.click(press) }
+    expect not group.is_visible(notice)
   })
 }

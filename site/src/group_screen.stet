@@ -4,24 +4,25 @@ import icons { Icon }
 import ../../src/board { Board, PupilCard }
 import ../../src/rolls
 import ./handover_views { IncomingCard, OfferDialog, OutgoingNote }
-import ./parts { CareNote, LastSeen, PupilLink, is_coming_to_me, name_or_you }
+import ./parts { CareNote, DeputyNotice, LastSeen, PupilLink, is_coming_to_me, name_or_you }
 import ./roll_panel { RollPanel }
 import ./trip_layout { TripLayout }
 
 view GroupScreen(trip_id: Text) at "/trips/{trip_id}" in TripLayout {
   live now = await Server.board.current(trip_id)
+  live is_counting = @now.roll?.outcome == :open
 
   <div class="stack column">
+    if not @is_counting { <DeputyNotice adults={@now.adults} team_link="/trips/{trip_id}/team"/> }
     if @now.pupils.is_empty() and @now.is_organizer {
       <FirstSteps trip_id={trip_id}/>
     } else {
       <RollPanel trip_id={trip_id} now={@now}/>
 
       // During a roll, an offer mustn't push a different pupil's box under someone's thumb.
-      is_counting = @now.roll?.outcome == :open
-      if not is_counting { <Arrivals trip_id={trip_id} now={@now}/> }
+      if not @is_counting { <Arrivals trip_id={trip_id} now={@now}/> }
       <MyPupils trip_id={trip_id} now={@now}/>
-      if is_counting { <Arrivals trip_id={trip_id} now={@now}/> }
+      if @is_counting { <Arrivals trip_id={trip_id} now={@now}/> }
     }
   </div>
 }

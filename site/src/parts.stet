@@ -13,6 +13,20 @@ pub view CallLink(adult: Teammate) {
   }
 }
 
+// This draws nothing unless the viewer is the trip's one organizer, and has someone to promote.
+pub view DeputyNotice(adults: [Teammate], team_link: Href? = none) {
+  live organizers = adults.filter(adult => adult.role is :organizer)
+
+  if @organizers is [only] and only.is_me and adults.size > 1 {
+    <div class="alert warning deputy">
+      <p>
+        "You're the only organizer. If you can't sign in, nobody can call a roll or hand over your pupils. Make another adult an organizer."
+      </p>
+      if team_link is some(link) { <a href={link}>"Go to Team"</a> }
+    </div>
+  }
+}
+
 pub fn name_or_you(adult: Who) -> Text {
   if adult.is_me { "you" } else { adult.name }
 }

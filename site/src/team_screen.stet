@@ -10,7 +10,7 @@ import ../../src/team { Teammate, TripRole }
 import ../../src/trips
 import ./inviting { Inviting }
 import ./layout { Field }
-import ./parts { CallLink }
+import ./parts { CallLink, DeputyNotice }
 import ./trip_layout { TripLayout }
 import ./trip_settings { TripSettings }
 
@@ -19,6 +19,7 @@ view TeamScreen(trip_id: Text) at "/trips/{trip_id}/team" in TripLayout {
   live adults = await Server.team.list(trip_id)
 
   <h1>"Team"</h1>
+  <DeputyNotice adults={@adults}/>
   <div class="columns">
     <section class="stack">
       <h2>"Adults"</h2>
