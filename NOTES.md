@@ -1,10 +1,9 @@
 # Notes
 
 ## Open questions
-The brief is silent on these. Each says what the app does for now.
+The brief is silent on this. It says what the app does for now.
 
-1. **How are two adults with the same name told apart?** Only by the numbers on the Team screen, if they've given any. An offer can go to the wrong one, the log can't say which had a child, and nobody can change their name. An organizer could give each adult a name for the trip.
-2. **Should a phone be told of a roll or an offer while the page isn't showing?** It isn't, and even the count in the tab's title waits until the page is shown again. That would take push notifications.
+1. **Should a sighting or an offer be refused if the pupil was renamed while it was on its way?** It isn't, since a rename is taken for a correction. So if Ann types Eve over Ava just as Cy reports seeing Ava, the history has "Ann renamed Ava to Eve" and then "Cy saw Eve". The same goes for an offer whose form was already open. Those calls could carry the name that was on the screen.
 
 ## Rules that always hold
 1. Every pupil has exactly one responsible adult, who is on the trip.

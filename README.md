@@ -2,7 +2,11 @@
 
 A roll call for school trips, in which every pupil belongs to one adult at a time. An organizer pastes in the register, lets chaperones in by a link, and calls rolls. Each adult ticks their own group on their phone, and a child changes groups only when the next adult sees them and accepts. Everyone sees, as it happens, who is in mid-handover, who hasn't been counted, who saw each child last, and whom to phone. A care note, such as an allergy, follows its child.
 
-It needs a connection, and sends no notifications, so adults have to look at the page to see that a roll has been called. [NOTES.md](NOTES.md) has the rules and the open questions.
+It needs a connection, and has two other limits:
+- It sends no notifications, so adults have to look at the page to see that a roll has been called, or a pupil offered.
+- Two adults with the same name are told apart only by the phone numbers on the Team screen. An offer can go to the wrong one, and History doesn't say which of them had a child.
+
+[NOTES.md](NOTES.md) has the rules and any open questions.
 
 ## Starting it
 
@@ -10,7 +14,7 @@ It needs a connection, and sends no notifications, so adults have to look at the
     stet prove
     stet test --scripts  # needs Chromium
 
-Create an account with the code that `stet run` prints in place of a mail, and start a trip. To be a chaperone too, open the link on its Team screen in a private window. A built server starts with no settings, but nobody can join until it has `SMTP`, and `SMTP=log` prints the mail.
+Create an account with the code that `stet run` prints in place of a mail, and start a trip. To be a chaperone too, open the link on its Team screen in a private window. A built server starts with no settings, but nobody can join until it has `SMTP`, and `SMTP=log` prints the mail. Once mail is really sent, `ORGANIZERS` has to say who may start trips (Putting it online, below).
 
 A trip needs no admin. The site's admins and staff manage accounts and may start trips of their own, and any admin can demote or disable another. None can take over a trip, so the app asks a trip's only organizer to make another adult one too.
 
@@ -88,7 +92,7 @@ For a hosting service, run `stet release --verify --target x86_64-linux-gnu` and
 - STET_BEHIND_PROXY=https says that a proxy in front of it handles TLS. With no proxy, as on a local network, set it to `none`. Passwords and cookies then travel unencrypted.
 - DATA is the folder that it saves in, which has to be on a disk that lasts. After the first start, set DATA_THERE=1, so that it won't start empty if that disk is missing. Back it up with `out/backup --from FOLDER --to NEW_FOLDER`, and never with cp.
 - ADMIN_EMAIL and ADMIN_PASSWORD add an admin. Use an address that's yours, since its mail can reset the password. If no admin can sign in, a new address adds another.
-- ORGANIZERS says who may start trips. It's the word `anyone`, or a comma-separated list of whole addresses and of domains, such as `@school.example, lead@club.example`. A domain matches only itself, and not its subdomains. Case, and spaces around an entry, don't matter, and a malformed entry stops the server from starting. Unset or blank, it means anyone while mail is only printed, and otherwise nobody. The site's staff and admins always may. Everyone else can still create an account, join by a link and be made a trip's organizer, and a change to the setting leaves existing trips as they are.
+- ORGANIZERS says who may start trips. It's the word `anyone`, or a comma-separated list of whole addresses and of domains, such as `@school.example, lead@club.example`. A domain matches only itself, and not its subdomains. Case, and spaces around an entry, don't matter, and a malformed entry stops the server from starting. Unset or blank, it means anyone while mail is only printed, and otherwise nobody. The site's staff and admins always may. Everyone else can still create an account, join by a link and be made a trip's organizer, and a change to the setting leaves existing trips as they are. A start saves the setting with the data, so a changed one needs a disk that isn't full.
 - SMTP is the mail relay's HOST:PORT, and SMTP_LOGIN is user:password@HOST if it needs a login. MAIL_FROM is the sender's address, and SITE_URL is where a mail's links lead.
 
 People on a trip are trusted not to fill the server. There are no quotas, since one could refuse a tick, so don't set ORGANIZERS to `anyone` on a server that strangers can reach.
