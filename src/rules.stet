@@ -37,7 +37,8 @@ pub fn organizers_choose_adults(before: State, after: State, user_id: Str) -> Bo
 }
 
 pub fn deleted_trips_leave_nothing(before: State, after: State) -> Bool {
-  State { allow_list: _, names: _, trips, requests, adults, pupils, profiles, rolls, ticks, log } = after
+  State { allow_list: _, names: _, trips, requests, adults, pupils, profiles, rolls, ticks, log } =
+    after
   trips.all_changes(before.trips, (trip_id, _, trip) => {
     trip is not none
       or (requests.count_under(trip_id) == 0

@@ -13,7 +13,9 @@ view GroupScreen(trip_id: Text) at "/trips/{trip_id}" in TripLayout {
   live is_counting = @now.roll?.outcome == :open
 
   <div class="stack column">
-    if not @is_counting { <DeputyNotice adults={@now.adults} team_link="/trips/{trip_id}/team"/> }
+    if not @is_counting {
+      <DeputyNotice adults={@now.adults} team_link="/trips/{trip_id}/team"/>
+    }
     if @now.pupils.is_empty() and @now.is_organizer {
       <FirstSteps trip_id={trip_id}/>
     } else {

@@ -23,7 +23,9 @@ view HistoryScreen(
         for listed in @page.rolls key listed.roll.number { <RollRow listed={listed}/> }
       </ul>
       if @page.older is some(older) {
-        <a href={router.with_current_query("/trips/{trip_id}/history?roll={older}")}>"Older rolls"</a>
+        <a href={router.with_current_query("/trips/{trip_id}/history?roll={older}")}>
+          "Older rolls"
+        </a>
       }
     </section>
     <section class="stack">
