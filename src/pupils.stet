@@ -5,6 +5,7 @@ import server/backend { Tx, User }
 import server/private_rows { Private }
 import ./access { Viewer }
 import ./log
+import ./rules
 import ./state { Note, Profile, Pupil, PupilName, Renaming, State }
 import ./team
 
@@ -42,6 +43,14 @@ export mutation add(
     invariant every key: (Text, Text) {
       (old db).profiles.row(key) is none
         or identical(db.profiles.row(key), (old db).profiles.row(key))
+    }
+
+    // Each entry that's been added is a listing, and stays true.
+    invariant every key: (Text, Text) {
+      identical(db.log.row(key), (old db).log.row(key))
+        or (db.log.row(key) is some(entry)
+          and entry.event is :listed(_)
+          and rules.has_happened(old db, db, key.0, entry))
     }
 
     given_to = adult_id else least_busy_adult(db, viewer)
