@@ -2,9 +2,10 @@
 
 A roll call for school trips, in which every pupil belongs to one adult at a time. An organizer pastes in the register, lets chaperones in by a link, and calls rolls. Each adult ticks their own group on their phone, and a child changes groups only when the next adult sees them and accepts. Everyone sees, as it happens, who is in mid-handover, who hasn't been counted, who saw each child last, and whom to phone. A care note, such as an allergy, follows its child.
 
-It needs a connection, and has two other limits:
+It needs a connection, and has three other limits:
 - It sends no notifications, so adults have to look at the page to see that a roll has been called, or a pupil offered.
 - Two adults with the same name are told apart only by the phone numbers on the Team screen. An offer can go to the wrong one, and History doesn't say which of them had a child.
+- A rename is taken for a correction, so it doesn't stop a sighting, an offer or a sign-out that's already on its way. If Ann types Eve over Ava just as Cy reports seeing Ava, the history has "Ann renamed Ava to Eve" and then "Cy saw Eve". The same goes for an offer whose form was already open.
 
 [NOTES.md](NOTES.md) has the rules and any open questions.
 
