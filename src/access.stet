@@ -188,9 +188,9 @@ pub fn renaming(viewer: Viewer, stored: Private<Renaming>) -> Renaming {
   stored.read(viewer.reader) else fail no_such_pupil()
 }
 
-// The care note is blank unless the viewer may read it.
+// The care note and the collectors are blank unless the viewer may read the note.
 pub fn profile(db: State, viewer: Viewer, pupil_id: Str) -> Profile {
-  claim if succeeds and result.care_note != "" {
+  claim if succeeds and (result.care_note != "" or not result.collectors.is_empty()) {
     viewer.role is :organizer
       or (db.pupils.get((viewer.trip_id, pupil_id)) is some(child)
         and (child.adult_id == viewer.id or child.handover?.receiver_id == viewer.id))
@@ -198,7 +198,7 @@ pub fn profile(db: State, viewer: Viewer, pupil_id: Str) -> Profile {
 
   may_read_note = viewer.may(:read_care_note, pupil(db, viewer, pupil_id, :see))
   whole = whole_profile(db, viewer, pupil_id)
-  if may_read_note { whole } else { Profile { ..whole, care_note: "" } }
+  if may_read_note { whole } else { Profile { ..whole, care_note: "", collectors: [] } }
 }
 
 fn whole_profile(db: State, viewer: Viewer, pupil_id: Str) -> Profile {

@@ -4,6 +4,7 @@ import server/scenarios { TestClient, anonymous }
 import server/two_worlds
 import ./account { joined, signed_in }
 import ./board { PupilCard }
+import ./collectors
 import ./handovers
 import ./invitations
 import ./main { play }
@@ -74,6 +75,30 @@ test "a care note makes no difference to what another chaperone, a stranger or a
   })
 }
 
+test "who may collect a pupil makes no difference to what another chaperone or a stranger is sent"
+    with scenarios {
+  set_time_limit(5m)
+  two_worlds.run(play, worlds => {
+    trip = zoo_trip()
+    trip.ann.send(Server.rolls.call(trip.id, 1, "Gate"))
+    trip.bo.send(trip.tick("Ava"))
+    trip.ann.send(Server.rolls.end_early(trip.id, 1))
+    (ava, outsiders) = (trip.pupil("Ava"), [trip.cy.client, invited("mal").0])
+    _ = worlds.secretly_either(
+      owner: trip.ann.client,
+      outsiders: outsiders,
+      () => trip.ann.client.post_call(
+        Server.collectors.update(trip.id, ava.id, Edit.of("", "Sam Reed"))
+      ),
+      () => trip.ann.client.post_call(
+        Server.collectors.update(trip.id, ava.id, Edit.of("", "Jo Reed, alone"))
+      ),
+    )
+
+    for outsider in outsiders { pry(outsider, trip.id, ava) }
+  })
+}
+
 test "an organizer who has been removed can't tell that a roll has been called" with scenarios {
   set_time_limit(5m)
   two_worlds.run(play, worlds => {
@@ -117,7 +142,8 @@ fn pry(outsider: TestClient, trip_id: Str, pupil: PupilCard) {
     _ = outsider.post_call(call)
   }
 
-  // An edit is compared with what's saved, so this one guesses at the care note.
+  // An edit is compared with what's saved, so these guess at the care note and the collectors.
+  _ = outsider.post_call(Server.collectors.update(trip_id, pupil.id, Edit.of("Sam Reed", "")))
   _ = outsider.post_call(Server.pupils.update(trip_id, pupil.id, Edit.of(inhaler, pupil.details)))
 }
 
@@ -137,6 +163,7 @@ const only_for_admins = """
 
 const only_for_organizers = """
   /_calls/pupils/* /_calls/rolls/* /_calls/trips/* /_calls/invitations/* /_calls/team/set_role
+  /_calls/collectors/*
   except /_calls/rolls/set_ticked /_calls/trips/mine /_calls/trips/one /_calls/trips/create
   /_calls/invitations/open /_calls/invitations/ask_to_join
   """

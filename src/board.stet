@@ -2,6 +2,7 @@
 // can't disagree.
 import extra/text_order
 import server/backend { User }
+import ../share/collecting { Collector }
 import ./access { Viewer }
 import ./account { name_of }
 import ./pupils { PupilDetails }
@@ -23,7 +24,8 @@ pub data Who { id: Text, name: Text, is_me: Bool }
 
 pub data PupilCard {
   key id: Text,
-  details: PupilDetails,  // The care note is blank unless the viewer may read it.
+  details: PupilDetails,         // The care note is blank unless the viewer may read it.
+  collectors: List<Collector>?,  // For anyone who may not, this is none.
   adult: Who,
   handover: OpenHandover?,
   may_offer: Bool,
@@ -152,6 +154,11 @@ fn card_for(db: State, viewer: Viewer, id: Str, pupil: Pupil, roll: RollSummary?
   PupilCard {
     id,
     details: pupils.details_of(db, viewer, id),
+    collectors: if viewer.may(:read_care_note, pupil) {
+      access.profile(db, viewer, id).collectors
+    } else {
+      none
+    },
     adult: who(db, viewer, pupil.adult_id),
     handover: pupil.handover.map(open => OpenHandover {
       id: open.id,

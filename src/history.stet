@@ -26,12 +26,16 @@ export query of_pupil(
   Lines { lines: page.items, older: page.next }
 }
 
-// The log without its listings, ticks and sightings, which would bury the rest.
+// The log without its listings, changes of collectors, ticks and sightings, which would bury the
+// rest.
 export query moves(user: User, db: State, trip_id: Text, before: Text?) -> Lines {
   viewer = access.adult(db, user, trip_id)
   newest_first = access.trip_log(db, viewer)
   page = newest_first.page(before else "", page_size, (key, entry) => {
-    if entry.event is :listed(_) | :ticked(_) | :unticked(_) | :spotted { return none }
+    if entry.event is :listed(_) | :collectors_changed | :ticked(_) | :unticked(_) | :spotted {
+      return none
+    }
+
     some(line_for(db, viewer, key.1, entry))
   })
 
@@ -42,7 +46,7 @@ fn line_for(db: State, viewer: Viewer, id: Str, entry: Entry) -> Line {
   (adult, pupil) = (name_of(db, entry.adult_id), access.pupil_name(db, viewer, entry.pupil_id))
   text: Text = match entry.event {
     :listed(adult_id) =>
-      "{adult} listed {listed_name(db, viewer, entry.pupil_id)} with {name_of(db, adult_id)}"
+      "{adult} listed {name_at(db, viewer, entry.pupil_id, id)} with {name_of(db, adult_id)}"
     :offered(receiver_id) => "{adult} offered {pupil} to {name_of(db, receiver_id)}"
     :accepted(giver_id) => "{adult} accepted {pupil} from {name_of(db, giver_id)}"
     :declined => "{adult} declined to take {pupil}"
@@ -55,16 +59,19 @@ fn line_for(db: State, viewer: Viewer, id: Str, entry: Entry) -> Line {
       names = access.renaming(viewer, stored)
       "{adult} renamed {names.old_name} to {names.new_name}"
     }
+    :collectors_changed =>
+      "{adult} changed who may collect {name_at(db, viewer, entry.pupil_id, id)}"
   }
 
   Line { id, at: entry.at, text }
 }
 
-// Only a pupil's listing and their renames can come before a rename, so no other line needs an
-// earlier name.
-fn listed_name(db: State, viewer: Viewer, pupil_id: Str) -> Text {
+// The name that a pupil had when that entry was made. Only their listing, their renames and changes
+// of collectors can come before a rename, so no other line needs this.
+fn name_at(db: State, viewer: Viewer, pupil_id: Str, entry_id: Str) -> Text {
   var name: Text = access.pupil_name(db, viewer, pupil_id)
   for row in access.pupil_log(db, viewer, pupil_id) {
+    if row.key().1 == entry_id { break }
     if row.value().event is :renamed(stored) { name = access.renaming(viewer, stored).old_name }
   }
 

@@ -5,6 +5,7 @@ import calls { Edit, ExportCall, Seen }
 import server/scenarios { TestClient, anonymous }
 import ./account { joined, signed_in }
 import ./board
+import ./collectors
 import ./history
 import ./invitations
 import ./main { play }
@@ -89,6 +90,7 @@ test "only a present organizer runs rolls, or changes the list, the team or the 
     trip = trial.trip
     ava = trip.pupil("Ava")
     _ = trial.for_organizers(Server.pupils.update(trip.id, ava.id, Edit.of(ava.details, inhaler)))
+    _ = trial.for_organizers(Server.collectors.update(trip.id, ava.id, Edit.of("", "Sam Reed")))
     trial.for_organizers(trip.take_off("Dee"))
     trial.for_organizers(Server.rolls.call(trip.id, 1, "Gate"))
     for name in ["Ava", "Ben", "Cal"] { trip.bo.send(trip.tick(name)) }

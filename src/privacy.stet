@@ -1,9 +1,10 @@
-// Proves that a care note reaches those who may see it, and makes no difference to what's read for
-// anyone else. main.stet claims that a reply has no other way to a profile. Nothing calls this
-// code.
+// Proves that a pupil's care note and collectors reach those who may see them, and make no
+// difference to what's read for anyone else. main.stet claims that a reply has no other way to a
+// profile. Nothing calls this code.
 import calls { CallError }
 import server/backend { User }
 import server/private_rows { Private }
+import ../share/collecting { Collectors }
 import ./access
 import ./state { Note, Profile, PupilName, State }
 
@@ -40,6 +41,7 @@ pub fn care_notes_stay_hidden(
   hidden: (Text, Text),
   profile: Profile,
   other_note: Note,
+  other_collectors: Collectors,
   asked: (Text, Text),
 ) -> ProofOnly<Bool> fails nothing {
   claim result
@@ -47,7 +49,8 @@ pub fn care_notes_stay_hidden(
   if may_read_note(db, user.id, hidden.0, hidden.1) { return proof_only(true) }
   db.profiles.put(hidden, Private(hidden.0, profile))
   first = reads(db, user, asked.0, asked.1)
-  db.profiles.put(hidden, Private(hidden.0, Profile { ..profile, care_note: other_note }))
+  other = Profile { ..profile, care_note: other_note, collectors: other_collectors }
+  db.profiles.put(hidden, Private(hidden.0, other))
   second = reads(db, user, asked.0, asked.1)
   proof_only(identical(first, second))
 }

@@ -18,7 +18,7 @@ pub type Reason = Text
   where not it.is_blank() and it.char_count() <= 200, "Give a reason, in up to 200 characters."
 
 pub fn details_of(db: State, viewer: Viewer, pupil_id: Str) -> PupilDetails {
-  Profile { name, description, care_note } = access.profile(db, viewer, pupil_id)
+  Profile { name, description, care_note, collectors: _ } = access.profile(db, viewer, pupil_id)
   PupilDetails { name, description, care_note }
 }
 
@@ -91,7 +91,8 @@ export mutation update(
   }
 
   PupilDetails { name, description, care_note } = details
-  db.profiles.put(viewer.key(pupil_id), Private(trip_id, Profile { name, description, care_note }))
+  profile = Profile { ..access.profile(db, viewer, pupil_id), name, description, care_note }
+  db.profiles.put(viewer.key(pupil_id), Private(trip_id, profile))
   details
 }
 
@@ -153,18 +154,18 @@ export mutation take_off(
 const byte_order_mark = "\u{feff}"
 
 // A tab becomes a space, so first names and surnames can be pasted from two columns.
-fn tidy_name(typed: Str) -> PupilName? {
+pub fn tidy_name(typed: Str) -> PupilName? {
   if shows_nothing(typed) { return none }
   PupilName.of(unicode.words(typed.replace(byte_order_mark, "")).join(" "))
 }
 
-fn shows_nothing(text: Str) -> Bool {
+pub fn shows_nothing(text: Str) -> Bool {
   unicode.trim_where(text, c => c.is_space() or unicode.is_default_ignorable(c)).is_empty()
 }
 
 // Names that read the same have the same key. The saved name keeps its invisible marks, since some
 // scripts are spelled with them.
-fn reading_key(name: Str) -> Text {
+pub fn reading_key(name: Str) -> Text {
   visible = unicode.split_where(name, unicode.is_default_ignorable).join("")
   key = unicode.name_key(unicode.words(visible).join(" "))
 

@@ -3,7 +3,6 @@ import sim
 import tasks
 import test_tabs { css }
 import server/scenarios
-import ./history
 import ./main { play }
 import ./pupils { PupilDetails, inhaler }
 import ./rolls
@@ -28,21 +27,13 @@ fn has_to_stay(name: Str) -> Text {
   "{name} has been offered or seen, so the name has to stay. Add another child as a new pupil."
 }
 
-fn handovers_of(trip: Zoo) -> List<Text> {
-  trip.bo.client.send(Server.history.moves(trip.id, none)).lines.map(it => it.text)
-}
-
-fn history_of(trip: Zoo, pupil_id: Str) -> List<Text> {
-  trip.bo.client.send(Server.history.of_pupil(trip.id, pupil_id, none)).lines.map(it => it.text)
-}
-
 test "a child who is typed over another's name doesn't get their handover or their sighting" {
   play(() => {
     trip = zoo_trip()
     trip.bo.send(trip.offer("Ava", trip.cy))
     trip.cy.send(trip.accept("Ava"))
     refusal = rename(trip, "Ava", "Eve")
-    expect handovers_of(trip) == ["Cy accepted Ava from Bo", "Bo offered Ava to Cy"]
+    expect trip.handovers() == ["Cy accepted Ava from Bo", "Bo offered Ava to Cy"]
     expect refusal == has_to_stay("Ava")
   })
 }
@@ -89,9 +80,9 @@ test "a pupil who has been offered or seen keeps their name, but their notes can
     for name in ["Ava", "Ben"] { expect rename(trip, name, "Eve") == has_to_stay(name) }
 
     ava = trip.pupil("Ava").id
-    lines = history_of(trip, ava)
+    lines = trip.history_of(ava)
     trip.describe("Ava", inhaler)
-    expect trip.pupil("Ava").details == inhaler and history_of(trip, ava) == lines
+    expect trip.pupil("Ava").details == inhaler and trip.history_of(ava) == lines
     expect rename(trip, "Cal", "Callum") is none
 
     trip.ann.send(Server.rolls.call(trip.id, 1, "Gate"))
@@ -115,11 +106,11 @@ test "if a pupil is renamed just as they're seen, the rename comes first or is r
 
     statuses = simulate(only: [], () => tasks.map_index(2, i => requests[i].send().status()))
     if statuses == [200, 200] {
-      expect history_of(trip, ava.id)
+      expect trip.history_of(ava.id)
         == ["Cy saw Eva", "Ann renamed Ava to Eva", "Ann listed Ava with Bo"]
     } else {
       expect statuses == [400, 200]
-      expect history_of(trip, ava.id) == ["Cy saw Ava", "Ann listed Ava with Bo"]
+      expect trip.history_of(ava.id) == ["Cy saw Ava", "Ann listed Ava with Bo"]
     }
   })
 }
@@ -203,9 +194,7 @@ test "no line of a pupil's history is ever reworded, and every rename adds one" 
         records.swap(at, records.size - 1)
       }
 
-      for record in records {
-        expect history_of(trip, record.id).reversed() == record.lines
-      }
+      for record in records { expect trip.history_of(record.id).reversed() == record.lines }
     }
   })
 }

@@ -4,6 +4,7 @@ import server/http
 import ./account
 import ./account_mail
 import ./board
+import ./collectors
 import ./handovers
 import ./history
 import ./invitations
@@ -27,6 +28,7 @@ pub fn config() -> http.Config {
 pub fn add(edit router: backend.Router) {
   account.add_routes(edit router)
   board.add_routes(edit router)
+  collectors.add_routes(edit router)
   handovers.add_routes(edit router)
   history.add_routes(edit router)
   invitations.add_routes(edit router)

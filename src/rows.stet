@@ -75,7 +75,12 @@ pub PupilIndexes is store.Indexes<(TripId, PupilId), Pupil> {
 }
 
 // Who a pupil is. The description helps an adult who doesn't know them to pick them out.
-pub data Profile { name: PupilName, description: Note = "", care_note: Note = "" }
+pub data Profile {
+  name: PupilName,
+  description: Note = "",
+  care_note: Note = "",
+  collectors: Collectors = [],
+}
 
 // ## Rolls
 
@@ -113,6 +118,7 @@ pub type Event =
   | spotted
   | taken_off(reason: Text)
   | renamed(Private<Renaming>)
+  | collectors_changed
 
 // Like a profile, this belongs to its trip.
 pub data Renaming { old_name: PupilName, new_name: PupilName }

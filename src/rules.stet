@@ -1,6 +1,7 @@
 // The rules that state.stet holds every change to. Each compares the State before a change with the
 // State after it, and `user_id` is whoever made the change.
 import server/private_rows { Private }
+import ../share/collecting { Collectors }
 import ./state { Entry, Event, Roll, State, Tick }
 
 // ## Trips and their adults
@@ -67,7 +68,7 @@ pub fn notes_go_with_the_pupil(before: State, after: State) -> Bool {
   after.pupils.all_changes(before.pupils, (key, _, pupil) => {
     if pupil is not none { return true }
     left = opened(after.profiles.get(key), key.0) else return true
-    left.description == "" and left.care_note == ""
+    left.description == "" and left.care_note == "" and left.collectors.is_empty()
   })
 }
 
@@ -323,6 +324,8 @@ pub fn has_happened(before: State, after: State, trip_id: Str, entry: Entry) -> 
       and change.old_name != change.new_name
       and opened(before.profiles.get((trip_id, id)), trip_id)?.name == change.old_name
       and opened(after.profiles.get((trip_id, id)), trip_id)?.name == change.new_name
+    :collectors_changed =>
+      stays and collectors_of(before, trip_id, id) != collectors_of(after, trip_id, id)
   }
 }
 
@@ -347,6 +350,19 @@ pub fn moves_and_ticks_are_logged(before: State, after: State) -> Bool {
   })
 
   moves_are_logged and ticks_are_logged
+}
+
+// Taking a pupil off the list, which removes their entries, has a line of its own.
+pub fn collector_changes_are_logged(before: State, after: State) -> Bool {
+  after.profiles.all_changes(before.profiles, ((trip_id, id), _, _) => {
+    collectors_of(before, trip_id, id) == collectors_of(after, trip_id, id)
+      or not after.trips.has(trip_id)
+      or is_logged(before, after, trip_id, id, it => it is :collectors_changed | :taken_off(_))
+  })
+}
+
+fn collectors_of(db: State, trip_id: Str, pupil_id: Str) -> Collectors {
+  opened(db.profiles.get((trip_id, pupil_id)), trip_id)?.collectors else []
 }
 
 // Whether the change added such an entry about the pupil.

@@ -8,6 +8,7 @@ import server/members
 import server/private_rows { Private }
 import server/saved_state
 import server/store
+import ../share/collecting { Collectors }
 import ./roles { Role }
 import ./rules
 
@@ -196,6 +197,12 @@ pub State is saved_state.Stored {
 
     kept_renames = tx.keeps_rule("each rename is logged", rules.renames_are_logged(before, after))
     proved require kept_renames
+
+    kept_collectors = tx.keeps_rule(
+      "each change to who may collect a pupil is logged",
+      rules.collector_changes_are_logged(before, after),
+    )
+    proved require kept_collectors
 
     kept_past =
       tx.keeps_rule("ended rolls and the log never change", rules.the_past_is_fixed(before, after))

@@ -141,7 +141,13 @@ test "only an organizer changes the list of pupils" {
 }
 
 test "a pupil's notes go when they're taken off the list" {
-  left = Profile { name: "Ava", description: each("", "Red coat"), care_note: each("", "No nuts") }
+  left = Profile {
+    name: "Ava",
+    description: each("", "Red coat"),
+    care_note: each("", "No nuts"),
+    collectors: if each(false, true) { [:alone] } else { [] },
+  }
+
   is_saved = is_allowed("ann", db => {
     take_off(edit db, "ann", "ava")
     set_profile(edit db, "ava", left)
@@ -427,7 +433,7 @@ test "nothing is logged that didn't happen" {
   (user_id, pupil_id) = (each("ann", "bo", "cy"), each("ava", "ben", "nobody"))
   events: List<Event> = [
     :listed("bo"), :offered("cy"), :accepted("bo"), :declined, :withdrawn, :ticked(2), :unticked(2),
-    :taken_off("Off sick"),
+    :taken_off("Off sick"), :collectors_changed,
   ]
   for event in events {
     expect not is_allowed_from(
@@ -466,4 +472,24 @@ test "one pupil's entry doesn't stand for another's" {
     untick(edit db, "bo", 2, "ava")
     db.ticks.remove(("zoo", 2, "ben"))
   })
+}
+
+// ## Going home
+
+const reeds = Profile {
+  name: "Ava",
+  care_note: "Inhaler",
+  collectors: [:person("Sam Reed"), :person("Jo Reed")],
+}
+
+test "only an organizer changes who may collect a pupil, and that's logged" {
+  var before = sample_state()
+  set_profile(edit before, "ava", reeds)
+  (user_id, logged_for) = (each("ann", "bo"), each("ava", "ben", ""))
+  is_saved = is_allowed_from(before, user_id, db => {
+    set_profile(edit db, "ava", Profile { ..reeds, collectors: [:alone] })
+    if logged_for != "" { record(edit db, user_id, logged_for, :collectors_changed) }
+  })
+
+  expect is_saved == (user_id == "ann" and logged_for == "ava")
 }

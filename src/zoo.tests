@@ -2,9 +2,12 @@
 import calls { Edit, ExportCall, Seen }
 import test_tabs { BrowserTab }
 import server/scenarios { TestClient }
+import ../share/collecting
 import ./account { joined }
 import ./board { Board, PupilCard }
+import ./collectors
 import ./handovers
+import ./history
 import ./invitations
 import ./pupils { PupilDetails, Reason }
 import ./rolls { RollSummary }
@@ -86,6 +89,25 @@ pub fn Zoo.who_has_whom(self) -> Text {
 pub fn Zoo.describe(self, name: Str, details: PupilDetails) {
   card = @pupil(name)
   _ = @ann.client.send(Server.pupils.update(@id, card.id, Edit.of(card.details, details)))
+}
+
+// Who may collect a pupil, with one on each line.
+pub fn Zoo.entries(self, name: Str) -> Text {
+  collecting.as_typed(@pupil(name).collectors else panic("Ann may read them"))
+}
+
+pub fn Zoo.allow(self, name: Str, typed: Text) {
+  change = Edit.of(@entries(name), typed)
+  _ = @ann.client.send(Server.collectors.update(@id, @pupil(name).id, change))
+}
+
+// These two are as Bo reads them, with the newest line first.
+pub fn Zoo.history_of(self, pupil_id: Str) -> List<Text> {
+  @bo.client.send(Server.history.of_pupil(@id, pupil_id, none)).lines.map(it => it.text)
+}
+
+pub fn Zoo.handovers(self) -> List<Text> {
+  @bo.client.send(Server.history.moves(@id, none)).lines.map(it => it.text)
 }
 
 // ## Calls

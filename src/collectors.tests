@@ -1,0 +1,84 @@
+import server/scenarios
+import ./board
+import ./main { play }
+import ./pupils { PupilDetails, inhaler }
+import ./zoo { Zoo, only_organizers, zoo_trip }
+
+with scenarios
+
+test "entries are trimmed, and empty ones and repeats are dropped" {
+  expect read_entries(" Sam Reed\u{a0}, Jo Reed,, \u{200b}\r\nsam  REED\tALONE\n Alone ")
+    == [:person("Sam Reed"), :person("Jo Reed"), :alone]
+  expect read_entries(each("", " ,\t\n")).is_empty()
+}
+
+test "a pupil has up to six entries, of up to 60 characters each" {
+  expect read_entries("A, B, C, D, E, alone, a, ,").size == 6
+  expect read_entries("A, B, C, D, E, F, alone") fails e
+    and e.why == "A pupil can have up to six entries."
+  expect read_entries(" {"é".repeat(60)} ").size == 1
+  expect read_entries("é".repeat(61)) fails e and e.why == "Keep each entry to 60 characters."
+}
+
+test "the form's text reads back as the same entries" (words: [u8; 6]) {
+  entries = read_entries(words.map(it => ["alone", "Al One", "Jo: mum", ""][it % 4]).join(","))
+  expect read_entries(collecting.as_typed(entries)) == entries
+}
+
+test "only a real change is logged, without the entries, and under the name that the pupil had" {
+  play(() => {
+    trip = zoo_trip()
+    for typed in ["", "Lee Wu, alone", " Lee Wu\nALONE, alone", ""] { trip.allow("Cal", typed) }
+    trip.describe("Cal", PupilDetails { ..inhaler, name: "Kal" })
+    trip.allow("Kal", "Lee Wu")
+    expect trip.history_of(trip.pupil("Kal").id) == [
+      "Ann changed who may collect Kal",
+      "Ann renamed Cal to Kal",
+      "Ann changed who may collect Cal",
+      "Ann changed who may collect Cal",
+      "Ann listed Cal with Bo",
+    ]
+    expect trip.handovers() == ["Ann renamed Cal to Kal"]
+  })
+}
+
+test "a pupil's notes and their entries are edited separately" {
+  play(() => {
+    trip = zoo_trip()
+    trip.allow("Ava", "Sam Reed")
+    trip.describe("Ava", inhaler)
+    expect trip.entries("Ava") == "Sam Reed"
+    trip.allow("Ava", "Jo Reed")
+    expect trip.pupil("Ava").details == inhaler
+  })
+}
+
+test "a chaperone can't change entries, and a stale form doesn't undo an organizer's change" {
+  play(() => {
+    trip = zoo_trip()
+    stale = Server.collectors.update(trip.id, trip.pupil("Ava").id, Edit.of("", "Sam Reed"))
+    expect trip.bo.client.send(stale) fails e and e.message == only_organizers
+    trip.allow("Ava", "Jo Reed")
+    expect trip.ann.client.send(stale) fails _
+    expect trip.entries("Ava") == "Jo Reed"
+  })
+}
+
+test "entries go just to those who may read the care note" {
+  play(() => {
+    trip = zoo_trip()
+    trip.allow("Ava", "Sam Reed")
+    expect readers_of_ava(trip) == [true, true, false]
+    trip.bo.send(trip.offer("Ava", trip.cy))
+    expect readers_of_ava(trip) == [true, true, true]
+    trip.cy.send(trip.accept("Ava"))
+    expect readers_of_ava(trip) == [true, false, true]
+  })
+}
+
+// Whether Ann, Bo and Cy are each sent the name, anywhere in the board.
+fn readers_of_ava(trip: Zoo) -> List<Bool> {
+  [trip.ann, trip.bo, trip.cy].map(person => {
+    person.client.post_call(Server.board.current(trip.id)).body.contains("Sam Reed")
+  })
+}
