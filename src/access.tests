@@ -138,6 +138,7 @@ fn pry(outsider: TestClient, trip_id: Str, pupil: PupilCard) {
     Server.handovers.withdraw(trip_id, pupil.id, handover_id),
     Server.pupils.take_off(trip_id, pupil.id, Seen.of(pupil.adult.id), "Off sick"),
     Server.team.set_role(trip_id, pupil.adult.id, :organizer),
+    Server.collectors.paste(trip_id, "Ava: Sam Reed"),
   ] {
     _ = outsider.post_call(call)
   }
@@ -203,6 +204,7 @@ fn set_up_users(name: Str) -> Customer {
 
 // This makes the calls that the test couldn't find arguments for by itself.
 fn play_a_morning(trip: Zoo, name: Str) {
+  trip.ann.send(trip.paste("Ben: Father of {name}, alone"))
   trip.ann.send(Server.rolls.call(trip.id, 1, "Gate of {name}"))
   trip.cy.send(trip.tick("Dee"))
   for child in ["Ava", "Ben", "Cal"] {

@@ -7,7 +7,7 @@ import ../share/collecting { Collector, Collectors }
 import ./access { Viewer }
 import ./log
 import ./pupils { reading_key, shows_nothing, tidy_name }
-import ./state { Profile, State }
+import ./state { Profile, PupilName, State }
 
 // The text has the entries, separated by new lines, commas or tabs.
 export mutation update(
@@ -25,6 +25,15 @@ export mutation update(
   collecting.as_typed(collectors)
 }
 
+// Each line replaces one pupil's entries, as in "Ava: Sam Reed, Jo Reed".
+export mutation paste(user: User, edit db: State, edit tx: Tx, trip_id: Text, lines: Text) {
+  viewer = access.organizer(db, user, trip_id)
+  listed = access.pupils(db, viewer).map(((id, _)) => (id, access.pupil_name(db, viewer, id)))
+  for pupil_id, collectors in read_paste(lines, listed) {
+    save(edit db, edit tx, viewer, pupil_id, collectors)
+  }
+}
+
 fn save(edit db: State, edit tx: Tx, viewer: Viewer, pupil_id: Str, collectors: Collectors) {
   profile = access.profile(db, viewer, pupil_id)
   if collectors == profile.collectors { return }
@@ -35,6 +44,36 @@ fn save(edit db: State, edit tx: Tx, viewer: Viewer, pupil_id: Str, collectors: 
 // ## Reading what was typed
 
 type Mistake { why: Text }
+
+// `listed` has each pupil's id and name, and the result is by id.
+fn read_paste(text: Str, listed: [(Text, PupilName)]) -> Map<Text, Collectors> {
+  var ids_by_name = Map<Text, List<Text>>(), found = Map<Text, Collectors>()
+  for (id, name) in listed { ids_by_name.get_or_insert(reading_key(name), []).push(id) }
+  for index, line in text.lines() {
+    if shows_nothing(line) { continue }
+    read_line(line, ids_by_name, edit found) catch mistake {
+      fail calls.invalid("Line {index + 1}: {mistake.why}", field: "lines")
+    }
+  }
+
+  found
+}
+
+fn read_line(line: Str, ids_by_name: Map<Text, List<Text>>, edit found: Map<Text, Collectors>) {
+  (name, rest) = unicode.split_prefix_where(line, c => c is not ':' | '\t')
+  if rest.is_empty() { fail Mistake { why: "Put a colon after the pupil's name." } }
+  shown = tidy_name(name) else "that"
+  ids = ids_by_name.get(reading_key(name))
+    else fail Mistake { why: "Nobody on the list is called {shown}." }
+
+  // An earlier release may have listed two names that now read the same.
+  [id] = ids else fail Mistake { why: "Two pupils are called {shown}. Use their own pages." }
+  if found.has(id) {
+    fail Mistake { why: "{shown} is already on an earlier line." }
+  }
+
+  found[id] = read_entries(rest[1..])
+}
 
 fn read_entries(typed: Str) -> Collectors {
   var entries = List<Collector>(), seen = Set<Text>()

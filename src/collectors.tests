@@ -2,7 +2,7 @@ import server/scenarios
 import ./board
 import ./main { play }
 import ./pupils { PupilDetails, inhaler }
-import ./zoo { Zoo, only_organizers, zoo_trip }
+import ./zoo { Zoo, only_organizers, three_lines, zoo_at_the_gate, zoo_trip }
 
 with scenarios
 
@@ -81,4 +81,63 @@ fn readers_of_ava(trip: Zoo) -> List<Bool> {
   [trip.ann, trip.bo, trip.cy].map(person => {
     person.client.post_call(Server.board.current(trip.id)).body.contains("Sam Reed")
   })
+}
+
+// ## Pasting
+
+test "a paste gives each pupil their entries, and pasting it again logs nothing" {
+  play(() => {
+    trip = zoo_at_the_gate()
+    trip.ann.send(trip.paste(three_lines))
+    expect ["Ava", "Ben", "Cal", "Dee"].map(name => trip.entries(name))
+      == ["Sam Reed\nJo Reed", "alone", "", "Pat Fox\nalone"]
+    expect trip.history_of(trip.pupil("Ava").id)
+      == ["Ann changed who may collect Ava", "Ann listed Ava with Bo"]
+  })
+}
+
+test "a paste with a bad line changes nothing, and the refusal gives the first one's number" {
+  play(() => {
+    trip = zoo_at_the_gate()
+    trip.ann.send(trip.take_off("Ben"))
+    mistakes: List<(Text, Text)> = [
+      ("Cal: Lee Wu\n\nZed: Kim Wu", "Line 3: Nobody on the list is called Zed."),
+      ("Cal: Lee Wu\r\n \t\r\nBen: Kim Wu", "Line 3: Nobody on the list is called Ben."),
+      ("Cal: A, B, C, D, E, F, G", "Line 1: A pupil can have up to six entries."),
+      ("Cal: Lee Wu\nAva: {"x".repeat(61)}\nZed:", "Line 2: Keep each entry to 60 characters."),
+      ("Cal: Lee Wu\nCAL: Lee Wu", "Line 2: CAL is already on an earlier line."),
+      ("Cal: Lee Wu\nAva, Sam Reed\nCal:", "Line 2: Put a colon after the pupil's name."),
+      ("\tCal\tLee Wu", "Line 1: Nobody on the list is called that."),
+    ]
+
+    for (lines, message) in mistakes { expect trip.ann.refusal(trip.paste(lines)) == message }
+    expect trip.bo.refusal(trip.paste("Cal: Lee Wu")) == only_organizers
+    expect trip.entries("Cal") == "" and trip.entries("Ava") == "Sam Reed\nJo Reed"
+    expect trip.history_of(trip.pupil("Cal").id) == ["Ann listed Cal with Bo"]
+  })
+}
+
+test "a tab serves as the colon or a comma, and a line with no entries clears them" {
+  play(() => {
+    trip = zoo_at_the_gate()
+    trip.ann.send(trip.paste("Cal\tLee Wu\talone"))
+    expect trip.pupil("Cal").collectors == [:person("Lee Wu"), :alone]
+    trip.ann.send(trip.paste(each("Cal:", "Cal\t\t")))
+    expect trip.entries("Cal") == "" and trip.entries("Ben") == "alone"
+    trip.describe("Cal", PupilDetails { ..inhaler, name: "Kal" })
+    expect trip.history_of(trip.pupil("Kal").id) == [
+      "Ann renamed Cal to Kal",
+      "Ann changed who may collect Cal",
+      "Ann changed who may collect Cal",
+      "Ann listed Cal with Bo",
+    ]
+  })
+}
+
+test "a line finds its pupil however the name is written, and never guesses between two" {
+  listed: List<(Text, PupilName)> = [("1", "Zoë O'Neil"), ("2", "Al B"), ("3", "Al\u{a0}B")]
+  expect read_paste(" ZOE\u{308}\u{a0}O’Neil\u{200b} : alone", listed).keys() == ["1"]
+  expect read_paste("Zoe O'Neil: alone", listed) fails _
+  expect read_paste("Al B: alone", listed) fails e
+    and e.message == "Line 1: Two pupils are called Al B. Use their own pages."
 }

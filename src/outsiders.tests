@@ -91,6 +91,7 @@ test "only a present organizer runs rolls, or changes the list, the team or the 
     ava = trip.pupil("Ava")
     _ = trial.for_organizers(Server.pupils.update(trip.id, ava.id, Edit.of(ava.details, inhaler)))
     _ = trial.for_organizers(Server.collectors.update(trip.id, ava.id, Edit.of("", "Sam Reed")))
+    trial.for_organizers(trip.paste("Ben: alone"))
     trial.for_organizers(trip.take_off("Dee"))
     trial.for_organizers(Server.rolls.call(trip.id, 1, "Gate"))
     for name in ["Ava", "Ben", "Cal"] { trip.bo.send(trip.tick(name)) }

@@ -33,6 +33,16 @@ pub fn zoo_in_a_roll() -> Zoo {
   trip
 }
 
+pub const three_lines = "ava: Sam Reed, Jo Reed, , Sam Reed\nBen: ALONE\nDee: Pat Fox, alone"
+
+// The same before any roll, with a care note for Ava, and with entries for everyone but Cal.
+pub fn zoo_at_the_gate() -> Zoo {
+  trip = zoo_trip()
+  trip.describe("Ava", PupilDetails { name: "Ava", description: "", care_note: "Inhaler" })
+  trip.ann.send(trip.paste(three_lines))
+  trip
+}
+
 // A surname tells the adults apart when one server has two such trips.
 pub fn zoo_without_pupils(surname: Str = "") -> Zoo {
   client = joined("Ann{surname}")
@@ -117,6 +127,8 @@ pub fn Zoo.take_off(self, name: Str, reason: Reason = "Collected early") -> Expo
   card = @pupil(name)
   Server.pupils.take_off(@id, card.id, Seen.of(card.adult.id), reason)
 }
+
+pub fn Zoo.paste(self, lines: Text) -> ExportCall<()> { Server.collectors.paste(@id, lines) }
 
 pub fn Zoo.offer(self, name: Str, receiver: Person) -> ExportCall<()> {
   card = @pupil(name)
