@@ -3,7 +3,7 @@ import server/scenarios { wait }
 import ./account { joined }
 import ./main { play }
 import ./rolls
-import ./zoo { let_in, zoo_in_a_roll, zoo_trip, zoo_without_pupils }
+import ./zoo { let_in, three_lines, zoo_at_the_gate, zoo_in_a_roll, zoo_trip, zoo_without_pupils }
 
 with scenarios, test_tabs
 
@@ -128,6 +128,53 @@ test "a name can be corrected until a roll is called, and the notes can be after
   })
 }
 
+test "an organizer pastes who may collect the class, and mends a mistake in it" {
+  play(() => {
+    trip = zoo_trip()
+    expect not trip.open(trip.bo, "/pupils").is_visible("Who may collect")
+    ann = trip.open(trip.ann, "/pupils")
+    ann.click("Who may collect")
+    ann.type("Pupils and their collectors", "Cal: Lee Wu\n\nZed: Kim Wu")
+    ann.click("Save")
+    expect ann.is_visible("Line 3: Nobody on the list is called Zed.")
+    ann.type("Pupils and their collectors", three_lines)
+    ann.click("Save")
+    expect ann.is_visible("Collectors saved")
+    for (name, line) in [
+      ("Ava", "May go home with Sam Reed, or with Jo Reed"),
+      ("Ben", "May go home alone"),
+      ("Cal", "Nobody is named to collect Cal."),
+      ("Dee", "May go home with Pat Fox, or alone"),
+    ] {
+      ann.visit("/trips/{trip.id}/pupils/{trip.pupil(name).id}")
+      expect ann.texts(css(".ways-home")) == [line]
+    }
+  })
+}
+
+test "an organizer edits a pupil's entries, which another chaperone sees only when offered them" {
+  play(() => {
+    trip = zoo_at_the_gate()
+    page: Text = "/pupils/{trip.pupil("Ava").id}"
+    (ann, cy, field) =
+      (trip.open(trip.ann, page), trip.open(trip.cy, page), "Collectors, one on each line")
+    for press in ["Edit", "Who may collect"] { ann.click(press) }
+    expect ann.value(field) == "Sam Reed\nJo Reed"
+    ann.type(field, "A\nB\nC\nD\nE\nF\nG")
+    ann.click("Save")
+    expect ann.is_visible("A pupil can have up to six entries.")
+    ann.type(field, " Jo Reed\n\nAlone")
+    ann.click("Save")
+    expect ann.is_visible("May go home with Jo Reed, or alone") and not ann.is_visible(field)
+
+    wait(2s)
+    expect cy.is_visible("Ann changed who may collect Ava") and cy.count(css(".ways-home")) == 0
+    trip.bo.send(trip.offer("Ava", trip.cy))
+    wait(2s)
+    expect cy.is_visible("May go home with Jo Reed, or alone")
+  })
+}
+
 fn tap_beside_the_dialog(tab: BrowserTab) {
   tab.point_at(css("dialog"), -10.0, -10.0)
   tab.pointer_down()
@@ -142,6 +189,8 @@ test "a tap beside a form, as to put a phone's keyboard away, loses nothing that
     forms: List<(Text, List<Text>, Text)> = [
       (list, ["Add pupils"], "Names, one on each line"),
       (ben, ["Edit", "Name and notes"], "Care note"),
+      (list, ["Who may collect"], "Pupils and their collectors"),
+      (ben, ["Edit", "Who may collect"], "Collectors, one on each line"),
       (ben, ["Edit", "Take off the list"], "Reason, which every adult can read"),
       ("/trips/{trip.id}", ["Call a roll"], "Where are you? (optional)"),
       ("/", ["New trip"], "Trip name"),

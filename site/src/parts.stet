@@ -56,6 +56,17 @@ pub view CareNote(pupil: PupilCard) {
   }
 }
 
+// This draws nothing for an adult who may not know.
+pub view WaysHome(pupil: PupilCard) {
+  collectors = pupil.collectors else return
+  ways = collectors.map(it => if it is :person(name) { Text("with {name}") } else { Text("alone") })
+  if ways.is_empty() {
+    <p class="ways-home muted">"Nobody is named to collect {pupil.details.name}."</p>
+  } else {
+    <p class="ways-home">"May go home {ways.join(", or ")}"</p>
+  }
+}
+
 // A child who takes longer than this to walk between two groups needs looking for.
 const overdue_after = 5m
 

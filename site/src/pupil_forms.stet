@@ -6,9 +6,10 @@ import widgets/dialog
 import widgets/menus
 import ../../src/board { PupilCard }
 import ../../src/pupils
+import ./collector_forms { CollectorsDialog }
 import ./layout { Field }
 
-type Form = details | taking_off
+type Form = details | collectors | taking_off
 
 pub view PupilMenu(trip_id: Str, pupil: PupilCard) {
   var shown: Form? = none
@@ -16,6 +17,7 @@ pub view PupilMenu(trip_id: Str, pupil: PupilCard) {
   <menus.Menu>
     view label() { <Icon name={icons.pencil}/>"Edit" }
     <menus.MenuItem on.click={@shown = :details}>"Name and notes"</menus.MenuItem>
+    <menus.MenuItem on.click={@shown = :collectors}>"Who may collect"</menus.MenuItem>
     <menus.MenuItem on.click={@shown = :taking_off}>"Take off the list"</menus.MenuItem>
   </menus.Menu>
   match @shown {
@@ -25,6 +27,8 @@ pub view PupilMenu(trip_id: Str, pupil: PupilCard) {
       pupil={pupil}
       on.close={@shown = none}
     />
+    some(:collectors) =>
+      <CollectorsDialog key={pupil.id} trip_id={trip_id} pupil={pupil} on.close={@shown = none}/>
     some(:taking_off) => <TakeOffDialog trip_id={trip_id} pupil={pupil} on.close={@shown = none}/>
     none => {}
   }

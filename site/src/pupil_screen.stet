@@ -6,7 +6,7 @@ import ../../src/history
 import ../../src/sightings
 import ./handover_views { IncomingCard, OfferDialog, OutgoingNote }
 import ./history_screen { Timeline }
-import ./parts { CallLink, CareNote, LastSeen, name_or_you }
+import ./parts { CallLink, CareNote, LastSeen, WaysHome, name_or_you }
 import ./pupil_forms { PupilMenu }
 import ./trip_layout { TripLayout }
 
@@ -33,6 +33,7 @@ view PupilScreen(
       } else {
         <CareNote pupil={pupil}/>
       }
+      <WaysHome pupil={pupil}/>
     } else {
       <h1>"This pupil isn't on the list"</h1>
     }

@@ -6,25 +6,33 @@ import widgets/dialog
 import ../../src/board { PupilCard }
 import ../../src/pupils
 import ../../src/team { Teammate }
+import ./collector_forms { PasteCollectorsDialog }
 import ./parts { LastSeen }
 import ./trip_layout { TripLayout }
 
 view PupilsScreen(trip_id: Text) at "/trips/{trip_id}/pupils" in TripLayout {
   live now = await Server.board.current(trip_id)
   var is_adding = false
+  var is_pasting = false
 
   <header>
     <hgroup><h1>"Pupils"</h1><p>"{@now.pupils.size} on the list"</p></hgroup>
     if @now.is_organizer {
-      <button class="primary" on.click={@is_adding = true}>
-        <Icon name={icons.user_plus}/>"Add pupils"
-      </button>
+      <div class="row">
+        if not @now.pupils.is_empty() {
+          <button on.click={@is_pasting = true}>"Who may collect"</button>
+        }
+        <button class="primary" on.click={@is_adding = true}>
+          <Icon name={icons.user_plus}/>"Add pupils"
+        </button>
+      </div>
     }
   </header>
   <PupilTable trip_id={trip_id} cards={@now.pupils}/>
   if @is_adding {
     <AddPupilsDialog trip_id={trip_id} adults={@now.adults} on.close={@is_adding = false}/>
   }
+  if @is_pasting { <PasteCollectorsDialog trip_id={trip_id} on.close={@is_pasting = false}/> }
 }
 
 // What the table searches and sorts by.

@@ -1,0 +1,2 @@
+textarea { min-height: 9rem; max-height: 40vh }
+h2 { overflow-wrap: anywhere }
