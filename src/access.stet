@@ -125,11 +125,12 @@ pub fn teammate_to_manage(db: State, viewer: Viewer, adult_id: Str) -> Adult {
 // ## Pupils
 
 // Whoever may offer a pupil may also withdraw the offer.
-pub type PupilAction = see | read_care_note | offer | answer | tick
+pub type PupilAction = see | read_care_note | offer | answer | tick | sign_out
 
 table pupil_rules(action: PupilAction, has_them: Bool, is_receiver: Bool, role: TripRole) -> Bool {
   :see                               | _    | _    | _          => true
   :read_care_note or :offer or :tick | true | _    | _          => true
+  :sign_out | true | _ | _ => true
   :read_care_note or :answer         | _    | true | _          => true
   :read_care_note or :offer          | _    | _    | :organizer => true
   _                                  | _    | _    | _          => false
@@ -139,6 +140,7 @@ table why_not(action: PupilAction) -> Str {
   :offer                  => "Only a pupil's own adult or an organizer can do that."
   :answer                 => "Only the adult who was offered a pupil can answer."
   :tick                   => "Only a pupil's own adult can tick them."
+  :sign_out => "Only a pupil's own adult can sign them out."
   :see or :read_care_note => "You can't see that."
 }
 
@@ -179,7 +181,7 @@ pub fn who_has(db: State, viewer: Viewer, pupil_id: Str, child: Pupil) -> Text {
   "{pupil_name(db, viewer, pupil_id)} is with {adult_name}."
 }
 
-// The log also names pupils who have been taken off the list.
+// The log also names pupils who have been taken off the list, or have gone home.
 pub fn pupil_name(db: State, viewer: Viewer, pupil_id: Str) -> PupilName {
   whole_profile(db, viewer, pupil_id).name
 }

@@ -11,6 +11,7 @@ import ./main { play }
 import ./people { invited }
 import ./pupils { PupilDetails, inhaler }
 import ./rolls
+import ./sign_outs
 import ./team
 import ./trips { new_trip }
 import ./zoo { Person, Zoo, apply, let_in, zoo_trip, zoo_without_pupils }
@@ -139,6 +140,7 @@ fn pry(outsider: TestClient, trip_id: Str, pupil: PupilCard) {
     Server.pupils.take_off(trip_id, pupil.id, Seen.of(pupil.adult.id), "Off sick"),
     Server.team.set_role(trip_id, pupil.adult.id, :organizer),
     Server.collectors.paste(trip_id, "Ava: Sam Reed"),
+    Server.sign_outs.sign_out(trip_id, pupil.id, :person("Sam Reed")),
   ] {
     _ = outsider.post_call(call)
   }
@@ -204,7 +206,6 @@ fn set_up_users(name: Str) -> Customer {
 
 // This makes the calls that the test couldn't find arguments for by itself.
 fn play_a_morning(trip: Zoo, name: Str) {
-  trip.ann.send(trip.paste("Ben: Father of {name}, alone"))
   trip.ann.send(Server.rolls.call(trip.id, 1, "Gate of {name}"))
   trip.cy.send(trip.tick("Dee"))
   for child in ["Ava", "Ben", "Cal"] {
@@ -220,13 +221,16 @@ fn play_a_morning(trip: Zoo, name: Str) {
   // The rest only work once. Bo and the leavers only try those that come after the last mention of
   // them, and the board mentions everyone, so it's read first.
   (ava, taking_off) = (trip.pupil("Ava"), trip.take_off("Dee"))
+  signing_out = trip.sign_out("Ava", :alone)
   described = Edit.of(ava.details, PupilDetails { ..inhaler, description: "Badge of {name}" })
   _ = let_in(trip.ann.client, trip.id, joined("late-{name}"))
   stranger_id = apply(trip.ann.client, trip.id, joined("stranger-{name}"))
   trip.ann.send(Server.invitations.turn_away(trip.id, stranger_id))
   _ = trip.ann.client.send(Server.pupils.update(trip.id, ava.id, described))
+  trip.ann.send(trip.paste("Ava: Father of {name}, alone"))
   trip.ann.send(Server.rolls.complete(trip.id, 1))
   trip.ann.send(taking_off)
+  trip.cy.send(signing_out)
   trip.ann.send(Server.rolls.call(trip.id, 2, "Lunch"))
   trip.ann.send(Server.rolls.end_early(trip.id, 2))
   trip.ann.send(Server.rolls.call(trip.id, 3, "Coach"))

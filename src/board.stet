@@ -5,6 +5,7 @@ import server/backend { User }
 import ../share/collecting { Collector }
 import ./access { Viewer }
 import ./account { name_of }
+import ./history
 import ./pupils { PupilDetails }
 import ./rolls { RollSummary }
 import ./sightings
@@ -39,8 +40,8 @@ pub data PupilCard {
 pub data Sighting { adult: Who, at: Moment }
 pub data OpenHandover { id: Text, receiver: Who, offered_at: Moment }
 
-// A pupil whom the latest roll missed, and who has since been taken off the list.
-pub data Absentee { key id: Text, name: Text, taken_off_by: Text, reason: Text }
+// A pupil whom the latest roll missed, and who has since been taken off the list or signed out.
+pub data Absentee { key id: Text, name: Text, how_they_left: Text }
 
 spec fn shows_who_has(db: State, trip_id: Text, card: PupilCard) -> Bool {
   db.pupils.row((trip_id, card.id)) is some(pupil)
@@ -196,14 +197,20 @@ fn absentees(db: State, viewer: Viewer, roll: RollSummary) -> List<Absentee> {
 fn absentee_for(db: State, viewer: Viewer, id: Str) -> Absentee {
   claim if succeeds { result.id == id }
 
+  name = access.pupil_name(db, viewer, id)
   for row in access.pupil_log(db, viewer, id) {
     entry = row.value()
-    :taken_off(reason) = entry.event else continue
-    name = access.pupil_name(db, viewer, id)
-    return Absentee { id, name, taken_off_by: name_of(db, entry.adult_id), reason }
+    adult = name_of(db, entry.adult_id)
+    how_they_left: Text = match entry.event {
+      :taken_off(reason) => "{adult} took them off the list: {reason}"
+      :signed_out(collector) => history.sign_out_line(adult, name, collector)
+      else => continue
+    }
+
+    return Absentee { id, name, how_they_left }
   }
 
-  panic("taking a pupil off the list is always logged")
+  panic("a pupil's leaving the list is always logged")
 }
 
 fn who(db: State, viewer: Viewer, id: Str) -> Who {

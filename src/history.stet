@@ -1,5 +1,6 @@
 // What has happened on a trip, in sentences.
 import server/backend { User }
+import ../share/collecting { Collector }
 import ./access { Viewer }
 import ./account { name_of }
 import ./rolls { RollSummary }
@@ -61,9 +62,17 @@ fn line_for(db: State, viewer: Viewer, id: Str, entry: Entry) -> Line {
     }
     :collectors_changed =>
       "{adult} changed who may collect {name_at(db, viewer, entry.pupil_id, id)}"
+    :signed_out(collector) => sign_out_line(adult, pupil, collector)
   }
 
   Line { id, at: entry.at, text }
+}
+
+pub fn sign_out_line(adult: Str, pupil: Str, collector: Collector) -> Text {
+  match collector {
+    :person(name) => "{adult} signed {pupil} out to {name}"
+    :alone => "{adult} signed {pupil} out to go home alone"
+  }
 }
 
 // The name that a pupil had when that entry was made. Only their listing, their renames and changes

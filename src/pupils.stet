@@ -32,7 +32,8 @@ export mutation add(
   adult_id: Text?,
 ) {
   viewer = access.organizer(db, user, trip_id)
-  new_names = read_names(names, room: max_pupils - db.pupils.count_under(trip_id))
+  places_taken = db.pupils.count_under(trip_id) + db.sign_outs.count_under(trip_id)
+  new_names = read_names(names, room: max_pupils - places_taken)
   check_distinct(names_in_use(db, viewer), new_names, field: "names")
   for name in new_names {
     // Those who were already listed are left as they were.

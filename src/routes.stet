@@ -13,6 +13,7 @@ import ./pupils
 import ./reset
 import ./rolls
 import ./sightings
+import ./sign_outs
 import ./state { database }
 import ./team
 import ./trips
@@ -37,6 +38,7 @@ pub fn add(edit router: backend.Router) {
   reset.add_routes(edit router)
   rolls.add_routes(edit router)
   sightings.add_routes(edit router)
+  sign_outs.add_routes(edit router)
   team.add_routes(edit router)
   trips.add_routes(edit router)
   backend.add_sign_out(edit router, database)

@@ -82,6 +82,10 @@ pub data Profile {
   collectors: Collectors = [],
 }
 
+// A pupil who has gone home has this in place of their Pupil. Each has its own id, which sorts
+// after earlier ones, so a late take-back can't be taken for one of a newer sign-out.
+pub data SignOut { id: Text, adult_id: UserId, at: Moment, collector: Collector }
+
 // ## Rolls
 
 pub data Roll { place: Place, called_by: UserId, began: Moment, status: RollStatus = :open }
@@ -119,6 +123,7 @@ pub type Event =
   | taken_off(reason: Text)
   | renamed(Private<Renaming>)
   | collectors_changed
+  | signed_out(Collector)
 
 // Like a profile, this belongs to its trip.
 pub data Renaming { old_name: PupilName, new_name: PupilName }

@@ -2,7 +2,7 @@
 // State after it, and `user_id` is whoever made the change.
 import server/private_rows { Private }
 import ../share/collecting { Collectors }
-import ./state { Entry, Event, Roll, State, Tick }
+import ./state { Entry, Event, Roll, SignOut, State, Tick }
 
 // ## Trips and their adults
 
@@ -38,13 +38,26 @@ pub fn organizers_choose_adults(before: State, after: State, user_id: Str) -> Bo
 }
 
 pub fn deleted_trips_leave_nothing(before: State, after: State) -> Bool {
-  State { allow_list: _, names: _, trips, requests, adults, pupils, profiles, rolls, ticks, log } =
-    after
+  State {
+    allow_list: _,
+    names: _,
+    trips,
+    requests,
+    adults,
+    pupils,
+    sign_outs,
+    profiles,
+    rolls,
+    ticks,
+    log,
+  } = after
+
   trips.all_changes(before.trips, (trip_id, _, trip) => {
     trip is not none
       or (requests.count_under(trip_id) == 0
         and adults.count_under(trip_id) == 0
         and pupils.count_under(trip_id) == 0
+        and sign_outs.count_under(trip_id) == 0
         and profiles.count_under(trip_id) == 0
         and rolls.count_under(trip_id) == 0
         and ticks.count_under(trip_id) == 0
@@ -59,14 +72,16 @@ pub fn organizers_list_pupils(before: State, after: State, user_id: Str) -> Bool
     before.profiles,
     ((trip_id, _), _, _) => before.is_organizer(trip_id, user_id),
   )
-    and after.pupils.all_changes(before.pupils, ((trip_id, _), old_pupil, new_pupil) => {
-      (old_pupil is not none and new_pupil is not none) or before.is_organizer(trip_id, user_id)
+    and after.pupils.all_changes(before.pupils, (key, old_pupil, new_pupil) => {
+      (old_pupil is not none and new_pupil is not none)
+        or before.is_organizer(key.0, user_id)
+        or goes_home(before, after, key)
     })
 }
 
 pub fn notes_go_with_the_pupil(before: State, after: State) -> Bool {
   after.pupils.all_changes(before.pupils, (key, _, pupil) => {
-    if pupil is not none { return true }
+    if pupil is not none or goes_home(before, after, key) { return true }
     left = opened(after.profiles.get(key), key.0) else return true
     left.description == "" and left.care_note == "" and left.collectors.is_empty()
   })
@@ -222,6 +237,33 @@ pub fn pupils_stay_until_accounted_for(before: State, after: State) -> Bool {
   })
 }
 
+// ## Going home
+
+fn goes_home(before: State, after: State, key: (Text, Text)) -> Bool {
+  not before.sign_outs.has(key) and after.sign_outs.has(key)
+}
+
+// The pupil leaves the list, so the rule above also holds this to wait for a roll or a handover.
+pub fn sign_outs_are_allowed(before: State, after: State, user_id: Str, now: Moment) -> Bool {
+  after.sign_outs.all_changes(before.sign_outs, (key, old_sign_out, new_sign_out) => {
+    made = new_sign_out else return true
+    old_sign_out is none
+      and before.pupils.get(key)?.adult_id == user_id
+      and not after.pupils.has(key)
+      and made == SignOut { ..made, adult_id: user_id, at: now }
+      and collectors_of(before, key.0, key.1).has(made.collector)
+  })
+}
+
+// So a pupil who goes home keeps their notes and their collectors just as they were.
+pub fn only_listed_profiles_change(before: State, after: State) -> Bool {
+  after.profiles.all_changes(before.profiles, (key, was, _) => {
+    was is none
+      or not after.trips.has(key.0)
+      or (before.pupils.has(key) and not goes_home(before, after, key))
+  })
+}
+
 // ## Names and the past
 
 // The other rules know a pupil by an id, but adults go by the name. So a new name would give one
@@ -318,7 +360,9 @@ pub fn has_happened(before: State, after: State, trip_id: Str, entry: Entry) -> 
     :unticked(roll) =>
       before.ticks.has((trip_id, roll, id)) and not after.ticks.has((trip_id, roll, id))
     :spotted => was is not none
-    :taken_off(_) => was is not none and now is none
+    :taken_off(_) => was is not none and now is none and not goes_home(before, after, (trip_id, id))
+    :signed_out(collector) => goes_home(before, after, (trip_id, id))
+      and after.sign_outs.get((trip_id, id))?.collector == collector
     :renamed(names) => stays
       and opened(some(names), trip_id) is some(change)
       and change.old_name != change.new_name
@@ -329,7 +373,7 @@ pub fn has_happened(before: State, after: State, trip_id: Str, entry: Entry) -> 
   }
 }
 
-// The board reads these entries to say who saw a pupil last, and who took one off the list.
+// The board reads these entries to say who saw a pupil last, and how one left the list.
 pub fn moves_and_ticks_are_logged(before: State, after: State) -> Bool {
   moves_are_logged = after.pupils.all_changes(
     before.pupils,
@@ -339,7 +383,7 @@ pub fn moves_and_ticks_are_logged(before: State, after: State) -> Bool {
         some(now) => now.adult_id == was.adult_id
           or is_logged(before, after, trip_id, id, it => it is :accepted(_))
         none => not after.trips.has(trip_id)
-          or is_logged(before, after, trip_id, id, it => it is :taken_off(_))
+          or is_logged(before, after, trip_id, id, it => it is :taken_off(_) | :signed_out(_))
       }
     },
   )

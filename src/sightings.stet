@@ -110,7 +110,7 @@ pub fn latest(db: State, viewer: Viewer, pupil_id: Str) -> Entry? {
         return entry
       }
       :listed(_) | :offered(_) | :declined | :withdrawn | :taken_off(_) | :renamed(_) => {}
-      :collectors_changed => {}
+      :collectors_changed | :signed_out(_) => {}
     }
   }
 

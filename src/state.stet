@@ -8,7 +8,7 @@ import server/members
 import server/private_rows { Private }
 import server/saved_state
 import server/store
-import ../share/collecting { Collectors }
+import ../share/collecting { Collector, Collectors }
 import ./roles { Role }
 import ./rules
 
@@ -22,6 +22,7 @@ pub type State {
   pub requests: store.Table<(TripId, UserId), JoinRequest> = store.Table(),
   pub adults: store.Table<(TripId, UserId), Adult, store.InMemory, AdultIndexes> = store.Table(),
   pub pupils: store.Table<(TripId, PupilId), Pupil, store.InMemory, PupilIndexes> = store.Table(),
+  pub sign_outs: store.Table<(TripId, PupilId), SignOut> = store.Table(),
 
   // Each belongs to its trip. It outlasts the pupil's place on the list, so the log can name them.
   pub profiles: store.Table<(TripId, PupilId), Private<Profile>> = store.Table(),
@@ -65,6 +66,7 @@ pub State is saved_state.Stored {
       requests: _,
       adults: _,
       pupils: _,
+      sign_outs: _,
       profiles: _,
       rolls: _,
       ticks: _,
@@ -183,6 +185,12 @@ pub State is saved_state.Stored {
     )
     proved require kept_pupils
 
+    kept_sign_outs = tx.keeps_rule(
+      "a child is signed out only by their own adult, in a way that's allowed at that moment",
+      rules.sign_outs_are_allowed(before, after, tx.user_id, tx.now),
+    )
+    proved require kept_sign_outs
+
     kept_names = tx.keeps_rule(
       "no pupil's name changes once a roll has been called",
       rules.rolls_fix_names(before, after),
@@ -194,6 +202,12 @@ pub State is saved_state.Stored {
       rules.offers_and_sightings_fix_names(before, after),
     )
     proved require kept_known_names
+
+    kept_profiles = tx.keeps_rule(
+      "only a listed pupil's name, notes and collectors change",
+      rules.only_listed_profiles_change(before, after),
+    )
+    proved require kept_profiles
 
     kept_renames = tx.keeps_rule("each rename is logged", rules.renames_are_logged(before, after))
     proved require kept_renames

@@ -90,12 +90,24 @@ test "a deleted trip leaves no rows behind" {
   set_roll(edit before, 2, :incomplete(Moment.epoch(), ["ava"]))
   before.requests.put(("zoo", "di"), JoinRequest { email: "di@example.com", phone: "" })
   before.profiles.put(("zoo", "ava"), Private("zoo", Profile { name: "Ava" }))
-  kept = each("nothing", "requests", "adults", "pupils", "profiles", "rolls", "ticks", "log")
+  before.sign_outs.put(("zoo", "cal"), sign_out_by("bo"))
+  kept = each(
+    "nothing",
+    "requests",
+    "adults",
+    "pupils",
+    "sign_outs",
+    "profiles",
+    "rolls",
+    "ticks",
+    "log",
+  )
   is_saved = is_allowed_from(before, "ann", db => {
     db.trips.remove("zoo")
     if kept != "requests" { _ = db.requests.remove_range(:under("zoo")) }
     if kept != "adults" { _ = db.adults.remove_range(:under("zoo")) }
     if kept != "pupils" { _ = db.pupils.remove_range(:under("zoo")) }
+    if kept != "sign_outs" { _ = db.sign_outs.remove_range(:under("zoo")) }
     if kept != "profiles" { _ = db.profiles.remove_range(:under("zoo")) }
     if kept != "rolls" { _ = db.rolls.remove_range(:under("zoo")) }
     if kept != "ticks" { _ = db.ticks.remove_range(:under("zoo")) }
@@ -433,7 +445,7 @@ test "nothing is logged that didn't happen" {
   (user_id, pupil_id) = (each("ann", "bo", "cy"), each("ava", "ben", "nobody"))
   events: List<Event> = [
     :listed("bo"), :offered("cy"), :accepted("bo"), :declined, :withdrawn, :ticked(2), :unticked(2),
-    :taken_off("Off sick"), :collectors_changed,
+    :taken_off("Off sick"), :collectors_changed, :signed_out(:alone),
   ]
   for event in events {
     expect not is_allowed_from(
@@ -492,4 +504,79 @@ test "only an organizer changes who may collect a pupil, and that's logged" {
   })
 
   expect is_saved == (user_id == "ann" and logged_for == "ava")
+}
+
+const sam = Collector.person("Sam Reed")
+
+fn sign_out_by(adult_id: Str, collector: Collector = sam) -> SignOut {
+  SignOut { id: "1", adult_id, at: Moment.epoch(), collector }
+}
+
+fn sign_out(edit db: State, user_id: Str, pupil_id: Str, made: SignOut) {
+  db.pupils.remove(("zoo", pupil_id))
+  db.sign_outs.put(("zoo", pupil_id), made)
+  record(edit db, user_id, pupil_id, :signed_out(made.collector))
+}
+
+// The Reeds may collect both pupils.
+fn at_the_gate(take db: State) -> State {
+  for pupil_id in ["ava", "ben"] { set_profile(edit db, pupil_id, reeds) }
+  db
+}
+
+test "a child is signed out only by their own adult, in a way that's allowed at that moment" {
+  (user_id, named) = (each("ann", "bo", "cy"), each("ann", "bo", "cy"))
+  (collector, at) = (each(sam, Collector.alone), Moment.epoch() + each(0s, 1h))
+  made = SignOut { ..sign_out_by(named, collector: collector), at }
+  expect is_allowed_from(at_the_gate(sample_state()), user_id, db => {
+    sign_out(edit db, user_id, "ava", made)
+  }) == (user_id == "bo" and made == sign_out_by("bo"))
+}
+
+test "nobody is signed out during a roll or a handover" {
+  for (before, pupil_id) in [(during_a_roll(), "ava"), (sample_state(), "ben")] {
+    expect broken_rule(at_the_gate(copy before), "bo", db => {
+      sign_out(edit db, "bo", pupil_id, sign_out_by("bo"))
+    }) == "nobody is taken off the list during a roll or a handover"
+  }
+}
+
+test "a sign-out takes the pupil off the list, keeps their notes, and is logged as what it is" {
+  var before = at_the_gate(sample_state())
+  give(edit before, "ava", "ann")
+  slip = each("none", "still listed", "notes lost", "unlogged", "other collector", "as taken off")
+  is_saved = is_allowed_from(before, "ann", db => {
+    db.sign_outs.put(("zoo", "ava"), sign_out_by("ann"))
+    if slip != "still listed" { db.pupils.remove(("zoo", "ava")) }
+    if slip == "notes lost" {
+      set_profile(edit db, "ava", Profile { ..reeds, care_note: "" })
+    }
+
+    match slip {
+      "unlogged" => {}
+      "other collector" => record(edit db, "ann", "ava", :signed_out(:person("Jo Reed")))
+      "as taken off" => record(edit db, "ann", "ava", :taken_off("Gone home"))
+      else => record(edit db, "ann", "ava", :signed_out(sam))
+    }
+  })
+
+  expect is_saved == (slip == "none")
+}
+
+// Bo has signed Ava out to Sam Reed.
+fn with_ava_at_home(take db: State) -> State {
+  var gone = at_the_gate(db)
+  sign_out(edit gone, "bo", "ava", sign_out_by("bo"))
+  gone
+}
+
+test "a sign-out isn't rewritten, and nor are the notes of a pupil who has gone home" {
+  (before, user_id) = (with_ava_at_home(sample_state()), each("ann", "bo"))
+  expect not is_allowed_from(before, user_id, db => {
+    db.sign_outs.put(("zoo", "ava"), sign_out_by(user_id, collector: :person("Jo Reed")))
+  })
+
+  expect not is_allowed_from(before, user_id, db => {
+    set_profile(edit db, "ava", Profile { ..reeds, care_note: "" })
+  })
 }

@@ -69,6 +69,7 @@ export mutation delete(user: User, edit db: State, seen: Seen<TripSummary>) {
   _ = db.requests.remove_range(:under(trip_id))
   _ = db.adults.remove_range(:under(trip_id))
   _ = db.pupils.remove_range(:under(trip_id))
+  _ = db.sign_outs.remove_range(:under(trip_id))
   _ = db.profiles.remove_range(:under(trip_id))
   _ = db.rolls.remove_range(:under(trip_id))
   _ = db.ticks.remove_range(:under(trip_id))

@@ -2,7 +2,7 @@
 import calls { Edit, ExportCall, Seen }
 import test_tabs { BrowserTab }
 import server/scenarios { TestClient }
-import ../share/collecting
+import ../share/collecting { Collector }
 import ./account { joined }
 import ./board { Board, PupilCard }
 import ./collectors
@@ -11,6 +11,7 @@ import ./history
 import ./invitations
 import ./pupils { PupilDetails, Reason }
 import ./rolls { RollSummary }
+import ./sign_outs
 import ./state { TripName }
 import ./team
 import ./trips { new_trip }
@@ -151,4 +152,8 @@ fn Zoo.handover_id(self, name: Str) -> Text { @pupil(name).handover?.id else pan
 
 pub fn Zoo.tick(self, name: Str, is_ticked: Bool = true) -> ExportCall<()> {
   Server.rolls.set_ticked(@pupil(name).id, @id, @roll().number, is_ticked)
+}
+
+pub fn Zoo.sign_out(self, name: Str, collector: Collector) -> ExportCall<()> {
+  Server.sign_outs.sign_out(@id, @pupil(name).id, collector)
 }

@@ -65,8 +65,9 @@ def miss_everyone_and_take_them_off(trip_id):
         adult_id = pupil["adult"]["id"]
         call("pupils/take_off", trip_id=trip_id, pupil_id=pupil["id"], seen_adult_id=adult_id, reason=reason)
 
-    lines = [(absentee["name"], absentee["reason"]) for absentee in timed_board(trip_id)["absentees"]]
-    assert lines == [(f"Pupil {n}", reason) for n in range(PUPILS)], lines
+    lines = [(absentee["name"], absentee["how_they_left"]) for absentee in timed_board(trip_id)["absentees"]]
+    admin = call("account/my_name")
+    assert lines == [(f"Pupil {n}", f"{admin} took them off the list: {reason}") for n in range(PUPILS)], lines
 
 
 def read_a_long_history():

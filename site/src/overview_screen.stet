@@ -56,10 +56,7 @@ view Uncounted(trip_id: Str, now: Board) {
       }
       for absentee in now.absentees {
         <li>
-          <p class="absentee">
-            "{absentee.name} wasn't counted. "
-            "{absentee.taken_off_by} took them off the list: {absentee.reason}"
-          </p>
+          <p class="absentee">"{absentee.name} wasn't counted. {absentee.how_they_left}"</p>
         </li>
       }
     </ul>

@@ -1,0 +1,107 @@
+import calls { Edit }
+import server/scenarios
+import ./main { play }
+import ./board
+import ./collectors
+import ./pupils
+import ./rolls
+import ./zoo { zoo_at_the_gate }
+
+with scenarios
+
+const during_a_roll = "Nobody can be signed out during a roll. End the roll first."
+const not_listed = "That pupil is no longer on this trip's list."
+
+test "a pupil who is signed out leaves the list and later rolls, and every adult reads how" {
+  play(() => {
+    trip = zoo_at_the_gate()
+    ava = trip.pupil("Ava").id
+    trip.bo.send(trip.sign_out("Ava", :person("Jo Reed")))
+    trip.bo.send(trip.sign_out("Ben", :alone))
+    expect trip.who_has_whom() == "Cal: Bo, Dee: Cy"
+    expect trip.handovers()
+      == ["Bo signed Ben out to go home alone", "Bo signed Ava out to Jo Reed"]
+    expect trip.history_of(ava)[0] == "Bo signed Ava out to Jo Reed"
+
+    trip.ann.send(Server.rolls.call(trip.id, 1, "Gate"))
+    expect trip.bo.refusal(Server.rolls.set_ticked(ava, trip.id, 1, true)) == not_listed
+    trip.bo.send(trip.tick("Cal"))
+    trip.cy.send(trip.tick("Dee"))
+    trip.ann.send(Server.rolls.complete(trip.id, 1))
+    expect trip.roll().outcome is :complete and trip.roll().counted == 2
+  })
+}
+
+test "only a pupil's own adult signs them out, and not even an organizer" {
+  play(() => {
+    trip = zoo_at_the_gate()
+    (to_sam, only_own) =
+      (trip.sign_out("Ava", :person("Sam Reed")), "Only a pupil's own adult can sign them out.")
+    for other in [trip.ann, trip.cy] {
+      expect other.refusal(to_sam) == "{only_own} Ava is with Bo."
+    }
+
+    trip.bo.send(trip.offer("Ava", trip.cy))
+    expect trip.cy.refusal(to_sam) == "{only_own} Ava is with Bo."
+    trip.cy.send(trip.accept("Ava"))
+    expect trip.bo.refusal(to_sam) == "{only_own} Ava is with Cy."
+    trip.cy.send(to_sam)
+    expect trip.cy.refusal(to_sam) == not_listed
+  })
+}
+
+test "a sign-out is refused for a roll, a handover, no entries and a lost entry, in that order" {
+  play(() => {
+    trip = zoo_at_the_gate()
+    to_lee = trip.sign_out("Cal", :person("Lee Wu"))
+    trip.bo.send(trip.offer("Cal", trip.cy))
+    trip.ann.send(Server.rolls.call(trip.id, 1, "Gate"))
+    expect trip.ann.refusal(to_lee).starts_with("Only a pupil's own adult")
+    expect trip.bo.refusal(to_lee) == during_a_roll
+    trip.ann.send(Server.rolls.end_early(trip.id, 1))
+    expect trip.bo.refusal(to_lee) == "Cal is in the middle of a handover. Settle that first."
+    trip.bo.send(trip.withdraw("Cal"))
+    expect trip.bo.refusal(to_lee) == "Nobody is named to collect Cal. Ask an organizer."
+    trip.allow("Cal", "Kim Wu")
+    for call in [to_lee, trip.sign_out("Cal", :alone)] {
+      expect trip.bo.refusal(call) == "Cal can no longer go home that way. Check, and try again."
+    }
+
+    trip.allow("Cal", "Kim Wu, Lee Wu")
+    trip.bo.send(to_lee)
+  })
+}
+
+test "once a pupil has gone home, nobody is sent their notes or entries, or can change them" {
+  play(() => {
+    trip = zoo_at_the_gate()
+    (ava, taking_off) = (trip.pupil("Ava"), trip.take_off("Ava"))
+    trip.bo.send(trip.sign_out("Ava", :person("Jo Reed")))
+    for person in [trip.ann, trip.bo] {
+      sent = person.client.post_call(Server.board.current(trip.id)).body
+      expect not sent.contains("Inhaler") and not sent.contains("Sam Reed")
+    }
+
+    ann = trip.ann.client
+    expect ann.send(
+      Server.pupils.update(trip.id, ava.id, Edit.of(ava.details, ava.details))
+    ) fails e and e.message == not_listed
+    expect ann.send(
+      Server.collectors.update(trip.id, ava.id, Edit.of("Sam Reed\nJo Reed", ""))
+    ) fails e and e.message == not_listed
+    expect trip.ann.refusal(trip.paste("Ava:")) == "Line 1: Nobody on the list is called Ava."
+    expect trip.ann.refusal(taking_off) == not_listed
+  })
+}
+
+test "a pupil who has gone home counts toward the 500, and one who was taken off doesn't" {
+  play(() => {
+    trip = zoo_at_the_gate()
+    trip.bo.send(trip.sign_out("Ben", :alone))
+    trip.ann.send(trip.take_off("Cal"))
+    names = List.filled_by(498, n => "Pupil {n}")
+    expect trip.ann.refusal(Server.pupils.add(trip.id, names.join("\n"), none))
+      == "A trip can have up to 500 pupils."
+    trip.ann.send(Server.pupils.add(trip.id, names[1..].join("\n"), none))
+  })
+}
