@@ -6,7 +6,7 @@ import server/private_rows { Private, Reader }
 import server/store
 import ./account { name_of }
 import ./state {
-  Adult, Entry, JoinRequest, Profile, Pupil, PupilName, Renaming, Roll, State, Tick, Trip, TripRole,
+  Adult, Entry, JoinRequest, Profile, Pupil, PupilName, Renaming, Roll, SignOut, State, Tick, Trip, TripRole,
 }
 
 // An adult who is on a trip. Only this module can make one, so an export can't skip the check.
@@ -210,6 +210,29 @@ fn whole_profile(db: State, viewer: Viewer, pupil_id: Str) -> Profile {
 
 fn no_such_pupil() -> calls.CallError {
   calls.not_found("That pupil is no longer on this trip's list.")
+}
+
+// ## Sign-outs
+
+// Returns the sign-out of each pupil who has gone home, with the pupil's id.
+pub fn sign_outs(db: State, viewer: Viewer) -> List<(Text, SignOut)> {
+  db.sign_outs.all().under(viewer.trip_id).to_list().map(((key, made)) => (key.1, made))
+}
+
+pub fn Viewer.may_take_back(self, made: SignOut) -> Bool { made.adult_id == @id or @is_organizer() }
+
+pub fn sign_out_to_take_back(db: State, viewer: Viewer, pupil_id: Str, id: Str) -> SignOut {
+  made = db.sign_outs.get(viewer.key(pupil_id)) else fail already_taken_back()
+  if made.id != id { fail already_taken_back() }
+  if not viewer.may_take_back(made) {
+    fail calls.forbidden("Only the adult who signed a pupil out, or an organizer, can take that back.")
+  }
+
+  made
+}
+
+fn already_taken_back() -> calls.CallError {
+  calls.invalid("That sign-out has already been taken back. Check, and try again.")
 }
 
 // ## Rolls

@@ -141,6 +141,7 @@ fn pry(outsider: TestClient, trip_id: Str, pupil: PupilCard) {
     Server.team.set_role(trip_id, pupil.adult.id, :organizer),
     Server.collectors.paste(trip_id, "Ava: Sam Reed"),
     Server.sign_outs.sign_out(trip_id, pupil.id, :person("Sam Reed")),
+    Server.sign_outs.take_back(trip_id, pupil.id, ""),
   ] {
     _ = outsider.post_call(call)
   }
@@ -206,7 +207,10 @@ fn set_up_users(name: Str) -> Customer {
 
 // This makes the calls that the test couldn't find arguments for by itself.
 fn play_a_morning(trip: Zoo, name: Str) {
+  trip.ann.send(trip.paste("Ben: alone"))
+  trip.bo.send(trip.sign_out("Ben", :alone))
   trip.ann.send(Server.rolls.call(trip.id, 1, "Gate of {name}"))
+  trip.bo.send(trip.take_back("Ben"))
   trip.cy.send(trip.tick("Dee"))
   for child in ["Ava", "Ben", "Cal"] {
     trip.bo.send(trip.tick(child))

@@ -9,7 +9,7 @@ import ./history
 import ./pupils { PupilDetails }
 import ./rolls { RollSummary }
 import ./sightings
-import ./state { Pupil, State }
+import ./state { Pupil, SignOut, State }
 import ./team { Teammate }
 
 // `roll` is the latest one, which may have ended.
@@ -19,6 +19,7 @@ pub data Board {
   pupils: List<PupilCard>,
   roll: RollSummary?,
   absentees: List<Absentee>,
+  gone_home: List<Departure>,  // The newest comes first.
 }
 
 pub data Who { id: Text, name: Text, is_me: Bool }
@@ -42,6 +43,16 @@ pub data OpenHandover { id: Text, receiver: Who, offered_at: Moment }
 
 // A pupil whom the latest roll missed, and who has since been taken off the list or signed out.
 pub data Absentee { key id: Text, name: Text, how_they_left: Text }
+
+// A pupil who has gone home. `id` is that of their sign-out.
+pub data Departure {
+  key id: Text,
+  pupil_id: Text,
+  name: Text,
+  line: Text,
+  at: Moment,
+  may_take_back: Bool,
+}
 
 spec fn shows_who_has(db: State, trip_id: Text, card: PupilCard) -> Bool {
   db.pupils.row((trip_id, card.id)) is some(pupil)
@@ -138,6 +149,7 @@ export query current(user: User, db: State, trip_id: Text) -> Board {
     pupils: cards,
     roll,
     absentees: if roll is some(latest) { absentees(db, viewer, latest) } else { [] },
+    gone_home: gone_home(db, viewer),
   }
 }
 
@@ -211,6 +223,26 @@ fn absentee_for(db: State, viewer: Viewer, id: Str) -> Absentee {
   }
 
   panic("a pupil's leaving the list is always logged")
+}
+
+// This goes by the ids and not by the times, since a clock can be put back.
+fn gone_home(db: State, viewer: Viewer) -> List<Departure> {
+  access.sign_outs(db, viewer)
+    .map(((pupil_id, made)) => departure_for(db, viewer, pupil_id, made))
+    .sorted_by(departure => departure.id[..])
+    .reversed()
+}
+
+fn departure_for(db: State, viewer: Viewer, pupil_id: Str, made: SignOut) -> Departure {
+  name = access.pupil_name(db, viewer, pupil_id)
+  Departure {
+    id: made.id,
+    pupil_id,
+    name,
+    line: history.sign_out_line(name_of(db, made.adult_id), name, made.collector),
+    at: made.at,
+    may_take_back: viewer.may_take_back(made),
+  }
 }
 
 fn who(db: State, viewer: Viewer, id: Str) -> Who {

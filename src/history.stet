@@ -63,6 +63,7 @@ fn line_for(db: State, viewer: Viewer, id: Str, entry: Entry) -> Line {
     :collectors_changed =>
       "{adult} changed who may collect {name_at(db, viewer, entry.pupil_id, id)}"
     :signed_out(collector) => sign_out_line(adult, pupil, collector)
+    :sign_out_taken_back => "{adult} took back {pupil}'s sign-out"
   }
 
   Line { id, at: entry.at, text }

@@ -123,6 +123,7 @@ test "only an adult who is still on the trip sees it, or takes part in the day" 
     ava = trip.pupil("Ava").id
     trip.allow("Dee", "alone")
     trial.for_adults(trip.cy, trip.sign_out("Dee", :alone))
+    trial.for_adults(trip.cy, trip.take_back("Dee"))
     trip.ann.send(Server.rolls.call(trip.id, 1, "Gate"))
     for is_ticked in [true, false] { trial.for_adults(trip.bo, trip.tick("Ava", is_ticked)) }
     for name in ["Ava", "Ben", "Cal"] { trial.for_adults(trip.bo, trip.offer(name, trip.cy)) }

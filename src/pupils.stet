@@ -111,6 +111,12 @@ fn check_renaming(db: State, viewer: Viewer, pupil_id: Str, names: Renaming) {
     )
   }
 
+  if db.was_signed_out(viewer.trip_id, pupil_id) {
+    fail calls.invalid(
+      "{old_name} has been signed out before, so the name has to stay. Add another child as a new pupil."
+    )
+  }
+
   check_distinct(names_in_use(db, viewer).filter(it => it != old_name), [new_name], field: none)
 }
 
@@ -194,6 +200,11 @@ fn read_names(text: Str, room: Int) -> List<PupilName> {
 
 fn names_in_use(db: State, viewer: Viewer) -> List<PupilName> {
   access.pupils(db, viewer).map(((id, _)) => access.pupil_name(db, viewer, id))
+}
+
+pub fn is_name_in_use(db: State, viewer: Viewer, name: Str) -> Bool {
+  key = reading_key(name)
+  names_in_use(db, viewer).any(it => reading_key(it) == key)
 }
 
 // If two pupils had the same name, an adult could tick one on seeing the other.

@@ -124,6 +124,7 @@ pub type Event =
   | renamed(Private<Renaming>)
   | collectors_changed
   | signed_out(Collector)
+  | sign_out_taken_back
 
 // Like a profile, this belongs to its trip.
 pub data Renaming { old_name: PupilName, new_name: PupilName }

@@ -2,7 +2,7 @@
 // State after it, and `user_id` is whoever made the change.
 import server/private_rows { Private }
 import ../share/collecting { Collectors }
-import ./state { Entry, Event, Roll, SignOut, State, Tick }
+import ./state { Entry, Event, Pupil, Roll, SignOut, State, Tick }
 
 // ## Trips and their adults
 
@@ -76,6 +76,7 @@ pub fn organizers_list_pupils(before: State, after: State, user_id: Str) -> Bool
       (old_pupil is not none and new_pupil is not none)
         or before.is_organizer(key.0, user_id)
         or goes_home(before, after, key)
+        or comes_back(before, after, key)
     })
 }
 
@@ -243,6 +244,10 @@ fn goes_home(before: State, after: State, key: (Text, Text)) -> Bool {
   not before.sign_outs.has(key) and after.sign_outs.has(key)
 }
 
+fn comes_back(before: State, after: State, key: (Text, Text)) -> Bool {
+  before.sign_outs.has(key) and not after.sign_outs.has(key)
+}
+
 // The pupil leaves the list, so the rule above also holds this to wait for a roll or a handover.
 pub fn sign_outs_are_allowed(before: State, after: State, user_id: Str, now: Moment) -> Bool {
   after.sign_outs.all_changes(before.sign_outs, (key, old_sign_out, new_sign_out) => {
@@ -253,6 +258,23 @@ pub fn sign_outs_are_allowed(before: State, after: State, user_id: Str, now: Mom
       and made == SignOut { ..made, adult_id: user_id, at: now }
       and collectors_of(before, key.0, key.1).has(made.collector)
   })
+}
+
+pub fn pupils_return_to_their_adult(before: State, after: State, user_id: Str) -> Bool {
+  take_backs_return_them = after.sign_outs.all_changes(before.sign_outs, (key, old_sign_out, _) => {
+    made = old_sign_out else return true
+    not after.trips.has(key.0)
+      or (not before.pupils.has(key)
+        and after.pupils.get(key) == Pupil { adult_id: made.adult_id }
+        and (made.adult_id == user_id or before.is_organizer(key.0, user_id)))
+  })
+
+  // Anyone who has ever been listed has a profile.
+  nothing_else_does = after.pupils.all_changes(before.pupils, (key, old_pupil, _) => {
+    old_pupil is not none or not before.profiles.has(key) or comes_back(before, after, key)
+  })
+
+  take_backs_return_them and nothing_else_does
 }
 
 // So a pupil who goes home keeps their notes and their collectors just as they were.
@@ -272,9 +294,11 @@ pub fn rolls_fix_names(before: State, after: State) -> Bool {
   all_renames(before, after, (trip_id, _) => before.rolls.count_under(trip_id) == 0)
 }
 
-// It would give away their handovers and sightings too.
+// It would give away their handovers, sightings and sign-outs too.
 pub fn offers_and_sightings_fix_names(before: State, after: State) -> Bool {
-  all_renames(before, after, (trip_id, id) => not before.was_offered_or_seen(trip_id, id))
+  all_renames(before, after, (trip_id, id) => {
+    not before.was_offered_or_seen(trip_id, id) and not before.was_signed_out(trip_id, id)
+  })
 }
 
 // History reads these entries to give an earlier line the name that it had.
@@ -345,7 +369,8 @@ pub fn has_happened(before: State, after: State, trip_id: Str, entry: Entry) -> 
   stays = was is not none and now?.adult_id == was?.adult_id
   is_answer = was?.handover?.receiver_id == entry.adult_id and now?.handover is none
   match entry.event {
-    :listed(adult_id) => was is none and now?.adult_id == adult_id
+    :listed(adult_id) =>
+      was is none and now?.adult_id == adult_id and not comes_back(before, after, (trip_id, id))
     :offered(receiver_id) =>
       stays and was?.handover is none and now?.handover?.receiver_id == receiver_id
     :accepted(giver_id) =>
@@ -363,6 +388,7 @@ pub fn has_happened(before: State, after: State, trip_id: Str, entry: Entry) -> 
     :taken_off(_) => was is not none and now is none and not goes_home(before, after, (trip_id, id))
     :signed_out(collector) => goes_home(before, after, (trip_id, id))
       and after.sign_outs.get((trip_id, id))?.collector == collector
+    :sign_out_taken_back => comes_back(before, after, (trip_id, id))
     :renamed(names) => stays
       and opened(some(names), trip_id) is some(change)
       and change.old_name != change.new_name
@@ -378,7 +404,8 @@ pub fn moves_and_ticks_are_logged(before: State, after: State) -> Bool {
   moves_are_logged = after.pupils.all_changes(
     before.pupils,
     ((trip_id, id), old_pupil, new_pupil) => {
-      was = old_pupil else return true
+      was = old_pupil else return not comes_back(before, after, (trip_id, id))
+        or is_logged(before, after, trip_id, id, it => it is :sign_out_taken_back)
       match new_pupil {
         some(now) => now.adult_id == was.adult_id
           or is_logged(before, after, trip_id, id, it => it is :accepted(_))

@@ -110,7 +110,7 @@ pub fn latest(db: State, viewer: Viewer, pupil_id: Str) -> Entry? {
         return entry
       }
       :listed(_) | :offered(_) | :declined | :withdrawn | :taken_off(_) | :renamed(_) => {}
-      :collectors_changed | :signed_out(_) => {}
+      :collectors_changed | :signed_out(_) | :sign_out_taken_back => {}
     }
   }
 

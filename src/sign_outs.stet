@@ -3,8 +3,10 @@ import calls
 import server/backend { Tx, User }
 import ../share/collecting { Collector }
 import ./access
+import ./account { name_of }
 import ./log
-import ./state { SignOut, State }
+import ./pupils
+import ./state { Pupil, SignOut, State }
 
 export mutation sign_out(
   user: User,
@@ -33,4 +35,31 @@ export mutation sign_out(
   db.pupils.remove(viewer.key(pupil_id))
   db.sign_outs.insert(viewer.key(pupil_id), made)
   log.record(edit db, edit tx, viewer, pupil_id, :signed_out(collector))
+}
+
+// `sign_out_id` is the one that the screen showed.
+export mutation take_back(
+  user: User,
+  edit db: State,
+  edit tx: Tx,
+  trip_id: Text,
+  pupil_id: Text,
+  sign_out_id: Text,
+) {
+  viewer = access.adult(db, user, trip_id)
+  made = access.sign_out_to_take_back(db, viewer, pupil_id, sign_out_id)
+  name = access.pupil_name(db, viewer, pupil_id)
+  if not db.adults.has(viewer.key(made.adult_id)) {
+    fail calls.invalid(
+      "{name} can't go back to {name_of(db, made.adult_id)}, who is no longer on the trip."
+    )
+  }
+
+  if pupils.is_name_in_use(db, viewer, name) {
+    fail calls.invalid("{name} can't come back while another pupil on the list has that name.")
+  }
+
+  db.sign_outs.remove(viewer.key(pupil_id))
+  db.pupils.insert(viewer.key(pupil_id), Pupil { adult_id: made.adult_id })
+  log.record(edit db, edit tx, viewer, pupil_id, :sign_out_taken_back)
 }

@@ -3,8 +3,10 @@ import server/scenarios
 import ./main { play }
 import ./board
 import ./collectors
-import ./pupils
+import ./pupils { PupilDetails }
 import ./rolls
+import ./sightings
+import ./team
 import ./zoo { zoo_at_the_gate }
 
 with scenarios
@@ -103,5 +105,86 @@ test "a pupil who has gone home counts toward the 500, and one who was taken off
     expect trip.ann.refusal(Server.pupils.add(trip.id, names.join("\n"), none))
       == "A trip can have up to 500 pupils."
     trip.ann.send(Server.pupils.add(trip.id, names[1..].join("\n"), none))
+  })
+}
+
+// ## Taking it back
+
+const already_taken_back = "That sign-out has already been taken back. Check, and try again."
+
+test "a pupil comes back just as they were, but their name is now fixed" {
+  play(() => {
+    trip = zoo_at_the_gate()
+    ava = trip.pupil("Ava")
+    trip.bo.send(trip.sign_out("Ava", :person("Jo Reed")))
+    trip.ann.send(trip.take_back("Ava"))
+    expect trip.pupil("Ava") == ava and ava.details.care_note == "Inhaler" and ava.last_seen is none
+    lines: List<Text> = ["Ann took back Ava's sign-out", "Bo signed Ava out to Jo Reed"]
+    expect trip.handovers() == lines
+    expect trip.history_of(ava.id)
+      == lines + ["Ann changed who may collect Ava", "Ann listed Ava with Bo"]
+    expect trip.describe("Ava", PupilDetails { ..ava.details, name: "Eve" }) fails e
+      and e.message.starts_with("Ava has been signed out before, so the name has to stay.")
+  })
+}
+
+test "neither step changes who saw the pupil last" {
+  play(() => {
+    trip = zoo_at_the_gate()
+    trip.cy.send(Server.sightings.report(trip.id, trip.pupil("Ben").id))
+    seen = trip.pupil("Ben").last_seen
+    trip.bo.send(trip.sign_out("Ben", :alone))
+    trip.ann.send(trip.take_back("Ben"))
+    expect trip.pupil("Ben").last_seen == seen and seen?.adult.name == "Cy"
+  })
+}
+
+test "a stale screen never takes back a later sign-out" {
+  play(() => {
+    trip = zoo_at_the_gate()
+    trip.bo.send(trip.sign_out("Ava", :person("Jo Reed")))
+    first = trip.take_back("Ava")
+    trip.ann.send(first)
+    expect trip.bo.refusal(first) == already_taken_back
+    trip.bo.send(trip.sign_out("Ava", :person("Jo Reed")))
+    for person in [trip.ann, trip.bo] { expect person.refusal(first) == already_taken_back }
+    expect trip.who_has_whom() == "Ben: Bo, Cal: Bo, Dee: Cy"
+  })
+}
+
+test "a pupil who comes back during a roll has to be ticked in it" {
+  play(() => {
+    trip = zoo_at_the_gate()
+    trip.bo.send(trip.sign_out("Ben", :alone))
+    trip.ann.send(Server.rolls.call(trip.id, 1, "Gate"))
+    for name in ["Ava", "Cal"] { trip.bo.send(trip.tick(name)) }
+    trip.cy.send(trip.tick("Dee"))
+    expect trip.bo.refusal(trip.sign_out("Ava", :person("Jo Reed"))) == during_a_roll
+    expect trip.cy.refusal(trip.take_back("Ben"))
+      == "Only the adult who signed a pupil out, or an organizer, can take that back."
+    trip.bo.send(trip.take_back("Ben"))
+    expect trip.ann.refusal(Server.rolls.complete(trip.id, 1)) == "1 pupil hasn't been counted yet."
+    trip.bo.send(trip.tick("Ben"))
+    trip.ann.send(Server.rolls.complete(trip.id, 1))
+  })
+}
+
+test "a pupil can't come back to an adult who has left, or while another has their name" {
+  play(() => {
+    trip = zoo_at_the_gate()
+    trip.cy.send(trip.sign_out("Dee", :person("Pat Fox")))
+    trip.cy.send(Server.team.remove(trip.id, trip.cy.id))
+    expect trip.ann.refusal(trip.take_back("Dee"))
+      == "Dee can't go back to Cy, who is no longer on the trip."
+
+    trip.bo.send(trip.sign_out("Ava", :person("Sam Reed")))
+    name = each("Ava", "AVA")
+    trip.ann.send(Server.pupils.add(trip.id, name, trip.bo.id))
+    expect trip.entries(name) == "" and trip.pupil(name).details.care_note == ""
+    expect trip.bo.refusal(trip.take_back("Ava"))
+      == "Ava can't come back while another pupil on the list has that name."
+    trip.ann.send(trip.take_off(name))
+    trip.bo.send(trip.take_back("Ava"))
+    expect trip.pupil("Ava").details.care_note == "Inhaler"
   })
 }

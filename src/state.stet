@@ -191,6 +191,12 @@ pub State is saved_state.Stored {
     )
     proved require kept_sign_outs
 
+    kept_returns = tx.keeps_rule(
+      "a pupil comes back only to the adult who signed them out, at their word or an organizer's",
+      rules.pupils_return_to_their_adult(before, after, tx.user_id),
+    )
+    proved require kept_returns
+
     kept_names = tx.keeps_rule(
       "no pupil's name changes once a roll has been called",
       rules.rolls_fix_names(before, after),
@@ -198,7 +204,7 @@ pub State is saved_state.Stored {
     proved require kept_names
 
     kept_known_names = tx.keeps_rule(
-      "no pupil's name changes once they've been offered or seen",
+      "no pupil's name changes once they've been offered, seen or signed out",
       rules.offers_and_sightings_fix_names(before, after),
     )
     proved require kept_known_names
@@ -329,4 +335,17 @@ pub fn State.was_offered_or_seen(self, trip_id: Str, pupil_id: Str) -> Bool {
 
   entries = @log.all_with_key(it => it.pupil, (trip_id, pupil_id)).values()
   entries.any(entry => entry.event is :offered(_) | :accepted(_) | :ticked(_) | :spotted)
+}
+
+// This stays true if the sign-out is taken back.
+pub fn State.was_signed_out(self, trip_id: Str, pupil_id: Str) -> Bool {
+  claim result == any key: (TripId, Text) {
+    key.0 == trip_id
+      and @log.row(key) is some(entry)
+      and entry.pupil_id == pupil_id
+      and entry.event is :signed_out(_)
+  }
+
+  entries = @log.all_with_key(it => it.pupil, (trip_id, pupil_id)).values()
+  entries.any(entry => entry.event is :signed_out(_))
 }

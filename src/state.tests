@@ -368,11 +368,11 @@ test "no pupil's name changes once a roll has been called" {
   expect is_allowed_from(before, "ann", db => rename_ava(edit db)) != has_rolls
 }
 
-test "no pupil's name changes once they've been offered or seen" {
+test "no pupil's name changes once they've been offered, seen or signed out" {
   var before = sample_state()
   set_profile(edit before, "ava", Profile { name: "Ava" })
-  (pupil_id, event) =
-    (each("ava", "ben"), each(Event.listed("bo"), Event.offered("cy"), Event.spotted))
+  pupil_id = each("ava", "ben")
+  event = each(Event.listed("bo"), Event.offered("cy"), Event.spotted, Event.signed_out(:alone))
   record(edit before, "bo", pupil_id, event)
   expect is_allowed_from(before, "ann", db => rename_ava(edit db))
     == (pupil_id == "ben" or event is :listed(_))
@@ -445,7 +445,7 @@ test "nothing is logged that didn't happen" {
   (user_id, pupil_id) = (each("ann", "bo", "cy"), each("ava", "ben", "nobody"))
   events: List<Event> = [
     :listed("bo"), :offered("cy"), :accepted("bo"), :declined, :withdrawn, :ticked(2), :unticked(2),
-    :taken_off("Off sick"), :collectors_changed, :signed_out(:alone),
+    :taken_off("Off sick"), :collectors_changed, :signed_out(:alone), :sign_out_taken_back,
   ]
   for event in events {
     expect not is_allowed_from(
@@ -579,4 +579,39 @@ test "a sign-out isn't rewritten, and nor are the notes of a pupil who has gone 
   expect not is_allowed_from(before, user_id, db => {
     set_profile(edit db, "ava", Profile { ..reeds, care_note: "" })
   })
+}
+
+fn take_back(edit db: State, user_id: Str, adult_id: Str) {
+  db.sign_outs.remove(("zoo", "ava"))
+  give(edit db, "ava", adult_id)
+  record(edit db, user_id, "ava", :sign_out_taken_back)
+}
+
+test "a pupil comes back only to the adult who signed them out, at their word or an organizer's" {
+  before = with_ava_at_home(if each(false, true) { during_a_roll() } else { sample_state() })
+  (user_id, adult_id) = (each("ann", "bo", "cy"), each("ann", "bo", "cy"))
+  expect is_allowed_from(before, user_id, db => take_back(edit db, user_id, adult_id))
+    == (user_id != "cy" and adult_id == "bo")
+}
+
+test "a take-back lists the pupil, ends their sign-out, and is logged as what it is" {
+  slip = each("none", "not listed", "still gone", "unlogged", "as a listing")
+  is_saved = is_allowed_from(with_ava_at_home(sample_state()), "ann", db => {
+    if slip != "still gone" { db.sign_outs.remove(("zoo", "ava")) }
+    if slip != "not listed" { give(edit db, "ava", "bo") }
+    match slip {
+      "unlogged" => {}
+      "as a listing" | "still gone" => record(edit db, "ann", "ava", :listed("bo"))
+      else => record(edit db, "ann", "ava", :sign_out_taken_back)
+    }
+  })
+
+  expect is_saved == (slip == "none")
+}
+
+test "a pupil doesn't come back to an adult who has left" {
+  var before = with_ava_at_home(sample_state())
+  give(edit before, "ben", "cy")
+  before.adults.remove(("zoo", "bo"))
+  expect not is_allowed_from(before, "ann", db => take_back(edit db, "ann", "bo"))
 }

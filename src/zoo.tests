@@ -157,3 +157,9 @@ pub fn Zoo.tick(self, name: Str, is_ticked: Bool = true) -> ExportCall<()> {
 pub fn Zoo.sign_out(self, name: Str, collector: Collector) -> ExportCall<()> {
   Server.sign_outs.sign_out(@id, @pupil(name).id, collector)
 }
+
+// This is for the newest sign-out of a pupil with that name.
+pub fn Zoo.take_back(self, name: Str) -> ExportCall<()> {
+  gone = @board(@ann).gone_home.first_where(it => it.name == name) else panic("they haven't gone")
+  Server.sign_outs.take_back(@id, gone.pupil_id, gone.id)
+}
