@@ -4,6 +4,7 @@ import calls { CallError }
 import site
 import ./layout { Layout }
 import ./account_screen
+import ./going_home_screen
 import ./group_screen
 import ./history_screen
 import ./join_screen

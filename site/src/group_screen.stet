@@ -4,7 +4,7 @@ import icons { Icon }
 import ../../src/board { Board, PupilCard }
 import ../../src/rolls
 import ./handover_views { IncomingCard, OfferDialog, OutgoingNote }
-import ./parts { CareNote, DeputyNotice, LastSeen, PupilLink, is_coming_to_me, name_or_you }
+import ./parts { CareNote, DeputyNotice, GoingHomeLink, LastSeen, PupilLink, is_coming_to_me, name_or_you }
 import ./roll_panel { RollPanel }
 import ./trip_layout { TripLayout }
 
@@ -16,7 +16,7 @@ view GroupScreen(trip_id: Text) at "/trips/{trip_id}" in TripLayout {
     if not @is_counting {
       <DeputyNotice adults={@now.adults} team_link="/trips/{trip_id}/team"/>
     }
-    if @now.pupils.is_empty() and @now.is_organizer {
+    if @now.pupils.is_empty() and @now.gone_home.is_empty() and @now.is_organizer {
       <FirstSteps trip_id={trip_id}/>
     } else {
       <RollPanel trip_id={trip_id} now={@now}/>
@@ -26,6 +26,7 @@ view GroupScreen(trip_id: Text) at "/trips/{trip_id}" in TripLayout {
       <MyPupils trip_id={trip_id} now={@now}/>
       if @is_counting { <Arrivals trip_id={trip_id} now={@now}/> }
     }
+    <GoingHomeLink trip_id={trip_id}/>
   </div>
 }
 

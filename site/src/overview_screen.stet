@@ -3,7 +3,7 @@ import avatar { Avatar }
 import icons { Icon }
 import ../../src/board { Board, PupilCard }
 import ../../src/team { Teammate }
-import ./parts { CallLink, HandoverAge, LastSeen, PupilLink, name_or_you }
+import ./parts { CallLink, GoingHomeLink, HandoverAge, LastSeen, PupilLink, name_or_you }
 import ./roll_panel { RollPanel }
 import ./trip_layout { TripLayout }
 
@@ -12,6 +12,7 @@ view OverviewScreen(trip_id: Text) at "/trips/{trip_id}/everyone" in TripLayout 
 
   <h1 class="sr-only">"Everyone"</h1>
   <RollPanel trip_id={trip_id} now={@now}/>
+  <div class="row"><GoingHomeLink trip_id={trip_id}/></div>
   <div class="columns">
     <InHandover trip_id={trip_id} now={@now}/>
     <Uncounted trip_id={trip_id} now={@now}/>

@@ -50,6 +50,10 @@ pub view PupilLink(trip_id: Str, pupil: PupilCard) {
   <a class="pupil-link" href="/trips/{trip_id}/pupils/{pupil.id}">{pupil.details.name}</a>
 }
 
+pub view GoingHomeLink(trip_id: Str) {
+  <a class="button" href="/trips/{trip_id}/going-home"><Icon name={icons.house}/>"Going home"</a>
+}
+
 pub view CareNote(pupil: PupilCard) {
   if not pupil.details.care_note.is_blank() {
     <p class="care-note"><Icon name={icons.heart_pulse}/>{pupil.details.care_note}</p>

@@ -8,6 +8,7 @@ import ./handover_views { IncomingCard, OfferDialog, OutgoingNote }
 import ./history_screen { Timeline }
 import ./parts { CallLink, CareNote, LastSeen, WaysHome, name_or_you }
 import ./pupil_forms { PupilMenu }
+import ./sign_out_views { DepartureRow }
 import ./trip_layout { TripLayout }
 
 view PupilScreen(
@@ -34,6 +35,9 @@ view PupilScreen(
         <CareNote pupil={pupil}/>
       }
       <WaysHome pupil={pupil}/>
+    } else if @now.gone_home.first_where(it => it.pupil_id == pupil_id) is some(departure) {
+      <header><hgroup><h1>{departure.name}</h1><p>"Gone home"</p></hgroup></header>
+      <ul class="list"><DepartureRow key={departure.id} trip_id={trip_id} departure={departure}/></ul>
     } else {
       <h1>"This pupil isn't on the list"</h1>
     }

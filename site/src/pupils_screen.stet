@@ -28,7 +28,7 @@ view PupilsScreen(trip_id: Text) at "/trips/{trip_id}/pupils" in TripLayout {
       </div>
     }
   </header>
-  <PupilTable trip_id={trip_id} cards={@now.pupils}/>
+  <PupilTable trip_id={trip_id} cards={@now.pupils} has_anyone_gone={not @now.gone_home.is_empty()}/>
   if @is_adding {
     <AddPupilsDialog trip_id={trip_id} adults={@now.adults} on.close={@is_adding = false}/>
   }
@@ -40,7 +40,7 @@ data Row { id: Text, name: Text, adult: Text, description: Text, seen: Moment? }
 
 Row is fields.Fields
 
-view PupilTable(trip_id: Str, cards: List<PupilCard>) {
+view PupilTable(trip_id: Str, cards: List<PupilCard>, has_anyone_gone: Bool) {
   live columns = [
     data_table.column("name", "Pupil", cell_class: "wrap", also_shows: ["description"]),
     data_table.column("adult", "With", filter: true, cell_class: "wrap"),
@@ -67,7 +67,7 @@ view PupilTable(trip_id: Str, cards: List<PupilCard>) {
     label="Pupils"
     cards={false}
     class="pupil-table"
-    empty="No pupils have been listed yet."
+    empty={if has_anyone_gone { "Nobody is left on the list." } else { "No pupils have been listed yet." }}
   >
     view cell(row, field) {
       card = @by_id.get(row.id) else return

@@ -1,0 +1,194 @@
+import test_tabs { BrowserTab, css }
+import server/scenarios { kill, start, wait }
+import ./group_screen { my_group }
+import ./main { play }
+import ./overview_screen { not_yet_counted }
+import ./pupils
+import ./rolls
+import ./team
+import ./zoo { zoo_at_the_gate, zoo_without_pupils }
+
+with scenarios, test_tabs
+
+fn progress(tab: BrowserTab) -> Text { tab.texts(css(".progress")).join("") }
+fn choices(tab: BrowserTab) -> List<Text> { tab.texts(css(".collectors button")) }
+
+test "a sign-out takes two presses, with the care note in view, and shows on every phone" {
+  play(() => {
+    trip = zoo_at_the_gate()
+    (bo, cy) = (trip.open(trip.bo), trip.open(trip.cy, "/everyone"))
+    for tab in [bo, cy] { tab.click("Going home") }
+    expect progress(cy) == "0 of 4 gone home"
+    expect cy.texts(css(".my-pupils p")) == ["Dee", "May go home with Pat Fox, or alone"]
+    expect cy.texts(css(".other-pupils p")) == ["Ava with Bo", "Ben with Bo", "Cal with Bo"]
+    expect not cy.is_visible("Sign out Ava")
+
+    bo.click("Sign out Ava")
+    expect bo.texts(css("dialog .care-note")) == ["Inhaler"]
+    expect choices(bo) == ["Sam Reed", "Jo Reed"]
+    bo.click("Jo Reed")
+    wait(2s)
+    expect progress(cy) == "1 of 4 gone home" and cy.is_visible("Bo signed Ava out to Jo Reed")
+    expect trip.open(trip.bo).is_visible("You have 2 pupils")
+
+    wait(5m)
+    for press in ["Sign out Ben", "Go home alone"] { bo.click(press) }
+    wait(2s)
+    expect cy.texts(css(".gone-home p, .gone-home small, .gone-home button")) == [
+      "Bo signed Ben out to go home alone", "Mar 1, 2027, 9:05 AM",
+      "Bo signed Ava out to Jo Reed", "Mar 1, 2027, 9:00 AM",
+    ]
+    expect cy.texts(css("main h2")) == ["My pupils", "With other adults", "Gone home"]
+  })
+}
+
+test "an adult is told what stands in the way before they choose" {
+  play(() => {
+    trip = zoo_at_the_gate()
+    bo = trip.open(trip.bo, "/going-home")
+    bo.click("Sign out Cal")
+    expect bo.is_visible("Nobody is named to collect Cal. Ask an organizer.")
+    for press in ["Cancel", "Sign out Ava"] { bo.click(press) }
+    trip.bo.send(trip.offer("Ava", trip.cy))
+    wait(2s)
+    expect bo.is_visible("Ava is in the middle of a handover. Settle that first.")
+    trip.ann.send(Server.rolls.call(trip.id, 1, "Gate"))
+    wait(2s)
+    expect bo.is_visible("Nobody can be signed out during a roll. End the roll first.")
+    expect choices(bo).is_empty()
+
+    trip.cy.send(trip.accept("Ava"))
+    wait(2s)
+    expect not bo.screen().contains("Inhaler") and not bo.screen().contains("Reed")
+  })
+}
+
+test "a sign-out that's overtaken by a change of collectors is refused, and can be made afresh" {
+  play(() => {
+    trip = zoo_at_the_gate()
+    bo = trip.open(trip.bo, "/going-home")
+    bo.click("Sign out Ava")
+    bo.set_network(:late_request(1s))
+    bo.click("Sam Reed")
+    trip.allow("Ava", "Jo Reed")
+    wait(5s)
+    bo.set_network(:ok)
+    expect bo.is_visible("Ava can no longer go home that way. Check, and try again.")
+    expect choices(bo) == ["Jo Reed"] and trip.pupil("Ava").adult.name == "Bo"
+    bo.click("Jo Reed")
+
+    ann = trip.open(trip.ann, "/going-home")
+    for press in ["Take back Ava's sign-out", "Take it back"] { ann.click(press) }
+    wait(2s)
+    expect bo.texts(css(".my-pupils p"))[..3] == ["Ava", "May go home with Jo Reed", "Inhaler"]
+    expect choices(bo).is_empty() and progress(bo) == "0 of 4 gone home"
+  })
+}
+
+test "a question about one sign-out isn't answered for a later one" {
+  play(() => {
+    trip = zoo_at_the_gate()
+    trip.bo.send(trip.sign_out("Ben", :alone))
+    ann = trip.open(
+      trip.ann,
+      each("/going-home", "/pupils/{trip.board(trip.ann).gone_home[0].pupil_id}"),
+    )
+    ann.click("Take back Ben's sign-out")
+    trip.bo.send(trip.take_back("Ben"))
+    trip.bo.send(trip.sign_out("Ben", :alone))
+    wait(2s)
+    expect not ann.is_visible("Take it back") and trip.board(trip.ann).gone_home.size == 1
+  })
+}
+
+test "a sign-out gets through a lost request, a lost reply or a repeat, and is logged once" {
+  play(() => {
+    trip = zoo_at_the_gate()
+    bo = trip.open(trip.bo, "/going-home")
+    bo.click("Sign out Ben")
+    bo.set_network(each(:lost_request(1), :lost_reply(1), :repeat(5s)))
+    bo.click("Go home alone")
+    wait(20s)
+    expect progress(bo) == "1 of 4 gone home" and not bo.screen().contains("no longer")
+    expect trip.handovers() == ["Bo signed Ben out to go home alone"]
+  })
+}
+
+test "a pupil whom a roll missed is still named once they've gone home, and when they're back" {
+  play(() => {
+    trip = zoo_at_the_gate()
+    trip.bo.send(trip.sign_out("Ben", :alone))
+    trip.ann.send(Server.rolls.call(trip.id, 1, "Gate"))
+    for name in ["Ava", "Cal"] { trip.bo.send(trip.tick(name)) }
+    trip.cy.send(trip.tick("Dee"))
+    (ann, bo) = (trip.open(trip.ann, "/everyone"), trip.open(trip.bo))
+    for press in ["Going home", "Take back Ben's sign-out", "Take it back"] { bo.click(press) }
+    wait(2s)
+    expect ann.is_visible("3 of 4 counted") and not ann.is_visible("Complete the roll")
+
+    trip.ann.send(Server.rolls.end_early(trip.id, 1))
+    trip.bo.send(trip.sign_out("Ben", :alone))
+    wait(2s)
+    expect not_yet_counted(ann)
+      == ["Not yet counted", "Ben wasn't counted. Bo signed Ben out to go home alone"]
+    expect ann.texts(css(".roll .badge, .total")) == ["Incomplete", "3 of 4 counted"]
+
+    for press in ["Take back Ben's sign-out", "Take it back"] { bo.click(press) }
+    expect my_group(trip.open(trip.bo))[1..]
+      == ["1 of yours wasn't counted.", "Ava", "Ben", "Not counted in roll 1", "Cal"]
+  })
+}
+
+test "the count keeps those whose adult has left, and two pupils who had the same name" {
+  play(() => {
+    trip = zoo_at_the_gate()
+    trip.cy.send(trip.sign_out("Dee", :person("Pat Fox")))
+    trip.cy.send(Server.team.remove(trip.id, trip.cy.id))
+    trip.bo.send(trip.sign_out("Ava", :person("Sam Reed")))
+    trip.ann.send(Server.pupils.add(trip.id, "Ava", trip.bo.id))
+    ann = trip.open(trip.ann, "/going-home")
+    expect progress(ann) == "2 of 5 gone home"
+    for press in ["Take back Dee's sign-out", "Take it back"] { ann.click(press) }
+    expect ann.is_visible("Dee can't go back to Cy, who is no longer on the trip.")
+
+    ann.click("Bo signed Ava out to Sam Reed")
+    expect ann.texts(css("main hgroup > *")) == ["Ava", "Gone home"]
+    expect not ann.screen().contains("Inhaler") and not ann.screen().contains("Jo Reed")
+  })
+}
+
+test "once everyone has gone home the screens say so, even after a restart" {
+  play(() => {
+    trip = zoo_at_the_gate()
+    trip.ann.send(trip.take_off("Cal"))
+    trip.bo.send(trip.sign_out("Ava", :person("Sam Reed")))
+    trip.bo.send(trip.sign_out("Ben", :alone))
+    trip.cy.send(trip.sign_out("Dee", :alone))
+    if each(false, true) {
+      kill()
+      start([])
+    }
+
+    expect trip.open(trip.ann, "/pupils").is_visible("Nobody is left on the list.")
+    ann = trip.open(trip.ann)
+    expect not ann.is_visible("Get the trip ready")
+    ann.click("Going home")
+    expect progress(ann) == "All 3 have gone home."
+    for press in ["Take back Ava's sign-out", "Take it back"] { ann.click(press) }
+    expect progress(ann) == "2 of 3 gone home" and trip.pupil("Ava").details.care_note == "Inhaler"
+  })
+}
+
+test "a trip with no pupils doesn't say that anyone has gone home, and one with one does" {
+  play(() => {
+    trip = zoo_without_pupils()
+    ann = trip.open(trip.ann, "/going-home")
+    expect ann.texts(css("main h1, main h2, main p"))
+      == ["Going home", "No pupils are on the list."]
+    trip.ann.send(Server.pupils.add(trip.id, "Ava", trip.bo.id))
+    trip.allow("Ava", "alone")
+    trip.bo.send(trip.sign_out("Ava", :alone))
+    wait(2s)
+    expect progress(ann) == "The only pupil has gone home."
+  })
+}
