@@ -3,12 +3,14 @@
 import calls { ExportCall }
 import tasks
 import server/scenarios
+import ../share/collecting
 import ./board { Who }
 import ./handovers
 import ./main { play }
 import ./pupils
 import ./rolls { Outcome }
 import ./sightings
+import ./sign_outs
 import ./zoo { Person, Zoo, zoo_without_pupils }
 
 type Grownup = ann | bo | cy
@@ -25,6 +27,21 @@ type Press =
   | call
   | complete
   | end_early
+  | gate(GatePress)
+
+type GatePress = allow(Ways) | sign_out(Way) | take_back
+
+table Way | entry: Str | wording: Str {
+  sam     | "Sam"      | "to Sam"
+  alone   | "alone"    | "to go home alone"
+}
+
+// Whether each Way is allowed.
+type Ways = [Bool; 2]
+
+fn entries(ways: Ways) -> Text {
+  Way.all.filter(way => ways[Int(way)]).map(way => way.entry).join("\n")
+}
 
 // `roll` is set if they saw the child to tick them.
 data Sighting { adult: Grownup, roll: Int? = none }
@@ -35,24 +52,48 @@ data Record {
   offers: Int = 0,
   ticked_by: Grownup? = none,
   sightings: List<Sighting> = [],
+  ways: Ways = [true, true],
+  sign_outs: Int = 0,
+  was_missed: Bool = false,  // when the latest roll ended
 }
 
-data Model { children: List<Record>, roll: Int = 1, is_open: Bool = true }
+// `at_home` has the newest first.
+data Model {
+  children: List<Record>,
+  at_home: List<(Child, Way)> = [],
+  roll: Int = 1,
+  is_open: Bool = true,
+}
+
+fn Model.is_listed(self, child: Child) -> Bool { @at_home.all(it => it.0 != child) }
+
+fn Model.is_uncounted(self, child: Child) -> Bool {
+  record = @children[Int(child)]
+  if @is_open { @is_listed(child) and record.ticked_by is none } else { record.was_missed }
+}
 
 // Returns whether the press should work.
 fn Model.apply(edit self, who: Grownup, press: Press, child: Child) -> Bool {
   was = copy @children[Int(child)]
-  may_offer = who == was.adult or who is :ann
+  is_listed = @is_listed(child)
+  may_offer = is_listed and (who == was.adult or who is :ann)
   is_allowed = match press {
     :offer(to) => may_offer and was.receiver is none and to != was.adult
     :accept | :decline => was.receiver == who
     :withdraw => may_offer and was.receiver is not none
-    :tick => @is_open and who == was.adult
+    :tick => @is_open and is_listed and who == was.adult
     :untick => @is_open and (was.ticked_by is none or who == was.adult or was.ticked_by == who)
-    :report => true
-    :call => who is :ann
-    :complete => who is :ann and @is_open and @children.all(it => it.ticked_by is not none)
+    :report => is_listed
+    :call => who is :ann and Child.all.any(it => @is_listed(it))
+    :complete => who is :ann and @is_open and not Child.all.any(it => @is_uncounted(it))
     :end_early => who is :ann and @is_open
+    :gate(:allow(_)) => who is :ann and is_listed
+    :gate(:sign_out(way)) => is_listed
+      and who == was.adult
+      and not @is_open
+      and was.receiver is none
+      and was.ways[Int(way)]
+    :gate(:take_back) => not is_listed and (who == was.adult or who is :ann)
   }
 
   if not is_allowed { return false }
@@ -77,7 +118,16 @@ fn Model.apply(edit self, who: Grownup, press: Press, child: Child) -> Bool {
       (@roll, @is_open) = (@roll + 1, true)
       for edit record in @children { record.ticked_by = none }
     }
-    :complete | :end_early => @is_open = false
+    :complete | :end_early => {
+      for it in Child.all { @children[Int(it)].was_missed = @is_uncounted(it) }
+      @is_open = false
+    }
+    :gate(:allow(ways)) => @children[at].ways = ways
+    :gate(:sign_out(way)) => {
+      @at_home.insert(0, (child, way))
+      @children[at].sign_outs += 1
+    }
+    :gate(:take_back) => @at_home.retain(it => it.0 != child)
   }
 
   true
@@ -87,25 +137,33 @@ fn person(trip: Zoo, who: Grownup) -> Person { [trip.ann, trip.bo, trip.cy][Int(
 
 // The call that a screen would make just now.
 fn call_for(trip: Zoo, press: Press, child: Child) -> ExportCall<()> {
-  (card, number) = (trip.pupil(child.name), trip.roll().number)
-  handover_id = card.handover?.id else ""
+  now = trip.board(trip.ann)
+  card = now.pupils.first_where(it => it.details.name == child.name)
+  departure = now.gone_home.first_where(it => it.name == child.name)
+  id = card?.id else (departure?.pupil_id else panic("they're one or the other"))
+  number = now.roll?.number else panic("one has been called")
+  handover_id = card?.handover?.id else ""
   match press {
-    :offer(to) => trip.offer(child.name, person(trip, to))
-    :accept => Server.handovers.accept(trip.id, card.id, handover_id)
-    :decline => Server.handovers.decline(trip.id, card.id, handover_id)
-    :withdraw => Server.handovers.withdraw(trip.id, card.id, handover_id)
-    :tick | :untick => Server.rolls.set_ticked(card.id, trip.id, number, press is :tick)
-    :report => Server.sightings.report(trip.id, card.id)
+    :offer(to) => Server.handovers.offer(trip.id, card?.adult.id else "", person(trip, to).id, [id])
+    :accept => Server.handovers.accept(trip.id, id, handover_id)
+    :decline => Server.handovers.decline(trip.id, id, handover_id)
+    :withdraw => Server.handovers.withdraw(trip.id, id, handover_id)
+    :tick | :untick => Server.rolls.set_ticked(id, trip.id, number, press is :tick)
+    :report => Server.sightings.report(trip.id, id)
     :call => Server.rolls.call(trip.id, number + 1, "")
     :complete => Server.rolls.complete(trip.id, number)
     :end_early => Server.rolls.end_early(trip.id, number)
+    :gate(:allow(ways)) => trip.paste("{child.name}: {entries(ways).replace("\n", ", ")}")
+    :gate(:sign_out(:sam)) => Server.sign_outs.sign_out(trip.id, id, :person("Sam"))
+    :gate(:sign_out(:alone)) => Server.sign_outs.sign_out(trip.id, id, :alone)
+    :gate(:take_back) => Server.sign_outs.take_back(trip.id, id, departure?.id else "")
   }
 }
 
-// Returns whether the call worked.
-fn send(trip: Zoo, who: Grownup, call: ExportCall<()>) -> Bool {
+// Returns whether the call worked. Only a pupil who has gone home can be missing.
+fn send(trip: Zoo, who: Grownup, call: ExportCall<()>, may_be_home: Bool) -> Bool {
   status = person(trip, who).client.post_call(call).status()
-  expect status is 200 | 400 | 403
+  expect status is 200 | 400 | 403 or (status == 404 and may_be_home)
   status == 200
 }
 
@@ -116,53 +174,69 @@ data Shown {
   ticked_by: Grownup?,
   seen_by: Grownup?,
   is_uncounted: Bool,
+  entries: Text,
 }
 
-// The roll's number, its outcome and its count, and then the children.
-type Screen = (Int, Outcome, Int, List<Shown>)
+// The roll's number, its outcome and its count, and then the listed children, the lines of those
+// who have gone home, and the lines of those among them whom the roll missed.
+type Screen = (Int, Outcome, Int, List<Shown>, List<Text>, List<Text>)
+
+fn Model.line(self, child: Child, way: Way) -> Text {
+  "{["Ann", "Bo", "Cy"][Int(@children[Int(child)].adult)]} signed {child.name} out {way.wording}"
+}
 
 fn Model.screen(self) -> Screen {
   counted = @children.count(it => it.ticked_by is not none)
   outcome: Outcome = if @is_open {
     :open
-  } else if counted == @children.size {
+  } else if not @children.any(it => it.was_missed) {
     :complete
   } else {
     :incomplete
   }
 
-  children = @children.map(record => Shown {
-    adult: record.adult,
-    receiver: record.receiver,
-    ticked_by: record.ticked_by,
-    seen_by: record.sightings.last()?.adult,
-    is_uncounted: record.ticked_by is none,
+  children = Child.all.filter(child => @is_listed(child)).map(child => {
+    record = @children[Int(child)]
+    Shown {
+      adult: record.adult,
+      receiver: record.receiver,
+      ticked_by: record.ticked_by,
+      seen_by: record.sightings.last()?.adult,
+      is_uncounted: @is_uncounted(child),
+      entries: entries(record.ways),
+    }
   })
 
-  (@roll, outcome, counted, children)
+  gone = @at_home.map(((child, way)) => @line(child, way))
+  missed = @at_home.filter(it => @is_uncounted(it.0)).sorted_by(it => Int(it.0))
+  (@roll, outcome, counted, children, gone, missed.map(((child, way)) => @line(child, way)))
 }
 
 fn screen_of(trip: Zoo) -> Screen {
-  children = trip.board(trip.ann).pupils.map(card => Shown {
+  now = trip.board(trip.ann)
+  children = now.pupils.map(card => Shown {
     adult: grownup(card.adult),
     receiver: grownup(card.handover?.receiver),
     ticked_by: grownup(card.ticked_by),
     seen_by: grownup(card.last_seen?.adult),
     is_uncounted: card.is_uncounted,
+    entries: collecting.as_typed(card.collectors else panic("Ann may read them")),
   })
 
-  roll = trip.roll()
-  (roll.number, roll.outcome, roll.counted, children)
+  roll = now.roll else panic("one has been called")
+  (gone, missed) = (now.gone_home.map(it => it.line), now.absentees.map(it => it.how_they_left))
+  (roll.number, roll.outcome, roll.counted, children, gone, missed)
 }
 
 fn grownup(shown: Who?) -> Grownup? {
   shown.map(it => Grownup.from_name(it.name.lower_ascii()) else panic("nobody has that name"))
 }
 
-// Bo has both children, and the first roll is open.
+// Bo has both children, who may go home either way, and the first roll is open.
 fn start_day() -> (Zoo, Model) {
   trip = zoo_without_pupils()
   trip.ann.send(Server.pupils.add(trip.id, "ava\nben", trip.bo.id))
+  trip.ann.send(trip.paste("ava: Sam, alone\nben: Sam, alone"))
   trip.ann.send(Server.rolls.call(trip.id, 1, ""))
   (trip, Model { children: List.filled(2, Record { adult: :bo }) })
 }
@@ -177,13 +251,36 @@ type Step = (Grownup, Press, Child)
 test "the server does just what the brief says, whatever is pressed" (steps: List<Step>)
     with scenarios {
   set_time_limit(5m)
+  press_in_turn(steps)
+}
+
+// At the gate, no roll is open to begin with, and two presses in three are about going home.
+const end_roll: Step = (:ann, :end_early, :ava)
+
+type GateStep = (Grownup, GatePress, Child)
+
+fn mixed(other: Step, at_gate: [GateStep; 2]) -> [Step; 3] {
+  [first, second] = at_gate
+  [(first.0, :gate(first.1), first.2), other, (second.0, :gate(second.1), second.2)]
+}
+
+test "at the gate, the server does just what the ticket says" (rounds: [(Step, [GateStep; 2]); 12])
+    with scenarios {
+  set_time_limit(5m)
+  var steps: List<Step> = [end_roll]
+  for (other, at_gate) in rounds { steps.extend(mixed(other, at_gate)) }
+  press_in_turn(steps)
+}
+
+fn press_in_turn(steps: [Step]) {
   play(() => {
     (trip, morning) = start_day()
     var model = morning
     for (first, press, child) in steps {
       for who in in_turn_from(first) {
+        is_home = not model.is_listed(child)
         should_work = model.apply(who, press, child)
-        expect send(trip, who, call_for(trip, press, child)) == should_work
+        expect send(trip, who, call_for(trip, press, child), is_home) == should_work
         if should_work { break }
       }
 
@@ -205,10 +302,11 @@ fn Model.allows(self, who: Grownup, press: Press, child: Child) -> Bool {
 fn Model.has_moved_on(self, seen: Model, press: Press, child: Child) -> Bool {
   (now, was) = (@children[Int(child)], seen.children[Int(child)])
   match press {
-    :offer(_) => now.adult != was.adult
+    :offer(_) => now.adult != was.adult or not seen.is_listed(child)
     :accept | :decline | :withdraw => now.offers != was.offers
     :tick | :untick | :call | :complete | :end_early => @roll != seen.roll
-    :report => false
+    :gate(:take_back) => now.sign_outs != was.sign_outs
+    :report | :gate(_) => false
   }
 }
 
@@ -227,6 +325,19 @@ fn Model.after_race(self, presses: [Step], worked: [Bool], order: [Int]) -> Mode
 test "presses that are made at once act as if they'd come one at a time" (races: [[Step; 3]; 12])
     with scenarios {
   set_time_limit(5m)
+  press_at_once(races)
+}
+
+test "presses at the gate that are made at once act as if they'd come one at a time" (
+  rounds: [(Step, [GateStep; 2]); 12],
+) with scenarios {
+  set_time_limit(5m)
+  var races: List<[Step; 3]> = [[end_roll; 3]]
+  for (other, at_gate) in rounds { races.push(mixed(other, at_gate)) }
+  press_at_once(races)
+}
+
+fn press_at_once(races: [[Step; 3]]) {
   play(() => {
     (trip, morning) = start_day()
 
@@ -240,7 +351,9 @@ test "presses that are made at once act as if they'd come one at a time" (races:
         })
 
         requests = presses.map(((_, press, child)) => call_for(trip, press, child))
-        worked = tasks.map_index(3, i => send(trip, presses[i].0, requests[i]))
+        may_be_home =
+          not models[0].at_home.is_empty() or presses.any(it => it.1 is :gate(:sign_out(_)))
+        worked = tasks.map_index(3, i => send(trip, presses[i].0, requests[i], may_be_home))
         screen = screen_of(trip)
         var fitting = List<Model>()
         for model in models {
