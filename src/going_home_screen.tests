@@ -5,6 +5,7 @@ import ./main { play }
 import ./overview_screen { not_yet_counted }
 import ./pupils
 import ./rolls
+import ./sign_outs
 import ./team
 import ./zoo { zoo_at_the_gate, zoo_without_pupils }
 
@@ -190,5 +191,23 @@ test "a trip with no pupils doesn't say that anyone has gone home, and one with 
     trip.bo.send(trip.sign_out("Ava", :alone))
     wait(2s)
     expect progress(ann) == "The only pupil has gone home."
+  })
+}
+
+test "the largest trip goes home" {
+  set_time_limit(5m)
+  play(() => {
+    trip = zoo_without_pupils()
+    names = List.filled_by(500, n => "Pupil {n}")
+    trip.ann.send(Server.pupils.add(trip.id, names.join("\n"), trip.bo.id))
+    trip.ann.send(trip.paste(names.map(name => "{name}: A, B, C, D, E, alone").join("\n")))
+    for card in trip.board(trip.bo).pupils {
+      trip.bo.send(Server.sign_outs.sign_out(trip.id, card.id, :alone))
+    }
+
+    bo = trip.open(trip.bo, "/going-home")
+    expect progress(bo) == "All 500 have gone home."
+    for press in ["Take back Pupil 7's sign-out", "Take it back"] { bo.click(press) }
+    expect progress(bo) == "499 of 500 gone home"
   })
 }

@@ -1,10 +1,11 @@
 #!/usr/bin/env python3
-"""Takes the largest trip that's allowed through a whole roll and many empty ones, on the built server."""
+"""Takes the largest trip that's allowed through a roll, the gate and many empty rolls, on the built server."""
 import http.cookiejar
 import json
 import os
 import subprocess
 import time
+import urllib.error
 import urllib.request
 import uuid
 
@@ -19,7 +20,7 @@ browser = urllib.request.build_opener(
 
 def call(export, **arguments):
     headers = {"Content-Type": "application/json", "Idempotency-Key": str(uuid.uuid4()), "Origin": URL}
-    request = urllib.request.Request(f"{URL}/_calls/{export}", json.dumps(arguments).encode(), headers)
+    request = urllib.request.Request(f"{URL}/_calls/{export}", json.dumps(arguments, ensure_ascii=False).encode(), headers)
     with browser.open(request, timeout=30) as reply:
         return json.load(reply)
 
@@ -70,6 +71,37 @@ def miss_everyone_and_take_them_off(trip_id):
     assert lines == [(f"Pupil {n}", f"{admin} took them off the list: {reason}") for n in range(PUPILS)], lines
 
 
+def sign_everyone_out():
+    trip_id = start_trip()
+    # Each entry has 60 characters, nearly all of four bytes.
+    entries = [[f"{n:03}{k}" + "\U00020bb7" * 56 for k in range(6)] for n in range(PUPILS)]
+    pasted = "\n".join(f"Pupil {n}: {', '.join(entries[n])}" for n in range(PUPILS))
+    began = time.monotonic()
+    call("collectors/paste", trip_id=trip_id, lines=pasted)
+    print(f"The paste took {(time.monotonic() - began) * 1000:.0f} ms.")
+
+    for n, pupil in enumerate(timed_board(trip_id)["pupils"]):
+        assert pupil["collectors"] == [{"person": entry} for entry in entries[n]], pupil
+        call("sign_outs/sign_out", trip_id=trip_id, pupil_id=pupil["id"], collector=pupil["collectors"][5])
+
+    board, admin = timed_board(trip_id), call("account/my_name")
+    lines = [f"{admin} signed Pupil {n} out to {entries[n][5]}" for n in reversed(range(PUPILS))]
+    assert board["pupils"] == [] and [it["line"] for it in board["gone_home"]] == lines
+
+    try:
+        call("pupils/add", trip_id=trip_id, names="One more")
+        raise SystemExit("One more pupil was listed.")
+    except urllib.error.HTTPError as refusal:
+        assert json.load(refusal)["message"] == "A trip can have up to 500 pupils."
+
+    first = board["gone_home"][-1]
+    call("sign_outs/take_back", trip_id=trip_id, pupil_id=first["pupil_id"], sign_out_id=first["id"])
+    assert [it["details"]["name"] for it in timed_board(trip_id)["pupils"]] == ["Pupil 0"]
+
+    # The server's rules would refuse this if it left any entry or sign-out behind.
+    call("trips/delete", seen=call("trips/one", trip_id=trip_id))
+
+
 def read_a_long_history():
     trip_id = start_trip()
     for number in range(1, ROLLS + 1):
@@ -93,6 +125,7 @@ with subprocess.Popen([os.environ["PROGRAM"]], env=settings) as server:
         trip = start_trip()
         count_everyone(trip)
         miss_everyone_and_take_them_off(trip)
+        sign_everyone_out()
         read_a_long_history()
     finally:
         server.terminate()
