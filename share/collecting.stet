@@ -19,8 +19,17 @@ pub fn obstacle(
   is_in_handover: Bool,
   collectors: [Collector],
 ) -> Text? {
-  if is_counting { return "Nobody can be signed out during a roll. End the roll first." }
-  if is_in_handover { return "{name} is in the middle of a handover. Settle that first." }
-  if collectors.is_empty() { return "Nobody is named to collect {name}. Ask an organizer." }
+  if is_counting {
+    return "Nobody can be signed out during a roll. End the roll first."
+  }
+
+  if is_in_handover {
+    return "{name} is in the middle of a handover. Settle that first."
+  }
+
+  if collectors.is_empty() {
+    return "Nobody is named to collect {name}. Ask an organizer."
+  }
+
   none
 }

@@ -28,7 +28,9 @@ view GoingHomeScreen(trip_id: Text) at "/trips/{trip_id}/going-home" in TripLayo
       <section class="other-pupils">
         <h2>"With other adults"</h2>
         <ul class="list">
-          for pupil in @others { <OtherPupil trip_id={trip_id} now={@now} pupil={pupil}/> }
+          for pupil in @others {
+            <OtherPupil trip_id={trip_id} now={@now} pupil={pupil}/>
+          }
         </ul>
       </section>
     }
@@ -36,7 +38,9 @@ view GoingHomeScreen(trip_id: Text) at "/trips/{trip_id}/going-home" in TripLayo
       <section class="gone-home">
         <h2>"Gone home"</h2>
         <ul class="list">
-          for departure in @now.gone_home { <DepartureRow trip_id={trip_id} departure={departure}/> }
+          for departure in @now.gone_home {
+            <DepartureRow trip_id={trip_id} departure={departure}/>
+          }
         </ul>
       </section>
     }

@@ -4,7 +4,9 @@ import icons { Icon }
 import ../../src/board { Board, PupilCard }
 import ../../src/rolls
 import ./handover_views { IncomingCard, OfferDialog, OutgoingNote }
-import ./parts { CareNote, DeputyNotice, GoingHomeLink, LastSeen, PupilLink, is_coming_to_me, name_or_you }
+import ./parts {
+  CareNote, DeputyNotice, GoingHomeLink, LastSeen, PupilLink, is_coming_to_me, name_or_you,
+}
 import ./roll_panel { RollPanel }
 import ./trip_layout { TripLayout }
 

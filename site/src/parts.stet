@@ -64,6 +64,7 @@ pub view CareNote(pupil: PupilCard) {
 pub view WaysHome(pupil: PupilCard) {
   collectors = pupil.collectors else return
   ways = collectors.map(it => if it is :person(name) { Text("with {name}") } else { Text("alone") })
+
   if ways.is_empty() {
     <p class="ways-home muted">"Nobody is named to collect {pupil.details.name}."</p>
   } else {

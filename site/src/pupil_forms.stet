@@ -27,8 +27,12 @@ pub view PupilMenu(trip_id: Str, pupil: PupilCard) {
       pupil={pupil}
       on.close={@shown = none}
     />
-    some(:collectors) =>
-      <CollectorsDialog key={pupil.id} trip_id={trip_id} pupil={pupil} on.close={@shown = none}/>
+    some(:collectors) => <CollectorsDialog
+      key={pupil.id}
+      trip_id={trip_id}
+      pupil={pupil}
+      on.close={@shown = none}
+    />
     some(:taking_off) => <TakeOffDialog trip_id={trip_id} pupil={pupil} on.close={@shown = none}/>
     none => {}
   }

@@ -37,7 +37,9 @@ view PupilScreen(
       <WaysHome pupil={pupil}/>
     } else if @now.gone_home.first_where(it => it.pupil_id == pupil_id) is some(departure) {
       <header><hgroup><h1>{departure.name}</h1><p>"Gone home"</p></hgroup></header>
-      <ul class="list"><DepartureRow key={departure.id} trip_id={trip_id} departure={departure}/></ul>
+      <ul class="list">
+        <DepartureRow key={departure.id} trip_id={trip_id} departure={departure}/>
+      </ul>
     } else {
       <h1>"This pupil isn't on the list"</h1>
     }

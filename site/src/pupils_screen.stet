@@ -28,11 +28,17 @@ view PupilsScreen(trip_id: Text) at "/trips/{trip_id}/pupils" in TripLayout {
       </div>
     }
   </header>
-  <PupilTable trip_id={trip_id} cards={@now.pupils} has_anyone_gone={not @now.gone_home.is_empty()}/>
+  <PupilTable
+    trip_id={trip_id}
+    cards={@now.pupils}
+    has_anyone_gone={not @now.gone_home.is_empty()}
+  />
   if @is_adding {
     <AddPupilsDialog trip_id={trip_id} adults={@now.adults} on.close={@is_adding = false}/>
   }
-  if @is_pasting { <PasteCollectorsDialog trip_id={trip_id} on.close={@is_pasting = false}/> }
+  if @is_pasting {
+    <PasteCollectorsDialog trip_id={trip_id} on.close={@is_pasting = false}/>
+  }
 }
 
 // What the table searches and sorts by.
@@ -67,7 +73,13 @@ view PupilTable(trip_id: Str, cards: List<PupilCard>, has_anyone_gone: Bool) {
     label="Pupils"
     cards={false}
     class="pupil-table"
-    empty={if has_anyone_gone { "Nobody is left on the list." } else { "No pupils have been listed yet." }}
+    empty={
+      if has_anyone_gone {
+        "Nobody is left on the list."
+      } else {
+        "No pupils have been listed yet."
+      }
+    }
   >
     view cell(row, field) {
       card = @by_id.get(row.id) else return
