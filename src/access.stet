@@ -6,7 +6,8 @@ import server/private_rows { Private, Reader }
 import server/store
 import ./account { name_of }
 import ./state {
-  Adult, Entry, JoinRequest, Profile, Pupil, PupilName, Renaming, Roll, SignOut, State, Tick, Trip, TripRole,
+  Adult, Entry, JoinRequest, Profile, Pupil, PupilName, Renaming, Roll, SignOut, State, Tick, Trip,
+  TripRole,
 }
 
 // An adult who is on a trip. Only this module can make one, so an export can't skip the check.
@@ -15,7 +16,7 @@ pub check Viewer {
   pub readonly id: Text,
   role: TripRole,
   reader: Reader,
-}
+} where reader.owner == trip_id
 
 // A stranger gets the same answer whether or not the trip exists.
 pub fn adult(db: State, user: User, trip_id: Str) -> Viewer {
@@ -130,7 +131,7 @@ pub type PupilAction = see | read_care_note | offer | answer | tick | sign_out
 table pupil_rules(action: PupilAction, has_them: Bool, is_receiver: Bool, role: TripRole) -> Bool {
   :see                               | _    | _    | _          => true
   :read_care_note or :offer or :tick | true | _    | _          => true
-  :sign_out | true | _ | _ => true
+  :sign_out                          | true | _    | _          => true
   :read_care_note or :answer         | _    | true | _          => true
   :read_care_note or :offer          | _    | _    | :organizer => true
   _                                  | _    | _    | _          => false
@@ -140,7 +141,7 @@ table why_not(action: PupilAction) -> Str {
   :offer                  => "Only a pupil's own adult or an organizer can do that."
   :answer                 => "Only the adult who was offered a pupil can answer."
   :tick                   => "Only a pupil's own adult can tick them."
-  :sign_out => "Only a pupil's own adult can sign them out."
+  :sign_out               => "Only a pupil's own adult can sign them out."
   :see or :read_care_note => "You can't see that."
 }
 
@@ -216,6 +217,13 @@ fn no_such_pupil() -> calls.CallError {
 
 // Returns the sign-out of each pupil who has gone home, with the pupil's id.
 pub fn sign_outs(db: State, viewer: Viewer) -> List<(Text, SignOut)> {
+  claim every id: Text {
+    if db.sign_outs.has((viewer.trip_id, id)) { result.any(it => it.0 == id) }
+  }
+
+  claim every (id, made) in result { db.sign_outs.get((viewer.trip_id, id)) == made }
+  claim result.size == db.sign_outs.count_under(viewer.trip_id)
+
   db.sign_outs.all().under(viewer.trip_id).to_list().map(((key, made)) => (key.1, made))
 }
 
@@ -225,7 +233,9 @@ pub fn sign_out_to_take_back(db: State, viewer: Viewer, pupil_id: Str, id: Str) 
   made = db.sign_outs.get(viewer.key(pupil_id)) else fail already_taken_back()
   if made.id != id { fail already_taken_back() }
   if not viewer.may_take_back(made) {
-    fail calls.forbidden("Only the adult who signed a pupil out, or an organizer, can take that back.")
+    fail calls.forbidden(
+      "Only the adult who signed a pupil out, or an organizer, can take that back."
+    )
   }
 
   made

@@ -73,6 +73,18 @@ spec fn shows_sighting(db: State, trip_id: Text, card: PupilCard) -> Bool {
   sightings.was_last_seen(db, trip_id, card.id, seen.adult.id, seen.at)
 }
 
+spec fn shows_who_has_gone(db: State, trip_id: Text, shown: [Departure]) -> Bool {
+  shown.size == db.sign_outs.count_under(trip_id)
+    and (every id: Text {
+      if db.sign_outs.has((trip_id, id)) { shown.any(it => it.pupil_id == id) }
+    })
+    and every departure in shown {
+      db.sign_outs.row((trip_id, departure.pupil_id)) is some(made)
+        and departure.id == made.id
+        and departure.at == made.at
+    }
+}
+
 spec fn names_its_adults(db: State, user_id: Text, card: PupilCard) -> Bool {
   is_named(db, user_id, card.adult)
     and (if card.handover is some(open) { is_named(db, user_id, open.receiver) })
@@ -131,6 +143,9 @@ export query current(user: User, db: State, trip_id: Text) -> Board {
         and not db.pupils.has((trip_id, absentee.id))
     }
   }
+
+  // It has just those who have gone home.
+  claim if succeeds { shows_who_has_gone(db, trip_id, result.gone_home) }
 
   // A child who wasn't counted is never shown as ticked.
   claim if succeeds and db.has_no_ticks_for_the_missed() {
@@ -227,6 +242,8 @@ fn absentee_for(db: State, viewer: Viewer, id: Str) -> Absentee {
 
 // This goes by the ids and not by the times, since a clock can be put back.
 fn gone_home(db: State, viewer: Viewer) -> List<Departure> {
+  claim if succeeds { shows_who_has_gone(db, viewer.trip_id, result) }
+
   access.sign_outs(db, viewer)
     .map(((pupil_id, made)) => departure_for(db, viewer, pupil_id, made))
     .sorted_by(departure => departure.id[..])
@@ -234,6 +251,10 @@ fn gone_home(db: State, viewer: Viewer) -> List<Departure> {
 }
 
 fn departure_for(db: State, viewer: Viewer, pupil_id: Str, made: SignOut) -> Departure {
+  claim if succeeds {
+    (result.pupil_id, result.id, result.at) == (pupil_id, made.id, made.at)
+  }
+
   name = access.pupil_name(db, viewer, pupil_id)
   Departure {
     id: made.id,

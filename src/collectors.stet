@@ -7,6 +7,7 @@ import ../share/collecting { Collector, Collectors }
 import ./access { Viewer }
 import ./log
 import ./pupils { reading_key, shows_nothing, tidy_name }
+import ./rules
 import ./state { Profile, PupilName, State }
 
 // The text has the entries, separated by new lines, commas or tabs.
@@ -25,16 +26,49 @@ export mutation update(
   collecting.as_typed(collectors)
 }
 
+spec fn keeps_name(before: State, after: State, key: (Text, Text)) -> Bool {
+  rules.opened(after.profiles.get(key), key.0)?.name
+    == rules.opened(before.profiles.get(key), key.0)?.name
+}
+
 // Each line replaces one pupil's entries, as in "Ava: Sam Reed, Jo Reed".
 export mutation paste(user: User, edit db: State, edit tx: Tx, trip_id: Text, lines: Text) {
   viewer = access.organizer(db, user, trip_id)
   listed = access.pupils(db, viewer).map(((id, _)) => (id, access.pupil_name(db, viewer, id)))
-  for pupil_id, collectors in read_paste(lines, listed) {
+  pasted = read_paste(lines, listed)
+  for pupil_id, collectors in pasted {
+    invariant every key: (Text, Text) { keeps_name(old db, db, key) }
+    invariant every key: (Text, Text) {
+      rules.collectors_of(db, key.0, key.1) == rules.collectors_of(old db, key.0, key.1)
+        or rules.logs_collectors(old db, db, key)
+    }
+
+    // No pupil comes twice, so each entry that's been added stays true.
+    invariant every key: (Text, Text) {
+      identical(db.profiles.row(key), (old db).profiles.row(key))
+        or (key.0 == trip_id and not _rest.has(key.1))
+    }
+
+    invariant every key: (Text, Text) {
+      identical(db.log.row(key), (old db).log.row(key))
+        or (key.0 == trip_id
+          and db.log.row(key) is some(entry)
+          and entry.event is :collectors_changed
+          and not _rest.has(entry.pupil_id)
+          and rules.has_happened(old db, db, key.0, entry))
+    }
+
     save(edit db, edit tx, viewer, pupil_id, collectors)
   }
 }
 
 fn save(edit db: State, edit tx: Tx, viewer: Viewer, pupil_id: Str, collectors: Collectors) {
+  claim keeps_name(old db, db, (viewer.trip_id, pupil_id))
+  claim db.profiles.differs_only_at((old db).profiles, (viewer.trip_id, pupil_id))
+  claim if succeeds and viewer.is_organizer() {
+    rules.collectors_of(db, viewer.trip_id, pupil_id) == collectors
+  }
+
   profile = access.profile(db, viewer, pupil_id)
   if collectors == profile.collectors { return }
   db.profiles.put(viewer.key(pupil_id), Private(viewer.trip_id, Profile { ..profile, collectors }))

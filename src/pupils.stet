@@ -46,6 +46,10 @@ export mutation add(
         or identical(db.profiles.row(key), (old db).profiles.row(key))
     }
 
+    invariant every key: (Text, Text) {
+      rules.collectors_of(db, key.0, key.1) == rules.collectors_of(old db, key.0, key.1)
+    }
+
     // Each entry that's been added is a listing, and stays true.
     invariant every key: (Text, Text) {
       identical(db.log.row(key), (old db).log.row(key))

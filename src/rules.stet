@@ -319,7 +319,7 @@ fn all_renames(before: State, after: State, rule: fn(Str, Str) -> Bool) -> Bool 
 }
 
 // main.stet claims that only `State.rules` reaches this.
-fn opened<T: Copy + Owned>(row: Private<T>?, trip_id: Str) -> T? {
+pub fn opened<T: Copy + Owned>(row: Private<T>?, trip_id: Str) -> T? {
   (try row).read(private_rows.read_as(trip_id))
 }
 
@@ -428,11 +428,30 @@ pub fn collector_changes_are_logged(before: State, after: State) -> Bool {
   after.profiles.all_changes(before.profiles, ((trip_id, id), _, _) => {
     collectors_of(before, trip_id, id) == collectors_of(after, trip_id, id)
       or not after.trips.has(trip_id)
-      or is_logged(before, after, trip_id, id, it => it is :collectors_changed | :taken_off(_))
+      or has_line_on_collectors(before, after, (trip_id, id))
   })
 }
 
-fn collectors_of(db: State, trip_id: Str, pupil_id: Str) -> Collectors {
+// A paste adds hundreds of entries, so this looks in the pupil's log and not through all of those.
+fn has_line_on_collectors(before: State, after: State, pupil: (Text, Text)) -> Bool {
+  claim result == logs_collectors(before, after, pupil)
+
+  after.log.all_with_key(it => it.pupil, pupil).to_list().any(((key, entry)) => {
+    entry.event is :collectors_changed | :taken_off(_) and not before.log.has(key)
+  })
+}
+
+pub spec fn logs_collectors(before: State, after: State, pupil: (Text, Text)) -> Bool {
+  any key: (Text, Text) {
+    key.0 == pupil.0
+      and before.log.row(key) is none
+      and after.log.row(key) is some(entry)
+      and entry.pupil_id == pupil.1
+      and entry.event is :collectors_changed | :taken_off(_)
+  }
+}
+
+pub fn collectors_of(db: State, trip_id: Str, pupil_id: Str) -> Collectors {
   opened(db.profiles.get((trip_id, pupil_id)), trip_id)?.collectors else []
 }
 

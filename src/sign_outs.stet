@@ -6,7 +6,30 @@ import ./access
 import ./account { name_of }
 import ./log
 import ./pupils
+import ./rules
 import ./state { Pupil, SignOut, State }
+
+// A child's adult is whoever has them, or whoever signed them out.
+spec fn adult_of(db: State, key: (Text, Text)) -> Text? {
+  if db.pupils.row(key) is some(pupil) { pupil.adult_id } else { db.sign_outs.row(key)?.adult_id }
+}
+
+spec fn keeps_every_adult(before: State, after: State) -> Bool {
+  every key: (Text, Text) { adult_of(after, key) == adult_of(before, key) }
+}
+
+// No roll or tick changes, and whoever was in an open roll still is.
+spec fn lets_nobody_out_of_a_roll(before: State, after: State) -> Bool {
+  identical(after.rolls, before.rolls)
+    and identical(after.ticks, before.ticks)
+    and every roll: (Text, Int) {
+      if before.rolls.row(roll)?.status is some(:open) {
+        every id: Text {
+          if before.pupils.has((roll.0, id)) { after.pupils.has((roll.0, id)) }
+        }
+      }
+    }
+}
 
 export mutation sign_out(
   user: User,
@@ -16,6 +39,19 @@ export mutation sign_out(
   pupil_id: Text,
   collector: Collector,
 ) {
+  claim succeeds
+    == ((old db).adults.has((trip_id, user.id))
+      and (old db).pupils.get((trip_id, pupil_id)) == Pupil { adult_id: user.id, handover: none }
+      and not (old db).has_open_roll(trip_id)
+      and rules.collectors_of(old db, trip_id, pupil_id).has(collector))
+  claim if succeeds {
+    db.sign_outs.get((trip_id, pupil_id))?.collector == collector
+  }
+
+  claim db.pupils.differs_only_at((old db).pupils, (trip_id, pupil_id))
+  claim keeps_every_adult(old db, db)
+  claim lets_nobody_out_of_a_roll(old db, db)
+
   viewer = access.adult(db, user, trip_id)
   pupil = access.pupil(db, viewer, pupil_id, :sign_out)
   profile = access.profile(db, viewer, pupil_id)
@@ -46,6 +82,16 @@ export mutation take_back(
   pupil_id: Text,
   sign_out_id: Text,
 ) {
+  claim if succeeds {
+    (old db).sign_outs.get((trip_id, pupil_id))?.id == sign_out_id
+      and db.pupils.has((trip_id, pupil_id))
+  }
+
+  claim db.sign_outs.differs_only_at((old db).sign_outs, (trip_id, pupil_id))
+  claim identical(db.profiles, (old db).profiles)
+  claim keeps_every_adult(old db, db)
+  claim lets_nobody_out_of_a_roll(old db, db)
+
   viewer = access.adult(db, user, trip_id)
   made = access.sign_out_to_take_back(db, viewer, pupil_id, sign_out_id)
   name = access.pupil_name(db, viewer, pupil_id)
