@@ -65,15 +65,16 @@ There are none.
 - Entries are tidied as pupils' names are. Empty ones and repeats are dropped before they're counted. A repeat is one that reads the same, as with pupils' names, and the first spelling is kept.
 - On a pupil's page, a new line, a comma or a tab separates entries, so no entry has a comma.
 - A paste has lines such as `Ava: Sam Reed, Jo Reed`. The pupil's name ends at the first colon or tab, and later tabs are commas. So a pupil with a colon in their name has to be edited on their own page.
-- Each pasted line replaces that pupil's entries, and blank lines are skipped, but are numbered. An unlisted or repeated pupil, a missing colon or a broken limit refuses the whole paste, with the first bad line's number. A pupil who has gone home is unlisted.
+- Each pasted line replaces that pupil's entries, and blank lines are skipped, but are numbered. An unlisted or repeated pupil, a missing colon or a broken limit refuses the whole paste, with the first bad line's number. A pupil who has gone home is unlisted. A line is also refused if its name fits two pupils whom an earlier release listed.
 - Any change to the saved entries, even to their order or spelling, is logged as "Ann changed who may collect Ava", with the name that the pupil had then. It shows in the pupil's history, but not among History's handovers, which a class's paste would bury.
 
 ### Going home
-- A sign-out takes two presses on Going home: the pupil's button, and then one of their entries, under their care note. The choices follow an organizer's changes while they're open.
+- A sign-out takes two presses on Going home: the pupil's button, and then one of their entries, under their care note. The choices follow an organizer's changes while they're open. During a roll or a handover, or if nobody is named, the refusal shows in their place.
 - It's refused for anyone but the pupil's adult first, then for an open roll, then for a handover, then if nobody is named, and then if the chosen entry has gone.
 - It's logged as "Bo signed Ava out to Sam Reed" or "Bo signed Ava out to go home alone", and taking it back as "Ann took back Ava's sign-out". Every adult reads both, on the pupil's page and among History's handovers. Neither is a sighting.
 - A pupil who has gone home leaves the list, their group and later rolls. Another pupil may then be given their name, and their adult may leave the trip.
 - Taking a sign-out back asks first, and works even during a roll. The same pupil returns to the adult who signed them out, and an open roll then needs their tick. It's refused if that adult is no longer on the trip, and then if a listed pupil has the name.
 - A pupil who returns has the standing that they had in the latest roll. If it was called and ended while they were at home, they show as one who was listed after it.
 - Going home, which My group and Everyone link to, says "1 of 4 gone home", leaving out pupils who were taken off the list, and in the end "All 4 have gone home." or "The only pupil has gone home." Then come one's own pupils, everyone else's with their adult, and those who have gone, newest first.
+- The page of a pupil who has gone home has their name, their sign-out and their history.
 - "Get the trip ready" shows only while nobody is listed and nobody has gone home.

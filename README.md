@@ -1,6 +1,6 @@
 # Who Has This Pupil
 
-A roll call for school trips, in which every pupil belongs to one adult at a time. An organizer pastes in the register, lets chaperones in by a link, and calls rolls. Each adult ticks their own group on their phone, and a child changes groups only when the next adult sees them and accepts. Everyone sees, as it happens, who is in mid-handover, who hasn't been counted, who saw each child last, and whom to phone. A care note, such as an allergy, follows its child.
+A roll call for school trips, in which every pupil belongs to one adult at a time. An organizer pastes in the register, lets chaperones in by a link, and calls rolls. Each adult ticks their own group on their phone, and a child changes groups only when the next adult sees them and accepts. Everyone sees, as it happens, who is in mid-handover, who hasn't been counted, who saw each child last, and whom to phone. A care note, such as an allergy, follows its child. At the gate, each adult signs their own pupils out, to someone whom an organizer has named or to go home alone.
 
 It needs a connection, and has three other limits:
 - It sends no notifications, so adults have to look at the page to see that a roll has been called, or a pupil offered.
@@ -23,39 +23,45 @@ A trip needs no admin. The site's admins and staff manage accounts and may start
 
 These are proved of every change that the server can make, and are checked again as each is saved (src/state.stet and src/rules.stet):
 - A trip is started only by an account that passes the check of who may, and no signed-in user can change the list that it's checked against. That the check lets through just staff, admins and whoever ORGANIZERS names is only tested.
-- A pupil has one adult, who is on the trip, and who can't leave it while they have pupils.
+- A listed pupil has one adult, who is on the trip, and who can't leave it while they have pupils.
 - A listed pupil's adult changes only when the receiver of their open handover takes them, which closes it and is logged as accepting. A change that's logged as offering, declining or withdrawing leaves them with their adult.
 - Only a pupil's adult or an organizer opens a handover, and only they or the receiver ends it.
 - A roll begins when it's called, with the next number and with nobody ticked. Its start is never rewritten, and it goes only with its trip.
 - A tick is saved only in a roll that's already open, by whoever has the pupil at that moment, and in their name. Only its maker or the pupil's present adult takes it back.
 - A roll is saved as complete only if every pupil on the list has a tick in it, and so has been ticked since it began. An incomplete one records exactly the pupils who had none.
-- No pupil's name changes once their trip has had a roll called, or once the log has an offer or a sighting of them. So a tick, a place among the missed, or a logged handover or sighting can't pass to another child. Every other rename is logged, with the old name and the new.
-- Nobody is taken off the list during a roll, or, short of deleting the trip, during a handover. Taking a pupil off blanks their description and care note.
-- A log entry is in the name of the adult who made the change, has its time, and says what it did. Every move, tick, tick taken back and removal from the list has one.
+- No pupil's name changes once their trip has had a roll called, or once the log has an offer, a sighting or a sign-out of them. So a tick, a place among the missed, or a logged handover, sighting or sign-out can't pass to another child. Every other rename is logged, with the old name and the new.
+- Nobody is taken off the list or signed out during a roll, or, short of deleting the trip, during a handover. Taking a pupil off blanks their description, their care note and who may collect them.
+- A child is signed out only by their own adult, in that adult's name, and by one of the entries that are saved for them at that moment. Only an organizer changes those entries.
+- A pupil who is signed out leaves the list, and their notes and entries stay as they were. They come back only if that adult or an organizer takes the sign-out back, and only to that adult.
+- A log entry is in the name of the adult who made the change, has its time, and says what it did. Every move, tick, tick taken back, removal from the list, change to who may collect a pupil, sign-out and sign-out taken back has one.
 - Ended rolls, their ticks and the log's entries never change until their trip is deleted, which leaves none of its rows.
-- Only an organizer edits a trip, lets adults in, gives roles, changes the list of pupils, or calls or ends a roll. None can leave or step down by themselves.
+- Only an organizer edits a trip, lets adults in, gives roles, lists pupils or takes them off, or calls or ends a roll. None can leave or step down by themselves.
 
 These calls are proved to work exactly when they should, for an adult who is on the trip:
 - Accepting and declining, for the receiver of the very handover that they name. Accepting gives them the pupil, and declining closes the offer and moves nobody.
 - Withdrawing that handover, for the pupil's adult or an organizer. It moves nobody, and nor does offering.
 - Calling, completing and ending a roll, ticking, taking a tick back, reporting a sighting, letting an adult in and turning one away.
+- Signing out, for a pupil's own adult who chooses one of their entries, with no roll or handover open.
+
+Signing out and taking back are also proved to change no child's adult, to change no roll or tick, and to let nobody out of an open roll. A take-back works only on the very sign-out that it names. That it works when it should, and is refused if another pupil has the name, is only tested.
 
 Whenever the server sends the board, which the day's screens draw from, it's proved to have (src/board.stet):
 - Just the pupils on the list, each with their true adult and handover, and with whoever ticked them in the latest roll, if anyone did.
 - Who saw each last, and when: the log's newest acceptance, report, or tick that wasn't taken back.
-- The latest roll's outcome and count, and just the pupils whom it has yet to count or recorded as missed, even one who has since been taken off the list. None of those is sent as ticked.
+- The latest roll's outcome and count, and just the pupils whom it has yet to count or recorded as missed, even one who has since been taken off the list or signed out. None of those is sent as ticked.
+- Just the pupils who have gone home, each with the time of their sign-out. Their order and their lines are only tested.
 
 History is proved to be sent at most 20 rolls at a time, newest first, each with its saved outcome and count. Its pages skip no roll, and repeat none. The names of those whom each missed are only tested.
 
-It's also proved that, apart from the rules above, only an adult on a trip gets the key to its pupils' names and notes, and that only three functions open them, one of which only reads the names in a rename. A care note makes no difference to what the other two answer or refuse, except for an organizer, the pupil's adult or their receiver, and the one that reads a whole profile always gives them the note (src/privacy.stet).
+It's also proved that, apart from the rules above, only an adult on a trip gets the key to its pupils' names, notes and entries, and that only three functions open them, one of which only reads the names in a rename. A care note and a pupil's entries make no difference to what the other two answer or refuse, except for an organizer, the pupil's adult or their receiver, and only while the pupil is listed. The one that reads a whole profile always gives those people both (src/privacy.stet). The entry that a sign-out chose is saved openly, like the reason for taking a pupil off, so it's only tested that strangers aren't sent it.
 
 ### Where the proofs stop
 - They end at what the server's functions return, and say nothing of the page, or of a call that panics.
 - They take Stet's store and sign-in on trust, and that a later log entry gets a later id.
 - The rules are about changes. Of the rows that an earlier release saved, a start checks only that each pupil's adult and receiver are on the trip, and that each tick has its roll, which doesn't record that pupil as missed.
-- They know a pupil by an id. Until a pupil is offered or seen, or a roll is called, an organizer can type another child's name over theirs, and that child gets their adult and their notes. A rename that an earlier release saved wasn't logged, so the lines before it show the newer name.
+- They know a pupil by an id. Until a pupil is offered, seen or signed out, or a roll is called, an organizer can type another child's name over theirs, and that child gets their adult, their notes and their entries. A rename that an earlier release saved wasn't logged, so the lines before it show the newer name.
 - They set no limit on what's saved, and a server that's full refuses even a tick.
-- Nothing can show that an adult really saw a child.
+- Nothing can show that an adult really saw a child, or who really collected one.
 
 ## What's checked as it runs
 
@@ -64,16 +70,18 @@ Only staff can set the name on someone else's account. A change that breaks that
 ## What's only tested
 
 - Reading ORGANIZERS, and matching an address against it, over random lists of addresses and domains that look alike (src/organizers.tests).
-- That offering, the board and the other calls work when they should. Random presses by three adults are compared with a plain model of the brief, both one at a time and three at once (src/whole_day.tests).
+- That offering, the board and the other calls work when they should. Random presses by three adults are compared with a plain model of the brief and of going home, both one at a time and three at once (src/whole_day.tests). That includes a pupil who comes back during a roll needing a tick in it.
+- Reading entries as they're typed or pasted, and finding each line's pupil (src/collectors.tests). So it's only tested that the saved entries are the ones that an organizer meant.
+- The order and the words of a sign-out's refusals, and that pupils who have gone home count toward the 500 (src/sign_outs.tests).
 - That listing, offering, declining, withdrawing and reporting each add their entry to the log, and how History words it.
 - That a rename works when it should, and that earlier lines keep the name that they had, over random renames and handovers (src/renames.tests).
 - Pupils' names and notes on the board, who took a missed pupil off the list and why, and most of the other rules in NOTES.md.
 - Everything that the page shows, and which call each button makes.
 - That the Everyone screen names each pupil whom the latest roll missed, even one who has since been taken off the list, and doesn't then say that everyone was ticked. It's compared with a plain record, over random rolls and changes to the list (src/missed_pupils.tests).
 - That each adult's My group screen marks and counts just their own pupils whom the latest roll missed, over random rolls, handovers and sightings (the same file).
-- That no whole reply gives a stranger anything of a trip, or gives a chaperone another group's care note (src/access.tests).
+- That no whole reply gives a stranger anything of a trip, or gives a chaperone another group's care note or entries (src/access.tests).
 - That each of a trip's calls refuses an adult who has been removed, has left or is still waiting, and an organizer's calls refuse one who has been demoted (src/outsiders.tests). That covers the three tries which the access test reports that it couldn't make.
-- Stale screens, lost replies, restarts and crashes, and, on the built server, a roll of 500 pupils and a history of 600 rolls. Four races between two people are each run from 128 seeds, with `--thorough`.
+- Stale screens, lost replies, restarts and crashes, and, on the built server, a roll of 500 pupils, their 3,000 entries and sign-outs, and a history of 600 rolls. Four races between two people are each run from 128 seeds, with `--thorough`.
 
 ## Finding your way
 
@@ -82,7 +90,7 @@ Start with src/rows.stet, which has the saved data, src/rules.stet, and src/acce
 The page uses Stet's look, data table, dialogs, menus, toasts, avatars, relative times and icons. It leaves out these parts:
 - extra/sortable, since dragging a pupil to another group would suggest that one person can move them.
 - Tabs, since each of a trip's screens has an address, and the look's nav puts them under a thumb.
-- The combobox and its MultiSelect, since a handover picks from a few names, and tapping is easier than typing outdoors.
+- The combobox and its MultiSelect, since a handover or a sign-out picks from a few names, and tapping is easier than typing outdoors. Entries are typed in a plain box, as they're pasted.
 - Tooltips and shortcuts, since the app is mostly used on phones.
 
 ## Putting it online
