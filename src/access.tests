@@ -56,6 +56,7 @@ test "a care note makes no difference to what another chaperone, a stranger or a
   set_time_limit(5m)
   two_worlds.run(play, worlds => {
     trip = zoo_trip()
+    send_dee_home_and_back(trip)
     trip.ann.send(Server.rolls.call(trip.id, 1, "Gate"))
     trip.bo.send(trip.tick("Ava"))
     trip.bo.send(trip.offer("Ava", trip.ann))
@@ -81,8 +82,10 @@ test "who may collect a pupil makes no difference to what another chaperone or a
   set_time_limit(5m)
   two_worlds.run(play, worlds => {
     trip = zoo_trip()
+    send_dee_home_and_back(trip)
     trip.ann.send(Server.rolls.call(trip.id, 1, "Gate"))
     trip.bo.send(trip.tick("Ava"))
+    trip.bo.send(trip.offer("Ava", trip.ann))
     trip.ann.send(Server.rolls.end_early(trip.id, 1))
     (ava, outsiders) = (trip.pupil("Ava"), [trip.cy.client, invited("mal").0])
     _ = worlds.secretly_either(
@@ -116,6 +119,13 @@ test "an organizer who has been removed can't tell that a roll has been called" 
 
     pry(trip.cy.client, trip.id, trip.pupil("Ava"))
   })
+}
+
+// This gives two_worlds a take-back to copy.
+fn send_dee_home_and_back(trip: Zoo) {
+  trip.ann.send(trip.paste("Dee: alone"))
+  trip.cy.send(trip.sign_out("Dee", :alone))
+  trip.cy.send(trip.take_back("Dee"))
 }
 
 // two_worlds can't make up arguments for these, but it compares the replies to a scene's own calls.
