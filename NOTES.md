@@ -1,7 +1,7 @@
 # Notes
 
 ## Open questions
-There are none.
+1. Should History's earlier lines take an adult's new name? The ticket says that the app uses it "from then on", but rule 7 says that the log never changes. If they did, Bo could save the name "Cy", even after being removed, and "Bo signed Ava out" would read "Cy signed Ava out". So for now a record keeps the name that it was made with, and History gives the new one under the line.
 
 ## Rules that always hold
 1. Every pupil on the list has exactly one responsible adult, who is on the trip.
@@ -10,7 +10,7 @@ There are none.
 4. A pupil is ticked only during the roll that the tick is for, and only by whoever is responsible for them at that moment. While the roll is open, the tick can be taken back, but only by whoever made it or by the pupil's present adult.
 5. A roll is complete only when every pupil on the list has been ticked since it began. It begins with nobody ticked, its start is never rewritten, and its number is never used again. However it ends, it's complete if everyone was ticked, and otherwise it keeps the names of exactly those who weren't.
 6. Nobody is taken off the list or signed out during a roll, or, short of deleting the trip, in the middle of a handover.
-7. A roll that has ended never changes, and nor does the log. They go only when the whole trip is deleted. Each entry is in its maker's name and says what happened, and every move, tick, tick taken back, rename, removal from the list, change to who may collect a pupil, sign-out and sign-out taken back has one.
+7. A roll that has ended never changes, and nor does the log. They go only when the whole trip is deleted. Each entry is in its maker's name and says what happened, and every move, tick, tick taken back, rename, removal from the list, change to who may collect a pupil, sign-out and sign-out taken back has one. An entry, a roll and a sign-out keep the names that their adults had then.
 8. Only an organizer changes the trip, lets adults in, lists pupils or takes them off, says who may collect them, and calls or ends a roll.
 9. No screen says that everyone was ticked in a roll that missed someone.
 10. Every pupil whom the latest roll missed is named on the Everyone screen. Each who is still listed is also marked on their own adult's My group screen.
@@ -19,12 +19,13 @@ There are none.
 13. A child is signed out only by their own adult, in a way that an organizer allows at that moment.
 14. Signing out and taking back never changes a child's adult, or gets them out of an open roll. Only the adult who signed a pupil out, or an organizer, takes that back, and a stale screen never takes back a later sign-out.
 15. Only those who may read a pupil's care note see who may collect them. The notes and entries of a pupil who has gone home are kept, and shown to nobody.
-16. Each kind of person sees and does only this:
+16. On Your account, an adult can change only their own name. That never moves a pupil, or alters what anyone may see or do.
+17. Each kind of person sees and does only this:
 
 | Who | Sees | Does |
 |-|-|-|
 | A visitor | The sign-in page | Creates an account |
-| Anyone with an account | Their own trips. With a trip's link, also its name, date and organizers | If rule 11 allows, starts a trip, as its organizer. With a link, asks to join |
+| Anyone with an account | Their own trips. With a trip's link, also its name, date and organizers | Changes their own name. If rule 11 allows, starts a trip, as its organizer. With a link, asks to join |
 | A chaperone | The trip's pupils, adults, phone numbers, rolls and log. The care notes, and who may collect, of pupils who are in their care, or are being offered to them | Ticks, offers and signs out their own pupils, takes back their own sign-outs, answers offers made to them, reports seeing any pupil, sets their own phone number, leaves |
 | An organizer | All that, every listed pupil's care note and who may collect them, the link, and who is asking to join | All that a chaperone does but leave, and rule 8. Offers any pupil, takes back any sign-out, gives roles, removes adults, deletes the trip |
 | The site's staff and admins | Accounts, and nothing of a trip that they aren't on | Start trips, and invite and disable accounts. Admins give the site's roles |
@@ -59,6 +60,13 @@ There are none.
 - A form that opens over a screen closes on Cancel or Escape, which drop what was typed. A tap beside it does nothing.
 - A trip's date only sorts the list of trips. Everything still works after it, since coaches run late.
 - Deleting a trip removes it and all its records for everyone, and is refused during a roll.
+
+### An adult's name
+- Anyone who is signed in can change their name on Your account, at any time and with no password, and is told "Your name has been changed." Saving the same name, or another adult's, works too.
+- Spaces of any kind around it are dropped before it's counted. One that's blank, has only invisible marks or is over 100 characters is refused with "Enter a name of up to 100 characters."
+- If the name has been changed on another device since they began typing, the form shows that and asks which to keep.
+- Whatever says how things stand uses the new name at once, and sorts by it. That includes who saw a pupil last and who ticked them in the latest roll, even if that adult has left the trip.
+- History's lines, "Called by" and a sign-out's line keep the name that the adult had then. Under a line of History, or of a pupil's history, is "Mum is now called Di Fox." for each of its adults whose name is now different. The change itself adds no line.
 
 ### Who may collect
 - A listed pupil has up to six entries, of up to 60 characters each. An entry is a collector's name, or `alone`, in any case, for a child who may leave alone.
