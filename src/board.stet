@@ -4,7 +4,7 @@ import extra/text_order
 import server/backend { User }
 import ../share/collecting { Collector }
 import ./access { Viewer }
-import ./account { name_of }
+import ./account { name_of, name_then }
 import ./history
 import ./pupils { PupilDetails }
 import ./rolls { RollSummary }
@@ -227,7 +227,7 @@ fn absentee_for(db: State, viewer: Viewer, id: Str) -> Absentee {
   name = access.pupil_name(db, viewer, id)
   for row in access.pupil_log(db, viewer, id) {
     entry = row.value()
-    adult = name_of(db, entry.adult_id)
+    adult = name_then(db, entry.adult_id, entry.adult_name)
     how_they_left: Text = match entry.event {
       :taken_off(reason) => "{adult} took them off the list: {reason}"
       :signed_out(collector) => history.sign_out_line(adult, name, collector)
@@ -256,11 +256,12 @@ fn departure_for(db: State, viewer: Viewer, pupil_id: Str, made: SignOut) -> Dep
   }
 
   name = access.pupil_name(db, viewer, pupil_id)
+  adult = name_then(db, made.adult_id, made.adult_name)
   Departure {
     id: made.id,
     pupil_id,
     name,
-    line: history.sign_out_line(name_of(db, made.adult_id), name, made.collector),
+    line: history.sign_out_line(adult, name, made.collector),
     at: made.at,
     may_take_back: viewer.may_take_back(made),
   }

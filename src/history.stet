@@ -2,7 +2,7 @@
 import server/backend { User }
 import ../share/collecting { Collector }
 import ./access { Viewer }
-import ./account { name_of }
+import ./account { name_then }
 import ./rolls { RollSummary }
 import ./state { Entry, State }
 
@@ -44,12 +44,17 @@ export query moves(user: User, db: State, trip_id: Text, before: Text?) -> Lines
 }
 
 fn line_for(db: State, viewer: Viewer, id: Str, entry: Entry) -> Line {
-  (adult, pupil) = (name_of(db, entry.adult_id), access.pupil_name(db, viewer, entry.pupil_id))
+  adult = name_then(db, entry.adult_id, entry.adult_name)
+  pupil = access.pupil_name(db, viewer, entry.pupil_id)
   text: Text = match entry.event {
-    :listed(adult_id) =>
-      "{adult} listed {name_at(db, viewer, entry.pupil_id, id)} with {name_of(db, adult_id)}"
-    :offered(receiver_id) => "{adult} offered {pupil} to {name_of(db, receiver_id)}"
-    :accepted(giver_id) => "{adult} accepted {pupil} from {name_of(db, giver_id)}"
+    :listed(adult_id) => {
+      listed = name_at(db, viewer, entry.pupil_id, id)
+      "{adult} listed {listed} with {name_then(db, adult_id, entry.other_name)}"
+    }
+    :offered(receiver_id) =>
+      "{adult} offered {pupil} to {name_then(db, receiver_id, entry.other_name)}"
+    :accepted(giver_id) =>
+      "{adult} accepted {pupil} from {name_then(db, giver_id, entry.other_name)}"
     :declined => "{adult} declined to take {pupil}"
     :withdrawn => "{adult} withdrew the offer of {pupil}"
     :ticked(roll) => "{adult} ticked {pupil} in roll {roll}"

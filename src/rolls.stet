@@ -3,7 +3,7 @@
 import calls
 import server/backend { Tx, User }
 import ./access { Viewer }
-import ./account { name_of }
+import ./account { name_then }
 import ./log
 import ./state { Place, Roll, RollStatus, State, Tick }
 
@@ -52,7 +52,13 @@ export mutation call(
   }
 
   end_if_open(edit db, trip_id, latest, tx.now)
-  db.rolls.insert((trip_id, number), Roll { place, called_by: viewer.id, began: tx.now })
+  caller_name = db.names.get(viewer.id)
+  db.rolls.insert((trip_id, number), Roll {
+    place,
+    called_by: viewer.id,
+    caller_name,
+    began: tx.now,
+  })
 }
 
 export mutation complete(user: User, edit db: State, edit tx: Tx, trip_id: Text, number: Int) {
@@ -215,7 +221,7 @@ pub fn summary(db: State, viewer: Viewer, number: Int) -> RollSummary? {
   RollSummary {
     number,
     place: roll.place.trim(),
-    called_by: name_of(db, roll.called_by),
+    called_by: name_then(db, roll.called_by, roll.caller_name),
     began: roll.began,
     outcome,
     counted: db.ticks.count_under((viewer.trip_id, number)),

@@ -24,6 +24,10 @@ type TripId = Text
 type PupilId = Text
 type RollNumber = Int
 
+// What an adult was called when a record was made. It's none if an earlier release saved the
+// record.
+pub type RecordedName = UserName?
+
 // ## Trips and their adults
 
 // Who may start trips, besides the site's staff. These are in lower case, and a domain has no @.
@@ -84,11 +88,23 @@ pub data Profile {
 
 // A pupil who has gone home has this in place of their Pupil. Each has its own id, which sorts
 // after earlier ones, so a late take-back can't be taken for one of a newer sign-out.
-pub data SignOut { id: Text, adult_id: UserId, at: Moment, collector: Collector }
+pub data SignOut {
+  id: Text,
+  adult_id: UserId,
+  adult_name: RecordedName = none,
+  at: Moment,
+  collector: Collector,
+}
 
 // ## Rolls
 
-pub data Roll { place: Place, called_by: UserId, began: Moment, status: RollStatus = :open }
+pub data Roll {
+  place: Place,
+  called_by: UserId,
+  caller_name: RecordedName = none,
+  began: Moment,
+  status: RollStatus = :open,
+}
 
 pub type RollStatus =
   | open
@@ -109,7 +125,14 @@ pub data Tick { adult_id: UserId, at: Moment }
 // ## The log
 
 // Something that an adult did about a pupil.
-pub data Entry { pupil_id: PupilId, adult_id: UserId, at: Moment, event: Event }
+pub data Entry {
+  pupil_id: PupilId,
+  adult_id: UserId,
+  adult_name: RecordedName = none,
+  other_name: RecordedName = none,  // that of the event's other adult, if it has one
+  at: Moment,
+  event: Event,
+}
 
 pub type Event =
   | listed(adult_id: UserId)
@@ -125,6 +148,11 @@ pub type Event =
   | collectors_changed
   | signed_out(Collector)
   | sign_out_taken_back
+
+// Whom the event names, besides the adult who did it.
+pub fn Event.other_adult(self) -> UserId? {
+  if self is :listed(id) | :offered(id) | :accepted(id) { id } else { none }
+}
 
 // Like a profile, this belongs to its trip.
 pub data Renaming { old_name: PupilName, new_name: PupilName }

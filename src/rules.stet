@@ -143,7 +143,7 @@ pub fn rolls_begin_once(before: State, after: State, user_id: Str, now: Moment) 
   after.rolls.all_changes(before.rolls, ((trip_id, _), old_roll, new_roll) => {
     roll = new_roll else return not after.trips.has(trip_id)
     match old_roll {
-      none => roll == Roll { place: roll.place, called_by: user_id, began: now, status: :open }
+      none => roll == Roll { ..roll, called_by: user_id, began: now, status: :open }
       some(was) => roll == Roll { ..was, status: roll.status }
     }
   })
@@ -352,6 +352,27 @@ pub fn entries_are_in_their_makers_name(
     entry = new_entry else return true
     entry.adult_id == user_id and entry.at == now and before.adults.has((trip_id, user_id))
   })
+}
+
+// Other rules say that none of these is rewritten afterward.
+pub fn records_name_their_adults(before: State, after: State) -> Bool {
+  entries_do = after.log.all_changes(before.log, (_, _, new_entry) => {
+    entry = new_entry else return true
+    entry.adult_name == before.names.get(entry.adult_id)
+      and entry.other_name == before.other_name(entry.event)
+  })
+
+  rolls_do = after.rolls.all_changes(before.rolls, (_, old_roll, new_roll) => {
+    (none, some(roll)) = (old_roll, new_roll) else return true
+    roll.caller_name == before.names.get(roll.called_by)
+  })
+
+  sign_outs_do = after.sign_outs.all_changes(before.sign_outs, (_, _, new_sign_out) => {
+    made = new_sign_out else return true
+    made.adult_name == before.names.get(made.adult_id)
+  })
+
+  entries_do and rolls_do and sign_outs_do
 }
 
 // A pupil's row doesn't say which answer the receiver gave, so it's this that tells accepting from

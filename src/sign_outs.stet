@@ -67,7 +67,8 @@ export mutation sign_out(
     fail calls.invalid("{profile.name} can no longer go home that way. Check, and try again.")
   }
 
-  made = SignOut { id: tx.new_id(), adult_id: viewer.id, at: tx.now, collector }
+  adult_name = db.names.get(viewer.id)
+  made = SignOut { id: tx.new_id(), adult_id: viewer.id, adult_name, at: tx.now, collector }
   db.pupils.remove(viewer.key(pupil_id))
   db.sign_outs.insert(viewer.key(pupil_id), made)
   log.record(edit db, edit tx, viewer, pupil_id, :signed_out(collector))

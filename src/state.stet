@@ -234,6 +234,12 @@ pub State is saved_state.Stored {
     )
     proved require kept_makers
 
+    kept_recorded_names = tx.keeps_rule(
+      "a record has the names that its adults had when it was made",
+      rules.records_name_their_adults(before, after),
+    )
+    proved require kept_recorded_names
+
     kept_events = tx.keeps_rule(
       "a log entry says what happened",
       rules.entries_say_what_happened(before, after),
@@ -320,6 +326,8 @@ pub fn State.is_organizer(self, trip_id: Str, user_id: Str) -> Bool {
 
   @adults.get((trip_id, user_id))?.role == :organizer
 }
+
+pub fn State.other_name(self, event: Event) -> RecordedName { @names.get(try event.other_adult()) }
 
 pub fn State.has_open_roll(self, trip_id: Str) -> Bool {
   @rolls.count_by(it => it.open, trip_id) > 0

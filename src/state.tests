@@ -259,6 +259,7 @@ test "an open roll's start is never rewritten or removed" {
     Roll { ..roll, began: roll.began + 1h },
     Roll { ..roll, began: roll.began - 1h },
     Roll { ..roll, called_by: "bo" },
+    Roll { ..roll, caller_name: "Bo" },
     Roll { ..roll, place: "Lunch" },
   ] {
     expect not is_allowed_from(before, "ann", db => db.rolls.put(("zoo", 2), rewritten))
@@ -614,4 +615,49 @@ test "a pupil doesn't come back to an adult who has left" {
   give(edit before, "ben", "cy")
   before.adults.remove(("zoo", "bo"))
   expect not is_allowed_from(before, "ann", db => take_back(edit db, "ann", "bo"))
+}
+
+// ## Adults' names
+
+fn with_names() -> State {
+  var db = at_the_gate(sample_state())
+  db.names.put("ann", "Ann")
+  db.names.put("bo", "Bo")
+  db.names.put("cy", "Cy")
+  db
+}
+
+const recorded_names: List<RecordedName> = [none, "Ann", "Bo", "Cy"]
+
+test "an entry has the names that its adults had when it was made" {
+  (adult_name, other_name) = (recorded_names[each(0..4)], recorded_names[each(0..4)])
+  is_saved = is_allowed_from(with_names(), "cy", db => {
+    give(edit db, "ben", "cy")
+    db.log.insert(("zoo", "1"), Entry {
+      pupil_id: "ben",
+      adult_id: "cy",
+      adult_name,
+      other_name,
+      at: Moment.epoch(),
+      event: :accepted("bo"),
+    })
+  })
+
+  expect is_saved == (adult_name == "Cy" and other_name == "Bo")
+}
+
+test "a roll and a sign-out have the name that their adult had when they were made" {
+  (name, at) = (recorded_names[each(0..4)], Moment.epoch())
+  roll = Roll { place: "", called_by: "ann", caller_name: name, began: at }
+  expect is_allowed_from(with_names(), "ann", db => db.rolls.put(("zoo", 1), roll))
+    == (name == "Ann")
+
+  line = Entry { pupil_id: "ava", adult_id: "bo", adult_name: "Bo", at, event: :signed_out(sam) }
+  is_saved = is_allowed_from(with_names(), "bo", db => {
+    db.pupils.remove(("zoo", "ava"))
+    db.sign_outs.put(("zoo", "ava"), SignOut { ..sign_out_by("bo"), adult_name: name })
+    db.log.insert(("zoo", "1"), line)
+  })
+
+  expect is_saved == (name == "Bo")
 }
