@@ -1,8 +1,10 @@
 // Joining, signing in, and a user's own account.
-import calls
+import calls { Edit }
+import unicode
 import server/backend { Password, Session, User }
 import ../share/joining { anyone_may_join }
 import ./account_mail
+import ./pupils { shows_nothing }
 import ./roles { Role }
 import ./state { database, RecordedName, State }
 
@@ -12,10 +14,24 @@ pub fn name_of(db: State, user_id: Str) -> Text { db.names.get(user_id) else "" 
 
 // The name to show in a log entry, a roll or a sign-out.
 pub fn name_then(db: State, user_id: Str, recorded: RecordedName) -> Text {
-  recorded else name_of(db, user_id)
+  recorded else (db.original_names.get(user_id) else name_of(db, user_id))
 }
 
 export query my_name(user: User, db: State) -> Text { name_of(db, user.id) }
+
+// This takes any text, since the spaces around a name don't count toward its length.
+export mutation change_name(user: User, edit db: State, change: Edit<Text>) -> Text {
+  saved = db.names.get(user.id) else panic("every account has a name")
+  name =
+    read_name(change.over(saved)) else fail calls.invalid("Enter a name of up to 100 characters.")
+  if not db.original_names.has(user.id) { db.original_names.insert(user.id, saved) }
+  db.names.put(user.id, name)
+  name
+}
+
+fn read_name(typed: Str) -> UserName? {
+  if shows_nothing(typed) { none } else { UserName.of(unicode.trim(typed)) }
+}
 
 export query is_staff(user: User) -> Bool { user.role >= Role.staff.rank() }
 export query is_admin(user: User) -> Bool { user.role >= Role.admin.rank() }

@@ -80,3 +80,12 @@ test "nobody joins without the code that was mailed to their address" with scena
     expect anonymous().send(Server.account.sign_in("bo@example.com", "a-password")) fails _
   })
 }
+
+test "a record that an earlier release saved has the adult's original name" {
+  var db = State {}
+  db.names.put("di", "Mum")
+  expect name_then(db, "di", none) == "Mum"
+  db.original_names.put("di", "Mum")
+  db.names.put("di", "Di Lee")
+  expect name_then(db, "di", none) == "Mum" and name_then(db, "di", "Di Fox") == "Di Fox"
+}

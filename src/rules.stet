@@ -41,6 +41,7 @@ pub fn deleted_trips_leave_nothing(before: State, after: State) -> Bool {
   State {
     allow_list: _,
     names: _,
+    original_names: _,
     trips,
     requests,
     adults,
@@ -373,6 +374,12 @@ pub fn records_name_their_adults(before: State, after: State) -> Bool {
   })
 
   entries_do and rolls_do and sign_outs_do
+}
+
+pub fn original_names_are_fixed(before: State, after: State) -> Bool {
+  after.original_names.all_changes(before.original_names, (user_id, was, now) => {
+    was is none and now == before.names.get(user_id)
+  })
 }
 
 // A pupil's row doesn't say which answer the receiver gave, so it's this that tells accepting from

@@ -18,6 +18,9 @@ pub type State {
 
   // Show these to others, and not email addresses.
   pub names: store.Table<UserId, UserName> = store.Table(),
+
+  // What someone was called before they first changed their name, for records that have none saved.
+  pub original_names: store.Table<UserId, UserName> = store.Table(),
   pub trips: store.Table<TripId, Trip, store.InMemory, TripIndexes> = store.Table(),
   pub requests: store.Table<(TripId, UserId), JoinRequest> = store.Table(),
   pub adults: store.Table<(TripId, UserId), Adult, store.InMemory, AdultIndexes> = store.Table(),
@@ -62,6 +65,7 @@ pub State is saved_state.Stored {
     State {
       allow_list,
       names,
+      original_names: _,
       trips: _,
       requests: _,
       adults: _,
@@ -78,6 +82,12 @@ pub State is saved_state.Stored {
       "only staff can set someone else's name",
       only_own_name or tx.role >= Role.staff.rank(),
     )
+
+    kept_original_names = tx.keeps_rule(
+      "an adult's original name is the one that they had, and is never rewritten",
+      rules.original_names_are_fixed(before, after),
+    )
+    proved require kept_original_names
 
     kept_allow_list = tx.keeps_rule(
       "no user changes who may start trips",

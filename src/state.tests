@@ -661,3 +661,13 @@ test "a roll and a sign-out have the name that their adult had when they were ma
 
   expect is_saved == (name == "Bo")
 }
+
+test "an adult's original name is the one that they had, and is never rewritten" {
+  var before = with_names()
+  name: UserName = if each(false, true) { "Bo" } else { "Cy" }
+  expect is_allowed_from(before, "bo", db => db.original_names.put("bo", name)) == (name == "Bo")
+
+  before.original_names.put("bo", "Dad")
+  expect not is_allowed_from(before, "bo", db => db.original_names.put("bo", name))
+  expect not is_allowed_from(before, "bo", db => db.original_names.remove("bo"))
+}

@@ -78,6 +78,12 @@ pub fn Person.refusal(self, call: ExportCall<()>) -> Text {
   "It wasn't refused."
 }
 
+pub fn Person.name(self) -> Text { @client.send(Server.account.my_name()) }
+
+pub fn Person.change_name(self, typed: Text) {
+  _ = @client.send(Server.account.change_name(Edit.of(@name(), typed)))
+}
+
 pub const only_organizers = "Only an organizer of the trip can do that."
 
 // Opens one of the trip's screens, such as "/team".

@@ -1,0 +1,241 @@
+// An adult changes their own name.
+import calls { Edit }
+import test_tabs { BrowserTab, css }
+import server/scenarios { anonymous, kill, start, wait }
+import ./account { joined, signed_in }
+import ./board
+import ./invitations
+import ./main { play }
+import ./people
+import ./rolls
+import ./team
+import ./trips { new_trip }
+import ./zoo { Person, Zoo, apply, let_in, zoo_at_the_gate, zoo_trip }
+
+with scenarios, test_tabs
+
+const changed = "Your name has been changed."
+const refused = "Enter a name of up to 100 characters."
+
+// Di created her account as "Mum". She's a chaperone with no pupils.
+fn let_di_in(trip: Zoo) -> Person { let_in(trip.ann.client, trip.id, joined("Mum")) }
+
+fn save_name(tab: BrowserTab, typed: Str) {
+  tab.type("Your name", typed)
+  tab.click("Save name")
+}
+
+test "the new name shows on her own page, and on a Team screen that's already open" {
+  play(() => {
+    trip = zoo_trip()
+    (di, bo) = (let_di_in(trip).client.open_tab("/account"), trip.open(trip.bo, "/team"))
+    expect di.value("Your name") == "Mum" and not di.is_visible(changed)
+    save_name(di, "  Di Fox ")
+    expect di.is_visible(changed) and di.value("Your name") == "Di Fox"
+    expect di.texts(css(".account .wide-only")) == ["Di Fox"]
+    wait(2s)
+    expect bo.texts(css(".adults strong")) == ["Ann", "Bo (you)", "Cy", "Di Fox"]
+    expect bo.texts(css(".adults li:last-child small")) == ["Chaperone · 0 pupils", "07700 900123"]
+  })
+}
+
+test "lists sort by the new name, and a handover uses it" {
+  play(() => {
+    trip = zoo_trip()
+    di = let_di_in(trip)
+    di.change_name("Abi Fox")
+    bo = trip.open(trip.bo, "/team")
+    expect bo.texts(css(".adults strong")) == ["Abi Fox", "Ann", "Bo (you)", "Cy"]
+    for press in ["My group", "Hand over Ava", "To Abi Fox", "Offer"] { bo.click(press) }
+    di.send(trip.accept("Ava"))
+    bo.click("Everyone")
+    expect bo.texts(css(".group:first-child h3, .group:first-child a")) == ["Abi Fox", "Ava"]
+    expect trip.history_of(trip.pupil("Ava").id)
+      == ["Abi Fox accepted Ava from Bo", "Bo offered Ava to Abi Fox", "Ann listed Ava with Bo"]
+  })
+}
+
+test "a blank or long name is refused, but the same name or one of 100 letters isn't" {
+  play(() => {
+    di = let_di_in(zoo_trip())
+    tab = di.client.open_tab("/account")
+    tab.click("Save name")
+    expect tab.is_visible(changed)
+    for typed in ["   ", "x".repeat(101), ""] {
+      save_name(tab, typed)
+      expect tab.is_visible(refused) and not tab.is_visible(changed) and di.name() == "Mum"
+    }
+
+    for typed in ["Mum", "x".repeat(100)] {
+      save_name(tab, typed)
+      expect tab.is_visible(changed) and not tab.is_visible(refused) and di.name() == typed
+    }
+  })
+}
+
+test "a name is counted in characters, without the spaces around it" {
+  play(() => {
+    di = let_di_in(zoo_trip())
+    for typed in ["\t\n", "\u{a0}\u{3000}", " \u{200b} ", "𠮷".repeat(101)] {
+      expect di.change_name(typed) fails e and e.message == refused
+    }
+
+    di.change_name("\u{a0} {"𠮷".repeat(100)}\u{3000}")
+    expect di.name() == "𠮷".repeat(100)
+  })
+}
+
+test "a visitor can't change any name" {
+  play(() => {
+    di = let_di_in(zoo_trip())
+    expect anonymous().post_call(Server.account.change_name(Edit.of("Mum", "Mal"))).status() == 401
+    expect di.name() == "Mum"
+  })
+}
+
+test "the new name shows on a trip that she has asked to join, and on the staff's list" {
+  play(() => {
+    trip = zoo_trip()
+    (di, farm) = (let_di_in(trip), new_trip(trip.ann.client, "Farm"))
+    _ = apply(trip.ann.client, farm, di.client)
+    ann = trip.ann.client.open_tab("/trips/{farm}/team")
+    admin = signed_in("admin").open_tab("/people")
+    di.change_name("Di Fox")
+    wait(2s)
+    expect ann.texts(css(".applicants div > *")) == ["Di Fox", "Mum@example.com"]
+    expect admin.has_text(css("main .list"), "Di Fox (Mum@example.com)")
+    expect di.client.send(Server.board.current(farm)) fails e and e.kind is :not_found
+  })
+}
+
+test "a name can change during a roll, which goes on as it was" {
+  play(() => {
+    trip = zoo_trip()
+    di = let_di_in(trip)
+    trip.ann.send(Server.rolls.call(trip.id, 1, "Gate"))
+    trip.bo.send(trip.tick("Ava"))
+    di.change_name("Di Fox")
+    expect di.name() == "Di Fox" and trip.roll().outcome is :open
+    expect trip.open(di).is_visible("1 of 4 counted")
+    expect trip.who_has_whom() == "Ava: Bo, Ben: Bo, Cal: Bo, Dee: Cy"
+  })
+}
+
+test "taking another adult's name gives her nothing of theirs" {
+  play(() => {
+    trip = zoo_at_the_gate()
+    di = let_di_in(trip)
+    di.change_name("Bo")
+    team = trip.ann.client.send(Server.team.list(trip.id))
+    expect team.filter(it => it.name == "Bo").map(it => (it.id, it.pupil_count))
+      == [(trip.bo.id, 3), (di.id, 0)]
+    ava = trip.board(di).pupils[0]
+    expect ava.details.name == "Ava" and ava.details.care_note == "" and ava.collectors is none
+    expect di.refusal(trip.offer("Ava", trip.cy))
+      == "Only a pupil's own adult or an organizer can do that. Ava is with Bo."
+    expect di.refusal(trip.sign_out("Ava", :person("Sam Reed")))
+      == "Only a pupil's own adult can sign them out. Ava is with Bo."
+  })
+}
+
+test "the new name lasts through a restart, with the same address and password" {
+  play(() => {
+    di = let_di_in(zoo_trip())
+    di.change_name("Di Fox")
+    kill()
+    start([])
+    expect di.name() == "Di Fox" and signed_in("mum").send(Server.account.my_name()) == "Di Fox"
+  })
+}
+
+test "the first admin changes their name, and is still an admin after a restart" {
+  play(() => {
+    tab = signed_in("admin").open_tab("/account")
+    expect tab.value("Your name") == "Admin"
+    save_name(tab, "Pat Lee")
+    kill()
+    start([])
+    expect signed_in("admin").send(Server.people.list()).map(it => (it.name, it.role))
+      == [("Pat Lee", :admin)]
+  })
+}
+
+test "an admin can't change the name of someone who has joined by inviting them" {
+  play(() => {
+    di = let_di_in(zoo_trip())
+    inviting = Server.people.invite("Mal", "mum@example.com", :member)
+    expect signed_in("admin").send(inviting) fails _
+    expect di.name() == "Mum"
+  })
+}
+
+test "a save whose reply is lost isn't an error" {
+  play(() => {
+    di = let_di_in(zoo_trip())
+    tab = di.client.open_tab("/account")
+    tab.set_network(:lost_reply(1))
+    save_name(tab, " Di Fox")
+    wait(10s)
+    expect tab.is_visible(changed) and di.name() == "Di Fox"
+  })
+}
+
+test "a change on another device stops the form once, as it does the app's other forms" {
+  play(() => {
+    di = let_di_in(zoo_trip())
+    tab = di.client.open_tab("/account")
+    tab.type("Your name", "Di Lee")
+    di.change_name("Di Lee")
+    wait(2s)
+    tab.click("Save name")
+    expect tab.is_visible("This changed while you were editing.")
+    tab.click("Save name")
+    expect tab.is_visible(changed) and di.name() == "Di Lee"
+  })
+}
+
+test "a stale screen doesn't undo a change of name" {
+  play(() => {
+    di = let_di_in(zoo_trip())
+    di.change_name("Di Fox")
+    expect di.client.send(Server.account.change_name(Edit.of("Mum", "Mother"))) fails _
+    expect di.name() == "Di Fox"
+  })
+}
+
+// ## The past
+
+// Cy is an organizer too. She calls a roll that misses Dee, takes Ava, and signs Dee out.
+fn cys_morning() -> Zoo {
+  trip = zoo_at_the_gate()
+  trip.ann.send(Server.team.set_role(trip.id, trip.cy.id, :organizer))
+  trip.cy.send(Server.rolls.call(trip.id, 1, "Gate"))
+  trip.cy.send(Server.rolls.end_early(trip.id, 1))
+  trip.bo.send(trip.offer("Ava", trip.cy))
+  trip.cy.send(trip.accept("Ava"))
+  trip.cy.send(trip.sign_out("Dee", :alone))
+  trip
+}
+
+test "an adult who takes another's name doesn't pass them what she did, even after she's removed" {
+  play(() => {
+    trip = cys_morning()
+    trip.cy.send(trip.offer("Ava", trip.bo))
+    trip.bo.send(trip.accept("Ava"))
+    trip.ann.send(Server.team.remove(trip.id, trip.cy.id))
+    trip.cy.change_name("Bo")
+    line = "Cy signed Dee out to go home alone"
+    expect trip.handovers() == [
+      "Bo accepted Ava from Cy",
+      "Cy offered Ava to Bo",
+      line,
+      "Cy accepted Ava from Bo",
+      "Bo offered Ava to Cy",
+    ]
+
+    now = trip.board(trip.ann)
+    expect trip.history_of(now.gone_home[0].pupil_id).last() == "Ann listed Dee with Cy"
+    expect now.gone_home[0].line == line and now.absentees[0].how_they_left == line
+    expect trip.roll().called_by == "Cy"
+  })
+}
