@@ -239,3 +239,35 @@ test "an adult who takes another's name doesn't pass them what she did, even aft
     expect trip.roll().called_by == "Cy"
   })
 }
+
+test "an open History gives the new names under the lines that have the old ones" {
+  play(() => {
+    trip = cys_morning()
+    ann = trip.open(trip.ann, "/history")
+    expect ann.count(css(".new-names")) == 0
+    trip.cy.change_name("Cy Lee")
+    trip.bo.change_name("Bo Fox")
+    trip.cy.send(trip.offer("Ava", trip.ann))
+    wait(2s)
+    expect ann.texts(css(".timeline p, .new-names")) == [
+      "Cy Lee offered Ava to Ann",
+      "Cy signed Dee out to go home alone",
+      "Cy is now called Cy Lee.",
+      "Cy accepted Ava from Bo",
+      "Cy is now called Cy Lee. Bo is now called Bo Fox.",
+      "Bo offered Ava to Cy",
+      "Bo is now called Bo Fox. Cy is now called Cy Lee.",
+    ]
+  })
+}
+
+test "an adult who borrows a name for a moment is still shown to be the one who acted" {
+  play(() => {
+    trip = zoo_at_the_gate()
+    trip.bo.change_name("Cy")
+    trip.bo.send(trip.sign_out("Ava", :person("Sam Reed")))
+    trip.bo.change_name("Bo")
+    expect trip.open(trip.ann, "/history").texts(css(".timeline p, .new-names"))
+      == ["Cy signed Ava out to Sam Reed", "Cy is now called Bo."]
+  })
+}

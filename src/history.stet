@@ -2,11 +2,12 @@
 import server/backend { User }
 import ../share/collecting { Collector }
 import ./access { Viewer }
-import ./account { name_then }
+import ./account { name_of, name_then }
 import ./rolls { RollSummary }
-import ./state { Entry, State }
+import ./state { Entry, RecordedName, State }
 
-pub data Line { key id: Text, at: Moment, text: Text }
+// The text never changes, so `new_names` says what its adults have come to be called.
+pub data Line { key id: Text, at: Moment, text: Text, new_names: Text }
 
 // The newest line comes first. `older` is what to pass as `before` for the next page.
 pub data Lines { lines: List<Line>, older: Text? }
@@ -71,7 +72,20 @@ fn line_for(db: State, viewer: Viewer, id: Str, entry: Entry) -> Line {
     :sign_out_taken_back => "{adult} took back {pupil}'s sign-out"
   }
 
-  Line { id, at: entry.at, text }
+  Line { id, at: entry.at, text, new_names: new_names(db, entry) }
+}
+
+fn new_names(db: State, entry: Entry) -> Text {
+  var adults: List<(Text, RecordedName)> = [(entry.adult_id, entry.adult_name)]
+  if entry.event.other_adult() is some(id) and id != entry.adult_id {
+    adults.push((id, entry.other_name))
+  }
+
+  adults
+    .map(((id, recorded)) => (name_then(db, id, recorded), name_of(db, id)))
+    .filter(((was, now)) => was != now)
+    .map(((was, now)) => Text("{was} is now called {now}."))
+    .join(" ")
 }
 
 pub fn sign_out_line(adult: Str, pupil: Str, collector: Collector) -> Text {

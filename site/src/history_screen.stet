@@ -63,7 +63,13 @@ pub view Timeline(lines: [Line]) {
     for i, line in lines key line.id {
       day = locale.moment_date(line.at, :full)
       if i == 0 or day != locale.moment_date(lines[i - 1].at, :full) { <li class="day">{day}</li> }
-      <li><small>{locale.moment_time(line.at)}</small><p>{line.text}</p></li>
+      <li>
+        <small>{locale.moment_time(line.at)}</small>
+        <div>
+          <p>{line.text}</p>
+          if not line.new_names.is_empty() { <span class="new-names">{line.new_names}</span> }
+        </div>
+      </li>
     }
   </ol>
 }
