@@ -66,6 +66,7 @@
 - Spaces of any kind around it are dropped before it's counted. One that's blank, has only invisible marks or is over 100 characters is refused with "Enter a name of up to 100 characters."
 - If the name has been changed on another device since they began typing, the form stops once to say so, as the app's other forms do.
 - Whatever says how things stand uses the new name at once, and sorts by it. That includes who saw a pupil last and who ticked them in the latest roll, even if that adult has left the trip.
+- The filter on Pupils offers each adult on the trip, and stays with the chosen one when their name changes.
 - History's lines, "Called by" and a sign-out's line keep the name that the adult had then. Under a line of History, or of a pupil's history, is "Mum is now called Di Fox." for each of its adults whose name is now different. The change itself adds no line.
 
 ### Who may collect

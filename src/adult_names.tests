@@ -203,6 +203,34 @@ test "a stale screen doesn't undo a change of name" {
   })
 }
 
+test "an offer's form that's already open follows the new names" {
+  play(() => {
+    trip = zoo_trip()
+    ann = trip.open(trip.ann, "/pupils/{trip.pupil("Ava").id}")
+    for press in ["Hand over", "To Cy"] { ann.click(press) }
+    trip.bo.change_name("Bo Fox")
+    trip.cy.change_name("Abi")
+    wait(2s)
+    expect ann.is_visible("They stay with Bo Fox until the handover is accepted.")
+    expect ann.texts(css("[role=radiogroup] span")) == ["Abi", "Ann"]
+    ann.click("Offer")
+    expect trip.pupil("Ava").handover?.receiver.id == trip.cy.id
+  })
+}
+
+test "the list of pupils stays filtered by an adult, and not by the name that they had" {
+  play(() => {
+    trip = zoo_trip()
+    ann = trip.open(trip.ann, "/pupils")
+    ann.click("Filter by With")
+    ann.click("Bo")
+    trip.bo.change_name("Bo Fox")
+    trip.cy.change_name("Bo")
+    wait(2s)
+    expect ann.texts(css(".row-link")) == ["Ava", "Ben", "Cal"] and ann.is_checked("Bo Fox")
+  })
+}
+
 // ## The past
 
 // Cy is an organizer too. She calls a roll that misses Dee, takes Ava, and signs Dee out.

@@ -3,12 +3,17 @@ import avatar { Avatar }
 import calls
 import icons { Icon }
 import widgets/dialog
-import ../../src/board { Board, OpenHandover, PupilCard }
+import ../../src/board { Board, OpenHandover, PupilCard, Who }
 import ../../src/handovers
 import ./parts { CareNote, HandoverAge, PupilLink, name_or_you }
 
 // `pupil` is as they were when the dialog opened, so the server can tell if they've moved since.
 pub view OfferDialog(trip_id: Str, now: Board, pupil: PupilCard, on.close) {
+  live giver = Who {
+    ..pupil.adult,
+    name: now.adults.first_where(it => it.id == pupil.adult.id)?.name else pupil.adult.name,
+  }
+
   live receivers = now.adults.filter(adult => adult.id != pupil.adult.id)
   live companions = now.pupils.filter(other => {
     other.adult.id == pupil.adult.id and other.id != pupil.id and other.handover is none
@@ -25,7 +30,7 @@ pub view OfferDialog(trip_id: Str, now: Board, pupil: PupilCard, on.close) {
     <form on.submit={await offer(form)}>
       <hgroup>
         <h2>"Who is taking {pupil.details.name}?"</h2>
-        <p>"They stay with {name_or_you(pupil.adult)} until the handover is accepted."</p>
+        <p>"They stay with {name_or_you(@giver)} until the handover is accepted."</p>
       </hgroup>
       if @receivers.is_empty() {
         <p class="alert">"There's no other adult on this trip yet."</p>

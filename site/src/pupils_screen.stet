@@ -31,6 +31,7 @@ view PupilsScreen(trip_id: Text) at "/trips/{trip_id}/pupils" in TripLayout {
   <PupilTable
     trip_id={trip_id}
     cards={@now.pupils}
+    adults={@now.adults}
     has_anyone_gone={not @now.gone_home.is_empty()}
   />
   if @is_adding {
@@ -41,15 +42,17 @@ view PupilsScreen(trip_id: Text) at "/trips/{trip_id}/pupils" in TripLayout {
   }
 }
 
-// What the table searches and sorts by.
-data Row { id: Text, name: Text, adult: Text, description: Text, seen: Moment? }
+// What the table searches and sorts by. It filters by the adult's id, since their name can change.
+data Row { id: Text, name: Text, adult: Text, adult_id: Text, description: Text, seen: Moment? }
 
 Row is fields.Fields
 
-view PupilTable(trip_id: Str, cards: List<PupilCard>, has_anyone_gone: Bool) {
+view PupilTable(trip_id: Str, cards: List<PupilCard>, adults: [Teammate], has_anyone_gone: Bool) {
+  live choices = adults.map(it => data_table.FilterOption { value: it.id, label: it.name })
   live columns = [
     data_table.column("name", "Pupil", cell_class: "wrap", also_shows: ["description"]),
-    data_table.column("adult", "With", filter: true, cell_class: "wrap"),
+    data_table.column("adult", "With", cell_class: "wrap"),
+    data_table.column("adult_id", "With", filter: true, options: @choices, hidden: true, searchable: false),
     data_table.column("seen", "Last seen", cell_class: "wrap", searchable: false),
   ]
 
@@ -57,6 +60,7 @@ view PupilTable(trip_id: Str, cards: List<PupilCard>, has_anyone_gone: Bool) {
     id: card.id,
     name: card.details.name,
     adult: card.adult.name,
+    adult_id: card.adult.id,
     description: card.details.description,
     seen: card.last_seen?.at,
   })
@@ -66,7 +70,7 @@ view PupilTable(trip_id: Str, cards: List<PupilCard>, has_anyone_gone: Bool) {
 
   <div class="row">
     <data_table.Search table={@table} label="Find a pupil"/>
-    <data_table.Filter table={@table} field="adult"/>
+    <data_table.Filter table={@table} field="adult_id"/>
   </div>
   <data_table.Table
     table={@table}
