@@ -12,6 +12,7 @@ button.icon, .button.icon { min-width: 2.75rem }
 /* The screens set their own gaps. A list's small print wraps, since it holds names and times. */
 main section { border-top: 0; padding-top: 0 }
 main :where(p, h2) { margin: 0 }
+main :where(p, h2, h3) { overflow-wrap: anywhere }
 .list small { white-space: normal; overflow-wrap: anywhere }
 .list > li { align-items: center; gap: .75rem }
 

@@ -231,6 +231,27 @@ test "the list of pupils stays filtered by an adult, and not by the name that th
   })
 }
 
+test "the longest name pushes nothing off its owner's screen, or off anyone else's phone" {
+  set_time_limit(2m)
+  play(() => {
+    trip = zoo_trip()
+    trip.bo.change_name("W".repeat(100))
+    trip.ann.send(Server.rolls.call(trip.id, 1, "Gate"))
+    trip.bo.send(trip.tick("Ava"))
+    trip.bo.send(trip.offer("Ava", trip.cy))
+    trip.cy.send(trip.offer("Dee", trip.bo))
+    expect not trip.bo.client.open_tab("/account").overflows_horizontally(css(".shell > header"))
+
+    cy = trip.open(trip.cy)
+    cy.resize(390, 800)
+    ava: Text = "/pupils/{trip.pupil("Ava").id}"
+    for screen in ["", "/everyone", "/pupils", ava, "/history", "/team", "/going-home"] {
+      cy.visit("/trips/{trip.id}{screen}")
+      expect not cy.overflows_horizontally(css("main"))
+    }
+  })
+}
+
 // ## The past
 
 // Cy is an organizer too. She calls a roll that misses Dee, takes Ava, and signs Dee out.

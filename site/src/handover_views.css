@@ -2,7 +2,7 @@
 .choices label { display: flex; align-items: center; gap: .75rem; width: 100%; min-height: 2.75rem; padding: 0 .75rem; border: 1px solid var(--border); border-radius: var(--radius) }
 .choices label:has(:checked) { border-color: var(--ring); background: var(--selected) }
 .choices input { margin: 0 }
-.choices span { flex: 1 }
+.choices span { flex: 1; overflow-wrap: anywhere }
 
 .incoming { display: grid; gap: .75rem; padding: 1rem; border: 2px solid var(--warning-mark); border-radius: var(--radius); background: var(--warning-soft) }
 .who { display: flex; gap: .875rem }
