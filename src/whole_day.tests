@@ -1,9 +1,10 @@
 // Three adults press buttons in any order, and a plain model of the brief says which presses should
 // work and what the board should then show. The rules alone would be content if all were refused.
-import calls { ExportCall }
+import calls { Edit, ExportCall }
 import tasks
-import server/scenarios
+import server/scenarios { Call }
 import ../share/collecting
+import ./account
 import ./board { Who }
 import ./handovers
 import ./main { play }
@@ -28,6 +29,12 @@ type Press =
   | complete
   | end_early
   | gate(GatePress)
+  | change_name(Name)
+
+// Each adult begins with the name that's in their place, and may take any of them.
+type Name = Int where 0 <= it < 3
+
+const names: List<Text> = ["Ann", "Bo", "Cy"]
 
 type GatePress = allow(Ways) | sign_out(Way) | take_back
 
@@ -57,10 +64,12 @@ data Record {
   was_missed: Bool = false,  // when the latest roll ended
 }
 
-// `at_home` has the newest first.
+// `at_home` has the newest first, each with the name that their adult had then.
 data Model {
   children: List<Record>,
-  at_home: List<(Child, Way)> = [],
+  at_home: List<(Child, Way, Text)> = [],
+  names: List<Text> = names,
+  caller: Text = "Ann",  // as she was named when she called the latest roll
   roll: Int = 1,
   is_open: Bool = true,
 }
@@ -94,6 +103,7 @@ fn Model.apply(edit self, who: Grownup, press: Press, child: Child) -> Bool {
       and was.receiver is none
       and was.ways[Int(way)]
     :gate(:take_back) => not is_listed and (who == was.adult or who is :ann)
+    :change_name(_) => true
   }
 
   if not is_allowed { return false }
@@ -115,7 +125,7 @@ fn Model.apply(edit self, who: Grownup, press: Press, child: Child) -> Bool {
     }
     :report => @children[at].sightings.push(Sighting { adult: who })
     :call => {
-      (@roll, @is_open) = (@roll + 1, true)
+      (@roll, @is_open, @caller) = (@roll + 1, true, @names[Int(who)])
       for edit record in @children { record.ticked_by = none }
     }
     :complete | :end_early => {
@@ -124,10 +134,11 @@ fn Model.apply(edit self, who: Grownup, press: Press, child: Child) -> Bool {
     }
     :gate(:allow(ways)) => @children[at].ways = ways
     :gate(:sign_out(way)) => {
-      @at_home.insert(0, (child, way))
+      @at_home.insert(0, (child, way, @names[Int(who)]))
       @children[at].sign_outs += 1
     }
     :gate(:take_back) => @at_home.retain(it => it.0 != child)
+    :change_name(name) => @names[Int(who)] = names[name]
   }
 
   true
@@ -136,14 +147,15 @@ fn Model.apply(edit self, who: Grownup, press: Press, child: Child) -> Bool {
 fn person(trip: Zoo, who: Grownup) -> Person { [trip.ann, trip.bo, trip.cy][Int(who)] }
 
 // The call that a screen would make just now.
-fn call_for(trip: Zoo, press: Press, child: Child) -> ExportCall<()> {
+fn call_for(trip: Zoo, who: Grownup, press: Press, child: Child) -> Call {
+  sender = person(trip, who)
   now = trip.board(trip.ann)
   card = now.pupils.first_where(it => it.details.name == child.name)
   departure = now.gone_home.first_where(it => it.name == child.name)
   id = card?.id else (departure?.pupil_id else panic("they're one or the other"))
   number = now.roll?.number else panic("one has been called")
   handover_id = card?.handover?.id else ""
-  match press {
+  sender.client.new_call(match press {
     :offer(to) => Server.handovers.offer(trip.id, card?.adult.id else "", person(trip, to).id, [id])
     :accept => Server.handovers.accept(trip.id, id, handover_id)
     :decline => Server.handovers.decline(trip.id, id, handover_id)
@@ -157,12 +169,14 @@ fn call_for(trip: Zoo, press: Press, child: Child) -> ExportCall<()> {
     :gate(:sign_out(:sam)) => Server.sign_outs.sign_out(trip.id, id, :person("Sam"))
     :gate(:sign_out(:alone)) => Server.sign_outs.sign_out(trip.id, id, :alone)
     :gate(:take_back) => Server.sign_outs.take_back(trip.id, id, departure?.id else "")
-  }
+    :change_name(name) =>
+      return sender.client.new_call(Server.account.change_name(Edit.of(sender.name(), names[name])))
+  })
 }
 
 // Returns whether the call worked. Only a pupil who has gone home can be missing.
-fn send(trip: Zoo, who: Grownup, call: ExportCall<()>, may_be_home: Bool) -> Bool {
-  status = person(trip, who).client.post_call(call).status()
+fn send(call: Call, may_be_home: Bool) -> Bool {
+  status = call.send().status()
   expect status is 200 | 400 | 403 or (status == 404 and may_be_home)
   status == 200
 }
@@ -178,11 +192,13 @@ data Shown {
 }
 
 // The roll's number, its outcome and its count, and then the listed children, the lines of those
-// who have gone home, and the lines of those among them whom the roll missed.
-type Screen = (Int, Outcome, Int, List<Shown>, List<Text>, List<Text>)
+// who have gone home, and the lines of those among them whom the roll missed. Last come the name of
+// the roll's caller, and each adult's.
+type Screen = (Int, Outcome, Int, List<Shown>, List<Text>, List<Text>, Text, List<Text>)
 
-fn Model.line(self, child: Child, way: Way) -> Text {
-  "{["Ann", "Bo", "Cy"][Int(@children[Int(child)].adult)]} signed {child.name} out {way.wording}"
+fn line(gone: (Child, Way, Text)) -> Text {
+  (child, way, adult) = gone
+  "{adult} signed {child.name} out {way.wording}"
 }
 
 fn Model.screen(self) -> Screen {
@@ -207,29 +223,37 @@ fn Model.screen(self) -> Screen {
     }
   })
 
-  gone = @at_home.map(((child, way)) => @line(child, way))
+  gone = @at_home.map(line)
   missed = @at_home.filter(it => @is_uncounted(it.0)).sorted_by(it => Int(it.0))
-  (@roll, outcome, counted, children, gone, missed.map(((child, way)) => @line(child, way)))
+  (@roll, outcome, counted, children, gone, missed.map(line), @caller, @names)
 }
 
 fn screen_of(trip: Zoo) -> Screen {
   now = trip.board(trip.ann)
   children = now.pupils.map(card => Shown {
-    adult: grownup(card.adult),
-    receiver: grownup(card.handover?.receiver),
-    ticked_by: grownup(card.ticked_by),
-    seen_by: grownup(card.last_seen?.adult),
+    adult: grownup(trip, card.adult),
+    receiver: grownup(trip, card.handover?.receiver),
+    ticked_by: grownup(trip, card.ticked_by),
+    seen_by: grownup(trip, card.last_seen?.adult),
     is_uncounted: card.is_uncounted,
     entries: collecting.as_typed(card.collectors else panic("Ann may read them")),
   })
 
   roll = now.roll else panic("one has been called")
   (gone, missed) = (now.gone_home.map(it => it.line), now.absentees.map(it => it.how_they_left))
-  (roll.number, roll.outcome, roll.counted, children, gone, missed)
+  adults = now.adults.sorted_by(it => Int(with_id(trip, it.id))).map(it => it.name)
+  (roll.number, roll.outcome, roll.counted, children, gone, missed, roll.called_by, adults)
 }
 
-fn grownup(shown: Who?) -> Grownup? {
-  shown.map(it => Grownup.from_name(it.name.lower_ascii()) else panic("nobody has that name"))
+fn with_id(trip: Zoo, id: Str) -> Grownup {
+  Grownup.all.first_where(it => person(trip, it).id == id) else panic("nobody has that id")
+}
+
+fn grownup(trip: Zoo, shown: Who?) -> Grownup? {
+  adult = try shown
+  who = with_id(trip, adult.id)
+  expect adult.name == person(trip, who).name()
+  who
 }
 
 // Bo has both children, who may go home either way, and the first roll is open.
@@ -280,7 +304,7 @@ fn press_in_turn(steps: [Step]) {
       for who in in_turn_from(first) {
         is_home = not model.is_listed(child)
         should_work = model.apply(who, press, child)
-        expect send(trip, who, call_for(trip, press, child), is_home) == should_work
+        expect send(call_for(trip, who, press, child), is_home) == should_work
         if should_work { break }
       }
 
@@ -299,13 +323,14 @@ fn Model.allows(self, who: Grownup, press: Press, child: Child) -> Bool {
 }
 
 // Whether what a press is about has changed since its screen showed `seen`.
-fn Model.has_moved_on(self, seen: Model, press: Press, child: Child) -> Bool {
+fn Model.has_moved_on(self, seen: Model, who: Grownup, press: Press, child: Child) -> Bool {
   (now, was) = (@children[Int(child)], seen.children[Int(child)])
   match press {
     :offer(_) => now.adult != was.adult or not seen.is_listed(child)
     :accept | :decline | :withdraw => now.offers != was.offers
     :tick | :untick | :call | :complete | :end_early => @roll != seen.roll
     :gate(:take_back) => now.sign_outs != was.sign_outs
+    :change_name(_) => @names[Int(who)] != seen.names[Int(who)]
     :report | :gate(_) => false
   }
 }
@@ -315,7 +340,7 @@ fn Model.after_race(self, presses: [Step], worked: [Bool], order: [Int]) -> Mode
   var model = copy self
   for i in order {
     (who, press, child) = presses[i]
-    should_work = not model.has_moved_on(self, press, child) and model.apply(who, press, child)
+    should_work = not model.has_moved_on(self, who, press, child) and model.apply(who, press, child)
     if should_work != worked[i] { return none }
   }
 
@@ -350,10 +375,10 @@ fn press_at_once(races: [[Step; 3]]) {
           (who, press, child)
         })
 
-        requests = presses.map(((_, press, child)) => call_for(trip, press, child))
+        requests = presses.map(((who, press, child)) => call_for(trip, who, press, child))
         may_be_home =
           not models[0].at_home.is_empty() or presses.any(it => it.1 is :gate(:sign_out(_)))
-        worked = tasks.map_index(3, i => send(trip, presses[i].0, requests[i], may_be_home))
+        worked = tasks.map_index(3, i => send(requests[i], may_be_home))
         screen = screen_of(trip)
         var fitting = List<Model>()
         for model in models {
