@@ -21,6 +21,20 @@ export query my_name(user: User, db: State) -> Text { name_of(db, user.id) }
 
 // This takes any text, since the spaces around a name don't count toward its length.
 export mutation change_name(user: User, edit db: State, change: Edit<Text>) -> Text {
+  claim if succeeds { db.names.get(user.id) == result }
+  claim if fails { identical(db, old db) }
+
+  // Nobody else's name changes, and nor does anything that says who has a pupil or may do what.
+  claim db.names.differs_only_at((old db).names, user.id)
+  claim identical(db, State { ..old db, names: db.names, original_names: db.original_names })
+
+  // No record comes to name anyone differently, even one that an earlier release saved.
+  claim every id: Text {
+    every recorded: RecordedName {
+      name_then(db, id, recorded) == name_then(old db, id, recorded)
+    }
+  }
+
   saved = db.names.get(user.id) else panic("every account has a name")
   name =
     read_name(change.over(saved)) else fail calls.invalid("Enter a name of up to 100 characters.")

@@ -4,7 +4,6 @@ import test_tabs { BrowserTab, css }
 import server/scenarios { anonymous, kill, start, wait }
 import ./account { joined, signed_in }
 import ./board
-import ./invitations
 import ./main { play }
 import ./people
 import ./rolls

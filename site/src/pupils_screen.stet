@@ -52,7 +52,14 @@ view PupilTable(trip_id: Str, cards: List<PupilCard>, adults: [Teammate], has_an
   live columns = [
     data_table.column("name", "Pupil", cell_class: "wrap", also_shows: ["description"]),
     data_table.column("adult", "With", cell_class: "wrap"),
-    data_table.column("adult_id", "With", filter: true, options: @choices, hidden: true, searchable: false),
+    data_table.column(
+      "adult_id",
+      "With",
+      filter: true,
+      options: @choices,
+      hidden: true,
+      searchable: false,
+    ),
     data_table.column("seen", "Last seen", cell_class: "wrap", searchable: false),
   ]
 
