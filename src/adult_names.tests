@@ -10,6 +10,7 @@ import ./rolls
 import ./team
 import ./trips { new_trip }
 import ./zoo { Person, Zoo, apply, let_in, zoo_at_the_gate, zoo_trip }
+import ./pupils
 
 with scenarios, test_tabs
 
@@ -317,5 +318,25 @@ test "an adult who borrows a name for a moment is still shown to be the one who 
     trip.bo.change_name("Bo")
     expect trip.open(trip.ann, "/history").texts(css(".timeline p, .new-names"))
       == ["Cy signed Ava out to Sam Reed", "Cy is now called Bo."]
+  })
+}
+
+test "each record keeps the name of its own time, through several changes" {
+  play(() => {
+    trip = zoo_trip()
+    trip.bo.change_name("Bo A")
+    trip.ann.send(Server.pupils.add(trip.id, "Eve", trip.bo.id))
+    trip.bo.change_name("Bo B")
+    trip.ann.send(trip.offer("Eve", trip.ann))
+    trip.ann.send(trip.accept("Eve"))
+    trip.bo.change_name("Bo C")
+    trip.ann.send(trip.offer("Eve", trip.bo))
+    trip.bo.change_name("Bo D")
+    expect trip.history_of(trip.pupil("Eve").id) == [
+      "Ann offered Eve to Bo C",
+      "Ann accepted Eve from Bo B",
+      "Ann offered Eve to Ann",
+      "Ann listed Eve with Bo A",
+    ]
   })
 }
