@@ -41,6 +41,12 @@ def start_trip():
     return trip_id
 
 
+def take_a_longest_name(first_letter):
+    name = first_letter + "\U00020bb7" * 99
+    assert call("account/change_name", change={"was": call("account/my_name"), "now": f" {name} "}) == name
+    return name
+
+
 def timed_board(trip_id):
     began = time.monotonic()
     board = call("board/current", trip_id=trip_id)
@@ -94,6 +100,11 @@ def sign_everyone_out():
     except urllib.error.HTTPError as refusal:
         assert json.load(refusal)["message"] == "A trip can have up to 500 pupils."
 
+    new_name = take_a_longest_name("B")
+    assert [it["line"] for it in timed_board(trip_id)["gone_home"]] == lines
+    moves = [(it["text"], it["new_names"]) for it in call("history/moves", trip_id=trip_id)["lines"]]
+    assert moves == [(line, f"{admin} is now called {new_name}.") for line in lines[:50]], moves
+
     first = board["gone_home"][-1]
     call("sign_outs/take_back", trip_id=trip_id, pupil_id=first["pupil_id"], sign_out_id=first["id"])
     assert [it["details"]["name"] for it in timed_board(trip_id)["pupils"]] == ["Pupil 0"]
@@ -123,6 +134,7 @@ with subprocess.Popen([os.environ["PROGRAM"]], env=settings) as server:
     try:
         wait_for_server()
         trip = start_trip()
+        take_a_longest_name("A")
         count_everyone(trip)
         miss_everyone_and_take_them_off(trip)
         sign_everyone_out()
