@@ -4,8 +4,8 @@ A roll call for school trips, in which every pupil belongs to one adult at a tim
 
 It needs a connection, and has three other limits:
 - It sends no notifications, so adults have to look at the page to see that a roll has been called, or a pupil offered.
-- Two adults with the same name are told apart only by the phone numbers on the Team screen. An offer can go to the wrong one, and History doesn't say which of them had a child.
-- A rename is taken for a correction, so it doesn't stop a sighting, an offer or a sign-out that's already on its way. If Ann types Eve over Ava just as Cy reports seeing Ava, the history has "Ann renamed Ava to Eve" and then "Cy saw Eve". The same goes for an offer whose form was already open.
+- Two adults with the same name are told apart only by the phone numbers on the Team screen. An offer can go to the wrong one, and History doesn't say which of them had a child. Either of them can now change their name on Your account, as by adding an initial.
+- A pupil's rename is taken for a correction, so it doesn't stop a sighting, an offer or a sign-out that's already on its way. If Ann types Eve over Ava just as Cy reports seeing Ava, the history has "Ann renamed Ava to Eve" and then "Cy saw Eve". The same goes for an offer whose form was already open.
 
 [NOTES.md](NOTES.md) has the rules and any open questions.
 
@@ -34,6 +34,7 @@ These are proved of every change that the server can make, and are checked again
 - A child is signed out only by their own adult, in that adult's name, and by one of the entries that are saved for them at that moment. Only an organizer changes those entries.
 - A pupil who is signed out leaves the list, and their notes and entries stay as they were. They come back only if that adult or an organizer takes the sign-out back, and only to that adult.
 - A log entry is in the name of the adult who made the change, has its time, and says what it did. Every move, tick, tick taken back, removal from the list, change to who may collect a pupil, sign-out and sign-out taken back has one.
+- A new log entry or sign-out is saved with the name that its maker has at that moment, and a new roll with its caller's. That an entry also has the name of the other adult in a listing or a handover is only tested.
 - Ended rolls, their ticks and the log's entries never change until their trip is deleted, which leaves none of its rows.
 - Only an organizer edits a trip, lets adults in, gives roles, lists pupils or takes them off, or calls or ends a roll. None can leave or step down by themselves.
 
@@ -44,6 +45,8 @@ These calls are proved to work exactly when they should, for an adult who is on 
 - Signing out, for a pupil's own adult who chooses one of their entries, with no roll or handover open.
 
 Signing out and taking back are also proved to change no child's adult, to change no roll or tick, and to let nobody out of an open roll. A take-back works only on the very sign-out that it names. That it works when it should, and is refused if another pupil has the name, is only tested.
+
+Changing a name on Your account is proved to change nobody's name but the caller's, and nothing of any trip: no pupil, place, role, phone number, roll or entry (src/account.stet). So it moves no pupil, and changes nothing that decides who may see or do what on a trip. A refusal changes nothing. It's also proved not to change the name that any record has, even one that an earlier release saved. That History, "Called by" and a sign-out's line show those names is only tested, and so is that the adult keeps their sign-in and their role on the site.
 
 Whenever the server sends the board, which the day's screens draw from, it's proved to have (src/board.stet):
 - Just the pupils on the list, each with their true adult and handover, and with whoever ticked them in the latest roll, if anyone did.
@@ -74,7 +77,8 @@ Only staff can set the name on someone else's account. A change that breaks that
 - Reading entries as they're typed or pasted, and finding each line's pupil (src/collectors.tests). So it's only tested that the saved entries are the ones that an organizer meant.
 - The order and the words of a sign-out's refusals, and that pupils who have gone home count toward the 500 (src/sign_outs.tests).
 - That listing, offering, declining, withdrawing and reporting each add their entry to the log, and how History words it.
-- That a rename works when it should, and that earlier lines keep the name that they had, over random renames and handovers (src/renames.tests).
+- That a pupil's rename works when it should, and that earlier lines keep the name that they had, over random renames and handovers (src/renames.tests).
+- That an adult's change of name works when it should, how the name is tidied or refused, and that open screens follow it (src/adult_names.tests). The adults in the model of the day also take each other's names, which has to make no difference to what works.
 - Pupils' names and notes on the board, who took a missed pupil off the list and why, and most of the other rules in NOTES.md.
 - Everything that the page shows, and which call each button makes.
 - That the Everyone screen names each pupil whom the latest roll missed, even one who has since been taken off the list, and doesn't then say that everyone was ticked. It's compared with a plain record, over random rolls and changes to the list (src/missed_pupils.tests).
