@@ -21,19 +21,21 @@ A trip needs no admin. The site's admins and staff manage accounts and may start
 
 ## What's proved
 
+Here a pupil's *collectors* are the people who may collect them, and "alone" if they may leave alone. The *log* is the record that History shows.
+
 These are proved of every change that the server can make, and are checked again as each is saved (src/state.stet and src/rules.stet):
-- A trip is started only by an account that passes the check of who may, and no signed-in user can change the list that it's checked against. That the check lets through just staff, admins and whoever ORGANIZERS names is only tested.
+- Nobody starts a trip without passing a check against the school's list of organizers, which no signed-in user can change. That the check lets through just staff, admins and whoever ORGANIZERS names is only tested.
 - A listed pupil has one adult, who is on the trip, and who can't leave it while they have pupils.
 - A listed pupil's adult changes only when the receiver of their open handover takes them, which closes it and is logged as accepting. A change that's logged as offering, declining or withdrawing leaves them with their adult.
 - Only a pupil's adult or an organizer opens a handover, and only they or the receiver ends it.
 - A roll begins when it's called, with the next number and with nobody ticked. Its start is never rewritten, and it goes only with its trip.
-- A tick is saved only in a roll that's already open, by whoever has the pupil at that moment, and in their name. Only its maker or the pupil's present adult takes it back.
+- A tick is saved only in a roll that's already open, by whoever has the pupil at that moment, and it records who that was. Only its maker or the pupil's present adult takes it back.
 - A roll is saved as complete only if every pupil on the list has a tick in it, and so has been ticked since it began. An incomplete one records exactly the pupils who had none.
 - No pupil's name changes once their trip has had a roll called, or once the log has an offer, a sighting or a sign-out of them. So a tick, a place among the missed, or a logged handover, sighting or sign-out can't pass to another child. Every other rename is logged, with the old name and the new.
-- Nobody is taken off the list or signed out during a roll, or, short of deleting the trip, during a handover. Taking a pupil off blanks their description, their care note and who may collect them.
-- A child is signed out only by their own adult, in that adult's name, and by one of the entries that are saved for them at that moment. Only an organizer changes those entries.
-- A pupil who is signed out leaves the list, and their notes and entries stay as they were. They come back only if that adult or an organizer takes the sign-out back, and only to that adult.
-- A log entry is in the name of the adult who made the change, has its time, and says what it did. Every move, tick, tick taken back, removal from the list, change to who may collect a pupil, sign-out and sign-out taken back has one.
+- Nobody is taken off the list or signed out during a roll, or, short of deleting the trip, during a handover. Taking a pupil off blanks their description, their care note and their collectors.
+- A child is signed out only by their own adult, and to one of the collectors that are saved for them at that moment. Only an organizer changes those.
+- A pupil who is signed out leaves the list, and their notes and collectors stay as they were. They come back only if that adult or an organizer takes the sign-out back, and only to that adult.
+- A log entry is saved with the account that made the change, has its time, and says what it did. Every move, tick, tick taken back, removal from the list, change of collectors, sign-out and sign-out taken back has one.
 - A new log entry or sign-out is saved with the name that its maker has at that moment, and a new roll with its caller's. That an entry also has the name of the other adult in a listing or a handover is only tested.
 - Ended rolls, their ticks and the log's entries never change until their trip is deleted, which leaves none of its rows.
 - Only an organizer edits a trip, lets adults in, gives roles, lists pupils or takes them off, or calls or ends a roll. None can leave or step down by themselves.
@@ -42,11 +44,11 @@ These calls are proved to work exactly when they should, for an adult who is on 
 - Accepting and declining, for the receiver of the very handover that they name. Accepting gives them the pupil, and declining closes the offer and moves nobody.
 - Withdrawing that handover, for the pupil's adult or an organizer. It moves nobody, and nor does offering.
 - Calling, completing and ending a roll, ticking, taking a tick back, reporting a sighting, letting an adult in and turning one away.
-- Signing out, for a pupil's own adult who chooses one of their entries, with no roll or handover open.
+- Signing out, for a pupil's own adult who chooses one of their collectors, with no roll or handover open.
 
-Signing out and taking back are also proved to change no child's adult, to change no roll or tick, and to let nobody out of an open roll. A take-back works only on the very sign-out that it names. That it works when it should, and is refused if another pupil has the name, is only tested.
+Signing out and taking a sign-out back are also proved to change no child's adult, to change no roll or tick, and to let nobody out of an open roll. A take-back works only on the very sign-out that it names. That it works when it should, and is refused if another pupil has the name, is only tested.
 
-Changing a name on Your account is proved to change nobody's name but the caller's, and nothing of any trip: no pupil, place, role, phone number, roll or entry (src/account.stet). So it moves no pupil, and changes nothing that decides who may see or do what on a trip. A refusal changes nothing. It's also proved not to change the name that any record has, even one that an earlier release saved. That History, "Called by" and a sign-out's line show those names is only tested, and so is that the adult keeps their sign-in and their role on the site.
+Changing a name on Your account is proved to change nobody's name but the caller's, and nothing of any trip: no pupil, adult, role, phone number, roll or log entry (src/account.stet). So it moves no pupil, and changes nothing that decides who may see or do what on a trip. A refusal changes nothing. Earlier log entries, rolls and sign-outs are proved to keep the name that the adult had then. That the screens show that name is only tested, and so is that the adult keeps their sign-in and their role on the site. "Seen by" and "Ticked by" take the new name, even if the adult has been removed from the trip.
 
 Whenever the server sends the board, which the day's screens draw from, it's proved to have (src/board.stet):
 - Just the pupils on the list, each with their true adult and handover, and with whoever ticked them in the latest roll, if anyone did.
@@ -56,13 +58,20 @@ Whenever the server sends the board, which the day's screens draw from, it's pro
 
 History is proved to be sent at most 20 rolls at a time, newest first, each with its saved outcome and count. Its pages skip no roll, and repeat none. The names of those whom each missed are only tested.
 
-It's also proved that, apart from the rules above, only an adult on a trip gets the key to its pupils' names, notes and entries, and that only three functions open them, one of which only reads the names in a rename. A care note and a pupil's entries make no difference to what the other two answer or refuse, except for an organizer, the pupil's adult or their receiver, and only while the pupil is listed. The one that reads a whole profile always gives those people both (src/privacy.stet). The entry that a sign-out chose is saved openly, like the reason for taking a pupil off, so it's only tested that strangers aren't sent it.
+Pupils' names, notes and collectors are saved under a lock. These are proved of the code that reads them for a reply (src/main.stet and src/privacy.stet):
+- The lock opens only for an adult who is on the trip.
+- A care note and the collectors are given only to an organizer, the pupil's adult or the adult they're being offered to, and only while the pupil is listed. Those people always get both. For anyone else, they make no difference to what's given or refused.
+
+That each reply passes on just what its caller was given is only tested. The collector that a sign-out chose and the reason for taking a pupil off aren't under the lock, so it's also only tested that strangers aren't sent those.
 
 ### Where the proofs stop
 - They end at what the server's functions return, and say nothing of the page, or of a call that panics.
 - They take Stet's store and sign-in on trust, and that a later log entry gets a later id.
 - The rules are about changes. Of the rows that an earlier release saved, a start checks only that each pupil's adult and receiver are on the trip, and that each tick has its roll, which doesn't record that pupil as missed.
-- They know a pupil by an id. Until a pupil is offered, seen or signed out, or a roll is called, an organizer can type another child's name over theirs, and that child gets their adult, their notes and their entries. A rename that an earlier release saved wasn't logged, so the lines before it show the newer name.
+- They know an adult by their account, but the screens show a name, which its owner can change at any time. If Bo calls himself Cy while he signs Ava out, the line reads "Cy signed Ava out" from then on.
+- They know a pupil by an id. That no two on the list have the same name is only tested, and some that differ only in an apostrophe get through ([REVIEWS.md](REVIEWS.md)).
+- Until a pupil is offered, seen or signed out, or a roll is called, an organizer can type another child's name over theirs, and that child gets their adult, their notes and their collectors. A rename that an earlier release saved wasn't logged, so the lines before it show the newer name.
+- What's blanked or deleted can stay in the server's files for a day, and stays in any backup.
 - They set no limit on what's saved, and a server that's full refuses even a tick.
 - Nothing can show that an adult really saw a child, or who really collected one.
 
@@ -74,7 +83,7 @@ Only staff can set the name on someone else's account. A change that breaks that
 
 - Reading ORGANIZERS, and matching an address against it, over random lists of addresses and domains that look alike (src/organizers.tests).
 - That offering, the board and the other calls work when they should. Random presses by three adults are compared with a plain model of the brief and of going home, both one at a time and three at once (src/whole_day.tests). That includes a pupil who comes back during a roll needing a tick in it.
-- Reading entries as they're typed or pasted, and finding each line's pupil (src/collectors.tests). So it's only tested that the saved entries are the ones that an organizer meant.
+- Reading collectors as they're typed or pasted, and finding each line's pupil (src/collectors.tests). So it's only tested that the saved collectors are the ones that an organizer meant.
 - The order and the words of a sign-out's refusals, and that pupils who have gone home count toward the 500 (src/sign_outs.tests).
 - That listing, offering, declining, withdrawing and reporting each add their entry to the log, and how History words it.
 - That a pupil's rename works when it should, and that earlier lines keep the name that they had, over random renames and handovers (src/renames.tests).
@@ -83,9 +92,9 @@ Only staff can set the name on someone else's account. A change that breaks that
 - Everything that the page shows, and which call each button makes.
 - That the Everyone screen names each pupil whom the latest roll missed, even one who has since been taken off the list, and doesn't then say that everyone was ticked. It's compared with a plain record, over random rolls and changes to the list (src/missed_pupils.tests).
 - That each adult's My group screen marks and counts just their own pupils whom the latest roll missed, over random rolls, handovers and sightings (the same file).
-- That no whole reply gives a stranger anything of a trip, or gives a chaperone another group's care note or entries (src/access.tests).
+- That no whole reply gives a stranger anything of a trip, or gives a chaperone another group's care note or collectors (src/access.tests).
 - That each of a trip's calls refuses an adult who has been removed, has left or is still waiting, and an organizer's calls refuse one who has been demoted (src/outsiders.tests). That covers the three tries which the access test reports that it couldn't make.
-- Stale screens, lost replies, restarts and crashes, and, on the built server, a roll of 500 pupils, their 3,000 entries and sign-outs, and a history of 600 rolls. Four races between two people are each run from 128 seeds, with `--thorough`.
+- Stale screens, lost replies, restarts and crashes, and, on the built server, a roll of 500 pupils, their 3,000 collectors, their sign-outs, and a history of 600 rolls. Four races between two people are each run from 128 seeds, with `--thorough`.
 
 ## Finding your way
 
