@@ -1,7 +1,7 @@
 # Notes
 
 ## Open questions
-1. Should History's earlier lines take an adult's new name? The ticket says that the app uses it "from then on", but rule 7 says that the log never changes. If they did, Bo could save the name "Cy", even after being removed, and "Bo signed Ava out" would read "Cy signed Ava out". So for now a record keeps the name that it was made with, and History gives the new one under the line.
+None.
 
 ## Rules that always hold
 1. Every pupil on the list has exactly one responsible adult, who is on the trip.
