@@ -141,3 +141,16 @@ test "a line finds its pupil however the name is written, and never guesses betw
   expect read_paste("Al B: alone", listed) fails e
     and e.message == "Line 1: Two pupils are called Al B. Use their own pages."
 }
+
+test "a soft line break in a paste ends one child's line, and counts in line numbers" {
+  play(() => {
+    trip = zoo_trip()
+    trip.ann.send(trip.paste("Ava: Sam Reed\u{2028}Dee: Pat Fox, alone"))
+    expect trip.entries("Ava") == "Sam Reed" and trip.entries("Dee") == "Pat Fox\nalone"
+    for line_end in ["\u{b}", "\r\n"] {
+      expect trip.ann.refusal(trip.paste("Ava: Jo Reed{line_end}Zed: Pat Fox"))
+        == "Line 2: Nobody on the list is called Zed."
+      expect trip.entries("Ava") == "Sam Reed"
+    }
+  })
+}

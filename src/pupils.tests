@@ -51,6 +51,14 @@ test "a pasted line that shows nothing is skipped" {
   expect read_names("Ava\n{each("\u{200e}", "\u{200b}", " \u{ad}")}", room: 2) == ["Ava"]
 }
 
+test "a soft line break between two names lists two pupils" {
+  play(() => {
+    trip = zoo_without_pupils()
+    trip.ann.send(Server.pupils.add(trip.id, "Eve\u{2029}Fay", trip.bo.id))
+    expect trip.who_has_whom() == "Eve: Bo, Fay: Bo"
+  })
+}
+
 test "sharing out fills the smallest groups first" {
   play(() => {
     trip = zoo_trip()
