@@ -1,7 +1,7 @@
 import server/scenarios
 import ./board
 import ./main { play }
-import ./pupils { PupilDetails, inhaler }
+import ./pupils { LineEnd, PupilDetails, inhaler }
 import ./zoo { Zoo, only_organizers, three_lines, zoo_at_the_gate, zoo_trip }
 
 with scenarios
@@ -153,4 +153,38 @@ test "a soft line break in a paste ends one child's line, and counts in line num
       expect trip.entries("Ava") == "Sam Reed"
     }
   })
+}
+
+// ## Every way to end a line
+
+test "each line on a pupil's page is one entry, however it ends" (ends: [LineEnd; 2]) {
+  expect read_entries("Sam Reed{ends[0].text}Jo Reed{ends[1].text}alone")
+    == [:person("Sam Reed"), :person("Jo Reed"), :alone]
+}
+
+type LineKind = blank | nobody | collector | collector_or_alone
+
+test "each child gets just what's on their own line, and a mistake gets its own line's number" (
+  lines: [(LineKind, LineEnd); 5],
+) {
+  listed: List<(Text, PupilName)> = [("0", "A"), ("1", "B"), ("2", "C"), ("3", "D"), ("4", "E")]
+  var pasted = "", meant = List<(Text, Text)>()
+  for at, (kind, end) in lines {
+    (id, name) = listed[at]
+    entries: Text? = match kind {
+      :blank => none
+      :nobody => ""
+      :collector => "Mum of {name}"
+      :collector_or_alone => "Mum of {name}\nalone"
+    }
+
+    // A blank line has a space, or its line feed could pair up with a carriage return before it.
+    pasted.add(if entries is some(typed) { "{name}:{typed.replace("\n", ",")}" } else { " " })
+    pasted.add(end.text)
+    if entries is some(typed) { meant.push((id, typed)) }
+  }
+
+  expect read_paste(pasted, listed).map((id, it) => (id, collecting.as_typed(it))) == meant
+  expect read_paste("{pasted}Zed: alone", listed) fails e
+    and e.message == "Line 6: Nobody on the list is called Zed."
 }

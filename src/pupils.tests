@@ -111,6 +111,24 @@ test "an adult can't leave or be removed until they have no pupils" {
   })
 }
 
+// ## Every way to end a line
+
+pub table LineEnd | text: Str {
+  line_feed       | "\n"
+  windows         | "\r\n"
+  carriage_return | "\r"
+  vertical_tab    | "\u{b}"
+  form_feed       | "\u{c}"
+  next_line       | "\u{85}"
+  line            | "\u{2028}"
+  paragraph       | "\u{2029}"
+}
+
+test "each line lists one pupil, however it ends" (ends: [LineEnd; 4]) {
+  expect read_names("Eve{ends[0].text}Fay{ends[1].text}{ends[2].text}Gus{ends[3].text}", room: 3)
+    == ["Eve", "Fay", "Gus"]
+}
+
 // ## One name, written in different ways
 
 table Gap     | text: Str {
