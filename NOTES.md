@@ -20,7 +20,8 @@ None.
 14. Signing out and taking back never changes a child's adult, or gets them out of an open roll. Only the adult who signed a pupil out, or an organizer, takes that back, and a stale screen never takes back a later sign-out.
 15. Only those who may read a pupil's care note see who may collect them. The notes and entries of a pupil who has gone home are kept, and shown to nobody.
 16. On Your account, an adult can change only their own name. That never moves a pupil, or alters what anyone may see or do.
-17. Each kind of person sees and does only this:
+17. A pasted line never gives its collectors to the child on another line.
+18. Each kind of person sees and does only this:
 
 | Who | Sees | Does |
 |-|-|-|
@@ -53,6 +54,7 @@ None.
 - Two pupils on the list can't have the same name, whatever its case, its kind of space or apostrophe, or its invisible marks, since a roll couldn't tell them apart.
 - A rename is refused for a roll first, then for an offer or a sighting, then for a sign-out, and then for a name that's in use. One that works shows as "Ann renamed Ava to Eve", in the pupil's history and among History's handovers. It isn't a sighting, and the pupil keeps their adult and their notes.
 - A pupil's description and care note can be edited at any time, and that isn't logged. Nor is a change that only adds spaces around the name.
+- Wherever pupils or collectors go one to a line, a line ends at a line feed, a carriage return, those two together, a vertical tab, a form feed, U+0085, U+2028 or U+2029. Each counts once in line numbers.
 - "Share out evenly" gives each new pupil to the adult who has the fewest, organizers included.
 - A trip has at most 500 pupils, counting those who have gone home.
 - Taking a pupil off the list removes their description, their care note and who may collect them. Their name stays in the log.

@@ -83,7 +83,7 @@ Only staff can set the name on someone else's account. A change that breaks that
 
 - Reading ORGANIZERS, and matching an address against it, over random lists of addresses and domains that look alike (src/organizers.tests).
 - That offering, the board and the other calls work when they should. Random presses by three adults are compared with a plain model of the brief and of going home, both one at a time and three at once (src/whole_day.tests). That includes a pupil who comes back during a roll needing a tick in it.
-- Reading collectors as they're typed or pasted, and finding each line's pupil (src/collectors.tests). So it's only tested that the saved collectors are the ones that an organizer meant.
+- Reading collectors as they're typed or pasted, and finding each line's pupil, over random pastes with every kind of line end (src/collectors.tests). So it's only tested that the saved collectors are the ones that an organizer meant.
 - The order and the words of a sign-out's refusals, and that pupils who have gone home count toward the 500 (src/sign_outs.tests).
 - That listing, offering, declining, withdrawing and reporting each add their entry to the log, and how History words it.
 - That a pupil's rename works when it should, and that earlier lines keep the name that they had, over random renames and handovers (src/renames.tests).

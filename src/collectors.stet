@@ -6,7 +6,7 @@ import server/private_rows { Private }
 import ../share/collecting { Collector, Collectors }
 import ./access { Viewer }
 import ./log
-import ./pupils { reading_key, shows_nothing, tidy_name }
+import ./pupils { is_line_break, lines_of, reading_key, shows_nothing, tidy_name }
 import ./rules
 import ./state { Profile, PupilName, State }
 
@@ -83,7 +83,7 @@ type Mistake { why: Text }
 fn read_paste(text: Str, listed: [(Text, PupilName)]) -> Map<Text, Collectors> {
   var ids_by_name = Map<Text, List<Text>>(), found = Map<Text, Collectors>()
   for (id, name) in listed { ids_by_name.get_or_insert(reading_key(name), []).push(id) }
-  for index, line in text.lines() {
+  for index, line in lines_of(text) {
     if shows_nothing(line) { continue }
     read_line(line, ids_by_name, edit found) catch mistake {
       fail calls.invalid("Line {index + 1}: {mistake.why}", field: "lines")
@@ -111,7 +111,7 @@ fn read_line(line: Str, ids_by_name: Map<Text, List<Text>>, edit found: Map<Text
 
 fn read_entries(typed: Str) -> Collectors {
   var entries = List<Collector>(), seen = Set<Text>()
-  for part in unicode.split_where(typed, c => c is '\n' | ',' | '\t') {
+  for part in unicode.split_where(typed, c => is_line_break(c) or c is ',' | '\t') {
     if shows_nothing(part) { continue }
     name = tidy_name(part) else fail Mistake { why: "Keep each entry to 60 characters." }
     key = reading_key(name)

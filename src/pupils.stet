@@ -184,8 +184,17 @@ pub fn reading_key(name: Str) -> Text {
   key.replace("’", "'").replace("ı", "i").replace("i\u{307}", "i")
 }
 
+// A word processor's soft line break ends a line too, which `Str.lines` doesn't know.
+pub fn is_line_break(c: Char) -> Bool {
+  c is '\n' | '\u{b}' | '\u{c}' | '\r' | '\u{85}' | '\u{2028}' | '\u{2029}'
+}
+
+pub fn lines_of(text: Str) -> List<Text> {
+  unicode.split_where(text.replace("\r\n", "\n"), is_line_break).map(line => Text(line))
+}
+
 fn read_names(text: Str, room: Int) -> List<PupilName> {
-  lines = text.lines().filter(line => not shows_nothing(line))
+  lines = lines_of(text).filter(line => not shows_nothing(line))
   if lines.is_empty() {
     fail calls.invalid("Enter at least one name.", field: "names")
   }
