@@ -85,6 +85,14 @@ test "a name is counted in characters, without the spaces around it" {
   })
 }
 
+test "a lone NUL isn't a name" {
+  play(() => {
+    bo = zoo_trip().bo
+    expect bo.change_name("\u{0}") fails e and e.message == refused
+    expect bo.name() == "Bo"
+  })
+}
+
 test "a visitor can't change any name" {
   play(() => {
     di = let_di_in(zoo_trip())

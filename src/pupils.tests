@@ -47,6 +47,28 @@ test "a pupil who was pasted from a web page can't be listed again by typing the
   })
 }
 
+test "a name that differs only in its apostrophe, its hyphen or a NUL can't be listed again" {
+  play(() => {
+    trip = zoo_trip()
+    look_alikes: List<(Text, Text)> = [
+      ("'Alia Khan", "\u{2018}Alia Khan"),
+      ("Sean O'Brien", "Sean O\u{2bc}Brien"),
+      ("Mary-Jo", "Mary\u{2011}Jo"),
+      ("Nul", "Nu\u{0}l"),
+    ]
+
+    for (listed, other) in look_alikes {
+      trip.ann.send(Server.pupils.add(trip.id, listed, trip.bo.id))
+      expect trip.ann.refusal(Server.pupils.add(trip.id, other, trip.bo.id))
+        == "Two pupils would be called {other}. Add an initial to tell them apart."
+    }
+
+    trip.ann.send(Server.pupils.add(trip.id, "Mary Jo\nSean OBrien", trip.bo.id))
+    trip.ann.send(trip.paste("\u{2018}Alia Khan: Sam Reed"))
+    expect trip.entries("'Alia Khan") == "Sam Reed"
+  })
+}
+
 test "a pasted line that shows nothing is skipped" {
   expect read_names("Ava\n{each("\u{200e}", "\u{200b}", " \u{ad}")}", room: 2) == ["Ava"]
 }
