@@ -2,7 +2,7 @@
 import calls { Edit }
 import test_tabs { BrowserTab, css }
 import server/scenarios { anonymous, kill, start, wait }
-import ./account { joined, signed_in }
+import ./account { UserName, joined, signed_in }
 import ./board
 import ./main { play }
 import ./people
@@ -10,7 +10,7 @@ import ./rolls
 import ./team
 import ./trips { new_trip }
 import ./zoo { Person, Zoo, apply, let_in, zoo_at_the_gate, zoo_trip }
-import ./pupils
+import ./pupils { silent_controls }
 
 with scenarios, test_tabs
 
@@ -90,6 +90,22 @@ test "a lone NUL isn't a name" {
     bo = zoo_trip().bo
     expect bo.change_name("\u{0}") fails e and e.message == refused
     expect bo.name() == "Bo"
+  })
+}
+
+test "no adult gets a name that shows nothing, by changing it, joining or being invited" {
+  play(() => {
+    (di, admin) = (joined("Mum"), signed_in("admin"))
+    for typed in silent_controls() + ["\u{200e}", " \u{0}\u{ad} "] {
+      expect di.send(Server.account.change_name(Edit.of("Mum", typed))) fails e
+        and e.message == refused
+    }
+
+    name = UserName.of(each("\u{0}", "\u{9f}", " \u{200e}")) else panic("that isn't blank")
+    expect anonymous().send(Server.account.join(name, "ed@example.com", "a-password", none)) fails e
+      and (e.message, e.field) == (refused, "name")
+    expect admin.send(Server.people.invite(name, "ed@example.com", :member)) fails e
+      and (e.message, e.field) == (refused, "name")
   })
 }
 

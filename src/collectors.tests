@@ -1,7 +1,7 @@
 import server/scenarios
 import ./board
 import ./main { play }
-import ./pupils { LineEnd, PupilDetails, inhaler }
+import ./pupils { LineEnd, PupilDetails, Spelling, inhaler }
 import ./zoo { Zoo, only_organizers, three_lines, zoo_at_the_gate, zoo_trip }
 
 with scenarios
@@ -140,6 +140,17 @@ test "a line finds its pupil however the name is written, and never guesses betw
   expect read_paste("Zoe O'Neil: alone", listed) fails _
   expect read_paste("Al B: alone", listed) fails e
     and e.message == "Line 1: Two pupils are called Al B. Use their own pages."
+}
+
+test "a line finds its pupil, and an entry is a repeat, however each is written" (
+  first: Spelling,
+  second: Spelling,
+) {
+  // A tab would end the name.
+  (one, other) = (first.of_name("E").replace("\t", ""), second.of_name("E").replace("\t", ""))
+  listed = tidy_name(one) else panic("that's a name")
+  expect read_paste("{other}: alone", [("1", listed)]).keys() == ["1"]
+  expect read_entries("{one}, {other}") == [:person(listed)]
 }
 
 test "a soft line break in a paste ends one child's line, and counts in line numbers" {

@@ -153,7 +153,7 @@ test "each line lists one pupil, however it ends" (ends: [LineEnd; 4]) {
 
 // ## One name, written in different ways
 
-table Gap     | text: Str {
+pub table Gap     | text: Str {
   space       | " "
   columns     | " \t"
   no_break    | "\u{a0}"
@@ -161,32 +161,48 @@ table Gap     | text: Str {
   ideographic | "\u{3000}"
 }
 
-table Mark    | text: Str {
+pub table Mark    | text: Str {
   unmarked    | ""
   zero_width  | "\u{200b}"
   direction   | "\u{200e}"
   soft_hyphen | "\u{ad}"
   byte_order  | "\u{feff}"
+  nul         | "\u{0}"
+  escape      | "\u{1b}"
 }
 
-data Spelling {
+const apostrophes: [Str; 8] =
+  ["'", "`", "\u{b4}", "\u{2bb}", "\u{2bc}", "\u{2018}", "\u{2019}", "\u{2032}"]
+
+const hyphens: [Str; 8] =
+  ["-", "\u{2010}", "\u{2011}", "\u{2012}", "\u{2013}", "\u{2014}", "\u{2015}", "\u{2212}"]
+
+// Every control character that isn't a space or a line break.
+pub fn silent_controls() -> List<Text> {
+  List.filled_by(0xa0, code => code)
+    .filter(code => code is 0..=8 | 0xe..=0x1f | 0x7f..=0x84 | 0x86..=0x9f)
+    .map(code => Text("{Char(u8(code))}"))
+}
+
+pub data Spelling {
   is_capitals: Bool,
   is_composed: Bool,
-  is_curly: Bool,
+  apostrophe: Int where 0 <= it < 8,
+  hyphen: Int where 0 <= it < 8,
   gap: Gap,
   mark: Mark,
   mark_at: u8,
 }
 
-fn Spelling.of_name(self, initial: Str) -> Text {
+pub fn Spelling.of_name(self, initial: Str) -> Text {
   var name: Text = if @is_capitals {
-    "İPEK IŞIK O'NEIL {initial}"
+    "İPEK-IŞIK O'NEIL {initial}"
   } else {
-    "İpek Işık O'Neil {initial}"
+    "İpek-Işık O'Neil {initial}"
   }
 
   if not @is_composed { name = unicode.nfd(name) }
-  if @is_curly { name = name.replace("'", "’") }
+  name = name.replace("'", apostrophes[@apostrophe]).replace("-", hyphens[@hyphen])
   name = name.replace(" ", @gap.text)
   start = name.first_bytes(Int(@mark_at) % (name.size + 1))
   "{start}{@mark.text}{name[start.size..]}"
@@ -201,4 +217,17 @@ test "two names clash just when they read the same, however each is written" (
   for other in ["É", "F"] {
     check_distinct(listed, read_names(second.of_name(other), room: 1), field: none)
   }
+}
+
+test "no control character tells two names apart, or is a name by itself" {
+  for mark in silent_controls() {
+    expect check_distinct(["Nul"], read_names("Nu{mark}l", room: 1), field: none) fails _
+    expect read_names("{mark}\nNul\n {mark} ", room: 1) == ["Nul"]
+  }
+}
+
+test "an apostrophe, a hyphen, a space and nothing at all still tell names apart" {
+  (apostrophe, hyphen) = (apostrophes[each(0..8)], hyphens[each(0..8)])
+  names = read_names("Jo{apostrophe}Ann\nJo{hyphen}Ann\nJo Ann\nJoAnn", room: 4)
+  check_distinct([], names, field: none)
 }
