@@ -51,7 +51,7 @@ None.
 - Several pupils can be offered at once, and each is accepted or declined separately.
 - A tick lasts through a handover. Accepting a pupil counts as seeing them, but not as a tick.
 - A pupil was last seen by whoever last ticked them, accepted them or reported seeing them. A tick that was taken back doesn't count.
-- Two pupils on the list can't have the same name, whatever its case, its kind of space or apostrophe, or its invisible marks, since a roll couldn't tell them apart.
+- Two pupils on the list can't have the same name, whatever its case, its kind of space, apostrophe or hyphen, or its invisible marks, since a roll couldn't tell them apart. The apostrophes are U+0027, U+0060, U+00B4, U+02BB, U+02BC, U+2018, U+2019 and U+2032, and the hyphens are U+002D, U+2010 to U+2015 and U+2212. Control characters other than spaces and line breaks are invisible marks. Look-alikes whom an earlier release listed stay listed.
 - A rename is refused for a roll first, then for an offer or a sighting, then for a sign-out, and then for a name that's in use. One that works shows as "Ann renamed Ava to Eve", in the pupil's history and among History's handovers. It isn't a sighting, and the pupil keeps their adult and their notes.
 - A pupil's description and care note can be edited at any time, and that isn't logged. Nor is a change that only adds spaces around the name.
 - Wherever pupils or collectors go one to a line, a line ends at a line feed, a carriage return, those two together, a vertical tab, a form feed, U+0085, U+2028 or U+2029. Each counts once in line numbers.
@@ -65,7 +65,7 @@ None.
 
 ### An adult's name
 - Anyone who is signed in can change their name on Your account, at any time and with no password, and is told "Your name has been changed." Saving the same name, or another adult's, works too.
-- Spaces of any kind around it are dropped before it's counted. One that's blank, has only invisible marks or is over 100 characters is refused with "Enter a name of up to 100 characters."
+- Spaces of any kind around it are dropped before it's counted. One that's blank, has only invisible marks or is over 100 characters is refused with "Enter a name of up to 100 characters." Creating an account and inviting someone refuse such a name too.
 - If the name has been changed on another device since they began typing, the form stops once to say so, as the app's other forms do.
 - Whatever says how things stand uses the new name at once, and sorts by it. That includes who saw a pupil last and who ticked them in the latest roll, even if that adult has left the trip.
 - The filter on Pupils offers each adult on the trip, and stays with the chosen one when their name changes.

@@ -69,7 +69,7 @@ That each reply passes on just what its caller was given is only tested. The col
 - They take Stet's store and sign-in on trust, and that a later log entry gets a later id.
 - The rules are about changes. Of the rows that an earlier release saved, a start checks only that each pupil's adult and receiver are on the trip, and that each tick has its roll, which doesn't record that pupil as missed.
 - They know an adult by their account, but the screens show a name, which its owner can change at any time. If Bo calls himself Cy while he signs Ava out, the line reads "Cy signed Ava out" from then on.
-- They know a pupil by an id. That no two on the list have the same name is only tested, and some that differ only in an apostrophe get through ([REVIEWS.md](REVIEWS.md)).
+- They know a pupil by an id. That no two on the list have the same name is only tested, and look-alikes whom an earlier release listed stay listed.
 - Until a pupil is offered, seen or signed out, or a roll is called, an organizer can type another child's name over theirs, and that child gets their adult, their notes and their collectors. A rename that an earlier release saved wasn't logged, so the lines before it show the newer name.
 - What's blanked or deleted can stay in the server's files for a day, and stays in any backup.
 - They set no limit on what's saved, and a server that's full refuses even a tick.

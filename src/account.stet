@@ -10,6 +10,8 @@ import ./state { database, RecordedName, State }
 
 pub type UserName = state.UserName
 
+const name_needed = "Enter a name of up to 100 characters."
+
 pub fn name_of(db: State, user_id: Str) -> Text { db.names.get(user_id) else "" }
 
 // The name to show in a log entry, a roll or a sign-out.
@@ -36,8 +38,7 @@ export mutation change_name(user: User, edit db: State, change: Edit<Text>) -> T
   }
 
   saved = db.names.get(user.id) else panic("every account has a name")
-  name =
-    read_name(change.over(saved)) else fail calls.invalid("Enter a name of up to 100 characters.")
+  name = read_name(change.over(saved)) else fail calls.invalid(name_needed)
   if not db.original_names.has(user.id) { db.original_names.insert(user.id, saved) }
   db.names.put(user.id, name)
   name
@@ -45,6 +46,11 @@ export mutation change_name(user: User, edit db: State, change: Edit<Text>) -> T
 
 fn read_name(typed: Str) -> UserName? {
   if shows_nothing(typed) { none } else { UserName.of(unicode.trim(typed)) }
+}
+
+// UserName can't rule this out, since an earlier release may have saved such a name.
+pub fn check_shows_something(name: UserName) {
+  if shows_nothing(name) { fail calls.invalid(name_needed, field: "name") }
 }
 
 export query is_staff(user: User) -> Bool { user.role >= Role.staff.rank() }
@@ -64,6 +70,7 @@ export mutation join(
   safe to repeat
 
   if not anyone_may_join { fail calls.forbidden("You need an invitation to join.") }
+  check_shows_something(name)
   account_mail.check_can_send()
   backend.sign_up_with_code(edit session, email, password, code, database, (draft, user) => {
     draft.state.names.insert(user.id, name)

@@ -171,17 +171,29 @@ pub fn tidy_name(typed: Str) -> PupilName? {
 }
 
 pub fn shows_nothing(text: Str) -> Bool {
-  unicode.trim_where(text, c => c.is_space() or unicode.is_default_ignorable(c)).is_empty()
+  unicode.trim_where(text, c => c.is_space() or is_invisible_mark(c)).is_empty()
 }
+
+fn is_invisible_mark(c: Char) -> Bool {
+  unicode.is_default_ignorable(c) or (unicode.category(c) is :control and not c.is_space())
+}
+
+fn is_apostrophe(c: Char) -> Bool {
+  c is '\'' | '`' | '\u{b4}' | '\u{2bb}' | '\u{2bc}' | '\u{2018}' | '\u{2019}' | '\u{2032}'
+}
+
+fn is_hyphen(c: Char) -> Bool { c is '-' | '\u{2010}'..='\u{2015}' | '\u{2212}' }
 
 // Names that read the same have the same key. The saved name keeps its invisible marks, since some
 // scripts are spelled with them.
 pub fn reading_key(name: Str) -> Text {
-  visible = unicode.split_where(name, unicode.is_default_ignorable).join("")
-  key = unicode.name_key(unicode.words(visible).join(" "))
+  visible = unicode.split_where(name, is_invisible_mark).join("")
+  var key = unicode.name_key(unicode.words(visible).join(" "))
+  key = unicode.split_where(key, is_apostrophe).join("'")
+  key = unicode.split_where(key, is_hyphen).join("-")
 
-  // A phone curls its apostrophes, and name_key doesn't pair Turkish ı with I, or İ with i.
-  key.replace("’", "'").replace("ı", "i").replace("i\u{307}", "i")
+  // name_key doesn't pair Turkish ı with I, or İ with i.
+  key.replace("ı", "i").replace("i\u{307}", "i")
 }
 
 // A word processor's soft line break ends a line too, which `Str.lines` doesn't know.

@@ -1,6 +1,10 @@
-import server/scenarios
+import server/rules as callers
+import server/saved_state
+import server/scenarios { kill, main_host, start }
 import ./main { play }
-import ./zoo { only_organizers, zoo_trip, zoo_without_pupils }
+import ./rolls
+import ./state { database }
+import ./zoo { Zoo, only_organizers, zoo_trip, zoo_without_pupils }
 
 with scenarios
 
@@ -130,6 +134,46 @@ test "an adult can't leave or be removed until they have no pupils" {
     trip.ann.send(trip.take_off("Dee"))
     trip.cy.send(removal)
     expect trip.who_has_whom() == "Ava: Bo, Ben: Bo, Cal: Bo"
+  })
+}
+
+// Lists a pupil with Bo while the server is stopped, as a release that allowed the name would have.
+fn list_unchecked(trip: Zoo, name: PupilName) {
+  kill()
+  main_host().run_function(() => {
+    with saved_state.Store = database.open(state.store_options) {
+      database.change(callers.no_caller(), (db, tx) => {
+        saved_state.act_as(edit tx, trip.ann.id)
+        pupil_id = tx.new_id()
+        db.pupils.insert((trip.id, pupil_id), Pupil { adult_id: trip.bo.id })
+        db.profiles.insert((trip.id, pupil_id), Private(trip.id, Profile { name }))
+      })
+    }
+  })
+
+  start([])
+}
+
+test "look-alikes whom an earlier release listed are still ticked, handed over and edited" {
+  play(() => {
+    trip = zoo_without_pupils()
+    names: List<PupilName> = ["'Alia Khan", "\u{2018}Alia Khan"]
+    for name in names { list_unchecked(trip, name) }
+    trip.ann.send(Server.rolls.call(trip.id, 1, "Gate"))
+    for at, name in names {
+      trip.bo.send(trip.tick(name))
+      expect trip.roll().counted == at + 1
+      trip.bo.send(trip.offer(name, trip.cy))
+      trip.cy.send(trip.accept(name))
+      trip.describe(name, PupilDetails { name, description: "", care_note: "Note" })
+      trip.allow(name, "Mum {at}")
+    }
+
+    expect names.map(name => trip.entries(name)) == ["Mum 0", "Mum 1"]
+    expect trip.board(trip.cy).pupils.map(it => (it.adult.name, it.details.care_note))
+      == [("Cy", "Note"), ("Cy", "Note")]
+    expect trip.ann.refusal(trip.paste("'Alia Khan: alone"))
+      == "Line 1: Two pupils are called 'Alia Khan. Use their own pages."
   })
 }
 
