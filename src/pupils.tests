@@ -197,7 +197,7 @@ test "each line lists one pupil, however it ends" (ends: [LineEnd; 4]) {
 
 // ## One name, written in different ways
 
-pub table Gap     | text: Str {
+pub table Gap | text: Str {
   space       | " "
   columns     | " \t"
   no_break    | "\u{a0}"
@@ -205,25 +205,42 @@ pub table Gap     | text: Str {
   ideographic | "\u{3000}"
 }
 
-pub table Mark    | text: Str {
-  unmarked    | ""
-  zero_width  | "\u{200b}"
-  direction   | "\u{200e}"
-  soft_hyphen | "\u{ad}"
-  byte_order  | "\u{feff}"
-  nul         | "\u{0}"
-  escape      | "\u{1b}"
+pub table Mark | text: Str {
+  unmarked     | ""
+  zero_width   | "\u{200b}"
+  direction    | "\u{200e}"
+  soft_hyphen  | "\u{ad}"
+  byte_order   | "\u{feff}"
+  nul          | "\u{0}"
+  escape       | "\u{1b}"
 }
 
-const apostrophes: [Str; 8] =
-  ["'", "`", "\u{b4}", "\u{2bb}", "\u{2bc}", "\u{2018}", "\u{2019}", "\u{2032}"]
+const apostrophes: [Str; 8] = [
+  "'",
+  "`",
+  "\u{b4}",
+  "\u{2bb}",
+  "\u{2bc}",
+  "\u{2018}",
+  "\u{2019}",
+  "\u{2032}",
+]
 
-const hyphens: [Str; 8] =
-  ["-", "\u{2010}", "\u{2011}", "\u{2012}", "\u{2013}", "\u{2014}", "\u{2015}", "\u{2212}"]
+const hyphens: [Str; 8] = [
+  "-",
+  "\u{2010}",
+  "\u{2011}",
+  "\u{2012}",
+  "\u{2013}",
+  "\u{2014}",
+  "\u{2015}",
+  "\u{2212}",
+]
 
 // Every control character that isn't a space or a line break.
 pub fn silent_controls() -> List<Text> {
-  List.filled_by(0xa0, code => code)
+  List
+    .filled_by(0xa0, code => code)
     .filter(code => code is 0..=8 | 0xe..=0x1f | 0x7f..=0x84 | 0x86..=0x9f)
     .map(code => Text("{Char(u8(code))}"))
 }
