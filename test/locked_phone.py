@@ -102,7 +102,7 @@ class Phone:
             close_fds=False,
             stderr=subprocess.DEVNULL,
         )
-        self.unread, self.session = b"", {}
+        self.unread, self.session, self.hours_fast = b"", {}, 0
         target = self.send("Target.createTarget", url="about:blank")
         self.session = self.send("Target.attachToTarget", flatten=True, **target)
         self.send("Page.enable")
@@ -123,8 +123,8 @@ class Phone:
     def run(self, script):
         return self.send("Runtime.evaluate", expression=script, returnByValue=True)["result"].get("value")
 
-    def open(self, path, hours_fast=0):
-        self.run(f"window.isOld = true; sessionStorage.ahead = {hours_fast * 3_600_000}")
+    def open(self, path):
+        self.run(f"window.isOld = true; sessionStorage.ahead = {self.hours_fast * 3_600_000}")
         self.send("Page.navigate", url=URL + path)
         eventually(lambda: self.run("!window.isOld && document.readyState == 'complete'"), f"{path} opens")
         time.sleep(1)
@@ -163,9 +163,50 @@ def a_late_tick_is_not_saved():
     assert not trip.pupil("Ava")["is_uncounted"] and not trip.pupil("Ben")["is_uncounted"]
 
 
+def decline_dee_and_get_no_reply(trip):
+    phone.open(f"/trips/{trip.id}/pupils/{trip.pupil('Dee')['id']}")
+    phone.run("holdReplies()")
+    phone.press("Decline Dee")
+    eventually(lambda: not trip.pupil("Dee").get("handover"), "Dee is declined")
+
+
+# What each press waits behind, the press, its pupil, and the line that it adds.
+SIGHTINGS = [
+    (tick_ben_and_get_no_reply, ["Tick Ava"], "Ava", "Bo ticked Ava in roll 1"),
+    (tick_ben_and_get_no_reply, ["Accept Dee", "Yes, I have them"], "Dee", "Bo accepted Dee from Cy"),
+    (decline_dee_and_get_no_reply, ["I see them now"], "Dee", "Bo saw Dee"),
+]
+
+
+def only_a_press_under_a_minute_old_is_a_sighting(seconds, hours_fast, get_stuck, presses, name, line):
+    trip = Zoo()
+    phone.hours_fast = hours_fast
+    get_stuck(trip)
+    for label in presses:
+        phone.press(label)
+    phone.sleep(seconds)
+    eventually(lambda: phone.says_it_was_not_saved() or line in trip.history(name), f"{presses} ends")
+    assert (line in trip.history(name)) == (seconds < 60), f"{line}, after {seconds} s"
+    if seconds >= 60:
+        for label in presses:
+            phone.press(label)
+        eventually(lambda: line in trip.history(name), f"{presses} works again")
+    assert trip.history(name).count(line) == 1 and trip.last_seen_by(name) == "Bo"
+
+
+def taking_a_tick_back_is_never_too_late():
+    trip = Zoo()
+    trip.call(bo, "rolls/set_ticked", pupil_id=trip.pupil("Ava")["id"], number=1, is_ticked=True)
+    tick_ben_and_get_no_reply(trip)
+    phone.press("Tick Ava")
+    phone.sleep(180)
+    eventually(lambda: trip.pupil("Ava")["is_uncounted"], "Ava's tick is taken back")
+
+
 def a_wrong_clock_makes_no_difference(hours_fast):
     trip = Zoo()
-    phone.open(f"/trips/{trip.id}", hours_fast)
+    phone.hours_fast = hours_fast
+    phone.open(f"/trips/{trip.id}")
     before = time.time()
     phone.press("Tick Ava")
     seen = eventually(lambda: trip.pupil("Ava").get("last_seen"), "Ava is ticked")
@@ -192,8 +233,12 @@ try:
     ann, bo, cy = map(Adult, ["Ann", "Bo", "Cy"])
     phone = Phone(bo)
     a_late_tick_is_not_saved()
+    taking_a_tick_back_is_never_too_late()
     for hours_fast in [1, -1]:
         a_wrong_clock_makes_no_difference(hours_fast)
+        for seconds in [40, 61]:
+            for sighting in SIGHTINGS:
+                only_a_press_under_a_minute_old_is_a_sighting(seconds, hours_fast, *sighting)
 finally:
     for process in [server, *([phone.process] if phone else [])]:
         process.terminate()

@@ -2,6 +2,9 @@
 // import that file here.
 import calls { CallError }
 import site
+import ../../src/handovers
+import ../../src/rolls
+import ../../src/sightings
 import ./layout { Layout }
 import ./account_screen
 import ./going_home_screen
@@ -16,6 +19,14 @@ import ./reset_screens
 import ./team_screen
 import ./trips_screen
 import ./welcome { Welcome }
+
+// The server dates a sighting by its arrival, so no screen sends one without a minute's limit.
+claim before Server.rolls.set_ticked(_, _, _, is_ticked) {
+  if is_ticked { calls.with_timeout(timeout: 1m) called }
+}
+
+claim before Server.handovers.accept(_, _, _) { calls.with_timeout(timeout: 1m) called }
+claim before Server.sightings.report(_, _) { calls.with_timeout(timeout: 1m) called }
 
 // The page's settings, which an ordinary app leaves as they are.
 const config = site.Config {}
