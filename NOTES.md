@@ -1,7 +1,7 @@
 # Notes
 
 ## Open questions
-None.
+1. Should the server also refuse a sighting that left the page within its minute, but that the network then held up? The page closes that request when the minute is up, but can't while the phone is locked. Refusing it would need the phone's clock to be matched to the server's, and the ticket says that anything sooner is dated by its arrival. So for now it's saved.
 
 ## Rules that always hold
 1. Every pupil on the list has exactly one responsible adult, who is on the trip.
@@ -21,7 +21,8 @@ None.
 15. Only those who may read a pupil's care note see who may collect them. The notes and entries of a pupil who has gone home are kept, and shown to nobody.
 16. On Your account, an adult can change only their own name. That never moves a pupil, or alters what anyone may see or do.
 17. A pasted line never gives its collectors to the child on another line.
-18. Each kind of person sees and does only this:
+18. A press that has waited on a phone for over a minute never becomes a sighting.
+19. Each kind of person sees and does only this:
 
 | Who | Sees | Does |
 |-|-|-|
@@ -51,6 +52,7 @@ None.
 - Several pupils can be offered at once, and each is accepted or declined separately.
 - A tick lasts through a handover. Accepting a pupil counts as seeing them, but not as a tick.
 - A pupil was last seen by whoever last ticked them, accepted them or reported seeing them. A tick that was taken back doesn't count.
+- A tick, an acceptance or "I see them now" that's still waiting on the phone a minute after its press is never sent, even if the phone was locked or its clock is wrong. Its adult is told that it wasn't saved, or, if a try had already gone out, that it may not have been, and can press again. Taking a tick back has no such limit.
 - Two pupils on the list can't have the same name, whatever its case, its kind of space, apostrophe or hyphen, or its invisible marks, since a roll couldn't tell them apart. The apostrophes are U+0027, U+0060, U+00B4, U+02BB, U+02BC, U+2018, U+2019 and U+2032, and the hyphens are U+002D, U+2010 to U+2015 and U+2212. Control characters other than spaces and line breaks are invisible marks. Look-alikes whom an earlier release listed stay listed.
 - A rename is refused for a roll first, then for an offer or a sighting, then for a sign-out, and then for a name that's in use. One that works shows as "Ann renamed Ava to Eve", in the pupil's history and among History's handovers. It isn't a sighting, and the pupil keeps their adult and their notes.
 - A pupil's description and care note can be edited at any time, and that isn't logged. Nor is a change that only adds spaces around the name.

@@ -2,8 +2,9 @@
 
 A roll call for school trips, in which every pupil belongs to one adult at a time. An organizer pastes in the register, lets chaperones in by a link, and calls rolls. Each adult ticks their own group on their phone, and a child changes groups only when the next adult sees them and accepts. Everyone sees, as it happens, who is in mid-handover, who hasn't been counted, who saw each child last, and whom to phone. A care note, such as an allergy, follows its child. At the gate, each adult signs their own pupils out, to someone whom an organizer has named or to go home alone.
 
-It needs a connection, and has three other limits:
+It needs a connection, and has four other limits:
 - It sends no notifications, so adults have to look at the page to see that a roll has been called, or a pupil offered.
+- A tick, an acceptance or "I see them now" is dated by when it reaches the server, and not by the press. One that's still waiting on the phone after a minute is never saved, and its adult is told. So on a weak signal, a sighting can be up to a minute older than it shows, plus any time that the network takes to deliver it, and can displace one that was made meanwhile.
 - Two adults with the same name are told apart only by the phone numbers on the Team screen. An offer can go to the wrong one, and History doesn't say which of them had a child. Either of them can now change their name on Your account, as by adding an initial.
 - A pupil's rename is taken for a correction, so it doesn't stop a sighting, an offer or a sign-out that's already on its way. If Ann types Eve over Ava just as Cy reports seeing Ava, the history has "Ann renamed Ava to Eve" and then "Cy saw Eve". The same goes for an offer whose form was already open.
 
@@ -64,8 +65,10 @@ Pupils' names, notes and collectors are saved under a lock. These are proved of 
 
 That each reply passes on just what its caller was given is only tested. The collector that a sign-out chose and the reason for taking a pupil off aren't under the lock, so it's also only tested that strangers aren't sent those.
 
+The page can send a tick, an acceptance or "I see them now" only through site/src/seeing.stet, which the compiler checks (site/src/app.stet). That this stops a press which is over a minute old is only tested.
+
 ### Where the proofs stop
-- They end at what the server's functions return, and say nothing of the page, or of a call that panics.
+- Apart from that, they end at what the server's functions return, and say nothing of the page, or of a call that panics.
 - They take Stet's store and sign-in on trust, and that a later log entry gets a later id.
 - The rules are about changes. Of the rows that an earlier release saved, a start checks only that each pupil's adult and receiver are on the trip, and that each tick has its roll, which doesn't record that pupil as missed.
 - They know an adult by their account, but the screens show a name, which its owner can change at any time. If Bo calls himself Cy while he signs Ava out, the line reads "Cy signed Ava out" from then on.
@@ -94,6 +97,7 @@ Only staff can set the name on someone else's account. A change that breaks that
 - That each adult's My group screen marks and counts just their own pupils whom the latest roll missed, over random rolls, handovers and sightings (the same file).
 - That no whole reply gives a stranger anything of a trip, or gives a chaperone another group's care note or collectors (src/access.tests).
 - That each of a trip's calls refuses an adult who has been removed, has left or is still waiting, and an organizer's calls refuse one who has been demoted (src/outsiders.tests). That covers the three tries which the access test reports that it couldn't make.
+- That a press which has waited on a phone for over a minute isn't saved, and that a sooner one is, with the phone's clock an hour fast or slow. Chromium stands in for the locked phone (test/locked_phone.py).
 - Stale screens, lost replies, restarts and crashes, and, on the built server, a roll of 500 pupils, their 3,000 collectors, their sign-outs, and a history of 600 rolls. Four races between two people are each run from 128 seeds, with `--thorough`.
 
 ## Finding your way

@@ -1,3 +1,5 @@
+import test_server
+import test_tabs { css }
 import server/scenarios { wait }
 import ./main { play }
 import ./rolls
@@ -49,5 +51,29 @@ test "taking a tick back leaves the sightings that came after it" {
     trip.cy.send(Server.sightings.report(trip.id, trip.pupil("Ava").id))
     trip.bo.send(trip.tick("Ava", false))
     expect trip.pupil("Ava").last_seen?.adult.name == "Cy"
+  })
+}
+
+// test/locked_phone.py has the presses that wait on a phone which is asleep.
+test "a press that a long outage held up is never saved, and can be made again" with test_tabs {
+  play(() => {
+    trip = zoo_in_a_roll()
+    trip.cy.send(trip.offer("Dee", trip.bo))
+    (name, screen, presses): (Text, Text, List<Text>) = each(
+      ("Ava", "", ["Tick Ava"]),
+      ("Dee", "", ["Accept Dee", "Yes, I have them"]),
+      ("Ava", "/pupils/{trip.pupil("Ava").id}", ["I see them now"]),
+    )
+
+    bo = trip.open(trip.bo, screen)
+    bo.set_network(:lost_request(test_server.every_time), only: "/_calls/")
+    for press in presses { bo.click(press) }
+    wait(3m)
+    bo.set_network(:ok)
+    wait(20s)
+    expect trip.pupil(name).last_seen is none and bo.has_text(css("body"), "Please check.")
+    for press in presses { bo.click(press) }
+    wait(2s)
+    expect trip.pupil(name).last_seen?.adult.name == "Bo"
   })
 }

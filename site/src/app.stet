@@ -16,17 +16,15 @@ import ./people_screen
 import ./pupil_screen
 import ./pupils_screen
 import ./reset_screens
+import ./seeing
 import ./team_screen
 import ./trips_screen
 import ./welcome { Welcome }
 
-// The server dates a sighting by its arrival, so no screen sends one without a minute's limit.
-claim before Server.rolls.set_ticked(_, _, _, is_ticked) {
-  if is_ticked { calls.with_timeout(timeout: 1m) called }
-}
-
-claim before Server.handovers.accept(_, _, _) { calls.with_timeout(timeout: 1m) called }
-claim before Server.sightings.report(_, _) { calls.with_timeout(timeout: 1m) called }
+// No screen sends a sighting except through seeing.stet, which gives each a time limit.
+claim never uses rolls.set_ticked except [seeing.set_ticked, seeing.unsent_tick]
+claim never uses handovers.accept except [seeing.accept]
+claim never uses sightings.report except [seeing.report]
 
 // The page's settings, which an ordinary app leaves as they are.
 const config = site.Config {}

@@ -2,12 +2,12 @@
 import avatar { Avatar }
 import icons { Icon }
 import ../../src/board { Board, PupilCard }
-import ../../src/rolls
 import ./handover_views { IncomingCard, OfferDialog, OutgoingNote }
 import ./parts {
   CareNote, DeputyNotice, GoingHomeLink, LastSeen, PupilLink, is_coming_to_me, name_or_you,
 }
 import ./roll_panel { RollPanel }
+import ./seeing
 import ./trip_layout { TripLayout }
 
 view GroupScreen(trip_id: Text) at "/trips/{trip_id}" in TripLayout {
@@ -155,14 +155,14 @@ view PupilLine(trip_id: Str, pupil: PupilCard, ended_roll: Int?) {
 // The box answers at once, so that an adult can go down the line on a weak signal. But nothing
 // turns green or is counted until the server has the tick.
 view TickBox(trip_id: Str, number: Int, pupil: PupilCard) {
-  live sending = Server.rolls.set_ticked.pending_for(pupil.id)
+  live sending = seeing.unsent_tick(pupil.id)
 
   <label class="pupil">
     <input
       type="checkbox"
       aria-label="Tick {pupil.details.name}"
-      checked={@sending?.is_ticked else (pupil.ticked_by is not none)}
-      on.change={Server.rolls.set_ticked(pupil.id, trip_id, number, checked)}
+      checked={@sending else (pupil.ticked_by is not none)}
+      on.change={seeing.set_ticked(pupil.id, trip_id, number, checked)}
     />
     <span class="words">
       <strong>{pupil.details.name}</strong>

@@ -6,6 +6,7 @@ import widgets/dialog
 import ../../src/board { Board, OpenHandover, PupilCard, Who }
 import ../../src/handovers
 import ./parts { CareNote, HandoverAge, PupilLink, name_or_you }
+import ./seeing
 
 // `pupil` is as they were when the dialog opened, so the server can tell if they've moved since.
 pub view OfferDialog(trip_id: Str, now: Board, pupil: PupilCard, on.close) {
@@ -83,7 +84,7 @@ pub view IncomingCard(trip_id: Str, pupil: PupilCard, handover: OpenHandover) {
       accept: "Yes, I have them",
       decline: "Not yet",
     ) {
-      await Server.handovers.accept(trip_id, pupil.id, handover.id)
+      await seeing.accept(trip_id, pupil.id, handover.id)
     }
   }
 

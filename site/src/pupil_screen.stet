@@ -3,11 +3,11 @@ import avatar { Avatar }
 import icons { Icon }
 import ../../src/board { Board, PupilCard }
 import ../../src/history
-import ../../src/sightings
 import ./handover_views { IncomingCard, OfferDialog, OutgoingNote }
 import ./history_screen { Timeline }
 import ./parts { CallLink, CareNote, LastSeen, WaysHome, name_or_you }
 import ./pupil_forms { PupilMenu }
+import ./seeing
 import ./sign_out_views { DepartureRow }
 import ./trip_layout { TripLayout }
 
@@ -76,7 +76,7 @@ view Whereabouts(trip_id: Str, now: Board, pupil: PupilCard) {
       <OutgoingNote key={handover.id} trip_id={trip_id} pupil={pupil} handover={handover}/>
     }
     <div class="row">
-      <button on.click={await Server.sightings.report(trip_id, pupil.id)}>
+      <button on.click={await seeing.report(trip_id, pupil.id)}>
         <Icon name={icons.eye}/>"I see them now"
       </button>
       if pupil.may_offer and pupil.handover is none {
