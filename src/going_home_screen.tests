@@ -1,4 +1,4 @@
-import test_tabs { BrowserTab, css }
+import test_tabs { BrowserTab, css, role }
 import server/scenarios { kill, start, wait }
 import ./group_screen { my_group }
 import ./main { play }
@@ -7,7 +7,7 @@ import ./pupils
 import ./rolls
 import ./sign_outs
 import ./team
-import ./zoo { zoo_at_the_gate, zoo_without_pupils }
+import ./zoo { Zoo, zoo_at_the_gate, zoo_without_pupils }
 
 with scenarios, test_tabs
 
@@ -209,5 +209,50 @@ test "the largest trip goes home" {
     expect progress(bo) == "All 500 have gone home."
     for press in ["Take back Pupil 7's sign-out", "Take it back"] { bo.click(press) }
     expect progress(bo) == "499 of 500 gone home"
+  })
+}
+
+// ## With no signal
+
+fn can_press(tab: BrowserTab, label: Str) -> Bool {
+  tab.is_visible(label) and tab.is_enabled(label)
+}
+
+// Bo has pressed "Sign out" for Ava, lost his signal, and pressed Sam Reed.
+fn press_sam_with_no_signal(trip: Zoo) -> BrowserTab {
+  bo = trip.open(trip.bo, "/going-home")
+  bo.click("Sign out Ava")
+  bo.set_network(:offline)
+  bo.click("Sam Reed")
+  bo
+}
+
+test "a sign-out that's on its way says so, and offers no other choice and no Cancel" {
+  play(() => {
+    trip = zoo_at_the_gate()
+    bo = press_sam_with_no_signal(trip)
+    expect not can_press(bo, "Jo Reed") and not can_press(bo, "Cancel")
+    expect bo.is_visible("Signing Ava out to Sam Reed…")
+    wait(10s)
+    bo.set_network(:ok)
+    wait(20s)
+    expect trip.handovers() == ["Bo signed Ava out to Sam Reed"]
+    expect progress(bo) == "1 of 4 gone home" and not bo.screen().contains("Signing")
+    expect not bo.is_visible(role(:alert))
+  })
+}
+
+test "a sign-out that never gets through is reported, and the adult chooses again" {
+  play(() => {
+    trip = zoo_at_the_gate()
+    bo = press_sam_with_no_signal(trip)
+    wait(3m)
+    bo.set_network(:ok)
+    wait(10s)
+    expect trip.pupil("Ava").adult.name == "Bo" and not bo.screen().contains("Signing")
+    expect bo.is_visible("Ava wasn't signed out. The server can't be reached. Please try again.")
+    bo.click("Jo Reed")
+    wait(2s)
+    expect trip.handovers() == ["Bo signed Ava out to Jo Reed"]
   })
 }
