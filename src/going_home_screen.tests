@@ -256,3 +256,55 @@ test "a sign-out that never gets through is reported, and the adult chooses agai
     expect trip.handovers() == ["Bo signed Ava out to Jo Reed"]
   })
 }
+
+table GatePress | label: Str {
+  ava           | "Sign out Ava"
+  ben           | "Sign out Ben"
+  sam           | "Sam Reed"
+  jo            | "Jo Reed"
+  alone         | "Go home alone"
+  cancel        | "Cancel"
+  close         | "Close"
+  escape        | ""
+}
+
+test "whatever the screen lets an adult press with no signal, the record is what they last chose" (
+  presses: [GatePress; 12],
+) {
+  set_time_limit(5m)
+  play(() => {
+    trip = zoo_at_the_gate()
+    bo = trip.open(trip.bo, "/going-home")
+    bo.click("Sign out Ava")
+    bo.set_network(:offline, optional: true)
+    var chosen = Map<Text, Text>(), asking_about = "Ava"
+    for press in presses {
+      wait(1s)
+      is_behind_the_form = press is :ava | :ben and bo.count(css("dialog[open]")) > 0
+      if press is :escape {
+        bo.press("escape")
+      } else if can_press(bo, press.label) and not is_behind_the_form {
+        bo.click(press.label)
+        match press {
+          :ava => asking_about = "Ava"
+          :ben => asking_about = "Ben"
+          :sam | :jo => chosen[asking_about] = press.label
+          :alone => chosen[asking_about] = "go home alone"
+          :cancel => _ = chosen.swap_remove(asking_about)
+          :close | :escape => {}
+        }
+      }
+
+      for name in ["Ava", "Ben"] {
+        said = bo.texts(css(".my-pupils p")).filter(it => it.starts_with("Signing {name}"))
+        expect said.first() == chosen.get(name).map(way => Text("Signing {name} out to {way}…"))
+      }
+    }
+
+    bo.set_network(:ok)
+    wait(20s)
+    expect trip.handovers().sorted()
+      == chosen.map((name, way) => Text("Bo signed {name} out to {way}")).sorted()
+    expect not bo.is_visible(role(:alert)) and not bo.screen().contains("Signing")
+  })
+}
