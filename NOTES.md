@@ -83,6 +83,7 @@
 
 ### Going home
 - A sign-out takes two presses on Going home: the pupil's button, and then one of their entries, under their care note. The choices follow an organizer's changes while they're open. During a roll or a handover, or if nobody is named, the refusal shows in their place.
+- From the second press until it's saved or has failed, the pupil has no other choice and no Cancel. Their form and their line on Going home say "Signing Ava out to Sam Reed…" or "Signing Ben out to go home alone…", and the form's Close only hides it. If the server is out of reach, the message begins "Ava wasn't signed out.", and the choices come back.
 - It's refused for anyone but the pupil's adult first, then for an open roll, then for a handover, then if nobody is named, and then if the chosen entry has gone.
 - It's logged as "Bo signed Ava out to Sam Reed" or "Bo signed Ava out to go home alone", and taking it back as "Ann took back Ava's sign-out". Every adult reads both, on the pupil's page and among History's handovers. Neither is a sighting.
 - A pupil who has gone home leaves the list, their group and later rolls. Another pupil may then be given their name, and their adult may leave the trip.

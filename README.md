@@ -88,6 +88,7 @@ Only staff can set the name on someone else's account. A change that breaks that
 - That offering, the board and the other calls work when they should. Random presses by three adults are compared with a plain model of the brief and of going home, both one at a time and three at once (src/whole_day.tests). That includes a pupil who comes back during a roll needing a tick in it.
 - Reading collectors as they're typed or pasted, and finding each line's pupil, over random pastes with every kind of line end (src/collectors.tests). So it's only tested that the saved collectors are the ones that an organizer meant.
 - The order and the words of a sign-out's refusals, and that pupils who have gone home count toward the 500 (src/sign_outs.tests).
+- That with no signal, the record is what the adult last chose, over random presses on Going home (src/going_home_screen.tests).
 - That listing, offering, declining, withdrawing and reporting each add their entry to the log, and how History words it.
 - That a pupil's rename works when it should, and that earlier lines keep the name that they had, over random renames and handovers (src/renames.tests).
 - That an adult's change of name works when it should, how the name is tidied or refused, and that open screens follow it (src/adult_names.tests). The adults in the model of the day also take each other's names, which has to make no difference to what works.

@@ -215,7 +215,7 @@ test "the largest trip goes home" {
 // ## With no signal
 
 fn can_press(tab: BrowserTab, label: Str) -> Bool {
-  tab.is_visible(label) and tab.is_enabled(label)
+  tab.is_visible(role(:button, label)) and tab.is_enabled(label)
 }
 
 // Bo has pressed "Sign out" for Ava, lost his signal, and pressed Sam Reed.
@@ -254,6 +254,27 @@ test "a sign-out that never gets through is reported, and the adult chooses agai
     bo.click("Jo Reed")
     wait(2s)
     expect trip.handovers() == ["Bo signed Ava out to Jo Reed"]
+  })
+}
+
+test "sign-outs that fail after their forms were closed are each reported by name" {
+  play(() => {
+    trip = zoo_at_the_gate()
+    bo = press_sam_with_no_signal(trip)
+    for press in ["Close", "Sign out Ben", "Go home alone", "Close"] { bo.click(press) }
+    expect bo.texts(css(".my-pupils [role=status]"))
+      == ["Signing Ava out to Sam Reed…", "Signing Ben out to go home alone…"]
+    wait(3m)
+    for name in ["Ava", "Ben"] {
+      expect bo.has_text(css("body"), "{name} wasn't signed out.")
+        and can_press(bo, "Sign out {name}")
+    }
+
+    bo.set_network(:ok)
+    for press in ["Sign out Ava", "Jo Reed"] { bo.click(press) }
+    wait(2s)
+    expect trip.handovers() == ["Bo signed Ava out to Jo Reed"]
+    expect not bo.screen().contains("Ava wasn't") and bo.screen().contains("Ben wasn't")
   })
 }
 

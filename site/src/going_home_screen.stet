@@ -1,7 +1,7 @@
 // The screen for the gate: who is still to go home, and who has gone.
 import ../../src/board { Board, PupilCard }
 import ./parts { CallLink, CareNote, PupilLink, WaysHome }
-import ./sign_out_views { DepartureRow, SignOutButton }
+import ./sign_out_views { DepartureRow, SignOutButton, signing_out }
 import ./trip_layout { TripLayout }
 
 view GoingHomeScreen(trip_id: Text) at "/trips/{trip_id}/going-home" in TripLayout {
@@ -60,6 +60,7 @@ view MyPupil(trip_id: Str, pupil: PupilCard, is_counting: Bool) {
       <p><PupilLink trip_id={trip_id} pupil={pupil}/></p>
       <WaysHome pupil={pupil}/>
       <CareNote pupil={pupil}/>
+      if signing_out(pupil) is some(words) { <p class="warning" role="status">{words}</p> }
     </div>
     <SignOutButton trip_id={trip_id} pupil={pupil} is_counting={is_counting}/>
   </li>

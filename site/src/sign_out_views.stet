@@ -1,19 +1,45 @@
 // Signing a pupil out, and taking that back.
+import calls { CallError }
 import icons { Icon }
 import locale
 import widgets/dialog
-import ../../share/collecting
+import ../../share/collecting { Collector }
 import ../../src/board { Departure, PupilCard }
 import ../../src/sign_outs
 import ./parts { CareNote }
+
+// The form may have been closed by the time that this fails, so the message names the pupil. Their
+// next sign-out clears it.
+action sign_out(trip_id: Text, pupil_id: Text, name: Text, collector: Collector) {
+  restart if running for pupil_id
+
+  await Server.sign_outs.sign_out(trip_id, pupil_id, collector) catch error {
+    if error.kind is not :unreachable { fail error }
+    fail CallError { ..error, message: "{name} wasn't signed out. {error.message}" }
+  }
+}
+
+// A sign-out can't be called back once it's pressed. So while one is on its way, this takes the
+// place of the pupil's choices.
+pub fn signing_out(pupil: PupilCard) -> Text? {
+  sent = try Server.sign_outs.sign_out.pending.first_where(it => it.args.pupil_id == pupil.id)
+  way: Text = if sent.args.collector is :person(name) { name } else { "go home alone" }
+  "Signing {pupil.details.name} out to {way}…"
+}
 
 // The dialog goes with this button, so it closes once the pupil has left the adult's group.
 pub view SignOutButton(trip_id: Str, pupil: PupilCard, is_counting: Bool) {
   var is_choosing = false
 
-  <button class="action" aria-label="Sign out {pupil.details.name}" on.click={@is_choosing = true}>
-    <Icon name={icons.log_out}/>"Sign out"
-  </button>
+  if signing_out(pupil) is none {
+    <button
+      class="action"
+      aria-label="Sign out {pupil.details.name}"
+      on.click={@is_choosing = true}
+    >
+      <Icon name={icons.log_out}/>"Sign out"
+    </button>
+  }
   if @is_choosing {
     <SignOutDialog
       trip_id={trip_id}
@@ -34,23 +60,29 @@ view SignOutDialog(trip_id: Str, pupil: PupilCard, is_counting: Bool, on.close) 
     collectors: @collectors,
   )
 
+  live progress = signing_out(pupil)
+
   <dialog.AlertDialog aria-label="Sign a pupil out" on.close={on.close()}>
     <div class="stack signing-out">
       // The focus starts here, so that a long list of choices doesn't scroll the care note away.
       <h2 tabindex="-1" autofocus>"Who is collecting {pupil.details.name}?"</h2>
       <CareNote pupil={pupil}/>
-      if @obstacle is some(why) {
+      if @progress is some(words) {
+        <p class="alert" role="status">{words}</p>
+      } else if @obstacle is some(why) {
         <p class="alert warning">{why}</p>
       } else {
         <div class="collectors">
           for collector in @collectors key collecting.as_typed([collector]) {
-            <button on.click={await Server.sign_outs.sign_out(trip_id, pupil.id, collector)}>
+            <button on.click={sign_out(trip_id, pupil.id, pupil.details.name, collector)}>
               if collector is :person(name) { {name} } else { "Go home alone" }
             </button>
           }
         </div>
       }
-      <button class="ghost end" on.click={on.close()}>"Cancel"</button>
+      <button class="ghost end" on.click={on.close()}>
+        if @progress is none { "Cancel" } else { "Close" }
+      </button>
     </div>
   </dialog.AlertDialog>
 }
