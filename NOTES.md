@@ -22,7 +22,8 @@
 16. On Your account, an adult can change only their own name. That never moves a pupil, or alters what anyone may see or do.
 17. A pasted line never gives its collectors to the child on another line.
 18. A press that has waited on a phone for over a minute never becomes a sighting.
-19. Each kind of person sees and does only this:
+19. Someone else's change never turns a tap into a tick of another child.
+20. Each kind of person sees and does only this:
 
 | Who | Sees | Does |
 |-|-|-|
@@ -50,6 +51,7 @@
 - Pupils are regrouped only by handovers, even before the day. One who was listed with the wrong adult can also be taken off and listed afresh, as a new pupil, and the log shows that.
 - An offer doesn't run out. It stays open until it's accepted, declined or withdrawn, and is marked as overdue after five minutes.
 - Several pupils can be offered at once, and each is accepted or declined separately.
+- For 0.7 seconds after any change moves the boxes on My group, a press on a place that a box has come to or left does nothing, and its adult is told "That changed just as you pressed it, so nothing was done." The time runs to when the finger lands. A change that moves no box stops no press, and a key's press is never stopped.
 - A tick lasts through a handover. Accepting a pupil counts as seeing them, but not as a tick.
 - A pupil was last seen by whoever last ticked them, accepted them or reported seeing them. A tick that was taken back doesn't count.
 - A tick, an acceptance or "I see them now" that's still waiting on the phone a minute after its press is never sent, even if the phone was locked or its clock is wrong. Its adult is told that it wasn't saved, or, if a try had already gone out, that it may not have been, and can press again. Taking a tick back has no such limit.

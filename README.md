@@ -98,6 +98,7 @@ Only staff can set the name on someone else's account. A change that breaks that
 - That each adult's My group screen marks and counts just their own pupils whom the latest roll missed, over random rolls, handovers and sightings (the same file).
 - That no whole reply gives a stranger anything of a trip, or gives a chaperone another group's care note or collectors (src/access.tests).
 - That each of a trip's calls refuses an adult who has been removed, has left or is still waiting, and an organizer's calls refuse one who has been demoted (src/outsiders.tests). That covers the three tries which the access test reports that it couldn't make.
+- That a tap just after someone else's change ticks the pupil who was there, or nobody, over 17 kinds of change, by touch in Chromium (src/moving_boxes.tests).
 - That a press which has waited on a phone for over a minute isn't saved, and that a sooner one is, with the phone's clock an hour fast or slow. Chromium stands in for the locked phone (test/locked_phone.py).
 - Stale screens, lost replies, restarts and crashes, and, on the built server, a roll of 500 pupils, their 3,000 collectors, their sign-outs, and a history of 600 rolls. Four races between two people are each run from 128 seeds, with `--thorough`.
 

@@ -55,6 +55,7 @@ fn ticked(trip: Zoo) -> List<Text> {
 }
 
 test "a tap just after an offer is answered ticks nobody else, and takes no tick back" {
+  set_time_limit(2m)
   play(() => {
     trip = zoo_with_eve()
     trip.bo.send(trip.offer("Ava", trip.cy))
@@ -202,5 +203,15 @@ test "a page that gets shorter while it's scrolled to its foot doesn't put anoth
     tap(bo, kit)
     wait(1s)
     expect ticked(trip).is_empty() and bo.is_visible(nothing_was_done)
+  })
+}
+
+test "a tap works as soon as My group opens" {
+  play(() => {
+    trip = zoo_with_eve()
+    trip.ann.send(Server.rolls.call(trip.id, 1, ""))
+    bo = open_phone(trip)
+    for press in ["Team", "My group 4", "Tick Ben"] { bo.tap(press) }
+    expect ticked(trip) == ["Ben"]
   })
 }

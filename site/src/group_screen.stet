@@ -8,13 +8,22 @@ import ./parts {
 }
 import ./roll_panel { RollPanel }
 import ./seeing
+import ./tap_guard
 import ./trip_layout { TripLayout }
 
 view GroupScreen(trip_id: Text) at "/trips/{trip_id}" in TripLayout {
   live now = await Server.board.current(trip_id)
   live is_counting = @now.roll?.outcome == :open
 
-  <div class="stack column">
+  task guard_taps { tap_guard.listen() }
+
+  task watch_the_boxes {
+    restart on @now
+
+    await tap_guard.note_any_move()
+  }
+
+  <div class="stack column" id="my-group">
     if not @is_counting {
       <DeputyNotice adults={@now.adults} team_link="/trips/{trip_id}/team"/>
     }
@@ -157,7 +166,7 @@ view PupilLine(trip_id: Str, pupil: PupilCard, ended_roll: Int?) {
 view TickBox(trip_id: Str, number: Int, pupil: PupilCard) {
   live sending = seeing.unsent_tick(pupil.id)
 
-  <label class="pupil">
+  <label class="pupil" id="box-{pupil.id}">
     <input
       type="checkbox"
       aria-label="Tick {pupil.details.name}"
