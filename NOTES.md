@@ -2,6 +2,7 @@
 
 ## Open questions
 1. Should the server also refuse a sighting that left the page within its minute, but that the network then held up? The page closes that request when the minute is up, but can't while the phone is locked. Refusing it would need the phone's clock to be matched to the server's, and the ticket says that anything sooner is dated by its arrival. So for now it's saved.
+2. Should a sign-out be taken back for one of two look-alikes who were listed together, such as 'Alia Khan and ‘Alia Khan? Their names now count as the same, so it's refused while the other is on the list, as it already was for the first release's look-alikes. The ticket leaves that finding as it is.
 
 ## Rules that always hold
 1. Every pupil on the list has exactly one responsible adult, who is on the trip.
