@@ -126,8 +126,8 @@ class Phone:
     def open(self, path):
         self.run(f"window.isOld = true; sessionStorage.ahead = {self.hours_fast * 3_600_000}")
         self.send("Page.navigate", url=URL + path)
-        eventually(lambda: self.run("!window.isOld && document.readyState == 'complete'"), f"{path} opens")
-        time.sleep(1)
+        is_open = "!window.isOld && document.readyState == 'complete' && !!document.querySelector('main button')"
+        eventually(lambda: self.run(is_open), f"{path} opens")
 
     def press(self, label):
         control = f"control({json.dumps(label)})"
