@@ -2,14 +2,6 @@
 
 A roll call for school trips, in which every pupil belongs to one adult at a time. An organizer pastes in the register, lets chaperones in by a link, and calls rolls. Each adult ticks their own group on their phone, and a child changes groups only when the next adult sees them and accepts. Everyone sees, as it happens, who is in mid-handover, who hasn't been counted, who saw each child last, and whom to phone. A care note, such as an allergy, follows its child. At the gate, each adult signs their own pupils out, to someone whom an organizer has named or to go home alone.
 
-It needs a connection, and has four other limits:
-- It sends no notifications, so adults have to look at the page to see that a roll has been called, or a pupil offered.
-- A tick, an acceptance or "I see them now" is dated by when it reaches the server, and not by the press. One that's still waiting on the phone after a minute is never saved, and its adult is told. So on a weak signal, a sighting can be up to a minute older than it shows, plus any time that the network takes to deliver it, and can displace one that was made meanwhile.
-- Two adults with the same name are told apart only by the phone numbers on the Team screen. An offer can go to the wrong one, and History doesn't say which of them had a child. Either of them can now change their name on Your account, as by adding an initial.
-- A pupil's rename is taken for a correction, so it doesn't stop a sighting, an offer or a sign-out that's already on its way. If Ann types Eve over Ava just as Cy reports seeing Ava, the history has "Ann renamed Ava to Eve" and then "Cy saw Eve". The same goes for an offer whose form was already open.
-
-[NOTES.md](NOTES.md) has the rules and any open questions.
-
 ## Starting it
 
     stet run --watch     # serves it at http://127.0.0.1:8081, and needs Node 22.15 or later
@@ -18,7 +10,35 @@ It needs a connection, and has four other limits:
 
 Create an account with the code that `stet run` prints in place of a mail, and start a trip. To be a chaperone too, open the link on its Team screen in a private window. A built server starts with no settings, but nobody can join until it has `SMTP`, and `SMTP=log` prints the mail. Once mail is really sent, `ORGANIZERS` has to say who may start trips (Putting it online, below).
 
-A trip needs no admin. The site's admins and staff manage accounts and may start trips of their own, and any admin can demote or disable another. None can take over a trip, so the app asks a trip's only organizer to make another adult one too.
+## Limits
+
+**On the day**
+- The app needs a connection, and sends no notifications. Adults have to look at the page to see that a roll has been called, or a pupil offered.
+- A sighting is dated by when it reaches the server, and not by the press. On a weak signal it can be older than it shows, by up to a minute on the phone plus any time that the network holds it up, and can displace one that was made meanwhile.
+- After a handover, no screen lets a tick's maker take it back. The pupil's new adult can.
+
+**Going home**
+- An open roll stops sign-outs until an organizer ends it.
+- A sign-out can't be taken back while its adult is off the trip.
+- Going home doesn't mark a pupil whom the latest roll missed, though My group and Everyone do.
+- A paste of collectors takes only its first column as the pupil's name. If surnames have a column of their own, they're read as collectors.
+
+**Names**
+- Until a pupil is offered, seen or signed out, or a roll is called, an organizer can type another child's name over theirs, and that child gets their adult, their notes and their collectors. A rename is taken for a correction, so it doesn't stop a sighting, an offer or a sign-out that's already on its way. If Ann types Eve over Ava just as Cy reports seeing Ava, the history has "Cy saw Eve".
+- Two adults with the same name are told apart only by the phone numbers on Team. An offer can go to the wrong one, and History doesn't say which of them had a child. Either can add an initial on Your account.
+- An adult can change their name at any time. If Bo calls himself Cy while he signs Ava out, the line reads "Cy signed Ava out" from then on.
+- Data from an earlier release can have two pupils whose names read the same, and they stay listed. It can also have renames that weren't logged, and the lines before those show the newer name.
+
+**Accounts**
+- Nobody can take over from a trip's only organizer, not even the site's admin, so the app asks them to make another adult one too.
+- A disabled account is still given pupils by "Share out evenly", and still counts as a second organizer.
+
+**Sizes and storage**
+- A trip can have up to 500 pupils, counting those who have gone home. Each can have up to six collectors, counting "alone". A pupil's or a collector's name can have up to 60 characters.
+- There are no quotas, since one could refuse a tick. People are trusted not to fill the server, and a full one refuses even a tick.
+- What's blanked or deleted can stay in the server's files for a day, and stays in any backup.
+
+[NOTES.md](NOTES.md) has the rules.
 
 ## What's proved
 
@@ -71,11 +91,8 @@ The page can send a tick, an acceptance or "I see them now" only through site/sr
 - Apart from that, they end at what the server's functions return, and say nothing of the page, or of a call that panics.
 - They take Stet's store and sign-in on trust, and that a later log entry gets a later id.
 - The rules are about changes. Of the rows that an earlier release saved, a start checks only that each pupil's adult and receiver are on the trip, and that each tick has its roll, which doesn't record that pupil as missed.
-- They know an adult by their account, but the screens show a name, which its owner can change at any time. If Bo calls himself Cy while he signs Ava out, the line reads "Cy signed Ava out" from then on.
-- They know a pupil by an id. That no two on the list have the same name is only tested, and look-alikes whom an earlier release listed stay listed.
-- Until a pupil is offered, seen or signed out, or a roll is called, an organizer can type another child's name over theirs, and that child gets their adult, their notes and their collectors. A rename that an earlier release saved wasn't logged, so the lines before it show the newer name.
-- What's blanked or deleted can stay in the server's files for a day, and stays in any backup.
-- They set no limit on what's saved, and a server that's full refuses even a tick.
+- They know an adult by their account, but the screens show a name, which its owner can change.
+- They know a pupil by an id. That no two on the list have the same name is only tested.
 - Nothing can show that an adult really saw a child, or who really collected one.
 
 ## What's checked as it runs
@@ -119,8 +136,8 @@ For a hosting service, run `stet release --verify --target x86_64-linux-gnu` and
 - HOST=0.0.0.0 serves other machines, and PORT is 8080 by default. HOSTS lists the names that people call it by, separated by commas, such as notes.example.com or a router's nas.lan or nas.fritz.box. The server refuses any other, apart from an address or a local name such as localhost.
 - STET_BEHIND_PROXY=https says that a proxy in front of it handles TLS. With no proxy, as on a local network, set it to `none`. Passwords and cookies then travel unencrypted.
 - DATA is the folder that it saves in, which has to be on a disk that lasts. After the first start, set DATA_THERE=1, so that it won't start empty if that disk is missing. Back it up with `out/backup --from FOLDER --to NEW_FOLDER`, and never with cp.
-- ADMIN_EMAIL and ADMIN_PASSWORD add an admin. Use an address that's yours, since its mail can reset the password. If no admin can sign in, a new address adds another.
+- ADMIN_EMAIL and ADMIN_PASSWORD add an admin. A trip needs none: the site's admins and staff manage accounts, and any admin can demote or disable another. Use an address that's yours, since its mail can reset the password. If no admin can sign in, a new address adds another.
 - ORGANIZERS says who may start trips. It's the word `anyone`, or a comma-separated list of whole addresses and of domains, such as `@school.example, lead@club.example`. A domain matches only itself, and not its subdomains. Case, and spaces around an entry, don't matter, and a malformed entry stops the server from starting. Unset or blank, it means anyone while mail is only printed, and otherwise nobody. The site's staff and admins always may. Everyone else can still create an account, join by a link and be made a trip's organizer, and a change to the setting leaves existing trips as they are. A start saves the setting with the data, so a changed one needs a disk that isn't full.
 - SMTP is the mail relay's HOST:PORT, and SMTP_LOGIN is user:password@HOST if it needs a login. MAIL_FROM is the sender's address, and SITE_URL is where a mail's links lead.
 
-People on a trip are trusted not to fill the server. There are no quotas, since one could refuse a tick, so don't set ORGANIZERS to `anyone` on a server that strangers can reach.
+There are no quotas, so don't set ORGANIZERS to `anyone` on a server that strangers can reach.
