@@ -9,7 +9,7 @@ import ./people
 import ./rolls
 import ./team
 import ./trips { new_trip }
-import ./zoo { Person, Zoo, apply, let_in, zoo_at_the_gate, zoo_trip }
+import ./zoo { Person, Zoo, apply, let_in, zoo_at_the_gate, zoo_trip, zoo_without_pupils }
 import ./pupils { silent_controls }
 
 with scenarios, test_tabs
@@ -82,6 +82,15 @@ test "a name is counted in characters, without the spaces around it" {
 
     di.change_name("\u{a0} {"𠮷".repeat(100)}\u{3000}")
     expect di.name() == "𠮷".repeat(100)
+  })
+}
+
+test "an adult's name keeps the spaces inside it, which a pupil's doesn't" {
+  play(() => {
+    trip = zoo_without_pupils()
+    trip.ann.send(Server.pupils.add(trip.id, "  Eve   Fox ", trip.bo.id))
+    trip.bo.change_name("  Bo   Fox ")
+    expect trip.who_has_whom() == "Eve Fox: Bo   Fox" and trip.bo.name() == "Bo   Fox"
   })
 }
 

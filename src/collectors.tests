@@ -1,3 +1,4 @@
+import test_tabs
 import server/scenarios
 import ./board
 import ./main { play }
@@ -23,6 +24,16 @@ test "a pupil has up to six entries, of up to 60 characters each" {
 test "the form's text reads back as the same entries" (words: [u8; 6]) {
   entries = read_entries(words.map(it => ["alone", "Al One", "Jo: mum", ""][it % 4]).join(","))
   expect read_entries(collecting.as_typed(entries)) == entries
+}
+
+test "an entry that reads like an earlier one, or like alone, is taken for it" with test_tabs {
+  play(() => {
+    trip = zoo_trip()
+    trip.allow("Ava", "Di   O'Hay\u{c}di o\u{2bc}hay\u{2028}AL\u{200b}ONE")
+    expect trip.entries("Ava") == "Di O'Hay\nalone"
+    bo = trip.open(trip.bo, "/pupils/{trip.pupil("Ava").id}")
+    expect bo.is_visible("May go home with Di O'Hay, or alone")
+  })
 }
 
 test "only a real change is logged, without the entries, and under the name that the pupil had" {

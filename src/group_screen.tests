@@ -203,6 +203,24 @@ test "during a roll an offer goes below the boxes, and the newcomer still has to
   })
 }
 
+test "once a roll ends, an offer goes above the pupils, and is all that the tab's title counts" {
+  play(() => {
+    trip = zoo_in_a_roll()
+    trip.bo.send(trip.tick("Ava"))
+    trip.cy.send(trip.offer("Dee", trip.bo))
+    (bo, history) = (trip.open(trip.bo), trip.open(trip.bo, "/history"))
+    expect bo.title() == "(3) Zoo" and history.title() == "(3) Zoo"
+    expect bo.texts(css("h1, .mine strong, .incoming a"))
+      == ["You have 3 pupils 1 coming", "Ava", "Ben", "Cal", "Dee"]
+
+    trip.ann.send(Server.rolls.end_early(trip.id, 1))
+    wait(2s)
+    expect bo.title() == "(1) Zoo" and history.title() == "(1) Zoo"
+    expect bo.texts(css(".mine hgroup > *, .pupil-link"))
+      == ["Dee", "You have 3 pupils", "2 of yours weren't counted.", "Ava", "Ben", "Cal"]
+  })
+}
+
 test "a pupil who has been seen, and offered to someone else, is still their adult's to tick" {
   play(() => {
     trip = zoo_in_a_roll()

@@ -10,7 +10,28 @@ import ./pupils { Reason }
 import ./rolls
 import ./sightings
 import ./team
-import ./zoo { Zoo, zoo_without_pupils }
+import ./zoo { Zoo, zoo_in_a_roll, zoo_without_pupils }
+
+test "a pupil who was missed and one who was listed since are both sought, but only one is marked"
+    with scenarios, test_tabs {
+  play(() => {
+    trip = zoo_in_a_roll()
+    for name in ["Ava", "Ben"] { trip.bo.send(trip.tick(name)) }
+    trip.cy.send(trip.tick("Dee"))
+    trip.ann.send(Server.rolls.end_early(trip.id, 1))
+    trip.ann.send(Server.pupils.add(trip.id, "Eve", trip.bo.id))
+
+    bo = trip.open(trip.bo, "/everyone")
+    expect bo.is_visible("3 of 4 counted") and bo.is_visible("1 listed since, and not yet counted")
+    expect not_yet_counted(bo) == ["Not yet counted 2", "Cal with you", "Eve with you"]
+    expect bo.texts(css(".group .missing, .group .ticked")) == ["Cal"]
+    expect my_group(trip.open(trip.bo))[1..]
+      == ["1 of yours wasn't counted.", "Ava", "Ben", "Cal", "Not counted in roll 1", "Eve"]
+    for name in ["Cal", "Eve"] {
+      expect trip.open(trip.bo, "/pupils/{trip.pupil(name).id}").is_visible("Not counted in roll 1")
+    }
+  })
+}
 
 type Organizer = ann | cy
 

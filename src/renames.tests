@@ -38,6 +38,17 @@ test "a child who is typed over another's name doesn't get their handover or the
   })
 }
 
+test "a pupil can be given another spelling of their own name, but not of another's" {
+  play(() => {
+    trip = zoo_trip()
+    expect rename(trip, "Ava", "AVA") is none
+    expect rename(trip, "Ben", "a\u{200b}va")
+      == "Two pupils would be called a\u{200b}va. Add an initial to tell them apart."
+    expect trip.handovers() == ["Ann renamed Ava to AVA"]
+    expect trip.who_has_whom() == "AVA: Bo, Ben: Bo, Cal: Bo, Dee: Cy"
+  })
+}
+
 test "swapping two names shows in History" with test_tabs {
   play(() => {
     trip = zoo_trip()

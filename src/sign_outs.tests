@@ -7,7 +7,7 @@ import ./pupils { PupilDetails }
 import ./rolls
 import ./sightings
 import ./team
-import ./zoo { zoo_at_the_gate }
+import ./zoo { zoo_at_the_gate, zoo_trip }
 
 with scenarios
 
@@ -186,5 +186,20 @@ test "a pupil can't come back to an adult who has left, or while another has the
     trip.ann.send(trip.take_off(name))
     trip.bo.send(trip.take_back("Ava"))
     expect trip.pupil("Ava").details.care_note == "Inhaler"
+  })
+}
+
+test "a pupil can't come back while a look-alike is listed" {
+  play(() => {
+    trip = zoo_trip()
+    trip.ann.send(Server.pupils.add(trip.id, "Mary-Jo", trip.bo.id))
+    trip.allow("Mary-Jo", "alone")
+    trip.bo.send(trip.sign_out("Mary-Jo", :alone))
+    trip.ann.send(Server.pupils.add(trip.id, "Mary\u{2013}Jo", trip.cy.id))
+    expect trip.bo.refusal(trip.take_back("Mary-Jo"))
+      == "Mary-Jo can't come back while another pupil on the list has that name."
+    trip.ann.send(trip.take_off("Mary\u{2013}Jo"))
+    trip.bo.send(trip.take_back("Mary-Jo"))
+    expect trip.pupil("Mary-Jo").adult.name == "Bo"
   })
 }

@@ -36,6 +36,22 @@ test "an adult's number becomes a link that the others can call" with test_tabs 
   })
 }
 
+test "a pupil has a phone button only if their adult has a number, and is someone else"
+    with test_tabs {
+  play(() => {
+    trip = zoo_trip()
+    _ = trip.bo.client.send(Server.team.set_my_phone(trip.id, Edit.of("07700 900123", "")))
+    (ann, phone) = (trip.open(trip.ann, "/going-home"), "a[href^='tel:']")
+    expect ann.count(css(phone)) == 1 and ann.name_of(css(phone)) == "Call Cy"
+    expect ann.texts(css("li:has({phone}) .pupil-link")) == ["Dee"]
+
+    (ava, dee): (Text, Text) = ("/pupils/{trip.pupil("Ava").id}", "/pupils/{trip.pupil("Dee").id}")
+    expect trip.open(trip.ann, dee).name_of(css(phone)) == "Call Cy"
+    expect trip.open(trip.ann, ava).count(css(phone)) == 0
+    expect trip.open(trip.cy, dee).count(css(phone)) == 0
+  })
+}
+
 test "an adult's number can be read without a mouse" with test_tabs {
   play(() => {
     trip = zoo_without_pupils()
