@@ -1,5 +1,6 @@
 // The screen for the gate: who is still to go home, and who has gone.
 import ../../src/board { Board, PupilCard }
+import ./latest_roll { stage_of }
 import ./parts { CallLink, CareNote, PupilLink, WaysHome }
 import ./sign_out_views { DepartureRow, SignOutButton, signing_out }
 import ./trip_layout { TripLayout }
@@ -19,7 +20,7 @@ view GoingHomeScreen(trip_id: Text) at "/trips/{trip_id}/going-home" in TripLayo
         <h2>"My pupils"</h2>
         <ul class="list">
           for pupil in @mine {
-            <MyPupil trip_id={trip_id} pupil={pupil} is_counting={@now.roll?.outcome == :open}/>
+            <MyPupil trip_id={trip_id} pupil={pupil} is_counting={stage_of(@now).is_counting()}/>
           }
         </ul>
       </section>

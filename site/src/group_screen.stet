@@ -3,6 +3,7 @@ import avatar { Avatar }
 import icons { Icon }
 import ../../src/board { Board, PupilCard }
 import ./handover_views { IncomingCard, OfferDialog, OutgoingNote }
+import ./latest_roll { Stage, Standing, stage_of }
 import ./parts {
   CareNote, DeputyNotice, GoingHomeLink, LastSeen, PupilLink, is_coming_to_me, name_or_you,
 }
@@ -13,7 +14,7 @@ import ./trip_layout { TripLayout }
 
 view GroupScreen(trip_id: Text) at "/trips/{trip_id}" in TripLayout {
   live now = await Server.board.current(trip_id)
-  live is_counting = @now.roll?.outcome == :open
+  live stage = stage_of(@now)
 
   task guard_taps { tap_guard.listen() }
 
@@ -24,7 +25,7 @@ view GroupScreen(trip_id: Text) at "/trips/{trip_id}" in TripLayout {
   }
 
   <div class="stack column" id="my-group">
-    if not @is_counting {
+    if not @stage.is_counting() {
       <DeputyNotice adults={@now.adults} team_link="/trips/{trip_id}/team"/>
     }
     if @now.pupils.is_empty() and @now.gone_home.is_empty() and @now.is_organizer {
@@ -33,9 +34,9 @@ view GroupScreen(trip_id: Text) at "/trips/{trip_id}" in TripLayout {
       <RollPanel trip_id={trip_id} now={@now}/>
 
       // During a roll, an offer mustn't push a different pupil's box under someone's thumb.
-      if not @is_counting { <Arrivals trip_id={trip_id} now={@now}/> }
+      if not @stage.is_counting() { <Arrivals trip_id={trip_id} now={@now}/> }
       <MyPupils trip_id={trip_id} now={@now}/>
-      if @is_counting { <Arrivals trip_id={trip_id} now={@now}/> }
+      if @stage.is_counting() { <Arrivals trip_id={trip_id} now={@now}/> }
     }
     <GoingHomeLink trip_id={trip_id}/>
   </div>
@@ -74,9 +75,8 @@ view FirstSteps(trip_id: Str) {
 
 view MyPupils(trip_id: Str, now: Board) {
   live mine = now.pupils.filter(pupil => pupil.adult.is_me)
-  live open_roll = if now.roll?.outcome == :open { now.roll?.number } else { none }
-  live ended_roll = if @open_roll is none { now.roll?.number } else { none }
-  live left = @mine.count(pupil => pupil.is_uncounted)
+  live stage = stage_of(now)
+  live left = @mine.count(pupil => @stage.standing(pupil).is_missing())
   live arriving = now.pupils.count(is_coming_to_me)
   var offering: PupilCard? = none
 
@@ -84,15 +84,15 @@ view MyPupils(trip_id: Str, now: Board) {
     <hgroup>
       <h1>
         "You have {@mine.size.with_noun("pupil", "pupils")}"
-        if @open_roll is not none and @arriving > 0 {
+        if @stage.is_counting() and @arriving > 0 {
           " " <a class="badge warning" href="#arrivals">"{@arriving} coming"</a>
         }
       </h1>
       if @mine.is_empty() {
         <p>"If someone hands you a pupil, they'll appear here for you to accept."</p>
-      } else if @open_roll is not none and @left > 0 {
+      } else if @stage.is_counting() and @left > 0 {
         <p class="danger">"{@left} left. Tick each as you see them."</p>
-      } else if @open_roll is not none {
+      } else if @stage.is_counting() {
         <p class="success">"All of yours are counted."</p>
       } else if @left == 1 {
         <p class="danger">"1 of yours wasn't counted."</p>
@@ -102,13 +102,7 @@ view MyPupils(trip_id: Str, now: Board) {
     </hgroup>
     <ul>
       for pupil in @mine {
-        <PupilRow
-          trip_id={trip_id}
-          pupil={pupil}
-          open_roll={@open_roll}
-          ended_roll={@ended_roll}
-          on.hand_over={@offering = pupil}
-        />
+        <PupilRow trip_id={trip_id} pupil={pupil} stage={@stage} on.hand_over={@offering = pupil}/>
       }
     </ul>
   </section>
@@ -123,13 +117,15 @@ view MyPupils(trip_id: Str, now: Board) {
   }
 }
 
-view PupilRow(trip_id: Str, pupil: PupilCard, open_roll: Int?, ended_roll: Int?, on.hand_over) {
-  <li class.ticked={open_roll is not none and not pupil.is_uncounted}>
+view PupilRow(trip_id: Str, pupil: PupilCard, stage: Stage, on.hand_over) {
+  live standing = stage.standing(pupil)
+
+  <li class.ticked={stage.is_counting() and @standing.is_ticked()}>
     <div class="line">
-      if open_roll is some(number) {
-        <TickBox trip_id={trip_id} number={number} pupil={pupil}/>
+      if stage is :counting(number) {
+        <TickBox trip_id={trip_id} number={number} pupil={pupil} standing={@standing}/>
       } else {
-        <PupilLine trip_id={trip_id} pupil={pupil} ended_roll={ended_roll}/>
+        <PupilLine trip_id={trip_id} pupil={pupil} standing={@standing}/>
       }
       if pupil.handover is none {
         <button
@@ -148,12 +144,12 @@ view PupilRow(trip_id: Str, pupil: PupilCard, open_roll: Int?, ended_roll: Int?,
   </li>
 }
 
-view PupilLine(trip_id: Str, pupil: PupilCard, ended_roll: Int?) {
+view PupilLine(trip_id: Str, pupil: PupilCard, standing: Standing) {
   <div class="pupil">
     <Avatar name={pupil.details.name}/>
     <span class="words">
       <PupilLink trip_id={trip_id} pupil={pupil}/>
-      if pupil.is_uncounted and ended_roll is some(number) {
+      if standing is :missed(number) {
         <span class="danger">"Not counted in roll {number}"</span>
       }
       <small><LastSeen pupil={pupil}/></small>
@@ -163,14 +159,14 @@ view PupilLine(trip_id: Str, pupil: PupilCard, ended_roll: Int?) {
 
 // The box answers at once, so that an adult can go down the line on a weak signal. But nothing
 // turns green or is counted until the server has the tick.
-view TickBox(trip_id: Str, number: Int, pupil: PupilCard) {
+view TickBox(trip_id: Str, number: Int, pupil: PupilCard, standing: Standing) {
   live sending = seeing.unsent_tick(pupil.id)
 
   <label class="pupil" id="box-{pupil.id}">
     <input
       type="checkbox"
       aria-label="Tick {pupil.details.name}"
-      checked={@sending else (pupil.ticked_by is not none)}
+      checked={@sending else standing.is_ticked()}
       on.change={seeing.set_ticked(pupil.id, trip_id, number, checked)}
     />
     <span class="words">
@@ -178,7 +174,7 @@ view TickBox(trip_id: Str, number: Int, pupil: PupilCard) {
       <small>
         if @sending is not none {
           "Sending…"
-        } else if pupil.ticked_by is some(adult) {
+        } else if standing is :ticked(adult) {
           "Ticked by {name_or_you(adult)}"
         } else {
           <LastSeen pupil={pupil}/>

@@ -3,6 +3,7 @@ import avatar { Avatar }
 import icons { Icon }
 import ../../src/board { Board, PupilCard }
 import ../../src/team { Teammate }
+import ./latest_roll { Stage, stage_of }
 import ./parts { CallLink, GoingHomeLink, HandoverAge, LastSeen, PupilLink, name_or_you }
 import ./roll_panel { RollPanel }
 import ./trip_layout { TripLayout }
@@ -25,7 +26,7 @@ view OverviewScreen(trip_id: Text) at "/trips/{trip_id}/everyone" in TripLayout 
           trip_id={trip_id}
           adult={adult}
           pupils={@now.pupils.filter(pupil => pupil.adult.id == adult.id)}
-          is_counting={@now.roll?.outcome == :open}
+          stage={stage_of(@now)}
         />
       }
     </div>
@@ -33,14 +34,15 @@ view OverviewScreen(trip_id: Text) at "/trips/{trip_id}/everyone" in TripLayout 
 }
 
 view Uncounted(trip_id: Str, now: Board) {
-  live pupils = now.pupils.filter(pupil => now.roll is not none and pupil.ticked_by is none)
+  live stage = stage_of(now)
+  live pupils = now.pupils.filter(pupil => @stage.standing(pupil).is_not_yet_counted())
 
   <section class="uncounted">
     <h2>
       "Not yet counted "
       if not @pupils.is_empty() { <span class="badge danger">"{@pupils.size}"</span> }
     </h2>
-    if now.roll is none {
+    if @stage is :uncalled {
       <p class="muted">"Once a roll is called, pupils stay here until they're ticked."</p>
     } else if @pupils.is_empty() and now.roll?.outcome != :incomplete {
       <p class="muted">"Everyone was ticked in the latest roll."</p>
@@ -92,14 +94,14 @@ view InHandover(trip_id: Str, now: Board) {
   </section>
 }
 
-view GroupCard(trip_id: Str, adult: Teammate, pupils: [PupilCard], is_counting: Bool) {
-  live counted = pupils.count(pupil => pupil.ticked_by is not none)
+view GroupCard(trip_id: Str, adult: Teammate, pupils: [PupilCard], stage: Stage) {
+  live counted = pupils.count(pupil => stage.standing(pupil).is_ticked())
 
   <div class="card stack group">
     <div class="row">
       <Avatar name={adult.name}/>
       <h3>{adult.name}</h3>
-      if is_counting and not pupils.is_empty() {
+      if stage.is_counting() and not pupils.is_empty() {
         <span
           class="badge end"
           class.success={@counted == pupils.size}
@@ -113,13 +115,14 @@ view GroupCard(trip_id: Str, adult: Teammate, pupils: [PupilCard], is_counting: 
     </div>
     <div class="names">
       for pupil in pupils {
-        is_ticked = is_counting and pupil.ticked_by is not none
+        standing = stage.standing(pupil)
+        has_check_mark = stage.is_counting() and standing.is_ticked()
         <a
           href="/trips/{trip_id}/pupils/{pupil.id}"
-          class.ticked={is_ticked}
-          class.missing={pupil.is_uncounted}
+          class.ticked={has_check_mark}
+          class.missing={standing.is_missing()}
         >
-          if is_ticked { <Icon name={icons.check}/> }
+          if has_check_mark { <Icon name={icons.check}/> }
           {pupil.details.name}
           if pupil.handover is not none { <Icon name={icons.arrow_right_left}/> }
         </a>

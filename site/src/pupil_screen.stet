@@ -5,6 +5,7 @@ import ../../src/board { Board, PupilCard }
 import ../../src/history
 import ./handover_views { IncomingCard, OfferDialog, OutgoingNote }
 import ./history_screen { Timeline }
+import ./latest_roll { stage_of }
 import ./parts { CallLink, CareNote, LastSeen, WaysHome, name_or_you }
 import ./pupil_forms { PupilMenu }
 import ./seeing
@@ -54,6 +55,7 @@ view PupilScreen(
 }
 
 view Whereabouts(trip_id: Str, now: Board, pupil: PupilCard) {
+  live standing = stage_of(now).standing(pupil)
   var offering: PupilCard? = none
 
   <div class="card stack whereabouts">
@@ -64,11 +66,11 @@ view Whereabouts(trip_id: Str, now: Board, pupil: PupilCard) {
     </div>
     <p><Icon name={icons.eye}/><LastSeen pupil={pupil}/></p>
     if now.roll is some(roll) {
-      if pupil.ticked_by is some(adult) {
+      if @standing is :ticked(adult) {
         <p class="success">
           <Icon name={icons.circle_check}/>"Ticked in roll {roll.number} by {name_or_you(adult)}"
         </p>
-      } else {
+      } else if @standing.is_not_yet_counted() {
         <p class="danger"><Icon name={icons.circle_dashed}/>"Not counted in roll {roll.number}"</p>
       }
     }

@@ -2,8 +2,9 @@
 import icons { Icon }
 import widgets/dialog
 import widgets/relative_time { RelativeTime }
-import ../../src/board { Board }
+import ../../src/board { Board, PupilCard }
 import ../../src/rolls { RollSummary }
+import ./latest_roll { Stage, stage_of }
 import ./layout { Field }
 
 pub fn roll_title(roll: RollSummary) -> Text {
@@ -24,7 +25,7 @@ pub view RollBadge(roll: RollSummary) {
 }
 
 pub view RollPanel(trip_id: Str, now: Board) {
-  live is_open = now.roll?.outcome == :open
+  live stage = stage_of(now)
 
   <div class="roll {now.roll?.outcome.name else "uncalled"}">
     <div class="standing">
@@ -34,29 +35,31 @@ pub view RollPanel(trip_id: Str, now: Board) {
           <span>"{roll_title(roll)}, " <RelativeTime at={roll.began} is_past={true}/></span>
         </p>
         <p class="total" role="status">{roll_total(roll)}</p>
-        latecomers = now.pupils.count(pupil => pupil.ticked_by is none and not pupil.is_uncounted)
+        latecomers = now.pupils.count(pupil => @stage.standing(pupil) is :listed_since)
         if latecomers > 0 {
           <p class="danger">"{latecomers} listed since, and not yet counted"</p>
         }
       } else {
         <p>"No roll has been called yet."</p>
       }
-      if @is_open { <Tally now={now}/> }
+      if @stage.is_counting() { <Tally pupils={now.pupils} stage={@stage}/> }
     </div>
-    if now.is_organizer { <RollButtons trip_id={trip_id} latest={now.roll}/> }
+    if now.is_organizer {
+      <RollButtons trip_id={trip_id} latest={now.roll} stage={@stage}/>
+    }
   </div>
 }
 
 // A dot for each pupil, so that one missing child stands out as a bar that's 97% full wouldn't.
-view Tally(now: Board) {
-  live counted = now.pupils.count(pupil => not pupil.is_uncounted)
+view Tally(pupils: [PupilCard], stage: Stage) {
+  live counted = pupils.count(pupil => stage.standing(pupil).is_ticked())
 
   <div class="tally" aria-hidden="true">
-    for place in 0..now.pupils.size { <i class.counted={place < @counted}></i> }
+    for place in 0..pupils.size { <i class.counted={place < @counted}></i> }
   </div>
 }
 
-view RollButtons(trip_id: Str, latest: RollSummary?) {
+view RollButtons(trip_id: Str, latest: RollSummary?, stage: Stage) {
   // The number is fixed as the dialog opens, so that it can't wipe out a roll that's called
   // meanwhile.
   var calling: Int? = none
@@ -64,7 +67,7 @@ view RollButtons(trip_id: Str, latest: RollSummary?) {
   fn start_calling() { @calling = (latest?.number else 0) + 1 }
 
   <div class="row">
-    if latest is some(roll) and roll.outcome is :open {
+    if stage.is_counting() and latest is some(roll) {
       if roll.uncounted.is_empty() {
         <button class="primary" on.click={await Server.rolls.complete(trip_id, roll.number)}>
           <Icon name={icons.check_check}/>"Complete the roll"
@@ -83,7 +86,7 @@ view RollButtons(trip_id: Str, latest: RollSummary?) {
     <CallRollDialog
       trip_id={trip_id}
       number={number}
-      ends_another={latest?.outcome == :open}
+      ends_another={stage.is_counting()}
       on.close={@calling = none}
     />
   }

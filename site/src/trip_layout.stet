@@ -3,6 +3,7 @@ import icons { Icon }
 import router
 import ../../src/board { Board }
 import ../../src/trips
+import ./latest_roll { stage_of }
 import ./layout { Layout }
 import ./parts { is_coming_to_me }
 
@@ -46,9 +47,9 @@ pub view TripLayout(trip_id: Text, children: view()) at "/trips/{trip_id}" in La
 
 // The pupils that this adult has to tick or to accept, which shows on every screen.
 fn waiting_for_me(now: Board) -> Int {
-  is_counting = now.roll?.outcome == :open
+  stage = stage_of(now)
   now.pupils.count(pupil => {
-    (is_counting and pupil.adult.is_me and pupil.is_uncounted) or is_coming_to_me(pupil)
+    (pupil.adult.is_me and stage.standing(pupil) is :awaited) or is_coming_to_me(pupil)
   })
 }
 
