@@ -1,7 +1,7 @@
 // The screen for the gate: who is still to go home, and who has gone.
 import ../../src/board { Board, PupilCard }
 import ./latest_roll { stage_of }
-import ./parts { CallLink, CareNote, PupilLink, WaysHome }
+import ./parts { CallLinkFor, CareNote, PupilLink, WaysHome }
 import ./sign_out_views { DepartureRow, SignOutButton, signing_out }
 import ./trip_layout { TripLayout }
 
@@ -73,6 +73,6 @@ view OtherPupil(trip_id: Str, now: Board, pupil: PupilCard) {
       <p><PupilLink trip_id={trip_id} pupil={pupil}/>" with {pupil.adult.name}"</p>
       <WaysHome pupil={pupil}/>
     </div>
-    for adult in now.adults if adult.id == pupil.adult.id { <CallLink adult={adult}/> }
+    <CallLinkFor who={pupil.adult} adults={now.adults}/>
   </li>
 }

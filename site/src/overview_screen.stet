@@ -4,7 +4,7 @@ import icons { Icon }
 import ../../src/board { Board, PupilCard }
 import ../../src/team { Teammate }
 import ./latest_roll { Stage, stage_of }
-import ./parts { CallLink, GoingHomeLink, HandoverAge, LastSeen, PupilLink, name_or_you }
+import ./parts { CallLinkFor, GoingHomeLink, HandoverAge, LastSeen, PupilLink, name_or_you }
 import ./roll_panel { RollPanel }
 import ./trip_layout { TripLayout }
 
@@ -54,7 +54,7 @@ view Uncounted(trip_id: Str, now: Board) {
             <p><PupilLink trip_id={trip_id} pupil={pupil}/>" with {name_or_you(pupil.adult)}"</p>
             <small><LastSeen pupil={pupil}/></small>
           </div>
-          for adult in now.adults if adult.id == pupil.adult.id { <CallLink adult={adult}/> }
+          <CallLinkFor who={pupil.adult} adults={now.adults}/>
         </li>
       }
       for absentee in now.absentees {
@@ -87,7 +87,7 @@ view InHandover(trip_id: Str, now: Board) {
             <small><HandoverAge key={handover.id} handover={handover}/></small>
             <small><LastSeen pupil={pupil}/></small>
           </div>
-          for adult in now.adults if adult.id == handover.receiver.id { <CallLink adult={adult}/> }
+          <CallLinkFor who={handover.receiver} adults={now.adults}/>
         </li>
       }
     </ul>

@@ -13,6 +13,13 @@ pub view CallLink(adult: Teammate) {
   }
 }
 
+// The same for an adult whom a pupil's card names, since the card doesn't have their number.
+pub view CallLinkFor(who: Who, adults: [Teammate]) {
+  adult = adults.first_where(it => it.id == who.id) else return
+
+  <CallLink key={adult.id} adult={adult}/>
+}
+
 // This draws nothing unless the viewer is the trip's one organizer, and has someone to promote.
 pub view DeputyNotice(adults: [Teammate], team_link: Href? = none) {
   live organizers = adults.filter(adult => adult.role is :organizer)

@@ -6,7 +6,7 @@ import ../../src/history
 import ./handover_views { IncomingCard, OfferDialog, OutgoingNote }
 import ./history_screen { Timeline }
 import ./latest_roll { stage_of }
-import ./parts { CallLink, CareNote, LastSeen, WaysHome, name_or_you }
+import ./parts { CallLinkFor, CareNote, LastSeen, WaysHome, name_or_you }
 import ./pupil_forms { PupilMenu }
 import ./seeing
 import ./sign_out_views { DepartureRow }
@@ -62,7 +62,7 @@ view Whereabouts(trip_id: Str, now: Board, pupil: PupilCard) {
     <div class="adult">
       <Avatar name={pupil.adult.name}/>
       <h2>"With {name_or_you(pupil.adult)}"</h2>
-      for adult in now.adults if adult.id == pupil.adult.id { <CallLink adult={adult}/> }
+      <CallLinkFor who={pupil.adult} adults={now.adults}/>
     </div>
     <p><Icon name={icons.eye}/><LastSeen pupil={pupil}/></p>
     if now.roll is some(roll) {
