@@ -4,9 +4,9 @@ import unicode
 import server/backend { Password, Session, User }
 import ../share/joining { anyone_may_join }
 import ./account_mail
-import ./pupils { shows_nothing }
 import ./roles { Role }
 import ./state { database, RecordedName, State }
+import ./typed_text { shows_nothing }
 
 pub type UserName = state.UserName
 

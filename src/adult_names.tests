@@ -9,8 +9,9 @@ import ./people
 import ./rolls
 import ./team
 import ./trips { new_trip }
+import ./typed_text { silent_controls }
 import ./zoo { Person, Zoo, apply, let_in, zoo_at_the_gate, zoo_trip, zoo_without_pupils }
-import ./pupils { silent_controls }
+import ./pupils
 
 with scenarios, test_tabs
 

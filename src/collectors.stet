@@ -3,12 +3,13 @@ import calls { Edit }
 import unicode
 import server/backend { Tx, User }
 import server/private_rows { Private }
-import ../share/collecting { Collector, Collectors }
+import ../share/collecting { Collector, CollectorName, Collectors }
 import ./access { Viewer }
 import ./log
-import ./pupils { is_line_break, lines_of, reading_key, shows_nothing, tidy_name }
+import ./pupils
 import ./rules
 import ./state { Profile, PupilName, State }
+import ./typed_text { is_line_break, lines_of, reading_key, shows_nothing, tidy }
 
 // The text has the entries, separated by new lines, commas or tabs.
 export mutation update(
@@ -96,7 +97,7 @@ fn read_paste(text: Str, listed: [(Text, PupilName)]) -> Map<Text, Collectors> {
 fn read_line(line: Str, ids_by_name: Map<Text, List<Text>>, edit found: Map<Text, Collectors>) {
   (name, rest) = unicode.split_prefix_where(line, c => c is not ':' | '\t')
   if rest.is_empty() { fail Mistake { why: "Put a colon after the pupil's name." } }
-  shown = tidy_name(name) else "that"
+  shown = pupils.read_name(name) else "that"
   ids = ids_by_name.get(reading_key(name))
     else fail Mistake { why: "Nobody on the list is called {shown}." }
 
@@ -112,8 +113,8 @@ fn read_line(line: Str, ids_by_name: Map<Text, List<Text>>, edit found: Map<Text
 fn read_entries(typed: Str) -> Collectors {
   var entries = List<Collector>(), seen = Set<Text>()
   for part in unicode.split_where(typed, c => is_line_break(c) or c is ',' | '\t') {
-    if shows_nothing(part) { continue }
-    name = tidy_name(part) else fail Mistake { why: "Keep each entry to 60 characters." }
+    words = tidy(part) else continue
+    name = CollectorName.of(words) else fail Mistake { why: "Keep each entry to 60 characters." }
     key = reading_key(name)
     if seen.add(key) {
       entries.push(if key == "alone" { :alone } else { :person(name) })

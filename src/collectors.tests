@@ -2,7 +2,8 @@ import test_tabs
 import server/scenarios
 import ./board
 import ./main { play }
-import ./pupils { LineEnd, PupilDetails, Spelling, inhaler }
+import ./pupils { PupilDetails, inhaler }
+import ./typed_text { LineEnd, Spelling }
 import ./zoo { Zoo, only_organizers, three_lines, zoo_at_the_gate, zoo_trip }
 
 with scenarios
@@ -159,7 +160,7 @@ test "a line finds its pupil, and an entry is a repeat, however each is written"
 ) {
   // A tab would end the name.
   (one, other) = (first.of_name("E").replace("\t", ""), second.of_name("E").replace("\t", ""))
-  listed = tidy_name(one) else panic("that's a name")
+  listed = pupils.read_name(one) else panic("that's a name")
   expect read_paste("{other}: alone", [("1", listed)]).keys() == ["1"]
   expect read_entries("{one}, {other}") == [:person(listed)]
 }

@@ -1,6 +1,5 @@
 // An organizer's list of pupils.
 import calls { Edit, Seen }
-import unicode
 import server/backend { Tx, User }
 import server/private_rows { Private }
 import ./access { Viewer }
@@ -8,6 +7,7 @@ import ./log
 import ./rules
 import ./state { Note, Profile, Pupil, PupilName, Renaming, State }
 import ./team
+import ./typed_text { lines_of, reading_key, shows_nothing, tidy }
 
 // Every adult's phone is sent the whole list, so it can't be endless.
 const max_pupils = 500
@@ -86,7 +86,7 @@ export mutation update(
 
   // A name that an earlier release accepted mustn't keep a care note from being saved.
   if details.name != saved.name {
-    details.name = tidy_name(details.name) else fail calls.invalid("Enter a name.", field: "name")
+    details.name = read_name(details.name) else fail calls.invalid("Enter a name.", field: "name")
   }
 
   if details.name != saved.name {
@@ -161,51 +161,9 @@ export mutation take_off(
 
 // ## Names
 
-// It's invisible, but unicode.words would take it for a space.
-const byte_order_mark = "\u{feff}"
+pub fn read_name(typed: Str) -> PupilName? { PupilName.of(try tidy(typed)) }
 
-// A tab becomes a space, so first names and surnames can be pasted from two columns.
-pub fn tidy_name(typed: Str) -> PupilName? {
-  if shows_nothing(typed) { return none }
-  PupilName.of(unicode.words(typed.replace(byte_order_mark, "")).join(" "))
-}
-
-pub fn shows_nothing(text: Str) -> Bool {
-  unicode.trim_where(text, c => c.is_space() or is_invisible_mark(c)).is_empty()
-}
-
-fn is_invisible_mark(c: Char) -> Bool {
-  unicode.is_default_ignorable(c) or (unicode.category(c) is :control and not c.is_space())
-}
-
-fn is_apostrophe(c: Char) -> Bool {
-  c is '\'' | '`' | '\u{b4}' | '\u{2bb}' | '\u{2bc}' | '\u{2018}' | '\u{2019}' | '\u{2032}'
-}
-
-fn is_hyphen(c: Char) -> Bool { c is '-' | '\u{2010}'..='\u{2015}' | '\u{2212}' }
-
-// Names that read the same have the same key. The saved name keeps its invisible marks, since some
-// scripts are spelled with them.
-pub fn reading_key(name: Str) -> Text {
-  visible = unicode.split_where(name, is_invisible_mark).join("")
-  var key = unicode.name_key(unicode.words(visible).join(" "))
-  key = unicode.split_where(key, is_apostrophe).join("'")
-  key = unicode.split_where(key, is_hyphen).join("-")
-
-  // name_key doesn't pair Turkish ı with I, or İ with i.
-  key.replace("ı", "i").replace("i\u{307}", "i")
-}
-
-// A word processor's soft line break ends a line too, which `Str.lines` doesn't know.
-pub fn is_line_break(c: Char) -> Bool {
-  c is '\n' | '\u{b}' | '\u{c}' | '\r' | '\u{85}' | '\u{2028}' | '\u{2029}'
-}
-
-pub fn lines_of(text: Str) -> List<Text> {
-  unicode.split_where(text.replace("\r\n", "\n"), is_line_break).map(line => Text(line))
-}
-
-fn read_names(text: Str, room: Int) -> List<PupilName> {
+pub fn read_names(text: Str, room: Int) -> List<PupilName> {
   lines = lines_of(text).filter(line => not shows_nothing(line))
   if lines.is_empty() {
     fail calls.invalid("Enter at least one name.", field: "names")
@@ -216,7 +174,7 @@ fn read_names(text: Str, room: Int) -> List<PupilName> {
   }
 
   lines.map(line => {
-    tidy_name(line) else fail calls.invalid(
+    read_name(line) else fail calls.invalid(
       "“{line.first_bytes(20)}…” is too long. Put each name on a line of its own.",
       field: "names",
     )
@@ -233,7 +191,7 @@ pub fn is_name_in_use(db: State, viewer: Viewer, name: Str) -> Bool {
 }
 
 // If two pupils had the same name, an adult could tick one on seeing the other.
-fn check_distinct(in_use: [PupilName], new_names: [PupilName], field: Str?) {
+pub fn check_distinct(in_use: [PupilName], new_names: [PupilName], field: Str?) {
   var taken = Set.of(in_use.map(name => reading_key(name)))
   for name in new_names {
     if not taken.add(reading_key(name)) {
