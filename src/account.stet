@@ -1,16 +1,11 @@
 // Joining, signing in, and a user's own account.
 import calls { Edit }
-import unicode
 import server/backend { Password, Session, User }
 import ../share/joining { anyone_may_join }
 import ./account_mail
+import ./adult_names { UserName }
 import ./roles { Role }
 import ./state { database, RecordedName, State }
-import ./typed_text { shows_nothing }
-
-pub type UserName = state.UserName
-
-const name_needed = "Enter a name of up to 100 characters."
 
 pub fn name_of(db: State, user_id: Str) -> Text { db.names.get(user_id) else "" }
 
@@ -38,19 +33,10 @@ export mutation change_name(user: User, edit db: State, change: Edit<Text>) -> T
   }
 
   saved = db.names.get(user.id) else panic("every account has a name")
-  name = read_name(change.over(saved)) else fail calls.invalid(name_needed)
+  name = adult_names.read_changed(change.over(saved))
   if not db.original_names.has(user.id) { db.original_names.insert(user.id, saved) }
   db.names.put(user.id, name)
   name
-}
-
-fn read_name(typed: Str) -> UserName? {
-  if shows_nothing(typed) { none } else { UserName.of(unicode.trim(typed)) }
-}
-
-// UserName can't rule this out, since an earlier release may have saved such a name.
-pub fn check_shows_something(name: UserName) {
-  if shows_nothing(name) { fail calls.invalid(name_needed, field: "name") }
 }
 
 export query is_staff(user: User) -> Bool { user.role >= Role.staff.rank() }
@@ -70,7 +56,7 @@ export mutation join(
   safe to repeat
 
   if not anyone_may_join { fail calls.forbidden("You need an invitation to join.") }
-  check_shows_something(name)
+  adult_names.check_new(name)
   account_mail.check_can_send()
   backend.sign_up_with_code(edit session, email, password, code, database, (draft, user) => {
     draft.state.names.insert(user.id, name)

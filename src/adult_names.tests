@@ -2,7 +2,7 @@
 import calls { Edit }
 import test_tabs { BrowserTab, css }
 import server/scenarios { anonymous, kill, start, wait }
-import ./account { UserName, joined, signed_in }
+import ./account { joined, signed_in }
 import ./board
 import ./main { play }
 import ./people

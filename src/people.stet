@@ -8,8 +8,8 @@ import server/backend { After, Staff, Tx }
 import server/members
 import server/password_reset
 import ./account
-import ./account { UserName }
 import ./account_mail
+import ./adult_names { UserName }
 import ./roles
 import ./roles { Role }
 import ./state { database, State }
@@ -53,7 +53,7 @@ export query list(staff: Staff) -> List<Person> {
 // Checking the mail settings needs a port, which a transaction can't use. So this returns `After`,
 // and Invitation's `save` is the transaction.
 export mutation invite(_: Staff, name: UserName, email: Text, role: Role) -> After<Invitation, ()> {
-  account.check_shows_something(name)
+  adult_names.check_new(name)
   account_mail.check_can_send()
   After(Invitation { name, email, role })
 }

@@ -2,6 +2,7 @@
 part of state
 
 // A form shows the message that follows each `where`.
+// adult_names.stet has the whole rule for a new UserName.
 pub type UserName = Text
   where not it.is_blank() and it.char_count() <= 100, "Enter a name of up to 100 characters."
 
