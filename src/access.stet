@@ -126,23 +126,23 @@ pub fn teammate_to_manage(db: State, viewer: Viewer, adult_id: Str) -> Adult {
 // ## Pupils
 
 // Whoever may offer a pupil may also withdraw the offer.
-pub type PupilAction = see | read_care_note | offer | answer | tick | sign_out
+pub type PupilAction = see | read_note_and_collectors | offer | answer | tick | sign_out
 
 table pupil_rules(action: PupilAction, has_them: Bool, is_receiver: Bool, role: TripRole) -> Bool {
-  :see                               | _    | _    | _          => true
-  :read_care_note or :offer or :tick | true | _    | _          => true
-  :sign_out                          | true | _    | _          => true
-  :read_care_note or :answer         | _    | true | _          => true
-  :read_care_note or :offer          | _    | _    | :organizer => true
-  _                                  | _    | _    | _          => false
+  :see                                 | _    | _    | _          => true
+  :offer or :tick or :sign_out         | true | _    | _          => true
+  :read_note_and_collectors            | true | _    | _          => true
+  :read_note_and_collectors or :answer | _    | true | _          => true
+  :read_note_and_collectors or :offer  | _    | _    | :organizer => true
+  _                                    | _    | _    | _          => false
 }
 
 table why_not(action: PupilAction) -> Str {
-  :offer                  => "Only a pupil's own adult or an organizer can do that."
-  :answer                 => "Only the adult who was offered a pupil can answer."
-  :tick                   => "Only a pupil's own adult can tick them."
-  :sign_out               => "Only a pupil's own adult can sign them out."
-  :see or :read_care_note => "You can't see that."
+  :offer                            => "Only a pupil's own adult or an organizer can do that."
+  :answer                           => "Only the adult who was offered a pupil can answer."
+  :tick                             => "Only a pupil's own adult can tick them."
+  :sign_out                         => "Only a pupil's own adult can sign them out."
+  :see or :read_note_and_collectors => "You can't see that."
 }
 
 pub fn Viewer.may(self, action: PupilAction, child: Pupil) -> Bool {
@@ -191,7 +191,7 @@ pub fn renaming(viewer: Viewer, stored: Private<Renaming>) -> Renaming {
   stored.read(viewer.reader) else fail no_such_pupil()
 }
 
-// The care note and the collectors are blank unless the viewer may read the note.
+// The care note and the collectors are blank unless the viewer may read them.
 pub fn profile(db: State, viewer: Viewer, pupil_id: Str) -> Profile {
   claim if succeeds and (result.care_note != "" or not result.collectors.is_empty()) {
     viewer.role is :organizer
@@ -199,9 +199,9 @@ pub fn profile(db: State, viewer: Viewer, pupil_id: Str) -> Profile {
         and (child.adult_id == viewer.id or child.handover?.receiver_id == viewer.id))
   }
 
-  may_read_note = viewer.may(:read_care_note, pupil(db, viewer, pupil_id, :see))
+  may_read_both = viewer.may(:read_note_and_collectors, pupil(db, viewer, pupil_id, :see))
   whole = whole_profile(db, viewer, pupil_id)
-  if may_read_note { whole } else { Profile { ..whole, care_note: "", collectors: [] } }
+  if may_read_both { whole } else { Profile { ..whole, care_note: "", collectors: [] } }
 }
 
 fn whole_profile(db: State, viewer: Viewer, pupil_id: Str) -> Profile {

@@ -182,7 +182,7 @@ fn card_for(db: State, viewer: Viewer, id: Str, pupil: Pupil, roll: RollSummary?
   PupilCard {
     id,
     details: pupils.details_of(db, viewer, id),
-    collectors: if viewer.may(:read_care_note, pupil) {
+    collectors: if viewer.may(:read_note_and_collectors, pupil) {
       access.profile(db, viewer, id).collectors
     } else {
       none

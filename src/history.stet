@@ -110,14 +110,15 @@ fn name_at(db: State, viewer: Viewer, pupil_id: Str, entry_id: Str) -> Text {
 pub data ListedRoll { roll: RollSummary, uncounted_names: List<Text> }
 
 // The newest roll comes first. `older` is what to pass as `newest` for the next page.
-pub data RollPage { rolls: List<ListedRoll>, older: RollNumber? }
+pub data RollPage { rolls: List<ListedRoll>, older: PageStart? }
 
-pub type RollNumber = Int where it >= 1
+// The number of a page's newest roll.
+pub type PageStart = Int where it >= 1
 
 const rolls_per_page = 20
 
 // With no `newest`, the page begins at the latest roll.
-export query roll_page(user: User, db: State, trip_id: Text, newest: RollNumber?) -> RollPage {
+export query roll_page(user: User, db: State, trip_id: Text, newest: PageStart?) -> RollPage {
   // However long the trip has gone on, a phone isn't sent more than this.
   claim if succeeds { result.rolls.size <= 20 }
 
@@ -137,7 +138,7 @@ export query roll_page(user: User, db: State, trip_id: Text, newest: RollNumber?
   first = min(newest else latest, latest)
   RollPage {
     rolls: List.filled_by(min(first, rolls_per_page), i => listed_roll(db, viewer, first - i)),
-    older: RollNumber.of(first - rolls_per_page),
+    older: PageStart.of(first - rolls_per_page),
   }
 }
 

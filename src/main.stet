@@ -23,8 +23,8 @@ import ./state { database }
 // return nothing.
 claim never uses private_rows.read_as except [access.adult, state.State.rules]
 
-// privacy.stet proves that neither of the first two gives a care note away. The third can only be
-// given a pair of names.
+// privacy.stet proves that neither of the first two gives away a care note or collectors. The
+// third can only be given a pair of names.
 claim never uses private_rows.Private.read except [
   access.profile,
   access.pupil_name,

@@ -8,7 +8,7 @@ import ../share/collecting { Collectors }
 import ./access
 import ./state { Note, Profile, PupilName, State }
 
-// A refusal could give a note away too.
+// A refusal could give them away too.
 type Outcome<T> = replied(T) | refused(CallError)
 
 fn outcome<T>(call: fn() -> T fails CallError) -> Outcome<T> {
@@ -28,14 +28,14 @@ fn reads(
 }
 
 // This doesn't ask access.stet, or a slip there would change the rule along with the code.
-fn may_read_note(db: State, user_id: Str, trip_id: Str, pupil_id: Str) -> Bool {
+fn may_read_note_and_collectors(db: State, user_id: Str, trip_id: Str, pupil_id: Str) -> Bool {
   adult = db.adults.get((trip_id, user_id)) else return false
   pupil = db.pupils.get((trip_id, pupil_id)) else return false
   adult.role is :organizer or pupil.adult_id == user_id or pupil.handover?.receiver_id == user_id
 }
 
 // `hidden` and `asked` are each the id of a trip and of a pupil, and may be the same.
-pub fn care_notes_stay_hidden(
+pub fn note_and_collectors_stay_hidden(
   edit db: State,
   user: User,
   hidden: (Text, Text),
@@ -46,7 +46,7 @@ pub fn care_notes_stay_hidden(
 ) -> ProofOnly<Bool> fails nothing {
   claim result
 
-  if may_read_note(db, user.id, hidden.0, hidden.1) { return proof_only(true) }
+  if may_read_note_and_collectors(db, user.id, hidden.0, hidden.1) { return proof_only(true) }
   db.profiles.put(hidden, Private(hidden.0, profile))
   first = reads(db, user, asked.0, asked.1)
   other = Profile { ..profile, care_note: other_note, collectors: other_collectors }
@@ -55,8 +55,8 @@ pub fn care_notes_stay_hidden(
   proof_only(identical(first, second))
 }
 
-// The claim above would be content if nobody were ever told of an allergy.
-pub fn care_notes_are_given(
+// The claim above would be content if nobody were ever told of an allergy, or who may collect.
+pub fn note_and_collectors_are_given(
   edit db: State,
   user: User,
   key: (Text, Text),
@@ -64,7 +64,7 @@ pub fn care_notes_are_given(
 ) -> ProofOnly<Bool> fails nothing {
   claim result
 
-  if not may_read_note(db, user.id, key.0, key.1) { return proof_only(true) }
+  if not may_read_note_and_collectors(db, user.id, key.0, key.1) { return proof_only(true) }
   db.profiles.put(key, Private(key.0, profile))
   proof_only(reads(db, user, key.0, key.1).0 is :replied(given) and given == profile)
 }

@@ -249,7 +249,8 @@ fn comes_back(before: State, after: State, key: (Text, Text)) -> Bool {
   before.sign_outs.has(key) and not after.sign_outs.has(key)
 }
 
-// The pupil leaves the list, so the rule above also holds this to wait for a roll or a handover.
+// The pupil leaves the list, so `pupils_stay_until_accounted_for` also has a sign-out wait for a
+// roll or a handover to end.
 pub fn sign_outs_are_allowed(before: State, after: State, user_id: Str, now: Moment) -> Bool {
   after.sign_outs.all_changes(before.sign_outs, (key, old_sign_out, new_sign_out) => {
     made = new_sign_out else return true
@@ -296,7 +297,7 @@ pub fn rolls_fix_names(before: State, after: State) -> Bool {
 }
 
 // It would give away their handovers, sightings and sign-outs too.
-pub fn offers_and_sightings_fix_names(before: State, after: State) -> Bool {
+pub fn offers_sightings_and_sign_outs_fix_names(before: State, after: State) -> Bool {
   all_renames(before, after, (trip_id, id) => {
     not before.was_offered_or_seen(trip_id, id) and not before.was_signed_out(trip_id, id)
   })
@@ -427,9 +428,10 @@ pub fn has_happened(before: State, after: State, trip_id: Str, entry: Entry) -> 
   }
 }
 
-// The board reads these entries to say who saw a pupil last, and how one left the list.
-pub fn moves_and_ticks_are_logged(before: State, after: State) -> Bool {
-  moves_are_logged = after.pupils.all_changes(
+// A departure is a removal from the list or a sign-out, and a return is a sign-out taken back. The
+// board reads these entries to say who saw a pupil last, and how one left the list.
+pub fn moves_departures_returns_and_ticks_are_logged(before: State, after: State) -> Bool {
+  whereabouts_are_logged = after.pupils.all_changes(
     before.pupils,
     ((trip_id, id), old_pupil, new_pupil) => {
       was = old_pupil else return not comes_back(before, after, (trip_id, id))
@@ -448,7 +450,7 @@ pub fn moves_and_ticks_are_logged(before: State, after: State) -> Bool {
     not after.trips.has(trip_id) or is_logged(before, after, trip_id, id, it => it == event)
   })
 
-  moves_are_logged and ticks_are_logged
+  whereabouts_are_logged and ticks_are_logged
 }
 
 // Taking a pupil off the list, which removes their entries, has a line of its own.

@@ -215,7 +215,7 @@ pub State is saved_state.Stored {
 
     kept_known_names = tx.keeps_rule(
       "no pupil's name changes once they've been offered, seen or signed out",
-      rules.offers_and_sightings_fix_names(before, after),
+      rules.offers_sightings_and_sign_outs_fix_names(before, after),
     )
     proved require kept_known_names
 
@@ -257,8 +257,8 @@ pub State is saved_state.Stored {
     proved require kept_events
 
     kept_logging = tx.keeps_rule(
-      "each move, tick and removal is logged",
-      rules.moves_and_ticks_are_logged(before, after),
+      "each move, departure, return and tick is logged",
+      rules.moves_departures_returns_and_ticks_are_logged(before, after),
     )
     proved require kept_logging
 

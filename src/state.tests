@@ -460,7 +460,7 @@ test "nothing is logged that didn't happen" {
     == (pupil_id != "nobody")
 }
 
-test "each move, tick and removal is logged" {
+test "each move, departure, return and tick is logged" {
   before = during_a_roll()
   for broken in [
     broken_rule(before, "cy", db => give(edit db, "ben", "cy")),
@@ -474,7 +474,7 @@ test "each move, tick and removal is logged" {
       record(edit db, "cy", "ben", :spotted)
     }),
   ] {
-    expect broken == "each move, tick and removal is logged"
+    expect broken == "each move, departure, return and tick is logged"
   }
 }
 

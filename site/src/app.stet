@@ -22,7 +22,7 @@ import ./trips_screen
 import ./welcome { Welcome }
 
 // No screen sends a sighting except through seeing.stet, which gives each a time limit.
-claim never uses rolls.set_ticked except [seeing.set_ticked, seeing.unsent_tick]
+claim never uses rolls.set_ticked except [seeing.set_ticked, seeing.unsent_tick_or_untick]
 claim never uses handovers.accept except [seeing.accept]
 claim never uses sightings.report except [seeing.report]
 

@@ -24,7 +24,7 @@ view GroupScreen(trip_id: Text) at "/trips/{trip_id}" in TripLayout {
     await tap_guard.note_any_move()
   }
 
-  <div class="stack column" id="my-group">
+  <div class="stack column" id={tap_guard.screen_id}>
     if not @stage.is_counting() {
       <DeputyNotice adults={@now.adults} team_link="/trips/{trip_id}/team"/>
     }
@@ -160,9 +160,9 @@ view PupilLine(trip_id: Str, pupil: PupilCard, standing: Standing) {
 // The box answers at once, so that an adult can go down the line on a weak signal. But nothing
 // turns green or is counted until the server has the tick.
 view TickBox(trip_id: Str, number: Int, pupil: PupilCard, standing: Standing) {
-  live sending = seeing.unsent_tick(pupil.id)
+  live sending = seeing.unsent_tick_or_untick(pupil.id)
 
-  <label class="pupil" id="box-{pupil.id}">
+  <label class="pupil" id={tap_guard.box_id(pupil.id)}>
     <input
       type="checkbox"
       aria-label="Tick {pupil.details.name}"

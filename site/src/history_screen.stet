@@ -1,14 +1,14 @@
 // The trip's rolls, and its handovers.
 import locale
 import router
-import ../../src/history { Line, ListedRoll, RollNumber }
+import ../../src/history { Line, ListedRoll, PageStart }
 import ./roll_panel { RollBadge, roll_title, roll_total }
 import ./trip_layout { TripLayout }
 
 // Each list has its own place in the address, so going back through one leaves the other as it is.
 view HistoryScreen(
   trip_id: Text,
-  roll: RollNumber? = none,
+  roll: PageStart? = none,
   before: Text? = none,
 ) at "/trips/{trip_id}/history" in TripLayout {
   live page = await Server.history.roll_page(trip_id, roll)

@@ -23,7 +23,7 @@ pub action set_ticked(pupil_id: Text, trip_id: Text, number: Int, is_ticked: Boo
 }
 
 // What the pupil's box was last set to, if that's still on its way.
-pub fn unsent_tick(pupil_id: Str) -> Bool? {
+pub fn unsent_tick_or_untick(pupil_id: Str) -> Bool? {
   Server.rolls.set_ticked.pending_for(pupil_id)?.is_ticked
 }
 

@@ -7,6 +7,12 @@ import widgets/toasts
 // How long a thumb may take to notice a move. It's what Stet allows a mouse.
 const reaction_time = 700ms
 
+// My group has to give these ids to its outermost element and to each pupil's box. They're how the
+// boxes are found.
+pub const screen_id = "my-group"
+
+pub fn box_id(pupil_id: Str) -> HtmlName { "box-{pupil_id}" }
+
 // Where a pupil's box is in the window.
 data Spot { id: Text, rect: Rect }
 data Layout { spots: List<Spot>, replaced_at: MonotonicTime }
@@ -17,7 +23,7 @@ var replaced: List<Layout> = []
 // Call this when new data has come, and is about to be drawn.
 pub fn note_any_move() {
   // Nobody was aiming at a screen that's only now opening.
-  if not page.exists("#my-group") { return }
+  if not page.exists("#{screen_id}") { return }
   before = spots()
   await next_draw()
   if spots() != before {
@@ -71,7 +77,7 @@ action tell() {
 
 // Unlike the browser's own measuring, `page.rect` doesn't send every test of a roll to Chromium.
 fn spots() -> List<Spot> {
-  document.query_selector_all("#my-group [id^=box-]").filter_map(label => {
+  document.query_selector_all("#{screen_id} [id^=box-]").filter_map(label => {
     Spot { id: label.id, rect: try page.rect(page.id_selector(label.id)) }
   })
 }
