@@ -57,7 +57,7 @@ test "a care note makes no difference to what another chaperone, a stranger or a
   two_worlds.run(play, worlds => {
     trip = zoo_trip()
     send_dee_home_and_back(trip)
-    trip.ann.send(Server.rolls.call(trip.id, 1, "Gate"))
+    trip.ann.send(trip.call_roll(1, "Gate"))
     trip.bo.send(trip.tick("Ava"))
     trip.bo.send(trip.offer("Ava", trip.ann))
     (ava, outsiders) = (trip.pupil("Ava"), [trip.cy.client, invited("mal").0, signed_in("admin")])
@@ -83,10 +83,10 @@ test "who may collect a pupil makes no difference to what another chaperone or a
   two_worlds.run(play, worlds => {
     trip = zoo_trip()
     send_dee_home_and_back(trip)
-    trip.ann.send(Server.rolls.call(trip.id, 1, "Gate"))
+    trip.ann.send(trip.call_roll(1, "Gate"))
     trip.bo.send(trip.tick("Ava"))
     trip.bo.send(trip.offer("Ava", trip.ann))
-    trip.ann.send(Server.rolls.end_early(trip.id, 1))
+    trip.ann.send(trip.end_roll_early(1))
     (ava, outsiders) = (trip.pupil("Ava"), [trip.cy.client, invited("mal").0])
     _ = worlds.secretly_either(
       owner: trip.ann.client,
@@ -107,14 +107,14 @@ test "an organizer who has been removed can't tell that a roll has been called" 
   set_time_limit(5m)
   two_worlds.run(play, worlds => {
     trip = zoo_without_pupils()
-    trip.ann.send(Server.pupils.add(trip.id, "Ava", trip.bo.id))
+    trip.ann.send(trip.list("Ava", trip.bo))
     trip.ann.send(Server.team.set_role(trip.id, trip.cy.id, :organizer))
     trip.ann.send(Server.team.remove(trip.id, trip.cy.id))
     _ = invited("clerk")  // This gives two_worlds a reset.set_password to copy.
     _ = worlds.secretly(
       owner: trip.ann.client,
       outsiders: [trip.cy.client],
-      () => trip.ann.client.post_call(Server.rolls.call(trip.id, 1, "Gate")),
+      () => trip.ann.client.post_call(trip.call_roll(1, "Gate")),
     )
 
     pry(trip.cy.client, trip.id, trip.pupil("Ava"))
@@ -219,7 +219,7 @@ fn set_up_users(name: Str) -> Customer {
 fn play_a_morning(trip: Zoo, name: Str) {
   trip.ann.send(trip.paste("Ben: alone"))
   trip.bo.send(trip.sign_out("Ben", :alone))
-  trip.ann.send(Server.rolls.call(trip.id, 1, "Gate of {name}"))
+  trip.ann.send(trip.call_roll(1, "Gate of {name}"))
   trip.bo.send(trip.take_back("Ben"))
   trip.cy.send(trip.tick("Dee"))
   for child in ["Ava", "Ben", "Cal"] {
@@ -242,10 +242,10 @@ fn play_a_morning(trip: Zoo, name: Str) {
   trip.ann.send(Server.invitations.turn_away(trip.id, stranger_id))
   _ = trip.ann.client.send(Server.pupils.update(trip.id, ava.id, described))
   trip.ann.send(trip.paste("Ava: Father of {name}, alone"))
-  trip.ann.send(Server.rolls.complete(trip.id, 1))
+  trip.ann.send(trip.complete_roll(1))
   trip.ann.send(taking_off)
   trip.cy.send(signing_out)
-  trip.ann.send(Server.rolls.call(trip.id, 2, "Lunch"))
-  trip.ann.send(Server.rolls.end_early(trip.id, 2))
-  trip.ann.send(Server.rolls.call(trip.id, 3, "Coach"))
+  trip.ann.send(trip.call_roll(2, "Lunch"))
+  trip.ann.send(trip.end_roll_early(2))
+  trip.ann.send(trip.call_roll(3, "Coach"))
 }

@@ -6,12 +6,10 @@ import ./account { joined, signed_in }
 import ./board
 import ./main { play }
 import ./people
-import ./rolls
 import ./team
 import ./trips { new_trip }
 import ./typed_text { silent_controls }
 import ./zoo { Person, Zoo, apply, let_in, zoo_at_the_gate, zoo_trip, zoo_without_pupils }
-import ./pupils
 
 with scenarios, test_tabs
 
@@ -89,7 +87,7 @@ test "a name is counted in characters, without the spaces around it" {
 test "an adult's name keeps the spaces inside it, which a pupil's doesn't" {
   play(() => {
     trip = zoo_without_pupils()
-    trip.ann.send(Server.pupils.add(trip.id, "  Eve   Fox ", trip.bo.id))
+    trip.ann.send(trip.list("  Eve   Fox ", trip.bo))
     trip.bo.change_name("  Bo   Fox ")
     expect trip.who_has_whom() == "Eve Fox: Bo   Fox" and trip.bo.name() == "Bo   Fox"
   })
@@ -146,7 +144,7 @@ test "a name can change during a roll, which goes on as it was" {
   play(() => {
     trip = zoo_trip()
     di = let_di_in(trip)
-    trip.ann.send(Server.rolls.call(trip.id, 1, "Gate"))
+    trip.ann.send(trip.call_roll(1, "Gate"))
     trip.bo.send(trip.tick("Ava"))
     di.change_name("Di Fox")
     expect di.name() == "Di Fox" and trip.roll().outcome is :open
@@ -270,7 +268,7 @@ test "the longest name pushes nothing off its owner's screen, or off anyone else
   play(() => {
     trip = zoo_trip()
     trip.bo.change_name("W".repeat(100))
-    trip.ann.send(Server.rolls.call(trip.id, 1, "Gate"))
+    trip.ann.send(trip.call_roll(1, "Gate"))
     trip.bo.send(trip.tick("Ava"))
     trip.bo.send(trip.offer("Ava", trip.cy))
     trip.cy.send(trip.offer("Dee", trip.bo))
@@ -292,8 +290,8 @@ test "the longest name pushes nothing off its owner's screen, or off anyone else
 fn cys_morning() -> Zoo {
   trip = zoo_at_the_gate()
   trip.ann.send(Server.team.set_role(trip.id, trip.cy.id, :organizer))
-  trip.cy.send(Server.rolls.call(trip.id, 1, "Gate"))
-  trip.cy.send(Server.rolls.end_early(trip.id, 1))
+  trip.cy.send(trip.call_roll(1, "Gate"))
+  trip.cy.send(trip.end_roll_early(1))
   trip.bo.send(trip.offer("Ava", trip.cy))
   trip.cy.send(trip.accept("Ava"))
   trip.cy.send(trip.sign_out("Dee", :alone))
@@ -359,7 +357,7 @@ test "each record keeps the name of its own time, through several changes" {
   play(() => {
     trip = zoo_trip()
     trip.bo.change_name("Bo A")
-    trip.ann.send(Server.pupils.add(trip.id, "Eve", trip.bo.id))
+    trip.ann.send(trip.list("Eve", trip.bo))
     trip.bo.change_name("Bo B")
     trip.ann.send(trip.offer("Eve", trip.ann))
     trip.ann.send(trip.accept("Eve"))

@@ -3,8 +3,6 @@ import server/scenarios { kill, start, wait }
 import ./group_screen { my_group }
 import ./main { play }
 import ./overview_screen { not_yet_counted }
-import ./pupils
-import ./rolls
 import ./sign_outs
 import ./team
 import ./zoo { Zoo, zoo_at_the_gate, zoo_without_pupils }
@@ -53,7 +51,7 @@ test "an adult is told what stands in the way before they choose" {
     trip.bo.send(trip.offer("Ava", trip.cy))
     wait(2s)
     expect bo.is_visible("Ava is in the middle of a handover. Settle that first.")
-    trip.ann.send(Server.rolls.call(trip.id, 1, "Gate"))
+    trip.ann.send(trip.call_roll(1, "Gate"))
     wait(2s)
     expect bo.is_visible("Nobody can be signed out during a roll. End the roll first.")
     expect choices(bo).is_empty()
@@ -119,7 +117,7 @@ test "a pupil whom a roll missed is still named once they've gone home, and when
   play(() => {
     trip = zoo_at_the_gate()
     trip.bo.send(trip.sign_out("Ben", :alone))
-    trip.ann.send(Server.rolls.call(trip.id, 1, "Gate"))
+    trip.ann.send(trip.call_roll(1, "Gate"))
     for name in ["Ava", "Cal"] { trip.bo.send(trip.tick(name)) }
     trip.cy.send(trip.tick("Dee"))
     (ann, bo) = (trip.open(trip.ann, "/everyone"), trip.open(trip.bo))
@@ -127,7 +125,7 @@ test "a pupil whom a roll missed is still named once they've gone home, and when
     wait(2s)
     expect ann.is_visible("3 of 4 counted") and not ann.is_visible("Complete the roll")
 
-    trip.ann.send(Server.rolls.end_early(trip.id, 1))
+    trip.ann.send(trip.end_roll_early(1))
     trip.bo.send(trip.sign_out("Ben", :alone))
     wait(2s)
     expect not_yet_counted(ann)
@@ -146,7 +144,7 @@ test "the count keeps those whose adult has left, and two pupils who had the sam
     trip.cy.send(trip.sign_out("Dee", :person("Pat Fox")))
     trip.cy.send(Server.team.remove(trip.id, trip.cy.id))
     trip.bo.send(trip.sign_out("Ava", :person("Sam Reed")))
-    trip.ann.send(Server.pupils.add(trip.id, "Ava", trip.bo.id))
+    trip.ann.send(trip.list("Ava", trip.bo))
     ann = trip.open(trip.ann, "/going-home")
     expect progress(ann) == "2 of 5 gone home"
     for press in ["Take back Dee's sign-out", "Take it back"] { ann.click(press) }
@@ -186,7 +184,7 @@ test "a trip with no pupils doesn't say that anyone has gone home, and one with 
     ann = trip.open(trip.ann, "/going-home")
     expect ann.texts(css("main h1, main h2, main p"))
       == ["Going home", "No pupils are on the list."]
-    trip.ann.send(Server.pupils.add(trip.id, "Ava", trip.bo.id))
+    trip.ann.send(trip.list("Ava", trip.bo))
     trip.allow("Ava", "alone")
     trip.bo.send(trip.sign_out("Ava", :alone))
     wait(2s)
@@ -199,7 +197,7 @@ test "the largest trip goes home" {
   play(() => {
     trip = zoo_without_pupils()
     names = List.filled_by(500, n => "Pupil {n}")
-    trip.ann.send(Server.pupils.add(trip.id, names.join("\n"), trip.bo.id))
+    trip.ann.send(trip.list(names.join("\n"), trip.bo))
     trip.ann.send(trip.paste(names.map(name => "{name}: A, B, C, D, E, alone").join("\n")))
     for card in trip.board(trip.bo).pupils {
       trip.bo.send(Server.sign_outs.sign_out(trip.id, card.id, :alone))

@@ -2,8 +2,6 @@ import test_tabs { BrowserTab, css }
 import server/scenarios { wait }
 import ./main { play }
 import ./pupils { inhaler }
-import ./rolls
-import ./sightings
 import ./zoo { zoo_in_a_roll, zoo_trip, zoo_without_pupils }
 
 with scenarios, test_tabs
@@ -25,7 +23,7 @@ test "a roll appears on a chaperone's phone, and they tick just their own pupils
       == ["You have 3 pupils", "Ava", "Ben", "Cal"]
     expect bo.is_visible("Inhaler in her bag") and not bo.is_visible("Tick Ava")
 
-    trip.ann.send(Server.rolls.call(trip.id, 1, "Gate"))
+    trip.ann.send(trip.call_roll(1, "Gate"))
     wait(2s)
     bo.click("Tick Ava")
     expect bo.is_visible("2 left. Tick each as you see them.")
@@ -36,7 +34,7 @@ test "a roll appears on a chaperone's phone, and they tick just their own pupils
 
     bo.click("Tick Ben")
     expect bo.texts(css(".mine .ticked strong")) == ["Ava", "Cal"]
-    trip.ann.send(Server.rolls.end_early(trip.id, 1))
+    trip.ann.send(trip.end_roll_early(1))
     wait(2s)
     expect bo.title() == "Zoo" and not bo.is_visible("Tick Ben")
   })
@@ -72,7 +70,7 @@ test "a tick that's overtaken by a new roll isn't counted in it" {
     cy = trip.open(trip.cy)
     cy.set_network(:late_request(1s))
     cy.click("Tick Dee")
-    trip.ann.send(Server.rolls.call(trip.id, 2, "Lunch"))
+    trip.ann.send(trip.call_roll(2, "Lunch"))
     wait(3s)
     expect cy.is_visible("Roll 1 has already ended.") and not cy.is_checked("Tick Dee")
   })
@@ -88,7 +86,7 @@ test "an adult is told which of their own pupils an ended roll missed" {
     trip = zoo_in_a_roll()
     trip.bo.send(trip.tick("Ava"))
     trip.cy.send(trip.tick("Dee"))
-    trip.ann.send(Server.rolls.end_early(trip.id, 1))
+    trip.ann.send(trip.end_roll_early(1))
     (bo, cy, mark) = (trip.open(trip.bo), trip.open(trip.cy), "Not counted in roll 1")
     expect my_group(bo)
       == ["You have 3 pupils", "2 of yours weren't counted.", "Ava", "Ben", mark, "Cal", mark]
@@ -96,13 +94,13 @@ test "an adult is told which of their own pupils an ended roll missed" {
 
     trip.bo.send(trip.offer("Cal", trip.cy))
     trip.cy.send(trip.accept("Cal"))
-    trip.ann.send(Server.pupils.add(trip.id, "Fay", trip.bo.id))
+    trip.ann.send(trip.list("Fay", trip.bo))
     wait(2s)
     expect my_group(bo)
       == ["You have 3 pupils", "1 of yours wasn't counted.", "Ava", "Ben", mark, "Fay"]
     expect my_group(cy) == ["You have 2 pupils", "1 of yours wasn't counted.", "Cal", mark, "Dee"]
 
-    trip.ann.send(Server.rolls.call(trip.id, 2, "Lunch"))
+    trip.ann.send(trip.call_roll(2, "Lunch"))
     wait(2s)
     expect my_group(bo) == ["You have 3 pupils", "3 left. Tick each as you see them."]
     expect my_group(cy) == ["You have 2 pupils", "2 left. Tick each as you see them."]
@@ -213,7 +211,7 @@ test "once a roll ends, an offer goes above the pupils, and is all that the tab'
     expect bo.texts(css("h1, .mine strong, .incoming a"))
       == ["You have 3 pupils 1 coming", "Ava", "Ben", "Cal", "Dee"]
 
-    trip.ann.send(Server.rolls.end_early(trip.id, 1))
+    trip.ann.send(trip.end_roll_early(1))
     wait(2s)
     expect bo.title() == "(1) Zoo" and history.title() == "(1) Zoo"
     expect bo.texts(css(".mine hgroup > *, .pupil-link"))
@@ -225,7 +223,7 @@ test "a pupil who has been seen, and offered to someone else, is still their adu
   play(() => {
     trip = zoo_in_a_roll()
     trip.cy.send(trip.offer("Dee", trip.bo))
-    trip.cy.send(Server.sightings.report(trip.id, trip.pupil("Dee").id))
+    trip.cy.send(trip.report("Dee"))
     cy = trip.open(trip.cy)
     expect cy.is_visible("1 left. Tick each as you see them.") and cy.title() == "(1) Zoo"
     expect not cy.is_checked("Tick Dee")

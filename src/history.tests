@@ -9,12 +9,12 @@ test "each roll is listed as it ended, whatever has happened since" {
   play(() => {
     trip = zoo_in_a_roll()
     for name in ["Ava", "Ben"] { trip.bo.send(trip.tick(name)) }
-    trip.ann.send(Server.rolls.end_early(trip.id, 1))
+    trip.ann.send(trip.end_roll_early(1))
     trip.ann.send(trip.take_off("Dee"))
     wait(1h)
-    trip.ann.send(Server.rolls.call(trip.id, 2, ""))
+    trip.ann.send(trip.call_roll(2))
     for name in ["Ava", "Ben", "Cal"] { trip.bo.send(trip.tick(name)) }
-    trip.ann.send(Server.rolls.call(trip.id, 3, "Coach"))
+    trip.ann.send(trip.call_roll(3, "Coach"))
 
     cy = trip.open(trip.cy, "/history")
     expect cy.texts(css(".rolls .badge")) == ["Counting now", "Complete", "Incomplete"]
@@ -37,7 +37,7 @@ test "every step of a handover is listed, with who took it and when" {
     trip.cy.send(trip.tick("Ava"))
     trip.cy.send(trip.decline("Ben"))
     trip.bo.send(trip.withdraw("Cal"))
-    trip.ann.send(Server.rolls.end_early(trip.id, 1))
+    trip.ann.send(trip.end_roll_early(1))
     trip.ann.send(trip.take_off("Dee"))
 
     bo = trip.open(trip.bo, "/history")
@@ -71,7 +71,7 @@ test "a long history goes on to an older page" {
 }
 
 fn call_rolls(trip: Zoo, first: Int, last: Int) {
-  for number in first..=last { trip.ann.send(Server.rolls.call(trip.id, number, "")) }
+  for number in first..=last { trip.ann.send(trip.call_roll(number)) }
 }
 
 fn expect_rolls(tab: BrowserTab, newest: Int, oldest: Int) {

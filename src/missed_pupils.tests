@@ -7,8 +7,6 @@ import ./group_screen { my_group }
 import ./main { play }
 import ./overview_screen { everyone_was_ticked, not_yet_counted }
 import ./pupils { Reason }
-import ./rolls
-import ./sightings
 import ./team
 import ./zoo { Zoo, zoo_in_a_roll, zoo_without_pupils }
 
@@ -18,8 +16,8 @@ test "a pupil who was missed and one who was listed since are both sought, but o
     trip = zoo_in_a_roll()
     for name in ["Ava", "Ben"] { trip.bo.send(trip.tick(name)) }
     trip.cy.send(trip.tick("Dee"))
-    trip.ann.send(Server.rolls.end_early(trip.id, 1))
-    trip.ann.send(Server.pupils.add(trip.id, "Eve", trip.bo.id))
+    trip.ann.send(trip.end_roll_early(1))
+    trip.ann.send(trip.list("Eve", trip.bo))
 
     bo = trip.open(trip.bo, "/everyone")
     expect bo.is_visible("3 of 4 counted") and bo.is_visible("1 listed since, and not yet counted")
@@ -81,7 +79,7 @@ fn change_list(trip: Zoo, edit records: List<Record>, organizer: Organizer, chil
     person.send(trip.take_off(child.full_name, reason: reason))
     records[at].line = "{child.full_name} wasn't counted. {name} took them off the list: {reason}"
   } else {
-    person.send(Server.pupils.add(trip.id, child.full_name, trip.bo.id))
+    person.send(trip.list(child.full_name, trip.bo))
     records.push(Record { child, standing: :listed_since })
   }
 }
@@ -100,14 +98,14 @@ test "the Everyone screen says just whom the latest roll missed, however the lis
       records.retain(it => it.line is none)
       if records.is_empty() { change_list(trip, edit records, :ann, :zoe) }  // A roll needs one.
 
-      trip.ann.send(Server.rolls.call(trip.id, earlier + 1, ""))
+      trip.ann.send(trip.call_roll(earlier + 1))
       for edit record in records {
         record.standing = if round.is_ticked[Int(record.child)] { :ticked } else { :missed }
         if record.standing is :ticked { trip.bo.send(trip.tick(record.child.full_name)) }
       }
 
       expect_screen_matches(bo, records)
-      trip.ann.send(Server.rolls.end_early(trip.id, earlier + 1))
+      trip.ann.send(trip.end_roll_early(earlier + 1))
       expect_screen_matches(bo, records)
       for (organizer, child) in round.changes {
         change_list(trip, edit records, organizer, child)
@@ -168,10 +166,10 @@ fn Placing.apply(edit self, trip: Zoo, name: Str, press: Press, adult: Int) {
       people[adult].send(trip.accept(name))
       @adult = adult
     }
-    :report => people[adult].send(Server.sightings.report(trip.id, trip.pupil(name).id))
+    :report => people[adult].send(trip.report(name))
     :list_afresh => {
       trip.ann.send(trip.take_off(name))
-      trip.ann.send(Server.pupils.add(trip.id, name, people[adult].id))
+      trip.ann.send(trip.list(name, people[adult]))
       (@adult, @is_missed) = (adult, false)
     }
   }
@@ -184,11 +182,11 @@ test "each adult's screen marks just their own pupils whom the latest roll misse
   play(() => {
     trip = zoo_without_pupils()
     people = [trip.ann, trip.bo, trip.cy]
-    trip.ann.send(Server.pupils.add(trip.id, "ava\nÉmile\nZoe", trip.bo.id))
+    trip.ann.send(trip.list("ava\nÉmile\nZoe", trip.bo))
     var placings = List.filled(3, Placing { adult: Int(Grownup.bo) })
     tabs = people.map(person => trip.open(person))
     for earlier, outing in outings {
-      trip.ann.send(Server.rolls.call(trip.id, earlier + 1, ""))
+      trip.ann.send(trip.call_roll(earlier + 1))
       for at, child in Child.all {
         placings[at].is_missed = not outing.is_ticked[at]
         if outing.is_ticked[at] { people[placings[at].adult].send(trip.tick(child.full_name)) }
@@ -200,7 +198,7 @@ test "each adult's screen marks just their own pupils whom the latest roll misse
           and not tab.screen().contains("n't counted")
       }
 
-      trip.ann.send(Server.rolls.end_early(trip.id, earlier + 1))
+      trip.ann.send(trip.end_roll_early(earlier + 1))
       expect_groups_match(tabs, placings, earlier + 1)
       for (child, press, adult) in outing.presses {
         placings[Int(child)].apply(trip, child.full_name, press, Int(adult))

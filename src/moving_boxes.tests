@@ -3,8 +3,6 @@ import test_tabs { BoundingBox, BrowserTab, css }
 import server/scenarios { wait }
 import ./main { play }
 import ./pupils { inhaler }
-import ./rolls
-import ./sightings
 import ./zoo { Zoo, zoo_trip }
 
 with scenarios, test_tabs
@@ -14,7 +12,7 @@ const nothing_was_done = "That changed just as you pressed it, so nothing was do
 // Bo has Ava, Ben, Cal and Eve.
 fn zoo_with_eve() -> Zoo {
   trip = zoo_trip()
-  trip.ann.send(Server.pupils.add(trip.id, "Eve", trip.bo.id))
+  trip.ann.send(trip.list("Eve", trip.bo))
   trip
 }
 
@@ -59,7 +57,7 @@ test "a tap just after an offer is answered ticks nobody else, and takes no tick
   play(() => {
     trip = zoo_with_eve()
     trip.bo.send(trip.offer("Ava", trip.cy))
-    trip.ann.send(Server.rolls.call(trip.id, 1, ""))
+    trip.ann.send(trip.call_roll(1))
     if each(false, true) { trip.bo.send(trip.tick("Cal")) }
     (bo, earlier) = (open_phone(trip), ticked(trip))
     ben = bo.bounding_box("Tick Ben")
@@ -75,10 +73,10 @@ test "a tap just after an offer is answered ticks nobody else, and takes no tick
 test "a tap just after a pupil is listed ticks nobody, and going quickly down the line then works" {
   play(() => {
     trip = zoo_with_eve()
-    trip.ann.send(Server.rolls.call(trip.id, 1, ""))
+    trip.ann.send(trip.call_roll(1))
     bo = open_phone(trip)
     ben = bo.bounding_box("Tick Ben")
-    show_change(bo, () => trip.ann.send(Server.pupils.add(trip.id, "Abe", trip.bo.id)))
+    show_change(bo, () => trip.ann.send(trip.list("Abe", trip.bo)))
     wait(300ms)
     tap(bo, ben)
     wait(2s)
@@ -131,7 +129,7 @@ fn Change.prepare(self, trip: Zoo) {
     else => {}
   }
 
-  if self is not :roll_called { trip.ann.send(Server.rolls.call(trip.id, 1, "")) }
+  if self is not :roll_called { trip.ann.send(trip.call_roll(1)) }
 }
 
 fn Change.make(self, trip: Zoo) {
@@ -140,24 +138,21 @@ fn Change.make(self, trip: Zoo) {
     :declined => trip.cy.send(trip.decline("Ava"))
     :withdrawn => trip.ann.send(trip.withdraw("Ava"))
     :offered_by_ann => trip.ann.send(trip.offer("Ava", trip.cy))
-    :listed => trip.ann.send(Server.pupils.add(trip.id, "Abe", trip.bo.id))
+    :listed => trip.ann.send(trip.list("Abe", trip.bo))
     :sign_out_taken_back => trip.ann.send(trip.take_back("Ava"))
     :care_note => trip.describe("Ava", inhaler)
     :receiver_renamed => trip.cy.change_name(long_name)
-    :seen_by_a_long_name | :seen_by_cy => {
-      trip.cy.send(Server.sightings.report(trip.id, trip.pupil("Ava").id))
-    }
+    :seen_by_a_long_name | :seen_by_cy => { trip.cy.send(trip.report("Ava")) }
     :class_listed_with_cy => {
       names = List.filled_by(70, n => "Pupil {n}").join("\n")
-      trip.ann.send(Server.pupils.add(trip.id, names, trip.cy.id))
+      trip.ann.send(trip.list(names, trip.cy))
     }
-    :roll_called => trip.ann.send(Server.rolls.call(trip.id, 1, ""))
-    :roll_with_a_long_place =>
-      trip.ann.send(Server.rolls.call(trip.id, 2, "By the gate ".repeat(5)))
-    :roll_ended => trip.ann.send(Server.rolls.end_early(trip.id, 1))
+    :roll_called => trip.ann.send(trip.call_roll(1))
+    :roll_with_a_long_place => trip.ann.send(trip.call_roll(2, "By the gate ".repeat(5)))
+    :roll_ended => trip.ann.send(trip.end_roll_early(1))
     :ticked_by_cy => trip.cy.send(trip.tick("Dee"))
     :offered_to_bo => trip.cy.send(trip.offer("Dee", trip.bo))
-    :listed_with_cy => trip.ann.send(Server.pupils.add(trip.id, "Abe", trip.cy.id))
+    :listed_with_cy => trip.ann.send(trip.list("Abe", trip.cy))
   }
 }
 
@@ -192,9 +187,9 @@ test "whatever someone else changes, a tap ticks the pupil who was there, or say
 test "a page that gets shorter while it's scrolled to its foot doesn't put another box under a thumb" {
   play(() => {
     trip = zoo_with_eve()
-    trip.ann.send(Server.pupils.add(trip.id, "Fay\nGus\nHal\nIda\nJon\nKit\nLou", trip.bo.id))
+    trip.ann.send(trip.list("Fay\nGus\nHal\nIda\nJon\nKit\nLou", trip.bo))
     trip.cy.send(trip.offer("Dee", trip.bo))
-    trip.ann.send(Server.rolls.call(trip.id, 1, ""))
+    trip.ann.send(trip.call_roll(1))
     bo = open_phone(trip)
     bo.scroll_by(css(".mine h1"), 0.0, 2000.0)
     wait(1s)
@@ -209,7 +204,7 @@ test "a page that gets shorter while it's scrolled to its foot doesn't put anoth
 test "a tap works as soon as My group opens" {
   play(() => {
     trip = zoo_with_eve()
-    trip.ann.send(Server.rolls.call(trip.id, 1, ""))
+    trip.ann.send(trip.call_roll(1))
     bo = open_phone(trip)
     for press in ["Team", "My group 4", "Tick Ben"] { bo.tap(press) }
     expect ticked(trip) == ["Ben"]

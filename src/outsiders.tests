@@ -10,7 +10,6 @@ import ./history
 import ./invitations
 import ./main { play }
 import ./pupils { inhaler }
-import ./rolls
 import ./sightings
 import ./team
 import ./trips { TripDetails, new_trip }
@@ -93,13 +92,13 @@ test "only a present organizer runs rolls, or changes the list, the team or the 
     _ = trial.for_organizers(Server.collectors.update(trip.id, ava.id, Edit.of("", "Sam Reed")))
     trial.for_organizers(trip.paste("Ben: alone"))
     trial.for_organizers(trip.take_off("Dee"))
-    trial.for_organizers(Server.rolls.call(trip.id, 1, "Gate"))
+    trial.for_organizers(trip.call_roll(1, "Gate"))
     for name in ["Ava", "Ben", "Cal"] { trip.bo.send(trip.tick(name)) }
     for call in [
-      Server.rolls.complete(trip.id, 1),
-      Server.rolls.call(trip.id, 2, "Lunch"),
-      Server.rolls.end_early(trip.id, 2),
-      Server.pupils.add(trip.id, "Eve", trip.bo.id),
+      trip.complete_roll(1),
+      trip.call_roll(2, "Lunch"),
+      trip.end_roll_early(2),
+      trip.list("Eve", trip.bo),
       Server.invitations.replace_link(trip.id),
       Server.team.set_role(trip.id, trip.cy.id, :organizer),
       Server.team.remove(trip.id, trip.cy.id),
@@ -124,7 +123,7 @@ test "only an adult who is still on the trip sees it, or takes part in the day" 
     trip.allow("Dee", "alone")
     trial.for_adults(trip.cy, trip.sign_out("Dee", :alone))
     trial.for_adults(trip.cy, trip.take_back("Dee"))
-    trip.ann.send(Server.rolls.call(trip.id, 1, "Gate"))
+    trip.ann.send(trip.call_roll(1, "Gate"))
     for is_ticked in [true, false] { trial.for_adults(trip.bo, trip.tick("Ava", is_ticked)) }
     for name in ["Ava", "Ben", "Cal"] { trial.for_adults(trip.bo, trip.offer(name, trip.cy)) }
     trial.for_adults(trip.cy, trip.accept("Ava"))

@@ -1,9 +1,6 @@
 import test_tabs { BrowserTab, css }
 import server/scenarios { wait }
 import ./main { play }
-import ./pupils
-import ./rolls
-import ./sightings
 import ./team
 import ./zoo { Zoo, zoo_in_a_roll, zoo_trip }
 
@@ -18,7 +15,7 @@ test "an organizer calls a roll, watches it come in, and completes it" {
     ann.type("Where are you? (optional)", "Gate")
     ann.click("Start counting")
     trip.bo.send(trip.tick("Ben"))
-    trip.cy.send(Server.sightings.report(trip.id, trip.pupil("Cal").id))
+    trip.cy.send(trip.report("Cal"))
     wait(150s)
 
     expect ann.texts(css(".roll .about > *, .total"))
@@ -39,7 +36,7 @@ test "an organizer calls a roll, watches it come in, and completes it" {
     expect ann.texts(css(".roll .badge, .total")) == ["Complete", "4 of 4 counted"]
 
     // A complete roll mustn't vouch for a child who wasn't in it.
-    trip.ann.send(Server.pupils.add(trip.id, "Eve", trip.cy.id))
+    trip.ann.send(trip.list("Eve", trip.cy))
     wait(2s)
     expect ann.is_visible("1 listed since, and not yet counted")
     expect ann.texts(css(".uncounted li p")) == ["Eve with Cy"]
@@ -113,7 +110,7 @@ test "while ticks come and go, the question on ending a roll says what would be 
     }
 
     // The question was about roll 1, so it mustn't be left to end another.
-    trip.ann.send(Server.rolls.call(trip.id, 2, ""))
+    trip.ann.send(trip.call_roll(2))
     wait(2s)
     expect not ann.is_visible("End as incomplete")
   })
@@ -124,7 +121,7 @@ test "a dialog that was left open can't wipe out a roll that's been called since
     trip = zoo_trip()
     ann = trip.open(trip.ann, "/everyone")
     ann.click("Call a roll")
-    trip.ann.send(Server.rolls.call(trip.id, 1, "Gate"))
+    trip.ann.send(trip.call_roll(1, "Gate"))
     wait(2s)
     ann.click("Start counting")
     expect ann.is_visible("Another roll has just been called.") and trip.roll().number == 1
@@ -173,14 +170,14 @@ pub fn not_yet_counted(tab: BrowserTab) -> List<Text> {
   tab.texts(css(".uncounted h2, .uncounted p"))
 }
 
-fn end_roll_early(trip: Zoo, ticked: [Str]) {
+fn tick_and_end_early(trip: Zoo, ticked: [Str]) {
   for name in ticked { trip.bo.send(trip.tick(name)) }
-  trip.ann.send(Server.rolls.end_early(trip.id, 1))
+  trip.ann.send(trip.end_roll_early(1))
 }
 
 fn zoo_with_dee_off_sick() -> Zoo {
   trip = zoo_in_a_roll()
-  end_roll_early(trip, ticked: ["Ava", "Ben", "Cal"])
+  tick_and_end_early(trip, ticked: ["Ava", "Ben", "Cal"])
   trip.ann.send(trip.take_off("Dee", reason: "Off sick"))
   trip
 }
@@ -189,7 +186,7 @@ test "a pupil whom the roll missed is still named after being taken off the list
   play(() => {
     trip = zoo_in_a_roll()
     (ann, bo) = (trip.open(trip.ann, "/everyone"), trip.open(trip.bo, "/everyone"))
-    end_roll_early(trip, ticked: ["Ava", "Ben", "Cal"])
+    tick_and_end_early(trip, ticked: ["Ava", "Ben", "Cal"])
     trip.ann.send(trip.take_off("Dee", reason: "Off sick"))
     wait(2s)
     for tab in [ann, bo] {
@@ -205,7 +202,7 @@ test "a pupil whom the roll missed is still named after being taken off the list
 test "a pupil who is still being looked for comes first, and alone has a number and a phone" {
   play(() => {
     trip = zoo_in_a_roll()
-    end_roll_early(trip, ticked: ["Ava", "Ben"])
+    tick_and_end_early(trip, ticked: ["Ava", "Ben"])
     trip.ann.send(trip.take_off("Cal", reason: "Dentist"))
     bo = trip.open(trip.bo, "/everyone")
     expect bo.is_visible("2 of 4 counted")
@@ -218,7 +215,7 @@ test "a pupil who is still being looked for comes first, and alone has a number 
 test "those who were taken off are in name order" {
   play(() => {
     trip = zoo_in_a_roll()
-    end_roll_early(trip, ticked: ["Ava", "Ben"])
+    tick_and_end_early(trip, ticked: ["Ava", "Ben"])
     trip.ann.send(trip.take_off("Dee", reason: "Off sick"))
     trip.ann.send(trip.take_off("Cal", reason: "Dentist"))
     expect not_yet_counted(trip.open(trip.bo, "/everyone"))
@@ -230,13 +227,13 @@ test "the line goes when the next roll is called" {
   play(() => {
     trip = zoo_with_dee_off_sick()
     ann = trip.open(trip.ann, "/everyone")
-    trip.ann.send(Server.rolls.call(trip.id, 2, ""))
+    trip.ann.send(trip.call_roll(2))
     wait(2s)
     expect not_yet_counted(ann)
       == ["Not yet counted 3", "Ava with Bo", "Ben with Bo", "Cal with Bo"]
 
     for name in ["Ava", "Ben", "Cal"] { trip.bo.send(trip.tick(name)) }
-    trip.ann.send(Server.rolls.complete(trip.id, 2))
+    trip.ann.send(trip.complete_roll(2))
     wait(2s)
     expect ann.is_visible("3 of 3 counted")
     expect not_yet_counted(ann) == ["Not yet counted", everyone_was_ticked]
@@ -248,9 +245,9 @@ test "a pupil who was ticked, or listed after the roll, gets no line on being ta
     trip = zoo_in_a_roll()
     for name in ["Ava", "Ben", "Cal"] { trip.bo.send(trip.tick(name)) }
     trip.cy.send(trip.tick("Dee"))
-    trip.ann.send(Server.rolls.complete(trip.id, 1))
+    trip.ann.send(trip.complete_roll(1))
     trip.ann.send(trip.take_off("Dee"))
-    trip.ann.send(Server.pupils.add(trip.id, "Eve", trip.cy.id))
+    trip.ann.send(trip.list("Eve", trip.cy))
     trip.ann.send(trip.take_off("Eve"))
     bo = trip.open(trip.bo, "/everyone")
     expect bo.texts(css(".roll .badge, .total")) == ["Complete", "4 of 4 counted"]
@@ -261,7 +258,7 @@ test "a pupil who was ticked, or listed after the roll, gets no line on being ta
 test "a pupil who is listed afresh is looked for, and their line stays" {
   play(() => {
     trip = zoo_with_dee_off_sick()
-    trip.ann.send(Server.pupils.add(trip.id, "Dee", trip.bo.id))
+    trip.ann.send(trip.list("Dee", trip.bo))
     ann = trip.open(trip.ann, "/everyone")
     expect not_yet_counted(ann) == ["Not yet counted 1", "Dee with Bo", dee_is_off_sick]
     expect ann.is_visible("3 of 4 counted")
@@ -272,7 +269,7 @@ test "a pupil who is listed afresh is looked for, and their line stays" {
 test "the line still names an organizer who has left the trip" {
   play(() => {
     trip = zoo_in_a_roll()
-    end_roll_early(trip, ticked: ["Ava", "Ben", "Cal"])
+    tick_and_end_early(trip, ticked: ["Ava", "Ben", "Cal"])
     trip.ann.send(Server.team.set_role(trip.id, trip.cy.id, :organizer))
     trip.cy.send(trip.take_off("Dee", reason: "Going home with me"))
     trip.ann.send(Server.team.remove(trip.id, trip.cy.id))

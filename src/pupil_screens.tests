@@ -2,7 +2,6 @@ import test_tabs { BrowserTab, css }
 import server/scenarios { wait }
 import ./account { joined }
 import ./main { play }
-import ./rolls
 import ./zoo { let_in, three_lines, zoo_at_the_gate, zoo_in_a_roll, zoo_trip, zoo_without_pupils }
 
 with scenarios, test_tabs
@@ -113,7 +112,7 @@ test "a name can be corrected until a roll is called, and the notes can be after
     ann.type("Name", "Benji")
     ann.click("Save")
 
-    trip.ann.send(Server.rolls.call(trip.id, 1, "Gate"))
+    trip.ann.send(trip.call_roll(1, "Gate"))
     wait(2s)
     for press in ["Edit", "Name and notes"] { ann.click(press) }
     ann.type("Name", "Eve")

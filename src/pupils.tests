@@ -2,7 +2,6 @@ import server/rules as callers
 import server/saved_state
 import server/scenarios { kill, main_host, start }
 import ./main { play }
-import ./rolls
 import ./state { database }
 import ./zoo { Zoo, only_organizers, zoo_trip, zoo_without_pupils }
 
@@ -32,9 +31,7 @@ test "a list with a mistake in it adds nobody, and the refusal says what's wrong
       (List.filled_by(497, n => "Pupil {n}").join("\n"), "A trip can have up to 500 pupils."),
     ]
 
-    for (names, message) in mistakes {
-      expect trip.ann.refusal(Server.pupils.add(trip.id, names, none)) == message
-    }
+    for (names, message) in mistakes { expect trip.ann.refusal(trip.share_out(names)) == message }
 
     expect trip.ann.refusal(Server.pupils.add(trip.id, "Eve", "nobody"))
       == "That adult is no longer on the trip."
@@ -45,8 +42,8 @@ test "a list with a mistake in it adds nobody, and the refusal says what's wrong
 test "a pupil who was pasted from a web page can't be listed again by typing their name" {
   play(() => {
     trip = zoo_without_pupils()
-    trip.ann.send(Server.pupils.add(trip.id, "Ava\u{a0}Khan", trip.bo.id))
-    expect trip.ann.refusal(Server.pupils.add(trip.id, "Ava Khan", trip.cy.id))
+    trip.ann.send(trip.list("Ava\u{a0}Khan", trip.bo))
+    expect trip.ann.refusal(trip.list("Ava Khan", trip.cy))
       == "Two pupils would be called Ava Khan. Add an initial to tell them apart."
   })
 }
@@ -62,12 +59,12 @@ test "a name that differs only in its apostrophe, its hyphen or a NUL can't be l
     ]
 
     for (listed, other) in look_alikes {
-      trip.ann.send(Server.pupils.add(trip.id, listed, trip.bo.id))
-      expect trip.ann.refusal(Server.pupils.add(trip.id, other, trip.bo.id))
+      trip.ann.send(trip.list(listed, trip.bo))
+      expect trip.ann.refusal(trip.list(other, trip.bo))
         == "Two pupils would be called {other}. Add an initial to tell them apart."
     }
 
-    trip.ann.send(Server.pupils.add(trip.id, "Mary Jo\nSean OBrien", trip.bo.id))
+    trip.ann.send(trip.list("Mary Jo\nSean OBrien", trip.bo))
     trip.ann.send(trip.paste("\u{2018}Alia Khan: Sam Reed"))
     expect trip.entries("'Alia Khan") == "Sam Reed"
   })
@@ -80,7 +77,7 @@ test "a pasted line that shows nothing is skipped" {
 test "a soft line break between two names lists two pupils" {
   play(() => {
     trip = zoo_without_pupils()
-    trip.ann.send(Server.pupils.add(trip.id, "Eve\u{2029}Fay", trip.bo.id))
+    trip.ann.send(trip.list("Eve\u{2029}Fay", trip.bo))
     expect trip.who_has_whom() == "Eve: Bo, Fay: Bo"
   })
 }
@@ -88,7 +85,7 @@ test "a soft line break between two names lists two pupils" {
 test "sharing out fills the smallest groups first" {
   play(() => {
     trip = zoo_trip()
-    trip.ann.send(Server.pupils.add(trip.id, "Eve\nFin\nGus\nHal\nIda", none))
+    trip.ann.send(trip.share_out("Eve\nFin\nGus\nHal\nIda"))
     expect trip.board(trip.ann).adults.map(it => it.pupil_count) == [3, 3, 3]
   })
 }
@@ -97,7 +94,7 @@ test "a chaperone can't change the list" {
   play(() => {
     trip = zoo_trip()
     ava = trip.pupil("Ava")
-    expect trip.bo.refusal(Server.pupils.add(trip.id, "Eve", trip.bo.id)) == only_organizers
+    expect trip.bo.refusal(trip.list("Eve", trip.bo)) == only_organizers
     expect trip.bo.refusal(trip.take_off("Ava")) == only_organizers
     expect trip.bo.client.send(
       Server.pupils.update(trip.id, ava.id, Edit.of(ava.details, inhaler))
@@ -159,7 +156,7 @@ test "look-alikes whom an earlier release listed are still ticked, handed over a
     trip = zoo_without_pupils()
     names: List<PupilName> = ["'Alia Khan", "\u{2018}Alia Khan"]
     for name in names { list_unchecked(trip, name) }
-    trip.ann.send(Server.rolls.call(trip.id, 1, "Gate"))
+    trip.ann.send(trip.call_roll(1, "Gate"))
     for at, name in names {
       trip.bo.send(trip.tick(name))
       expect trip.roll().counted == at + 1

@@ -5,7 +5,6 @@ import test_tabs { css }
 import server/scenarios
 import ./main { play }
 import ./pupils { PupilDetails, inhaler }
-import ./rolls
 import ./sightings
 import ./state { PupilName }
 import ./zoo { Zoo, zoo_trip, zoo_without_pupils }
@@ -87,7 +86,7 @@ test "a pupil who has been offered or seen keeps their name, but their notes can
     trip = zoo_trip()
     trip.bo.send(trip.offer("Ava", trip.cy))
     trip.bo.send(trip.withdraw("Ava"))
-    trip.cy.send(Server.sightings.report(trip.id, trip.pupil("Ben").id))
+    trip.cy.send(trip.report("Ben"))
     for name in ["Ava", "Ben"] { expect rename(trip, name, "Eve") == has_to_stay(name) }
 
     ava = trip.pupil("Ava").id
@@ -96,7 +95,7 @@ test "a pupil who has been offered or seen keeps their name, but their notes can
     expect trip.pupil("Ava").details == inhaler and trip.history_of(ava) == lines
     expect rename(trip, "Cal", "Callum") is none
 
-    trip.ann.send(Server.rolls.call(trip.id, 1, "Gate"))
+    trip.ann.send(trip.call_roll(1, "Gate"))
     expect rename(trip, "Ava", "Eve")
       == "A roll has been called, so the name has to stay Ava. Add another child as a new pupil."
   })
@@ -136,7 +135,7 @@ type Press = edit_notes | offer | hand_over | report | list_afresh
 data Record { id: Text, name: Text, lines: List<Text>, is_offered_or_seen: Bool = false }
 
 fn listed(trip: Zoo, name: Str) -> Record {
-  trip.ann.send(Server.pupils.add(trip.id, name, trip.bo.id))
+  trip.ann.send(trip.list(name, trip.bo))
   Record { id: trip.pupil(name).id, name, lines: ["Ann listed {name} with Bo"] }
 }
 

@@ -14,9 +14,9 @@ test "a roll can't be completed until the last pupil is ticked, and a restart lo
     for name in ["Ava", "Ben", "Cal", "Ava"] { trip.bo.send(trip.tick(name)) }
     kill()
     start([])
-    expect trip.ann.refusal(Server.rolls.complete(trip.id, 1)) == "1 pupil hasn't been counted yet."
+    expect trip.ann.refusal(trip.complete_roll(1)) == "1 pupil hasn't been counted yet."
     trip.cy.send(trip.tick("Dee"))
-    trip.ann.send(Server.rolls.complete(trip.id, 1))
+    trip.ann.send(trip.complete_roll(1))
     expect trip.roll().outcome is :complete and trip.roll().counted == 4
     expect trip.bo.refusal(trip.tick("Ava", false)) == "Roll 1 has already ended."
   })
@@ -56,11 +56,10 @@ test "a new roll counts everyone afresh, and a late tick for the old one doesn't
     trip = zoo_in_a_roll()
     trip.bo.send(trip.tick("Ava"))
     late_tick = trip.tick("Ben")
-    trip.ann.send(Server.rolls.call(trip.id, 2, "Lunch"))
+    trip.ann.send(trip.call_roll(2, "Lunch"))
     expect trip.bo.refusal(late_tick) == "Roll 1 has already ended."
-    expect trip.ann.refusal(Server.rolls.end_early(trip.id, 1)) == "Roll 1 has already ended."
-    expect trip.ann.refusal(Server.rolls.call(trip.id, 2, "Lunch"))
-      == "Another roll has just been called."
+    expect trip.ann.refusal(trip.end_roll_early(1)) == "Roll 1 has already ended."
+    expect trip.ann.refusal(trip.call_roll(2, "Lunch")) == "Another roll has just been called."
     expect trip.roll().counted == 0 and trip.roll().uncounted.size == 4
   })
 }
@@ -71,10 +70,9 @@ test "a missing pupil can't be struck off to complete a roll, and a latecomer ha
     for name in ["Ava", "Ben", "Cal"] { trip.bo.send(trip.tick(name)) }
     expect trip.ann.refusal(trip.take_off("Dee"))
       .starts_with("Nobody can be taken off the list during a roll.")
-    trip.ann.send(Server.pupils.add(trip.id, "Eve", trip.cy.id))
-    expect trip.ann.refusal(Server.rolls.complete(trip.id, 1))
-      == "2 pupils haven't been counted yet."
-    trip.ann.send(Server.rolls.end_early(trip.id, 1))
+    trip.ann.send(trip.list("Eve", trip.cy))
+    expect trip.ann.refusal(trip.complete_roll(1)) == "2 pupils haven't been counted yet."
+    trip.ann.send(trip.end_roll_early(1))
     trip.ann.send(trip.take_off("Dee"))
     expect trip.roll().outcome is :incomplete and trip.roll().uncounted.size == 2
   })
@@ -96,7 +94,7 @@ test "an ended roll goes on naming the child whom it missed, even if another is 
   play(() => {
     trip = zoo_in_a_roll()
     for name in ["Ava", "Ben", "Cal"] { trip.bo.send(trip.tick(name)) }
-    trip.ann.send(Server.rolls.end_early(trip.id, 1))
+    trip.ann.send(trip.end_roll_early(1))
     trip.describe("Dee", eve) catch refusal { expect refusal.kind is :invalid }
     expect trip.bo.client.send(Server.history.roll_page(trip.id, none)).rolls[0].uncounted_names
       == ["Dee"]
@@ -111,8 +109,7 @@ test "if a tick is taken back just as the roll is completed, only one of the two
     trip = zoo_in_a_roll()
     for name in ["Ava", "Ben", "Cal"] { trip.bo.send(trip.tick(name)) }
     trip.cy.send(trip.tick("Dee"))
-    (rivals, presses) =
-      ([trip.ann, trip.cy], [Server.rolls.complete(trip.id, 1), trip.tick("Dee", false)])
+    (rivals, presses) = ([trip.ann, trip.cy], [trip.complete_roll(1), trip.tick("Dee", false)])
     statuses = simulate(only: [], () => {
       tasks.map_index(2, i => rivals[i].client.post_call(presses[i]).status())
     })
@@ -126,9 +123,9 @@ test "a chaperone can't call or end a roll" {
   play(() => {
     trip = zoo_in_a_roll()
     for press in [
-      Server.rolls.call(trip.id, 2, ""),
-      Server.rolls.complete(trip.id, 1),
-      Server.rolls.end_early(trip.id, 1),
+      trip.call_roll(2),
+      trip.complete_roll(1),
+      trip.end_roll_early(1),
     ] {
       expect trip.bo.refusal(press) == only_organizers
     }
@@ -138,8 +135,7 @@ test "a chaperone can't call or end a roll" {
 test "a roll needs pupils" {
   play(() => {
     trip = zoo_without_pupils()
-    expect trip.ann.refusal(Server.rolls.call(trip.id, 1, ""))
-      == "List some pupils before you call a roll."
+    expect trip.ann.refusal(trip.call_roll(1)) == "List some pupils before you call a roll."
   })
 }
 
@@ -148,7 +144,7 @@ test "rolls and handovers still work once the trip's date has passed" {
     trip = zoo_trip()
     trip.bo.send(trip.offer("Ava", trip.cy))
     wait(16h)
-    trip.ann.send(Server.rolls.call(trip.id, 1, "Back at school"))
+    trip.ann.send(trip.call_roll(1, "Back at school"))
     trip.cy.send(trip.accept("Ava"))
     trip.cy.send(trip.tick("Ava"))
     expect trip.roll().counted == 1

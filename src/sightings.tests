@@ -2,7 +2,6 @@ import test_server
 import test_tabs { css }
 import server/scenarios { wait }
 import ./main { play }
-import ./rolls
 import ./zoo { zoo_in_a_roll }
 
 with scenarios
@@ -16,7 +15,7 @@ test "a pupil was last seen by whoever last ticked, accepted or reported them" {
     expect trip.pupil("Ava").last_seen?.adult.name == "Bo"
     trip.cy.send(trip.accept("Ava"))
     expect trip.pupil("Ava").last_seen?.adult.name == "Cy"
-    trip.ann.send(Server.sightings.report(trip.id, trip.pupil("Ava").id))
+    trip.ann.send(trip.report("Ava"))
     expect trip.pupil("Ava").last_seen?.adult.name == "Ann"
     expect trip.pupil("Ben").last_seen is none
   })
@@ -25,7 +24,7 @@ test "a pupil was last seen by whoever last ticked, accepted or reported them" {
 test "reporting a pupil neither counts them nor moves them" {
   play(() => {
     trip = zoo_in_a_roll()
-    trip.cy.send(Server.sightings.report(trip.id, trip.pupil("Ava").id))
+    trip.cy.send(trip.report("Ava"))
     expect trip.pupil("Ava").is_uncounted and trip.pupil("Ava").adult.name == "Bo"
   })
 }
@@ -36,7 +35,7 @@ test "taking a tick back restores the sighting before it" {
     trip.bo.send(trip.tick("Ava"))
     at_the_gate = trip.pupil("Ava").last_seen
     wait(1h)
-    trip.ann.send(Server.rolls.call(trip.id, 2, "Lunch"))
+    trip.ann.send(trip.call_roll(2, "Lunch"))
     for is_ticked in [true, true, false, false, true] { trip.bo.send(trip.tick("Ava", is_ticked)) }
     expect trip.pupil("Ava").last_seen != at_the_gate
     trip.bo.send(trip.tick("Ava", false))
@@ -48,7 +47,7 @@ test "taking a tick back leaves the sightings that came after it" {
   play(() => {
     trip = zoo_in_a_roll()
     trip.bo.send(trip.tick("Ava"))
-    trip.cy.send(Server.sightings.report(trip.id, trip.pupil("Ava").id))
+    trip.cy.send(trip.report("Ava"))
     trip.bo.send(trip.tick("Ava", false))
     expect trip.pupil("Ava").last_seen?.adult.name == "Cy"
   })

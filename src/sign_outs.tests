@@ -5,7 +5,6 @@ import ./board
 import ./collectors
 import ./pupils { PupilDetails }
 import ./rolls
-import ./sightings
 import ./team
 import ./zoo { zoo_at_the_gate, zoo_trip }
 
@@ -25,11 +24,11 @@ test "a pupil who is signed out leaves the list and later rolls, and every adult
       == ["Bo signed Ben out to go home alone", "Bo signed Ava out to Jo Reed"]
     expect trip.history_of(ava)[0] == "Bo signed Ava out to Jo Reed"
 
-    trip.ann.send(Server.rolls.call(trip.id, 1, "Gate"))
+    trip.ann.send(trip.call_roll(1, "Gate"))
     expect trip.bo.refusal(Server.rolls.set_ticked(ava, trip.id, 1, true)) == not_listed
     trip.bo.send(trip.tick("Cal"))
     trip.cy.send(trip.tick("Dee"))
-    trip.ann.send(Server.rolls.complete(trip.id, 1))
+    trip.ann.send(trip.complete_roll(1))
     expect trip.roll().outcome is :complete and trip.roll().counted == 2
   })
 }
@@ -57,10 +56,10 @@ test "a sign-out is refused for a roll, a handover, no entries and a lost entry,
     trip = zoo_at_the_gate()
     to_lee = trip.sign_out("Cal", :person("Lee Wu"))
     trip.bo.send(trip.offer("Cal", trip.cy))
-    trip.ann.send(Server.rolls.call(trip.id, 1, "Gate"))
+    trip.ann.send(trip.call_roll(1, "Gate"))
     expect trip.ann.refusal(to_lee).starts_with("Only a pupil's own adult")
     expect trip.bo.refusal(to_lee) == during_a_roll
-    trip.ann.send(Server.rolls.end_early(trip.id, 1))
+    trip.ann.send(trip.end_roll_early(1))
     expect trip.bo.refusal(to_lee) == "Cal is in the middle of a handover. Settle that first."
     trip.bo.send(trip.withdraw("Cal"))
     expect trip.bo.refusal(to_lee) == "Nobody is named to collect Cal. Ask an organizer."
@@ -102,9 +101,8 @@ test "a pupil who has gone home counts toward the 500, and one who was taken off
     trip.bo.send(trip.sign_out("Ben", :alone))
     trip.ann.send(trip.take_off("Cal"))
     names = List.filled_by(498, n => "Pupil {n}")
-    expect trip.ann.refusal(Server.pupils.add(trip.id, names.join("\n"), none))
-      == "A trip can have up to 500 pupils."
-    trip.ann.send(Server.pupils.add(trip.id, names[1..].join("\n"), none))
+    expect trip.ann.refusal(trip.share_out(names.join("\n"))) == "A trip can have up to 500 pupils."
+    trip.ann.send(trip.share_out(names[1..].join("\n")))
   })
 }
 
@@ -131,7 +129,7 @@ test "a pupil comes back just as they were, but their name is now fixed" {
 test "neither step changes who saw the pupil last" {
   play(() => {
     trip = zoo_at_the_gate()
-    trip.cy.send(Server.sightings.report(trip.id, trip.pupil("Ben").id))
+    trip.cy.send(trip.report("Ben"))
     seen = trip.pupil("Ben").last_seen
     trip.bo.send(trip.sign_out("Ben", :alone))
     trip.ann.send(trip.take_back("Ben"))
@@ -156,16 +154,16 @@ test "a pupil who comes back during a roll has to be ticked in it" {
   play(() => {
     trip = zoo_at_the_gate()
     trip.bo.send(trip.sign_out("Ben", :alone))
-    trip.ann.send(Server.rolls.call(trip.id, 1, "Gate"))
+    trip.ann.send(trip.call_roll(1, "Gate"))
     for name in ["Ava", "Cal"] { trip.bo.send(trip.tick(name)) }
     trip.cy.send(trip.tick("Dee"))
     expect trip.bo.refusal(trip.sign_out("Ava", :person("Jo Reed"))) == during_a_roll
     expect trip.cy.refusal(trip.take_back("Ben"))
       == "Only the adult who signed a pupil out, or an organizer, can take that back."
     trip.bo.send(trip.take_back("Ben"))
-    expect trip.ann.refusal(Server.rolls.complete(trip.id, 1)) == "1 pupil hasn't been counted yet."
+    expect trip.ann.refusal(trip.complete_roll(1)) == "1 pupil hasn't been counted yet."
     trip.bo.send(trip.tick("Ben"))
-    trip.ann.send(Server.rolls.complete(trip.id, 1))
+    trip.ann.send(trip.complete_roll(1))
   })
 }
 
@@ -179,7 +177,7 @@ test "a pupil can't come back to an adult who has left, or while another has the
 
     trip.bo.send(trip.sign_out("Ava", :person("Sam Reed")))
     name = each("Ava", "AVA")
-    trip.ann.send(Server.pupils.add(trip.id, name, trip.bo.id))
+    trip.ann.send(trip.list(name, trip.bo))
     expect trip.entries(name) == "" and trip.pupil(name).details.care_note == ""
     expect trip.bo.refusal(trip.take_back("Ava"))
       == "Ava can't come back while another pupil on the list has that name."
@@ -192,10 +190,10 @@ test "a pupil can't come back to an adult who has left, or while another has the
 test "a pupil can't come back while a look-alike is listed" {
   play(() => {
     trip = zoo_trip()
-    trip.ann.send(Server.pupils.add(trip.id, "Mary-Jo", trip.bo.id))
+    trip.ann.send(trip.list("Mary-Jo", trip.bo))
     trip.allow("Mary-Jo", "alone")
     trip.bo.send(trip.sign_out("Mary-Jo", :alone))
-    trip.ann.send(Server.pupils.add(trip.id, "Mary\u{2013}Jo", trip.cy.id))
+    trip.ann.send(trip.list("Mary\u{2013}Jo", trip.cy))
     expect trip.bo.refusal(trip.take_back("Mary-Jo"))
       == "Mary-Jo can't come back while another pupil on the list has that name."
     trip.ann.send(trip.take_off("Mary\u{2013}Jo"))

@@ -5,7 +5,6 @@ import server/scenarios { becomes_true, wait }
 import ./account { joined }
 import ./invitations
 import ./main { play }
-import ./rolls
 import ./trips { new_trip }
 import ./zoo { Person, Zoo, let_in, only_organizers, zoo_trip, zoo_without_pupils }
 
@@ -165,13 +164,13 @@ test "a trip's only organizer is asked for a deputy, but not on My group during 
   play(() => {
     trip = zoo_trip()
     expect notices(trip, trip.ann) == "My group, Team" and notices(trip, trip.bo) == ""
-    trip.ann.send(Server.rolls.call(trip.id, 1, "Gate"))
+    trip.ann.send(trip.call_roll(1, "Gate"))
     expect notices(trip, trip.ann) == "Team"
     trip.ann.send(Server.team.set_role(trip.id, trip.bo.id, :organizer))
     expect notices(trip, trip.ann) == "" and notices(trip, trip.bo) == ""
     trip.bo.send(Server.team.set_role(trip.id, trip.ann.id, :chaperone))
     expect notices(trip, trip.ann) == "" and notices(trip, trip.bo) == "Team"
-    trip.bo.send(Server.rolls.end_early(trip.id, 1))
+    trip.bo.send(trip.end_roll_early(1))
     expect notices(trip, trip.bo) == "My group, Team"
   })
 }

@@ -2,7 +2,6 @@ import test_tabs { css }
 import server/scenarios { TestClient }
 import ./account { joined }
 import ./main { play }
-import ./rolls
 import ./zoo { only_organizers, zoo_in_a_roll, zoo_trip }
 
 with scenarios
@@ -57,7 +56,7 @@ test "an organizer renames a trip, and can delete it once its roll has ended" wi
 
     for press in ["Delete trip", "Delete it"] { ann.click(press) }
     expect ann.is_visible("A roll is under way. End it before you delete the trip.")
-    trip.ann.send(Server.rolls.end_early(trip.id, 1))
+    trip.ann.send(trip.end_roll_early(1))
     for press in ["Delete trip", "Delete it"] { ann.click(press) }
     expect ann.texts(css(".coming strong")) == ["Farm"]
     expect trip.bo.client.send(Server.trips.mine()).is_empty()

@@ -8,7 +8,6 @@ import ./account
 import ./board { Who }
 import ./handovers
 import ./main { play }
-import ./pupils
 import ./rolls { Outcome }
 import ./sightings
 import ./sign_outs
@@ -162,9 +161,9 @@ fn call_for(trip: Zoo, who: Grownup, press: Press, child: Child) -> Call {
     :withdraw => Server.handovers.withdraw(trip.id, id, handover_id)
     :tick | :untick => Server.rolls.set_ticked(id, trip.id, number, press is :tick)
     :report => Server.sightings.report(trip.id, id)
-    :call => Server.rolls.call(trip.id, number + 1, "")
-    :complete => Server.rolls.complete(trip.id, number)
-    :end_early => Server.rolls.end_early(trip.id, number)
+    :call => trip.call_roll(number + 1)
+    :complete => trip.complete_roll(number)
+    :end_early => trip.end_roll_early(number)
     :gate(:allow(ways)) => trip.paste("{child.name}: {entries(ways).replace("\n", ", ")}")
     :gate(:sign_out(:sam)) => Server.sign_outs.sign_out(trip.id, id, :person("Sam"))
     :gate(:sign_out(:alone)) => Server.sign_outs.sign_out(trip.id, id, :alone)
@@ -259,9 +258,9 @@ fn grownup(trip: Zoo, shown: Who?) -> Grownup? {
 // Bo has both children, who may go home either way, and the first roll is open.
 fn start_day() -> (Zoo, Model) {
   trip = zoo_without_pupils()
-  trip.ann.send(Server.pupils.add(trip.id, "ava\nben", trip.bo.id))
+  trip.ann.send(trip.list("ava\nben", trip.bo))
   trip.ann.send(trip.paste("ava: Sam, alone\nben: Sam, alone"))
-  trip.ann.send(Server.rolls.call(trip.id, 1, ""))
+  trip.ann.send(trip.call_roll(1))
   (trip, Model { children: List.filled(2, Record { adult: :bo }) })
 }
 

@@ -11,8 +11,9 @@ import ./history
 import ./invitations
 import ./pupils { PupilDetails, Reason }
 import ./rolls { RollSummary }
+import ./sightings
 import ./sign_outs
-import ./state { TripName }
+import ./state { Place, TripName }
 import ./team
 import ./trips { new_trip }
 
@@ -22,15 +23,15 @@ pub data Zoo { id: Text, ann: Person, bo: Person, cy: Person }
 // Bo has Ava, Ben and Cal, and Cy has Dee.
 pub fn zoo_trip(surname: Str = "") -> Zoo {
   trip = zoo_without_pupils(surname: surname)
-  trip.ann.send(Server.pupils.add(trip.id, "Cal\nAva\nBen", trip.bo.id))
-  trip.ann.send(Server.pupils.add(trip.id, "Dee", trip.cy.id))
+  trip.ann.send(trip.list("Cal\nAva\nBen", trip.bo))
+  trip.ann.send(trip.list("Dee", trip.cy))
   trip
 }
 
 // The same, just after Ann has called the first roll.
 pub fn zoo_in_a_roll() -> Zoo {
   trip = zoo_trip()
-  trip.ann.send(Server.rolls.call(trip.id, 1, "Gate"))
+  trip.ann.send(trip.call_roll(1, "Gate"))
   trip
 }
 
@@ -130,6 +131,13 @@ pub fn Zoo.handovers(self) -> List<Text> {
 // ## Calls
 // Each is what a screen would send just now, so one that's kept for later is from a stale screen.
 
+// `names` has one on each line.
+pub fn Zoo.list(self, names: Text, adult: Person) -> ExportCall<()> {
+  Server.pupils.add(@id, names, adult.id)
+}
+
+pub fn Zoo.share_out(self, names: Text) -> ExportCall<()> { Server.pupils.add(@id, names, none) }
+
 pub fn Zoo.take_off(self, name: Str, reason: Reason = "Collected early") -> ExportCall<()> {
   card = @pupil(name)
   Server.pupils.take_off(@id, card.id, Seen.of(card.adult.id), reason)
@@ -155,6 +163,21 @@ pub fn Zoo.withdraw(self, name: Str) -> ExportCall<()> {
 }
 
 fn Zoo.handover_id(self, name: Str) -> Text { @pupil(name).handover?.id else panic("none is open") }
+
+pub fn Zoo.report(self, name: Str) -> ExportCall<()> {
+  Server.sightings.report(@id, @pupil(name).id)
+}
+
+// These three name their roll, as a screen does.
+pub fn Zoo.call_roll(self, number: Int, place: Place = "") -> ExportCall<()> {
+  Server.rolls.call(@id, number, place)
+}
+
+pub fn Zoo.complete_roll(self, number: Int) -> ExportCall<()> { Server.rolls.complete(@id, number) }
+
+pub fn Zoo.end_roll_early(self, number: Int) -> ExportCall<()> {
+  Server.rolls.end_early(@id, number)
+}
 
 pub fn Zoo.tick(self, name: Str, is_ticked: Bool = true) -> ExportCall<()> {
   Server.rolls.set_ticked(@pupil(name).id, @id, @roll().number, is_ticked)
