@@ -9,12 +9,12 @@ import ./handovers
 import ./invitations
 import ./main { play }
 import ./people { invited }
-import ./pupils { PupilDetails, inhaler }
+import ./pupils { PupilDetails }
 import ./rolls
 import ./sign_outs
 import ./team
-import ./trips { new_trip }
-import ./zoo { Person, Zoo, apply, let_in, zoo_trip, zoo_without_pupils }
+import ./trips
+import ./zoo { Person, Zoo, apply, inhaler, let_in, new_trip, zoo_trip, zoo_without_pupils }
 
 // This fails if anyone can see or change a trip that they aren't on, or use what their role doesn't
 // allow. It finds each export by itself. A trip's link is meant to work for whoever has it. It

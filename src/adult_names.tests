@@ -7,9 +7,8 @@ import ./board
 import ./main { play }
 import ./people
 import ./team
-import ./trips { new_trip }
 import ./typed_text { silent_controls }
-import ./zoo { Person, Zoo, apply, let_in, zoo_at_the_gate, zoo_trip, zoo_without_pupils }
+import ./zoo { Person, Zoo, apply, let_in, new_trip, zoo_at_the_gate, zoo_trip, zoo_without_pupils }
 
 with scenarios, test_tabs
 

@@ -2,9 +2,9 @@ import test_tabs
 import server/scenarios
 import ./board
 import ./main { play }
-import ./pupils { PupilDetails, inhaler }
+import ./pupils { PupilDetails }
 import ./typed_text { LineEnd, Spelling }
-import ./zoo { Zoo, only_organizers, three_lines, zoo_at_the_gate, zoo_trip }
+import ./zoo { Zoo, inhaler, only_organizers, three_lines, zoo_at_the_gate, zoo_trip }
 
 with scenarios
 

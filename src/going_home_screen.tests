@@ -1,8 +1,7 @@
 import test_tabs { BrowserTab, css, role }
 import server/scenarios { kill, start, wait }
-import ./group_screen { my_group }
 import ./main { play }
-import ./overview_screen { not_yet_counted }
+import ./screens { my_group, not_yet_counted }
 import ./sign_outs
 import ./team
 import ./zoo { Zoo, zoo_at_the_gate, zoo_without_pupils }

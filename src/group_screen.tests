@@ -1,8 +1,8 @@
-import test_tabs { BrowserTab, css }
+import test_tabs { css }
 import server/scenarios { wait }
 import ./main { play }
-import ./pupils { inhaler }
-import ./zoo { zoo_in_a_roll, zoo_trip, zoo_without_pupils }
+import ./screens { my_group }
+import ./zoo { inhaler, zoo_in_a_roll, zoo_trip, zoo_without_pupils }
 
 with scenarios, test_tabs
 
@@ -74,11 +74,6 @@ test "a tick that's overtaken by a new roll isn't counted in it" {
     wait(3s)
     expect cy.is_visible("Roll 1 has already ended.") and not cy.is_checked("Tick Dee")
   })
-}
-
-// The heading and what's under it, and then each pupil's name and any mark that they have in red.
-pub fn my_group(tab: BrowserTab) -> List<Text> {
-  tab.texts(css(".mine hgroup > *, .mine .pupil-link, .mine li .danger"))
 }
 
 test "an adult is told which of their own pupils an ended roll missed" {

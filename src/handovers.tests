@@ -2,9 +2,8 @@ import sim
 import tasks
 import server/scenarios { kill, start }
 import ./main { play }
-import ./pupils { inhaler }
 import ./team
-import ./zoo { zoo_trip }
+import ./zoo { inhaler, zoo_trip }
 
 with scenarios
 

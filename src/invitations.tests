@@ -2,7 +2,8 @@ import test_tabs { css, open_tab }
 import server/scenarios { becomes_true, wait }
 import ./account { join_by_form, joined }
 import ./main { play }
-import ./trips { new_trip }
+import ./trips
+import ./zoo { new_trip }
 
 with scenarios
 

@@ -3,10 +3,9 @@
 // group screen.
 import test_tabs { BrowserTab, css }
 import server/scenarios { wait }
-import ./group_screen { my_group }
 import ./main { play }
-import ./overview_screen { everyone_was_ticked, not_yet_counted }
 import ./pupils { Reason }
+import ./screens { everyone_was_ticked, my_group, not_yet_counted }
 import ./team
 import ./zoo { Zoo, zoo_in_a_roll, zoo_without_pupils }
 

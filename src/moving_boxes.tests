@@ -2,8 +2,7 @@
 import test_tabs { BoundingBox, BrowserTab, css }
 import server/scenarios { wait }
 import ./main { play }
-import ./pupils { inhaler }
-import ./zoo { Zoo, zoo_trip }
+import ./zoo { Zoo, inhaler, zoo_trip }
 
 with scenarios, test_tabs
 

@@ -9,8 +9,8 @@ import ./pupils
 import ./rolls
 import ./team
 import ./state { State }
-import ./trips { new_trip }
-import ./zoo { let_in }
+import ./trips
+import ./zoo { let_in, new_trip }
 
 const refusal = "This account can't start a trip. To join one, ask its organizer for the link."
 

@@ -9,11 +9,11 @@ import ./collectors
 import ./history
 import ./invitations
 import ./main { play }
-import ./pupils { inhaler }
+import ./pupils
 import ./sightings
 import ./team
-import ./trips { TripDetails, new_trip }
-import ./zoo { Person, Zoo, apply, let_in, only_organizers, zoo_trip }
+import ./trips { TripDetails }
+import ./zoo { Person, Zoo, apply, inhaler, let_in, new_trip, only_organizers, zoo_trip }
 
 with scenarios
 

@@ -1,6 +1,7 @@
-import test_tabs { BrowserTab, css }
+import test_tabs { css }
 import server/scenarios { wait }
 import ./main { play }
+import ./screens { everyone_was_ticked, not_yet_counted }
 import ./team
 import ./zoo { Zoo, zoo_in_a_roll, zoo_trip }
 
@@ -161,14 +162,8 @@ test "the phone beside an uncounted pupil calls their adult, and beside a handov
 
 // ## Pupils who are taken off the list after a roll
 
-pub const everyone_was_ticked = "Everyone was ticked in the latest roll."
 const dee_is_off_sick = "Dee wasn't counted. Ann took them off the list: Off sick"
 const cal_is_at_the_dentist = "Cal wasn't counted. Ann took them off the list: Dentist"
-
-// The heading, with its number, and each sentence below it.
-pub fn not_yet_counted(tab: BrowserTab) -> List<Text> {
-  tab.texts(css(".uncounted h2, .uncounted p"))
-}
 
 fn tick_and_end_early(trip: Zoo, ticked: [Str]) {
   for name in ticked { trip.bo.send(trip.tick(name)) }

@@ -3,15 +3,9 @@ import server/saved_state
 import server/scenarios { kill, main_host, start }
 import ./main { play }
 import ./state { database }
-import ./zoo { Zoo, only_organizers, zoo_trip, zoo_without_pupils }
+import ./zoo { Zoo, inhaler, only_organizers, zoo_trip, zoo_without_pupils }
 
 with scenarios
-
-pub const inhaler = PupilDetails {
-  name: "Ava",
-  description: "Red coat",
-  care_note: "Inhaler in her bag",
-}
 
 test "a pasted list is tidied" {
   expect read_names("  Ava\tKhan \r\n\n\u{a0}\nBen   Ode", room: 2) == ["Ava Khan", "Ben Ode"]

@@ -4,10 +4,10 @@ import tasks
 import test_tabs { css }
 import server/scenarios
 import ./main { play }
-import ./pupils { PupilDetails, inhaler }
+import ./pupils { PupilDetails }
 import ./sightings
 import ./state { PupilName }
-import ./zoo { Zoo, zoo_trip, zoo_without_pupils }
+import ./zoo { Zoo, inhaler, zoo_trip, zoo_without_pupils }
 
 with scenarios
 

@@ -5,8 +5,7 @@ import server/scenarios { becomes_true, wait }
 import ./account { joined }
 import ./invitations
 import ./main { play }
-import ./trips { new_trip }
-import ./zoo { Person, Zoo, let_in, only_organizers, zoo_trip, zoo_without_pupils }
+import ./zoo { Person, Zoo, let_in, new_trip, only_organizers, zoo_trip, zoo_without_pupils }
 
 with scenarios
 

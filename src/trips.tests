@@ -1,15 +1,10 @@
 import test_tabs { css }
-import server/scenarios { TestClient }
+import server/scenarios
 import ./account { joined }
 import ./main { play }
-import ./zoo { only_organizers, zoo_in_a_roll, zoo_trip }
+import ./zoo { new_trip, only_organizers, zoo_in_a_roll, zoo_trip }
 
 with scenarios
-
-pub fn new_trip(organizer: TestClient, name: TripName, day: Str = "2027-03-01") -> Text {
-  date = time.Date.parse(day) else panic("that isn't a date")
-  organizer.send(Server.trips.create(TripDetails { name, date }))
-}
 
 test "whoever starts a trip organizes it, and has to name it" with test_tabs {
   play(() => {

@@ -1,6 +1,7 @@
 // The trip that most scenes start from. Ann organizes it, and Bo and Cy are its chaperones.
 import calls { Edit, ExportCall, Seen }
 import test_tabs { BrowserTab }
+import time
 import server/scenarios { TestClient }
 import ../share/collecting { Collector }
 import ./account { joined }
@@ -15,7 +16,7 @@ import ./sightings
 import ./sign_outs
 import ./state { Place, TripName }
 import ./team
-import ./trips { new_trip }
+import ./trips { TripDetails }
 
 pub data Person { client: TestClient, id: Text }
 pub data Zoo { id: Text, ann: Person, bo: Person, cy: Person }
@@ -33,6 +34,12 @@ pub fn zoo_in_a_roll() -> Zoo {
   trip = zoo_trip()
   trip.ann.send(trip.call_roll(1, "Gate"))
   trip
+}
+
+pub const inhaler = PupilDetails {
+  name: "Ava",
+  description: "Red coat",
+  care_note: "Inhaler in her bag",
 }
 
 pub const three_lines = "ava: Sam Reed, Jo Reed, , Sam Reed\nBen: ALONE\nDee: Pat Fox, alone"
@@ -56,6 +63,11 @@ pub fn zoo_without_pupils(surname: Str = "") -> Zoo {
     bo: let_in(client, id, joined("Bo{surname}")),
     cy: let_in(client, id, joined("Cy{surname}")),
   }
+}
+
+pub fn new_trip(organizer: TestClient, name: TripName, day: Str = "2027-03-01") -> Text {
+  date = time.Date.parse(day) else panic("that isn't a date")
+  organizer.send(Server.trips.create(TripDetails { name, date }))
 }
 
 // Has someone ask to join, and returns their id.
