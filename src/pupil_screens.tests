@@ -104,29 +104,6 @@ test "an organizer writes a pupil's notes, and later takes them off the list" {
   })
 }
 
-test "a name can be corrected until a roll is called, and the notes can be after that too" {
-  play(() => {
-    trip = zoo_trip()
-    ann = trip.open(trip.ann, "/pupils/{trip.pupil("Ben").id}")
-    for press in ["Edit", "Name and notes"] { ann.click(press) }
-    ann.type("Name", "Benji")
-    ann.click("Save")
-
-    trip.ann.send(trip.call_roll(1, "Gate"))
-    wait(2s)
-    for press in ["Edit", "Name and notes"] { ann.click(press) }
-    ann.type("Name", "Eve")
-    ann.type("Care note", "No nuts")
-    ann.click("Save")
-    expect ann.is_visible(
-      "A roll has been called, so the name has to stay Benji. Add another child as a new pupil."
-    )
-    ann.type("Name", "Benji ")
-    ann.click("Save")
-    expect ann.texts(css("main h1, .care-note")) == ["Benji", "No nuts"]
-  })
-}
-
 test "an organizer pastes who may collect the class, and mends a mistake in it" {
   play(() => {
     trip = zoo_trip()

@@ -7,10 +7,6 @@ import ./zoo { Zoo, inhaler, only_organizers, zoo_trip, zoo_without_pupils }
 
 with scenarios
 
-test "a pasted list is tidied" {
-  expect read_names("  Ava\tKhan \r\n\n\u{a0}\nBen   Ode", room: 2) == ["Ava Khan", "Ben Ode"]
-}
-
 test "a list with a mistake in it adds nobody, and the refusal says what's wrong" {
   play(() => {
     trip = zoo_trip()
@@ -30,49 +26,6 @@ test "a list with a mistake in it adds nobody, and the refusal says what's wrong
     expect trip.ann.refusal(Server.pupils.add(trip.id, "Eve", "nobody"))
       == "That adult is no longer on the trip."
     expect trip.who_has_whom() == "Ava: Bo, Ben: Bo, Cal: Bo, Dee: Cy"
-  })
-}
-
-test "a pupil who was pasted from a web page can't be listed again by typing their name" {
-  play(() => {
-    trip = zoo_without_pupils()
-    trip.ann.send(trip.list("Ava\u{a0}Khan", trip.bo))
-    expect trip.ann.refusal(trip.list("Ava Khan", trip.cy))
-      == "Two pupils would be called Ava Khan. Add an initial to tell them apart."
-  })
-}
-
-test "a name that differs only in its apostrophe, its hyphen or a NUL can't be listed again" {
-  play(() => {
-    trip = zoo_trip()
-    look_alikes: List<(Text, Text)> = [
-      ("'Alia Khan", "\u{2018}Alia Khan"),
-      ("Sean O'Brien", "Sean O\u{2bc}Brien"),
-      ("Mary-Jo", "Mary\u{2011}Jo"),
-      ("Nul", "Nu\u{0}l"),
-    ]
-
-    for (listed, other) in look_alikes {
-      trip.ann.send(trip.list(listed, trip.bo))
-      expect trip.ann.refusal(trip.list(other, trip.bo))
-        == "Two pupils would be called {other}. Add an initial to tell them apart."
-    }
-
-    trip.ann.send(trip.list("Mary Jo\nSean OBrien", trip.bo))
-    trip.ann.send(trip.paste("\u{2018}Alia Khan: Sam Reed"))
-    expect trip.entries("'Alia Khan") == "Sam Reed"
-  })
-}
-
-test "a pasted line that shows nothing is skipped" {
-  expect read_names("Ava\n{each("\u{200e}", "\u{200b}", " \u{ad}")}", room: 2) == ["Ava"]
-}
-
-test "a soft line break between two names lists two pupils" {
-  play(() => {
-    trip = zoo_without_pupils()
-    trip.ann.send(trip.list("Eve\u{2029}Fay", trip.bo))
-    expect trip.who_has_whom() == "Eve: Bo, Fay: Bo"
   })
 }
 
@@ -96,35 +49,12 @@ test "a chaperone can't change the list" {
   })
 }
 
-test "a pupil can't be renamed to another's name" {
-  play(() => {
-    trip = zoo_trip()
-    expect trip.describe("Ben", inhaler) fails e
-      and e.message.starts_with("Two pupils would be called Ava.")
-  })
-}
-
 test "a care note is only for organizers and the pupil's own adult" {
   play(() => {
     trip = zoo_trip()
     trip.describe("Ava", inhaler)
     for reader in [trip.ann, trip.bo] { expect trip.board(reader).pupils[0].details == inhaler }
     expect trip.board(trip.cy).pupils[0].details == PupilDetails { ..inhaler, care_note: "" }
-  })
-}
-
-test "an adult can't leave or be removed until they have no pupils" {
-  play(() => {
-    trip = zoo_trip()
-    removal = Server.team.remove(trip.id, trip.cy.id)
-    for person in [trip.ann, trip.cy] {
-      expect person.refusal(removal)
-        == "Cy still has pupils. Another adult has to accept them first."
-    }
-
-    trip.ann.send(trip.take_off("Dee"))
-    trip.cy.send(removal)
-    expect trip.who_has_whom() == "Ava: Bo, Ben: Bo, Cal: Bo"
   })
 }
 

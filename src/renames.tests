@@ -2,12 +2,13 @@ import calls { Edit }
 import sim
 import tasks
 import test_tabs { css }
-import server/scenarios
+import server/scenarios { wait }
+import ./history
 import ./main { play }
 import ./pupils { PupilDetails }
 import ./sightings
 import ./state { PupilName }
-import ./zoo { Zoo, inhaler, zoo_trip, zoo_without_pupils }
+import ./zoo { Zoo, inhaler, zoo_in_a_roll, zoo_trip, zoo_without_pupils }
 
 with scenarios
 
@@ -34,6 +35,37 @@ test "a child who is typed over another's name doesn't get their handover or the
     refusal = rename(trip, "Ava", "Eve")
     expect trip.handovers() == ["Cy accepted Ava from Bo", "Bo offered Ava to Cy"]
     expect refusal == has_to_stay("Ava")
+  })
+}
+
+const eve = PupilDetails { name: "Eve", description: "", care_note: "" }
+
+test "a child who is typed over another's name doesn't get their tick" {
+  play(() => {
+    trip = zoo_in_a_roll()
+    trip.bo.send(trip.tick("Ava"))
+    trip.describe("Ava", eve) catch refusal { expect refusal.kind is :invalid }
+    ticked = trip.board(trip.bo).pupils.filter(it => it.ticked_by is not none)
+    expect ticked.map(it => it.details.name) == ["Ava"]
+  })
+}
+
+test "an ended roll goes on naming the child whom it missed, even if another is typed over them" {
+  play(() => {
+    trip = zoo_in_a_roll()
+    for name in ["Ava", "Ben", "Cal"] { trip.bo.send(trip.tick(name)) }
+    trip.ann.send(trip.end_roll_early(1))
+    trip.describe("Dee", eve) catch refusal { expect refusal.kind is :invalid }
+    expect trip.bo.client.send(Server.history.roll_page(trip.id, none)).rolls[0].uncounted_names
+      == ["Dee"]
+  })
+}
+
+test "a pupil can't be renamed to another's name" {
+  play(() => {
+    trip = zoo_trip()
+    expect trip.describe("Ben", inhaler) fails e
+      and e.message.starts_with("Two pupils would be called Ava.")
   })
 }
 
@@ -98,6 +130,30 @@ test "a pupil who has been offered or seen keeps their name, but their notes can
     trip.ann.send(trip.call_roll(1, "Gate"))
     expect rename(trip, "Ava", "Eve")
       == "A roll has been called, so the name has to stay Ava. Add another child as a new pupil."
+  })
+}
+
+test "a name can be corrected until a roll is called, and the notes can be after that too"
+    with test_tabs {
+  play(() => {
+    trip = zoo_trip()
+    ann = trip.open(trip.ann, "/pupils/{trip.pupil("Ben").id}")
+    for press in ["Edit", "Name and notes"] { ann.click(press) }
+    ann.type("Name", "Benji")
+    ann.click("Save")
+
+    trip.ann.send(trip.call_roll(1, "Gate"))
+    wait(2s)
+    for press in ["Edit", "Name and notes"] { ann.click(press) }
+    ann.type("Name", "Eve")
+    ann.type("Care note", "No nuts")
+    ann.click("Save")
+    expect ann.is_visible(
+      "A roll has been called, so the name has to stay Benji. Add another child as a new pupil."
+    )
+    ann.type("Name", "Benji ")
+    ann.click("Save")
+    expect ann.texts(css("main h1, .care-note")) == ["Benji", "No nuts"]
   })
 }
 

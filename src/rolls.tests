@@ -1,9 +1,7 @@
 import sim
 import tasks
 import server/scenarios { kill, start, wait }
-import ./history
 import ./main { play }
-import ./pupils { PupilDetails }
 import ./zoo { only_organizers, zoo_in_a_roll, zoo_trip, zoo_without_pupils }
 
 with scenarios
@@ -75,29 +73,6 @@ test "a missing pupil can't be struck off to complete a roll, and a latecomer ha
     trip.ann.send(trip.end_roll_early(1))
     trip.ann.send(trip.take_off("Dee"))
     expect trip.roll().outcome is :incomplete and trip.roll().uncounted.size == 2
-  })
-}
-
-const eve = PupilDetails { name: "Eve", description: "", care_note: "" }
-
-test "a child who is typed over another's name doesn't get their tick" {
-  play(() => {
-    trip = zoo_in_a_roll()
-    trip.bo.send(trip.tick("Ava"))
-    trip.describe("Ava", eve) catch refusal { expect refusal.kind is :invalid }
-    ticked = trip.board(trip.bo).pupils.filter(it => it.ticked_by is not none)
-    expect ticked.map(it => it.details.name) == ["Ava"]
-  })
-}
-
-test "an ended roll goes on naming the child whom it missed, even if another is typed over them" {
-  play(() => {
-    trip = zoo_in_a_roll()
-    for name in ["Ava", "Ben", "Cal"] { trip.bo.send(trip.tick(name)) }
-    trip.ann.send(trip.end_roll_early(1))
-    trip.describe("Dee", eve) catch refusal { expect refusal.kind is :invalid }
-    expect trip.bo.client.send(Server.history.roll_page(trip.id, none)).rolls[0].uncounted_names
-      == ["Dee"]
   })
 }
 

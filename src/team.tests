@@ -95,6 +95,21 @@ test "an organizer promotes one chaperone and removes another, who loses the tri
   })
 }
 
+test "an adult can't leave or be removed until they have no pupils" {
+  play(() => {
+    trip = zoo_trip()
+    removal = Server.team.remove(trip.id, trip.cy.id)
+    for person in [trip.ann, trip.cy] {
+      expect person.refusal(removal)
+        == "Cy still has pupils. Another adult has to accept them first."
+    }
+
+    trip.ann.send(trip.take_off("Dee"))
+    trip.cy.send(removal)
+    expect trip.who_has_whom() == "Ava: Bo, Ben: Bo, Cal: Bo"
+  })
+}
+
 test "a chaperone can leave, but can't manage anyone" with test_tabs {
   play(() => {
     trip = zoo_without_pupils()

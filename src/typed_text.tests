@@ -1,5 +1,16 @@
 // Line ends and spellings, as a pasted list of pupils meets them. Other tests draw on them too.
+import server/scenarios
+import ./main { play }
 import ./pupils { check_distinct, read_names }
+import ./zoo { zoo_trip, zoo_without_pupils }
+
+test "a pasted list is tidied" {
+  expect read_names("  Ava\tKhan \r\n\n\u{a0}\nBen   Ode", room: 2) == ["Ava Khan", "Ben Ode"]
+}
+
+test "a pasted line that shows nothing is skipped" {
+  expect read_names("Ava\n{each("\u{200e}", "\u{200b}", " \u{ad}")}", room: 2) == ["Ava"]
+}
 
 // ## Every way to end a line
 
@@ -17,6 +28,14 @@ pub table LineEnd | text: Str {
 test "each line lists one pupil, however it ends" (ends: [LineEnd; 4]) {
   expect read_names("Eve{ends[0].text}Fay{ends[1].text}{ends[2].text}Gus{ends[3].text}", room: 3)
     == ["Eve", "Fay", "Gus"]
+}
+
+test "a soft line break between two names lists two pupils" with scenarios {
+  play(() => {
+    trip = zoo_without_pupils()
+    trip.ann.send(trip.list("Eve\u{2029}Fay", trip.bo))
+    expect trip.who_has_whom() == "Eve: Bo, Fay: Bo"
+  })
 }
 
 // ## One name, written in different ways
@@ -115,4 +134,37 @@ test "an apostrophe, a hyphen, a space and nothing at all still tell names apart
   (apostrophe, hyphen) = (apostrophes[each(0..8)], hyphens[each(0..8)])
   names = read_names("Jo{apostrophe}Ann\nJo{hyphen}Ann\nJo Ann\nJoAnn", room: 4)
   check_distinct([], names, field: none)
+}
+
+test "a pupil who was pasted from a web page can't be listed again by typing their name"
+    with scenarios {
+  play(() => {
+    trip = zoo_without_pupils()
+    trip.ann.send(trip.list("Ava\u{a0}Khan", trip.bo))
+    expect trip.ann.refusal(trip.list("Ava Khan", trip.cy))
+      == "Two pupils would be called Ava Khan. Add an initial to tell them apart."
+  })
+}
+
+test "a name that differs only in its apostrophe, its hyphen or a NUL can't be listed again"
+    with scenarios {
+  play(() => {
+    trip = zoo_trip()
+    look_alikes: List<(Text, Text)> = [
+      ("'Alia Khan", "\u{2018}Alia Khan"),
+      ("Sean O'Brien", "Sean O\u{2bc}Brien"),
+      ("Mary-Jo", "Mary\u{2011}Jo"),
+      ("Nul", "Nu\u{0}l"),
+    ]
+
+    for (listed, other) in look_alikes {
+      trip.ann.send(trip.list(listed, trip.bo))
+      expect trip.ann.refusal(trip.list(other, trip.bo))
+        == "Two pupils would be called {other}. Add an initial to tell them apart."
+    }
+
+    trip.ann.send(trip.list("Mary Jo\nSean OBrien", trip.bo))
+    trip.ann.send(trip.paste("\u{2018}Alia Khan: Sam Reed"))
+    expect trip.entries("'Alia Khan") == "Sam Reed"
+  })
 }
