@@ -1,7 +1,6 @@
 import test_tabs { BrowserTab, css, role }
 import server/scenarios { kill, start, wait }
 import ./main { play }
-import ./screens { my_group, not_yet_counted }
 import ./sign_outs
 import ./team
 import ./zoo { Zoo, zoo_at_the_gate, zoo_without_pupils }
@@ -109,31 +108,6 @@ test "a sign-out gets through a lost request, a lost reply or a repeat, and is l
     wait(20s)
     expect progress(bo) == "1 of 4 gone home" and not bo.screen().contains("no longer")
     expect trip.handovers() == ["Bo signed Ben out to go home alone"]
-  })
-}
-
-test "a pupil whom a roll missed is still named once they've gone home, and when they're back" {
-  play(() => {
-    trip = zoo_at_the_gate()
-    trip.bo.send(trip.sign_out("Ben", :alone))
-    trip.ann.send(trip.call_roll(1, "Gate"))
-    for name in ["Ava", "Cal"] { trip.bo.send(trip.tick(name)) }
-    trip.cy.send(trip.tick("Dee"))
-    (ann, bo) = (trip.open(trip.ann, "/everyone"), trip.open(trip.bo))
-    for press in ["Going home", "Take back Ben's sign-out", "Take it back"] { bo.click(press) }
-    wait(2s)
-    expect ann.is_visible("3 of 4 counted") and not ann.is_visible("Complete the roll")
-
-    trip.ann.send(trip.end_roll_early(1))
-    trip.bo.send(trip.sign_out("Ben", :alone))
-    wait(2s)
-    expect not_yet_counted(ann)
-      == ["Not yet counted", "Ben wasn't counted. Bo signed Ben out to go home alone"]
-    expect ann.texts(css(".roll .badge, .total")) == ["Incomplete", "3 of 4 counted"]
-
-    for press in ["Take back Ben's sign-out", "Take it back"] { bo.click(press) }
-    expect my_group(trip.open(trip.bo))[1..]
-      == ["1 of yours wasn't counted.", "Ava", "Ben", "Not counted in roll 1", "Cal"]
   })
 }
 

@@ -1,7 +1,6 @@
 import test_tabs { css }
 import server/scenarios { wait }
 import ./main { play }
-import ./screens { my_group }
 import ./zoo { inhaler, zoo_in_a_roll, zoo_trip, zoo_without_pupils }
 
 with scenarios, test_tabs
@@ -73,32 +72,6 @@ test "a tick that's overtaken by a new roll isn't counted in it" {
     trip.ann.send(trip.call_roll(2, "Lunch"))
     wait(3s)
     expect cy.is_visible("Roll 1 has already ended.") and not cy.is_checked("Tick Dee")
-  })
-}
-
-test "an adult is told which of their own pupils an ended roll missed" {
-  play(() => {
-    trip = zoo_in_a_roll()
-    trip.bo.send(trip.tick("Ava"))
-    trip.cy.send(trip.tick("Dee"))
-    trip.ann.send(trip.end_roll_early(1))
-    (bo, cy, mark) = (trip.open(trip.bo), trip.open(trip.cy), "Not counted in roll 1")
-    expect my_group(bo)
-      == ["You have 3 pupils", "2 of yours weren't counted.", "Ava", "Ben", mark, "Cal", mark]
-    expect my_group(cy) == ["You have 1 pupil", "Dee"]
-
-    trip.bo.send(trip.offer("Cal", trip.cy))
-    trip.cy.send(trip.accept("Cal"))
-    trip.ann.send(trip.list("Fay", trip.bo))
-    wait(2s)
-    expect my_group(bo)
-      == ["You have 3 pupils", "1 of yours wasn't counted.", "Ava", "Ben", mark, "Fay"]
-    expect my_group(cy) == ["You have 2 pupils", "1 of yours wasn't counted.", "Cal", mark, "Dee"]
-
-    trip.ann.send(trip.call_roll(2, "Lunch"))
-    wait(2s)
-    expect my_group(bo) == ["You have 3 pupils", "3 left. Tick each as you see them."]
-    expect my_group(cy) == ["You have 2 pupils", "2 left. Tick each as you see them."]
   })
 }
 

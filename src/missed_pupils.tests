@@ -1,16 +1,56 @@
-// Rolls miss any pupils, and the list then changes in any way. At each stage, a chaperone's open
-// Everyone screen has to agree with a plain record of who was counted, and so does each adult's My
-// group screen.
+// How the screens show the pupils whom the latest roll missed.
 import test_tabs { BrowserTab, css }
 import server/scenarios { wait }
 import ./main { play }
 import ./pupils { Reason }
 import ./screens { everyone_was_ticked, my_group, not_yet_counted }
 import ./team
-import ./zoo { Zoo, zoo_in_a_roll, zoo_without_pupils }
+import ./zoo { Zoo, zoo_at_the_gate, zoo_in_a_roll, zoo_without_pupils }
 
-test "a pupil who was missed and one who was listed since are both sought, but only one is marked"
-    with scenarios, test_tabs {
+with scenarios, test_tabs
+
+test "a roll that's ended early goes on showing who was missed" {
+  play(() => {
+    trip = zoo_in_a_roll()
+    for name in ["Ava", "Ben", "Cal"] { trip.bo.send(trip.tick(name)) }
+    (ann, cy) = (trip.open(trip.ann, "/everyone"), trip.open(trip.cy, "/everyone"))
+    expect cy.count(css(".roll button")) == 0
+    ann.click("End early")
+    expect ann.is_visible("It will be recorded as incomplete, with 1 not counted.")
+    ann.click("End as incomplete")
+    wait(2s)
+    expect cy.texts(css(".roll .badge, .total")) == ["Incomplete", "3 of 4 counted"]
+    expect cy.texts(css(".uncounted li p")) == ["Dee with you"]
+  })
+}
+
+test "an adult is told which of their own pupils an ended roll missed" {
+  play(() => {
+    trip = zoo_in_a_roll()
+    trip.bo.send(trip.tick("Ava"))
+    trip.cy.send(trip.tick("Dee"))
+    trip.ann.send(trip.end_roll_early(1))
+    (bo, cy, mark) = (trip.open(trip.bo), trip.open(trip.cy), "Not counted in roll 1")
+    expect my_group(bo)
+      == ["You have 3 pupils", "2 of yours weren't counted.", "Ava", "Ben", mark, "Cal", mark]
+    expect my_group(cy) == ["You have 1 pupil", "Dee"]
+
+    trip.bo.send(trip.offer("Cal", trip.cy))
+    trip.cy.send(trip.accept("Cal"))
+    trip.ann.send(trip.list("Fay", trip.bo))
+    wait(2s)
+    expect my_group(bo)
+      == ["You have 3 pupils", "1 of yours wasn't counted.", "Ava", "Ben", mark, "Fay"]
+    expect my_group(cy) == ["You have 2 pupils", "1 of yours wasn't counted.", "Cal", mark, "Dee"]
+
+    trip.ann.send(trip.call_roll(2, "Lunch"))
+    wait(2s)
+    expect my_group(bo) == ["You have 3 pupils", "3 left. Tick each as you see them."]
+    expect my_group(cy) == ["You have 2 pupils", "2 left. Tick each as you see them."]
+  })
+}
+
+test "a pupil who was missed and one who was listed since are both sought, but only one is marked" {
   play(() => {
     trip = zoo_in_a_roll()
     for name in ["Ava", "Ben"] { trip.bo.send(trip.tick(name)) }
@@ -29,6 +69,148 @@ test "a pupil who was missed and one who was listed since are both sought, but o
     }
   })
 }
+
+test "a pupil whom a roll missed is still named once they've gone home, and when they're back" {
+  play(() => {
+    trip = zoo_at_the_gate()
+    trip.bo.send(trip.sign_out("Ben", :alone))
+    trip.ann.send(trip.call_roll(1, "Gate"))
+    for name in ["Ava", "Cal"] { trip.bo.send(trip.tick(name)) }
+    trip.cy.send(trip.tick("Dee"))
+    (ann, bo) = (trip.open(trip.ann, "/everyone"), trip.open(trip.bo))
+    for press in ["Going home", "Take back Ben's sign-out", "Take it back"] { bo.click(press) }
+    wait(2s)
+    expect ann.is_visible("3 of 4 counted") and not ann.is_visible("Complete the roll")
+
+    trip.ann.send(trip.end_roll_early(1))
+    trip.bo.send(trip.sign_out("Ben", :alone))
+    wait(2s)
+    expect not_yet_counted(ann)
+      == ["Not yet counted", "Ben wasn't counted. Bo signed Ben out to go home alone"]
+    expect ann.texts(css(".roll .badge, .total")) == ["Incomplete", "3 of 4 counted"]
+
+    for press in ["Take back Ben's sign-out", "Take it back"] { bo.click(press) }
+    expect my_group(trip.open(trip.bo))[1..]
+      == ["1 of yours wasn't counted.", "Ava", "Ben", "Not counted in roll 1", "Cal"]
+  })
+}
+
+// ## Pupils who are taken off the list after a roll
+
+const dee_is_off_sick = "Dee wasn't counted. Ann took them off the list: Off sick"
+const cal_is_at_the_dentist = "Cal wasn't counted. Ann took them off the list: Dentist"
+
+fn tick_and_end_early(trip: Zoo, ticked: [Str]) {
+  for name in ticked { trip.bo.send(trip.tick(name)) }
+  trip.ann.send(trip.end_roll_early(1))
+}
+
+fn zoo_with_dee_off_sick() -> Zoo {
+  trip = zoo_in_a_roll()
+  tick_and_end_early(trip, ticked: ["Ava", "Ben", "Cal"])
+  trip.ann.send(trip.take_off("Dee", reason: "Off sick"))
+  trip
+}
+
+test "a pupil whom the roll missed is still named after being taken off the list" {
+  play(() => {
+    trip = zoo_in_a_roll()
+    (ann, bo) = (trip.open(trip.ann, "/everyone"), trip.open(trip.bo, "/everyone"))
+    tick_and_end_early(trip, ticked: ["Ava", "Ben", "Cal"])
+    trip.ann.send(trip.take_off("Dee", reason: "Off sick"))
+    wait(2s)
+    for tab in [ann, bo] {
+      expect tab.texts(css(".roll .badge, .total")) == ["Incomplete", "3 of 4 counted"]
+      expect not_yet_counted(tab) == ["Not yet counted", dee_is_off_sick]
+      expect tab.count(css(".uncounted .button")) == 0
+    }
+
+    expect trip.open(trip.bo, "/history").is_visible("Not counted: Dee")
+  })
+}
+
+test "a pupil who is still being looked for comes first, and alone has a number and a phone" {
+  play(() => {
+    trip = zoo_in_a_roll()
+    tick_and_end_early(trip, ticked: ["Ava", "Ben"])
+    trip.ann.send(trip.take_off("Cal", reason: "Dentist"))
+    bo = trip.open(trip.bo, "/everyone")
+    expect bo.is_visible("2 of 4 counted")
+    expect not_yet_counted(bo) == ["Not yet counted 1", "Dee with Cy", cal_is_at_the_dentist]
+    expect bo.count(css(".uncounted .button")) == 1
+    expect bo.name_of(css(".uncounted .button")) == "Call Cy"
+  })
+}
+
+test "those who were taken off are in name order" {
+  play(() => {
+    trip = zoo_in_a_roll()
+    tick_and_end_early(trip, ticked: ["Ava", "Ben"])
+    trip.ann.send(trip.take_off("Dee", reason: "Off sick"))
+    trip.ann.send(trip.take_off("Cal", reason: "Dentist"))
+    expect not_yet_counted(trip.open(trip.bo, "/everyone"))
+      == ["Not yet counted", cal_is_at_the_dentist, dee_is_off_sick]
+  })
+}
+
+test "the line goes when the next roll is called" {
+  play(() => {
+    trip = zoo_with_dee_off_sick()
+    ann = trip.open(trip.ann, "/everyone")
+    trip.ann.send(trip.call_roll(2))
+    wait(2s)
+    expect not_yet_counted(ann)
+      == ["Not yet counted 3", "Ava with Bo", "Ben with Bo", "Cal with Bo"]
+
+    for name in ["Ava", "Ben", "Cal"] { trip.bo.send(trip.tick(name)) }
+    trip.ann.send(trip.complete_roll(2))
+    wait(2s)
+    expect ann.is_visible("3 of 3 counted")
+    expect not_yet_counted(ann) == ["Not yet counted", everyone_was_ticked]
+  })
+}
+
+test "a pupil who was ticked, or listed after the roll, gets no line on being taken off" {
+  play(() => {
+    trip = zoo_in_a_roll()
+    for name in ["Ava", "Ben", "Cal"] { trip.bo.send(trip.tick(name)) }
+    trip.cy.send(trip.tick("Dee"))
+    trip.ann.send(trip.complete_roll(1))
+    trip.ann.send(trip.take_off("Dee"))
+    trip.ann.send(trip.list("Eve", trip.cy))
+    trip.ann.send(trip.take_off("Eve"))
+    bo = trip.open(trip.bo, "/everyone")
+    expect bo.texts(css(".roll .badge, .total")) == ["Complete", "4 of 4 counted"]
+    expect not_yet_counted(bo) == ["Not yet counted", everyone_was_ticked]
+  })
+}
+
+test "a pupil who is listed afresh is looked for, and their line stays" {
+  play(() => {
+    trip = zoo_with_dee_off_sick()
+    trip.ann.send(trip.list("Dee", trip.bo))
+    ann = trip.open(trip.ann, "/everyone")
+    expect not_yet_counted(ann) == ["Not yet counted 1", "Dee with Bo", dee_is_off_sick]
+    expect ann.is_visible("3 of 4 counted")
+      and ann.is_visible("1 listed since, and not yet counted")
+  })
+}
+
+test "the line still names an organizer who has left the trip" {
+  play(() => {
+    trip = zoo_in_a_roll()
+    tick_and_end_early(trip, ticked: ["Ava", "Ben", "Cal"])
+    trip.ann.send(Server.team.set_role(trip.id, trip.cy.id, :organizer))
+    trip.cy.send(trip.take_off("Dee", reason: "Going home with me"))
+    trip.ann.send(Server.team.remove(trip.id, trip.cy.id))
+    expect not_yet_counted(trip.open(trip.bo, "/everyone"))
+      == ["Not yet counted", "Dee wasn't counted. Cy took them off the list: Going home with me"]
+  })
+}
+
+// ## Everyone, over any rolls
+// Rolls miss any pupils, and the list then changes in any way. At each stage, a chaperone's open
+// Everyone screen has to agree with a plain record of who was counted.
 
 type Organizer = ann | cy
 
@@ -85,7 +267,7 @@ fn change_list(trip: Zoo, edit records: List<Record>, organizer: Organizer, chil
 
 test "the Everyone screen says just whom the latest roll missed, however the list changes" (
   rounds: [Round; 3],
-) with scenarios, test_tabs {
+) {
   set_time_limit(5m)
   play(() => {
     trip = zoo_without_pupils()
@@ -114,7 +296,8 @@ test "the Everyone screen says just whom the latest roll missed, however the lis
   })
 }
 
-// ## My group
+// ## My group, over any rolls
+// Each adult's open screen has to agree with a plain record too.
 
 type Grownup = ann | bo | cy
 
@@ -176,7 +359,7 @@ fn Placing.apply(edit self, trip: Zoo, name: Str, press: Press, adult: Int) {
 
 test "each adult's screen marks just their own pupils whom the latest roll missed" (
   outings: [Outing; 2],
-) with scenarios, test_tabs {
+) {
   set_time_limit(5m)
   play(() => {
     trip = zoo_without_pupils()

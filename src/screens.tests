@@ -1,4 +1,4 @@
-// What a test reads off the screens that several files look at.
+// Ways to read a screen, for any test to use.
 import test_tabs { BrowserTab, css }
 
 // My group's heading and what's under it, and then each pupil's name and any mark that they have in
