@@ -13,6 +13,8 @@ import ./sightings
 import ./sign_outs
 import ./zoo { Person, Zoo, zoo_without_pupils }
 
+// ## What can be pressed
+
 type Grownup = ann | bo | cy
 type Child = ava | ben
 
@@ -49,6 +51,9 @@ fn entries(ways: Ways) -> Text {
   Way.all.filter(way => ways[Int(way)]).map(way => way.entry).join("\n")
 }
 
+// ## The model
+// It's written from the brief and NOTES.md, and shares no code with the server.
+
 // `roll` is set if they saw the child to tick them.
 data Sighting { adult: Grownup, roll: Int? = none }
 
@@ -63,17 +68,21 @@ data Record {
   was_missed: Bool = false,  // when the latest roll ended
 }
 
-// `at_home` has the newest first, each with the name that their adult had then.
+// A child who has gone home, with the name that their adult had then.
+data Departure { child: Child, way: Way, adult_name: Text }
+
+fn Departure.line(self) -> Text { "{@adult_name} signed {@child.name} out {@way.wording}" }
+
 data Model {
   children: List<Record>,
-  at_home: List<(Child, Way, Text)> = [],
+  at_home: List<Departure> = [],  // The newest comes first.
   names: List<Text> = names,
   caller: Text = "Ann",  // as she was named when she called the latest roll
   roll: Int = 1,
   is_open: Bool = true,
 }
 
-fn Model.is_listed(self, child: Child) -> Bool { @at_home.all(it => it.0 != child) }
+fn Model.is_listed(self, child: Child) -> Bool { @at_home.all(it => it.child != child) }
 
 fn Model.is_uncounted(self, child: Child) -> Bool {
   record = @children[Int(child)]
@@ -133,15 +142,17 @@ fn Model.apply(edit self, who: Grownup, press: Press, child: Child) -> Bool {
     }
     :gate(:allow(ways)) => @children[at].ways = ways
     :gate(:sign_out(way)) => {
-      @at_home.insert(0, (child, way, @names[Int(who)]))
+      @at_home.insert(0, Departure { child, way, adult_name: @names[Int(who)] })
       @children[at].sign_outs += 1
     }
-    :gate(:take_back) => @at_home.retain(it => it.0 != child)
+    :gate(:take_back) => @at_home.retain(it => it.child != child)
     :change_name(name) => @names[Int(who)] = names[name]
   }
 
   true
 }
+
+// ## Pressing it on the server
 
 fn person(trip: Zoo, who: Grownup) -> Person { [trip.ann, trip.bo, trip.cy][Int(who)] }
 
@@ -180,6 +191,8 @@ fn send(call: Call, may_be_home: Bool) -> Bool {
   status == 200
 }
 
+// ## What the board should show, and what it does
+
 // What the board says of a child.
 data Shown {
   adult: Grownup?,
@@ -190,14 +203,16 @@ data Shown {
   entries: Text,
 }
 
-// The roll's number, its outcome and its count, and then the listed children, the lines of those
-// who have gone home, and the lines of those among them whom the roll missed. Last come the name of
-// the roll's caller, and each adult's.
-type Screen = (Int, Outcome, Int, List<Shown>, List<Text>, List<Text>, Text, List<Text>)
-
-fn line(gone: (Child, Way, Text)) -> Text {
-  (child, way, adult) = gone
-  "{adult} signed {child.name} out {way.wording}"
+// What the board says as a whole.
+data Screen {
+  roll: Int,
+  outcome: Outcome,
+  counted: Int,
+  called_by: Text,
+  children: List<Shown>,       // those who are listed
+  gone_home: List<Text>,       // each one's line
+  missed_at_home: List<Text>,  // the lines of those among them whom the roll missed
+  adult_names: List<Text>,
 }
 
 fn Model.screen(self) -> Screen {
@@ -222,9 +237,17 @@ fn Model.screen(self) -> Screen {
     }
   })
 
-  gone = @at_home.map(line)
-  missed = @at_home.filter(it => @is_uncounted(it.0)).sorted_by(it => Int(it.0))
-  (@roll, outcome, counted, children, gone, missed.map(line), @caller, @names)
+  missed = @at_home.filter(it => @is_uncounted(it.child)).sorted_by(it => Int(it.child))
+  Screen {
+    roll: @roll,
+    outcome,
+    counted,
+    called_by: @caller,
+    children,
+    gone_home: @at_home.map(it => it.line()),
+    missed_at_home: missed.map(it => it.line()),
+    adult_names: @names,
+  }
 }
 
 fn screen_of(trip: Zoo) -> Screen {
@@ -239,9 +262,16 @@ fn screen_of(trip: Zoo) -> Screen {
   })
 
   roll = now.roll else panic("one has been called")
-  (gone, missed) = (now.gone_home.map(it => it.line), now.absentees.map(it => it.how_they_left))
-  adults = now.adults.sorted_by(it => Int(with_id(trip, it.id))).map(it => it.name)
-  (roll.number, roll.outcome, roll.counted, children, gone, missed, roll.called_by, adults)
+  Screen {
+    roll: roll.number,
+    outcome: roll.outcome,
+    counted: roll.counted,
+    called_by: roll.called_by,
+    children,
+    gone_home: now.gone_home.map(it => it.line),
+    missed_at_home: now.absentees.map(it => it.how_they_left),
+    adult_names: now.adults.sorted_by(it => Int(with_id(trip, it.id))).map(it => it.name),
+  }
 }
 
 fn with_id(trip: Zoo, id: Str) -> Grownup {
@@ -254,6 +284,8 @@ fn grownup(trip: Zoo, shown: Who?) -> Grownup? {
   expect adult.name == person(trip, who).name()
   who
 }
+
+// ## One press at a time
 
 // Bo has both children, who may go home either way, and the first roll is open.
 fn start_day() -> (Zoo, Model) {
@@ -269,7 +301,7 @@ fn in_turn_from(first: Grownup) -> List<Grownup> {
   List.filled_by(3, turn => Grownup.all[(Int(first) + turn) % 3])
 }
 
-type Step = (Grownup, Press, Child)
+data Step { who: Grownup, press: Press, child: Child }
 
 test "the server does just what the brief says, whatever is pressed" (steps: List<Step>)
     with scenarios {
@@ -278,17 +310,20 @@ test "the server does just what the brief says, whatever is pressed" (steps: Lis
 }
 
 // At the gate, no roll is open to begin with, and two presses in three are about going home.
-const end_roll: Step = (:ann, :end_early, :ava)
+const end_roll = Step { who: :ann, press: :end_early, child: :ava }
 
-type GateStep = (Grownup, GatePress, Child)
+data GateStep { who: Grownup, press: GatePress, child: Child }
+
+fn GateStep.step(self) -> Step { Step { who: @who, press: :gate(@press), child: @child } }
 
 fn mixed(other: Step, at_gate: [GateStep; 2]) -> [Step; 3] {
   [first, second] = at_gate
-  [(first.0, :gate(first.1), first.2), other, (second.0, :gate(second.1), second.2)]
+  [first.step(), other, second.step()]
 }
 
-test "at the gate, the server does just what the ticket says" (rounds: [(Step, [GateStep; 2]); 12])
-    with scenarios {
+test "at the gate, the server follows the rules for going home" (
+  rounds: [(Step, [GateStep; 2]); 12],
+) with scenarios {
   set_time_limit(5m)
   var steps: List<Step> = [end_roll]
   for (other, at_gate) in rounds { steps.extend(mixed(other, at_gate)) }
@@ -299,7 +334,8 @@ fn press_in_turn(steps: [Step]) {
   play(() => {
     (trip, morning) = start_day()
     var model = morning
-    for (first, press, child) in steps {
+    for step in steps {
+      Step { who: first, press, child } = step
       for who in in_turn_from(first) {
         is_home = not model.is_listed(child)
         should_work = model.apply(who, press, child)
@@ -338,7 +374,7 @@ fn Model.has_moved_on(self, seen: Model, who: Grownup, press: Press, child: Chil
 fn Model.after_race(self, presses: [Step], worked: [Bool], order: [Int]) -> Model? {
   var model = copy self
   for i in order {
-    (who, press, child) = presses[i]
+    Step { who, press, child } = presses[i]
     should_work = not model.has_moved_on(self, who, press, child) and model.apply(who, press, child)
     if should_work != worked[i] { return none }
   }
@@ -369,14 +405,15 @@ fn press_at_once(races: [[Step; 3]]) {
     var models: List<Model> = [morning]
     simulate(only: [], () => {
       for race in races {
-        presses = race.map(((first, press, child)) => {
+        presses = race.map(step => {
+          Step { who: first, press, child } = step
           who = in_turn_from(first).first_where(it => models[0].allows(it, press, child)) else first
-          (who, press, child)
+          Step { who, press, child }
         })
 
-        requests = presses.map(((who, press, child)) => call_for(trip, who, press, child))
+        requests = presses.map(it => call_for(trip, it.who, it.press, it.child))
         may_be_home =
-          not models[0].at_home.is_empty() or presses.any(it => it.1 is :gate(:sign_out(_)))
+          not models[0].at_home.is_empty() or presses.any(it => it.press is :gate(:sign_out(_)))
         worked = tasks.map_index(3, i => send(requests[i], may_be_home))
         screen = screen_of(trip)
         var fitting = List<Model>()
