@@ -1,37 +1,15 @@
 #!/usr/bin/env python3
 """Takes the largest trip that's allowed through a roll, the gate and many empty rolls, on the built server."""
-import http.cookiejar
 import json
-import os
-import subprocess
 import time
 import urllib.error
-import urllib.request
-import uuid
+
+import built_server
 
 PUPILS = 500
 ROLLS = 600
-URL = os.environ["URL"].rstrip("/")
 LOGIN = {"email": "admin@example.com", "password": "a-long-test-password"}
-browser = urllib.request.build_opener(
-    urllib.request.ProxyHandler({}), urllib.request.HTTPCookieProcessor(http.cookiejar.CookieJar())
-)
-
-
-def call(export, **arguments):
-    headers = {"Content-Type": "application/json", "Idempotency-Key": str(uuid.uuid4()), "Origin": URL}
-    request = urllib.request.Request(f"{URL}/_calls/{export}", json.dumps(arguments, ensure_ascii=False).encode(), headers)
-    with browser.open(request, timeout=30) as reply:
-        return json.load(reply)
-
-
-def wait_for_server():
-    for _ in range(300):
-        try:
-            return browser.open(f"{URL}/healthz", timeout=5).close()
-        except OSError:
-            time.sleep(0.1)
-    raise SystemExit("The server didn't start.")
+call = built_server.Client().call
 
 
 def start_trip():
@@ -129,15 +107,15 @@ def read_a_long_history():
     assert rolls == [(number, PUPILS) for number in range(ROLLS, 0, -1)], rolls
 
 
-settings = {**os.environ, "ADMIN_EMAIL": LOGIN["email"], "ADMIN_PASSWORD": LOGIN["password"]}
-with subprocess.Popen([os.environ["PROGRAM"]], env=settings) as server:
-    try:
-        wait_for_server()
-        trip = start_trip()
+def main():
+    with built_server.running(ADMIN_EMAIL=LOGIN["email"], ADMIN_PASSWORD=LOGIN["password"]):
+        trip_id = start_trip()
         take_a_longest_name("A")
-        count_everyone(trip)
-        miss_everyone_and_take_them_off(trip)
+        count_everyone(trip_id)
+        miss_everyone_and_take_them_off(trip_id)
         sign_everyone_out()
         read_a_long_history()
-    finally:
-        server.terminate()
+
+
+if __name__ == "__main__":
+    main()

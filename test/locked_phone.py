@@ -1,27 +1,18 @@
 #!/usr/bin/env python3
 """Locks a phone while a press is waiting on it, in Chromium. A scene can't stop a page's timers."""
 import fcntl
-import http.cookiejar
 import json
 import os
 import re
 import shutil
 import subprocess
 import time
-import urllib.request
-import uuid
 from datetime import datetime
 
-URL = os.environ["URL"].rstrip("/")
+import built_server
+from built_server import URL, eventually
+
 CHROMIUM = os.environ.get("CHROME_PATH") or shutil.which("chromium") or shutil.which("google-chrome")
-
-
-def eventually(find, what):
-    deadline = time.monotonic() + 60
-    while not (found := find()):
-        assert time.monotonic() < deadline, f"This never happened: {what}"
-        time.sleep(0.05)
-    return found
 
 
 def server_log():
@@ -29,22 +20,13 @@ def server_log():
         return log.read()
 
 
-class Adult:
+class Adult(built_server.Client):
     def __init__(self, name):
-        self.cookies = http.cookiejar.CookieJar()
-        self.opener = urllib.request.build_opener(
-            urllib.request.ProxyHandler({}), urllib.request.HTTPCookieProcessor(self.cookies)
-        )
+        super().__init__()
         account = {"name": name, "email": f"{name.lower()}@example.com", "password": "a-long-test-password"}
         self.call("account/join", **account)
         mail = eventually(lambda: re.search(account["email"] + r".*\n.*mail: +(\S+)\n", server_log()), "a code")
         self.call("account/join", code=mail[1], **account)
-
-    def call(self, export, **arguments):
-        headers = {"Content-Type": "application/json", "Idempotency-Key": str(uuid.uuid4()), "Origin": URL}
-        request = urllib.request.Request(f"{URL}/_calls/{export}", json.dumps(arguments).encode(), headers)
-        with self.opener.open(request, timeout=30) as reply:
-            return json.load(reply)
 
 
 class Zoo:
@@ -213,33 +195,22 @@ def a_wrong_clock_makes_no_difference(hours_fast):
     assert before - 1 <= datetime.fromisoformat(seen["at"].replace("Z", "+00:00")).timestamp() <= time.time() + 1
 
 
-def is_serving():
-    try:
-        return urllib.request.build_opener(urllib.request.ProxyHandler({})).open(f"{URL}/healthz", timeout=5)
-    except OSError:
-        return False
-
-
 if not CHROMIUM:
     with open(os.environ["SKIP_FILE"], "w") as reason:
         reason.write("It needs Chromium.")
     raise SystemExit
 
-with open("server.log", "w") as log:
-    server = subprocess.Popen([os.environ["PROGRAM"]], env={**os.environ, "SMTP": "log"}, stdout=log, stderr=log)
-phone = None
-try:
-    eventually(is_serving, "the server starts")
+with open("server.log", "w") as log, built_server.running(log, SMTP="log"):
     ann, bo, cy = map(Adult, ["Ann", "Bo", "Cy"])
     phone = Phone(bo)
-    a_late_tick_is_not_saved()
-    taking_a_tick_back_is_never_too_late()
-    for hours_fast in [1, -1]:
-        a_wrong_clock_makes_no_difference(hours_fast)
-        for seconds in [40, 61]:
-            for sighting in SIGHTINGS:
-                only_a_press_under_a_minute_old_is_a_sighting(seconds, hours_fast, *sighting)
-finally:
-    for process in [server, *([phone.process] if phone else [])]:
-        process.terminate()
-        process.wait()
+    try:
+        a_late_tick_is_not_saved()
+        taking_a_tick_back_is_never_too_late()
+        for hours_fast in [1, -1]:
+            a_wrong_clock_makes_no_difference(hours_fast)
+            for seconds in [40, 61]:
+                for sighting in SIGHTINGS:
+                    only_a_press_under_a_minute_old_is_a_sighting(seconds, hours_fast, *sighting)
+    finally:
+        phone.process.terminate()
+        phone.process.wait()
