@@ -1,14 +1,93 @@
 # Who Has This Pupil
 
-A roll call for school trips, in which every pupil belongs to one adult at a time. An organizer pastes in the register, lets chaperones in by a link, and calls rolls. Each adult ticks their own group on their phone, and a child changes groups only when the next adult sees them and accepts. Everyone sees, as it happens, who is in mid-handover, who hasn't been counted, who saw each child last, and whom to phone. A care note, such as an allergy, follows its child. At the gate, each adult signs their own pupils out, to someone whom an organizer has named or to go home alone.
+This is a web app for counting children on a school trip. Every pupil belongs to one adult at a time, even while groups split up and swap members.
 
-## Starting it
+An organizer lists the pupils, lets chaperones in by a link, and calls rolls. Each adult ticks their own group on their phone, and a child changes groups only when the next adult sees them and accepts. Everyone can see who is in mid-handover, who hasn't been counted, who saw each child last, and whom to phone. A care note, such as an allergy, follows its child. At the end of the day, each adult signs their own pupils out to one of their *collectors*, who are the people that an organizer has named. "Alone" counts as a collector, for a child who may leave alone.
 
-    stet run --watch     # serves it at http://127.0.0.1:8081, and needs Node 22.15 or later
-    stet prove
-    stet test --scripts  # needs Chromium
+## Try it
 
-Create an account with the code that `stet run` prints in place of a mail, and start a trip. To be a chaperone too, open the link on its Team screen in a private window. A built server starts with no settings, but nobody can join until it has `SMTP`, and `SMTP=log` prints the mail. Once mail is really sent, `ORGANIZERS` has to say who may start trips (Putting it online, below).
+You need Stet, and Node 22.15 or later. Start the server from this folder:
+
+    stet run --watch
+
+The first build can take a few minutes, and ends by printing `Open http://127.0.0.1:8081`. In this example you play Ann, who organizes a trip, and Bo, who helps her.
+
+1. Open that address, and press **Create an account**. Enter `ann@example.com`, `Ann` and `a-long-password`, and press **Join**. No mail is sent, so look in the terminal for the code, on the line under "Your code to join". Enter it, and press **Join** again.
+2. Press **New trip**, name it `Zoo`, pick any date, and press **Create trip**. Go to **Team**, and press **Copy link**.
+3. Open that link in a private window, which will be Bo's. Create his account in the same way, with `bo@example.com` and `Bo`, and press **Ask to join**.
+4. As Ann, press **Let in**. As Bo, press **Open the trip**.
+5. As Ann, go to **Pupils**, and press **Add pupils**. Type `Ava` and `Ben` on two lines, give them to **Ann (has 0)**, and press **Add to the list**.
+6. As Ann, go to **My group**, press **Hand over** beside Ben, choose **Bo**, and press **Offer**. Ben's row says "Still with you until Bo accepts".
+7. Bo now reads "Ben is coming from Ann". Press **Accept**, and then **Yes, I have them**. Each of you has one pupil.
+8. As Ann, press **Call a roll**, and then **Start counting**. Tick Ava, which makes "1 of 2 counted". As Bo, tick Ben.
+9. As Ann, press **Complete the roll**. Both windows say "Complete" and "2 of 2 counted".
+
+Ctrl-C stops the server, which keeps what you entered in data/. To use it on a real trip, read the [limits](#limits), and then [put it online](#putting-it-online).
+
+## What's proved
+
+Stet's compiler proves each of these for every input, and `stet prove` repeats that. The *log* is the record that History shows.
+
+### Who has each pupil
+- Every listed pupil has one adult, who is on the trip, and who can't leave it while they have pupils.
+- A pupil's adult changes only when the receiver accepts their open handover, which closes it. Offering, declining and withdrawing move nobody.
+- Only a pupil's adult or an organizer can open a handover, and only they or the receiver can end it.
+- The receiver can always accept or decline an open handover, and the pupil's adult or an organizer can always withdraw it. An answer works only on the very handover that it names. That offering works when it should is only tested.
+
+### Rolls
+- A roll is complete only if every pupil on the list has a tick that was made since it began. An incomplete one records exactly the pupils who had none.
+- A roll begins when it's called, with the next number and with nobody ticked, and its start is never rewritten.
+- A pupil is ticked only in an open roll, by whoever has them at that moment, and the tick records who that was. Only its maker or the pupil's present adult can take it back.
+- Nobody is taken off the list or signed out during a roll, or, short of deleting the trip, during a handover.
+- Calling, completing and ending a roll work exactly when they should. So do ticking, taking a tick back and reporting a sighting.
+
+### Going home
+- Only a child's own adult can sign them out, and only to one of the collectors that are saved for them at that moment. With no roll or handover open, that always works.
+- A pupil who is signed out leaves the list, and keeps their notes and collectors. They come back only if that adult or an organizer takes back that very sign-out, and only to that adult. That a take-back works when it should is only tested.
+- Neither step changes a child's adult, changes a roll or a tick, or lets anyone out of an open roll.
+
+### The record
+- Every move, tick, rename, change of collectors, removal from the list and sign-out is logged, and so is taking back a tick or a sign-out. Each entry has its maker's account and its time, and says what really changed.
+- Ended rolls, their ticks and the log's entries never change until their trip is deleted, which leaves none of its rows.
+- No pupil's name changes once their trip has had a roll called, or once the log has an offer, a sighting or a sign-out of them. So none of those can pass to another child. That no two listed pupils have the same name is only tested.
+- An entry, a roll and a sign-out keep the name that their maker had at the time. That an entry also has the name of the other adult in a listing or a handover is only tested.
+- An adult who changes their name on Your account changes nobody else's, and nothing of any trip. A refusal changes nothing at all.
+
+### Who may see and do what
+- Nobody starts a trip without passing a check against the school's list of organizers, which no signed-in user can change. That the check lets through just the right people is only tested.
+- Only an organizer edits a trip, lets adults in, gives roles, lists pupils or takes them off, names collectors, or calls or ends a roll. No organizer can leave or step down by themselves. Letting an adult in and turning one away work exactly when they should.
+- The server reads a pupil's name, notes and collectors for a reply only if it's for an adult on the trip.
+- The code that reads them gives a care note and the collectors only to an organizer, the pupil's adult or the adult they're being offered to, and only while the pupil is listed. Those people always get both. For anyone else, they make no difference to what's read or refused. That each reply passes on just what was read for its caller is only tested.
+- Taking a pupil off the list blanks their description, their care note and their collectors.
+
+### What the screens are sent
+- The day's screens are sent just the pupils on the list, each with their true adult and handover, who ticked them in the latest roll, and who saw them last and when.
+- They're sent the latest roll's outcome and count, and just the pupils whom it has yet to count or recorded as missed, even one who has since left the list. None of those is sent as ticked.
+- They're sent just the pupils who have gone home, each with the time of their sign-out.
+- History is sent at most 20 rolls at a time, newest first, each with its saved outcome and count. Its pages skip no roll, and repeat none.
+
+### Where the proofs stop
+- They end at what the server's functions return, and say nothing of the page, or of a call that panics. The compiler checks one thing about the page, which is that every tick, acceptance and "I see them now" is sent through site/src/seeing.stet.
+- They take Stet's store and sign-in on trust, and that a later log entry gets a later id.
+- They're about changes. Of the rows that an earlier release saved, a start checks only that each pupil's adult and receiver are on the trip, and that each tick has its roll, which doesn't record that pupil as missed.
+- They know an adult by their account and a pupil by an id, but people go by the names on the screen.
+- Nothing can show that an adult really saw a child, or who really collected one.
+
+One rule isn't proved, but is checked on every change: only staff can set the name on someone else's account.
+
+## What's only tested
+
+`stet test --scripts` runs the tests, and needs Chromium. They cover most of the other rules in [NOTES.md](NOTES.md), and these above all:
+
+- **The page.** Tests read back what each screen shows, and press its buttons. One follows the example above (src/readme_example.tests).
+- **A whole day.** Random presses by three adults are compared with a plain model of handovers, rolls and going home, both one at a time and three at once (src/whole_day.tests).
+- **Missed pupils.** Everyone and My group are compared with a plain record of whom the latest roll missed, over random rolls, handovers and changes to the list (src/missed_pupils.tests).
+- **What people type.** Names are tried in random spellings, and pastes with every kind of line end (src/typed_text.tests and src/collectors.tests). So it's only tested that the saved collectors are the ones that an organizer meant.
+- **History.** Tests check its wording, that listings, offers, their answers and sightings each add a line, and that earlier lines keep the names that they had (src/history.tests, src/renames.tests and src/adult_names.tests).
+- **Privacy.** No whole reply gives a stranger anything of a trip, such as who collected a child or why one was taken off, or gives a chaperone another group's care note or collectors (src/access.tests). Each of a trip's calls refuses an adult who has left, was removed or is still waiting, and an organizer's calls refuse one who was demoted (src/outsiders.tests).
+- **Who may start trips.** ORGANIZERS is tried with random lists of addresses and domains that look alike (src/organizers.tests).
+- **Phones.** A tap just after someone else's change ticks the pupil who was there, or nobody (src/moving_boxes.tests). A press that has waited on a locked phone for over a minute isn't saved (test/locked_phone.py). With no signal, a sign-out records what the adult last chose (src/going_home_screen.tests). No real phone is used in any of these.
+- **Failures and size.** Tests try stale screens, lost replies, races between two people, restarts and crashes. The built server is taken through a roll of 500 pupils, their 3,000 collectors, their sign-outs and a history of 600 rolls (test/largest_trip.py).
 
 ## Limits
 
@@ -38,90 +117,14 @@ Create an account with the code that `stet run` prints in place of a mail, and s
 - There are no quotas, since one could refuse a tick. People are trusted not to fill the server, and a full one refuses even a tick.
 - What's blanked or deleted can stay in the server's files for a day, and stays in any backup.
 
-[NOTES.md](NOTES.md) has the rules.
-
-## What's proved
-
-Here a pupil's *collectors* are the people who may collect them, and "alone" if they may leave alone. The *log* is the record that History shows.
-
-These are proved of every change that the server can make, and are checked again as each is saved (src/state.stet and src/rules.stet):
-- Nobody starts a trip without passing a check against the school's list of organizers, which no signed-in user can change. That the check lets through just staff, admins and whoever ORGANIZERS names is only tested.
-- A listed pupil has one adult, who is on the trip, and who can't leave it while they have pupils.
-- A listed pupil's adult changes only when the receiver of their open handover takes them, which closes it and is logged as accepting. A change that's logged as offering, declining or withdrawing leaves them with their adult.
-- Only a pupil's adult or an organizer opens a handover, and only they or the receiver ends it.
-- A roll begins when it's called, with the next number and with nobody ticked. Its start is never rewritten, and it goes only with its trip.
-- A tick is saved only in a roll that's already open, by whoever has the pupil at that moment, and it records who that was. Only its maker or the pupil's present adult takes it back.
-- A roll is saved as complete only if every pupil on the list has a tick in it, and so has been ticked since it began. An incomplete one records exactly the pupils who had none.
-- No pupil's name changes once their trip has had a roll called, or once the log has an offer, a sighting or a sign-out of them. So a tick, a place among the missed, or a logged handover, sighting or sign-out can't pass to another child. Every other rename is logged, with the old name and the new.
-- Nobody is taken off the list or signed out during a roll, or, short of deleting the trip, during a handover. Taking a pupil off blanks their description, their care note and their collectors.
-- A child is signed out only by their own adult, and to one of the collectors that are saved for them at that moment. Only an organizer changes those.
-- A pupil who is signed out leaves the list, and their notes and collectors stay as they were. They come back only if that adult or an organizer takes the sign-out back, and only to that adult.
-- A log entry is saved with the account that made the change, has its time, and says what it did. Every move, tick, tick taken back, removal from the list, change of collectors, sign-out and sign-out taken back has one.
-- A new log entry or sign-out is saved with the name that its maker has at that moment, and a new roll with its caller's. That an entry also has the name of the other adult in a listing or a handover is only tested.
-- Ended rolls, their ticks and the log's entries never change until their trip is deleted, which leaves none of its rows.
-- Only an organizer edits a trip, lets adults in, gives roles, lists pupils or takes them off, or calls or ends a roll. None can leave or step down by themselves.
-
-These calls are proved to work exactly when they should, for an adult who is on the trip:
-- Accepting and declining, for the receiver of the very handover that they name. Accepting gives them the pupil, and declining closes the offer and moves nobody.
-- Withdrawing that handover, for the pupil's adult or an organizer. It moves nobody, and nor does offering.
-- Calling, completing and ending a roll, ticking, taking a tick back, reporting a sighting, letting an adult in and turning one away.
-- Signing out, for a pupil's own adult who chooses one of their collectors, with no roll or handover open.
-
-Signing out and taking a sign-out back are also proved to change no child's adult, to change no roll or tick, and to let nobody out of an open roll. A take-back works only on the very sign-out that it names. That it works when it should, and is refused if another pupil has the name, is only tested.
-
-Changing a name on Your account is proved to change nobody's name but the caller's, and nothing of any trip: no pupil, adult, role, phone number, roll or log entry (src/account.stet). So it moves no pupil, and changes nothing that decides who may see or do what on a trip. A refusal changes nothing. Earlier log entries, rolls and sign-outs are proved to keep the name that the adult had then. That the screens show that name is only tested, and so is that the adult keeps their sign-in and their role on the site. "Seen by" and "Ticked by" take the new name, even if the adult has been removed from the trip.
-
-Whenever the server sends the board, which the day's screens draw from, it's proved to have (src/board.stet):
-- Just the pupils on the list, each with their true adult and handover, and with whoever ticked them in the latest roll, if anyone did.
-- Who saw each last, and when: the log's newest acceptance, report, or tick that wasn't taken back.
-- The latest roll's outcome and count, and just the pupils whom it has yet to count or recorded as missed, even one who has since been taken off the list or signed out. None of those is sent as ticked.
-- Just the pupils who have gone home, each with the time of their sign-out. Their order and their lines are only tested.
-
-History is proved to be sent at most 20 rolls at a time, newest first, each with its saved outcome and count. Its pages skip no roll, and repeat none. The names of those whom each missed are only tested.
-
-Pupils' names, notes and collectors are saved under a lock. These are proved of the code that reads them for a reply (src/main.stet and src/privacy.stet):
-- The lock opens only for an adult who is on the trip.
-- A care note and the collectors are given only to an organizer, the pupil's adult or the adult they're being offered to, and only while the pupil is listed. Those people always get both. For anyone else, they make no difference to what's given or refused.
-
-That each reply passes on just what its caller was given is only tested. The collector that a sign-out chose and the reason for taking a pupil off aren't under the lock, so it's also only tested that strangers aren't sent those.
-
-The page can send a tick, an acceptance or "I see them now" only through site/src/seeing.stet, which the compiler checks (site/src/app.stet). That this stops a press which is over a minute old is only tested.
-
-### Where the proofs stop
-- Apart from that, they end at what the server's functions return, and say nothing of the page, or of a call that panics.
-- They take Stet's store and sign-in on trust, and that a later log entry gets a later id.
-- The rules are about changes. Of the rows that an earlier release saved, a start checks only that each pupil's adult and receiver are on the trip, and that each tick has its roll, which doesn't record that pupil as missed.
-- They know an adult by their account, but the screens show a name, which its owner can change.
-- They know a pupil by an id. That no two on the list have the same name is only tested.
-- Nothing can show that an adult really saw a child, or who really collected one.
-
-## What's checked as it runs
-
-Only staff can set the name on someone else's account. A change that breaks that isn't saved.
-
-## What's only tested
-
-- Reading ORGANIZERS, and matching an address against it, over random lists of addresses and domains that look alike (src/organizers.tests).
-- That offering, the board and the other calls work when they should. Random presses by three adults are compared with a plain model of the brief and of going home, both one at a time and three at once (src/whole_day.tests). That includes a pupil who comes back during a roll needing a tick in it.
-- Reading collectors as they're typed or pasted, and finding each line's pupil, over random pastes with every kind of line end (src/collectors.tests). So it's only tested that the saved collectors are the ones that an organizer meant.
-- The order and the words of a sign-out's refusals, and that pupils who have gone home count toward the 500 (src/sign_outs.tests).
-- That with no signal, the record is what the adult last chose, over random presses on Going home (src/going_home_screen.tests).
-- That listing, offering, declining, withdrawing and reporting each add their entry to the log, and how History words it.
-- That a pupil's rename works when it should, and that earlier lines keep the name that they had, over random renames and handovers (src/renames.tests).
-- That an adult's change of name works when it should, how the name is tidied or refused, and that open screens follow it (src/adult_names.tests). The adults in the model of the day also take each other's names, which has to make no difference to what works.
-- Pupils' names and notes on the board, who took a missed pupil off the list and why, and most of the other rules in NOTES.md.
-- Everything that the page shows, and which call each button makes.
-- That the Everyone screen names each pupil whom the latest roll missed, even one who has since been taken off the list, and doesn't then say that everyone was ticked. It's compared with a plain record, over random rolls and changes to the list (src/missed_pupils.tests).
-- That each adult's My group screen marks and counts just their own pupils whom the latest roll missed, over random rolls, handovers and sightings (the same file).
-- That no whole reply gives a stranger anything of a trip, or gives a chaperone another group's care note or collectors (src/access.tests).
-- That each of a trip's calls refuses an adult who has been removed, has left or is still waiting, and an organizer's calls refuse one who has been demoted (src/outsiders.tests). That covers the three tries which the access test reports that it couldn't make.
-- That a tap just after someone else's change ticks the pupil who was there, or nobody, over 17 kinds of change, by touch in Chromium (src/moving_boxes.tests).
-- That a press which has waited on a phone for over a minute isn't saved, and that a sooner one is, with the phone's clock an hour fast or slow. Chromium stands in for the locked phone (test/locked_phone.py).
-- Stale screens, lost replies, restarts and crashes, and, on the built server, a roll of 500 pupils, their 3,000 collectors, their sign-outs, and a history of 600 rolls. Four races between two people are each run from 128 seeds, with `--thorough`.
-
 ## Finding your way
 
-Start with src/rows.stet, which has the saved data, src/rules.stet, and src/access.stet, which says who may see and do what. The other files in src/ export what the screens in site/src/ call, and most tests start from the trip in src/zoo.tests.
+[NOTES.md](NOTES.md) has the rules. The server is in src/, and the page is in site/src/.
+
+- Start with src/rows.stet, which has the saved data, and src/rules.stet, which has the rules that every change is held to. src/access.stet says who may see and do what, and src/privacy.stet proves that it keeps care notes and collectors private.
+- Most other files in src/ export what the screens call. The day's screens all draw from src/board.stet, and ask site/src/latest_roll.stet how each pupil stands in the roll.
+- src/typed_text.stet has the rules for typed text, and src/adult_names.stet has the rule for an adult's name.
+- Tests are filed by subject. Most start from the trip in src/zoo.tests, which has a helper for each common call, and src/screens.tests has helpers that read a screen. The scripts in test/ share test/built_server.py.
 
 The page uses Stet's look, data table, dialogs, menus, toasts, avatars, relative times and icons. It leaves out these parts:
 - extra/sortable, since dragging a pupil to another group would suggest that one person can move them.
@@ -136,8 +139,8 @@ For a hosting service, run `stet release --verify --target x86_64-linux-gnu` and
 - HOST=0.0.0.0 serves other machines, and PORT is 8080 by default. HOSTS lists the names that people call it by, separated by commas, such as notes.example.com or a router's nas.lan or nas.fritz.box. The server refuses any other, apart from an address or a local name such as localhost.
 - STET_BEHIND_PROXY=https says that a proxy in front of it handles TLS. With no proxy, as on a local network, set it to `none`. Passwords and cookies then travel unencrypted.
 - DATA is the folder that it saves in, which has to be on a disk that lasts. After the first start, set DATA_THERE=1, so that it won't start empty if that disk is missing. Back it up with `out/backup --from FOLDER --to NEW_FOLDER`, and never with cp.
-- ADMIN_EMAIL and ADMIN_PASSWORD add an admin. A trip needs none: the site's admins and staff manage accounts, and any admin can demote or disable another. Use an address that's yours, since its mail can reset the password. If no admin can sign in, a new address adds another.
+- ADMIN_EMAIL and ADMIN_PASSWORD add an admin. Use an address that's yours, since its mail can reset the password. If no admin can sign in, a new address adds another. A trip needs no admin. The site's admins and staff manage accounts, and any admin can demote or disable another.
 - ORGANIZERS says who may start trips. It's the word `anyone`, or a comma-separated list of whole addresses and of domains, such as `@school.example, lead@club.example`. A domain matches only itself, and not its subdomains. Case, and spaces around an entry, don't matter, and a malformed entry stops the server from starting. Unset or blank, it means anyone while mail is only printed, and otherwise nobody. The site's staff and admins always may. Everyone else can still create an account, join by a link and be made a trip's organizer, and a change to the setting leaves existing trips as they are. A start saves the setting with the data, so a changed one needs a disk that isn't full.
 - SMTP is the mail relay's HOST:PORT, and SMTP_LOGIN is user:password@HOST if it needs a login. MAIL_FROM is the sender's address, and SITE_URL is where a mail's links lead.
 
-There are no quotas, so don't set ORGANIZERS to `anyone` on a server that strangers can reach.
+A built server starts with no settings, but nobody can join until it has SMTP, and `SMTP=log` prints the mail. Once mail is really sent, ORGANIZERS has to say who may start trips. There are no quotas, so don't set ORGANIZERS to `anyone` on a server that strangers can reach.
