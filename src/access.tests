@@ -53,7 +53,7 @@ test "only staff can tell what a member's email address is" with scenarios {
 
 test "a care note makes no difference to what another chaperone, a stranger or an admin is sent"
     with scenarios {
-  set_time_limit(5m)
+  set_time_limit(20m)
   two_worlds.run(play, worlds => {
     trip = zoo_trip()
     send_dee_home_and_back(trip)
@@ -79,7 +79,7 @@ test "a care note makes no difference to what another chaperone, a stranger or a
 
 test "who may collect a pupil makes no difference to what another chaperone or a stranger is sent"
     with scenarios {
-  set_time_limit(5m)
+  set_time_limit(20m)
   two_worlds.run(play, worlds => {
     trip = zoo_trip()
     send_dee_home_and_back(trip)

@@ -7,6 +7,7 @@ import ./screens { my_group }
 
 test "README's example goes from a new server, through a handover, to a complete roll"
     with scenarios, test_tabs {
+  set_time_limit(2m)
   play(() => {
     ann = open_tab("/")
     join_by_form(ann, "Ann")
